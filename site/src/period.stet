@@ -1,0 +1,65 @@
+// The calendar: months, quarters and years, and how they fit inside one another.
+
+pub const first_year = 1800
+pub const last_year = 2199
+
+pub const month_names: List<Text> = [
+  "January", "February", "March", "April", "May", "June",
+  "July", "August", "September", "October", "November", "December",
+]
+
+// How often an index is reported, from the finest to the coarsest.
+pub table Interval | months: Int | noun: Str | adjective: Str {
+  month            | 1           | "month"   | "monthly"
+  quarter          | 3           | "quarter" | "quarterly"
+  year             | 12          | "year"    | "yearly"
+}
+
+pub fn Interval.coarser(self, other: Interval) -> Interval {
+  claim result.months == max(@months, other.months)
+
+  if other.months > @months { other } else { self }
+}
+
+// Months are counted from January of the year 0, so that every interval shares one timeline.
+pub type Month = Int where first_year * 12 <= it < (last_year + 1) * 12
+
+pub data Period { interval: Interval, start: Month } where start % interval.months == 0
+
+pub fn Period.containing(month: Month, interval: Interval) -> Period {
+  claim result.interval == interval and result.start <= month < result.end()
+
+  Period { interval, start: month - month % interval.months }
+}
+
+// `number` counts from 1 within the year, as in the third month or the second quarter.
+pub fn Period.in_year(year: Int, interval: Interval, number: Int) -> Period? {
+  if not (first_year <= year <= last_year and 1 <= number <= 12 / interval.months) { return none }
+  Period.containing(year * 12 + (number - 1) * interval.months, interval)
+}
+
+// The first month that comes after the period.
+pub fn Period.end(self) -> Int { @start + @interval.months }
+
+pub fn Period.year(self) -> Int { @start / 12 }
+
+pub fn Period.label(self) -> Text {
+  match @interval {
+    :month => "{month_names[@start % 12].first_bytes(3)} {@year()}"
+    :quarter => "{@year()} Q{@start % 12 / 3 + 1}"
+    :year => "{@year()}"
+  }
+}
+
+// A spelling for files, which sorts in the order of time.
+pub fn Period.code(self) -> Text {
+  match @interval {
+    :month => "{@year()}-{(@start % 12 + 1).zero_pad(2)}"
+    :quarter => "{@year()}-Q{@start % 12 / 3 + 1}"
+    :year => "{@year()}"
+  }
+}
+
+pub fn span_label(first: Period, last: Period) -> Text {
+  if first == last { first.label() } else { "{first.label()} to {last.label()}" }
+}
