@@ -41,6 +41,32 @@ pub fn Period.in_year(year: Int, interval: Interval, number: Int) -> Period? {
 // The first month that comes after the period.
 pub fn Period.end(self) -> Int { @start + @interval.months }
 
+pub fn Period.months(self) -> List<Int> {
+  claim result == range_list(@start, @end())
+
+  List.filled_by(@interval.months, offset => @start + offset)
+}
+
+// The periods that the months from `first` to `last` fall in.
+pub fn covering(first: Month, last: Month, interval: Interval) -> List<Period> {
+  claim every it in result { it.interval == interval }
+  claim every j in 0..result.size {
+    every i in 0..j { result[i].end() <= result[j].start }
+  }
+
+  claim every month in first..=last {
+    any it in result { it.start <= month < it.end() }
+  }
+
+  var periods = List<Period>(), start: Int = Period.containing(first, interval).start
+  while start <= last {
+    periods.push(Period { interval, start })
+    start += interval.months
+  }
+
+  periods
+}
+
 pub fn Period.year(self) -> Int { @start / 12 }
 
 pub fn Period.label(self) -> Text {

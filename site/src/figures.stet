@@ -1,0 +1,49 @@
+// The figures of one fragment, as they were published.
+import ./period { Interval, Period }
+
+pub const level_places = 6
+pub const level_unit = 1_000_000
+
+// An index figure in millionths. The limit lets four centuries of months add up in an Int.
+pub type Level = Int where 1 <= it <= 1_000_000_000 * level_unit
+
+// There's one slot for each period from `first` to `last`, which is empty if it has no figure.
+pub data Figures { first: Period, last: Period, levels: List<Level?> }
+
+// Returns none if there are no figures. They all have to be for periods of one interval.
+pub fn Figures.of(levels: Map<Period, Level>) -> Figures? {
+  periods = levels.keys()
+  first = try periods.min_by(it => it.start)
+  last = try periods.max_by(it => it.start)
+  slots = period.covering(first.start, last.start, first.interval)
+  Figures { first, last, levels: slots.map(it => levels.get(it)) }
+}
+
+pub fn Figures.interval(self) -> Interval { @first.interval }
+
+// The figure of the period that a month falls in.
+pub fn Figures.level_at(self, month: Int) -> Level? {
+  if month < @first.start { return none }
+  try @levels.get((month - @first.start) / @first.interval.months)
+}
+
+pub fn Figures.periods(self) -> List<Period> {
+  period.covering(@first.start, @last.start, @interval())
+}
+
+pub fn Figures.count(self) -> Int { @levels.count(level => level is not none) }
+
+pub fn Figures.missing(self) -> List<Period> {
+  @periods().filter(it => @level_at(it.start) is none)
+}
+
+// The year whose figures average 100, give or take their rounding. That's likely to be the base.
+pub fn Figures.likely_base_year(self) -> Int? {
+  for year in period.covering(@first.start, @last.start, :year) {
+    levels = year.months().filter_map(month => @level_at(month))
+    distance = (levels.sum(level => Int(level)) - 12 * 100 * level_unit).abs()
+    if levels.size == 12 and distance <= 12 * level_unit / 20 { return year.year() }
+  }
+
+  none
+}
