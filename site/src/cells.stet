@@ -11,19 +11,19 @@ pub type Cell =
   | not_a_number
 
 // A line from a spreadsheet has tabs, one from a file has commas or semicolons, and one from a PDF
-// has only spaces. A comma may also be a decimal mark, so it only splits a line after a period.
+// has only spaces. A comma may also be a decimal mark, as it is in "2019 Q1 103,4".
 pub fn split_line(line: Str) -> List<Text> {
   if line.has('\t') { return split_at(line, '\t') }
   if line.has(';') { return split_at(line, ';') }
   by_commas = split_at(line, ',')
   if by_commas.size > 1 and read_period(by_commas[0]) is not none { return by_commas }
 
-  words: List<Text> = line.words().map(word => Text(word))
+  words = line.words().map(word => Text(word))
   if words.size >= 2 and read_period(words[..2].join(" ")) is not none {
     return [words[..2].join(" ")] + words[2..].list()
   }
 
-  words
+  if by_commas.size > 1 and read_period(words[0]) is none { by_commas } else { words }
 }
 
 fn split_at(line: Str, separator: csv.Separator) -> List<Text> {

@@ -1,0 +1,165 @@
+// Turns pasted text into figures. A line that might be misread is a problem, and never a guess.
+import ./cells { Cell, is_flag, read_cell, split_line }
+import ./figures { Figures, Level }
+import ./period { Interval, Period }
+import ./period_text { Season, read_period, read_season }
+
+pub data Problem { line: Size, message: Text }
+
+pub data Paste {
+  // This is none if there are no figures, or if there's any problem.
+  figures: Figures?,
+  problems: List<Problem>,
+  skipped_lines: List<Size>,
+  is_rounded: Bool,
+}
+
+data Entry { line: Size, period: Period, is_date: Bool, cell: Text }
+
+type Reader {
+  entries: List<Entry> = [],
+  problems: List<Problem> = [],
+  skipped_lines: List<Size> = [],
+  // The headings of a table that has a row for each year, and months or quarters across the top.
+  columns: List<Season?> = [],
+}
+
+pub fn read_paste(text: Str) -> Paste {
+  var reader = Reader {}
+  for index, line in text.replace("\u{a0}", " ").replace("\u{feff}", "").lines() {
+    if not line.is_blank() { reader.add_line(index + 1, line) }
+  }
+
+  reader.finish()
+}
+
+fn Reader.add_line(edit self, line: Size, text: Str) {
+  cells = split_line(text)
+  if cells.all(cell => cell.is_empty()) { return }
+
+  if read_columns(cells) is some(columns) {
+    @columns = columns
+  } else if text.has('=') or text.starts_with("#") {
+    // "2015 = 100" begins with a period, but is a heading.
+    @skipped_lines.push(line)
+  } else if read_period(cells[0]) is some(period) {
+    if period.interval == :year and not @columns.is_empty() {
+      @add_table_row(line, period.year(), cells[1..])
+    } else {
+      @add_row(line, period, cells)
+    }
+  } else if looks_like_figures(cells) {
+    @refuse(
+      line,
+      "This needs a period with its year in full, such as 2019-03, Mar 2019 or 2019 Q1.",
+    )
+  } else {
+    @skipped_lines.push(line)
+  }
+}
+
+fn Reader.refuse(edit self, line: Size, message: Str) { @problems.push(Problem { line, message }) }
+
+fn Reader.add_row(edit self, line: Size, period: Period, cells: [Text]) {
+  if cells.size > 2 and not cells[2..].all(cell => is_flag(cell)) {
+    return @refuse(line, "There's more than one figure here. Paste one column at a time.")
+  }
+
+  is_date = cells[0].bytes.count(byte => byte == '-') == 2
+  @entries.push(Entry { line, period, is_date, cell: cells.get(1) else "" })
+}
+
+fn Reader.add_table_row(edit self, line: Size, year: Int, cells: [Text]) {
+  // It isn't clear which cells a short row lacks, unless it carries on from the year before, and
+  // the table has no other column that its last figure might belong to.
+  carries_on = @entries.last()?.period.end() == year * 12
+  if cells.size < @columns.size
+      and not (carries_on and @columns.all(column => column is not none)) {
+    return @refuse(line, "This row is short. Put a dash in each column that has no figure.")
+  }
+
+  for index, cell in cells {
+    if index >= @columns.size and not cell.is_empty() {
+      return @refuse(line, "This row has more figures than the table has headings.")
+    }
+
+    if @columns.get(index) is some(some(season)) and season.of_year(year) is some(period) {
+      @entries.push(Entry { line, period, is_date: false, cell })
+    }
+  }
+}
+
+// Columns after the months, such as a yearly average, are none.
+fn read_columns(cells: [Text]) -> List<Season?>? {
+  headings = cells.map(cell => read_season(cell))
+  start = try headings.find_where(season => season is not none)
+  if start > 1 or headings.count(season => season is not none) < 4 { return none }
+  headings[start..].list()
+}
+
+// Titles and footnotes are skipped, but a line of figures with a mistyped period mustn't be.
+fn looks_like_figures(cells: [Text]) -> Bool {
+  figure_count = cells.count(cell => read_cell(cell) is :figure(_, _))
+  has_digit = cells[0].bytes.any(byte => byte.is_digit())
+  figure_count > 0 and (has_digit or cells[0].is_empty() or read_season(cells[0]) is not none)
+    or figure_count >= 2 and cells.size <= figure_count + 1
+}
+
+// Many databases date a quarter or a year by its first or last day.
+fn Reader.widen_dates(edit self) {
+  if @entries.size < 2 or not @entries.all(entry => entry.is_date) { return }
+  start = @entries[0].period.start
+  for interval in [Interval.year, :quarter] {
+    is_at_edge = start % interval.months == 0 or (start + 1) % interval.months == 0
+    if is_at_edge and @entries.all(entry => (entry.period.start - start) % interval.months == 0) {
+      for edit entry in @entries {
+        entry.period = Period.containing(entry.period.start, interval)
+      }
+
+      return
+    }
+  }
+}
+
+fn Reader.finish(edit self) -> Paste {
+  @widen_dates()
+  var levels = Map<Period, Level>(), is_rounded = false
+  for entry in copy @entries {
+    cell = read_cell(entry.cell)
+    if (complaint_about(cell, entry.cell) else clash(entry.period, levels)) is some(message) {
+      @refuse(entry.line, message)
+    } else if cell is :figure(level, was_rounded) {
+      levels[entry.period] = level
+      is_rounded = is_rounded or was_rounded
+    }
+  }
+
+  Paste {
+    figures: if @problems.is_empty() { Figures.of(levels) } else { none },
+    problems: @problems.sorted_by(problem => problem.line),
+    skipped_lines: @skipped_lines,
+    is_rounded,
+  }
+}
+
+fn complaint_about(cell: Cell, text: Str) -> Text? {
+  match cell {
+    :missing | :figure(_, _) => none
+    :two_ways_to_read => "The comma in “{text}” could mark decimals or thousands. Use a point."
+    :out_of_range => "“{text}” can't be an index, which is above zero and at most a billion."
+    :not_a_number => "“{text}” isn't a number."
+  }
+}
+
+fn clash(period: Period, earlier: Map<Period, Level>) -> Text? {
+  if earlier.has(period) {
+    return "{period.label()} is here twice. Paste a revision by itself."
+  }
+
+  for other, _ in earlier {
+    if other.interval == period.interval { return none }
+    return "{period.label()} is a {period.interval.noun}, but the figures above are {other.interval.adjective}."
+  }
+
+  none
+}

@@ -1,0 +1,67 @@
+fn listed(text: Str) -> List<Text> {
+  figures = read_paste(text).figures else return []
+  figures.periods().map(it => "{it.label()}: {(figures.level_at(it.start) else 0) / 100_000}")
+}
+
+fn problem_lines(text: Str) -> List<Size> {
+  paste = read_paste(text)
+  expect paste.figures is none
+  paste.problems.map(problem => problem.line)
+}
+
+test "figures are put in order, and a period with none stays empty" {
+  expect listed("2019-04 104\r\n2019-01 101.5\r\n2019-02 ..\r\n")
+    == ["Jan 2019: 1015", "Feb 2019: 0", "Mar 2019: 0", "Apr 2019: 1040"]
+}
+
+test "titles and footnotes are skipped, and counted" {
+  text = "Table 3\n2015 = 100\nPeriod,Index\n\n2019 Q1,101.5,p\nSource: Bulletin 12, March 2020"
+  expect listed(text) == ["2019 Q1: 1015"]
+  expect read_paste(text).skipped_lines == [1, 2, 3, 6]
+}
+
+test "a line of figures is never skipped as a title" {
+  for line in ["Mar-19 103", "219-03,103", "Mar 103", "Mrz 2019 103", "\t103", "2019 Q5 103"] {
+    expect problem_lines("{line}\n2019-04 104") == [1]
+  }
+}
+
+test "each mistake is reported on its own line" {
+  text = "2019-01 100\n2019-01 101\n2019 Q2 102\n2019-07 x\n2019-08 0\n2019-09 1,234\n2019-10 1 2"
+  expect problem_lines(text) == [2, 3, 4, 5, 6, 7]
+}
+
+test "text with no figures has none" {
+  text = each("", " \n", "Index", "2019 Q1 ..", ",,\n")
+  expect read_paste(text).figures is none
+}
+
+test "dates are months, unless they're a quarter or a year apart" {
+  expect listed("2019-01-01,1\n2019-02-01,2") == ["Jan 2019: 10", "Feb 2019: 20"]
+  expect listed("2019-03-31,1\n2019-06-30,2") == ["2019 Q1: 10", "2019 Q2: 20"]
+  expect listed("2019-01-01,1\n2020-01-01,2") == ["2019: 10", "2020: 20"]
+  expect listed("2019-01,1\n2019-04,2").size == 4
+}
+
+test "a table may have a row for each year, and its yearly average is left out" {
+  expect listed("Year Q1 Q2 Q3 Q4 Average\n2018 - - 3 4 3.5\n2019 5 - - - 5")
+    == ["2018 Q3: 30", "2018 Q4: 40", "2019 Q1: 50"]
+  expect listed("\tQ1\tQ2\tQ3\tQ4\n2018\t\t\t3\t4") == ["2018 Q3: 30", "2018 Q4: 40"]
+  expect listed("Q1 Q2 Q3 Q4\n2018 1 2 3 4\n2019 5").size == 5
+  expect listed("Year,Q1,Q2,Q3,Q4\n2018,,2,3,4").size == 3
+}
+
+test "a row that doesn't line up with its table is refused" {
+  expect problem_lines("Q1 Q2 Q3 Q4\n2018 3 4\n2019 1 2 3 4 5") == [2, 3]
+
+  // Its last figure might be the average so far, and not the third quarter.
+  expect problem_lines("Q1 Q2 Q3 Q4 Average\n2018 1 2 3 4 2.5\n2019 5 6 5.5") == [3]
+}
+
+test "the base year is the one that averages 100" {
+  figures = read_paste("2018 Q4 100\n2019 Q1 99\n2019 Q2 99.9\n2019 Q3 100.2\n2019 Q4 101").figures
+  expect figures?.likely_base_year() == 2019
+  expect read_paste("2018 99\n2019 101").figures?.likely_base_year() is none
+}
+
+test "no text makes the reader panic" (text: Text) { _ = read_paste(text) }
