@@ -1,0 +1,78 @@
+// Exact positive fractions. Every factor and index value is one, so nothing is rounded until it's
+// shown, however many fragments it has been scaled through.
+import big { Nat }
+
+pub type Ratio { pub readonly top: Nat, pub readonly bottom: Nat }
+  claim @top.value() > 0 and @bottom.value() > 0
+
+pub fn Ratio.new(top: Int, bottom: Int) -> Ratio {
+  require top > 0, bottom > 0
+  claim result.top.value() == top and result.bottom.value() == bottom
+
+  Ratio { top: Nat.from_u64(u64(top)), bottom: Nat.from_u64(u64(bottom)) }
+}
+
+// Whether this is the number `top / bottom`.
+pub spec fn Ratio.is_fraction(self, top: Int, bottom: Int) -> Bool {
+  @top.value() * bottom == top * @bottom.value()
+}
+
+// Whether this is the number `a * b`.
+pub spec fn Ratio.is_product(self, a: Ratio, b: Ratio) -> Bool {
+  @is_fraction(a.top.value() * b.top.value(), a.bottom.value() * b.bottom.value())
+}
+
+pub fn Ratio.times(self, other: Ratio) -> Ratio {
+  claim result.top.value() == @top.value() * other.top.value()
+  claim result.bottom.value() == @bottom.value() * other.bottom.value()
+
+  Ratio { top: @top.mul(other.top), bottom: @bottom.mul(other.bottom) }
+}
+
+pub fn Ratio.over(self, other: Ratio) -> Ratio {
+  claim result.top.value() == @top.value() * other.bottom.value()
+  claim result.bottom.value() == @bottom.value() * other.top.value()
+
+  Ratio { top: @top.mul(other.bottom), bottom: @bottom.mul(other.top) }
+}
+
+pub fn Ratio.plus(self, other: Ratio) -> Ratio {
+  claim result.is_fraction(
+    @top.value() * other.bottom.value() + other.top.value() * @bottom.value(),
+    @bottom.value() * other.bottom.value(),
+  )
+
+  // Fractions aren't reduced, so this keeps a sum over one fragment from growing.
+  if @bottom.compare(other.bottom) == 0 {
+    return Ratio { top: @top.add(other.top), bottom: copy @bottom }
+  }
+
+  Ratio {
+    top: @top.mul(other.bottom).add(other.top.mul(@bottom)),
+    bottom: @bottom.mul(other.bottom),
+  }
+}
+
+pub fn mean(ratios: [Ratio]) -> Ratio {
+  require not ratios.is_empty()
+
+  var total = copy ratios[0]
+  for ratio in ratios[1..] { total = total.plus(ratio) }
+  total.over(Ratio(ratios.size, 1))
+}
+
+// The nearest float, for drawing.
+pub fn Ratio.to_float(self) -> F64 {
+  @top.to_integer().divide_to_float(@bottom.to_integer()) else F64.max_value()
+}
+
+// The decimal digits, with a half rounded up.
+pub fn Ratio.to_fixed(self, places: Size) -> Text {
+  require places > 0
+
+  doubled = @top.mul(Nat.from_u64(10).pow(places)).shl(1)
+  division = doubled.add(@bottom).div_rem(@bottom.shl(1)) else panic("a ratio's bottom isn't zero")
+  digits = division.quotient.decimal().pad_start(places + 1, '0')
+  point = digits.size - places
+  "{digits[..point]}.{digits[point..]}"
+}
