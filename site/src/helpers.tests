@@ -1,0 +1,17 @@
+// Shorthand for tests, in which figures are written as in "2019Q1 100, 2019Q2 101.5".
+import ./figures { Figures }
+import ./paste { read_paste }
+import ./period { Period }
+import ./period_text { read_period }
+import ./strand { Edition, Strand }
+
+pub fn at(text: Str) -> Period { read_period(text) else panic("{text} isn't a period") }
+
+pub fn figures_of(text: Str) -> Figures {
+  read_paste(text.replace(", ", "\n")).figures else panic("{text} doesn't read")
+}
+
+// A strand with no revisions, whose one source has the strand's id.
+pub fn strand_of(id: Int, text: Str) -> Strand {
+  Strand(id, [Edition { source: id, issued: 0, figures: figures_of(text) }], :latest)
+}

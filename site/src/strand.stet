@@ -1,0 +1,103 @@
+// A strand is a fragment together with its revisions. They share a base, so they're scaled as one,
+// and the only question is whose figure stands for each period.
+import ./figures { Figures, Level }
+import ./period { Interval, Month, Period }
+
+pub table Vintage | label: Str {
+  latest          | "Latest revision"
+  first           | "First published"
+}
+
+// `source` is a fragment's id. `issued` puts editions in order, and is higher for a later one.
+pub data Edition { source: Int, issued: Int, figures: Figures }
+
+pub data Reading { source: Int, level: Level }
+
+// The edition to prefer comes first.
+pub type Strand {
+  pub readonly id: Int,
+  pub readonly first: Period,
+  pub readonly last: Period,
+  pub readonly editions: List<Edition>,
+}
+
+// The editions all have to be of one interval.
+pub fn Strand.new(id: Int, editions: [Edition], vintage: Vintage) -> Strand {
+  require not editions.is_empty()
+  claim is_permutation(result.editions, editions)
+  claim every j in 0..editions.size {
+    every i in 0..j {
+      match vintage {
+        :latest => result.editions[i].issued >= result.editions[j].issued
+        :first => result.editions[i].issued <= result.editions[j].issued
+      }
+    }
+  }
+
+  var ordered = editions.sorted_by(edition => edition.issued)
+  if vintage == :latest { ordered.reverse() }
+
+  var first = editions[0].figures.first, last = editions[0].figures.last
+  for edition in editions {
+    if edition.figures.first.start < first.start { first = edition.figures.first }
+    if edition.figures.last.start > last.start { last = edition.figures.last }
+  }
+
+  Strand { id, first, last, editions: ordered }
+}
+
+pub fn Strand.interval(self) -> Interval { @first.interval }
+
+// The figure that stands for a month, from the best edition that has one.
+pub fn Strand.reading_at(self, month: Int) -> Reading? {
+  claim (result is none) == every edition in @editions { edition.figures.level_at(month) is none }
+  claim if result is some(reading) {
+    any i in 0..@editions.size {
+      @editions[i].source == reading.source
+        and @editions[i].figures.level_at(month) == some(reading.level)
+        and every better in @editions[..i] { better.figures.level_at(month) is none }
+    }
+  }
+
+  for edition in @editions {
+    if edition.figures.level_at(month) is some(level) {
+      return Reading { source: edition.source, level }
+    }
+  }
+
+  none
+}
+
+pub fn Strand.has(self, month: Int) -> Bool { @reading_at(month) is not none }
+
+// The sum over a period's months, or none unless every one of them has a figure.
+pub fn Strand.total_in(self, within: Period) -> Int? {
+  claim (result is not none) == every month in within.start..within.end() { @has(month) }
+  claim if result is some(total) { 0 < total <= 12_000_000_000 * figures.level_unit }
+
+  var total = 0
+  for month in within.start..within.end() { total += (try @reading_at(month)).level }
+  total
+}
+
+// One period for which two editions disagree.
+pub data Revision { period: Period, kept: Reading, set_aside: Reading }
+
+pub fn Strand.revisions(self) -> List<Revision> {
+  var found = List<Revision>()
+  if @editions.size == 1 { return found }
+  for it in period.covering(@first.start, @last.start, @interval()) {
+    kept = @reading_at(it.start) else continue
+    for edition in @editions {
+      if edition.figures.level_at(it.start) is some(level) and level != kept.level {
+        found.push(Revision {
+          period: it,
+          kept,
+          set_aside: Reading { source: edition.source, level },
+        })
+      }
+    }
+  }
+
+  found
+}
