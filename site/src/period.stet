@@ -1,4 +1,5 @@
 // The calendar: months, quarters and years, and how they fit inside one another.
+import json { Json }
 
 pub const first_year = 1800
 pub const last_year = 2199
@@ -25,6 +26,7 @@ pub fn Interval.coarser(self, other: Interval) -> Interval {
 pub type Month = Int where first_year * 12 <= it < (last_year + 1) * 12
 
 pub data Period { interval: Interval, start: Month } where start % interval.months == 0
+pub Period is Json
 
 pub fn Period.containing(month: Month, interval: Interval) -> Period {
   claim result.interval == interval and result.start <= month < result.end()

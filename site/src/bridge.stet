@@ -1,0 +1,45 @@
+// A bridge is a link that the analyst supplies, between two strands that don't overlap.
+import json { Json }
+import ./period { Period }
+import ./ratio { Ratio }
+import ./strand { Strand }
+
+pub type Millionths = Decimal(6)
+
+pub type Percent = Millionths where -100 < it <= 1_000_000, "Enter a change of more than -100%."
+pub type Factor = Millionths where 0 < it <= 1_000_000, "Enter a factor above zero."
+
+pub type Jump = same_base | change(Percent) | factor(Factor)
+
+// `earlier` and `later` are strands' ids. A change is from one named period to another, so it
+// keeps its meaning if a fragment is lengthened later.
+pub data Bridge { earlier: Int, from: Period, later: Int, to: Period, jump: Jump, note: Text }
+pub Bridge is Json
+
+const one = 1_000_000
+const hundred_percent = 100 * one
+
+// The factor that brings the earlier strand to the later one's level. It's none for a change whose
+// periods no longer both have figures.
+pub fn Bridge.factor(self, earlier: Strand, later: Strand) -> Ratio? {
+  // Once it's scaled, the earlier figure plus the change is the later figure.
+  claim if @jump is :change(percent) and result is some(factor) {
+    earlier.reading_at(@from.start) is some(before)
+      and later.reading_at(@to.start) is some(after)
+      and factor.is_fraction(
+        after.level * hundred_percent,
+        before.level * (hundred_percent + percent.units),
+      )
+  }
+
+  match @jump {
+    :same_base => Ratio(1, 1)
+    :factor(factor) => Ratio(factor.units, one)
+    :change(percent) => {
+      if @from.interval != earlier.interval() or @to.interval != later.interval() { return none }
+      before = try earlier.reading_at(@from.start)
+      after = try later.reading_at(@to.start)
+      Ratio(after.level, before.level).over(Ratio(hundred_percent + percent.units, hundred_percent))
+    }
+  }
+}

@@ -1,0 +1,49 @@
+// Every way in which one strand could be scaled to another.
+import ./bridge { Bridge }
+import ./overlap { Method, Shared, shared_periods }
+import ./ratio { Ratio }
+import ./strand { Strand }
+
+pub type Basis = overlap(List<Shared>) | supplied(Bridge)
+
+// `earlier` and `later` are positions among the strands. The earlier one's figures, times `factor`,
+// are on the later one's scale.
+pub data Link { earlier: Size, later: Size, factor: Ratio, basis: Basis }
+
+// Whether the two strands really share periods, or else the analyst really gave this link.
+pub spec fn Link.is_founded(self, strands: [Strand], bridges: [Bridge]) -> Bool {
+  @earlier < strands.size and @later < strands.size and match @basis {
+    :overlap(periods) => periods.size > 0 and every shared in periods {
+      strands[@earlier].total_in(shared.period) == shared.earlier
+        and strands[@later].total_in(shared.period) == shared.later
+    }
+    :supplied(bridge) => bridges.has(bridge)
+      and bridge.earlier == strands[@earlier].id
+      and bridge.later == strands[@later].id
+  }
+}
+
+// The best links come first: each strand's overlap with the next, then overlaps with those further
+// on, and last the analyst's own. So evidence is never overruled by a link that she supplied.
+pub fn candidates(strands: [Strand], bridges: [Bridge], method: Method) -> List<Link> {
+  claim every link in result { link.is_founded(strands, bridges) }
+
+  var links = List<Link>()
+  for distance in 1..strands.size {
+    for earlier in 0..strands.size - distance {
+      later = earlier + distance
+      periods = shared_periods(strands[earlier], strands[later])
+      if periods.is_empty() { continue }
+      links.push(Link { earlier, later, factor: method.factor(periods), basis: :overlap(periods) })
+    }
+  }
+
+  for bridge in bridges {
+    earlier = strands.find_where(strand => strand.id == bridge.earlier) else continue
+    later = strands.find_where(strand => strand.id == bridge.later) else continue
+    factor = bridge.factor(strands[earlier], strands[later]) else continue
+    links.push(Link { earlier, later, factor, basis: :supplied(bridge) })
+  }
+
+  links
+}

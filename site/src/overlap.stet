@@ -1,0 +1,65 @@
+// Where two strands report the same periods, and the factor that this gives between them.
+import ./period { Period }
+import ./ratio { Ratio }
+import ./strand { Strand }
+
+// Which part of an overlap two strands are made to agree on.
+pub table Method | label: Str {
+  whole          | "Whole overlap"
+  first          | "First shared period"
+  last           | "Last shared period"
+}
+
+// Each total is a sum over the period's months, so the two compare as their averages do.
+pub data Shared { period: Period, earlier: Int, later: Int } where earlier > 0 and later > 0
+
+pub fn Shared.ratio(self) -> Ratio { Ratio(@later, @earlier) }
+
+// The periods that both strands cover in full. These are at the finest interval that both have,
+// whatever the output's, so one shared December links two monthly fragments. Part of a quarter is
+// never compared with the whole of one.
+pub fn shared_periods(earlier: Strand, later: Strand) -> List<Shared> {
+  claim every shared in result {
+    earlier.total_in(shared.period) == shared.earlier
+      and later.total_in(shared.period) == shared.later
+  }
+
+  from = max(earlier.first.start, later.first.start)
+  to = min(earlier.last.end(), later.last.end()) - 1
+  var found = List<Shared>()
+  for it in period.covering(from, to, earlier.interval().coarser(later.interval())) {
+    if earlier.total_in(it) is some(a) and later.total_in(it) is some(b) {
+      found.push(Shared { period: it, earlier: a, later: b })
+    }
+  }
+
+  found
+}
+
+pub fn Method.periods_used(self, overlap: [Shared]) -> [Shared] {
+  require not overlap.is_empty()
+
+  match self {
+    :whole => overlap
+    :first => overlap[..1]
+    :last => overlap[overlap.size - 1..]
+  }
+}
+
+// The factor that brings the earlier strand to the later one's level over the periods used.
+pub fn Method.factor(self, overlap: [Shared]) -> Ratio {
+  require not overlap.is_empty()
+  spec used = @periods_used(overlap)
+  claim result.top.value() * used.sum(shared => shared.earlier)
+    == result.bottom.value() * used.sum(shared => shared.later)
+
+  periods = @periods_used(overlap)
+  Ratio(periods.sum(shared => shared.later), periods.sum(shared => shared.earlier))
+}
+
+// How far apart the highest and the lowest of the periods' own factors are, as a fraction. It's 0
+// if the two strands move together, and then the method makes no difference.
+pub fn spread(overlap: [Shared]) -> F64 {
+  factors = overlap.map(shared => shared.ratio().to_float())
+  (factors.max() else 1.0) / (factors.min() else 1.0) - 1.0
+}
