@@ -22,9 +22,14 @@ pub spec fn Ratio.is_product(self, a: Ratio, b: Ratio) -> Bool {
   @is_fraction(a.top.value() * b.top.value(), a.bottom.value() * b.bottom.value())
 }
 
+// The same, written just as `times` writes it.
+pub spec fn Ratio.is_written_product(self, a: Ratio, b: Ratio) -> Bool {
+  @top.value() == a.top.value() * b.top.value()
+    and @bottom.value() == a.bottom.value() * b.bottom.value()
+}
+
 pub fn Ratio.times(self, other: Ratio) -> Ratio {
-  claim result.top.value() == @top.value() * other.top.value()
-  claim result.bottom.value() == @bottom.value() * other.bottom.value()
+  claim result.is_written_product(self, other)
 
   Ratio { top: @top.mul(other.top), bottom: @bottom.mul(other.bottom) }
 }
@@ -51,6 +56,20 @@ pub fn Ratio.plus(self, other: Ratio) -> Ratio {
     top: @top.mul(other.bottom).add(other.top.mul(@bottom)),
     bottom: @bottom.mul(other.bottom),
   }
+}
+
+// Scaling two numbers by the same factor leaves the movement between them as it was.
+pub proof fn scaling_keeps_movement(
+  movement: Ratio,
+  a: Ratio,
+  b: Ratio,
+  factor: Ratio,
+  scaled_a: Ratio,
+  scaled_b: Ratio,
+) {
+  require a.is_product(movement, b)
+  require scaled_a.is_written_product(a, factor) and scaled_b.is_written_product(b, factor)
+  claim scaled_a.is_product(movement, scaled_b)
 }
 
 pub fn mean(ratios: [Ratio]) -> Ratio {

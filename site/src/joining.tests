@@ -1,0 +1,22 @@
+fn link(earlier: Size, later: Size, factor: Int) -> Link {
+  Link { earlier, later, factor: Ratio(factor, 1), basis: :overlap([]) }
+}
+
+fn factors(joining: Joining) -> List<Text> { joining.factors.map(it => it.to_fixed(1)) }
+
+test "factors multiply along a chain, in whatever order its links come" {
+  links = [link(0, 1, 2), link(1, 2, 3), link(2, 3, 5)]
+  order = each([0, 1, 2], [2, 1, 0], [0, 2, 1])
+  expect factors(join(4, order.map(at => links[at]))) == ["30.0", "15.0", "5.0", "1.0"]
+}
+
+test "a link between strands that are joined already is passed over" {
+  joining = join(3, [link(0, 1, 2), link(1, 2, 3), link(0, 2, 99)])
+  expect factors(joining) == ["6.0", "3.0", "1.0"] and joining.links.size == 2
+}
+
+test "one strand joins two that have no link to each other, and a fourth stays apart" {
+  joining = join(4, [link(0, 1, 2), link(0, 2, 6)])
+  expect joining.groups == [2, 2, 2, 3]
+  expect factors(joining) == ["6.0", "3.0", "1.0", "1.0"]
+}
