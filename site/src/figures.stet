@@ -23,7 +23,7 @@ pub fn Figures.interval(self) -> Interval { @first.interval }
 
 // The figure of the period that a month falls in.
 pub fn Figures.level_at(self, month: Int) -> Level? {
-  if month < @first.start { return none }
+  if month < @first.start or month >= @last.end() { return none }
   try @levels.get((month - @first.start) / @first.interval.months)
 }
 

@@ -43,6 +43,8 @@ pub fn Period.in_year(year: Int, interval: Interval, number: Int) -> Period? {
 // The first month that comes after the period.
 pub fn Period.end(self) -> Int { @start + @interval.months }
 
+pub fn Period.last_month(self) -> Month { @end() - 1 }
+
 pub fn Period.months(self) -> List<Int> {
   claim result == range_list(@start, @end())
 

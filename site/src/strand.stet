@@ -20,6 +20,9 @@ pub type Strand {
   pub readonly last: Period,
   pub readonly editions: List<Edition>,
 }
+  claim every edition in @editions {
+    @first.start <= edition.figures.first.start and edition.figures.last.end() <= @last.end()
+  }
 
 // The editions all have to be of one interval.
 pub fn Strand.new(id: Int, editions: [Edition], vintage: Vintage) -> Strand {
@@ -40,7 +43,7 @@ pub fn Strand.new(id: Int, editions: [Edition], vintage: Vintage) -> Strand {
   var first = editions[0].figures.first, last = editions[0].figures.last
   for edition in editions {
     if edition.figures.first.start < first.start { first = edition.figures.first }
-    if edition.figures.last.start > last.start { last = edition.figures.last }
+    if edition.figures.last.end() > last.end() { last = edition.figures.last }
   }
 
   Strand { id, first, last, editions: ordered }

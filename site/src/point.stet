@@ -1,0 +1,90 @@
+// One period of the spliced series, with where each of its months came from.
+import ./figures { level_unit }
+import ./period { Period }
+import ./ratio { Ratio }
+import ./strand { Reading, Strand }
+
+// `strand` is a position among the strands, and `reading` is the figure as it was published.
+pub data Part { month: Int, strand: Size, reading: Reading }
+
+pub data Point {
+  period: Period,
+  // Points can only be compared if they have the same group.
+  group: Size,
+  // There's a part for each month that has a figure, in order.
+  parts: List<Part>,
+  value: Ratio,
+  // The value after inflation, if that was asked for and is known.
+  real: Ratio? = none,
+}
+
+pub fn Point.is_complete(self) -> Bool { @parts.size == @period.interval.months }
+
+pub fn Point.missing_months(self) -> List<Int> {
+  @period.months().filter(month => not @parts.any(part => part.month == month))
+}
+
+// The ids of the fragments that the value was worked out from.
+pub fn Point.sources(self) -> List<Int> {
+  claim every part in @parts { result.has(part.reading.source) }
+  claim every source in result {
+    any part in @parts { part.reading.source == source }
+  }
+
+  var sources = List<Int>()
+  for part in @parts {
+    if not sources.has(part.reading.source) { sources.push(part.reading.source) }
+  }
+
+  sources
+}
+
+// The average of the published figures.
+pub fn published_mean(parts: [Part]) -> Ratio {
+  require not parts.is_empty()
+  claim result.top.value() == parts.sum(part => part.reading.level)
+  claim result.bottom.value() == parts.size * level_unit
+
+  Ratio(parts.sum(part => Int(part.reading.level)), parts.size * level_unit)
+}
+
+// Whether the point has sources, which are all in its group and did publish the figures it says.
+pub spec fn Point.is_sourced(self, strands: [Strand], groups: [Size]) -> Bool {
+  @parts.size > 0 and every part in @parts {
+    part.strand < strands.size
+      and strands[part.strand].reading_at(part.month) == part.reading
+      and groups.get(part.strand) == @group
+  }
+}
+
+// Whether the point is marked complete just when it has a figure for every one of its months.
+pub spec fn Point.is_marked_truly(self) -> Bool {
+  (every part in @parts { @period.start <= part.month < @period.end() })
+    and @is_complete() == every month in @period.start..@period.end() {
+      any part in @parts { part.month == month }
+    }
+}
+
+pub spec fn Point.is_all_from(self, strand: Int) -> Bool {
+  @parts.size > 0 and every part in @parts { part.strand == strand }
+}
+
+// Whether the value is exactly the published average times this factor.
+pub spec fn is_scaled_mean(value: Ratio, parts: [Part], factor: Ratio) -> Bool {
+  value.top.value() == parts.sum(part => part.reading.level) * factor.top.value()
+    and value.bottom.value() == parts.size * level_unit * factor.bottom.value()
+}
+
+// Whether one value is to the other exactly as their published averages are.
+pub spec fn moves_as_published(a: Point, b: Point) -> Bool {
+  a.value.top.value() * b.value.bottom.value() * b.parts.sum(part => part.reading.level)
+      * a.parts.size
+    == b.value.top.value() * a.value.bottom.value() * a.parts.sum(part => part.reading.level)
+      * b.parts.size
+}
+
+pub spec fn has_each_period_once(points: [Point]) -> Bool {
+  every later in 0..points.size {
+    every earlier in 0..later { points[earlier].period.end() <= points[later].period.start }
+  }
+}

@@ -1,0 +1,48 @@
+import ./helpers { at, strand_of }
+import ./links { candidates }
+
+// Each point as its period, its value, its sources, and a star if it's incomplete.
+fn spliced(texts: [Str], interval: Interval = :quarter, keep: Keep = :later) -> List<Text> {
+  strands = List.filled_by(texts.size, index => strand_of(index + 1, texts[index]))
+  joined = joining.join(strands.size, candidates(strands, [], :whole))
+  splice(strands, joined, interval, keep).map(point => {
+    sources = point.sources().map(id => "{id}").join("+")
+    "{point.period.code()} {point.value.to_fixed(1)} {sources}{if point.is_complete() { "" } else { "*" }}"
+  })
+}
+
+test "no strands give no points" { expect spliced([]).is_empty() }
+
+test "months are averaged, and a quarter that lacks one is marked" {
+  expect spliced(["2019-01 10, 2019-02 20, 2019-03 60, 2019-04 10, 2019-06 30, 2019-10 5"])
+    == ["2019-Q1 30.0 1", "2019-Q2 20.0 1*", "2019-Q4 5.0 1*"]
+}
+
+test "a period in an overlap appears once, from the fragment that's kept" {
+  texts = ["2009 100, 2010 200, 2011 300", "2010 110, 2011 140, 2012 160"]
+  expect spliced(texts, :year) == ["2009 50.0 1", "2010 110.0 2", "2011 140.0 2", "2012 160.0 2"]
+  expect spliced(texts, :year, :earlier)
+    == ["2009 50.0 1", "2010 100.0 1", "2011 150.0 1", "2012 160.0 2"]
+}
+
+test "a complete quarter wins over part of one, whichever fragment is kept" {
+  texts = ["2019Q1 50, 2019Q2 50", "2019-03 7, 2019-04 100, 2019-05 100, 2019-06 100"]
+  expect spliced(texts) == ["2019-Q1 100.0 1", "2019-Q2 100.0 2"]
+}
+
+test "two linked fragments make up a quarter between them, and both are named" {
+  expect spliced(["2019-01 160, 2019-02 200", "2019-02 100, 2019-03 150"]) == ["2019-Q1 110.0 1+2"]
+}
+
+test "two unlinked fragments are never averaged into one quarter" {
+  expect spliced(["2018-12 1, 2019-01 160, 2019-02 200", "2019-03 100, 2019-04 2"])
+    == ["2018-Q4 1.0 1*", "2019-Q1 180.0 1*", "2019-Q2 2.0 2*"]
+}
+
+test "a quarter's figure doesn't stand in for a month that's missing" {
+  texts = [
+    "2019Q1 50, 2019Q2 50",
+    "2019-03 100, 2019-04 100, 2019-05 100, 2019-06 100, 2019-07 100, 2019-08 100, 2019-09 100",
+  ]
+  expect spliced(texts, :year) == ["2019 100.0 2*"]
+}
