@@ -3,6 +3,7 @@ import ./figures { Figures }
 import ./paste { read_paste }
 import ./period { Period }
 import ./period_text { read_period }
+import ./series { Family, Inputs }
 import ./strand { Edition, Strand }
 
 pub fn at(text: Str) -> Period { read_period(text) else panic("{text} isn't a period") }
@@ -14,4 +15,14 @@ pub fn figures_of(text: Str) -> Figures {
 // A strand with no revisions, whose one source has the strand's id.
 pub fn strand_of(id: Int, text: Str) -> Strand {
   Strand(id, [Edition { source: id, issued: 0, figures: figures_of(text) }], :latest)
+}
+
+// Fragments with no revisions, whose ids count from 1.
+pub fn inputs_of(texts: [Str]) -> Inputs {
+  Inputs {
+    families: List.filled_by(texts.size, index => Family {
+      id: index + 1,
+      editions: [Edition { source: index + 1, issued: 0, figures: figures_of(texts[index]) }],
+    }),
+  }
 }

@@ -1,0 +1,165 @@
+// The whole pipeline, from fragments to a series. The claims on `build` are the rules of the brief.
+import json { Json }
+import ./adjust { Base }
+import ./bridge { Bridge }
+import ./figures { Figures }
+import ./joining { Joining, is_clean_cut }
+import ./links
+import ./overlap { Method }
+import ./period { Interval }
+import ./point { Point, has_each_period_once, moves_as_published, rescaling_keeps_movement }
+import ./ratio { Ratio }
+import ./splice { Keep }
+import ./strand { Edition, Strand, Vintage }
+
+pub data Choices {
+  interval: Interval = :quarter,
+  vintage: Vintage = :latest,
+  method: Method = :whole,
+  keep: Keep = :later,
+  is_real: Bool = false,
+  // With none, the first complete period is 100.
+  base_year: Int? = none,
+}
+
+pub Choices is Json
+
+// A fragment and its revisions.
+pub data Family { id: Int, editions: List<Edition> } where editions.size > 0
+
+pub data Inputs { families: List<Family>, bridges: List<Bridge> = [], prices: Figures? = none }
+
+pub type Series {
+  pub readonly interval: Interval,
+  pub readonly is_real: Bool,
+  pub readonly strands: List<Strand>,
+  pub readonly joining: Joining,
+  // There's a base for each group that has any points.
+  pub readonly bases: Map<Size, Base>,
+  pub readonly points: List<Point>,
+}
+
+// No figure is ever spread over finer periods, so the output is as coarse as its coarsest input.
+pub fn Inputs.finest_interval(self, is_real: Bool) -> Interval {
+  var finest = Interval.month
+  for family in @families {
+    finest = finest.coarser(family.editions[0].figures.interval())
+  }
+
+  if is_real and @prices is some(prices) { finest.coarser(prices.interval()) } else { finest }
+}
+
+pub fn build(inputs: Inputs, choices: Choices) -> Series {
+  // The strands are the fragments that were given.
+  claim result.strands.size == inputs.families.size
+  claim every family in inputs.families {
+    any strand in result.strands {
+      strand.id == family.id and is_permutation(strand.editions, family.editions)
+    }
+  }
+
+  // Rescaling never changes a percentage movement within a fragment.
+  claim every a in result.points {
+    every b in result.points {
+      every strand: Int {
+        if a.is_all_from(strand) and b.is_all_from(strand) { moves_as_published(a, b) }
+      }
+    }
+  }
+
+  // Fragments are only on one scale if overlaps or the analyst's own links connect them.
+  claim every link in result.joining.links {
+    link.is_founded(result.strands, inputs.bridges) and result.joining.honors(link)
+  }
+
+  claim every sides: List<Bool> {
+    if is_clean_cut(sides, result.strands.size, result.joining.links) {
+      result.joining.keeps_apart(sides)
+    }
+  }
+
+  // Each period that has a figure appears once, names its sources, and is marked if it's
+  // incomplete.
+  claim has_each_period_once(result.points)
+  claim every strand in result.strands {
+    every month: Int {
+      if strand.has(month) {
+        any point in result.points { point.period.start <= month < point.period.end() }
+      }
+    }
+  }
+
+  claim every point in result.points {
+    point.is_sourced(result.strands, result.joining.groups) and point.is_marked_truly()
+  }
+
+  interval = choices.interval.coarser(inputs.finest_interval(choices.is_real))
+  strands = strands_in_order(inputs.families, choices.vintage)
+  joined = joining.join(strands.size, links.candidates(strands, inputs.bridges, choices.method))
+  spliced = splice.splice(strands, joined, interval, choices.keep)
+  prices = if choices.is_real { inputs.prices } else { none }
+  (points, bases) = adjusted(spliced, prices, choices.base_year)
+  prove every i in 0..points.size {
+    every j in 0..points.size {
+      every strand: Int {
+        if points[i].is_all_from(strand) and points[j].is_all_from(strand) {
+          moves_as_published(points[i], points[j])
+        }
+      }
+    }
+  } by {
+    prove points[i].parts[0].strand == strand and points[j].parts[0].strand == strand
+    prove spliced[i].is_all_from(strand) and spliced[j].is_all_from(strand)
+    rescaling_keeps_movement(
+      points[i],
+      points[j],
+      spliced[i].value,
+      spliced[j].value,
+      joined.factors[strand],
+      bases[points[i].group].nominal,
+    )
+  }
+
+  Series { interval, is_real: prices is not none, strands, joining: joined, bases, points }
+}
+
+// A strand is later than another if it ends later, so a short one inside a long one is earlier.
+fn strands_in_order(families: [Family], vintage: Vintage) -> List<Strand> {
+  families
+    .map(family => Strand(family.id, family.editions, vintage))
+    .sorted_by(strand => (strand.last.end(), strand.first.start, strand.id))
+}
+
+fn adjusted(spliced: [Point], prices: Figures?, year: Int?) -> (List<Point>, Map<Size, Base>) {
+  claim result.0.size == spliced.size
+  claim every at, point in result.0 {
+    point.period == spliced[at].period
+      and point.group == spliced[at].group
+      and point.parts == spliced[at].parts
+      and result.1.get(point.group) is some(base)
+      and point.value.is_written_product(spliced[at].value, base.nominal)
+  }
+
+  deflated = spliced.map(point => Point {
+    ..point,
+    real: if prices is some(known) { adjust.real_value(point, known) } else { none },
+  })
+
+  var bases = Map<Size, Base>()
+  for group, points in deflated.group_by(point => point.group) {
+    bases[group] = adjust.base_for(points, year) else panic("a group has points")
+  }
+
+  (deflated.map(point => adjust.rebased(point, bases[point.group])), bases)
+}
+
+// What a strand's published figures are multiplied by in the series, before any inflation. It's
+// none if the strand is separate from the rest, and they have all of its periods.
+pub fn Series.factor_of(self, strand: Size) -> Ratio? {
+  @joining.factors[strand].times((try @bases.get(@joining.groups[strand])).nominal)
+}
+
+// The value that the analyst asked for, which is the real one if she's adjusting for inflation.
+pub fn Series.value_of(self, point: Point) -> read Ratio? {
+  if @is_real { point.real } else { point.value }
+}
