@@ -1,0 +1,71 @@
+// How far prices moved. A series falls into pieces where fragments aren't linked, and a trend is
+// only ever measured inside one.
+import ./period { Period }
+import ./point { Point }
+import ./series { Series }
+
+// `growth` is the last value over the first.
+pub data Trend { from: Period, to: Period, growth: F64 }
+
+pub fn Trend.change(self) -> F64 { @growth - 1.0 }
+
+// The steady yearly rate that would give the same change.
+pub fn Trend.yearly(self) -> F64 { @growth.pow(12.0 / F64(@to.start - @from.start)) - 1.0 }
+
+pub fn between(series: Series, from: Period, to: Period) -> Trend? {
+  // No change is reported across a break, or from an incomplete period.
+  claim if result is not none {
+    any a in series.points {
+      any b in series.points {
+        a.period == from
+          and b.period == to
+          and a.group == b.group
+          and a.is_complete()
+          and b.is_complete()
+      }
+    }
+  }
+
+  first = try series.points.first_where(point => point.period == from)
+  last = try series.points.first_where(point => point.period == to)
+  if first.group != last.group or from.start >= to.start { return none }
+  if not first.is_complete() or not last.is_complete() { return none }
+  Trend {
+    from,
+    to,
+    growth: (try series.value_of(last)).over(try series.value_of(first)).to_float(),
+  }
+}
+
+pub data Piece {
+  key group: Size,
+  first: Period,
+  last: Period,
+  size: Size,
+  base: Period,
+  trend: Trend?,
+}
+
+pub fn Piece.label(self) -> Text { period.span_label(@first, @last) }
+
+// In order of time.
+pub fn pieces(series: Series) -> List<Piece> {
+  series.points.group_by(point => point.group).map((group, points) => Piece {
+    group,
+    first: points[0].period,
+    last: points[points.size - 1].period,
+    size: points.size,
+    base: series.bases[group].period,
+    trend: overall(series, points),
+  })
+}
+
+// The piece that the headline is about. Of two that are as long, it's the later.
+pub fn longest(pieces: [Piece]) -> Piece? {
+  try pieces.max_by(piece => (piece.size, piece.last.start))
+}
+
+fn overall(series: Series, points: [Point]) -> Trend? {
+  firm = points.filter(point => point.is_complete() and series.value_of(point) is not none)
+  between(series, (try firm.first()).period, (try firm.last()).period)
+}
