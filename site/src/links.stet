@@ -10,6 +10,10 @@ pub type Basis = overlap(List<Shared>) | supplied(Bridge)
 // are on the later one's scale.
 pub data Link { earlier: Size, later: Size, factor: Ratio, basis: Basis }
 
+pub fn Link.joins(self, a: Size, b: Size) -> Bool {
+  (@earlier, @later) == (a, b) or (@earlier, @later) == (b, a)
+}
+
 // Whether the two strands really share periods, or else the analyst really gave this link.
 pub spec fn Link.is_founded(self, strands: [Strand], bridges: [Bridge]) -> Bool {
   @earlier < strands.size and @later < strands.size and match @basis {

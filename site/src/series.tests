@@ -57,3 +57,72 @@ test "yearly inflation makes the real series yearly, and leaves the other alone"
   expect build(inputs, Choices { interval: :month, is_real: true }).interval == :year
   expect build(inputs, Choices { interval: :month }).interval == :month
 }
+
+// A report of a market over up to 12 periods of 2000 to 2003, on a scale of its own.
+type Start = Int where 0 <= it < 36
+type Length = Int where 1 <= it <= 12
+type Scale = Int where 1 <= it <= 50
+data Report { start: Start, length: Length, scale: Scale, is_quarterly: Bool, hole: Length? }
+
+// The market's true price, which moves unevenly. A quarter's average is a whole number.
+fn true_price(month: Int) -> Int { 3 * (100 + month % 1000 + month * month % 17) }
+
+fn true_mean(months: [Int]) -> Ratio { Ratio(months.sum(true_price), months.size) }
+
+fn Report.periods(self) -> List<period.Period> {
+  interval: Interval = if @is_quarterly { :quarter } else { :month }
+  first = 2000 * 12 + @start
+  all = period.covering(first, first + 47, interval)
+  all[..@length].filter(it => all.find(it) != @hole)
+}
+
+fn Report.text(self) -> Text {
+  @periods()
+    .map(it => "{it.code()} {it.months().sum(true_price) / it.months().size * @scale}")
+    .join(", ")
+}
+
+fn Report.meets(self, other: Report) -> Bool {
+  months = other.periods().flat_map(it => it.months())
+  @periods().any(
+    it => (@is_quarterly or not other.is_quarterly) and it.months().all(month => months.has(month))
+  )
+}
+
+fn reachable(reports: [Report], from: Int) -> List<Int> {
+  var found: List<Int> = [from]
+  for _ in reports {
+    for index, report in reports {
+      if not found.has(index)
+          and found.any(at => report.meets(reports[at]) or reports[at].meets(report)) {
+        found.push(index)
+      }
+    }
+  }
+
+  found
+}
+
+test "reports of one market splice back into its true prices, just where they connect" (
+  drawn: List<Report>,
+  interval: Interval,
+  method: Method,
+  keep: Keep,
+) {
+  reports = drawn.first_items(5)
+  texts = reports.map(report => report.text())
+  series = build(inputs_of(texts.map(text => text[..])), Choices { interval, method, keep })
+
+  for a, strand in series.strands {
+    connected = reachable(reports, strand.id - 1)
+    for b, other in series.strands {
+      expect (series.joining.groups[a] == series.joining.groups[b]) == connected.has(other.id - 1)
+    }
+  }
+
+  var scales = Map<Size, Text>()
+  for point in series.points {
+    scale = point.value.over(true_mean(point.parts.map(part => part.month))).to_fixed(30)
+    expect scales.get_or_insert(point.group, scale) == scale
+  }
+}
