@@ -1,0 +1,30 @@
+import ./helpers { at }
+import ./study { Details, Study }
+
+fn pasted() -> Study {
+  var study = Study()
+  study.add(Details { name: "Recent", text: "2010 1" })
+  study.add(Details { name: "Old", text: "2001 1" })
+  study.add(Details { name: "Undated", text: "2001 4", revises: 2 })
+  study.add(Details { name: "Second", text: "2001 3", published: at("2003-01"), revises: 2 })
+  study.add(Details { name: "First", text: "2001 2", published: at("2002-01"), revises: 2 })
+  study
+}
+
+fn editions(study: Study) -> List<List<Int>> {
+  families_of(read_sources(study.fragments)).map(family => family.editions.map(it => it.source))
+}
+
+test "sources are in order of time, and revisions in order of publication" {
+  expect read_sources(pasted().fragments).map(it => Text(it.name()))
+    == ["Old", "First", "Second", "Undated", "Recent"]
+}
+
+test "a fragment is left out if it's unticked, unreadable, or not of its original's interval" {
+  var study = pasted()
+  expect editions(study) == [[2, 5, 4, 3], [1]]
+  study.set_used(2, false)
+  study.update(3, Details { name: "Undated", text: "2001Q1 4", revises: 2 })
+  study.update(4, Details { name: "Second", text: "2001 x", revises: 2 })
+  expect editions(study) == [[5], [1]]
+}

@@ -1,0 +1,106 @@
+// A study is everything that the analyst has pasted and chosen. It's what is saved.
+import json { Json }
+import ./bridge { Bridge }
+import ./period { Period }
+import ./series { Choices }
+
+pub const color_count = 8
+
+// What the analyst says about a fragment. `text` is kept just as she pasted it.
+pub data Details {
+  name: Text,
+  text: Text,
+  published: Period? = none,
+  // The id of the original, if this is a revision.
+  revises: Int? = none,
+}
+
+pub data Fragment { key id: Int, color: Int, details: Details, is_used: Bool = true }
+
+// The id of the fragment's strand, which is that of its original.
+pub fn Fragment.family(self) -> Int { @details.revises else @id }
+
+pub data Inflation { name: Text, text: Text }
+
+pub type Study {
+  pub title: Text = "",
+  pub readonly fragments: List<Fragment> = [],
+  pub readonly bridges: List<Bridge> = [],
+  pub inflation: Inflation? = none,
+  pub choices: Choices = Choices {},
+  next_id: Int,
+}
+  // A period names its sources by their ids, so no two fragments have the same one.
+  claim every fragment in @fragments { fragment.id < @next_id }
+  // allow(slow-guard): Fragments are pasted one at a time, so there are dozens at most.
+  claim every later in 0..@fragments.size {
+    every earlier in 0..later { @fragments[earlier].id != @fragments[later].id }
+  }
+
+pub Study is Json
+
+pub fn Study.new() -> Study { Study { next_id: 1 } }
+
+pub fn Study.fragment(self, id: Int) -> read Fragment? { @fragments.first_where(it => it.id == id) }
+
+pub fn Study.add(edit self, details: Details) -> ignorable Int {
+  colors = List.filled_by(color_count, index => index + 1)
+  color = colors.min_by(color => @fragments.count(it => it.color == color)) else 1
+  @fragments.push(Fragment { id: @next_id, color, details })
+  @next_id += 1
+  @next_id - 1
+}
+
+// Another tab may have removed the fragment while it was being edited, and then it's added again.
+pub fn Study.update(edit self, id: Int, details: Details) {
+  if @fragments.find_where(it => it.id == id) is some(position) {
+    @fragments[position].details = details
+    if details.revises is some(original) { @move_bridges(id, original) }
+  } else {
+    @add(details)
+  }
+}
+
+pub fn Study.set_used(edit self, id: Int, is_used: Bool) {
+  if @fragments.find_where(it => it.id == id) is some(position) {
+    @fragments[position].is_used = is_used
+  }
+}
+
+// If the fragment has revisions, the first of them takes its place, and its links.
+pub fn Study.remove(edit self, id: Int) {
+  @fragments.retain(it => it.id != id)
+  heir = @fragments.filter(it => it.details.revises == id).min_by(it => it.edition_order())?.id
+  if heir is some(original) {
+    for edit fragment in @fragments {
+      if fragment.details.revises != id { continue }
+      fragment.details.revises = if fragment.id == original { none } else { original }
+    }
+
+    @move_bridges(id, original)
+  }
+
+  @bridges.retain(bridge => bridge.earlier != id and bridge.later != id)
+}
+
+// An original comes before its revisions, which go by date. One with no date counts as the newest.
+pub fn Fragment.edition_order(self) -> (Bool, Int, Int) {
+  (@details.revises is not none, @details.published?.start else Int.max_value(), @id)
+}
+
+fn Study.move_bridges(edit self, from: Int, to: Int) {
+  for edit bridge in @bridges {
+    if bridge.earlier == from { bridge.earlier = to }
+    if bridge.later == from { bridge.later = to }
+  }
+}
+
+// Two strands have at most one link of the analyst's, so this replaces any that they had.
+pub fn Study.link(edit self, bridge: Bridge) {
+  @unlink(bridge)
+  @bridges.push(bridge)
+}
+
+pub fn Study.unlink(edit self, bridge: Bridge) {
+  @bridges.retain(it => (it.earlier, it.later) != (bridge.earlier, bridge.later))
+}

@@ -1,0 +1,41 @@
+import ./helpers { at }
+
+fn bridge(earlier: Int, later: Int, note: Str = "") -> Bridge {
+  Bridge { earlier, from: at("2001"), later, to: at("2005"), jump: :same_base, note }
+}
+
+fn with_revisions() -> Study {
+  var study = Study()
+  study.add(Details { name: "Original", text: "2001 1" })
+  study.add(Details { name: "Second", text: "2001 3", published: at("2003-01"), revises: 1 })
+  study.add(Details { name: "First", text: "2001 2", published: at("2002-01"), revises: 1 })
+  study.add(Details { name: "Other", text: "2005 1" })
+  study.link(bridge(1, 4))
+  study
+}
+
+test "when an original is removed, its first revision takes its place and its link" {
+  var study = with_revisions()
+  study.remove(1)
+  expect study.fragments.map(it => it.details.revises) == [some(3), none, none]
+  expect study.bridges == [bridge(3, 4)]
+}
+
+test "a fragment's links go with it, and its color is used again, but not its id" {
+  var study = with_revisions()
+  study.remove(4)
+  expect study.bridges.is_empty()
+  expect study.add(Details { name: "New", text: "" }) == 5 and study.fragment(5)?.color == 4
+}
+
+test "a second link between two strands replaces the first" {
+  var study = with_revisions()
+  study.link(bridge(1, 4, note: "again"))
+  expect study.bridges == [bridge(1, 4, note: "again")]
+}
+
+test "a study reads back from its file, unless two fragments have one id" {
+  text = json.encode(with_revisions())
+  expect json.try_decode<Study>(text) == with_revisions()
+  expect json.try_decode<Study>(text.replace(`"id":2`, `"id":1`)) is none
+}
