@@ -1,0 +1,70 @@
+// The output, a period to a row.
+import fields
+import extra/data_table { Column }
+import ../point { Point }
+import ../wording
+import ../workspace
+import ./source_name { SourceName }
+
+// The fields are what the table sorts and searches by.
+pub data Row {
+  position: Int,
+  start: Int,
+  period: Text,
+  index: F64,
+  real: F64?,
+  sources: Text,
+  notes: Text,
+}
+
+pub Row is fields.Fields
+
+fn row_for(position: Int, point: Point) -> Row {
+  Row {
+    position,
+    start: point.period.start,
+    period: point.period.label(),
+    index: point.value.to_float(),
+    real: point.real?.to_float(),
+    sources: point.sources().map(id => workspace.name_of(id)).join(", "),
+    notes: if point.is_complete() { "" } else { "Incomplete: {wording.lacking(point)}" },
+  }
+}
+
+fn columns_for(is_real: Bool, has_breaks: Bool) -> List<Column> {
+  [
+    data_table.column("start", "Period", searchable: false, also_shows: ["period"]),
+    data_table.column("index", "Index", searchable: false),
+    data_table.column("real", "After inflation", searchable: false),
+    data_table.column("base", "Base", has_data: false),
+    data_table.column("sources", "Sources"),
+    data_table.column("notes", "Notes"),
+  ].filter(column => (is_real or column.field != "real") and (has_breaks or column.field != "base"))
+}
+
+pub view SeriesTable() {
+  live points = workspace.series.points
+  live rows = List.filled_by(@points.size, position => row_for(position, @points[position]))
+  live columns = columns_for(workspace.series.is_real, workspace.pieces.size > 1)
+  live table =
+    data_table.table(@rows, row => row.period, @columns, default_sort: "start", is_paged: false)
+
+  <data_table.Search table={@table} label="Search periods, sources and notes"/>
+  <data_table.Table table={@table} label="The spliced series" class="series-table" cards={false}>
+    view cell(row, field) {
+      point = @points.get(row.position) else return
+      match field {
+        "start" => "{row.period}"
+        "index" => "{point.value.to_fixed(2)}"
+        "real" => if point.real is some(real) {
+          "{real.to_fixed(2)}"
+        } else {
+          <span class="muted">"no inflation figure"</span>
+        }
+        "base" => "{wording.base_label(workspace.series.bases[point.group].period)}"
+        "sources" => for id in point.sources() { <SourceName id={id}/> }
+        else => if not row.notes.is_empty() { <span class="badge warning">{row.notes}</span> }
+      }
+    }
+  </data_table.Table>
+}

@@ -1,0 +1,38 @@
+// How figures are put into words, on the page and in what it exports.
+import ./period { Period, month_names }
+import ./point { Point }
+import ./ratio { Ratio }
+
+// A fraction as a percentage with its sign, such as "+12.5%".
+pub fn signed_percent(fraction: F64, places: Size = 1) -> Text {
+  "{signed(fraction * 100.0, places)}%"
+}
+
+pub fn percent(fraction: F64) -> Text { "{(fraction.abs() * 100.0).to_fixed(1)}%" }
+
+// A number that rounds to zero has no sign.
+pub fn signed(number: F64, places: Size = 1) -> Text {
+  digits = number.abs().to_fixed(places)
+  if digits == F64(0).to_fixed(places) { return digits }
+  if number < 0.0 { "−{digits}" } else { "+{digits}" }
+}
+
+// Four places, or as many more as a small factor needs to show four digits.
+pub fn factor(ratio: Ratio) -> Text {
+  zeros = (-ratio.to_float().log10()).floor().to_int_clamped(0, 20)
+  ratio.to_fixed(4 + zeros)
+}
+
+// As in "Jan, Feb and Mar".
+pub fn listed(items: [Text]) -> Text {
+  last = items.last() else return ""
+  if items.size == 1 { last } else { "{items[..items.size - 1].join(", ")} and {last}" }
+}
+
+// Which months an incomplete period lacks, as in "lacks Feb and Mar".
+pub fn lacking(point: Point) -> Text {
+  months = point.missing_months().map(month => Text(month_names[month % 12].first_bytes(3)))
+  if months.size > 3 { "only {point.parts.size} of 12 months" } else { "lacks {listed(months)}" }
+}
+
+pub fn base_label(base: Period) -> Text { "{base.label()} = 100" }

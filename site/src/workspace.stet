@@ -1,0 +1,58 @@
+// The study that's open, and all that follows from it. It's saved in the browser at each change.
+import storage
+import extra/undo
+import ./example { example_study }
+import ./paste { read_paste }
+import ./seams { seams_of }
+import ./series { Choices, Inputs, build }
+import ./sources { families_of, read_sources }
+import ./study { Study }
+import ./trend
+
+var history = undo.History<Study>.new(max_steps: 200)
+
+// Undo would erase what another tab has done, so its history ends there.
+live store = storage.slot("study", example_study(), on.outside_change: @history.clear())
+
+pub live study = @store.value
+pub live choices = @study.choices
+pub live can_undo = @history.can_undo()
+pub live can_redo = @history.can_redo()
+
+live fragments = @study.fragments
+live inflation_text = @study.inflation?.text
+pub live sources = read_sources(@fragments)
+pub live prices = read_paste(@inflation_text else "").figures
+
+pub live inputs = Inputs {
+  families: families_of(@sources),
+  bridges: @study.bridges,
+  prices: @prices,
+}
+
+pub live series = build(@inputs, @choices)
+pub live pieces = trend.pieces(@series)
+pub live seams = seams_of(@series)
+
+// Makes a change that Undo can take back.
+pub fn change(make_change: pure fn(edit Study)) {
+  before = copy @study
+  @store.change(it => make_change(edit it))
+  if @study != before { @history.record(before) }
+}
+
+pub fn choose(next: Choices) { change(it => it.choices = next) }
+
+pub fn undo_change() {
+  var restored = copy @study
+  if @history.undo(edit restored) { @store.set(restored) }
+}
+
+pub fn redo_change() {
+  var restored = copy @study
+  if @history.redo(edit restored) { @store.set(restored) }
+}
+
+pub fn name_of(id: Int) -> Text { @study.fragment(id)?.details.name else "" }
+
+pub fn color_of(id: Int) -> Int { @study.fragment(id)?.color else 1 }
