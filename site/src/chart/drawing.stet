@@ -1,0 +1,115 @@
+// The lines and marks of the main chart, worked out from a series.
+import ../figures { Figures, level_unit }
+import ../point { Point }
+import ../series { Series }
+import ./axes { Scale, Spot, Timeline, path_through }
+
+pub data Line { source: Int, path: Text }
+
+pub data Drawing {
+  timeline: Timeline,
+  scale: Scale,
+  // Each fragment in full, at its own interval.
+  fragments: List<Line>,
+  // The output, cut wherever its source changes.
+  stretches: List<Line>,
+  // The output before inflation, if it's being adjusted.
+  nominal: Text,
+  incomplete: List<Spot>,
+}
+
+data Trace { source: Int, figures: Figures, factor: F64 }
+
+fn Trace.value_at(self, month: Int) -> F64? {
+  F64(try @figures.level_at(month)) / F64(level_unit) * @factor
+}
+
+// With `as_published`, the fragments are left on their own bases.
+pub fn draw(series: Series, as_published: Bool) -> Drawing? {
+  timeline =
+    Timeline.of_years((try series.points.first()).period, (try series.points.last()).period)
+  traces = traces_of(series, as_published)
+  var values =
+    traces.flat_map(it => it.figures.periods().filter_map(period => it.value_at(period.start)))
+  if not as_published {
+    values.append(series.points.filter_map(point => point.real?.to_float()))
+  }
+
+  scale = Scale.around(values)
+
+  var drawing = Drawing {
+    timeline,
+    scale,
+    fragments: [],
+    stretches: [],
+    nominal: "",
+    incomplete: [],
+  }
+
+  drawing.fragments = traces.map(it => drawing.line_of(it))
+  drawing.stretches = drawing.stretches_of(series)
+  drawing.incomplete = series.points
+    .filter(point => not point.is_complete())
+    .filter_map(point => drawing.spot_of(series, point))
+  if series.is_real { drawing.nominal = drawing.nominal_path(series.points) }
+  drawing
+}
+
+fn traces_of(series: Series, as_published: Bool) -> List<Trace> {
+  var traces = List<Trace>()
+  for position, strand in series.strands {
+    factor = if as_published { 1.0 } else { series.factor_of(position)?.to_float() else continue }
+    for edition in strand.editions {
+      traces.push(Trace { source: edition.source, figures: edition.figures, factor })
+    }
+  }
+
+  traces
+}
+
+pub fn Drawing.spot_of(self, series: Series, point: Point) -> Spot? {
+  Spot { x: @timeline.middle(point.period), y: @scale.y((try series.value_of(point)).to_float()) }
+}
+
+fn Drawing.line_of(self, trace: Trace) -> Line {
+  spots = trace.figures.periods().map(period => {
+    trace.value_at(period.start)
+      .map(value => Spot { x: @timeline.middle(period), y: @scale.y(value) })
+  })
+
+  Line { source: trace.source, path: path_through(spots) }
+}
+
+// A line is never drawn over a missing period, or from one scale to another.
+fn is_continuous(before: Point, after: Point) -> Bool {
+  before.group == after.group and before.period.end() == after.period.start
+}
+
+fn Drawing.stretches_of(self, series: Series) -> List<Line> {
+  var stretches = List<(Int, List<Spot?>)>()
+  for position, point in series.points {
+    source = point.parts[0].reading.source
+    lead_in = if series.points.get(position - 1) is some(before) and is_continuous(before, point) {
+      @spot_of(series, before)
+    } else {
+      none
+    }
+
+    if stretches.last()?.0 != source or lead_in is none { stretches.push((source, [lead_in])) }
+    stretches[stretches.size - 1].1.push(@spot_of(series, point))
+  }
+
+  stretches
+    .map(((source, spots)) => Line { source, path: path_through(spots) })
+    .filter(line => not line.path.is_empty())
+}
+
+fn Drawing.nominal_path(self, points: [Point]) -> Text {
+  var spots = List<Spot?>()
+  for position, point in points {
+    if position > 0 and not is_continuous(points[position - 1], point) { spots.push(none) }
+    spots.push(Spot { x: @timeline.middle(point.period), y: @scale.y(point.value.to_float()) })
+  }
+
+  path_through(spots)
+}
