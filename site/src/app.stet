@@ -1,10 +1,18 @@
+import icons { Icon }
+import ./views/chart { Chart }
 import ./views/headline { Headline }
 import ./views/series_table { SeriesTable }
 
 view Page() {
-  <main class="flow">
-    <h1>"Price Series Splicer"</h1>
-    <Headline/>
-    <SeriesTable/>
-  </main>
+  <div class="app">
+    <header class="top-bar">
+      <h1><Icon name={icons.spline}/>"Price Series Splicer"</h1>
+    </header>
+    <aside class="pipeline" aria-label="Fragments and steps"></aside>
+    <main class="result">
+      <Headline/>
+      <Chart/>
+      <SeriesTable/>
+    </main>
+  </div>
 }

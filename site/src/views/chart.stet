@@ -1,0 +1,78 @@
+// The main chart. Its lines are an SVG that stretches to fit, and its words and dots are HTML
+// placed by percentages, so that they stay sharp at any width.
+import ../chart/axes { Timeline }
+import ../chart/drawing { Drawing, draw }
+import ../wording
+import ../workspace
+import ./lanes { Lanes }
+
+pub view Chart() {
+  var as_published = false
+  live drawn = draw(workspace.series, @as_published)
+
+  drawing = @drawn else return
+
+  <figure class="chart" class.published={@as_published} class.real={workspace.series.is_real}>
+    <figcaption class="row">
+      <div class="segmented" role="group" aria-label="Show the fragments">
+        <button aria-pressed={@as_published} on.click={@as_published = true}>"As published"</button>
+        <button aria-pressed={not @as_published} on.click={@as_published = false}>"Spliced"</button>
+      </div>
+      <small class="muted end">{caption(@as_published)}</small>
+    </figcaption>
+    <div class="plot">
+      for tick in drawing.scale.ticks() {
+        <div class="tick" class.hundred={tick.label == "100"} style.top="{tick.y}%">
+          <span>{tick.label}</span>
+        </div>
+      }
+      <Lines drawing={drawing}/>
+      for index, spot in drawing.incomplete key index {
+        <span class="incomplete-dot" style.left="{spot.x}%" style.top="{spot.y}%"></span>
+      }
+    </div>
+    <Years timeline={drawing.timeline}/>
+    <Lanes timeline={drawing.timeline}/>
+  </figure>
+}
+
+fn caption(as_published: Bool) -> Text {
+  if as_published {
+    return "Each fragment on its own base. On this log scale, splicing only slides them."
+  }
+
+  series = workspace.series
+  notes = [
+    if workspace.pieces.size == 1 {
+      wording.base_label(workspace.pieces[0].base)
+    } else {
+      "Each piece has its own base"
+    },
+    "log scale",
+    if series.is_real { "dashes are before inflation" } else { "" },
+    if series.points.all(point => point.is_complete()) {
+      ""
+    } else {
+      "○ incomplete {series.interval.noun}"
+    },
+  ]
+  notes.filter(note => not note.is_empty()).join(" · ")
+}
+
+view Lines(drawing: Drawing) {
+  <svg viewBox="0 0 100 100" preserveAspectRatio="none" aria-hidden="true">
+    for line in drawing.fragments key line.source {
+      <path class="fragment-line color-{workspace.color_of(line.source)}" d={line.path}/>
+    }
+    <path class="nominal-line" d={drawing.nominal}/>
+    for index, line in drawing.stretches key index {
+      <path class="series-line color-{workspace.color_of(line.source)}" d={line.path}/>
+    }
+  </svg>
+}
+
+pub view Years(timeline: Timeline) {
+  <div class="years" aria-hidden="true">
+    for year in timeline.years() { <span style.left="{timeline.x(year * 12)}%">"{year}"</span> }
+  </div>
+}

@@ -1,0 +1,21 @@
+import test_tabs { BrowserTab, css, open_tab }
+
+with test_tabs
+
+fn ticks(tab: BrowserTab) -> List<Text> { tab.texts(css(".chart .tick")) }
+
+test "the chart draws every fragment, and marks the two incomplete quarters" {
+  tab = open_tab("/")
+  expect tab.count(css(".fragment-line")) == 6 and tab.count(css(".incomplete-dot")) == 2
+  expect ticks(tab) == ["100", "120", "140", "160", "180", "200", "220"]
+  tab.click("As published")
+  expect ticks(tab) == ["100", "110", "120", "130"]
+}
+
+test "a lane is solid only where its fragment is used" {
+  tab = open_tab("/")
+
+  // The bulletin covers 2005 to 2011 and is used until 2009, on a timeline of 2001 to 2025.
+  expect tab.attribute(css(".lane.color-2 .covered"), "style") == "left: 16%; width: 28%;"
+  expect tab.attribute(css(".lane.color-2 .used"), "style") == "left: 16%; width: 20%;"
+}

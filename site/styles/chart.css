@@ -1,0 +1,75 @@
+/* The plot, its years and its lanes share a margin, so that they share a timeline. */
+.chart { margin: 0; font-size: 0.78rem; font-variant-numeric: tabular-nums; }
+.chart figcaption { font-size: var(--font-size); }
+.plot, .years, .lanes, .lane-key { position: relative; margin-inline: 2.6rem 0.6rem; }
+
+.plot {
+  height: clamp(15rem, 36vh, 26rem);
+  margin-top: 1rem;
+  border-bottom: 1px solid var(--input);
+}
+
+.plot svg { position: absolute; inset: 0; width: 100%; height: 100%; overflow: visible; }
+
+.plot path {
+  fill: none;
+  stroke: var(--color);
+  stroke-linecap: round;
+  stroke-linejoin: round;
+  vector-effect: non-scaling-stroke;
+}
+
+.fragment-line { stroke-width: 1.25; opacity: 0.5; }
+.series-line { stroke-width: 3; }
+.nominal-line { --color: var(--muted-foreground); stroke-width: 1.5; stroke-dasharray: 4 5; }
+.real .fragment-line { opacity: 0; }
+.published .fragment-line { stroke-width: 2.25; opacity: 1; }
+.published :is(.series-line, .nominal-line, .incomplete-dot) { opacity: 0; }
+
+.tick { position: absolute; inset-inline: 0; border-top: 1px solid var(--border); }
+.tick.hundred { border-top-color: var(--input); }
+.tick span {
+  position: absolute;
+  right: calc(100% + 0.5rem);
+  translate: 0 -55%;
+  color: var(--muted-foreground);
+  white-space: nowrap;
+}
+
+.incomplete-dot {
+  position: absolute;
+  width: 10px;
+  height: 10px;
+  translate: -50% -50%;
+  border: 2px solid var(--foreground);
+  border-radius: 50%;
+  background: var(--background);
+}
+
+.years { height: 1.6rem; color: var(--muted-foreground); }
+.years span { position: absolute; padding: 0.3rem 0 0 0.3rem; border-left: 1px solid var(--input); line-height: 1; }
+
+.lane { position: relative; height: 1.55rem; }
+.lane i { position: absolute; bottom: 0; height: 6px; min-width: 2px; }
+.lane-name {
+  position: absolute;
+  bottom: 6px;
+  max-width: 55%;
+  overflow: hidden;
+  text-overflow: ellipsis;
+  white-space: nowrap;
+}
+
+.lane .used, .lane-key .used::before { background: var(--color); }
+.lane .covered, .lane-key .covered::before { background: color-mix(in srgb, var(--color) 28%, transparent); }
+
+.lane-key { --color: var(--muted-foreground); display: flex; gap: 1rem; margin-top: 0.5rem; color: var(--color); }
+.lane-key span::before { content: ""; display: inline-block; width: 1.1rem; height: 6px; margin: 0 0.4rem 1px 0; }
+
+/* Fragments slide between their own bases and the series, which then fades in over them. */
+@media (prefers-reduced-motion: no-preference) {
+  .fragment-line { transition: d 0.7s ease-in-out, opacity 0.7s, stroke-width 0.7s; }
+  .tick { transition: top 0.7s ease-in-out; }
+  .series-line, .nominal-line, .incomplete-dot { transition: opacity 0.3s 0.55s; }
+  .published :is(.series-line, .nominal-line, .incomplete-dot) { transition: none; }
+}
