@@ -1,5 +1,6 @@
 @import "stet/look";
 @import "./styles/chart.css";
+@import "./styles/pipeline.css";
 
 @palette { color: #1f5f7a; gray: warm }
 
@@ -76,7 +77,7 @@
   padding: 1.1rem 2rem 3rem;
 }
 
-.headline h2 { font-size: clamp(1.4rem, 2.4vw, 2rem); font-weight: 400; line-height: 1.2; }
+.headline h2 { font-size: clamp(1.4rem, 2.4vw, 2rem); font-family: var(--font-heading); font-weight: 400; line-height: 1.2; }
 .headline strong { color: var(--primary-text); font-weight: 700; }
 .headline p { margin-top: 0.35rem; font-size: 1rem; }
 

@@ -2,13 +2,16 @@ import icons { Icon }
 import ./views/chart { Chart }
 import ./views/headline { Headline }
 import ./views/series_table { SeriesTable }
+import ./views/steps { Steps }
 
 view Page() {
   <div class="app">
     <header class="top-bar">
       <h1><Icon name={icons.spline}/>"Price Series Splicer"</h1>
     </header>
-    <aside class="pipeline" aria-label="Fragments and steps"></aside>
+    <aside class="pipeline" aria-label="Fragments and steps">
+      <Steps/>
+    </aside>
     <main class="result">
       <Headline/>
       <Chart/>

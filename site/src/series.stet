@@ -163,3 +163,12 @@ pub fn Series.factor_of(self, strand: Size) -> Ratio? {
 pub fn Series.value_of(self, point: Point) -> read Ratio? {
   if @is_real { point.real } else { point.value }
 }
+
+// The years that some piece has every period of, and so could be its base.
+pub fn Series.base_years(self) -> List<Int> {
+  firm = @points.filter(point => point.is_complete() and @value_of(point) is not none)
+  firm
+    .chunks_by(point => (point.group, point.period.year()))
+    .filter(year => year.size * @interval.months == 12)
+    .map(year => year[0].period.year())
+}

@@ -36,3 +36,7 @@ pub fn lacking(point: Point) -> Text {
 }
 
 pub fn base_label(base: Period) -> Text { "{base.label()} = 100" }
+
+pub fn capitalized(word: Str) -> Text {
+  word.first_bytes(1).upper_ascii() + word[word.first_bytes(1).size..]
+}

@@ -1,0 +1,55 @@
+// What each step of the pipeline did, in a sentence or two.
+import ./series { Series }
+import ./strand { Revision }
+import ./wording
+
+pub fn of_alignment(series: Series) -> Text {
+  noun = series.interval.noun
+  averaged =
+    series.strands.filter(it => it.interval() != series.interval).sum(it => it.editions.size)
+  incomplete = series.points.count(point => not point.is_complete())
+  sentences([
+    if averaged == 0 {
+      "Nothing needs averaging."
+    } else {
+      "{counted(averaged, "fragment")} averaged into {noun}s."
+    },
+    if incomplete == 0 { "" } else { "{counted(incomplete, noun)} incomplete." },
+  ])
+}
+
+pub fn of_revisions(series: Series) -> Text {
+  if series.strands.all(it => it.editions.size == 1) { return "No fragment has a revision." }
+  revisions = series.strands.flat_map(strand => strand.revisions())
+  largest = revisions.map(size_of).max() else return "The editions agree wherever they meet."
+  periods = series.strands.sum(strand => Set.of(strand.revisions().map(it => it.period)).size)
+  "{counted(periods, "figure")} revised, by up to {wording.percent(largest)}."
+}
+
+// As a fraction of the smaller figure, so that it's the same whichever edition is kept.
+pub fn size_of(revision: Revision) -> F64 {
+  (a, b) = (revision.kept.level, revision.set_aside.level)
+  F64(max(a, b)) / F64(min(a, b)) - 1.0
+}
+
+pub fn of_joins(series: Series) -> Text {
+  links = series.joining.links
+  overlaps = links.count(link => link.basis is :overlap(_))
+  pieces = Set.of(series.joining.groups).size
+  sentences([
+    if overlaps == 0 { "No fragments overlap." } else { "{counted(overlaps, "overlap")} used." },
+    if pieces > 1 { "The series is in {pieces} pieces, which nothing connects." } else { "" },
+  ])
+}
+
+pub fn of_inflation(series: Series) -> Text {
+  if not series.is_real { return "" }
+  unknown = series.points.count(point => point.real is none)
+  if unknown == 0 { return "It covers the whole series." }
+  "{counted(unknown, series.interval.noun)} not covered by it, and left without a real value."
+}
+
+// As in "1 fragment is" or "2 fragments are".
+fn counted(count: Int, noun: Str) -> Text { count.with_noun("{noun} is", "{noun}s are") }
+
+fn sentences(parts: [Text]) -> Text { parts.filter(part => not part.is_empty()).join(" ") }

@@ -1,0 +1,45 @@
+import test_tabs { BrowserTab, css, open_tab }
+
+with test_tabs
+
+fn headline(tab: BrowserTab) -> Text { tab.texts(css(".headline h2")).join("") }
+
+test "each step says what it did to the example" {
+  expect open_tab("/").texts(css(".step p")) == [
+    "3 fragments are averaged into quarters. 2 quarters are incomplete. Quarterly figures are never split.",
+    "24 figures are revised, by up to 1.9%.",
+    "3 overlaps are used. The series is in 2 pieces, which nothing connects.",
+    "By “Consumer prices”.",
+  ]
+}
+
+test "the series can be yearly, but quarters can't become months" {
+  tab = open_tab("/")
+  expect tab.is_disabled("Monthly")
+  tab.click("Yearly")
+  expect headline(tab) == "Prices rose 114.4% from 2005 to 2024"
+}
+
+test "the choices of revision and overlap change the trend, and outlast a reload" {
+  tab = open_tab("/")
+  tab.click("First published")
+  expect headline(tab) == "Prices rose 116.9% from 2005 Q1 to 2024 Q4"
+  tab.type("Match on", "First shared period")
+  tab.reload()
+  expect headline(tab) == "Prices rose 117.3% from 2005 Q1 to 2024 Q4"
+}
+
+test "inflation is taken out of the trend, and the base year leaves it alone" {
+  tab = open_tab("/")
+  tab.click("Adjust for inflation")
+  expect headline(tab) == "After inflation, prices rose 43.1% from 2005 Q1 to 2024 Q4"
+  tab.type("100 is", "Average of 2015")
+  expect headline(tab) == "After inflation, prices rose 43.1% from 2005 Q1 to 2024 Q4"
+}
+
+test "only complete years are offered as the base" {
+  tab = open_tab("/")
+  years =
+    tab.texts(css(".step option")).filter_map(text => text.strip_prefix("Average of ")?.to_int())
+  expect years.size == 22 and not [2004, 2023, 2025].any(year => years.has(year))
+}
