@@ -7,6 +7,9 @@ pub const level_unit = 1_000_000
 // An index figure in millionths. The limit lets four centuries of months add up in an Int.
 pub type Level = Int where 1 <= it <= 1_000_000_000 * level_unit
 
+// How far apart two figures are, as a fraction of the smaller.
+pub fn difference(a: Level, b: Level) -> F64 { F64(max(a, b)) / F64(min(a, b)) - 1.0 }
+
 // There's one slot for each period from `first` to `last`, which is empty if it has no figure.
 pub data Figures { first: Period, last: Period, levels: List<Level?> }
 

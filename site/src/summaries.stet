@@ -1,6 +1,6 @@
 // What each step of the pipeline did, in a sentence or two.
+import ./figures { difference }
 import ./series { Series }
-import ./strand { Revision }
 import ./wording
 
 pub fn of_alignment(series: Series) -> Text {
@@ -21,15 +21,9 @@ pub fn of_alignment(series: Series) -> Text {
 pub fn of_revisions(series: Series) -> Text {
   if series.strands.all(it => it.editions.size == 1) { return "No fragment has a revision." }
   revisions = series.strands.flat_map(strand => strand.revisions())
-  largest = revisions.map(size_of).max() else return "The editions agree wherever they meet."
+  largest = revisions.map(it => difference(it.kept.level, it.set_aside.level)).max() else return "The editions agree wherever they meet."
   periods = series.strands.sum(strand => Set.of(strand.revisions().map(it => it.period)).size)
   "{counted(periods, "figure")} revised, by up to {wording.percent(largest)}."
-}
-
-// As a fraction of the smaller figure, so that it's the same whichever edition is kept.
-pub fn size_of(revision: Revision) -> F64 {
-  (a, b) = (revision.kept.level, revision.set_aside.level)
-  F64(max(a, b)) / F64(min(a, b)) - 1.0
 }
 
 pub fn of_joins(series: Series) -> Text {
