@@ -1,5 +1,6 @@
 @import "stet/look";
 @import "./styles/chart.css";
+@import "./styles/dialogs.css";
 @import "./styles/pipeline.css";
 
 @palette { color: #1f5f7a; gray: warm }

@@ -1,5 +1,9 @@
 import icons { Icon }
+import widgets/dialog
+import widgets/toasts
+import widgets/tooltips
 import ./views/chart { Chart }
+import ./views/fragment_list { FragmentList }
 import ./views/headline { Headline }
 import ./views/series_table { SeriesTable }
 import ./views/steps { Steps }
@@ -10,6 +14,7 @@ view Page() {
       <h1><Icon name={icons.spline}/>"Price Series Splicer"</h1>
     </header>
     <aside class="pipeline" aria-label="Fragments and steps">
+      <FragmentList/>
       <Steps/>
     </aside>
     <main class="result">
@@ -17,5 +22,8 @@ view Page() {
       <Chart/>
       <SeriesTable/>
     </main>
+    <dialog.ConfirmDialog/>
+    <toasts.ToastList/>
+    <tooltips.Tooltips/>
   </div>
 }

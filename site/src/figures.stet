@@ -34,6 +34,8 @@ pub fn Figures.periods(self) -> List<Period> {
   period.covering(@first.start, @last.start, @interval())
 }
 
+pub fn Figures.span_label(self) -> Text { period.span_label(@first, @last) }
+
 pub fn Figures.count(self) -> Int { @levels.count(level => level is not none) }
 
 pub fn Figures.missing(self) -> List<Period> {

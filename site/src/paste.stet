@@ -62,7 +62,7 @@ fn Reader.refuse(edit self, line: Size, message: Str) { @problems.push(Problem {
 
 fn Reader.add_row(edit self, line: Size, period: Period, cells: [Text]) {
   if cells.size > 2 and not cells[2..].all(cell => is_flag(cell)) {
-    return @refuse(line, "There's more than one figure here. Paste one column at a time.")
+    return @refuse(line, "There’s more than one figure here. Paste one column at a time.")
   }
 
   is_date = cells[0].bytes.count(byte => byte == '-') == 2
@@ -146,8 +146,8 @@ fn complaint_about(cell: Cell, text: Str) -> Text? {
   match cell {
     :missing | :figure(_, _) => none
     :two_ways_to_read => "The comma in “{text}” could mark decimals or thousands. Use a point."
-    :out_of_range => "“{text}” can't be an index, which is above zero and at most a billion."
-    :not_a_number => "“{text}” isn't a number."
+    :out_of_range => "“{text}” can’t be an index, which is above zero and at most a billion."
+    :not_a_number => "“{text}” isn’t a number."
   }
 }
 

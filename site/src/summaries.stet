@@ -21,7 +21,8 @@ pub fn of_alignment(series: Series) -> Text {
 pub fn of_revisions(series: Series) -> Text {
   if series.strands.all(it => it.editions.size == 1) { return "No fragment has a revision." }
   revisions = series.strands.flat_map(strand => strand.revisions())
-  largest = revisions.map(it => difference(it.kept.level, it.set_aside.level)).max() else return "The editions agree wherever they meet."
+  largest = revisions.map(it => difference(it.kept.level, it.set_aside.level)).max()
+    else return "The editions agree wherever they meet."
   periods = series.strands.sum(strand => Set.of(strand.revisions().map(it => it.period)).size)
   "{counted(periods, "figure")} revised, by up to {wording.percent(largest)}."
 }

@@ -29,6 +29,15 @@ pub fn listed(items: [Text]) -> Text {
   if items.size == 1 { last } else { "{items[..items.size - 1].join(", ")} and {last}" }
 }
 
+// The same, but a long list ends as in "and 12 more".
+pub fn listed_briefly(items: [Text]) -> Text {
+  if items.size <= 4 {
+    listed(items)
+  } else {
+    listed(items[..3].list() + ["{items.size - 3} more"])
+  }
+}
+
 // Which months an incomplete period lacks, as in "lacks Feb and Mar".
 pub fn lacking(point: Point) -> Text {
   months = point.missing_months().map(month => Text(month_names[month % 12].first_bytes(3)))

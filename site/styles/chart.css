@@ -11,13 +11,16 @@
 
 .plot svg { position: absolute; inset: 0; width: 100%; height: 100%; overflow: visible; }
 
-.plot path {
+.plot path, .sketch path {
   fill: none;
   stroke: var(--color);
   stroke-linecap: round;
   stroke-linejoin: round;
   vector-effect: non-scaling-stroke;
 }
+
+.sketch { display: block; width: 100%; height: 6rem; overflow: visible; }
+.sketch path { stroke-width: 2; }
 
 .fragment-line { stroke-width: 1.25; opacity: 0.5; }
 .series-line { stroke-width: 3; }

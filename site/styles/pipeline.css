@@ -1,5 +1,25 @@
 .pipeline h2 { font-size: 0.95rem; font-weight: 650; }
 
+.fragments { margin: 0.6rem 0 0; padding: 0; list-style: none; outline: none; }
+.fragments li { display: flex; align-items: center; gap: 0.15rem; margin: 0; padding: 0.25rem 0; }
+.fragments li > div { flex: 1; display: grid; min-width: 0; margin-inline-start: 0.55rem; line-height: 1.3; }
+.fragments strong { font-weight: 550; overflow-wrap: anywhere; }
+.fragments small:not(.danger), .fragments .unused strong { color: var(--muted-foreground); }
+.fragments input { accent-color: var(--color); }
+.fragments input:checked { border-color: var(--color); background-color: var(--color); }
+
+/* A revision hangs from its original. */
+.fragments .revision::before {
+  content: "";
+  align-self: start;
+  width: 0.6rem;
+  height: 1.15rem;
+  margin-inline: 0.45rem 0.25rem;
+  border: solid var(--input);
+  border-width: 0 0 1px 1px;
+  border-bottom-left-radius: 5px;
+}
+
 /* The steps are numbered, and a thread runs from each to the next. */
 .steps { margin: 1.25rem 0 0; padding: 0; list-style: none; counter-reset: step; }
 
@@ -37,4 +57,5 @@
 .step p { color: var(--muted-foreground); font-size: 0.82rem; }
 .step .segmented { display: flex; width: 100%; }
 .step .segmented button { flex: 1; }
-.step label:not(.switch) { grid-template-columns: 5rem minmax(0, 1fr); align-items: center; font-weight: 400; }
+.step label:not(.switch) { display: flex; align-items: center; justify-content: space-between; }
+.step select { width: 70%; }

@@ -1,10 +1,8 @@
 // The lines and marks of the main chart, worked out from a series.
-import ../figures { Figures, level_unit }
 import ../point { Point }
 import ../series { Series }
 import ./axes { Scale, Spot, Timeline, path_through }
-
-pub data Line { source: Int, path: Text }
+import ./sketch { Line, Trace, values_of }
 
 pub data Drawing {
   timeline: Timeline,
@@ -18,19 +16,12 @@ pub data Drawing {
   incomplete: List<Spot>,
 }
 
-data Trace { source: Int, figures: Figures, factor: F64 }
-
-fn Trace.value_at(self, month: Int) -> F64? {
-  F64(try @figures.level_at(month)) / F64(level_unit) * @factor
-}
-
 // With `as_published`, the fragments are left on their own bases.
 pub fn draw(series: Series, as_published: Bool) -> Drawing? {
   timeline =
     Timeline.of_years((try series.points.first()).period, (try series.points.last()).period)
   traces = traces_of(series, as_published)
-  var values =
-    traces.flat_map(it => it.figures.periods().filter_map(period => it.value_at(period.start)))
+  var values = values_of(traces, timeline)
   if not as_published {
     values.append(series.points.filter_map(point => point.real?.to_float()))
   }
@@ -46,7 +37,7 @@ pub fn draw(series: Series, as_published: Bool) -> Drawing? {
     incomplete: [],
   }
 
-  drawing.fragments = traces.map(it => drawing.line_of(it))
+  drawing.fragments = traces.map(it => it.line(timeline, scale))
   drawing.stretches = drawing.stretches_of(series)
   drawing.incomplete = series.points
     .filter(point => not point.is_complete())
@@ -69,15 +60,6 @@ fn traces_of(series: Series, as_published: Bool) -> List<Trace> {
 
 pub fn Drawing.spot_of(self, series: Series, point: Point) -> Spot? {
   Spot { x: @timeline.middle(point.period), y: @scale.y((try series.value_of(point)).to_float()) }
-}
-
-fn Drawing.line_of(self, trace: Trace) -> Line {
-  spots = trace.figures.periods().map(period => {
-    trace.value_at(period.start)
-      .map(value => Spot { x: @timeline.middle(period), y: @scale.y(value) })
-  })
-
-  Line { source: trace.source, path: path_through(spots) }
 }
 
 // A line is never drawn over a missing period, or from one scale to another.

@@ -1,0 +1,91 @@
+import test_tabs { BrowserTab, css, open_tab, wait }
+
+with test_tabs
+
+fn headline(tab: BrowserTab) -> Text { tab.texts(css(".headline h2")).join("") }
+
+fn names(tab: BrowserTab) -> List<Text> { tab.texts(css(".fragments strong")) }
+
+fn start_pasting(name: Str, text: Str) -> BrowserTab {
+  tab = open_tab("/")
+  tab.click("Paste a fragment")
+  tab.type("Name", name)
+  tab.type("Figures", text)
+  tab
+}
+
+test "a pasted fragment is previewed, and then carries the series on" {
+  tab = start_pasting("Flash estimate", "Table 1\n2024 Q4\t50\n2025 Q2\t100")
+  expect tab.texts(css(".preview p")) == [
+    "2 quarterly figures, 2024 Q4 to 2025 Q2",
+    "There’s no figure for 2025 Q1.",
+    "Skipped as text: line 1.",
+  ]
+  tab.click("Add fragment")
+  expect headline(tab) == "Prices rose 341.6% from 2005 Q1 to 2025 Q2"
+  expect names(tab).last() == "Flash estimate"
+}
+
+test "bad figures are refused by their line, and the refusal goes once they're mended" {
+  tab = start_pasting("Flash", "2024 Q4 50\n2025 Q1 5o")
+  expect tab.texts(css(".problems li")) == ["Line 2: “5o” isn’t a number."]
+  tab.click("Add fragment")
+  expect tab.texts(css("dialog [role=alert]")) == ["The figures can’t be read yet."]
+  tab.type("Figures", "2024 Q4 50")
+  expect tab.count(css("dialog [role=alert]")) == 0 and names(tab).size == 6
+}
+
+test "a revision replaces figures without being rescaled, and a large one gets a warning" {
+  tab = start_pasting("Erratum", "2024-10 253.2\n2024-11 253.8\n2024-12 253.4")
+  tab.type("Revision of", "Producer prices 2021")
+  expect tab.has_text(css(".alert.warning"), "by up to 100.0%")
+  tab.click("Add fragment")
+  expect headline(tab) == "Prices rose 341.6% from 2005 Q1 to 2024 Q4"
+}
+
+test "Escape asks before it discards a half-filled form" {
+  tab = start_pasting("Half", "2024 Q4 50")
+  tab.press_in("Name", "escape")
+  tab.click("Keep editing")
+  expect tab.value("Figures") == "2024 Q4 50"
+  tab.press_in("Name", "escape")
+  tab.click("Discard")
+  tab.click("Paste a fragment")
+  expect tab.value("Name") == "" and names(tab).size == 6
+}
+
+test "the keys can leave the box of figures" {
+  tab = start_pasting("Keys", "2024 Q4 50")
+  tab.press_in("Figures", "escape")
+  tab.press("tab")
+  expect tab.is_focused("Cancel")
+}
+
+test "a file can stand in for a paste, unless it isn't text" {
+  tab = start_pasting("File", "")
+  tab.add_file("index.csv", "text/csv", "date,value\n2025-01-01,1\n2025-04-01,2\n".bytes)
+  tab.add_file("index.xlsx", "application/zip", [0xff, 0xfe, 0xfd])
+  tab.drop_files("Figures", ["index.csv"])
+  tab.drop_files("Figures", ["index.xlsx"])
+  wait(1s)
+  expect tab.texts(css(".preview p"))[..2]
+    == ["That isn’t a small text or CSV file.", "2 quarterly figures, 2025 Q1 to 2025 Q2"]
+}
+
+test "editing a fragment changes it in place" {
+  tab = open_tab("/")
+  tab.click("Edit Ministry bulletin")
+  expect tab.value("Published") == "Mar 2012" and tab.is_visible("The base looks like 2005 = 100.")
+  tab.type("Name", "Gazette")
+  tab.click("Save")
+  expect names(tab)[..2] == ["Inquiry annex", "Gazette"] and names(tab).size == 6
+}
+
+test "leaving out the fragment that connects two others splits the series" {
+  tab = open_tab("/")
+  tab.click("Use Builders’ survey")
+  expect headline(tab).ends_with("from 2005 Q1 to 2017 Q4")
+  tab.click("Use Builders’ survey")
+  tab.click("Remove Late-returns revision")
+  expect headline(tab) == "Prices rose 116.9% from 2005 Q1 to 2024 Q4"
+}
