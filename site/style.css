@@ -2,6 +2,7 @@
 @import "./styles/chart.css";
 @import "./styles/dialogs.css";
 @import "./styles/pipeline.css";
+@import "./styles/seams.css";
 
 @palette { color: #1f5f7a; gray: warm }
 
@@ -82,6 +83,7 @@
 .headline strong { color: var(--primary-text); font-weight: 700; }
 .headline p { margin-top: 0.35rem; font-size: 1rem; }
 
+.panel { display: grid; grid-template-columns: minmax(0, 1fr); gap: 0.9rem; padding: 0; }
 .series-table { max-height: 32rem; }
 
 @media (max-width: 60rem) {

@@ -3,9 +3,9 @@ import widgets/dialog
 import widgets/toasts
 import widgets/tooltips
 import ./views/chart { Chart }
+import ./views/details { Details }
 import ./views/fragment_list { FragmentList }
 import ./views/headline { Headline }
-import ./views/series_table { SeriesTable }
 import ./views/steps { Steps }
 
 view Page() {
@@ -20,7 +20,7 @@ view Page() {
     <main class="result">
       <Headline/>
       <Chart/>
-      <SeriesTable/>
+      <Details/>
     </main>
     <dialog.ConfirmDialog/>
     <toasts.ToastList/>

@@ -1,5 +1,5 @@
 // The figures that the page tests expect of the example were worked out apart from this program.
-import test_tabs { css, open_tab, wait }
+import test_tabs { css, open_tab, role, wait }
 
 with test_tabs
 
@@ -11,6 +11,7 @@ test "a first visit shows the example's trend" {
 
 test "the table names each period's source, and marks the incomplete ones" {
   tab = open_tab("/")
+  tab.click(role(:tab, "The series"))
   tab.type("Search periods, sources and notes", "incomplete")
   wait(1s)
   expect tab.texts(css(".series-table tbody td")) == [

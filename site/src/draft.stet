@@ -1,6 +1,6 @@
 // A fragment that's being typed in, and what has to be true before it can join a study.
 import unicode
-import ./figures { Figures, difference }
+import ./figures { Figures }
 import ./period_text { read_period }
 import ./sources { Source }
 import ./study { Details, Fragment }
@@ -81,7 +81,7 @@ fn check_revision(original: Details, old_figures: Figures, revision: Details, ne
 
   // Otherwise, calling it a revision would put two fragments on one scale with nothing to show for
   // it.
-  if largest_difference(old_figures, new_figures) is none {
+  if old_figures.largest_difference(new_figures) is none {
     object(
       "“{revision.name}” has no period in common with “{original.name}”, so it can’t be a revision of it."
     )
@@ -92,9 +92,4 @@ fn check_revision(original: Details, old_figures: Figures, revision: Details, ne
       and second.end() <= first.start {
     object("“{revision.name}” can’t revise “{original.name}”, which was published after it.")
   }
-}
-
-// As a fraction of the smaller figure. It's none if they have no period in common.
-pub fn largest_difference(a: Figures, b: Figures) -> F64? {
-  a.periods().filter_map(it => difference(try a.level_at(it.start), try b.level_at(it.start))).max()
 }

@@ -42,6 +42,13 @@ pub fn Figures.missing(self) -> List<Period> {
   @periods().filter(it => @level_at(it.start) is none)
 }
 
+// It's none if the two have no period in common.
+pub fn Figures.largest_difference(self, other: Figures) -> F64? {
+  @periods()
+    .filter_map(it => difference(try @level_at(it.start), try other.level_at(it.start)))
+    .max()
+}
+
 // The year whose figures average 100, give or take their rounding. That's likely to be the base.
 pub fn Figures.likely_base_year(self) -> Int? {
   for year in period.covering(@first.start, @last.start, :year) {

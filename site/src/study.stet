@@ -43,6 +43,8 @@ pub fn Study.new() -> Study { Study { next_id: 1 } }
 
 pub fn Study.fragment(self, id: Int) -> read Fragment? { @fragments.first_where(it => it.id == id) }
 
+pub fn Study.name_of(self, id: Int) -> Text { @fragment(id)?.details.name else "" }
+
 pub fn Study.add(edit self, details: Details) -> ignorable Int {
   colors = List.filled_by(color_count, index => index + 1)
   color = colors.min_by(color => @fragments.count(it => it.color == color)) else 1

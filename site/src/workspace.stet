@@ -53,6 +53,6 @@ pub fn redo_change() {
   if @history.redo(edit restored) { @store.set(restored) }
 }
 
-pub fn name_of(id: Int) -> Text { @study.fragment(id)?.details.name else "" }
+pub fn name_of(id: Int) -> Text { @study.name_of(id) }
 
 pub fn color_of(id: Int) -> Int { @study.fragment(id)?.color else 1 }

@@ -5,7 +5,7 @@
 
 .plot {
   height: clamp(15rem, 36vh, 26rem);
-  margin-top: 1rem;
+  margin-top: 2.4rem;
   border-bottom: 1px solid var(--input);
 }
 

@@ -2,7 +2,7 @@
 import ../point { Point }
 import ../series { Series }
 import ./axes { Scale, Spot, Timeline, path_through }
-import ./sketch { Line, Trace, values_of }
+import ./sketch { Line, Trace, spliced_traces, values_of }
 
 pub data Drawing {
   timeline: Timeline,
@@ -47,15 +47,14 @@ pub fn draw(series: Series, as_published: Bool) -> Drawing? {
 }
 
 fn traces_of(series: Series, as_published: Bool) -> List<Trace> {
-  var traces = List<Trace>()
-  for position, strand in series.strands {
-    factor = if as_published { 1.0 } else { series.factor_of(position)?.to_float() else continue }
-    for edition in strand.editions {
-      traces.push(Trace { source: edition.source, figures: edition.figures, factor })
-    }
+  if as_published {
+    return series.strands.flat_map(strand => strand.editions.map(it => Trace {
+      source: it.source,
+      figures: it.figures,
+    }))
   }
 
-  traces
+  List.filled_by(series.strands.size, strand => spliced_traces(series, strand)).flatten()
 }
 
 pub fn Drawing.spot_of(self, series: Series, point: Point) -> Spot? {

@@ -5,6 +5,7 @@ import ../chart/drawing { Drawing, draw }
 import ../wording
 import ../workspace
 import ./lanes { Lanes }
+import ./pins { Pins }
 
 pub view Chart() {
   var as_published = false
@@ -27,6 +28,7 @@ pub view Chart() {
         </div>
       }
       <Lines drawing={drawing}/>
+      <Pins timeline={drawing.timeline}/>
       for index, spot in drawing.incomplete key index {
         <span class="incomplete-dot" style.left="{spot.x}%" style.top="{spot.y}%"></span>
       }

@@ -1,5 +1,5 @@
 // The dialog in which a fragment is pasted, or changed.
-import ../draft { Draft, largest_difference }
+import ../draft { Draft }
 import ../figures { Figures }
 import ../paste { read_paste }
 import ../wording
@@ -80,5 +80,5 @@ fn problem_with(draft: Draft, figures: Figures?) -> Text {
 
 fn difference_from_original(id: Int?, figures: Figures?) -> F64? {
   original = try workspace.sources.first_where(source => source.fragment.id == id)
-  largest_difference(try original.figures, try figures)
+  (try original.figures).largest_difference(try figures)
 }

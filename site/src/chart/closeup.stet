@@ -1,0 +1,36 @@
+// A close look at one seam: the strands on either side, where they've been scaled to.
+import ../links { Link }
+import ../overlap { Method, Shared }
+import ../seams { Seam }
+import ../series { Series }
+import ./axes { Timeline }
+import ./sketch { Line, sketch, spliced_traces }
+
+// The band is over the months that a link was matched on, or over a gap. All are percentages.
+pub data Closeup { lines: List<Line>, seam_at: F64, band_from: F64, band_to: F64 }
+
+pub fn closeup(series: Series, seam: Seam, method: Method) -> Closeup {
+  var band = (seam.before.month + 1, seam.after.month), extent = band
+  if seam.kind is :linked(Link { basis: :overlap(shared), .. }) {
+    band = months_of(method.periods_used(shared))
+    (from, to) = months_of(shared)
+    extent = (min(from, extent.0), max(to, extent.1))
+  }
+
+  (before, after) = (seam.before.strand, seam.after.strand)
+  interval = series.strands[before].interval().coarser(series.strands[after].interval())
+  margin = max(12, 3 * interval.months)
+  timeline = Timeline { from: extent.0 - margin, to: extent.1 + margin }
+  traces = spliced_traces(series, before)
+    + if after == before { [] } else { spliced_traces(series, after) }
+  Closeup {
+    lines: sketch(traces, timeline),
+    seam_at: timeline.x(seam.after.month),
+    band_from: timeline.x(band.0),
+    band_to: timeline.x(band.1),
+  }
+}
+
+fn months_of(shared: [Shared]) -> (Int, Int) {
+  (shared[0].period.start, shared[shared.size - 1].period.end())
+}

@@ -1,0 +1,96 @@
+// What was done at a seam, in words. The page and the method note both use these.
+import ./bridge { Bridge }
+import ./links { Link }
+import ./overlap { Method, Shared }
+import ./period
+import ./seams { Seam, published_period }
+import ./series { Series }
+import ./study { Study }
+import ./wording
+
+pub fn title_of(seam: Seam) -> Str {
+  match seam.kind {
+    :revision => "Revision"
+    :linked(link) => link_title(link)
+    :indirect => "Linked through others"
+    :apart => "Break"
+  }
+}
+
+pub fn link_title(link: Link) -> Str {
+  if link.basis is :overlap(_) { "Overlap" } else { "Your link" }
+}
+
+// A strand goes by the name of its first edition that's in use.
+pub fn strand_source(series: Series, strand: Size) -> Int {
+  series.strands[strand].editions.min_by(edition => edition.issued)?.source
+    else panic("a strand has an edition")
+}
+
+pub fn explain_seam(seam: Seam, series: Series, study: Study) -> Text {
+  (before, after) = (seam.before, seam.after)
+  match seam.kind {
+    :revision => explain_revision(seam, series)
+    :linked(link) => explain_link(link, series, study)
+    :indirect => {
+      factor = series.joining.factors[before.strand].over(series.joining.factors[after.strand])
+      "These two are linked by way of other fragments. In all, {quoted(before.strand, series, study)} is multiplied by {wording.factor(factor)} to match."
+    }
+    :apart => {
+      (last, next) = (published_period(series, before), published_period(series, after))
+      "No complete shared period connects {last.label()} to {next.label()}, so the levels on either side can’t be compared."
+    }
+  }
+}
+
+fn explain_revision(seam: Seam, series: Series) -> Text {
+  editions = series.strands[seam.after.strand].editions
+  (before, after) = (seam.before.reading.source, seam.after.reading.source)
+  figures = editions.filter(it => it.source == before or it.source == after).map(it => it.figures)
+  opening = "These are editions of one index, so neither is rescaled to match the other."
+  largest = figures[0].largest_difference(figures[1]) else return opening
+  "{opening} Where both have a figure, they differ by up to {wording.percent(largest)}."
+}
+
+pub fn explain_link(link: Link, series: Series, study: Study) -> Text {
+  scaling = "{quoted(link.earlier, series, study)} is multiplied by {wording.factor(link.factor)}"
+  match link.basis {
+    :overlap(shared) => "{scaling} to match {explain_overlap(shared, study.choices.method)}"
+    :supplied(bridge) => {
+      reason = if bridge.note.is_empty() { "" } else { " Source: {bridge.note}" }
+      "{scaling}, on the supplied assumption that {assumption_of(bridge)}.{reason}"
+    }
+  }
+}
+
+fn explain_overlap(shared: [Shared], method: Method) -> Text {
+  used = method.periods_used(shared)
+  (first, last) = (used[0].period, used[used.size - 1].period)
+  noun = first.interval.noun
+  if shared.size == 1 {
+    return "in {first.label()}. That’s the only {noun} they share, so nothing checks it."
+  }
+
+  place = if used.size == 1 {
+    "in {first.label()}"
+  } else {
+    "over {period.span_label(first, last)}"
+  }
+
+  "{place}. Across their {shared.size} shared {noun}s, the two drift apart by up to {wording.percent(overlap.spread(shared))}."
+}
+
+pub fn assumption_of(bridge: Bridge) -> Text {
+  match bridge.jump {
+    :same_base => "both have the same base"
+    :factor(factor) => "the linking factor is {wording.trimmed("{factor}")}"
+    :change(percent) => {
+      verb = if percent < 0 { "fell" } else { "rose" }
+      "prices {verb} {wording.trimmed("{percent.abs()}")}% from {bridge.from.label()} to {bridge.to.label()}"
+    }
+  }
+}
+
+fn quoted(strand: Size, series: Series, study: Study) -> Text {
+  "“{study.name_of(strand_source(series, strand))}”"
+}

@@ -1,0 +1,37 @@
+// The tabs under the chart.
+import widgets/tabs
+import ./seam_list { SeamList }
+import ./series_table { SeriesTable }
+
+pub table Detail | label: Str {
+  seams          | "Seams"
+  series         | "The series"
+}
+
+var shown = Detail.seams
+
+pub action show_seam(number: Int) {
+  restart if running
+
+  @shown = :seams
+  await next_draw()
+  Window.focus("seam-{number}")
+}
+
+pub view Details() {
+  <tabs.Tabs
+    id="details"
+    aria-label="Details"
+    items={Detail.all}
+    selected={@shown}
+    on.select={@shown = value}
+  >
+    view label(detail) { "{detail.label}" }
+  </tabs.Tabs>
+  <tabs.Panel id="details" class="panel">
+    match @shown {
+      :seams => <SeamList/>
+      :series => <SeriesTable/>
+    }
+  </tabs.Panel>
+}

@@ -1,0 +1,70 @@
+// A card for each seam, with a close look at the two sides and what was done to join them.
+import ../chart/closeup { closeup }
+import ../links { Link }
+import ../seam_notes
+import ../seams { Seam, links_without_seams, published_period }
+import ../workspace
+import ./source_name { SourceName }
+
+pub view SeamList() {
+  live hidden_links = links_without_seams(workspace.series, workspace.seams)
+
+  if workspace.seams.is_empty() {
+    <p class="muted">"There are no seams, since the whole series comes from one source."</p>
+  }
+  <ol class="seams">
+    for seam in workspace.seams key seam.number { <SeamCard seam={seam}/> }
+  </ol>
+  if not @hidden_links.is_empty() {
+    <h3>"Links that scale a fragment without making a seam"</h3>
+    <ul class="seams">
+      for link in @hidden_links key (link.earlier, link.later) { <LinkCard link={link}/> }
+    </ul>
+  }
+}
+
+view SeamCard(seam: Seam) {
+  series = workspace.series
+
+  <li id="seam-{seam.number}" class="seam" class.apart={seam.kind is :apart} tabindex="-1">
+    <header>
+      <span class="pin">"{seam.number}"</span>
+      <h3>
+        "{seam_notes.title_of(seam)} "
+        <small>"at {published_period(series, seam.after).label()}"</small>
+      </h3>
+    </header>
+    <Handover from={seam.before.reading.source} to={seam.after.reading.source}/>
+    <Closeup seam={seam}/>
+    <p class="explanation">{seam_notes.explain_seam(seam, series, workspace.study)}</p>
+  </li>
+}
+
+view LinkCard(link: Link) {
+  series = workspace.series
+
+  <li class="seam">
+    <h3>{seam_notes.link_title(link)}</h3>
+    <Handover
+      from={seam_notes.strand_source(series, link.earlier)}
+      to={seam_notes.strand_source(series, link.later)}
+    />
+    <p class="explanation">{seam_notes.explain_link(link, series, workspace.study)}</p>
+  </li>
+}
+
+view Handover(from: Int, to: Int) {
+  <p class="handover"><SourceName id={from}/><span class="muted">"→"</span><SourceName id={to}/></p>
+}
+
+view Closeup(seam: Seam) {
+  live close = closeup(workspace.series, seam, workspace.choices.method)
+
+  <svg class="sketch" viewBox="0 0 100 100" preserveAspectRatio="none" aria-hidden="true">
+    <rect x={@close.band_from} width={@close.band_to - @close.band_from} height="100"/>
+    <path class="seam-line" d="M{@close.seam_at} 0V100"/>
+    for line in @close.lines key line.source {
+      <path class="color-{workspace.color_of(line.source)}" d={line.path}/>
+    }
+  </svg>
+}

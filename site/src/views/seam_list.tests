@@ -1,0 +1,49 @@
+import test_tabs { css, open_tab, role }
+
+with test_tabs
+
+test "the example's five seams are listed, with what was done at each" {
+  tab = open_tab("/")
+  expect tab.texts(css(".seam h3")) == [
+    "Break at 2005 Q1",
+    "Overlap at Jan 2010",
+    "Revision at Jan 2016",
+    "Overlap at 2017 Q1",
+    "Overlap at Jan 2021",
+  ]
+  expect tab.texts(css("#seam-4 .source")) == ["Late-returns revision", "Builders’ survey"]
+  expect tab.texts(css(".explanation")) == [
+    "No complete shared period connects 2003 Q4 to 2005 Q1, so the levels on either side can’t be compared.",
+    "“Ministry bulletin” is multiplied by 0.7590 to match over 2010 Q1 to 2011 Q4. Across their 8 shared quarters, the two drift apart by up to 3.1%.",
+    "These are editions of one index, so neither is rescaled to match the other. Where both have a figure, they differ by up to 1.9%.",
+    "“Producer prices 2010” is multiplied by 0.7767 to match over 2017 Q1 to 2017 Q4. Across their 4 shared quarters, the two drift apart by up to 1.6%.",
+    "“Builders’ survey” is multiplied by 0.9967 to match over 2021 Q1 to 2021 Q4. Across their 4 shared quarters, the two drift apart by up to 1.9%.",
+  ]
+}
+
+test "seams move to the ends of the overlaps when the earlier fragments are kept" {
+  tab = open_tab("/")
+  tab.type("Then keep", "Earlier fragment")
+  tab.click("First published")
+  expect tab.texts(css(".seam h3"))
+    == ["Break at 2005 Q1", "Overlap at Jan 2012", "Overlap at 2018 Q1", "Overlap at Jan 2022"]
+}
+
+test "a close look shades the periods that were matched" {
+  tab = open_tab("/")
+
+  // It shows 2009 to 2012, and the overlap is 2010 and 2011.
+  band = css("#seam-2 rect")
+  expect (tab.attribute(band, "x"), tab.attribute(band, "width")) == (some("25"), some("50"))
+  tab.type("Match on", "Last shared period")
+  expect (tab.attribute(band, "x"), tab.attribute(band, "width")) == (some("68.75"), some("6.25"))
+  expect tab.has_text(css("#seam-2"), "to match in 2011 Q4.")
+}
+
+test "a pin stands at its seam, and leads to its card from any tab" {
+  tab = open_tab("/")
+  expect tab.attribute(css(".seam-mark.apart"), "style") == "left: 12%; width: 4%;"
+  tab.click(role(:tab, "The series"))
+  tab.click("Seam 3: Revision")
+  expect tab.is_focused(css("#seam-3"))
+}
