@@ -2,6 +2,7 @@ import icons { Icon }
 import widgets/dialog
 import widgets/toasts
 import widgets/tooltips
+import ./views/bridge_editor { BridgeEditor }
 import ./views/chart { Chart }
 import ./views/details { Details }
 import ./views/fragment_list { FragmentList }
@@ -22,6 +23,7 @@ view Page() {
       <Chart/>
       <Details/>
     </main>
+    <BridgeEditor/>
     <dialog.ConfirmDialog/>
     <toasts.ToastList/>
     <tooltips.Tooltips/>

@@ -59,3 +59,7 @@
 .step .segmented button { flex: 1; }
 .step label:not(.switch) { display: flex; align-items: center; justify-content: space-between; }
 .step select { width: 70%; }
+.step > button { justify-self: start; }
+
+.bridge { display: flex; align-items: start; font-size: 0.82rem; }
+.bridge > div { flex: 1; min-width: 0; overflow-wrap: anywhere; }

@@ -59,6 +59,7 @@
 .seam h3 { margin: 0; font-size: 0.95rem; }
 .seam h3 small { color: var(--muted-foreground); font-size: inherit; font-weight: 400; }
 .seam p { margin: 0; font-size: 0.85rem; }
+.seam > button { align-self: start; }
 .handover { display: flex; flex-wrap: wrap; column-gap: 0.4rem; }
 .handover .source { margin: 0; }
 

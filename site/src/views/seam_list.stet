@@ -4,6 +4,7 @@ import ../links { Link }
 import ../seam_notes
 import ../seams { Seam, links_without_seams, published_period }
 import ../workspace
+import ./bridge_editor { change_link, supply_link }
 import ./source_name { SourceName }
 
 pub view SeamList() {
@@ -37,6 +38,11 @@ view SeamCard(seam: Seam) {
     <Handover from={seam.before.reading.source} to={seam.after.reading.source}/>
     <Closeup seam={seam}/>
     <p class="explanation">{seam_notes.explain_seam(seam, series, workspace.study)}</p>
+    if seam.kind is :apart {
+      <button class="small" on.click={supply_link(seam)}>"Supply a link"</button>
+    } else if seam.kind is :linked(Link { basis: :supplied(bridge), .. }) {
+      <button class="small" on.click={change_link(bridge)}>"Change the link"</button>
+    }
   </li>
 }
 

@@ -7,6 +7,7 @@ import ../strand { Vintage }
 import ../summaries
 import ../wording
 import ../workspace { choose }
+import ./bridge_list { BridgeList }
 
 pub view Steps() {
   <ol class="steps">
@@ -81,6 +82,7 @@ view JoinStep() {
       </select>
     </label>
     <p>{summaries.of_joins(workspace.series)}</p>
+    <BridgeList/>
   </Step>
 }
 

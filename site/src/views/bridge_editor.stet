@@ -1,0 +1,109 @@
+// The dialog in which the analyst supplies a link across a break.
+import ../bridge { Bridge, Factor, Jump, Percent }
+import ../seams { Seam, published_period }
+import ../workspace
+import ./form_dialog { FormDialog }
+
+type Kind = change | same_base | factor
+
+data Entries {
+  kind: Kind = :change,
+  percent: Percent? = none,
+  factor: Factor? = none,
+  note: Text = "",
+}
+
+// The bridge says which strands and periods the link is between.
+var editing: (Bridge, Entries)? = none
+
+pub fn supply_link(seam: Seam) {
+  series = workspace.series
+  bridge = Bridge {
+    earlier: series.strands[seam.before.strand].id,
+    from: published_period(series, seam.before),
+    later: series.strands[seam.after.strand].id,
+    to: published_period(series, seam.after),
+    jump: :same_base,
+    note: "",
+  }
+
+  @editing = (bridge, Entries {})
+}
+
+pub fn change_link(bridge: Bridge) {
+  entries = match bridge.jump {
+    :same_base => Entries { kind: :same_base }
+    :change(percent) => Entries { kind: :change, percent }
+    :factor(factor) => Entries { kind: :factor, factor }
+  }
+
+  @editing = (bridge, Entries { ..entries, note: bridge.note })
+}
+
+fn Entries.jump(self) -> Jump? {
+  match @kind {
+    :same_base => Jump.same_base
+    :change => Jump.change(try @percent)
+    :factor => Jump.factor(try @factor)
+  }
+}
+
+pub view BridgeEditor() {
+  if @editing is some((bridge, start)) {
+    <BridgeForm bridge={bridge} start={start} on.close={@editing = none}/>
+  }
+}
+
+view BridgeForm(bridge: Bridge, start: Entries, on.close) {
+  var entries = start
+  var was_refused = false
+
+  fn save() {
+    @was_refused = true
+    jump = @entries.jump() else return
+    supplied = Bridge { ..bridge, jump, note: @entries.note.trim() }
+    workspace.change(study => study.link(supplied))
+    on.close()
+  }
+
+  (earlier, later) = (workspace.name_of(bridge.earlier), workspace.name_of(bridge.later))
+
+  <FormDialog
+    title="Link “{earlier}” to “{later}”"
+    accept="Link them"
+    problem={if @was_refused and @entries.jump() is none { "Enter the number first." } else { "" }}
+    is_changed={@entries != start}
+    on.save={save()}
+    on.close={on.close()}
+  >
+    <fieldset>
+      <legend>"Their figures can’t connect them. What do you know?"</legend>
+      <Choice kind={:change} chosen={edit @entries.kind}>
+        "How prices moved from {bridge.from.label()} to {bridge.to.label()}"
+      </Choice>
+      <Choice kind={:same_base} chosen={edit @entries.kind}>"They have the same base"</Choice>
+      <Choice kind={:factor} chosen={edit @entries.kind}>"A published linking factor"</Choice>
+    </fieldset>
+    if @entries.kind == :change {
+      <label>
+        "Change in percent"
+        <input placeholder="4.5, or -2 for a fall" value={edit @entries.percent}/>
+      </label>
+    } else if @entries.kind == :factor {
+      <label>
+        "Multiply the earlier figures by" <input inputmode="decimal" value={edit @entries.factor}/>
+      </label>
+    }
+    <label>
+      "Where that’s from"
+      <input placeholder="Optional, and cited with the link" value={edit @entries.note}/>
+    </label>
+  </FormDialog>
+}
+
+view Choice(kind: Kind, edit chosen: Kind, children: view()) {
+  <label>
+    <input type="radio" name="kind" checked={@chosen == kind} on.change={@chosen = kind}/>
+    children()
+  </label>
+}

@@ -1,0 +1,61 @@
+import test_tabs { BrowserTab, css, open_tab }
+
+with test_tabs
+
+fn headline(tab: BrowserTab) -> Text { tab.texts(css(".headline h2")).join("") }
+
+// The annex goes from 99.5 to 104.3, and the rest of the series rises 120.788%.
+fn linked_by_change() -> BrowserTab {
+  tab = open_tab("/")
+  tab.click("Supply a link")
+  tab.type("Change in percent", "4.5")
+  tab.type("Where that’s from", "Invoices")
+  tab.click("Link them")
+  tab
+}
+
+test "a supplied change joins the two pieces, and is cited" {
+  tab = linked_by_change()
+  expect headline(tab) == "Prices rose 141.9% from 2001 Q1 to 2024 Q4"
+  expect tab.texts(css("#seam-1 .explanation")) == [
+    "“Inquiry annex” is multiplied by 0.8964, on the supplied assumption that prices rose 4.5% from 2003 Q4 to 2005 Q1. Source: Invoices",
+  ]
+  expect not tab.is_visible("Supply a link")
+}
+
+test "a link can be changed to a shared base or a factor, and removed" {
+  tab = linked_by_change()
+  tab.click("Change the link")
+  tab.click("They have the same base")
+  tab.click("Link them")
+  expect headline(tab) == "Prices rose 116.8% from 2001 Q1 to 2024 Q4"
+  tab.click("Edit the link from “Inquiry annex” to “Ministry bulletin”")
+  tab.click("A published linking factor")
+  tab.type("Multiply the earlier figures by", "0.5")
+  tab.click("Link them")
+  expect headline(tab) == "Prices rose 333.6% from 2001 Q1 to 2024 Q4"
+  tab.click("Remove the link from “Inquiry annex” to “Ministry bulletin”")
+  expect headline(tab) == "Prices rose 120.8% from 2005 Q1 to 2024 Q4"
+}
+
+test "nothing is linked without a possible number" {
+  tab = open_tab("/")
+  tab.click("Link across the break at 2005 Q1")
+  tab.click("Link them")
+  expect tab.is_visible("Enter the number first.")
+  tab.type("Change in percent", "-100")
+  tab.click("Link them")
+  tab.click("Cancel")
+  expect tab.is_visible("Supply a link") and tab.count(css(".bridge")) == 0
+}
+
+test "a real overlap takes over from a supplied link, which says so" {
+  tab = linked_by_change()
+  expect tab.count(css(".bridge .warning")) == 0
+  tab.click("Paste a fragment")
+  tab.type("Name", "Missing years")
+  tab.type("Figures", "2003 Q4 50\n2005 Q1 100")
+  tab.click("Add fragment")
+  expect headline(tab) == "Prices rose 362.9% from 2001 Q1 to 2024 Q4"
+  expect tab.count(css(".bridge .warning")) == 1
+}

@@ -1,0 +1,51 @@
+// The links that the analyst has supplied, including any that the series isn't using.
+import icons { Icon }
+import ../bridge { Bridge }
+import ../seam_notes
+import ../seams { published_period }
+import ../workspace
+import ./bridge_editor { change_link, supply_link }
+
+pub view BridgeList() {
+  for bridge in workspace.study.bridges key (bridge.earlier, bridge.later) {
+    <Row bridge={bridge}/>
+  }
+  for seam in workspace.seams key seam.number {
+    if seam.kind is not :apart { continue }
+    <button class="small" on.click={supply_link(seam)}>
+      <Icon name={icons.link}/>
+      "Link across the break at {published_period(workspace.series, seam.after).label()}"
+    </button>
+  }
+}
+
+view Row(bridge: Bridge) {
+  names = "“{workspace.name_of(bridge.earlier)}” to “{workspace.name_of(bridge.later)}”"
+
+  <div class="bridge">
+    <div>
+      "Your link from {names}: {seam_notes.assumption_of(bridge)}."
+      if not workspace.series.joining.links.any(link => link.basis == :supplied(bridge)) {
+        <span class="warning">
+          " It isn’t in use, since they’re already connected or a figure is gone."
+        </span>
+      }
+    </div>
+    <button
+      class="ghost icon small"
+      aria-label="Edit the link from {names}"
+      data-tip="Edit"
+      on.click={change_link(bridge)}
+    >
+      <Icon name={icons.pencil}/>
+    </button>
+    <button
+      class="ghost icon small"
+      aria-label="Remove the link from {names}"
+      data-tip="Remove"
+      on.click={workspace.change(study => study.unlink(bridge))}
+    >
+      <Icon name={icons.x}/>
+    </button>
+  </div>
+}
