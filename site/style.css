@@ -84,6 +84,7 @@
 .headline p { margin-top: 0.35rem; font-size: 1rem; }
 
 .panel { display: grid; grid-template-columns: minmax(0, 1fr); gap: 0.9rem; padding: 0; }
+.alternatives tr:has(.yours) { --row-background: var(--selected); }
 .series-table { max-height: 32rem; }
 
 @media (max-width: 60rem) {

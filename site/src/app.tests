@@ -6,7 +6,9 @@ with test_tabs
 test "a first visit shows the example's trend" {
   tab = open_tab("/")
   expect tab.texts(css(".headline h2")) == ["Prices rose 120.8% from 2005 Q1 to 2024 Q4"]
-  expect tab.is_visible("That’s +4.09% a year.")
+  expect tab.is_visible(
+    "That’s +4.09% a year. Other joining choices give totals from +116.6% to +121.4%."
+  )
 }
 
 test "the table names each period's source, and marks the incomplete ones" {

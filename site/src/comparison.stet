@@ -12,6 +12,8 @@ pub data Drift { period: Period, gap: F64 }
 
 pub data Alternative { choices: Choices, trend: Trend, drifts: List<Drift> }
 
+pub fn Alternative.widest_gap(self) -> F64 { @drifts.max_by(it => it.gap.abs())?.gap else 0.0 }
+
 // Every alternative is measured between the same two periods as `chosen`, which is the trend of
 // `series`. The current choices are among them.
 pub fn alternatives(

@@ -1,13 +1,14 @@
 // The study that's open, and all that follows from it. It's saved in the browser at each change.
 import storage
 import extra/undo
+import ./comparison { Alternative }
 import ./example { example_study }
 import ./paste { read_paste }
 import ./seams { seams_of }
 import ./series { Choices, Inputs, build }
 import ./sources { families_of, read_sources }
 import ./study { Study }
-import ./trend
+import ./trend { Piece }
 
 var history = undo.History<Study>.new(max_steps: 200)
 
@@ -33,6 +34,13 @@ pub live inputs = Inputs {
 pub live series = build(@inputs, @choices)
 pub live pieces = trend.pieces(@series)
 pub live seams = seams_of(@series)
+pub live main_piece = trend.longest(@pieces)
+pub live alternatives = alternatives_for(@main_piece)
+
+fn alternatives_for(piece: Piece?) -> List<Alternative> {
+  chosen = piece?.trend else return []
+  comparison.alternatives(@inputs, @choices, @series, chosen)
+}
 
 // Makes a change that Undo can take back.
 pub fn change(make_change: pure fn(edit Study)) {

@@ -30,7 +30,7 @@
 .published :is(.series-line, .nominal-line, .incomplete-dot) { opacity: 0; }
 
 .tick { position: absolute; inset-inline: 0; border-top: 1px solid var(--border); }
-.tick.hundred { border-top-color: var(--input); }
+.tick.strong { border-top-color: var(--input); }
 .tick span {
   position: absolute;
   right: calc(100% + 0.5rem);
@@ -68,6 +68,11 @@
 
 .lane-key { --color: var(--muted-foreground); display: flex; gap: 1rem; margin-top: 0.5rem; color: var(--color); }
 .lane-key span::before { content: ""; display: inline-block; width: 1.1rem; height: 6px; margin: 0 0.4rem 1px 0; }
+
+.drift .plot { height: 11rem; margin-top: 1rem; }
+.drift-line { --color: var(--muted-foreground); stroke-width: 1.25; opacity: 0.55; }
+.drift-line.yours { --color: var(--primary-text); stroke-width: 3; opacity: 1; }
+.drift-line.pointed { --color: var(--warning-mark); stroke-width: 3; opacity: 1; }
 
 /* Fragments slide between their own bases and the series, which then fades in over them. */
 @media (prefers-reduced-motion: no-preference) {

@@ -43,10 +43,14 @@ pub fn Scale.ticks(self) -> List<Tick> {
     .map(value => Tick { label: short(value), y: @y(value) })
 }
 
-fn Scale.even_values(self) -> List<F64> {
-  rough = (@high - @low) / 7.0
+// The smallest round number that's at least `rough`.
+pub fn round_step(rough: F64) -> F64 {
   unit = 10.0.pow(rough.log10().floor())
-  step = unit * ([1.0, 2.0, 2.5, 5.0].first_where(size => size * unit >= rough) else 10.0)
+  unit * ([1.0, 2.0, 2.5, 5.0].first_where(size => size * unit >= rough) else 10.0)
+}
+
+fn Scale.even_values(self) -> List<F64> {
+  step = round_step((@high - @low) / 7.0)
   List.filled_by(9, index => ((@low / step).floor() + F64(index)) * step)
 }
 

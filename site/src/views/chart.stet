@@ -1,6 +1,6 @@
 // The main chart. Its lines are an SVG that stretches to fit, and its words and dots are HTML
 // placed by percentages, so that they stay sharp at any width.
-import ../chart/axes { Timeline }
+import ../chart/axes { Tick, Timeline }
 import ../chart/drawing { Drawing, draw }
 import ../wording
 import ../workspace
@@ -22,11 +22,7 @@ pub view Chart() {
       <small class="muted end">{caption(@as_published)}</small>
     </figcaption>
     <div class="plot">
-      for tick in drawing.scale.ticks() {
-        <div class="tick" class.hundred={tick.label == "100"} style.top="{tick.y}%">
-          <span>{tick.label}</span>
-        </div>
-      }
+      <Ticks ticks={drawing.scale.ticks()} strong="100"/>
       <Lines drawing={drawing}/>
       <Pins timeline={drawing.timeline}/>
       for index, spot in drawing.incomplete key index {
@@ -71,6 +67,15 @@ view Lines(drawing: Drawing) {
       <path class="series-line color-{workspace.color_of(line.source)}" d={line.path}/>
     }
   </svg>
+}
+
+// The line whose label is `strong` is drawn darker.
+pub view Ticks(ticks: [Tick], strong: Str) {
+  for tick in ticks {
+    <div class="tick" class.strong={tick.label == strong} style.top="{tick.y}%">
+      <span>{tick.label}</span>
+    </div>
+  }
 }
 
 pub view Years(timeline: Timeline) {

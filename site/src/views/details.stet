@@ -1,10 +1,12 @@
 // The tabs under the chart.
 import widgets/tabs
+import ./alternatives { Alternatives }
 import ./seam_list { SeamList }
 import ./series_table { SeriesTable }
 
 pub table Detail | label: Str {
   seams          | "Seams"
+  choices        | "Other choices"
   series         | "The series"
 }
 
@@ -31,6 +33,7 @@ pub view Details() {
   <tabs.Panel id="details" class="panel">
     match @shown {
       :seams => <SeamList/>
+      :choices => <Alternatives/>
       :series => <SeriesTable/>
     }
   </tabs.Panel>

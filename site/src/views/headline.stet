@@ -1,19 +1,18 @@
 // The answer in one sentence: how far prices moved over the longest piece of the series.
+import ../comparison
 import ../trend { Trend }
 import ../wording
 import ../workspace
 
 pub view Headline() {
-  live piece = trend.longest(workspace.pieces)
-
   <hgroup class="headline">
-    if @piece?.trend is some(measured) {
+    if workspace.main_piece?.trend is some(measured) {
       <h2>
         {if workspace.series.is_real { "After inflation, prices " } else { "Prices " }}
         <strong>{movement(measured)}</strong>
         " from {measured.from.label()} to {measured.to.label()}"
       </h2>
-      <p>"That’s {wording.signed_percent(measured.yearly(), places: 2)} a year."</p>
+      <p>"That’s {wording.signed_percent(measured.yearly(), places: 2)} a year.{sensitivity()}"</p>
     } else {
       <h2>"There’s no trend to measure yet"</h2>
       <p>
@@ -25,6 +24,17 @@ pub view Headline() {
       </p>
     }
   </hgroup>
+}
+
+fn sensitivity() -> Text {
+  if workspace.alternatives.size < 2 { return "" }
+  (low, high) = comparison.range(workspace.alternatives) else return ""
+  (from, to) = (wording.signed_percent(low), wording.signed_percent(high))
+  if from == to {
+    " Other joining choices give the same total."
+  } else {
+    " Other joining choices give totals from {from} to {to}."
+  }
 }
 
 fn movement(measured: Trend) -> Text {
