@@ -164,9 +164,14 @@ pub fn Series.value_of(self, point: Point) -> read Ratio? {
   if @is_real { point.real } else { point.value }
 }
 
+// Whether a point is complete and has a value, as the ends of a trend have to be.
+pub fn Series.is_firm(self, point: Point) -> Bool {
+  point.is_complete() and @value_of(point) is not none
+}
+
 // The years that some piece has every period of, and so could be its base.
 pub fn Series.base_years(self) -> List<Int> {
-  firm = @points.filter(point => point.is_complete() and @value_of(point) is not none)
+  firm = @points.filter(point => @is_firm(point))
   firm
     .chunks_by(point => (point.group, point.period.year()))
     .filter(year => year.size * @interval.months == 12)

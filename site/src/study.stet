@@ -3,6 +3,7 @@ import json { Json }
 import ./bridge { Bridge }
 import ./period { Period }
 import ./series { Choices }
+import ./trend { Stretch }
 
 pub const color_count = 8
 
@@ -28,6 +29,7 @@ pub type Study {
   pub readonly bridges: List<Bridge> = [],
   pub inflation: Inflation? = none,
   pub choices: Choices = Choices {},
+  pub stretch: Stretch? = none,
   next_id: Int,
 }
   // A period names its sources by their ids, so no two fragments have the same one.

@@ -1,6 +1,7 @@
 // How far prices moved. A series falls into pieces where fragments aren't linked, and a trend is
 // only ever measured inside one.
-import ./period { Period }
+import json { Json }
+import ./period { Month, Period }
 import ./point { Point }
 import ./series { Series }
 
@@ -60,12 +61,43 @@ pub fn pieces(series: Series) -> List<Piece> {
   })
 }
 
-// The piece that the headline is about. Of two that are as long, it's the later.
+// The piece that's measured unless the analyst says otherwise. Of two as long, it's the later.
 pub fn longest(pieces: [Piece]) -> Piece? {
-  try pieces.max_by(piece => (piece.size, piece.last.start))
+  try pieces
+    .filter(piece => piece.trend is not none)
+    .max_by(piece => (piece.size, piece.last.start))
 }
 
 fn overall(series: Series, points: [Point]) -> Trend? {
-  firm = points.filter(point => point.is_complete() and series.value_of(point) is not none)
+  firm = points.filter(point => series.is_firm(point))
   between(series, (try firm.first()).period, (try firm.last()).period)
+}
+
+// The stretch that the analyst wants to measure. It's kept as months, so that it outlasts a change
+// of interval.
+pub data Stretch { from: Month, to: Month }
+pub Stretch is Json
+
+pub fn Stretch.trend(self, series: Series) -> Trend? {
+  between(
+    series,
+    Period.containing(@from, series.interval),
+    Period.containing(@to, series.interval),
+  )
+}
+
+// The periods that a trend can start at, and those at which one from `from` can end.
+pub fn starts(series: Series) -> List<Period> {
+  firm = series.points.filter(point => series.is_firm(point))
+  lasts = Map.of(firm, point => (point.group, point.period))
+  firm.filter(point => lasts[point.group] != point.period).map(point => point.period)
+}
+
+pub fn ends(series: Series, from: Period) -> List<Period> {
+  group = series.points.first_where(point => point.period == from)?.group
+  series.points
+    .filter(
+      point => point.group == group and point.period.start > from.start and series.is_firm(point)
+    )
+    .map(point => point.period)
 }

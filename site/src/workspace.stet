@@ -1,14 +1,14 @@
 // The study that's open, and all that follows from it. It's saved in the browser at each change.
 import storage
 import extra/undo
-import ./comparison { Alternative }
+import ./comparison
 import ./example { example_study }
 import ./paste { read_paste }
 import ./seams { seams_of }
 import ./series { Choices, Inputs, build }
 import ./sources { families_of, read_sources }
 import ./study { Study }
-import ./trend { Piece }
+import ./trend
 
 var history = undo.History<Study>.new(max_steps: 200)
 
@@ -34,12 +34,16 @@ pub live inputs = Inputs {
 pub live series = build(@inputs, @choices)
 pub live pieces = trend.pieces(@series)
 pub live seams = seams_of(@series)
-pub live main_piece = trend.longest(@pieces)
-pub live alternatives = alternatives_for(@main_piece)
 
-fn alternatives_for(piece: Piece?) -> List<Alternative> {
-  chosen = piece?.trend else return []
+// If the analyst's stretch can't be measured, as when it now crosses a break, the longest piece is.
+live stretch = @study.stretch
+pub live chosen_trend = @stretch?.trend(@series)
+pub live measured = @chosen_trend else trend.longest(@pieces)?.trend
+
+pub live alternatives = if @measured is some(chosen) {
   comparison.alternatives(@inputs, @choices, @series, chosen)
+} else {
+  []
 }
 
 // Makes a change that Undo can take back.

@@ -29,6 +29,10 @@
 .published .fragment-line { stroke-width: 2.25; opacity: 1; }
 .published :is(.series-line, .nominal-line, .incomplete-dot) { opacity: 0; }
 
+.stretch-picker { --gap: 0.4rem; margin-inline-start: 0.75rem; }
+.stretch-picker select { width: auto; }
+.stretch { position: absolute; inset-block: 0; background: var(--selected); opacity: 0.7; }
+
 .tick { position: absolute; inset-inline: 0; border-top: 1px solid var(--border); }
 .tick.strong { border-top-color: var(--input); }
 .tick span {

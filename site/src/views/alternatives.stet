@@ -33,7 +33,7 @@ fn row_for(position: Int, alternative: Alternative) -> Row {
 }
 
 pub view Alternatives() {
-  if workspace.main_piece?.trend is some(chosen) and workspace.alternatives.size > 1 {
+  if workspace.measured is some(chosen) and workspace.alternatives.size > 1 {
     <Comparison alternatives={workspace.alternatives} chosen={chosen}/>
   } else {
     <p class="muted">

@@ -6,6 +6,7 @@ import ../wording
 import ../workspace
 import ./lanes { Lanes }
 import ./pins { Pins }
+import ./stretch_picker { StretchPicker }
 
 pub view Chart() {
   var as_published = false
@@ -19,9 +20,14 @@ pub view Chart() {
         <button aria-pressed={@as_published} on.click={@as_published = true}>"As published"</button>
         <button aria-pressed={not @as_published} on.click={@as_published = false}>"Spliced"</button>
       </div>
+      <StretchPicker/>
       <small class="muted end">{caption(@as_published)}</small>
     </figcaption>
     <div class="plot">
+      if workspace.chosen_trend is some(chosen) {
+        (from, to) = (drawing.timeline.middle(chosen.from), drawing.timeline.middle(chosen.to))
+        <div class="stretch" style.left="{from}%" style.width="{to - from}%"></div>
+      }
       <Ticks ticks={drawing.scale.ticks()} strong="100"/>
       <Lines drawing={drawing}/>
       <Pins timeline={drawing.timeline}/>

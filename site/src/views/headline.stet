@@ -1,4 +1,4 @@
-// The answer in one sentence: how far prices moved over the longest piece of the series.
+// The answer in one sentence: how far prices moved.
 import ../comparison
 import ../trend { Trend }
 import ../wording
@@ -6,7 +6,7 @@ import ../workspace
 
 pub view Headline() {
   <hgroup class="headline">
-    if workspace.main_piece?.trend is some(measured) {
+    if workspace.measured is some(measured) {
       <h2>
         {if workspace.series.is_real { "After inflation, prices " } else { "Prices " }}
         <strong>{movement(measured)}</strong>
