@@ -43,7 +43,7 @@
   white-space: nowrap;
 }
 
-.incomplete-dot {
+.incomplete-dot, .probe-dot {
   position: absolute;
   width: 10px;
   height: 10px;
@@ -52,6 +52,30 @@
   border-radius: 50%;
   background: var(--background);
 }
+
+.probe { position: absolute; inset: 0; touch-action: pan-y; cursor: crosshair; }
+.probe > * { pointer-events: none; }
+.probe-dot { border-color: var(--background); background: var(--foreground); }
+.published .probe-dot { display: none; }
+.probe-line { position: absolute; inset-block: 0; border-left: 1px solid var(--foreground); }
+
+.readout {
+  position: absolute;
+  top: 0.4rem;
+  left: 0.6rem;
+  z-index: 2;
+  width: max-content;
+  max-width: min(22rem, 44vw);
+  padding: 0.5rem 0.7rem;
+  border: 1px solid var(--border);
+  border-radius: var(--radius);
+  background: var(--popover);
+  box-shadow: 0 4px 16px rgb(0 0 0 / 12%);
+  font-size: 0.82rem;
+}
+
+.flipped .readout { inset: auto 0.6rem 0.4rem auto; }
+.readout p { display: flex; flex-wrap: wrap; justify-content: space-between; column-gap: 0.8rem; margin: 0; }
 
 .years { height: 1.6rem; color: var(--muted-foreground); }
 .years span { position: absolute; padding: 0.3rem 0 0 0.3rem; border-left: 1px solid var(--input); line-height: 1; }

@@ -6,6 +6,7 @@ import ../wording
 import ../workspace
 import ./lanes { Lanes }
 import ./pins { Pins }
+import ./probe { Probe }
 import ./stretch_picker { StretchPicker }
 
 pub view Chart() {
@@ -34,6 +35,7 @@ pub view Chart() {
       for index, spot in drawing.incomplete key index {
         <span class="incomplete-dot" style.left="{spot.x}%" style.top="{spot.y}%"></span>
       }
+      <Probe drawing={drawing}/>
     </div>
     <Years timeline={drawing.timeline}/>
     <Lanes timeline={drawing.timeline}/>
