@@ -54,11 +54,11 @@
   border-left: 2px solid var(--border);
 }
 
-.step p { color: var(--muted-foreground); font-size: 0.82rem; }
+.step > p { color: var(--muted-foreground); font-size: 0.82rem; }
 .step .segmented { display: flex; width: 100%; }
 .step .segmented button { flex: 1; }
-.step label:not(.switch) { display: flex; align-items: center; justify-content: space-between; }
-.step select { width: 70%; }
+.step > label:not(.switch) { display: flex; align-items: center; justify-content: space-between; }
+.step > label select { width: 70%; }
 .step > button { justify-self: start; }
 
 .bridge { display: flex; align-items: start; font-size: 0.82rem; }

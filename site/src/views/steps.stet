@@ -8,6 +8,7 @@ import ../summaries
 import ../wording
 import ../workspace { choose }
 import ./bridge_list { BridgeList }
+import ./inflation_editor { InflationEditor }
 
 pub view Steps() {
   <ol class="steps">
@@ -87,6 +88,7 @@ view JoinStep() {
 }
 
 view AdjustStep() {
+  var is_editing = false
   live choices = workspace.choices
   live years = workspace.series.base_years()
 
@@ -115,6 +117,10 @@ view AdjustStep() {
         "Adjust for inflation"
       </label>
       <p>"By “{inflation.name}”. {summaries.of_inflation(workspace.series)}"</p>
+      <button class="small" on.click={@is_editing = true}>"Edit the inflation index"</button>
+    } else {
+      <button class="small" on.click={@is_editing = true}>"Paste an inflation index"</button>
     }
+    if @is_editing { <InflationEditor on.close={@is_editing = false}/> }
   </Step>
 }
