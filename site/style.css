@@ -85,6 +85,10 @@
 
 .panel { display: grid; grid-template-columns: minmax(0, 1fr); gap: 0.9rem; padding: 0; }
 .alternatives tr:has(.yours) { --row-background: var(--selected); }
+.method-note { max-width: 52rem; overflow-wrap: anywhere; }
+.method-note button { float: inline-end; margin: 0 0 0.5rem 1rem; }
+.method-note h3 { margin: 1rem 0 0.25rem; }
+.method-note ul { margin: 0; }
 .series-table { max-height: 32rem; }
 
 @media (max-width: 60rem) {

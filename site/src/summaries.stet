@@ -1,6 +1,8 @@
-// What each step of the pipeline did, in a sentence or two.
+// What each step of the pipeline did, and what came of it, in a sentence or two.
+import ./comparison { Alternative }
 import ./figures { difference }
 import ./series { Series }
+import ./trend { Trend }
 import ./wording
 
 pub fn of_alignment(series: Series) -> Text {
@@ -40,8 +42,36 @@ pub fn of_joins(series: Series) -> Text {
 pub fn of_inflation(series: Series) -> Text {
   if not series.is_real { return "" }
   unknown = series.points.count(point => point.real is none)
-  if unknown == 0 { return "It covers the whole series." }
+  if unknown == 0 { return "That covers the whole series." }
   "{counted(unknown, series.interval.noun)} not covered by it, and left without a real value."
+}
+
+// The headline is these three in a row.
+pub fn subject(series: Series) -> Str {
+  if series.is_real { "After inflation, prices" } else { "Prices" }
+}
+
+pub fn movement(measured: Trend) -> Text {
+  amount = wording.percent(measured.change())
+  if amount == "0.0%" { return "ended level" }
+  if measured.change() > 0.0 { "rose {amount}" } else { "fell {amount}" }
+}
+
+pub fn stretch(measured: Trend) -> Text { "from {measured.from.label()} to {measured.to.label()}" }
+
+pub fn pace(measured: Trend, alternatives: [Alternative]) -> Text {
+  sentences([
+    "That’s {wording.signed_percent(measured.yearly(), places: 2)} a year.",
+    sensitivity(alternatives),
+  ])
+}
+
+fn sensitivity(alternatives: [Alternative]) -> Text {
+  if alternatives.size < 2 { return "" }
+  (low, high) = comparison.range(alternatives) else return ""
+  (from, to) = (wording.signed_percent(low), wording.signed_percent(high))
+  if from == to { return "Other joining choices give the same total." }
+  "Other joining choices give totals from {from} to {to}."
 }
 
 // As in "1 fragment is" or "2 fragments are".

@@ -1,6 +1,7 @@
 // The tabs under the chart.
 import widgets/tabs
 import ./alternatives { Alternatives }
+import ./method_note { MethodNote }
 import ./seam_list { SeamList }
 import ./series_table { SeriesTable }
 
@@ -8,6 +9,7 @@ pub table Detail | label: Str {
   seams          | "Seams"
   choices        | "Other choices"
   series         | "The series"
+  method         | "Method note"
 }
 
 var shown = Detail.seams
@@ -35,6 +37,7 @@ pub view Details() {
       :seams => <SeamList/>
       :choices => <Alternatives/>
       :series => <SeriesTable/>
+      :method => <MethodNote/>
     }
   </tabs.Panel>
 }

@@ -1,18 +1,16 @@
 // The answer in one sentence: how far prices moved.
-import ../comparison
-import ../trend { Trend }
-import ../wording
+import ../summaries
 import ../workspace
 
 pub view Headline() {
   <hgroup class="headline">
     if workspace.measured is some(measured) {
       <h2>
-        {if workspace.series.is_real { "After inflation, prices " } else { "Prices " }}
-        <strong>{movement(measured)}</strong>
-        " from {measured.from.label()} to {measured.to.label()}"
+        "{summaries.subject(workspace.series)} "
+        <strong>{summaries.movement(measured)}</strong>
+        " {summaries.stretch(measured)}"
       </h2>
-      <p>"That’s {wording.signed_percent(measured.yearly(), places: 2)} a year.{sensitivity()}"</p>
+      <p>{summaries.pace(measured, workspace.alternatives)}</p>
     } else {
       <h2>"There’s no trend to measure yet"</h2>
       <p>
@@ -24,21 +22,4 @@ pub view Headline() {
       </p>
     }
   </hgroup>
-}
-
-fn sensitivity() -> Text {
-  if workspace.alternatives.size < 2 { return "" }
-  (low, high) = comparison.range(workspace.alternatives) else return ""
-  (from, to) = (wording.signed_percent(low), wording.signed_percent(high))
-  if from == to {
-    " Other joining choices give the same total."
-  } else {
-    " Other joining choices give totals from {from} to {to}."
-  }
-}
-
-fn movement(measured: Trend) -> Text {
-  amount = wording.percent(measured.change())
-  if amount == "0.0%" { return "ended level" }
-  if measured.change() > 0.0 { "rose {amount}" } else { "fell {amount}" }
 }

@@ -1,0 +1,133 @@
+// What leaves the page: the series as CSV, and a note of the method to go with it.
+import csv
+import ./comparison { Alternative }
+import ./point { Point }
+import ./seam_notes
+import ./seams { Seam, links_without_seams, published_period, seams_of }
+import ./series { Series }
+import ./study { Study }
+import ./summaries
+import ./trend { Trend }
+import ./wording
+
+// Rows are only comparable if they have the same piece, so every row says which it's in.
+pub fn series_csv(series: Series, study: Study) -> Text {
+  pieces = trend.pieces(series)
+  seams = seams_of(series)
+  var writer = csv.Writer.for_people(',')
+  real_heading: List<Text> = if series.is_real { ["index_after_inflation"] } else { [] }
+  writer.write_row(
+    ["period", "index"] + real_heading + ["piece", "base", "coverage", "sources", "seams"]
+  )
+  for point in series.points {
+    piece = pieces.find_where(it => it.group == point.group) else panic("every point is in a piece")
+    writer.write_cell(point.period.code())
+    writer.write_cell(point.value.to_fixed(6))
+    if series.is_real { writer.write_cell(point.real?.to_fixed(6) else "") }
+    writer.write_cell("{piece + 1}")
+    writer.write_cell(wording.base_label(pieces[piece].base))
+    writer.write_cell(
+      if point.is_complete() { "complete" } else { "incomplete: {wording.lacking(point)}" }
+    )
+    writer.write_cell(point.sources().map(id => study.name_of(id)).join("; "))
+    writer.write_cell(seams_in(point, seams).join("; "))
+    writer.end_row()
+  }
+
+  writer.take_text()
+}
+
+fn seams_in(point: Point, seams: [Seam]) -> List<Text> {
+  seams
+    .filter(seam => point.period.start <= seam.after.month < point.period.end())
+    .map(seam => "{seam.number}: {seam_notes.title_of(seam)}")
+}
+
+pub data Section { key title: Text, lines: List<Text> }
+
+pub fn method_note(
+  series: Series,
+  study: Study,
+  measured: Trend?,
+  alternatives: [Alternative],
+) -> List<Section> {
+  result: List<Text> = if measured is some(found) {
+    [
+      "{summaries.subject(series)} {summaries.movement(found)} {summaries.stretch(found)}. {summaries.pace(found, alternatives)}",
+    ]
+  } else {
+    []
+  }
+
+  [
+    Section { title: "Result", lines: result },
+    Section { title: "Sources", lines: source_lines(series, study) },
+    Section { title: "Method", lines: method_lines(series, study) },
+    Section { title: "Seams", lines: seam_lines(series, study) },
+    Section {
+      title: "Incomplete periods",
+      lines: series.points
+        .filter(it => not it.is_complete())
+        .map(it => "{it.period.label()}: {wording.lacking(it)}."),
+    },
+  ].filter(section => not section.lines.is_empty())
+}
+
+pub fn as_text(title: Str, sections: [Section]) -> Text {
+  blocks =
+    sections.map(section => ([section.title] + section.lines.map(line => "- {line}")).join("\n"))
+  ([Text(title)] + blocks).filter(block => not block.is_blank()).join("\n\n") + "\n"
+}
+
+fn source_lines(series: Series, study: Study) -> List<Text> {
+  var lines = List<Text>()
+  for position, strand in series.strands {
+    use = series.factor_of(position).map(it => "Multiplied by {wording.factor(it)} in all.")
+      else "Not in the series, since a separate fragment has its periods."
+    for edition in strand.editions.sorted_by(it => it.issued) {
+      published = study.fragment(edition.source)?.details.published
+          .map(it => ", published {it.label()}")
+        else ""
+      figures = edition.figures
+      lines.push(
+        "{study.name_of(edition.source)}{published}: {figures.interval().adjective}, {figures.span_label()}. {use}"
+      )
+    }
+  }
+
+  lines
+}
+
+fn method_lines(series: Series, study: Study) -> List<Text> {
+  choices = study.choices
+  var lines: List<Text> = [
+    "The series is {series.interval.adjective}. Finer figures are averaged, with each month weighted equally.",
+    "Where a figure was revised, the {if choices.vintage == :latest { "latest" } else { "first" }} edition is used.",
+    "Fragments are matched on the {choices.method.label.lower_ascii()}, and the {choices.keep.label.lower_ascii()} supplies the periods that they share.",
+  ]
+  for piece in trend.pieces(series) {
+    lines.push("For {piece.label()}, {wording.base_label(piece.base)}.")
+  }
+
+  if series.is_real and study.inflation is some(inflation) {
+    lines.push(
+      "Values are divided by “{inflation.name}”, over the same months. {summaries.of_inflation(series)}"
+    )
+  }
+
+  lines
+}
+
+fn seam_lines(series: Series, study: Study) -> List<Text> {
+  seams = seams_of(series)
+  seams.map(seam => {
+    (from, to) =
+      (study.name_of(seam.before.reading.source), study.name_of(seam.after.reading.source))
+    place = "{seam_notes.title_of(seam)} at {published_period(series, seam.after).label()}"
+    "{place}, from “{from}” to “{to}”. {seam_notes.explain_seam(seam, series, study)}"
+  })
+    + links_without_seams(series, seams).map(link => {
+      other = study.name_of(seam_notes.strand_source(series, link.later))
+      "{seam_notes.link_title(link)} with “{other}”, which makes no seam. {seam_notes.explain_link(link, series, study)}"
+    })
+}

@@ -1,0 +1,52 @@
+import ./series { Choices, Inputs, build }
+import ./sources { families_of, read_sources }
+import ./study { Details, Inflation }
+import ./helpers { at, figures_of }
+
+fn small_study() -> (Series, Study) {
+  var study = Study()
+  study.add(Details { name: "=Old", text: "2018 Q1 7" })
+  study.add(Details {
+    name: "Bulletin, vol. 2",
+    text: "2019-01 160\n2019-02 200",
+    published: at("2019-03"),
+  })
+
+  study.add(Details { name: "Survey", text: "2019-02 100\n2019-03 120\n2019-04 150" })
+  study.inflation = Inflation { name: "CPI", text: "" }
+  inputs = Inputs {
+    families: families_of(read_sources(study.fragments)),
+    prices: figures_of("2019Q1 50, 2019Q2 60"),
+  }
+
+  (build(inputs, Choices { is_real: true }), study)
+}
+
+test "the CSV has each period once, with its sources, its piece and any seam" {
+  (series, study) = small_study()
+  expect csv.rows(series_csv(series, study), ',').map(row => row.join("|")) == [
+    "period|index|index_after_inflation|piece|base|coverage|sources|seams",
+    "2018-Q1|100.000000||1|2018 Q1 = 100|complete|'=Old|",
+    "2019-Q1|100.000000|100.000000|2|2019 Q1 = 100|complete|Bulletin, vol. 2; Survey|1: Break; 2: Overlap",
+    "2019-Q2|150.000000|125.000000|2|2019 Q1 = 100|incomplete: lacks May and Jun|Survey|",
+  ]
+}
+
+test "the note has what someone would need to make the series again" {
+  (series, study) = small_study()
+  lines = as_text("Cement", method_note(series, study, none, [])).lines()
+  expect lines[..3] == ["Cement", "", "Sources"]
+  expect lines.has(
+    "- Bulletin, vol. 2, published Mar 2019: monthly, Jan 2019 to Feb 2019. Multiplied by 0.5000 in all."
+  )
+  expect lines.has("- For 2019 Q1 to 2019 Q2, 2019 Q1 = 100.")
+  expect lines.any(
+    line => line.ends_with("in Feb 2019. That’s the only month they share, so nothing checks it.")
+  )
+  expect lines.any(
+    line => line.starts_with(
+      "- Values are divided by “CPI”, over the same months. 1 quarter is not covered"
+    )
+  )
+  expect lines.last() == "- 2019 Q2: lacks May and Jun."
+}
