@@ -44,8 +44,9 @@
   grid-area: bar;
   display: flex;
   align-items: center;
-  gap: 0.5rem;
-  padding: 0.6rem 1.25rem;
+  flex-wrap: wrap;
+  gap: 0.25rem;
+  padding: 0.5rem 1.25rem;
   border-bottom: 1px solid var(--border);
 }
 
@@ -76,8 +77,30 @@
   width: 100%;
   max-width: 76rem;
   margin-inline: auto;
-  padding: 1.1rem 2rem 3rem;
+  padding: 0.7rem 2rem 3rem;
 }
+
+.study-title { margin-bottom: -0.9rem; }
+
+.study-title input {
+  width: auto;
+  min-width: 10rem;
+  max-width: 100%;
+  margin-inline-start: -0.5rem;
+  padding-inline: 0.5rem;
+  border-color: transparent;
+  background: none;
+  box-shadow: none;
+  color: var(--muted-foreground);
+  font-weight: 600;
+  field-sizing: content;
+}
+
+.study-title input:is(:hover, :focus) { border-color: var(--input); }
+
+.welcome { gap: 1rem; margin-top: 8vh; border: 0; }
+.welcome h2 { color: var(--foreground); font: 400 1.8rem var(--font-heading); }
+.welcome p { max-width: 34rem; font-size: 1rem; }
 
 .headline h2 { font-size: clamp(1.4rem, 2.4vw, 2rem); font-family: var(--font-heading); font-weight: 400; line-height: 1.2; }
 .headline strong { color: var(--primary-text); font-weight: 700; }
@@ -95,4 +118,10 @@
   .app { grid-template: "bar" auto "result" auto "pipeline" 1fr / minmax(0, 1fr); }
   .pipeline { border-inline-end: 0; border-top: 1px solid var(--border); }
   .top-bar, .pipeline, .result { padding-inline: 1rem; }
+}
+
+@media (max-width: 40rem) {
+  .top-bar { gap: 0.25rem 0; justify-content: space-between; }
+  .top-bar h1 { flex-basis: 100%; }
+  .top-bar > button:not(.icon) { padding-inline: 0.55rem; }
 }

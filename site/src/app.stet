@@ -1,28 +1,40 @@
-import icons { Icon }
+// Price Series Splicer joins fragments of price indexes into one series, and shows every seam.
 import widgets/dialog
+import widgets/shortcuts { Command }
 import widgets/toasts
 import widgets/tooltips
 import ./views/bridge_editor { BridgeEditor }
-import ./views/chart { Chart }
-import ./views/details { Details }
 import ./views/fragment_list { FragmentList }
-import ./views/headline { Headline }
+import ./views/result { Result }
 import ./views/steps { Steps }
+import ./views/top_bar { TopBar }
+import ./workspace
+
+type Shortcut = undo | redo
 
 view Page() {
-  <div class="app">
-    <header class="top-bar">
-      <h1><Icon name={icons.spline}/>"Price Series Splicer"</h1>
-    </header>
+  var listener = shortcuts.Listener()
+  live commands = [
+    Command { id: Shortcut.undo, label: "Undo", keys: "mod+z" },
+    Command { id: Shortcut.redo, label: "Redo", keys: "mod+shift+z" },
+  ]
+
+  <div
+    class="app"
+    on.keydown={
+      shortcut = @listener.press(event, @commands) else return
+      match shortcut {
+        :undo => workspace.undo_change()
+        :redo => workspace.redo_change()
+      }
+    }
+  >
+    <TopBar/>
     <aside class="pipeline" aria-label="Fragments and steps">
       <FragmentList/>
       <Steps/>
     </aside>
-    <main class="result">
-      <Headline/>
-      <Chart/>
-      <Details/>
-    </main>
+    <Result/>
     <BridgeEditor/>
     <dialog.ConfirmDialog/>
     <toasts.ToastList/>

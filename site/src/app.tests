@@ -1,5 +1,5 @@
 // The figures that the page tests expect of the example were worked out apart from this program.
-import test_tabs { css, open_tab, role, wait }
+import test_tabs { BrowserTab, css, open_tab, role, wait }
 
 with test_tabs
 
@@ -20,4 +20,97 @@ test "the table names each period's source, and marks the incomplete ones" {
     "2023 Q2", "210.63", "2005 Q1 = 100", "Producer prices 2021", "Incomplete: lacks Apr",
     "2025 Q1", "220.21", "2005 Q1 = 100", "Producer prices 2021", "Incomplete: lacks Mar",
   ]
+}
+
+fn change_shown(tab: BrowserTab) -> Text { tab.texts(css(".headline strong")).join("") }
+
+fn choose_from_menu(tab: BrowserTab, item: Str) {
+  tab.click("New")
+  tab.click(item)
+}
+
+fn paste_fragment(tab: BrowserTab, name: Str, text: Str) {
+  tab.click("Paste a fragment")
+  tab.type("Name", name)
+  tab.type("Figures", text)
+  tab.click("Add fragment")
+}
+
+test "an analyst starts her own study, and downloads its series" {
+  tab = open_tab("/")
+  tab.click("Start your own")
+  expect tab.is_visible("Paste the first fragment") and tab.is_disabled("Download CSV")
+  paste_fragment(tab, "New", "2019-02 100")
+  expect tab.is_visible("There’s no trend to measure yet")
+  paste_fragment(tab, "Old", "2019-01 160\n2019-02 200")
+  tab.click("Monthly")
+  expect change_shown(tab) == "rose 25.0%"
+  tab.type("Title of the study", "Cement")
+  tab.click("Download CSV")
+  file = tab.downloads()[0]
+  expect file.name == "Cement.csv"
+  expect file.text().replace("\"", "").lines()[1..] == [
+    "2019-01,100.000000,1,Jan 2019 = 100,complete,Old,",
+    "2019-02,125.000000,1,Jan 2019 = 100,complete,New,1: Overlap",
+  ]
+}
+
+test "Undo and Redo step through changes, by their buttons or their keys" {
+  tab = open_tab("/")
+  tab.click("Quarterly")
+  expect tab.is_disabled("Undo")
+  tab.click("Remove Late-returns revision")
+  tab.click("Yearly")
+  tab.click("Undo")
+  expect change_shown(tab) == "rose 116.9%"
+  tab.press("ctrl+z")
+  expect change_shown(tab) == "rose 120.8%" and tab.is_disabled("Undo")
+  tab.press("ctrl+shift+z")
+  tab.reload()
+  expect change_shown(tab) == "rose 116.9%"
+}
+
+test "a change in another tab shows here, and can't be undone from here" {
+  (tab, other) = (open_tab("/"), open_tab("/"))
+  tab.click("First published")
+  other.type("Match on", "First shared period")
+  wait(1s)
+  expect change_shown(tab) == "rose 117.3%" and tab.is_disabled("Undo")
+}
+
+test "work is only replaced after a question, and comes back from its file" {
+  tab = open_tab("/")
+  tab.click("First published")
+  tab.click("Save")
+  choose_from_menu(tab, "An empty study")
+  tab.click("Cancel")
+  expect change_shown(tab) == "rose 116.9%"
+  choose_from_menu(tab, "An empty study")
+  tab.click("Replace")
+  tab.add_file("study.json", "application/json", tab.downloads()[0].body)
+  tab.type(css(".top-bar input[type=file]"), "study.json")
+  wait(1s)
+  expect change_shown(tab) == "rose 116.9%"
+}
+
+test "a file that isn't a study changes nothing" {
+  tab = open_tab("/")
+  tab.add_file("other.json", "application/json", "\{}".bytes)
+  tab.type(css(".top-bar input[type=file]"), "other.json")
+  wait(1s)
+  expect tab.screen().contains("That isn’t a saved study.") and change_shown(tab) == "rose 120.8%"
+}
+
+test "no tab overflows a phone's screen" {
+  tab = open_tab("/")
+  tab.resize(360, 740)
+  for name in ["Seams", "Other choices", "The series", "Method note"] {
+    tab.click(role(:tab, name))
+    expect not tab.overflows_horizontally(css("html"))
+  }
+}
+
+test "clicking and typing at random breaks nothing" {
+  set_time_limit(120s)
+  open_tab("/").run_random_steps(80)
 }

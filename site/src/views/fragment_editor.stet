@@ -38,7 +38,7 @@ pub view FragmentEditor(start: Draft, on.close) {
   <FormDialog
     class="paste-dialog"
     title={if start.id is none { "Paste a fragment" } else { "Edit the fragment" }}
-    accept={if start.id is none { "Add fragment" } else { "Save" }}
+    accept={if start.id is none { "Add fragment" } else { "Save changes" }}
     problem={if @was_refused { @problem } else { "" }}
     is_changed={@draft != start}
     on.save={save()}

@@ -77,7 +77,7 @@ test "editing a fragment changes it in place" {
   tab.click("Edit Ministry bulletin")
   expect tab.value("Published") == "Mar 2012" and tab.is_visible("The base looks like 2005 = 100.")
   tab.type("Name", "Gazette")
-  tab.click("Save")
+  tab.click("Save changes")
   expect names(tab)[..2] == ["Inquiry annex", "Gazette"] and names(tab).size == 6
 }
 
