@@ -23,7 +23,8 @@ pub fn alternatives(
   chosen: Trend,
 ) -> List<Alternative> {
   variations(choices, series, chosen).filter_map(varied => {
-    other = build(inputs, varied)
+    // The base makes no difference to a trend, and a single period is much the quickest to set.
+    other = build(inputs, Choices { ..varied, base_year: none })
     measured = try trend.between(other, chosen.from, chosen.to)
     Alternative { choices: varied, trend: measured, drifts: drifts(series, other, chosen) }
   })

@@ -126,3 +126,12 @@ test "reports of one market splice back into its true prices, just where they co
     expect scales.get_or_insert(point.group, scale) == scale
   }
 }
+
+test "forty fragments in a chain lose nothing to rounding" {
+  texts = List.filled_by(
+    40,
+    index => "{1980 + index} 3\n{1981 + index} {if index % 2 == 0 { 9 } else { 1 }}",
+  )
+  series = build(inputs_of(texts.map(text => text[..])), Choices {})
+  expect series.points[40].value.to_fixed(40) == Ratio(100, 1).to_fixed(40)
+}
