@@ -4,6 +4,8 @@ import ./figures { Figures, Level }
 import ./period { Interval, Period }
 import ./period_text { Season, read_period, read_season }
 
+const short_row_message = "This row is short. Put a dash in each column that has no figure."
+
 pub data Problem { line: Size, message: Text }
 
 pub data Paste {
@@ -22,6 +24,8 @@ type Reader {
   skipped_lines: List<Size> = [],
   // The headings of a table that has a row for each year, and months or quarters across the top.
   columns: List<Season?> = [],
+  // The latest row of that table, if it stopped early.
+  short_row: Size? = none,
 }
 
 pub fn read_paste(text: Str) -> Paste {
@@ -70,12 +74,14 @@ fn Reader.add_row(edit self, line: Size, period: Period, cells: [Text]) {
 }
 
 fn Reader.add_table_row(edit self, line: Size, year: Int, cells: [Text]) {
-  // It isn't clear which cells a short row lacks, unless it carries on from the year before, and
-  // the table has no other column that its last figure might belong to.
-  carries_on = @entries.last()?.period.end() == year * 12
-  if cells.size < @columns.size
-      and not (carries_on and @columns.all(column => column is not none)) {
-    return @refuse(line, "This row is short. Put a dash in each column that has no figure.")
+  if @short_row.take() is some(earlier) { @refuse(earlier, short_row_message) }
+
+  // It's only clear which cells a short row lacks if it's the last, it carries on from the year
+  // before, and the table has no other column that its last figure might belong to.
+  if cells.size < @columns.size {
+    carries_on = @entries.last()?.period.end() == year * 12
+    if not carries_on or @columns.has(none) { return @refuse(line, short_row_message) }
+    @short_row = line
   }
 
   for index, cell in cells {

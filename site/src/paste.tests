@@ -54,6 +54,9 @@ test "a table may have a row for each year, and its yearly average is left out" 
 test "a row that doesn't line up with its table is refused" {
   expect problem_lines("Q1 Q2 Q3 Q4\n2018 3 4\n2019 1 2 3 4 5") == [2, 3]
 
+  // A blank in the middle of a year is lost when a table is copied from a PDF.
+  expect problem_lines("Q1 Q2 Q3 Q4\n2018 1 2 3 4\n2019 5 7 8\n2020 1 2 3 4") == [3]
+
   // Its last figure might be the average so far, and not the third quarter.
   expect problem_lines("Q1 Q2 Q3 Q4 Average\n2018 1 2 3 4 2.5\n2019 5 6 5.5") == [3]
 }

@@ -31,6 +31,10 @@ test "bad figures are refused by their line, and the refusal goes once they're m
   expect tab.texts(css(".problems li")) == ["Line 2: “5o” isn’t a number."]
   tab.click("Add fragment")
   expect tab.texts(css("dialog [role=alert]")) == ["The figures can’t be read yet."]
+  tab.type("Figures", "101.4\n102.6")
+  expect tab.count(css(".problems li")) == 2
+  tab.type("Figures", "Prices")
+  expect tab.has_text(css(".preview"), "No line has both a period and a figure")
   tab.type("Figures", "2024 Q4 50")
   expect tab.count(css("dialog [role=alert]")) == 0 and names(tab).size == 6
 }

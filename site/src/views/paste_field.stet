@@ -67,6 +67,8 @@ pub view PasteField(edit text: Text, paste: Paste) {
       if not @file_problem.is_empty() { <p class="danger">{@file_problem}</p> }
       if paste.figures is some(figures) {
         <Preview figures={figures} paste={paste}/>
+      } else if paste.problems.is_empty() and not @text.is_blank() {
+        <p>"No line has both a period and a figure, as “2019 Q1 101.4” does."</p>
       } else if paste.problems.is_empty() {
         <p class="muted">
           "Paste periods and their figures from a spreadsheet, a CSV file or a PDF. What’s read appears here."
