@@ -1,6 +1,7 @@
 // Every way in which one strand could be scaled to another.
 import ./bridge { Bridge }
-import ./overlap { Method, Shared, shared_periods }
+import ./overlap { Method, Shared, both_cover, shared_periods }
+import ./period { Period }
 import ./ratio { Ratio }
 import ./strand { Strand }
 
@@ -27,14 +28,42 @@ pub spec fn Link.is_founded(self, strands: [Strand], bridges: [Bridge]) -> Bool 
   }
 }
 
+// Whether two strands have a link, if they share a period.
+pub spec fn links_any_overlap(
+  links: [Link],
+  strands: [Strand],
+  earlier: Size,
+  later: Size,
+) -> Bool {
+  (any link in links { link.earlier == earlier and link.later == later })
+    or every within: Period { not both_cover(strands[earlier], strands[later], within) }
+}
+
 // The best links come first: each strand's overlap with the next, then overlaps with those further
 // on, and last the analyst's own. So evidence is never overruled by a link that she supplied.
 pub fn candidates(strands: [Strand], bridges: [Bridge], method: Method) -> List<Link> {
   claim every link in result { link.is_founded(strands, bridges) }
+  claim every later in 0..strands.size {
+    every earlier in 0..later { links_any_overlap(result, strands, earlier, later) }
+  }
 
   var links = List<Link>()
   for distance in 1..strands.size {
+    invariant every b in 0..strands.size {
+      every a in 0..b {
+        if b - a < distance { links_any_overlap(links, strands, a, b) }
+      }
+    }
+
     for earlier in 0..strands.size - distance {
+      invariant every b in 0..strands.size {
+        every a in 0..b {
+          if b - a < distance or (b - a == distance and a < earlier) {
+            links_any_overlap(links, strands, a, b)
+          }
+        }
+      }
+
       later = earlier + distance
       periods = shared_periods(strands[earlier], strands[later])
       if periods.is_empty() { continue }
@@ -43,6 +72,10 @@ pub fn candidates(strands: [Strand], bridges: [Bridge], method: Method) -> List<
   }
 
   for bridge in bridges {
+    invariant every b in 0..strands.size {
+      every a in 0..b { links_any_overlap(links, strands, a, b) }
+    }
+
     earlier = strands.find_where(strand => strand.id == bridge.earlier) else continue
     later = strands.find_where(strand => strand.id == bridge.later) else continue
     factor = bridge.factor(strands[earlier], strands[later]) else continue

@@ -15,6 +15,12 @@ pub data Shared { period: Period, earlier: Int, later: Int } where earlier > 0 a
 
 pub fn Shared.ratio(self) -> Ratio { Ratio(@later, @earlier) }
 
+// Whether both strands have figures for all of a period, at the finest interval that they share.
+pub spec fn both_cover(a: Strand, b: Strand, within: Period) -> Bool {
+  within.interval.months == max(a.interval().months, b.interval().months)
+    and every month in within.start..within.end() { a.has(month) and b.has(month) }
+}
+
 // The periods that both strands cover in full. These are at the finest interval that both have,
 // whatever the output's, so one shared December links two monthly fragments. Part of a quarter is
 // never compared with the whole of one.
@@ -24,10 +30,25 @@ pub fn shared_periods(earlier: Strand, later: Strand) -> List<Shared> {
       and later.total_in(shared.period) == shared.later
   }
 
+  claim every within: Period {
+    if both_cover(earlier, later, within) { not result.is_empty() }
+  }
+
   from = max(earlier.first.start, later.first.start)
   to = min(earlier.last.end(), later.last.end()) - 1
   var found = List<Shared>()
-  for it in period.covering(from, to, earlier.interval().coarser(later.interval())) {
+  periods = period.covering(from, to, earlier.interval().coarser(later.interval()))
+  prove every within: Period {
+    if both_cover(earlier, later, within) { periods.has(within) }
+  } by {
+    prove earlier.has(within.start) and later.has(within.start)
+    prove from <= within.start <= to
+  }
+
+  for done, it in periods {
+    invariant not found.is_empty()
+      or every past in periods[..done] { not both_cover(earlier, later, past) }
+
     if earlier.total_in(it) is some(a) and later.total_in(it) is some(b) {
       found.push(Shared { period: it, earlier: a, later: b })
     }

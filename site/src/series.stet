@@ -5,8 +5,8 @@ import ./bridge { Bridge }
 import ./figures { Figures }
 import ./joining { Joining, is_clean_cut }
 import ./links
-import ./overlap { Method }
-import ./period { Interval }
+import ./overlap { Method, both_cover }
+import ./period { Interval, Period }
 import ./point { Point, has_each_period_once, moves_as_published, rescaling_keeps_movement }
 import ./ratio { Ratio }
 import ./splice { Keep }
@@ -75,6 +75,17 @@ pub fn build(inputs: Inputs, choices: Choices) -> Series {
   claim every sides: List<Bool> {
     if is_clean_cut(sides, result.strands.size, result.joining.links) {
       result.joining.keeps_apart(sides)
+    }
+  }
+
+  // And any two that do share a complete period are on one scale.
+  claim every later in 0..result.strands.size {
+    every earlier in 0..later {
+      every within: Period {
+        if both_cover(result.strands[earlier], result.strands[later], within) {
+          result.joining.groups[earlier] == result.joining.groups[later]
+        }
+      }
     }
   }
 

@@ -76,6 +76,10 @@ pub fn Strand.has(self, month: Int) -> Bool { @reading_at(month) is not none }
 // The sum over a period's months, or none unless every one of them has a figure.
 pub fn Strand.total_in(self, within: Period) -> Int? {
   claim (result is not none) == every month in within.start..within.end() { @has(month) }
+  claim if result is some(total) {
+    total == range_list(within.start, within.end()).sum(month => @reading_at(month)?.level else 0)
+  }
+
   claim if result is some(total) { 0 < total <= 12_000_000_000 * figures.level_unit }
 
   var total = 0
