@@ -106,18 +106,23 @@
 .headline strong { color: var(--primary-text); font-weight: 700; }
 .headline p { margin-top: 0.35rem; font-size: 1rem; }
 
-.panel { display: grid; grid-template-columns: minmax(0, 1fr); gap: 0.9rem; padding: 0; }
+.details, .panel { display: grid; grid-template-columns: minmax(0, 1fr); gap: 0.9rem; padding: 0; }
 .alternatives tr:has(.yours) { --row-background: var(--selected); }
 .method-note { max-width: 52rem; overflow-wrap: anywhere; }
 .method-note button { float: inline-end; margin: 0 0 0.5rem 1rem; }
 .method-note h3 { margin: 1rem 0 0.25rem; }
 .method-note ul { margin: 0; }
 .series-table { max-height: 32rem; }
+.series-table .badge + .badge { margin-inline-start: 0.3rem; }
 
 @media (max-width: 60rem) {
-  .app { grid-template: "bar" auto "result" auto "pipeline" 1fr / minmax(0, 1fr); }
-  .pipeline { border-inline-end: 0; border-top: 1px solid var(--border); }
-  .top-bar, .pipeline, .result { padding-inline: 1rem; }
+  /* The pipeline goes between the chart and the details. */
+  .app { display: flex; flex-direction: column; gap: 1.1rem; padding-bottom: 2rem; }
+  .result { display: contents; }
+  .result > * { margin-inline: 1rem; }
+  .top-bar, .pipeline { padding-inline: 1rem; }
+  .pipeline { order: 1; padding-bottom: 0; border: solid var(--border); border-width: 1px 0; }
+  .details { order: 2; }
 }
 
 @media (max-width: 40rem) {

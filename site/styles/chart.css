@@ -1,7 +1,7 @@
 /* The plot, its years and its lanes share a margin, so that they share a timeline. */
 .chart { margin: 0; font-size: 0.78rem; font-variant-numeric: tabular-nums; }
-.chart figcaption { font-size: var(--font-size); }
-.plot, .years, .lanes, .lane-key { position: relative; margin-inline: 2.6rem 0.6rem; }
+.chart-controls, .drift figcaption { font-size: var(--font-size); }
+.plot, .years, .lanes, .chart-key { position: relative; margin-inline: 2.6rem 0.6rem; }
 
 .plot {
   height: clamp(15rem, 36vh, 26rem);
@@ -29,7 +29,8 @@
 .published .fragment-line { stroke-width: 2.25; opacity: 1; }
 .published :is(.series-line, .nominal-line, .incomplete-dot) { opacity: 0; }
 
-.stretch-picker { --gap: 0.4rem; margin-inline-start: 0.75rem; }
+.chart-controls { justify-content: space-between; }
+.stretch-picker { --gap: 0.4rem; }
 .stretch-picker select { width: auto; }
 .stretch { position: absolute; inset-block: 0; background: var(--selected); opacity: 0.7; }
 
@@ -77,7 +78,7 @@
 .flipped .readout { inset: auto 0.6rem 0.4rem auto; }
 .readout p { display: flex; flex-wrap: wrap; justify-content: space-between; column-gap: 0.8rem; margin: 0; }
 
-.years { height: 1.6rem; color: var(--muted-foreground); }
+.years { overflow-x: clip; overflow-clip-margin: 1.5rem; height: 1.6rem; color: var(--muted-foreground); }
 .years span { position: absolute; padding: 0.3rem 0 0 0.3rem; border-left: 1px solid var(--input); line-height: 1; }
 
 .lane { position: relative; height: 1.55rem; }
@@ -91,11 +92,12 @@
   white-space: nowrap;
 }
 
-.lane .used, .lane-key .used::before { background: var(--color); }
-.lane .covered, .lane-key .covered::before { background: color-mix(in srgb, var(--color) 28%, transparent); }
+.lane .used, .chart-key .used::before { background: var(--color); }
+.lane .covered, .chart-key .covered::before { background: color-mix(in srgb, var(--color) 28%, transparent); }
 
-.lane-key { --color: var(--muted-foreground); display: flex; gap: 1rem; margin-top: 0.5rem; color: var(--color); }
-.lane-key span::before { content: ""; display: inline-block; width: 1.1rem; height: 6px; margin: 0 0.4rem 1px 0; }
+.chart-key { --color: var(--muted-foreground); display: flex; flex-wrap: wrap; gap: 0.2rem 1rem; margin-top: 0.6rem; color: var(--color); }
+.chart-key .end { margin-inline-start: auto; }
+.chart-key :not(.end)::before { content: ""; display: inline-block; width: 1.1rem; height: 6px; margin: 0 0.4rem 1px 0; }
 
 .drift .plot { height: 11rem; margin-top: 1rem; }
 .drift-line { --color: var(--muted-foreground); stroke-width: 1.25; opacity: 0.55; }

@@ -1,5 +1,6 @@
 // Where months and values go in a chart. Positions are percentages of its width and height.
 import ../period { Period }
+import ../wording
 
 // The months from `from` up to `to`.
 pub data Timeline { from: Int, to: Int } where from < to
@@ -30,6 +31,11 @@ pub fn Scale.around(values: [F64]) -> Scale {
   (low, high) = (values.min() else 100.0, values.max() else 100.0)
   margin = max((high / low).pow(0.07), 1.002)
   Scale { low: low / margin, high: high * margin }
+}
+
+// Leaves room on top, so that a line has the same shape on both scales if it fits on the other.
+pub fn Scale.as_tall_as(self, other: Scale) -> Scale {
+  Scale { low: @low, high: max(@high, @low * other.high / other.low) }
 }
 
 pub fn Scale.y(self, value: F64) -> F64 { 100.0 * (@high / value).ln() / (@high / @low).ln() }
@@ -64,11 +70,9 @@ fn Scale.decade_values(self) -> List<F64> {
     .flat_map(power => sizes.map(size => size * power))
 }
 
-// Four digits are enough for a tick, and drop the noise of float arithmetic.
+// Six digits are enough for a tick, and drop the noise of float arithmetic.
 fn short(value: F64) -> Text {
-  places = (3.0 - value.log10().floor()).to_int_clamped(0, 15)
-  value.round_to(places).without_exponent().strip_suffix(".0")
-    else value.round_to(places).without_exponent()
+  wording.trimmed(value.to_fixed((5.0 - value.log10().floor()).to_int_clamped(0, 100)))
 }
 
 pub data Spot { x: F64, y: F64 }

@@ -17,6 +17,7 @@ test "each doubling takes the same height" {
 test "ticks are round numbers, however narrow or wide the range" {
   expect labels(95.0, 230.0) == ["100", "120", "140", "160", "180", "200", "220"]
   expect labels(99.75, 100.35) == ["99.8", "99.9", "100", "100.1", "100.2", "100.3"]
+  expect labels(99.6, 101.1)[..3] == ["99.75", "100", "100.25"]
   expect labels(80.0, 1500.0) == ["100", "200", "500", "1000"]
   expect labels(0.5, 20_000.0) == ["1", "10", "100", "1000", "10000"]
 }

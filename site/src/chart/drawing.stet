@@ -21,12 +21,15 @@ pub fn draw(series: Series, as_published: Bool) -> Drawing? {
   timeline =
     Timeline.of_years((try series.points.first()).period, (try series.points.last()).period)
   traces = traces_of(series, as_published)
-  var values = values_of(traces, timeline)
-  if not as_published {
-    values.append(series.points.filter_map(point => point.real?.to_float()))
+  spliced = Scale.around(
+    values_of(traces_of(series, false), timeline)
+      + series.points.filter_map(point => point.real?.to_float())
+  )
+  scale = if as_published {
+    Scale.around(values_of(traces, timeline)).as_tall_as(spliced)
+  } else {
+    spliced
   }
-
-  scale = Scale.around(values)
 
   var drawing = Drawing {
     timeline,

@@ -16,14 +16,13 @@ pub view Chart() {
   drawing = @drawn else return
 
   <figure class="chart" class.published={@as_published} class.real={workspace.series.is_real}>
-    <figcaption class="row">
+    <div class="row chart-controls">
       <div class="segmented" role="group" aria-label="Show the fragments">
         <button aria-pressed={@as_published} on.click={@as_published = true}>"As published"</button>
         <button aria-pressed={not @as_published} on.click={@as_published = false}>"Spliced"</button>
       </div>
       <StretchPicker/>
-      <small class="muted end">{caption(@as_published)}</small>
-    </figcaption>
+    </div>
     <div class="plot">
       if workspace.chosen_trend is some(chosen) {
         (from, to) = (drawing.timeline.middle(chosen.from), drawing.timeline.middle(chosen.to))
@@ -39,12 +38,17 @@ pub view Chart() {
     </div>
     <Years timeline={drawing.timeline}/>
     <Lanes timeline={drawing.timeline}/>
+    <figcaption class="chart-key">
+      <span class="used">"used in the series"</span>
+      <span class="covered">"not used"</span>
+      <span class="end">{caption(@as_published)}</span>
+    </figcaption>
   </figure>
 }
 
 fn caption(as_published: Bool) -> Text {
   if as_published {
-    return "Each fragment on its own base. On this log scale, splicing only slides them."
+    return "Each fragment on its own base. On a log scale, splicing keeps its shape."
   }
 
   series = workspace.series

@@ -8,8 +8,16 @@ test "the chart draws every fragment, and marks the two incomplete quarters" {
   tab = open_tab("/")
   expect tab.count(css(".fragment-line")) == 6 and tab.count(css(".incomplete-dot")) == 2
   expect ticks(tab) == ["100", "120", "140", "160", "180", "200", "220"]
+}
+
+test "a fragment keeps its shape as it slides from its own base into the series" {
+  tab = open_tab("/")
+  tab.set_reduced_motion(true)
+  line = css(".fragment-line.color-6")
+  spliced = tab.bounding_box(line)
   tab.click("As published")
-  expect ticks(tab) == ["100", "110", "120", "130"]
+  published = tab.bounding_box(line)
+  expect published.height.is_near(spliced.height, 0.1) and published.y > spliced.y + 100.0
 }
 
 test "a lane is solid only where its fragment is used" {

@@ -23,21 +23,23 @@ pub action show_seam(number: Int) {
 }
 
 pub view Details() {
-  <tabs.Tabs
-    id="details"
-    aria-label="Details"
-    items={Detail.all}
-    selected={@shown}
-    on.select={@shown = value}
-  >
-    view label(detail) { "{detail.label}" }
-  </tabs.Tabs>
-  <tabs.Panel id="details" class="panel">
-    match @shown {
-      :seams => <SeamList/>
-      :choices => <Alternatives/>
-      :series => <SeriesTable/>
-      :method => <MethodNote/>
-    }
-  </tabs.Panel>
+  <section class="details">
+    <tabs.Tabs
+      id="details"
+      aria-label="Details"
+      items={Detail.all}
+      selected={@shown}
+      on.select={@shown = value}
+    >
+      view label(detail) { "{detail.label}" }
+    </tabs.Tabs>
+    <tabs.Panel id="details" class="panel">
+      match @shown {
+        :seams => <SeamList/>
+        :choices => <Alternatives/>
+        :series => <SeriesTable/>
+        :method => <MethodNote/>
+      }
+    </tabs.Panel>
+  </section>
 }

@@ -26,10 +26,6 @@ pub view Lanes(timeline: Timeline) {
       </div>
     }
   </div>
-  <p class="lane-key" aria-hidden="true">
-    <span class="used">"used in the series"</span>
-    <span class="covered">"overlapped or revised"</span>
-  </p>
 }
 
 view Bar(timeline: Timeline, span: Span, ...i) {
