@@ -22,6 +22,26 @@ test "the table names each period's source, and marks the incomplete ones" {
   ]
 }
 
+test "the table marks the period at each seam" {
+  tab = open_tab("/")
+  tab.click(role(:tab, "The series"))
+  tab.type("Search periods, sources and notes", "seam")
+  wait(1s)
+  expect tab.texts(css(".series-table tbody tr > :nth-child(1)"))
+    == ["2005 Q1", "2010 Q1", "2016 Q1", "2017 Q1", "2021 Q1"]
+  expect tab.texts(css(".series-table tbody tr > :nth-child(2)"))
+    == ["100.00", "136.02", "176.61", "181.10", "171.08"]
+  expect tab.texts(css(".series-table .badge"))[..3]
+    == ["Seam 1: Break", "Seam 2: Overlap", "Seam 3: Revision"]
+}
+
+test "a saved study that can't be read isn't passed off as the example" {
+  tab = open_tab("/")
+  tab.store(:local, "study", "\{")
+  tab.reload()
+  expect tab.has_text(css("main"), "couldn’t be read")
+}
+
 fn change_shown(tab: BrowserTab) -> Text { tab.texts(css(".headline strong")).join("") }
 
 fn choose_from_menu(tab: BrowserTab, item: Str) {

@@ -1,9 +1,8 @@
 // What leaves the page: the series as CSV, and a note of the method to go with it.
 import csv
 import ./comparison { Alternative }
-import ./point { Point }
 import ./seam_notes
-import ./seams { Seam, links_without_seams, published_period, seams_of }
+import ./seams { links_without_seams, published_period, seams_of }
 import ./series { Series }
 import ./study { Study }
 import ./summaries
@@ -30,17 +29,11 @@ pub fn series_csv(series: Series, study: Study) -> Text {
       if point.is_complete() { "complete" } else { "incomplete: {wording.lacking(point)}" }
     )
     writer.write_cell(point.sources().map(id => study.name_of(id)).join("; "))
-    writer.write_cell(seams_in(point, seams).join("; "))
+    writer.write_cell(seam_notes.seams_in(point, seams).join("; "))
     writer.end_row()
   }
 
   writer.take_text()
-}
-
-fn seams_in(point: Point, seams: [Seam]) -> List<Text> {
-  seams
-    .filter(seam => point.period.start <= seam.after.month < point.period.end())
-    .map(seam => "{seam.number}: {seam_notes.title_of(seam)}")
 }
 
 pub data Section { key title: Text, lines: List<Text> }
@@ -103,7 +96,7 @@ fn method_lines(series: Series, study: Study) -> List<Text> {
   var lines: List<Text> = [
     "The series is {series.interval.adjective}. Finer figures are averaged, with each month weighted equally.",
     "Where a figure was revised, the {if choices.vintage == :latest { "latest" } else { "first" }} edition is used.",
-    "Fragments are matched on the {choices.method.label.lower_ascii()}, and the {choices.keep.label.lower_ascii()} supplies the periods that they share.",
+    "Fragments are matched on the {choices.method.label.lower_ascii()}, and the {choices.keep.label.lower_ascii()} supplies a shared period, unless the other has more of its months.",
   ]
   for piece in trend.pieces(series) {
     lines.push("For {piece.label()}, {wording.base_label(piece.base)}.")

@@ -3,6 +3,7 @@ import ./bridge { Bridge }
 import ./links { Link }
 import ./overlap { Method, Shared }
 import ./period
+import ./point { Point }
 import ./seams { Seam, published_period }
 import ./series { Series }
 import ./study { Study }
@@ -19,6 +20,13 @@ pub fn title_of(seam: Seam) -> Str {
 
 pub fn link_title(link: Link) -> Str {
   if link.basis is :overlap(_) { "Overlap" } else { "Your link" }
+}
+
+// The seams at the start of a period or inside it, as in "2: Overlap".
+pub fn seams_in(point: Point, seams: [Seam]) -> List<Text> {
+  seams
+    .filter(seam => point.period.start <= seam.after.month < point.period.end())
+    .map(seam => "{seam.number}: {title_of(seam)}")
 }
 
 // A strand goes by the name of its first edition that's in use.
@@ -92,5 +100,6 @@ pub fn assumption_of(bridge: Bridge) -> Text {
 }
 
 fn quoted(strand: Size, series: Series, study: Study) -> Text {
-  "“{study.name_of(strand_source(series, strand))}”"
+  name = "“{study.name_of(strand_source(series, strand))}”"
+  if series.strands[strand].editions.size > 1 { "{name}, in each edition," } else { name }
 }

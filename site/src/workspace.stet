@@ -17,6 +17,7 @@ live store = storage.slot("study", example_study(), on.outside_change: @history.
 
 pub live study = @store.value
 pub live choices = @study.choices
+pub live is_unreadable = @store.is_unreadable
 pub live can_undo = @history.can_undo()
 pub live can_redo = @history.can_redo()
 

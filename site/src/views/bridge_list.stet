@@ -7,7 +7,7 @@ import ../workspace
 import ./bridge_editor { change_link, supply_link }
 
 pub view BridgeList() {
-  for bridge in workspace.study.bridges key (bridge.earlier, bridge.later) {
+  for index, bridge in workspace.study.bridges key index {
     <Row bridge={bridge}/>
   }
   for seam in workspace.seams key seam.number {

@@ -13,6 +13,11 @@ const example_title = example_study().title
 
 pub view Result() {
   <main class="result">
+    if workspace.is_unreadable {
+      <p class="alert warning" role="alert">
+        "The study that this browser had saved couldn’t be read, so this is the example."
+      </p>
+    }
     <div class="row study-title">
       <input
         aria-label="Title of the study"

@@ -16,7 +16,7 @@ test "the example's five seams are listed, with what was done at each" {
     "No complete shared period connects 2003 Q4 to 2005 Q1, so the levels on either side can’t be compared.",
     "“Ministry bulletin” is multiplied by 0.7590 to match over 2010 Q1 to 2011 Q4. Across their 8 shared quarters, the two drift apart by up to 3.1%.",
     "These are editions of one index, so neither is rescaled to match the other. Where both have a figure, they differ by up to 1.9%.",
-    "“Producer prices 2010” is multiplied by 0.7767 to match over 2017 Q1 to 2017 Q4. Across their 4 shared quarters, the two drift apart by up to 1.6%.",
+    "“Producer prices 2010”, in each edition, is multiplied by 0.7767 to match over 2017 Q1 to 2017 Q4. Across their 4 shared quarters, the two drift apart by up to 1.6%.",
     "“Builders’ survey” is multiplied by 0.9967 to match over 2021 Q1 to 2021 Q4. Across their 4 shared quarters, the two drift apart by up to 1.9%.",
   ]
 }

@@ -2,6 +2,7 @@
 import fields
 import extra/data_table { Column }
 import ../point { Point }
+import ../seam_notes
 import ../wording
 import ../workspace
 import ./source_name { SourceName }
@@ -27,18 +28,24 @@ fn row_for(position: Int, point: Point) -> Row {
     index: point.value.to_float(),
     real: point.real?.to_float(),
     sources: point.sources().map(id => workspace.name_of(id)).join(", "),
-    notes: if point.is_complete() { "" } else { "Incomplete: {wording.lacking(point)}" },
+    notes: notes_on(point).join(" "),
   }
+}
+
+fn notes_on(point: Point) -> List<Text> {
+  var notes = seam_notes.seams_in(point, workspace.seams).map(seam => "Seam {seam}")
+  if not point.is_complete() { notes.push("Incomplete: {wording.lacking(point)}") }
+  notes
 }
 
 fn columns_for(is_real: Bool, has_breaks: Bool) -> List<Column> {
   [
-    data_table.column("start", "Period", searchable: false, also_shows: ["period"]),
-    data_table.column("index", "Index", searchable: false),
-    data_table.column("real", "After inflation", searchable: false),
-    data_table.column("base", "Base", has_data: false),
-    data_table.column("sources", "Sources"),
-    data_table.column("notes", "Notes"),
+    data_table.column("start", "Period", width: 100, searchable: false, also_shows: ["period"]),
+    data_table.column("index", "Index", width: 96, searchable: false),
+    data_table.column("real", "After inflation", width: 144, searchable: false),
+    data_table.column("base", "Base", width: 150, has_data: false),
+    data_table.column("sources", "Sources", cell_class: "wrap"),
+    data_table.column("notes", "Notes", cell_class: "wrap"),
   ].filter(column => (is_real or column.field != "real") and (has_breaks or column.field != "base"))
 }
 
@@ -63,7 +70,9 @@ pub view SeriesTable() {
         }
         "base" => "{wording.base_label(workspace.series.bases[point.group].period)}"
         "sources" => for id in point.sources() { <SourceName id={id}/> }
-        else => if not row.notes.is_empty() { <span class="badge warning">{row.notes}</span> }
+        else => for note in notes_on(point) {
+          <span class="badge" class.warning={note.starts_with("Incomplete")}>{note}</span>
+        }
       }
     }
   </data_table.Table>

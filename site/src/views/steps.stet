@@ -111,7 +111,7 @@ view AdjustStep() {
         <input
           type="checkbox"
           role="switch"
-          checked={@choices.is_real}
+          checked={workspace.series.is_real}
           on.change={choose(Choices { ..@choices, is_real: checked })}
         />
         "Adjust for inflation"
