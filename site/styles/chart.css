@@ -78,8 +78,9 @@
 .flipped .readout { inset: auto 0.6rem 0.4rem auto; }
 .readout p { display: flex; flex-wrap: wrap; justify-content: space-between; column-gap: 0.8rem; margin: 0; }
 
-.years { overflow-x: clip; overflow-clip-margin: 1.5rem; height: 1.6rem; color: var(--muted-foreground); }
+.years { height: 1.6rem; color: var(--muted-foreground); }
 .years span { position: absolute; padding: 0.3rem 0 0 0.3rem; border-left: 1px solid var(--input); line-height: 1; }
+@media (max-width: 80rem) { .years .near-edge { display: none; } }
 
 .lane { position: relative; height: 1.55rem; }
 .lane i { position: absolute; bottom: 0; height: 6px; min-width: 2px; }

@@ -14,13 +14,13 @@ pub fn Timeline.x(self, month: Int) -> F64 { 100.0 * F64(month - @from) / F64(@t
 
 pub fn Timeline.middle(self, period: Period) -> F64 { (@x(period.start) + @x(period.end())) / 2.0 }
 
-// Round years, few enough that their labels fit on a phone.
+// Round years, few enough that their labels fit on a phone, and not at the very edge.
 pub fn Timeline.years(self) -> List<Int> {
   count = (@to - @from) / 12
   step = [1, 2, 5, 10, 20, 50].first_where(step => count <= step * 7) else 100
   var years = List<Int>()
   for year in (@from / 12).ceil_div(step) * step..@to / 12 by step { years.push(year) }
-  years
+  years.filter(year => @x(year * 12) <= 96.0)
 }
 
 // A logarithmic scale, on which equal slopes are equal percentage changes. So rescaling a fragment

@@ -7,6 +7,7 @@ test "a timeline covers whole years, and a period is drawn at its middle" {
   expect timeline.middle(at("2002Q1")) == 56.25
   expect timeline.years() == [2001, 2002]
   expect Timeline.of_years(at("2001"), at("2025")).years() == [2005, 2010, 2015, 2020, 2025]
+  expect Timeline.of_years(at("1971"), at("2020")).years() == [1980, 1990, 2000, 2010]
 }
 
 test "each doubling takes the same height" {

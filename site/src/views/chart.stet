@@ -92,6 +92,9 @@ pub view Ticks(ticks: [Tick], strong: Str) {
 
 pub view Years(timeline: Timeline) {
   <div class="years" aria-hidden="true">
-    for year in timeline.years() { <span style.left="{timeline.x(year * 12)}%">"{year}"</span> }
+    for year in timeline.years() {
+      x = timeline.x(year * 12)
+      <span class.near-edge={x > 90.0} style.left="{x}%">"{year}"</span>
+    }
   </div>
 }

@@ -43,7 +43,7 @@ fn columns_for(is_real: Bool, has_breaks: Bool) -> List<Column> {
     data_table.column("start", "Period", width: 100, searchable: false, also_shows: ["period"]),
     data_table.column("index", "Index", width: 96, searchable: false),
     data_table.column("real", "After inflation", width: 144, searchable: false),
-    data_table.column("base", "Base", width: 150, has_data: false),
+    data_table.column("base", "Base", width: 184, has_data: false),
     data_table.column("sources", "Sources", cell_class: "wrap"),
     data_table.column("notes", "Notes", cell_class: "wrap"),
   ].filter(column => (is_real or column.field != "real") and (has_breaks or column.field != "base"))
