@@ -113,6 +113,8 @@
 .method-note h3 { margin: 1rem 0 0.25rem; }
 .method-note ul { margin: 0; }
 .series-table { max-height: 32rem; }
+/* The notes are out of sight on a phone, so the figure has the chart's mark too. */
+.series-table .incomplete::before { content: "○ "; }
 .series-table .badge + .badge { margin-inline-start: 0.3rem; }
 
 @media (max-width: 60rem) {

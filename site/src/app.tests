@@ -20,6 +20,7 @@ test "the table names each period's source, and marks the incomplete ones" {
     "2023 Q2", "210.63", "2005 Q1 = 100", "Producer prices 2021", "Incomplete: lacks Apr",
     "2025 Q1", "220.21", "2005 Q1 = 100", "Producer prices 2021", "Incomplete: lacks Mar",
   ]
+  expect tab.texts(css(".series-table .incomplete")) == ["210.63", "220.21"]
 }
 
 test "the table marks the period at each seam" {

@@ -62,7 +62,7 @@ pub view SeriesTable() {
       point = @points.get(row.position) else return
       match field {
         "start" => "{row.period}"
-        "index" => "{point.value.to_fixed(2)}"
+        "index" => <span class.incomplete={not point.is_complete()}>{point.value.to_fixed(2)}</span>
         "real" => if point.real is some(real) {
           "{real.to_fixed(2)}"
         } else {
