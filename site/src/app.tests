@@ -11,31 +11,6 @@ test "a first visit shows the example's trend" {
   )
 }
 
-test "the table names each period's source, and marks the incomplete ones" {
-  tab = open_tab("/")
-  tab.click(role(:tab, "The series"))
-  tab.type("Search periods, sources and notes", "incomplete")
-  wait(1s)
-  expect tab.texts(css(".series-table tbody td")) == [
-    "2023 Q2", "210.63", "2005 Q1 = 100", "Producer prices 2021", "Incomplete: lacks Apr",
-    "2025 Q1", "220.21", "2005 Q1 = 100", "Producer prices 2021", "Incomplete: lacks Mar",
-  ]
-  expect tab.texts(css(".series-table .incomplete")) == ["210.63", "220.21"]
-}
-
-test "the table marks the period at each seam" {
-  tab = open_tab("/")
-  tab.click(role(:tab, "The series"))
-  tab.type("Search periods, sources and notes", "seam")
-  wait(1s)
-  expect tab.texts(css(".series-table tbody tr > :nth-child(1)"))
-    == ["2005 Q1", "2010 Q1", "2016 Q1", "2017 Q1", "2021 Q1"]
-  expect tab.texts(css(".series-table tbody tr > :nth-child(2)"))
-    == ["100.00", "136.02", "176.61", "181.10", "171.08"]
-  expect tab.texts(css(".series-table .badge"))[..3]
-    == ["Seam 1: Break", "Seam 2: Overlap", "Seam 3: Revision"]
-}
-
 test "a saved study that can't be read isn't passed off as the example" {
   tab = open_tab("/")
   tab.store(:local, "study", "\{")

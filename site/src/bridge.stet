@@ -6,8 +6,8 @@ import ./strand { Strand }
 
 pub type Millionths = Decimal(6)
 
-pub type Percent = Millionths where -100 < it <= 1_000_000, "Enter a change of more than -100%."
-pub type Factor = Millionths where 0 < it <= 1_000_000, "Enter a factor above zero."
+pub type Percent = Millionths where -100 < it <= 1_000_000
+pub type Factor = Millionths where 0 < it <= 1_000_000
 
 pub type Jump = same_base | change(Percent) | factor(Factor)
 

@@ -1,4 +1,5 @@
 import ./helpers { at }
+import ./strand { Strand }
 import ./study { Details, Study }
 
 fn pasted() -> Study {
@@ -18,6 +19,12 @@ fn editions(study: Study) -> List<List<Int>> {
 test "sources are in order of time, and revisions in order of publication" {
   expect read_sources(pasted().fragments).map(it => Text(it.name()))
     == ["Old", "First", "Second", "Undated", "Recent"]
+}
+
+test "the edition that stands goes by its date, and not by when it was pasted" {
+  editions = families_of(read_sources(pasted().fragments))[0].editions
+  expect Strand(2, editions, :latest).reading_at(at("2001").start)?.source == 3
+  expect Strand(2, editions, :first).reading_at(at("2001").start)?.source == 2
 }
 
 test "a fragment is left out if it's unticked, unreadable, or not of its original's interval" {

@@ -21,8 +21,9 @@ test "all twelve ways of joining the example are compared" {
   expect tab.texts(css(".drift .tick")) == ["+4%", "+2%", "0%", "−2%", "−4%"]
 }
 
-test "pointing at a row picks out its line" {
+test "pointing at a row picks out its line, however the rows are sorted" {
   tab = comparing()
+  tab.click("Widest gap")
   tab.hover("Use First published, Whole overlap, Later fragment")
 
   // It ends 1.76% below the chosen series, on an axis where 4% is half of the height.

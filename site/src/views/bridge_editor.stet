@@ -1,15 +1,19 @@
 // The dialog in which the analyst supplies a link across a break.
-import ../bridge { Bridge, Factor, Jump, Percent }
+import ../bridge { Bridge, Factor, Jump, Millionths, Percent }
 import ../seams { Seam, published_period }
 import ../workspace
 import ./form_dialog { FormDialog }
 
 type Kind = change | same_base | factor
 
+// The fields hold floats, because a field shows a Decimal with all of its places.
+type TypedPercent = F64 where -99.999999 <= it <= 1_000_000.0, "Enter a change of more than -100%."
+type TypedFactor = F64 where 0.000001 <= it <= 1_000_000.0, "Enter a factor above zero."
+
 data Entries {
   kind: Kind = :change,
-  percent: Percent? = none,
-  factor: Factor? = none,
+  percent: TypedPercent? = none,
+  factor: TypedFactor? = none,
   note: Text = "",
 }
 
@@ -33,8 +37,11 @@ pub fn supply_link(seam: Seam) {
 pub fn change_link(bridge: Bridge) {
   entries = match bridge.jump {
     :same_base => Entries { kind: :same_base }
-    :change(percent) => Entries { kind: :change, percent }
-    :factor(factor) => Entries { kind: :factor, factor }
+    :change(percent) => Entries {
+      kind: :change,
+      percent: TypedPercent.of(F64(percent.units) / 1e6),
+    }
+    :factor(factor) => Entries { kind: :factor, factor: TypedFactor.of(F64(factor.units) / 1e6) }
   }
 
   @editing = (bridge, Entries { ..entries, note: bridge.note })
@@ -43,8 +50,8 @@ pub fn change_link(bridge: Bridge) {
 fn Entries.jump(self) -> Jump? {
   match @kind {
     :same_base => Jump.same_base
-    :change => Jump.change(try @percent)
-    :factor => Jump.factor(try @factor)
+    :change => Jump.change(try Percent.of(try Millionths.from_float(try @percent, :half_up)))
+    :factor => Jump.factor(try Factor.of(try Millionths.from_float(try @factor, :half_up)))
   }
 }
 

@@ -1,4 +1,4 @@
-import test_tabs { BrowserTab, css, open_tab }
+import test_tabs { BrowserTab, css, open_tab, role }
 
 with test_tabs
 
@@ -36,6 +36,18 @@ test "a link can be changed to a shared base or a factor, and removed" {
   expect headline(tab) == "Prices rose 333.6% from 2001 Q1 to 2024 Q4"
   tab.click("Remove the link from “Inquiry annex” to “Ministry bulletin”")
   expect headline(tab) == "Prices rose 120.8% from 2005 Q1 to 2024 Q4"
+}
+
+test "a link's form opens with all that was entered before" {
+  tab = linked_by_change()
+  tab.click("Change the link")
+  expect tab.value(role(:field, "Change in percent")) == "4.5"
+  tab.click("A published linking factor")
+  tab.type("Multiply the earlier figures by", "0.5")
+  tab.click("Link them")
+  tab.click("Change the link")
+  expect tab.value(role(:field, "Multiply the earlier figures by")) == "0.5"
+  expect tab.value(role(:field, "Where that’s from")) == "Invoices"
 }
 
 test "nothing is linked without a possible number" {
