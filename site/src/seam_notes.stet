@@ -91,10 +91,10 @@ fn explain_overlap(shared: [Shared], method: Method) -> Text {
 pub fn assumption_of(bridge: Bridge) -> Text {
   match bridge.jump {
     :same_base => "both have the same base"
-    :factor(factor) => "the linking factor is {wording.trimmed("{factor}")}"
+    :factor(factor) => "the linking factor is {factor.text().without_trailing_zeros()}"
     :change(percent) => {
       verb = if percent < 0 { "fell" } else { "rose" }
-      "prices {verb} {wording.trimmed("{percent.abs()}")}% from {bridge.from.label()} to {bridge.to.label()}"
+      "prices {verb} {percent.abs().text().without_trailing_zeros()}% from {bridge.from.label()} to {bridge.to.label()}"
     }
   }
 }

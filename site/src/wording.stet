@@ -23,14 +23,6 @@ pub fn factor(ratio: Ratio) -> Text {
   ratio.to_fixed(4 + zeros)
 }
 
-// Drops the zeros that end a number's decimals.
-pub fn trimmed(number: Str) -> Text {
-  if not number.has('.') { return number }
-  var end = number.size
-  while number[end - 1] == '0' { end -= 1 }
-  number[..end].strip_suffix(".") else number[..end]
-}
-
 // As in "Jan, Feb and Mar".
 pub fn listed(items: [Text]) -> Text {
   last = items.last() else return ""

@@ -1,6 +1,5 @@
 // Where months and values go in a chart. Positions are percentages of its width and height.
 import ../period { Period }
-import ../wording
 
 // The months from `from` up to `to`.
 pub data Timeline { from: Int, to: Int } where from < to
@@ -72,7 +71,7 @@ fn Scale.decade_values(self) -> List<F64> {
 
 // Six digits are enough for a tick, and drop the noise of float arithmetic.
 fn short(value: F64) -> Text {
-  wording.trimmed(value.to_fixed((5.0 - value.log10().floor()).to_int_clamped(0, 100)))
+  value.to_fixed((5.0 - value.log10().floor()).to_int_clamped(0, 100)).without_trailing_zeros()
 }
 
 pub data Spot { x: F64, y: F64 }

@@ -14,7 +14,7 @@ pub fn drift_chart(alternatives: [Alternative], chosen: Trend) -> DriftChart {
   DriftChart {
     timeline,
     ticks: [2.0, 1.0, 0.0, -1.0, -2.0].map(steps => Tick {
-      label: "{wording.trimmed(wording.signed(steps * step * 100.0, places: 2))}%",
+      label: "{wording.signed(steps * step * 100.0, places: 2).without_trailing_zeros()}%",
       y: 50.0 - 25.0 * steps,
     }),
     paths: alternatives.map(it => path_through(it.drifts.map(drift => {
