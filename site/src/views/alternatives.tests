@@ -23,7 +23,7 @@ test "all twelve ways of joining the example are compared" {
 
 test "pointing at a row picks out its line, however the rows are sorted" {
   tab = comparing()
-  tab.click("Widest gap")
+  tab.click("Total change")
   tab.hover("Use First published, Whole overlap, Later fragment")
 
   // It ends 1.76% below the chosen series, on an axis where 4% is half of the height.
