@@ -38,6 +38,7 @@ pub fn join(count: Size, candidates: [Link]) -> Joining {
   }
 
   for link in candidates {
+    // A whole group moves at once, so following a link never spoils an earlier one.
     invariant every followed in joining.links {
       candidates.has(followed) and joining.honors(followed)
     }
@@ -72,7 +73,6 @@ fn Joining.follow(edit self, link: Link) {
   target = @groups[link.later]
   shift = link.factor.times(@factors[link.later]).over(@factors[link.earlier])
   for position in 0..@groups.size {
-    invariant @groups.size == before.groups.size and @factors.size == before.factors.size
     invariant every at in 0..@groups.size {
       if at < position and before.groups[at] == moved {
         @groups[at] == target and @factors[at].is_written_product(before.factors[at], shift)

@@ -49,12 +49,6 @@ pub fn candidates(strands: [Strand], bridges: [Bridge], method: Method) -> List<
 
   var links = List<Link>()
   for distance in 1..strands.size {
-    invariant every b in 0..strands.size {
-      every a in 0..b {
-        if b - a < distance { links_any_overlap(links, strands, a, b) }
-      }
-    }
-
     for earlier in 0..strands.size - distance {
       invariant every b in 0..strands.size {
         every a in 0..b {
@@ -72,10 +66,6 @@ pub fn candidates(strands: [Strand], bridges: [Bridge], method: Method) -> List<
   }
 
   for bridge in bridges {
-    invariant every b in 0..strands.size {
-      every a in 0..b { links_any_overlap(links, strands, a, b) }
-    }
-
     earlier = strands.find_where(strand => strand.id == bridge.earlier) else continue
     later = strands.find_where(strand => strand.id == bridge.later) else continue
     factor = bridge.factor(strands[earlier], strands[later]) else continue

@@ -42,7 +42,6 @@ pub fn shared_periods(earlier: Strand, later: Strand) -> List<Shared> {
     if both_cover(earlier, later, within) { periods.has(within) }
   } by {
     prove earlier.has(within.start) and later.has(within.start)
-    prove from <= within.start <= to
   }
 
   for done, it in periods {

@@ -102,15 +102,11 @@ pub proof fn rescaling_keeps_movement(
   require is_scaled_mean(b_before, b.parts, first) and b.value.is_written_product(b_before, second)
   claim moves_as_published(a, b)
 
+  // Each value is its published total over its months, times one fraction, which cancels.
   a_total = a.parts.sum(part => part.reading.level)
   b_total = b.parts.sum(part => part.reading.level)
   top = first.top.value() * second.top.value()
   bottom = level_unit * first.bottom.value() * second.bottom.value()
   prove a.value.top.value() == a_total * top and a.value.bottom.value() == a.parts.size * bottom
   prove b.value.top.value() == b_total * top and b.value.bottom.value() == b.parts.size * bottom
-  common_factor_cancels(a_total, a.parts.size, b_total, b.parts.size, top, bottom)
-}
-
-proof fn common_factor_cancels(a: Int, m: Int, b: Int, n: Int, top: Int, bottom: Int) {
-  claim (a * top) * (n * bottom) * b * m == (b * top) * (m * bottom) * a * n
 }

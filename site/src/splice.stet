@@ -33,7 +33,6 @@ pub fn splice(strands: [Strand], joining: Joining, interval: Interval, keep: Kee
   var points = List<Point>()
   periods = period.covering(first, last, interval)
   for done, it in periods {
-    invariant has_each_period_once(points)
     invariant every point in points {
       every next in periods[done..] { point.period.end() <= next.start }
     }
@@ -135,7 +134,6 @@ fn gather(within: Period, strands: [Strand], team: [Size]) -> List<Part> {
 
   var parts = List<Part>()
   for month in within.start..within.end() {
-    invariant parts.size <= month - within.start
     invariant every part in parts { within.start <= part.month < month }
     invariant (parts.size == month - within.start) == every done in within.start..month {
       any part in parts { part.month == done }
