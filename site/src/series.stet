@@ -58,6 +58,15 @@ pub fn build(inputs: Inputs, choices: Choices) -> Series {
     }
   }
 
+  claim every strand in result.strands {
+    any family in inputs.families {
+      strand.id == family.id and is_permutation(strand.editions, family.editions)
+    }
+  }
+
+  // A revised figure is from the edition that she chose, both in the series and in an overlap.
+  claim every strand in result.strands { strand.follows(choices.vintage) }
+
   // Rescaling never changes a percentage movement within a fragment.
   claim every a in result.points {
     every b in result.points {

@@ -24,10 +24,36 @@ pub type Strand {
     @first.start <= edition.figures.first.start and edition.figures.last.end() <= @last.end()
   }
 
+// Whether an edition published this figure, and none that she'd rather have has one for the month.
+pub spec fn is_chosen(reading: Reading, month: Int, editions: [Edition], vintage: Vintage) -> Bool {
+  any edition in editions {
+    edition.source == reading.source
+      and edition.figures.level_at(month) == some(reading.level)
+      and every other in editions {
+        other.figures.level_at(month) is none or match vintage {
+          :latest => other.issued <= edition.issued
+          :first => other.issued >= edition.issued
+        }
+      }
+  }
+}
+
+// Whether the strand has each month that any of its editions has, from the one that she chose.
+pub spec fn Strand.follows(self, vintage: Vintage) -> Bool {
+  every month: Int {
+    if @reading_at(month) is some(reading) {
+      is_chosen(reading, month, @editions, vintage)
+    } else {
+      every edition in @editions { edition.figures.level_at(month) is none }
+    }
+  }
+}
+
 // The editions all have to be of one interval.
 pub fn Strand.new(id: Int, editions: [Edition], vintage: Vintage) -> Strand {
   require not editions.is_empty()
-  claim is_permutation(result.editions, editions)
+  claim result.id == id and is_permutation(result.editions, editions)
+  claim result.follows(vintage)
   claim every j in 0..editions.size {
     every i in 0..j {
       match vintage {
