@@ -19,18 +19,34 @@ pub Bridge is Json
 const one = 1_000_000
 const hundred_percent = 100 * one
 
-// The factor that brings the earlier strand to the later one's level. It's none for a change whose
-// periods no longer both have figures.
-pub fn Bridge.factor(self, earlier: Strand, later: Strand) -> Ratio? {
-  // Once it's scaled, the earlier figure plus the change is the later figure.
-  claim if @jump is :change(percent) and result is some(factor) {
-    earlier.reading_at(@from.start) is some(before)
+// A change can only be used while both of its periods have figures of their own.
+pub spec fn Bridge.is_usable(self, earlier: Strand, later: Strand) -> Bool {
+  @jump is not :change(_)
+    or (@from.interval == earlier.interval()
+      and @to.interval == later.interval()
+      and earlier.has(@from.start)
+      and later.has(@to.start))
+}
+
+// Whether this is the factor that the analyst's link stands for.
+pub spec fn Bridge.gives(self, factor: Ratio, earlier: Strand, later: Strand) -> Bool {
+  @is_usable(earlier, later) and match @jump {
+    :same_base => factor.is_fraction(1, 1)
+    :factor(given) => factor.is_fraction(given.units, 1_000_000)
+    // Once it's scaled, the earlier figure plus the change is the later figure.
+    :change(percent) => earlier.reading_at(@from.start) is some(before)
       and later.reading_at(@to.start) is some(after)
       and factor.is_fraction(
-        after.level * hundred_percent,
-        before.level * (hundred_percent + percent.units),
+        after.level * 100_000_000,
+        before.level * (100_000_000 + percent.units),
       )
   }
+}
+
+// The factor that brings the earlier strand to the later one's level.
+pub fn Bridge.factor(self, earlier: Strand, later: Strand) -> Ratio? {
+  claim (result is not none) == @is_usable(earlier, later)
+  claim if result is some(factor) { @gives(factor, earlier, later) }
 
   match @jump {
     :same_base => Ratio(1, 1)

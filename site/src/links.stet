@@ -1,6 +1,6 @@
 // Every way in which one strand could be scaled to another.
 import ./bridge { Bridge }
-import ./overlap { Method, Shared, both_cover, shared_periods }
+import ./overlap { Method, Shared, both_cover, is_overlap_of, shared_periods }
 import ./period { Period }
 import ./ratio { Ratio }
 import ./strand { Strand }
@@ -15,16 +15,16 @@ pub fn Link.joins(self, a: Size, b: Size) -> Bool {
   (@earlier, @later) == (a, b) or (@earlier, @later) == (b, a)
 }
 
-// Whether the two strands really share periods, or else the analyst really gave this link.
-pub spec fn Link.is_founded(self, strands: [Strand], bridges: [Bridge]) -> Bool {
+// Whether the two strands really share periods, or else the analyst really gave this link, and the
+// factor is the one that follows from that.
+pub spec fn Link.is_founded(self, strands: [Strand], bridges: [Bridge], method: Method) -> Bool {
   @earlier < strands.size and @later < strands.size and match @basis {
-    :overlap(periods) => periods.size > 0 and every shared in periods {
-      strands[@earlier].total_in(shared.period) == shared.earlier
-        and strands[@later].total_in(shared.period) == shared.later
-    }
+    :overlap(periods) =>
+      is_overlap_of(periods, strands[@earlier], strands[@later]) and method.gives(@factor, periods)
     :supplied(bridge) => bridges.has(bridge)
       and bridge.earlier == strands[@earlier].id
       and bridge.later == strands[@later].id
+      and bridge.gives(@factor, strands[@earlier], strands[@later])
   }
 }
 
@@ -42,7 +42,7 @@ pub spec fn links_any_overlap(
 // The best links come first: each strand's overlap with the next, then overlaps with those further
 // on, and last the analyst's own. So evidence is never overruled by a link that she supplied.
 pub fn candidates(strands: [Strand], bridges: [Bridge], method: Method) -> List<Link> {
-  claim every link in result { link.is_founded(strands, bridges) }
+  claim every link in result { link.is_founded(strands, bridges, method) }
   claim every later in 0..strands.size {
     every earlier in 0..later { links_any_overlap(result, strands, earlier, later) }
   }

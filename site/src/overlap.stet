@@ -21,18 +21,28 @@ pub spec fn both_cover(a: Strand, b: Strand, within: Period) -> Bool {
     and every month in within.start..within.end() { a.has(month) and b.has(month) }
 }
 
+// Whether these are all of the periods that both strands cover, in order, with their true totals.
+pub spec fn is_overlap_of(overlap: [Shared], earlier: Strand, later: Strand) -> Bool {
+  (every shared in overlap {
+    both_cover(earlier, later, shared.period)
+      and earlier.total_in(shared.period) == shared.earlier
+      and later.total_in(shared.period) == shared.later
+  })
+    and (every j in 0..overlap.size {
+      every i in 0..j { overlap[i].period.end() <= overlap[j].period.start }
+    })
+    and every within: Period {
+      if both_cover(earlier, later, within) {
+        any shared in overlap { shared.period == within }
+      }
+    }
+}
+
 // The periods that both strands cover in full. These are at the finest interval that both have,
 // whatever the output's, so one shared December links two monthly fragments. Part of a quarter is
 // never compared with the whole of one.
 pub fn shared_periods(earlier: Strand, later: Strand) -> List<Shared> {
-  claim every shared in result {
-    earlier.total_in(shared.period) == shared.earlier
-      and later.total_in(shared.period) == shared.later
-  }
-
-  claim every within: Period {
-    if both_cover(earlier, later, within) { not result.is_empty() }
-  }
+  claim is_overlap_of(result, earlier, later)
 
   from = max(earlier.first.start, later.first.start)
   to = min(earlier.last.end(), later.last.end()) - 1
@@ -45,8 +55,13 @@ pub fn shared_periods(earlier: Strand, later: Strand) -> List<Shared> {
   }
 
   for done, it in periods {
-    invariant not found.is_empty()
-      or every past in periods[..done] { not both_cover(earlier, later, past) }
+    invariant every shared in found {
+      every next in periods[done..] { shared.period.end() <= next.start }
+    }
+
+    invariant every past in periods[..done] {
+      not both_cover(earlier, later, past) or any shared in found { shared.period == past }
+    }
 
     if earlier.total_in(it) is some(a) and later.total_in(it) is some(b) {
       found.push(Shared { period: it, earlier: a, later: b })
@@ -66,9 +81,22 @@ pub fn Method.periods_used(self, overlap: [Shared]) -> [Shared] {
   }
 }
 
+// Whether the factor makes the two strands agree on the part of the overlap that the method names.
+// It doesn't use `periods_used`, so that a slip there can't pass.
+pub spec fn Method.gives(self, factor: Ratio, overlap: [Shared]) -> Bool {
+  overlap.size > 0 and match self {
+    :whole => factor.is_fraction(overlap.sum(it => it.later), overlap.sum(it => it.earlier))
+    :first => factor.is_fraction(overlap[0].later, overlap[0].earlier)
+    :last => factor.is_fraction(overlap[overlap.size - 1].later, overlap[overlap.size - 1].earlier)
+  }
+}
+
 // The factor that brings the earlier strand to the later one's level over the periods used.
 pub fn Method.factor(self, overlap: [Shared]) -> Ratio {
   require not overlap.is_empty()
+  claim @gives(result, overlap)
+
+  // The method note names the periods that `periods_used` gives.
   spec used = @periods_used(overlap)
   claim result.top.value() * used.sum(shared => shared.earlier)
     == result.bottom.value() * used.sum(shared => shared.later)

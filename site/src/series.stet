@@ -76,9 +76,10 @@ pub fn build(inputs: Inputs, choices: Choices) -> Series {
     }
   }
 
-  // Fragments are only on one scale if overlaps or the analyst's own links connect them.
+  // Fragments are only on one scale if overlaps or the analyst's own links connect them. Each
+  // link has the factor that its overlap and her method give, or that she supplied.
   claim every link in result.joining.links {
-    link.is_founded(result.strands, inputs.bridges) and result.joining.honors(link)
+    link.is_founded(result.strands, inputs.bridges, choices.method) and result.joining.honors(link)
   }
 
   claim every sides: List<Bool> {
