@@ -1,6 +1,10 @@
 // Follows the links to give each strand one factor, which puts it on its group's scale.
-import ./links { Link }
+import ./bridge { Bridge }
+import ./links { Link, ends_of, links_any_overlap }
+import ./overlap { Method, both_cover }
+import ./period { Period }
 import ./ratio { Ratio }
+import ./strand { Strand }
 
 // `groups` and `factors` have an item for each strand. Strands that have the same group are on one
 // scale. `links` are the ones that were followed.
@@ -19,6 +23,16 @@ pub spec fn Joining.honors(self, link: Link) -> Bool {
     and @factors[link.earlier].is_product(link.factor, @factors[link.later])
 }
 
+// Whether a chain of the links that were followed, using only `better` ones, connects its strands.
+pub spec fn Joining.has_no_need_of(self, link: Link, better: [Link]) -> Bool {
+  every sides: List<Bool> {
+    if sides.size == @groups.size
+        and every other in @links { not (better.has(other) and other.crosses(sides)) } {
+      not link.crosses(sides)
+    }
+  }
+}
+
 // Takes the links in order, and passes over any whose strands are joined already.
 pub fn join(count: Size, candidates: [Link]) -> Joining {
   require every link in candidates { link.earlier < count and link.later < count }
@@ -31,22 +45,94 @@ pub fn join(count: Size, candidates: [Link]) -> Joining {
     if is_clean_cut(sides, count, result.links) { result.keeps_apart(sides) }
   }
 
+  claim every at, link in candidates {
+    result.links.has(link) or result.has_no_need_of(link, candidates[..at])
+  }
+
   var joining = Joining {
     groups: List.filled_by(count, position => Size(position)),
     factors: List.filled(count, Ratio(1, 1)),
     links: [],
   }
 
-  for link in candidates {
+  for done, link in candidates {
     // A whole group moves at once, so following a link never spoils an earlier one.
     invariant every followed in joining.links {
-      candidates.has(followed) and joining.honors(followed)
+      candidates[..done].has(followed) and joining.honors(followed)
+    }
+
+    invariant every at in 0..done {
+      joining.links.has(candidates[at]) or joining.has_no_need_of(candidates[at], candidates[..at])
     }
 
     if joining.groups[link.earlier] != joining.groups[link.later] { joining.follow(link) }
   }
 
   joining
+}
+
+// Joins the strands through their overlaps, and then through the analyst's own links.
+pub fn join_strands(strands: [Strand], bridges: [Bridge], method: Method) -> Joining {
+  claim result.uses_each_overlap_with_the_next(strands)
+  claim result.lets_overlaps_overrule(strands)
+  claim result.joins_what_she_linked(strands, bridges)
+
+  offered = links.candidates(strands, bridges, method)
+  joining = join(strands.size, offered)
+  prove every at, link in offered {
+    if link.is_overlap_between(link.earlier, link.earlier + 1) { joining.links.has(link) }
+  } by {
+    // The links before it are all to its left, so they can't connect its two strands.
+    sides = range_list(0, strands.size).map(position => position < link.later)
+    prove every other in offered[..at] { not other.crosses(sides) }
+    prove link.crosses(sides)
+  }
+
+  prove every sides: List<Bool> {
+    every at, link in offered {
+      if joining.has_no_overlap_across(sides) and link.basis is :overlap(_) {
+        not link.crosses(sides)
+      }
+    }
+  } by {
+    prove every other in offered[..at] { other.basis is :overlap(_) }
+  }
+
+  joining
+}
+
+pub spec fn Joining.uses_each_overlap_with_the_next(self, strands: [Strand]) -> Bool {
+  every later in 1..strands.size { links_any_overlap(@links, strands, later - 1, later) }
+}
+
+// Whether any two strands that share a period are connected by overlaps alone, so that no supplied
+// link has a say in how they compare.
+pub spec fn Joining.lets_overlaps_overrule(self, strands: [Strand]) -> Bool {
+  every sides: List<Bool> {
+    every later in 0..strands.size {
+      every earlier in 0..later {
+        every within: Period {
+          if @has_no_overlap_across(sides)
+              and both_cover(strands[earlier], strands[later], within) {
+            sides.get(earlier) == sides.get(later)
+          }
+        }
+      }
+    }
+  }
+}
+
+pub spec fn Joining.has_no_overlap_across(self, sides: [Bool]) -> Bool {
+  sides.size == @groups.size
+    and every link in @links { link.basis is :supplied(_) or not link.crosses(sides) }
+}
+
+pub spec fn Joining.joins_what_she_linked(self, strands: [Strand], bridges: [Bridge]) -> Bool {
+  every bridge in bridges {
+    if ends_of(bridge, strands) is some((earlier, later)) {
+      @groups.get(earlier) == @groups.get(later)
+    }
+  }
 }
 
 pub spec fn Joining.keeps_apart(self, sides: [Bool]) -> Bool {

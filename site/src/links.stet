@@ -15,6 +15,13 @@ pub fn Link.joins(self, a: Size, b: Size) -> Bool {
   (@earlier, @later) == (a, b) or (@earlier, @later) == (b, a)
 }
 
+// Whether its strands are on different sides, when each strand is put on one of two.
+pub spec fn Link.crosses(self, sides: [Bool]) -> Bool { sides.get(@earlier) != sides.get(@later) }
+
+pub spec fn Link.is_overlap_between(self, earlier: Int, later: Int) -> Bool {
+  @earlier == earlier and @later == later and @basis is :overlap(_)
+}
+
 // Whether the two strands really share periods, or else the analyst really gave this link, and the
 // factor is the one that follows from that.
 pub spec fn Link.is_founded(self, strands: [Strand], bridges: [Bridge], method: Method) -> Bool {
@@ -35,8 +42,31 @@ pub spec fn links_any_overlap(
   earlier: Size,
   later: Size,
 ) -> Bool {
-  (any link in links { link.earlier == earlier and link.later == later })
+  (any link in links { link.is_overlap_between(earlier, later) })
     or every within: Period { not both_cover(strands[earlier], strands[later], within) }
+}
+
+// The two strands that a supplied link names, if both are there and it can be used.
+pub spec fn ends_of(bridge: Bridge, strands: [Strand]) -> (Size, Size)? {
+  earlier = try strands.find_where(strand => strand.id == bridge.earlier)
+  later = try strands.find_where(strand => strand.id == bridge.later)
+  if bridge.is_usable(strands[earlier], strands[later]) { (earlier, later) } else { none }
+}
+
+// Whether this is an overlap between strands that are closer together than the other two, or else
+// as close and earlier.
+pub spec fn Link.outranks(self, earlier: Int, later: Int) -> Bool {
+  @basis is :overlap(_)
+    and @earlier < @later
+    and (@later - @earlier < later - earlier
+      or (@later - @earlier == later - earlier and @earlier < earlier))
+}
+
+pub spec fn are_best_first(links: [Link]) -> Bool {
+  every at, link in links {
+    link.basis is :supplied(_)
+      or every before in 0..at { links[before].outranks(link.earlier, link.later) }
+  }
 }
 
 // The best links come first: each strand's overlap with the next, then overlaps with those further
@@ -47,9 +77,20 @@ pub fn candidates(strands: [Strand], bridges: [Bridge], method: Method) -> List<
     every earlier in 0..later { links_any_overlap(result, strands, earlier, later) }
   }
 
+  claim every bridge in bridges {
+    if ends_of(bridge, strands) is some((earlier, later)) {
+      any link in result { link.earlier == earlier and link.later == later }
+    }
+  }
+
+  claim are_best_first(result)
+
   var links = List<Link>()
   for distance in 1..strands.size {
+    invariant every link in links { link.outranks(0, distance) }
+
     for earlier in 0..strands.size - distance {
+      invariant every link in links { link.outranks(earlier, earlier + distance) }
       invariant every b in 0..strands.size {
         every a in 0..b {
           if b - a < distance or (b - a == distance and a < earlier) {

@@ -4,7 +4,6 @@ import ./adjust { Base }
 import ./bridge { Bridge }
 import ./figures { Figures }
 import ./joining { Joining, is_clean_cut }
-import ./links
 import ./overlap { Method, both_cover }
 import ./period { Interval, Period }
 import ./point { Point, has_each_period_once, moves_as_published, rescaling_keeps_movement }
@@ -99,6 +98,12 @@ pub fn build(inputs: Inputs, choices: Choices) -> Series {
     }
   }
 
+  // Each fragment is scaled through its overlap with the next. Her links are used too, but never
+  // in place of an overlap.
+  claim result.joining.uses_each_overlap_with_the_next(result.strands)
+  claim result.joining.joins_what_she_linked(result.strands, inputs.bridges)
+  claim result.joining.lets_overlaps_overrule(result.strands)
+
   // Each period that has a figure appears once, names its sources, and is marked if it's
   // incomplete.
   claim has_each_period_once(result.points)
@@ -116,7 +121,7 @@ pub fn build(inputs: Inputs, choices: Choices) -> Series {
 
   interval = choices.interval.coarser(inputs.finest_interval(choices.is_real))
   strands = strands_in_order(inputs.families, choices.vintage)
-  joined = joining.join(strands.size, links.candidates(strands, inputs.bridges, choices.method))
+  joined = joining.join_strands(strands, inputs.bridges, choices.method)
   spliced = splice.splice(strands, joined, interval, choices.keep)
   prices = if choices.is_real { inputs.prices } else { none }
   (points, bases) = adjusted(spliced, prices, choices.base_year)
