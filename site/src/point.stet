@@ -65,6 +65,42 @@ pub spec fn Point.is_marked_truly(self) -> Bool {
     }
 }
 
+// A team is the strands that have one scale and one interval.
+pub spec fn is_on_team_of(lead: Int, other: Int, strands: [Strand], groups: [Size]) -> Bool {
+  groups.get(other) == groups.get(lead)
+    and strands.get(other)?.interval() == strands.get(lead)?.interval()
+}
+
+pub spec fn team_has(lead: Int, month: Int, strands: [Strand], groups: [Size]) -> Bool {
+  any other, strand in strands {
+    is_on_team_of(lead, other, strands, groups) and strand.has(month)
+  }
+}
+
+pub spec fn team_months(lead: Int, within: Period, strands: [Strand], groups: [Size]) -> Int {
+  range_list(within.start, within.end()).count(month => team_has(lead, month, strands, groups))
+}
+
+// Whether the point has each month that its fragments and their team have, just once, and no other
+// team has more.
+pub spec fn Point.loses_no_month(self, strands: [Strand], groups: [Size]) -> Bool {
+  are_in_order(@parts)
+    and (every part in @parts {
+      every month in @period.start..@period.end() {
+        if team_has(part.strand, month, strands, groups) {
+          any other in @parts { other.month == month }
+        }
+      }
+    })
+    and every lead in 0..strands.size { team_months(lead, @period, strands, groups) <= @parts.size }
+}
+
+pub spec fn are_in_order(parts: [Part]) -> Bool {
+  every later in 0..parts.size {
+    every earlier in 0..later { parts[earlier].month < parts[later].month }
+  }
+}
+
 pub spec fn Point.is_all_from(self, strand: Int) -> Bool {
   @parts.size > 0 and every part in @parts { part.strand == strand }
 }

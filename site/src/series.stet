@@ -119,6 +119,10 @@ pub fn build(inputs: Inputs, choices: Choices) -> Series {
     point.is_sourced(result.strands, result.joining.groups) and point.is_marked_truly()
   }
 
+  // A period only lacks a month if none of its fragments has it, nor any that could fill in for
+  // them.
+  claim every point in result.points { point.loses_no_month(result.strands, result.joining.groups) }
+
   interval = choices.interval.coarser(inputs.finest_interval(choices.is_real))
   strands = strands_in_order(inputs.families, choices.vintage)
   joined = joining.join_strands(strands, inputs.bridges, choices.method)

@@ -1,7 +1,10 @@
 // Lays the scaled strands on one timeline, and picks the figures for each period of the output.
 import ./joining { Joining }
 import ./period { Interval, Month, Period }
-import ./point { Part, Point, has_each_period_once, is_scaled_mean, published_mean }
+import ./point {
+  Part, Point, are_in_order, has_each_period_once, is_on_team_of, is_scaled_mean, published_mean,
+  team_has, team_months,
+}
 import ./ratio { Ratio }
 import ./strand { Strand }
 
@@ -50,6 +53,7 @@ pub fn splice(strands: [Strand], joining: Joining, interval: Interval, keep: Kee
 pub spec fn is_sound(point: Point, strands: [Strand], joining: Joining) -> Bool {
   point.is_sourced(strands, joining.groups)
     and point.is_marked_truly()
+    and point.loses_no_month(strands, joining.groups)
     and every strand, factor in joining.factors {
       if point.is_all_from(strand) { is_scaled_mean(point.value, point.parts, factor) }
     }
@@ -66,22 +70,69 @@ fn point_for(within: Period, strands: [Strand], joining: Joining, keep: Keep) ->
   claim if result is some(point) { point.period == within and is_sound(point, strands, joining) }
   claim if result is none { is_blank(within, strands) }
 
+  // The team with the most months wins, and of two with as many, the one with the better lead.
   ranked = rank(within, strands, keep)
-  lead = try ranked.first()
+  var parts = List<Part>()
+  for done, lead in ranked {
+    invariant parts.is_empty()
+      or is_gathered(parts, parts[0].strand, within, strands, joining.groups)
+    invariant every past in ranked[..done] {
+      team_months(past, within, strands, joining.groups) <= parts.size
+    }
 
-  // Other strands may fill in months that the lead lacks, if they're on its scale. A quarter's
-  // figure never stands in for just one of its months.
-  team = ranked.filter(
-    other => joining.groups[other] == joining.groups[lead]
-      and strands[other].interval() == strands[lead].interval()
-  )
-  parts = gather(within, strands, team)
-  if parts.is_empty() { panic("the lead has a figure in this period") }
+    offered = gather(within, strands, joining.groups, ranked, lead)
+    if offered.size > parts.size { parts = offered }
+    if parts.size == within.interval.months { break }
+  }
+
+  prove every lead in 0..strands.size {
+    team_months(lead, within, strands, joining.groups) <= parts.size
+  } by {
+    team_is_ranked(lead, within, strands, joining.groups, ranked)
+  }
+
+  prove every lead, strand in strands {
+    every month in within.start..within.end() {
+      if strand.has(month) { parts.size > 0 }
+    }
+  } by {
+    prove team_has(lead, month, strands, joining.groups)
+    prove team_months(lead, within, strands, joining.groups) > 0
+  }
+
   Point {
     period: within,
-    group: joining.groups[lead],
+    group: joining.groups[(try parts.first()).strand],
     parts,
     value: value_of(parts, joining.factors),
+  }
+}
+
+// A team that has any months has a member among the ranked, which counts the same months.
+proof fn team_is_ranked(
+  lead: Int,
+  within: Period,
+  strands: [Strand],
+  groups: [Size],
+  ranked: [Size],
+) {
+  require has_all_in(within, strands, ranked)
+  claim team_months(lead, within, strands, groups) == 0 or any other in ranked {
+    team_months(other, within, strands, groups) == team_months(lead, within, strands, groups)
+  }
+
+  if ranked.first_where(other => is_on_team_of(lead, other, strands, groups)) is some(other) {
+    prove team_months(other, within, strands, groups) == team_months(lead, within, strands, groups)
+  } else {
+    prove every month in within.start..within.end() { not team_has(lead, month, strands, groups) }
+  }
+}
+
+spec fn has_all_in(within: Period, strands: [Strand], ranked: [Size]) -> Bool {
+  every position, strand in strands {
+    every month in within.start..within.end() {
+      if strand.has(month) { ranked.has(position) }
+    }
   }
 }
 
@@ -121,23 +172,64 @@ fn coverage(strand: Strand, within: Period) -> Int {
   count
 }
 
-fn gather(within: Period, strands: [Strand], team: [Size]) -> List<Part> {
-  require every position in team { position < strands.size }
-  claim every part in result {
-    team.has(part.strand) and strands[part.strand].reading_at(part.month) == part.reading
-  }
+// Whether the parts are all the months that the lead's team has in a period.
+spec fn is_gathered(
+  parts: [Part],
+  lead: Int,
+  within: Period,
+  strands: [Strand],
+  groups: [Size],
+) -> Bool {
+  (every part in parts {
+    part.strand < strands.size
+      and is_on_team_of(lead, part.strand, strands, groups)
+      and strands[part.strand].reading_at(part.month) == part.reading
+      and within.start <= part.month < within.end()
+  })
+    and are_in_order(parts)
+    and (every month in within.start..within.end() {
+      if team_has(lead, month, strands, groups) {
+        any part in parts { part.month == month }
+      }
+    })
+    and (parts.size == within.interval.months) == every month in within.start..within.end() {
+      any part in parts { part.month == month }
+    }
+}
 
-  claim every part in result { within.start <= part.month < within.end() }
-  claim (result.size == within.interval.months) == every month in within.start..within.end() {
-    any part in result { part.month == month }
-  }
+// Other strands may fill in months that the lead lacks, if they're on its scale. They need its
+// interval too, so that a quarter's figure never stands in for just one of its months.
+fn gather(
+  within: Period,
+  strands: [Strand],
+  groups: [Size],
+  ranked: [Size],
+  lead: Size,
+) -> List<Part> {
+  proved require groups.size == strands.size and lead < strands.size
+  proved require has_all_in(within, strands, ranked)
+  proved require every position in ranked { position < strands.size }
+  claim is_gathered(result, lead, within, strands, groups)
+  claim result.size == team_months(lead, within, strands, groups)
 
+  team = ranked.filter(
+    other => groups[other] == groups[lead] and strands[other].interval() == strands[lead].interval()
+  )
   var parts = List<Part>()
   for month in within.start..within.end() {
     invariant every part in parts { within.start <= part.month < month }
     invariant (parts.size == month - within.start) == every done in within.start..month {
       any part in parts { part.month == done }
     }
+
+    invariant every done in within.start..month {
+      if team_has(lead, done, strands, groups) {
+        any part in parts { part.month == done }
+      }
+    }
+
+    invariant parts.size
+      == range_list(within.start, month).count(done => team_has(lead, done, strands, groups))
 
     strand = team.first_where(position => strands[position].has(month)) else continue
     reading = strands[strand].reading_at(month) else panic("that strand has this month")

@@ -34,6 +34,15 @@ test "two linked fragments make up a quarter between them, and both are named" {
   expect spliced(["2019-01 160, 2019-02 200", "2019-02 100, 2019-03 150"]) == ["2019-Q1 110.0 1+2"]
 }
 
+test "a year that two fragments make up wins over part of one, whichever fragment is kept" {
+  texts = [
+    "2019Q1 10, 2019Q2 10, 2019Q3 10",
+    "2019-01 1, 2019-02 1, 2019-03 1, 2019-04 1, 2019-05 1, 2019-06 1, 2019-07 1, 2019-08 1",
+    "2019-08 2, 2019-09 2, 2019-10 6, 2019-11 6, 2019-12 6",
+  ]
+  expect spliced(texts, :year, each(Keep.later, Keep.earlier)) == ["2019 3.0 2+3"]
+}
+
 test "two unlinked fragments are never averaged into one quarter" {
   expect spliced(["2018-12 1, 2019-01 160, 2019-02 200", "2019-03 100, 2019-04 2"])
     == ["2018-Q4 1.0 1*", "2019-Q1 180.0 1*", "2019-Q2 2.0 2*"]
