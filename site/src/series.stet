@@ -123,6 +123,18 @@ pub fn build(inputs: Inputs, choices: Choices) -> Series {
   // them.
   claim every point in result.points { point.loses_no_month(result.strands, result.joining.groups) }
 
+  // A shared period is from the fragment with the most of it, and then from the one that she chose
+  // to keep. The later of two is the one that ends later.
+  claim every point in result.points {
+    choices.keep.is_obeyed_by(point, result.strands, result.joining.groups)
+  }
+
+  claim every later in 0..result.strands.size {
+    every earlier in 0..later {
+      result.strands[earlier].last.end() <= result.strands[later].last.end()
+    }
+  }
+
   interval = choices.interval.coarser(inputs.finest_interval(choices.is_real))
   strands = strands_in_order(inputs.families, choices.vintage)
   joined = joining.join_strands(strands, inputs.bridges, choices.method)

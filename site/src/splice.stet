@@ -8,10 +8,58 @@ import ./point {
 import ./ratio { Ratio }
 import ./strand { Strand }
 
+part proofs/splice
+
 // Whose figures to use where two strands have the same period.
 pub table Keep | label: Str {
   later        | "Later fragment"
   earlier      | "Earlier fragment"
+}
+
+// Whether strand `a` has more of a period than `b`, or else as much, and is the one to keep.
+pub spec fn Keep.prefers(self, a: Int, b: Int, within: Period, strands: [Strand]) -> Bool {
+  (ours, theirs) = (own_months(a, within, strands), own_months(b, within, strands))
+  ours > theirs
+    or (ours == theirs and match self {
+      :later => a >= b
+      :earlier => a <= b
+    })
+}
+
+pub spec fn own_months(position: Int, within: Period, strands: [Strand]) -> Int {
+  strand = strands.get(position) else return 0
+  range_list(within.start, within.end()).count(month => strand.has(month))
+}
+
+// Whether each month is from the best strand of its team that has it.
+pub spec fn Keep.picks(
+  self,
+  parts: [Part],
+  within: Period,
+  strands: [Strand],
+  groups: [Size],
+) -> Bool {
+  every part in parts {
+    every other, strand in strands {
+      if is_on_team_of(part.strand, other, strands, groups) and strand.has(part.month) {
+        @prefers(part.strand, other, within, strands)
+      }
+    }
+  }
+}
+
+// Whether that holds of a point, and no team with as many months has a better strand.
+pub spec fn Keep.is_obeyed_by(self, point: Point, strands: [Strand], groups: [Size]) -> Bool {
+  @picks(point.parts, point.period, strands, groups) and every other in 0..strands.size {
+    team_months(other, point.period, strands, groups) < point.parts.size
+      or any part in point.parts { @prefers(part.strand, other, point.period, strands) }
+  }
+}
+
+spec fn Keep.has_ranked(self, ranked: [Size], within: Period, strands: [Strand]) -> Bool {
+  every j in 0..ranked.size {
+    every i in 0..j { @prefers(ranked[i], ranked[j], within, strands) }
+  }
 }
 
 // The strands are in order of time, and none is coarser than `interval`.
@@ -21,6 +69,8 @@ pub fn splice(strands: [Strand], joining: Joining, interval: Interval, keep: Kee
   claim every point in result {
     point.period.interval == interval and is_sound(point, strands, joining)
   }
+
+  claim every point in result { keep.is_obeyed_by(point, strands, joining.groups) }
 
   // No period that has a figure is dropped.
   claim every strand in strands {
@@ -68,38 +118,22 @@ spec fn is_blank(within: Period, strands: [Strand]) -> Bool {
 fn point_for(within: Period, strands: [Strand], joining: Joining, keep: Keep) -> Point? {
   require joining.groups.size == strands.size and joining.factors.size == strands.size
   claim if result is some(point) { point.period == within and is_sound(point, strands, joining) }
+  claim if result is some(point) { keep.is_obeyed_by(point, strands, joining.groups) }
   claim if result is none { is_blank(within, strands) }
 
   // The team with the most months wins, and of two with as many, the one with the better lead.
   ranked = rank(within, strands, keep)
   var parts = List<Part>()
   for done, lead in ranked {
-    invariant parts.is_empty()
-      or is_gathered(parts, parts[0].strand, within, strands, joining.groups)
-    invariant every past in ranked[..done] {
-      team_months(past, within, strands, joining.groups) <= parts.size
-    }
+    invariant is_best_so_far(parts, ranked, done, within, strands, joining.groups, keep)
 
     offered = gather(within, strands, joining.groups, ranked, lead)
+    proof lead_is_matched(offered, lead, within, strands, joining.groups, keep)
     if offered.size > parts.size { parts = offered }
     if parts.size == within.interval.months { break }
   }
 
-  prove every lead in 0..strands.size {
-    team_months(lead, within, strands, joining.groups) <= parts.size
-  } by {
-    team_is_ranked(lead, within, strands, joining.groups, ranked)
-  }
-
-  prove every lead, strand in strands {
-    every month in within.start..within.end() {
-      if strand.has(month) { parts.size > 0 }
-    }
-  } by {
-    prove team_has(lead, month, strands, joining.groups)
-    prove team_months(lead, within, strands, joining.groups) > 0
-  }
-
+  proof unranked_strands_lose(parts, ranked, within, strands, joining.groups, keep)
   Point {
     period: within,
     group: joining.groups[(try parts.first()).strand],
@@ -108,24 +142,24 @@ fn point_for(within: Period, strands: [Strand], joining: Joining, keep: Keep) ->
   }
 }
 
-// A team that has any months has a member among the ranked, which counts the same months.
-proof fn team_is_ranked(
-  lead: Int,
+// Whether the parts are those of the best team among the first `done` of the ranked strands.
+spec fn is_best_so_far(
+  parts: [Part],
+  ranked: [Size],
+  done: Int,
   within: Period,
   strands: [Strand],
   groups: [Size],
-  ranked: [Size],
-) {
-  require has_all_in(within, strands, ranked)
-  claim team_months(lead, within, strands, groups) == 0 or any other in ranked {
-    team_months(other, within, strands, groups) == team_months(lead, within, strands, groups)
-  }
-
-  if ranked.first_where(other => is_on_team_of(lead, other, strands, groups)) is some(other) {
-    prove team_months(other, within, strands, groups) == team_months(lead, within, strands, groups)
-  } else {
-    prove every month in within.start..within.end() { not team_has(lead, month, strands, groups) }
-  }
+  keep: Keep,
+) -> Bool {
+  if parts.size == 0 { return done == 0 }
+  is_gathered(parts, parts[0].strand, within, strands, groups)
+    and keep.picks(parts, within, strands, groups)
+    and every at, other in ranked {
+      (at >= done or team_months(other, within, strands, groups) <= parts.size)
+        and (team_months(other, within, strands, groups) < parts.size
+          or any part in parts { keep.prefers(part.strand, other, within, strands) })
+    }
 }
 
 spec fn has_all_in(within: Period, strands: [Strand], ranked: [Size]) -> Bool {
@@ -140,12 +174,12 @@ spec fn has_all_in(within: Period, strands: [Strand], ranked: [Size]) -> Bool {
 // quarter always wins over part of one.
 fn rank(within: Period, strands: [Strand], keep: Keep) -> List<Size> {
   claim every position in result {
-    position < strands.size and coverage(strands[position], within) > 0
+    position < strands.size
+      and any month in within.start..within.end() { strands[position].has(month) }
   }
 
-  claim every position in 0..strands.size {
-    if coverage(strands[position], within) > 0 { result.has(position) }
-  }
+  claim has_all_in(within, strands, result)
+  claim keep.has_ranked(result, within, strands)
 
   var ranked = List<Size>()
   for position, strand in strands {
@@ -163,6 +197,8 @@ fn rank(within: Period, strands: [Strand], keep: Keep) -> List<Size> {
 
 fn coverage(strand: Strand, within: Period) -> Int {
   claim (result > 0) == any month in within.start..within.end() { strand.has(month) }
+
+  claim result == range_list(within.start, within.end()).count(month => strand.has(month))
 
   var count = 0
   for month in within.start..within.end() {
@@ -211,10 +247,10 @@ fn gather(
   proved require every position in ranked { position < strands.size }
   claim is_gathered(result, lead, within, strands, groups)
   claim result.size == team_months(lead, within, strands, groups)
+  claim every keep: Keep {
+    if keep.has_ranked(ranked, within, strands) { keep.picks(result, within, strands, groups) }
+  }
 
-  team = ranked.filter(
-    other => groups[other] == groups[lead] and strands[other].interval() == strands[lead].interval()
-  )
   var parts = List<Part>()
   for month in within.start..within.end() {
     invariant every part in parts { within.start <= part.month < month }
@@ -231,7 +267,11 @@ fn gather(
     invariant parts.size
       == range_list(within.start, month).count(done => team_has(lead, done, strands, groups))
 
-    strand = team.first_where(position => strands[position].has(month)) else continue
+    strand = ranked.first_where(
+      other => groups[other] == groups[lead]
+        and strands[other].interval() == strands[lead].interval()
+        and strands[other].has(month)
+    ) else continue
     reading = strands[strand].reading_at(month) else panic("that strand has this month")
     parts.push(Part { month, strand, reading })
   }

@@ -23,6 +23,8 @@ pub type Strand {
   claim every edition in @editions {
     @first.start <= edition.figures.first.start and edition.figures.last.end() <= @last.end()
   }
+  claim any edition in @editions { edition.figures.first == @first }
+  claim any edition in @editions { edition.figures.last == @last }
 
 // Whether an edition published this figure, and none that she'd rather have has one for the month.
 pub spec fn is_chosen(reading: Reading, month: Int, editions: [Edition], vintage: Vintage) -> Bool {

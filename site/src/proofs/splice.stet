@@ -1,0 +1,87 @@
+part of splice
+
+// The lead has some month, so whichever strand supplies that month is at least as good.
+proof fn lead_is_matched(
+  parts: [Part],
+  lead: Size,
+  within: Period,
+  strands: [Strand],
+  groups: [Size],
+  keep: Keep,
+) {
+  require lead < strands.size
+    and any month in within.start..within.end() { strands[lead].has(month) }
+  require is_gathered(parts, lead, within, strands, groups)
+    and keep.picks(parts, within, strands, groups)
+  claim any part in parts { keep.prefers(part.strand, lead, within, strands) }
+
+  prove every month in within.start..within.end() {
+    if strands[lead].has(month) {
+      any part in parts { keep.prefers(part.strand, lead, within, strands) }
+    }
+  } by {
+    prove team_has(lead, month, strands, groups)
+  }
+}
+
+// A team that has any months has a member among the ranked, which counts the same months.
+proof fn team_is_ranked(
+  lead: Int,
+  within: Period,
+  strands: [Strand],
+  groups: [Size],
+  ranked: [Size],
+) {
+  require has_all_in(within, strands, ranked)
+  claim team_months(lead, within, strands, groups) == 0 or any other in ranked {
+    team_months(other, within, strands, groups) == team_months(lead, within, strands, groups)
+  }
+
+  if ranked.first_where(other => is_on_team_of(lead, other, strands, groups)) is some(other) {
+    prove team_months(other, within, strands, groups) == team_months(lead, within, strands, groups)
+  } else {
+    prove every month in within.start..within.end() { not team_has(lead, month, strands, groups) }
+  }
+}
+
+// The strands that have no figure in a period can't change who wins it.
+proof fn unranked_strands_lose(
+  parts: [Part],
+  ranked: [Size],
+  within: Period,
+  strands: [Strand],
+  groups: [Size],
+  keep: Keep,
+) {
+  require has_all_in(within, strands, ranked)
+  require is_best_so_far(parts, ranked, ranked.size, within, strands, groups, keep)
+  claim if parts.size == 0 { is_blank(within, strands) }
+  claim every other in 0..strands.size {
+    team_months(other, within, strands, groups) <= parts.size
+  } by {
+    team_is_ranked(other, within, strands, groups, ranked)
+  }
+
+  claim every other in 0..strands.size {
+    if parts.size > 0 and not ranked.has(other) {
+      keep.prefers(parts[0].strand, other, within, strands)
+    }
+  } by {
+    counts_its_months(other, within, strands)
+    counts_its_months(parts[0].strand, within, strands)
+    prove strands[parts[0].strand].has(parts[0].month)
+  }
+}
+
+proof fn counts_its_months(position: Int, within: Period, strands: [Strand]) {
+  require 0 <= position < strands.size
+  claim (own_months(position, within, strands) > 0)
+    == any month in within.start..within.end() { strands[position].has(month) }
+
+  months = range_list(within.start, within.end())
+  prove every month in within.start..within.end() {
+    if strands[position].has(month) { own_months(position, within, strands) > 0 }
+  } by {
+    prove months[month - within.start] == month
+  }
+}
