@@ -1,5 +1,5 @@
 // The figures of one fragment, as they were published.
-import ./period { Interval, Period }
+import ./period { Interval, Month, Period }
 
 pub const level_places = 6
 pub const level_unit = 1_000_000
@@ -12,9 +12,23 @@ pub fn difference(a: Level, b: Level) -> F64 { F64(max(a, b)) / F64(min(a, b)) -
 
 // There's one slot for each period from `first` to `last`, which is empty if it has no figure.
 pub data Figures { first: Period, last: Period, levels: List<Level?> }
+  where first.interval == last.interval
 
-// Returns none if there are no figures. They all have to be for periods of one interval.
+fn have_one_interval(periods: [Period]) -> Bool {
+  periods.all(it => it.interval == periods[0].interval)
+}
+
 pub fn Figures.of(levels: Map<Period, Level>) -> Figures? {
+  require have_one_interval(levels.keys())
+  claim (result is none) == levels.is_empty()
+
+  // Each figure stands for all the months of its own period, and for no others.
+  claim if result is some(figures) {
+    every month: Month {
+      figures.level_at(month) == levels.get(Period.containing(month, figures.interval()))
+    }
+  }
+
   periods = levels.keys()
   first = try periods.min_by(it => it.start)
   last = try periods.max_by(it => it.start)

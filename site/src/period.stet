@@ -34,6 +34,14 @@ pub fn Period.containing(month: Month, interval: Interval) -> Period {
   Period { interval, start: month - month % interval.months }
 }
 
+pub spec fn is_same_period(a: Int, b: Int, interval: Interval) -> Bool {
+  match interval {
+    :month => a == b
+    :quarter => a / 3 == b / 3
+    :year => a / 12 == b / 12
+  }
+}
+
 // `number` counts from 1 within the year, as in the third month or the second quarter.
 pub fn Period.in_year(year: Int, interval: Interval, number: Int) -> Period? {
   if not (first_year <= year <= last_year and 1 <= number <= 12 / interval.months) { return none }
@@ -60,6 +68,10 @@ pub fn covering(first: Month, last: Month, interval: Interval) -> List<Period> {
 
   claim every month in first..=last {
     any it in result { it.start <= month < it.end() }
+  }
+
+  claim every at, it in result {
+    it.start == first - first % interval.months + at * interval.months
   }
 
   var periods = List<Period>(), start: Int = Period.containing(first, interval).start

@@ -1,6 +1,6 @@
 // One period of the spliced series, with where each of its months came from.
 import ./figures { level_unit }
-import ./period { Period }
+import ./period { Period, is_same_period }
 import ./ratio { Ratio }
 import ./strand { Reading, Strand }
 
@@ -81,10 +81,13 @@ pub spec fn team_months(lead: Int, within: Period, strands: [Strand], groups: [S
   range_list(within.start, within.end()).count(month => team_has(lead, month, strands, groups))
 }
 
-// Whether the point has each month that its fragments and their team have, just once, and no other
-// team has more.
+// Whether the point is from one team, has each month that the team has just once, and no other team
+// has more.
 pub spec fn Point.loses_no_month(self, strands: [Strand], groups: [Size]) -> Bool {
   are_in_order(@parts)
+    and (every part in @parts {
+      is_on_team_of(@parts[0].strand, part.strand, strands, groups)
+    })
     and (every part in @parts {
       every month in @period.start..@period.end() {
         if team_has(part.strand, month, strands, groups) {
@@ -93,6 +96,18 @@ pub spec fn Point.loses_no_month(self, strands: [Strand], groups: [Size]) -> Boo
       }
     })
     and every lead in 0..strands.size { team_months(lead, @period, strands, groups) <= @parts.size }
+}
+
+// Whether each published figure that the point uses is in it for all of that figure's months.
+pub spec fn Point.splits_no_figure(self, strands: [Strand]) -> Bool {
+  every part in @parts {
+    every month: Int {
+      if strands.get(part.strand) is some(strand)
+          and is_same_period(part.month, month, strand.interval()) {
+        @parts.has(Part { ..part, month })
+      }
+    }
+  }
 }
 
 pub spec fn are_in_order(parts: [Part]) -> Bool {

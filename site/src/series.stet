@@ -24,7 +24,7 @@ pub data Choices {
 pub Choices is Json
 
 // A fragment and its revisions.
-pub data Family { id: Int, editions: List<Edition> } where editions.size > 0
+pub data Family { id: Int, editions: List<Edition> } where strand.are_of_one_interval(editions)
 
 pub data Inputs { families: List<Family>, bridges: List<Bridge> = [], prices: Figures? = none }
 
@@ -40,6 +40,15 @@ pub type Series {
 
 // No figure is ever spread over finer periods, so the output is as coarse as its coarsest input.
 pub fn Inputs.finest_interval(self, is_real: Bool) -> Interval {
+  claim every family in @families {
+    every edition in family.editions { edition.figures.interval().months <= result.months }
+  }
+
+  claim if is_real and @prices is some(prices) { prices.interval().months <= result.months }
+  claim result == :month
+    or (is_real and @prices?.interval() == result)
+    or any family in @families { family.editions[0].figures.interval() == result }
+
   var finest = Interval.month
   for family in @families {
     finest = finest.coarser(family.editions[0].figures.interval())
@@ -133,6 +142,13 @@ pub fn build(inputs: Inputs, choices: Choices) -> Series {
     every earlier in 0..later {
       result.strands[earlier].last.end() <= result.strands[later].last.end()
     }
+  }
+
+  // The series has the interval that she chose, unless that would split a published figure.
+  claim result.interval.months
+    == max(choices.interval.months, inputs.finest_interval(choices.is_real).months)
+  claim every point in result.points {
+    point.period.interval == result.interval and point.splits_no_figure(result.strands)
   }
 
   interval = choices.interval.coarser(inputs.finest_interval(choices.is_real))

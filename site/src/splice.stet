@@ -1,6 +1,6 @@
 // Lays the scaled strands on one timeline, and picks the figures for each period of the output.
 import ./joining { Joining }
-import ./period { Interval, Month, Period }
+import ./period { Interval, Month, Period, is_same_period }
 import ./point {
   Part, Point, are_in_order, has_each_period_once, is_on_team_of, is_scaled_mean, published_mean,
   team_has, team_months,
@@ -62,15 +62,17 @@ spec fn Keep.has_ranked(self, ranked: [Size], within: Period, strands: [Strand])
   }
 }
 
-// The strands are in order of time, and none is coarser than `interval`.
+// The strands are in order of time.
 pub fn splice(strands: [Strand], joining: Joining, interval: Interval, keep: Keep) -> List<Point> {
   require joining.groups.size == strands.size and joining.factors.size == strands.size
+  proved require every strand in strands { strand.interval().months <= interval.months }
   claim has_each_period_once(result)
   claim every point in result {
     point.period.interval == interval and is_sound(point, strands, joining)
   }
 
   claim every point in result { keep.is_obeyed_by(point, strands, joining.groups) }
+  claim every point in result { point.splits_no_figure(strands) }
 
   // No period that has a figure is dropped.
   claim every strand in strands {
@@ -94,7 +96,10 @@ pub fn splice(strands: [Strand], joining: Joining, interval: Interval, keep: Kee
       is_blank(past, strands) or any point in points { point.period == past }
     }
 
-    if point_for(it, strands, joining, keep) is some(point) { points.push(point) }
+    if point_for(it, strands, joining, keep) is some(point) {
+      proof figures_stay_whole(point, strands, joining.groups, keep)
+      points.push(point)
+    }
   }
 
   points

@@ -1,7 +1,7 @@
 // A strand is a fragment together with its revisions. They share a base, so they're scaled as one,
 // and the only question is whose figure stands for each period.
 import ./figures { Figures, Level }
-import ./period { Interval, Month, Period }
+import ./period { Interval, Month, Period, is_same_period }
 
 pub table Vintage | label: Str {
   latest          | "Latest revision"
@@ -10,6 +10,10 @@ pub table Vintage | label: Str {
 
 // `source` is a fragment's id. `issued` puts editions in order, and is higher for a later one.
 pub data Edition { source: Int, issued: Int, figures: Figures }
+
+pub fn are_of_one_interval(editions: [Edition]) -> Bool {
+  editions.size > 0 and editions.all(it => it.figures.interval() == editions[0].figures.interval())
+}
 
 pub data Reading { source: Int, level: Level }
 
@@ -23,6 +27,7 @@ pub type Strand {
   claim every edition in @editions {
     @first.start <= edition.figures.first.start and edition.figures.last.end() <= @last.end()
   }
+  claim every edition in @editions { edition.figures.interval() == @first.interval }
   claim any edition in @editions { edition.figures.first == @first }
   claim any edition in @editions { edition.figures.last == @last }
 
@@ -51,9 +56,8 @@ pub spec fn Strand.follows(self, vintage: Vintage) -> Bool {
   }
 }
 
-// The editions all have to be of one interval.
 pub fn Strand.new(id: Int, editions: [Edition], vintage: Vintage) -> Strand {
-  require not editions.is_empty()
+  require are_of_one_interval(editions)
   claim result.id == id and is_permutation(result.editions, editions)
   claim result.follows(vintage)
   claim every j in 0..editions.size {
@@ -97,6 +101,18 @@ pub fn Strand.reading_at(self, month: Int) -> Reading? {
   }
 
   none
+}
+
+// A quarter's or a year's figure stands for all of its months alike.
+pub proof fn reads_alike(strand: Strand, a: Int, b: Int) {
+  require strand.has(a) and is_same_period(a, b, strand.interval())
+  claim strand.reading_at(b) == strand.reading_at(a)
+
+  prove every edition in strand.editions {
+    edition.figures.level_at(a) == edition.figures.level_at(b)
+  } by {
+    cases strand.interval()
+  }
 }
 
 pub fn Strand.has(self, month: Int) -> Bool { @reading_at(month) is not none }

@@ -85,3 +85,37 @@ proof fn counts_its_months(position: Int, within: Period, strands: [Strand]) {
     prove months[month - within.start] == month
   }
 }
+
+// The months of one published figure are all in the point's period, and the same strands have each
+// of them. So the best of those supplies them all.
+proof fn figures_stay_whole(point: Point, strands: [Strand], groups: [Size], keep: Keep) {
+  require every strand in strands { strand.interval().months <= point.period.interval.months }
+  require point.is_sourced(strands, groups) and point.is_marked_truly()
+  require point.loses_no_month(strands, groups)
+    and keep.picks(point.parts, point.period, strands, groups)
+  claim point.splits_no_figure(strands)
+
+  prove every part in point.parts {
+    every month: Int {
+      if is_same_period(part.month, month, strands[part.strand].interval()) {
+        point.parts.has(Part { ..part, month })
+      }
+    }
+  } by {
+    strand.reads_alike(strands[part.strand], part.month, month)
+    fits_inside(part.month, month, strands[part.strand].interval(), point.period)
+    prove team_has(part.strand, month, strands, groups)
+    if point.parts.first_where(other => other.month == month) is some(other) {
+      strand.reads_alike(strands[other.strand], month, part.month)
+      prove keep.prefers(part.strand, other.strand, point.period, strands)
+      prove keep.prefers(other.strand, part.strand, point.period, strands)
+      prove other.strand == part.strand
+    }
+  }
+}
+
+proof fn fits_inside(a: Int, b: Int, interval: Interval, within: Period) {
+  require interval.months <= within.interval.months and is_same_period(a, b, interval)
+  require within.start <= a < within.end()
+  claim within.start <= b < within.end()
+}
