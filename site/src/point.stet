@@ -1,5 +1,6 @@
 // One period of the spliced series, with where each of its months came from.
 import ./figures { level_unit }
+import ./fraction { Fraction, average, whole }
 import ./period { Period, is_same_period }
 import ./ratio { Ratio }
 import ./strand { Reading, Strand }
@@ -124,6 +125,17 @@ pub spec fn Point.is_all_from(self, strand: Int) -> Bool {
 pub spec fn is_scaled_mean(value: Ratio, parts: [Part], factor: Ratio) -> Bool {
   value.top.value() == parts.sum(part => part.reading.level) * factor.top.value()
     and value.bottom.value() == parts.size * level_unit * factor.bottom.value()
+}
+
+// A month's published figure, times the factor of the strand that it's from.
+pub spec fn Part.scaled(self, factors: [Ratio]) -> Fraction {
+  factor = factors.get(@strand)?.exact() else whole(1)
+  Fraction { top: @reading.level, bottom: level_unit }.times(factor)
+}
+
+// What a period is worth on its group's scale, whether it's from one strand or from several.
+pub spec fn scaled_average(parts: [Part], factors: [Ratio]) -> Fraction {
+  average(parts.map(part => part.scaled(factors)))
 }
 
 // Whether one value is to the other exactly as their published averages are.

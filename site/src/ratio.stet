@@ -1,6 +1,7 @@
 // Exact positive fractions. Every factor and index value is one, so nothing is rounded until it's
 // shown, however many fragments it has been scaled through.
 import big { Nat }
+import ./fraction { Fraction, average, total, whole }
 
 pub type Ratio { pub readonly top: Nat, pub readonly bottom: Nat }
   claim @top.value() > 0 and @bottom.value() > 0
@@ -10,6 +11,10 @@ pub fn Ratio.new(top: Int, bottom: Int) -> Ratio {
   claim result.top.value() == top and result.bottom.value() == bottom
 
   Ratio { top: Nat.from_u64(u64(top)), bottom: Nat.from_u64(u64(bottom)) }
+}
+
+pub spec fn Ratio.exact(self) -> Fraction {
+  Fraction { top: @top.value(), bottom: @bottom.value() }
 }
 
 // Whether this is the number `top / bottom`.
@@ -74,10 +79,23 @@ pub proof fn scaling_keeps_movement(
 
 pub fn mean(ratios: [Ratio]) -> Ratio {
   require not ratios.is_empty()
+  spec terms = ratios.map(ratio => ratio.exact())
+  claim result.exact().equals(average(terms))
 
-  var total = copy ratios[0]
-  for ratio in ratios[1..] { total = total.plus(ratio) }
-  total.over(Ratio(ratios.size, 1))
+  var sum = copy ratios[0]
+  prove total(terms[..1]) == whole(0).plus(terms[0])
+  for at in 1..ratios.size {
+    invariant sum.exact().equals(total(terms[..at]))
+
+    spec before = sum.exact()
+    sum = sum.plus(ratios[at])
+    proof fraction.plus_keeps_equals(before, total(terms[..at]), terms[at])
+    prove total(terms[..at + 1]) == total(terms[..at]).plus(terms[at])
+    proof fraction.equals_chains(sum.exact(), before.plus(terms[at]), total(terms[..at + 1]))
+  }
+
+  proof fraction.times_keeps_equals(sum.exact(), total(terms), whole(ratios.size))
+  sum.over(Ratio(ratios.size, 1))
 }
 
 // The nearest float, for drawing.

@@ -3,10 +3,13 @@ import json { Json }
 import ./adjust { Base }
 import ./bridge { Bridge }
 import ./figures { Figures }
+import ./fraction
 import ./joining { Joining, is_clean_cut }
 import ./overlap { Method, both_cover }
 import ./period { Interval, Period }
-import ./point { Point, has_each_period_once, moves_as_published, rescaling_keeps_movement }
+import ./point {
+  Point, has_each_period_once, moves_as_published, rescaling_keeps_movement, scaled_average,
+}
 import ./ratio { Ratio }
 import ./splice { Keep }
 import ./strand { Edition, Strand, Vintage }
@@ -151,6 +154,14 @@ pub fn build(inputs: Inputs, choices: Choices) -> Series {
     point.period.interval == result.interval and point.splits_no_figure(result.strands)
   }
 
+  // Every value is the average of its months' figures, each times its own fragment's factor, on its
+  // piece's base. That covers a period that several fragments make up between them.
+  claim every point in result.points {
+    result.bases.get(point.group) is some(base)
+      and point.value.exact()
+        .equals(scaled_average(point.parts, result.joining.factors).times(base.nominal.exact()))
+  }
+
   interval = choices.interval.coarser(inputs.finest_interval(choices.is_real))
   strands = strands_in_order(inputs.families, choices.vintage)
   joined = joining.join_strands(strands, inputs.bridges, choices.method)
@@ -175,6 +186,17 @@ pub fn build(inputs: Inputs, choices: Choices) -> Series {
       spliced[j].value,
       joined.factors[strand],
       bases[points[i].group].nominal,
+    )
+  }
+
+  prove every at, point in points {
+    point.value.exact()
+      .equals(scaled_average(point.parts, joined.factors).times(bases[point.group].nominal.exact()))
+  } by {
+    fraction.times_keeps_equals(
+      spliced[at].value.exact(),
+      scaled_average(point.parts, joined.factors),
+      bases[point.group].nominal.exact(),
     )
   }
 

@@ -1,9 +1,11 @@
 // Lays the scaled strands on one timeline, and picks the figures for each period of the output.
+import ./figures { level_unit }
+import ./fraction { Fraction, total }
 import ./joining { Joining }
 import ./period { Interval, Month, Period, is_same_period }
 import ./point {
   Part, Point, are_in_order, has_each_period_once, is_on_team_of, is_scaled_mean, published_mean,
-  team_has, team_months,
+  scaled_average, team_has, team_months,
 }
 import ./ratio { Ratio }
 import ./strand { Strand }
@@ -109,6 +111,7 @@ pub spec fn is_sound(point: Point, strands: [Strand], joining: Joining) -> Bool 
   point.is_sourced(strands, joining.groups)
     and point.is_marked_truly()
     and point.loses_no_month(strands, joining.groups)
+    and point.value.exact().equals(scaled_average(point.parts, joining.factors))
     and every strand, factor in joining.factors {
       if point.is_all_from(strand) { is_scaled_mean(point.value, point.parts, factor) }
     }
@@ -290,10 +293,16 @@ fn value_of(parts: [Part], factors: [Ratio]) -> Ratio {
     if parts.all(part => part.strand == strand) { is_scaled_mean(result, parts, factor) }
   }
 
+  claim result.exact().equals(scaled_average(parts, factors))
+
   strand = parts[0].strand
   if parts.all(part => part.strand == strand) {
-    return published_mean(parts).times(factors[strand])
+    value = published_mean(parts).times(factors[strand])
+    proof one_factor_comes_out(parts, factors, strand)
+    return value
   }
 
-  ratio.mean(parts.map(part => published_mean([part]).times(factors[part.strand])))
+  scaled = parts.map(part => published_mean([part]).times(factors[part.strand]))
+  prove scaled.map(ratio => ratio.exact()) == parts.map(part => part.scaled(factors))
+  ratio.mean(scaled)
 }

@@ -119,3 +119,22 @@ proof fn fits_inside(a: Int, b: Int, interval: Interval, within: Period) {
   require within.start <= a < within.end()
   claim within.start <= b < within.end()
 }
+
+proof fn one_factor_comes_out(parts: [Part], factors: [Ratio], strand: Size) {
+  require strand < factors.size and every part in parts { part.strand == strand }
+  claim total(parts.map(part => part.scaled(factors))).equals(
+    Fraction { top: parts.sum(part => part.reading.level), bottom: level_unit }.times(
+      factors[strand].exact()
+    )
+  )
+
+  if parts.last() is some(last) {
+    rest = parts[..parts.size - 1]
+    one_factor_comes_out(rest, factors, strand)
+    terms = parts.map(part => part.scaled(factors))
+    prove terms[..terms.size - 1] == rest.map(part => part.scaled(factors))
+    prove total(terms) == total(rest.map(part => part.scaled(factors))).plus(last.scaled(factors))
+    prove parts.sum(part => part.reading.level)
+      == rest.sum(part => part.reading.level) + last.reading.level
+  }
+}
