@@ -1,19 +1,113 @@
 // The last two steps: taking inflation out of a series, and setting its base to 100.
 import ./figures { Figures, level_unit }
+import ./fraction { Fraction }
 import ./period { Period }
-import ./point { Point }
+import ./point {
+  Part, Point, has_each_period_once, is_scaled_mean, moves_as_published, rescaling_keeps_movement,
+  scaled_average,
+}
 import ./ratio { Ratio }
+
+part proofs/adjust
+
+// What a group's values are multiplied by, so that they average 100 over `period`.
+pub data Base { period: Period, nominal: Ratio, real: Ratio? }
+
+// The average of general prices over these very months, or none if one of them has no figure.
+pub spec fn inflation_over(parts: [Part], prices: Figures?) -> Fraction? {
+  known = try prices
+  if any part in parts { known.level_at(part.month) is none } { return none }
+  Fraction {
+    top: parts.sum(part => known.level_at(part.month) else 0),
+    bottom: parts.size * level_unit,
+  }
+}
+
+pub spec fn has_true_value(point: Point, factors: [Ratio], base: Base) -> Bool {
+  point.value.exact().equals(scaled_average(point.parts, factors).times(base.nominal.exact()))
+}
+
+pub spec fn has_true_real_value(
+  point: Point,
+  prices: Figures?,
+  factors: [Ratio],
+  base: Base,
+) -> Bool {
+  inflation = inflation_over(point.parts, prices) else return point.real is none
+  point.real is some(real)
+    and base.real is some(scale)
+    and real.exact()
+      .equals(scaled_average(point.parts, factors).over(inflation).times(scale.exact()))
+}
+
+// The average of the published figures over that of general prices, with no factor or base in it.
+pub spec fn deflated_as_published(parts: [Part], prices: Figures?) -> Fraction? {
+  published = Fraction {
+    top: parts.sum(part => part.reading.level),
+    bottom: parts.size * level_unit,
+  }
+
+  published.over(try inflation_over(parts, prices))
+}
+
+// Whether two real values, if both are known, are to each other exactly as those are.
+pub spec fn moves_as_deflated(a: Point, b: Point, prices: Figures?) -> Bool {
+  if a.real is some(a_real) and b.real is some(b_real) {
+    deflated_as_published(a.parts, prices) is some(a_published)
+      and deflated_as_published(b.parts, prices) is some(b_published)
+      and a_real.exact().over(b_real.exact()).equals(a_published.over(b_published))
+  } else {
+    true
+  }
+}
+
+// Whether the point is `before` on its base, with a real value just if inflation is known for it.
+pub spec fn is_adjusted(point: Point, before: Point, prices: Figures?, base: Base) -> Bool {
+  point.period == before.period
+    and point.group == before.group
+    and point.parts == before.parts
+    and point.value.is_written_product(before.value, base.nominal)
+    and if inflation_over(point.parts, prices) is some(inflation) {
+      inflation.is_positive()
+        and point.real is some(real)
+        and base.real is some(scale)
+        and real.exact() == before.value.exact().over(inflation).times(scale.exact())
+    } else {
+      point.real is none
+    }
+}
+
+// `prices` is none if she isn't adjusting for inflation.
+pub fn adjusted(spliced: [Point], prices: Figures?, year: Int?) -> (List<Point>, Map<Size, Base>) {
+  proved require has_each_period_once(spliced) and every point in spliced { point.parts.size > 0 }
+  claim result.0.size == spliced.size
+  claim every at, point in result.0 {
+    result.1.get(point.group) is some(base) and is_adjusted(point, spliced[at], prices, base)
+  }
+
+  deflated = spliced.map(point => Point {
+    ..point,
+    real: if prices is some(known) { real_value(point, known) } else { none },
+  })
+
+  var bases = Map<Size, Base>()
+  for point in deflated {
+    invariant every group, base in bases { base.is_set_on(deflated, group) }
+
+    if not bases.has(point.group) { bases[point.group] = base_for(deflated, point.group, year) }
+  }
+
+  (deflated.map(point => rebased(point, bases[point.group])), bases)
+}
 
 // Divides a point by general prices over the very months that it has. If one of those has no
 // figure, the real value is unknown.
-pub fn real_value(point: Point, prices: Figures) -> Ratio? {
+fn real_value(point: Point, prices: Figures) -> Ratio? {
   require not point.parts.is_empty()
-  claim (result is none) == point.parts.any(part => prices.level_at(part.month) is none)
-  claim if result is some(real) {
-    real.is_fraction(
-      point.value.top.value() * point.parts.size * level_unit,
-      point.value.bottom.value() * point.parts.sum(part => prices.level_at(part.month) else 0),
-    )
+  claim if inflation_over(point.parts, prices) is some(inflation) {
+    inflation.is_positive() and result?.exact() == point.value.exact().over(inflation)
+  } else {
+    result is none
   }
 
   var total = 0
@@ -21,43 +115,66 @@ pub fn real_value(point: Point, prices: Figures) -> Ratio? {
   point.value.over(Ratio(total, point.parts.size * level_unit))
 }
 
-// What a group's values are multiplied by, so that they average 100 over `period`.
-pub data Base { period: Period, nominal: Ratio, real: Ratio? }
-
-// `points` are those of one group. The base is the year that's asked for, if they have all of it,
-// and otherwise their first complete period. Where there are real values, it's among those, so that
-// the two lines cross at 100.
-pub fn base_for(points: [Point], year: Int?) -> Base? {
-  usable = preferring(preferring(points, point => point.real is not none), Point.is_complete)
-  first = try usable.first()
-  in_year = usable.filter(point => point.period.year() == year and point.is_complete())
-  if in_year.size * first.period.interval.months == 12 {
-    base_over(in_year, Period.containing(in_year[0].period.start, :year))
-  } else {
-    base_over(usable[..1], first.period)
-  }
+spec fn Base.is_set_on(self, points: [Point], group: Size) -> Bool {
+  (@real is not none) == has_real_values(points, group)
 }
 
-fn preferring(points: [Point], is_wanted: fn(Point) -> Bool) -> List<Point> {
-  if points.any(is_wanted) { points.filter(is_wanted) } else { points.list() }
+pub fn has_real_values(points: [Point], group: Size) -> Bool {
+  points.any(point => point.group == group and point.real is not none)
 }
 
-fn base_over(points: [Point], period: Period) -> Base {
+// A group's points that are inside a period.
+pub fn points_in(points: [Point], group: Size, period: Period) -> List<Point> {
+  points.filter(point => point.group == group and period.start <= point.period.start < period.end())
+}
+
+fn base_for(points: [Point], group: Size, year: Int?) -> Base {
+  proved require has_each_period_once(points)
+  claim result.is_set_on(points, group)
+
+  period = base_period(points, group, year)
+  inside = points_in(points, group, period)
   hundred = Ratio(100, 1)
-  reals = points.filter_map(point => point.real)
   Base {
     period,
-    nominal: hundred.over(ratio.mean(points.map(point => point.value))),
-    real: if reals.is_empty() { none } else { hundred.over(ratio.mean(reals)) },
+    nominal: hundred.over(ratio.mean(inside.map(point => point.value))),
+    real: if inside[0].real is none {
+      none
+    } else {
+      hundred.over(ratio.mean(inside.map(point => point.real else panic("all of a base is real"))))
+    },
   }
 }
 
-pub fn rebased(take point: Point, base: Base) -> Point {
-  claim result.value.is_written_product(point.value, base.nominal)
-  claim result.period == point.period
-    and result.group == point.group
-    and result.parts == point.parts
+// The base is the year that's asked for, if the group has all of it, and otherwise its first
+// complete period. Where there are real values, it's among those, so that the two lines cross
+// at 100.
+fn base_period(points: [Point], group: Size, year: Int?) -> Period {
+  proved require has_each_period_once(points)
+  claim any point in points {
+    point.group == group and result.start <= point.period.start < result.end()
+  }
 
+  claim every point in points {
+    if point.group == group and result.start <= point.period.start < result.end() {
+      (point.real is not none) == has_real_values(points, group)
+    }
+  }
+
+  is_real = has_real_values(points, group)
+  if year is some(number) and Period.in_year(number, :year, 1) is some(asked) {
+    inside = points_in(points, group, asked)
+    if inside.sum(point => point.parts.size) == 12
+        and inside.all(point => (point.real is not none) == is_real) {
+      return asked
+    }
+  }
+
+  usable = points.filter(point => point.group == group and (point.real is not none) == is_real)
+  (usable.first_where(Point.is_complete) else usable[0]).period
+}
+
+fn rebased(take point: Point, base: Base) -> Point {
   real = if point.real is some(value) and base.real is some(scale) {
     value.times(scale)
   } else {

@@ -49,3 +49,8 @@ pub proof fn times_keeps_equals(a: Fraction, b: Fraction, factor: Fraction) {
   require a.equals(b) and factor.is_positive()
   claim a.times(factor).equals(b.times(factor)) and a.over(factor).equals(b.over(factor))
 }
+
+pub proof fn common_factor_cancels(a: Fraction, b: Fraction, factor: Fraction) {
+  require a.is_positive() and b.is_positive() and factor.is_positive()
+  claim a.times(factor).over(b.times(factor)).equals(a.over(b))
+}

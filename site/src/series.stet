@@ -1,9 +1,11 @@
 // The whole pipeline, from fragments to a series. The claims on `build` are the rules of the brief.
 import json { Json }
-import ./adjust { Base }
+import ./adjust {
+  Base, adjusted, adjusting_keeps_movement, adjusting_keeps_values, has_true_real_value,
+  has_true_value, moves_as_deflated,
+}
 import ./bridge { Bridge }
 import ./figures { Figures }
-import ./fraction
 import ./joining { Joining, is_clean_cut }
 import ./overlap { Method, both_cover }
 import ./period { Interval, Period }
@@ -158,8 +160,26 @@ pub fn build(inputs: Inputs, choices: Choices) -> Series {
   // piece's base. That covers a period that several fragments make up between them.
   claim every point in result.points {
     result.bases.get(point.group) is some(base)
-      and point.value.exact()
-        .equals(scaled_average(point.parts, result.joining.factors).times(base.nominal.exact()))
+      and has_true_value(point, result.joining.factors, base)
+  }
+
+  // With inflation switched on, a period has a real value just if the inflation index has all of
+  // its months. That's the same average over the index's average for them, on the piece's real
+  // base.
+  spec general = if choices.is_real { inputs.prices } else { none }
+  claim result.is_real == (general is not none)
+  claim every point in result.points {
+    result.bases.get(point.group) is some(base)
+      and has_true_real_value(point, general, result.joining.factors, base)
+  }
+
+  // So rescaling never changes a movement within a fragment after inflation, either.
+  claim every a in result.points {
+    every b in result.points {
+      every strand: Int {
+        if a.is_all_from(strand) and b.is_all_from(strand) { moves_as_deflated(a, b, general) }
+      }
+    }
   }
 
   interval = choices.interval.coarser(inputs.finest_interval(choices.is_real))
@@ -168,35 +188,33 @@ pub fn build(inputs: Inputs, choices: Choices) -> Series {
   spliced = splice.splice(strands, joined, interval, choices.keep)
   prices = if choices.is_real { inputs.prices } else { none }
   (points, bases) = adjusted(spliced, prices, choices.base_year)
+  prove every at, point in points {
+    has_true_value(point, joined.factors, bases[point.group])
+      and has_true_real_value(point, prices, joined.factors, bases[point.group])
+  } by {
+    adjusting_keeps_values(point, spliced[at], prices, joined.factors, bases[point.group])
+  }
+
   prove every i in 0..points.size {
     every j in 0..points.size {
       every strand: Int {
         if points[i].is_all_from(strand) and points[j].is_all_from(strand) {
           moves_as_published(points[i], points[j])
+            and moves_as_deflated(points[i], points[j], prices)
         }
       }
     }
   } by {
     prove points[i].parts[0].strand == strand and points[j].parts[0].strand == strand
     prove spliced[i].is_all_from(strand) and spliced[j].is_all_from(strand)
-    rescaling_keeps_movement(
+    adjusting_keeps_movement(
       points[i],
       points[j],
-      spliced[i].value,
-      spliced[j].value,
+      spliced[i],
+      spliced[j],
+      prices,
       joined.factors[strand],
-      bases[points[i].group].nominal,
-    )
-  }
-
-  prove every at, point in points {
-    point.value.exact()
-      .equals(scaled_average(point.parts, joined.factors).times(bases[point.group].nominal.exact()))
-  } by {
-    fraction.times_keeps_equals(
-      spliced[at].value.exact(),
-      scaled_average(point.parts, joined.factors),
-      bases[point.group].nominal.exact(),
+      bases[points[i].group],
     )
   }
 
@@ -208,29 +226,6 @@ fn strands_in_order(families: [Family], vintage: Vintage) -> List<Strand> {
   families
     .map(family => Strand(family.id, family.editions, vintage))
     .sorted_by(strand => (strand.last.end(), strand.first.start, strand.id))
-}
-
-fn adjusted(spliced: [Point], prices: Figures?, year: Int?) -> (List<Point>, Map<Size, Base>) {
-  claim result.0.size == spliced.size
-  claim every at, point in result.0 {
-    point.period == spliced[at].period
-      and point.group == spliced[at].group
-      and point.parts == spliced[at].parts
-      and result.1.get(point.group) is some(base)
-      and point.value.is_written_product(spliced[at].value, base.nominal)
-  }
-
-  deflated = spliced.map(point => Point {
-    ..point,
-    real: if prices is some(known) { adjust.real_value(point, known) } else { none },
-  })
-
-  var bases = Map<Size, Base>()
-  for group, points in deflated.group_by(point => point.group) {
-    bases[group] = adjust.base_for(points, year) else panic("a group has points")
-  }
-
-  (deflated.map(point => adjust.rebased(point, bases[point.group])), bases)
 }
 
 // What a strand's published figures are multiplied by in the series, before any inflation. It's
