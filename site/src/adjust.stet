@@ -1,6 +1,6 @@
 // The last two steps: taking inflation out of a series, and setting its base to 100.
 import ./figures { Figures, level_unit }
-import ./fraction { Fraction }
+import ./fraction { Fraction, average, total, whole }
 import ./period { Period }
 import ./point {
   Part, Point, has_each_period_once, is_scaled_mean, moves_as_published, rescaling_keeps_movement,
@@ -61,6 +61,30 @@ pub spec fn moves_as_deflated(a: Point, b: Point, prices: Figures?) -> Bool {
   }
 }
 
+pub spec fn is_inside(point: Point, group: Size, period: Period) -> Bool {
+  point.group == group and period.start <= point.period.start < period.end()
+}
+
+// The values of a group's points over a period, before or after inflation. One that's unknown is 0.
+pub spec fn values_over(points: [Point], group: Size, period: Period, is_real: Bool) -> [Fraction] {
+  points.filter(point => is_inside(point, group, period)).map(point => worth(point, is_real))
+}
+
+pub spec fn worth(point: Point, is_real: Bool) -> Fraction {
+  if is_real { point.real?.exact() else whole(0) } else { point.value.exact() }
+}
+
+// Whether the group's values average 100 over the base, as do its real values if it has any.
+pub spec fn averages_100(points: [Point], group: Size, base: Period) -> Bool {
+  average(values_over(points, group, base, false)).equals(whole(100))
+    and (not is_any_real(points, group)
+      or average(values_over(points, group, base, true)).equals(whole(100)))
+}
+
+pub spec fn is_any_real(points: [Point], group: Size) -> Bool {
+  any point in points { point.group == group and point.real is not none }
+}
+
 // Whether the point is `before` on its base, with a real value just if inflation is known for it.
 pub spec fn is_adjusted(point: Point, before: Point, prices: Figures?, base: Base) -> Bool {
   point.period == before.period
@@ -85,6 +109,10 @@ pub fn adjusted(spliced: [Point], prices: Figures?, year: Int?) -> (List<Point>,
     result.1.get(point.group) is some(base) and is_adjusted(point, spliced[at], prices, base)
   }
 
+  claim every point in result.0 {
+    averages_100(result.0, point.group, result.1[point.group].period)
+  }
+
   deflated = spliced.map(point => Point {
     ..point,
     real: if prices is some(known) { real_value(point, known) } else { none },
@@ -97,7 +125,12 @@ pub fn adjusted(spliced: [Point], prices: Figures?, year: Int?) -> (List<Point>,
     if not bases.has(point.group) { bases[point.group] = base_for(deflated, point.group, year) }
   }
 
-  (deflated.map(point => rebased(point, bases[point.group])), bases)
+  points = deflated.map(point => rebased(point, bases[point.group]))
+  prove every point in points { averages_100(points, point.group, bases[point.group].period) } by {
+    rebasing_gives_100(deflated, points, point.group, bases[point.group])
+  }
+
+  (points, bases)
 }
 
 // Divides a point by general prices over the very months that it has. If one of those has no
@@ -115,16 +148,28 @@ fn real_value(point: Point, prices: Figures) -> Ratio? {
   point.value.over(Ratio(total, point.parts.size * level_unit))
 }
 
+// Whether the base's factors would bring these points' average to 100.
 spec fn Base.is_set_on(self, points: [Point], group: Size) -> Bool {
-  (@real is not none) == has_real_values(points, group)
+  (any point in points { is_inside(point, group, @period) })
+    and (every point in points {
+      if is_inside(point, group, @period) { (point.real is not none) == (@real is not none) }
+    })
+    and average(values_over(points, group, @period, false))
+      .times(@nominal.exact())
+      .equals(whole(100))
+    and if @real is some(scale) {
+      average(values_over(points, group, @period, true)).times(scale.exact()).equals(whole(100))
+    } else {
+      not is_any_real(points, group)
+    }
 }
 
-pub fn has_real_values(points: [Point], group: Size) -> Bool {
+fn has_real_values(points: [Point], group: Size) -> Bool {
   points.any(point => point.group == group and point.real is not none)
 }
 
 // A group's points that are inside a period.
-pub fn points_in(points: [Point], group: Size, period: Period) -> List<Point> {
+fn points_in(points: [Point], group: Size, period: Period) -> List<Point> {
   points.filter(point => point.group == group and period.start <= point.period.start < period.end())
 }
 
@@ -134,16 +179,21 @@ fn base_for(points: [Point], group: Size, year: Int?) -> Base {
 
   period = base_period(points, group, year)
   inside = points_in(points, group, period)
-  hundred = Ratio(100, 1)
-  Base {
-    period,
-    nominal: hundred.over(ratio.mean(inside.map(point => point.value))),
-    real: if inside[0].real is none {
-      none
-    } else {
-      hundred.over(ratio.mean(inside.map(point => point.real else panic("all of a base is real"))))
-    },
-  }
+  prove identical(inside, points.filter(point => is_inside(point, group, period)))
+  values = inside.map(point => point.value)
+  prove values.map(value => value.exact()) == values_over(points, group, period, false)
+  nominal = factor_to_100(values)
+  if inside[0].real is none { return Base { period, nominal, real: none } }
+
+  reals = inside.map(point => point.real else panic("all of a base has real values, or none of it"))
+  prove reals.map(value => value.exact()) == values_over(points, group, period, true)
+  Base { period, nominal, real: factor_to_100(reals) }
+}
+
+fn factor_to_100(values: [Ratio]) -> Ratio {
+  claim average(values.map(value => value.exact())).times(result.exact()).equals(whole(100))
+
+  Ratio(100, 1).over(ratio.mean(values))
 }
 
 // The base is the year that's asked for, if the group has all of it, and otherwise its first

@@ -54,3 +54,35 @@ pub proof fn common_factor_cancels(a: Fraction, b: Fraction, factor: Fraction) {
   require a.is_positive() and b.is_positive() and factor.is_positive()
   claim a.times(factor).over(b.times(factor)).equals(a.over(b))
 }
+
+pub proof fn average_scales(terms: [Fraction], factor: Fraction) {
+  require factor.is_positive() and terms.size > 0 and every term in terms { term.is_positive() }
+  claim average(terms.map(term => term.times(factor))).equals(average(terms).times(factor))
+
+  total_scales(terms, factor)
+  times_keeps_equals(
+    total(terms.map(term => term.times(factor))),
+    total(terms).times(factor),
+    whole(terms.size),
+  )
+}
+
+proof fn total_scales(terms: [Fraction], factor: Fraction) {
+  require factor.is_positive() and every term in terms { term.is_positive() }
+  claim total(terms.map(term => term.times(factor))).equals(total(terms).times(factor))
+
+  if terms.last() is some(last) {
+    rest = terms[..terms.size - 1]
+    (scaled, scaled_rest) =
+      (terms.map(term => term.times(factor)), rest.map(term => term.times(factor)))
+    total_scales(rest, factor)
+    prove scaled[..scaled.size - 1] == scaled_rest
+    prove total(scaled) == total(scaled_rest).plus(last.times(factor))
+    plus_keeps_equals(total(scaled_rest), total(rest).times(factor), last.times(factor))
+    equals_chains(
+      total(scaled),
+      total(rest).times(factor).plus(last.times(factor)),
+      total(terms).times(factor),
+    )
+  }
+}

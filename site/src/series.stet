@@ -182,6 +182,12 @@ pub fn build(inputs: Inputs, choices: Choices) -> Series {
     }
   }
 
+  // Each piece averages exactly 100 over its base, both before and after inflation.
+  claim every point in result.points {
+    result.bases.get(point.group) is some(base)
+      and adjust.averages_100(result.points, point.group, base.period)
+  }
+
   interval = choices.interval.coarser(inputs.finest_interval(choices.is_real))
   strands = strands_in_order(inputs.families, choices.vintage)
   joined = joining.join_strands(strands, inputs.bridges, choices.method)

@@ -44,3 +44,84 @@ pub proof fn adjusting_keeps_movement(
     fraction.common_factor_cancels(a_published, b_published, common)
   }
 }
+
+spec fn is_rebased(point: Point, before: Point, group: Size, base: Base) -> Bool {
+  point.group == before.group
+    and point.period == before.period
+    and (point.group != group
+      or (worth(point, false) == worth(before, false).times(base.nominal.exact())
+        and if base.real is some(scale) and before.real is not none {
+          worth(point, true) == worth(before, true).times(scale.exact())
+        } else {
+          point.real is none
+        }))
+}
+
+proof fn rebasing_gives_100(before: [Point], points: [Point], group: Size, base: Base) {
+  require base.is_set_on(before, group) and points.size == before.size
+  require every at, point in points { is_rebased(point, before[at], group, base) }
+  claim averages_100(points, group, base.period)
+
+  scaling_gives_100(before, points, group, base.period, false, base.nominal.exact())
+  if base.real is some(scale) {
+    scaling_gives_100(before, points, group, base.period, true, scale.exact())
+  }
+}
+
+spec fn is_scaled_inside(
+  before: [Point],
+  points: [Point],
+  group: Size,
+  period: Period,
+  is_real: Bool,
+  factor: Fraction,
+) -> Bool {
+  points.size == before.size and factor.is_positive() and every at, point in points {
+    is_inside(point, group, period) == is_inside(before[at], group, period)
+      and (not is_inside(point, group, period)
+        or (worth(before[at], is_real).is_positive()
+          and worth(point, is_real) == worth(before[at], is_real).times(factor)))
+  }
+}
+
+proof fn scaling_gives_100(
+  before: [Point],
+  points: [Point],
+  group: Size,
+  period: Period,
+  is_real: Bool,
+  factor: Fraction,
+) {
+  require is_scaled_inside(before, points, group, period, is_real, factor)
+  require average(values_over(before, group, period, is_real)).times(factor).equals(whole(100))
+  claim average(values_over(points, group, period, is_real)).equals(whole(100))
+
+  terms = values_over(before, group, period, is_real)
+  values_are_scaled(before, points, group, period, is_real, factor)
+  prove every term in terms { term.is_positive() }
+  fraction.average_scales(terms, factor)
+  fraction.equals_chains(
+    average(values_over(points, group, period, is_real)),
+    average(terms).times(factor),
+    whole(100),
+  )
+}
+
+proof fn values_are_scaled(
+  before: [Point],
+  points: [Point],
+  group: Size,
+  period: Period,
+  is_real: Bool,
+  factor: Fraction,
+) {
+  require is_scaled_inside(before, points, group, period, is_real, factor)
+  claim values_over(points, group, period, is_real)
+    == values_over(before, group, period, is_real).map(term => term.times(factor))
+
+  if points.size > 0 {
+    last = points.size - 1
+    values_are_scaled(before[..last], points[..last], group, period, is_real, factor)
+    prove points == points[..last] + [points[last]] and before == before[..last] + [before[last]]
+  }
+}
