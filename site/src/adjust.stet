@@ -85,6 +85,42 @@ pub spec fn is_any_real(points: [Point], group: Size) -> Bool {
   any point in points { point.group == group and point.real is not none }
 }
 
+// A base is among the group's points that have real values, if any of them do.
+pub spec fn could_be_base(point: Point, points: [Point], group: Size) -> Bool {
+  point.group == group and (point.real is not none) == is_any_real(points, group)
+}
+
+pub spec fn has_all_of(year: Int, points: [Point], group: Size) -> Bool {
+  every month in year * 12..year * 12 + 12 {
+    any point in points {
+      could_be_base(point, points, group)
+        and point.is_complete()
+        and point.period.start <= month < point.period.end()
+    }
+  }
+}
+
+// Whether the base is the year that she asked for, or else the first complete period, or the first
+// of all if none is complete.
+pub spec fn is_the_base(base: Period, points: [Point], group: Size, year: Int?) -> Bool {
+  if year is some(asked) and has_all_of(asked, points, group) {
+    return base.interval == :year and base.start == asked * 12
+  }
+
+  any at, point in points {
+    point.period == base
+      and could_be_base(point, points, group)
+      and every other_at, other in points {
+        not could_be_base(other, points, group)
+          or if other.is_complete() == point.is_complete() {
+            at <= other_at
+          } else {
+            point.is_complete()
+          }
+      }
+  }
+}
+
 // Whether the point is `before` on its base, with a real value just if inflation is known for it.
 pub spec fn is_adjusted(point: Point, before: Point, prices: Figures?, base: Base) -> Bool {
   point.period == before.period
@@ -113,6 +149,10 @@ pub fn adjusted(spliced: [Point], prices: Figures?, year: Int?) -> (List<Point>,
     averages_100(result.0, point.group, result.1[point.group].period)
   }
 
+  claim every point in result.0 {
+    is_the_base(result.1[point.group].period, result.0, point.group, year)
+  }
+
   deflated = spliced.map(point => Point {
     ..point,
     real: if prices is some(known) { real_value(point, known) } else { none },
@@ -120,7 +160,9 @@ pub fn adjusted(spliced: [Point], prices: Figures?, year: Int?) -> (List<Point>,
 
   var bases = Map<Size, Base>()
   for point in deflated {
-    invariant every group, base in bases { base.is_set_on(deflated, group) }
+    invariant every group, base in bases {
+      base.is_set_on(deflated, group) and is_the_base(base.period, deflated, group, year)
+    }
 
     if not bases.has(point.group) { bases[point.group] = base_for(deflated, point.group, year) }
   }
@@ -128,6 +170,12 @@ pub fn adjusted(spliced: [Point], prices: Figures?, year: Int?) -> (List<Point>,
   points = deflated.map(point => rebased(point, bases[point.group]))
   prove every point in points { averages_100(points, point.group, bases[point.group].period) } by {
     rebasing_gives_100(deflated, points, point.group, bases[point.group])
+  }
+
+  prove every point in points {
+    is_the_base(bases[point.group].period, points, point.group, year)
+  } by {
+    rebasing_keeps_the_base(deflated, points, point.group, bases[point.group], year)
   }
 
   (points, bases)
@@ -175,7 +223,7 @@ fn points_in(points: [Point], group: Size, period: Period) -> List<Point> {
 
 fn base_for(points: [Point], group: Size, year: Int?) -> Base {
   proved require has_each_period_once(points)
-  claim result.is_set_on(points, group)
+  claim result.is_set_on(points, group) and is_the_base(result.period, points, group, year)
 
   period = base_period(points, group, year)
   inside = points_in(points, group, period)
@@ -211,17 +259,31 @@ fn base_period(points: [Point], group: Size, year: Int?) -> Period {
     }
   }
 
+  claim is_the_base(result, points, group, year)
+
   is_real = has_real_values(points, group)
   if year is some(number) and Period.in_year(number, :year, 1) is some(asked) {
-    inside = points_in(points, group, asked)
-    if inside.sum(point => point.parts.size) == 12
-        and inside.all(point => (point.real is not none) == is_real) {
-      return asked
-    }
+    if has_every_month(points, group, is_real, asked) { return asked }
   }
 
-  usable = points.filter(point => point.group == group and (point.real is not none) == is_real)
-  (usable.first_where(Point.is_complete) else usable[0]).period
+  first = points.find_where(point => is_usable(point, group, is_real) and point.is_complete())
+    else points.find_where(point => is_usable(point, group, is_real))
+    else panic("a group has points")
+  points[first].period
+}
+
+fn is_usable(point: Point, group: Size, is_real: Bool) -> Bool {
+  point.group == group and (point.real is not none) == is_real
+}
+
+fn has_every_month(points: [Point], group: Size, is_real: Bool, year: Period) -> Bool {
+  every month in year.start..year.end() {
+    points.any(point => {
+      point.period.start <= month < point.period.end()
+        and is_usable(point, group, is_real)
+        and point.is_complete()
+    })
+  }
 }
 
 fn rebased(take point: Point, base: Base) -> Point {

@@ -188,6 +188,11 @@ pub fn build(inputs: Inputs, choices: Choices) -> Series {
       and adjust.averages_100(result.points, point.group, base.period)
   }
 
+  claim every point in result.points {
+    result.bases.get(point.group) is some(base)
+      and adjust.is_the_base(base.period, result.points, point.group, choices.base_year)
+  }
+
   interval = choices.interval.coarser(inputs.finest_interval(choices.is_real))
   strands = strands_in_order(inputs.families, choices.vintage)
   joined = joining.join_strands(strands, inputs.bridges, choices.method)

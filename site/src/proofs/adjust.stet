@@ -125,3 +125,32 @@ proof fn values_are_scaled(
     prove points == points[..last] + [points[last]] and before == before[..last] + [before[last]]
   }
 }
+
+proof fn rebasing_keeps_the_base(
+  before: [Point],
+  points: [Point],
+  group: Size,
+  base: Base,
+  year: Int?,
+) {
+  require base.is_set_on(before, group) and points.size == before.size
+  require every at, point in points {
+    is_rebased(point, before[at], group, base) and point.parts == before[at].parts
+  }
+
+  require is_the_base(base.period, before, group, year)
+  claim is_the_base(base.period, points, group, year)
+
+  prove every at, point in points {
+    point.group != group or (point.real is none) == (before[at].real is none)
+  }
+
+  prove is_any_real(points, group) == is_any_real(before, group)
+  prove every at, point in points {
+    could_be_base(point, points, group) == could_be_base(before[at], before, group)
+  }
+
+  prove if year is some(asked) {
+    has_all_of(asked, points, group) == has_all_of(asked, before, group)
+  }
+}
