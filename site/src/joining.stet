@@ -73,6 +73,16 @@ pub fn join(count: Size, candidates: [Link]) -> Joining {
 
 // Joins the strands through their overlaps, and then through the analyst's own links.
 pub fn join_strands(strands: [Strand], bridges: [Bridge], method: Method) -> Joining {
+  claim result.groups.size == strands.size and result.factors.size == strands.size
+  claim every link in result.links {
+    link.is_founded(strands, bridges, method) and result.honors(link)
+  }
+
+  claim every sides: List<Bool> {
+    if is_clean_cut(sides, strands.size, result.links) { result.keeps_apart(sides) }
+  }
+
+  claim result.joins_every_overlap(strands)
   claim result.uses_each_overlap_with_the_next(strands)
   claim result.lets_overlaps_overrule(strands)
   claim result.joins_what_she_linked(strands, bridges)
@@ -99,6 +109,18 @@ pub fn join_strands(strands: [Strand], bridges: [Bridge], method: Method) -> Joi
   }
 
   joining
+}
+
+pub spec fn Joining.joins_every_overlap(self, strands: [Strand]) -> Bool {
+  every later in 0..strands.size {
+    every earlier in 0..later {
+      every within: Period {
+        if both_cover(strands[earlier], strands[later], within) {
+          @groups.get(earlier) == @groups.get(later)
+        }
+      }
+    }
+  }
 }
 
 pub spec fn Joining.uses_each_overlap_with_the_next(self, strands: [Strand]) -> Bool {

@@ -7,11 +7,9 @@ import ./adjust {
 import ./bridge { Bridge }
 import ./figures { Figures }
 import ./joining { Joining, is_clean_cut }
-import ./overlap { Method, both_cover }
+import ./overlap { Method }
 import ./period { Interval, Period }
-import ./point {
-  Point, has_each_period_once, moves_as_published, rescaling_keeps_movement, scaled_average,
-}
+import ./point { Point, has_each_period_once, moves_as_published }
 import ./ratio { Ratio }
 import ./splice { Keep }
 import ./strand { Edition, Strand, Vintage }
@@ -42,6 +40,9 @@ pub type Series {
   pub readonly bases: Map<Size, Base>,
   pub readonly points: List<Point>,
 }
+  // Each period appears once.
+  claim has_each_period_once(@points)
+  claim every point in @points { point.period.interval == @interval }
 
 // No figure is ever spread over finer periods, so the output is as coarse as its coarsest input.
 pub fn Inputs.finest_interval(self, is_real: Bool) -> Interval {
@@ -102,15 +103,8 @@ pub fn build(inputs: Inputs, choices: Choices) -> Series {
   }
 
   // And any two that do share a complete period are on one scale.
-  claim every later in 0..result.strands.size {
-    every earlier in 0..later {
-      every within: Period {
-        if both_cover(result.strands[earlier], result.strands[later], within) {
-          result.joining.groups[earlier] == result.joining.groups[later]
-        }
-      }
-    }
-  }
+  claim result.joining.groups.size == result.strands.size
+    and result.joining.joins_every_overlap(result.strands)
 
   // Each fragment is scaled through its overlap with the next. Her links are used too, but never
   // in place of an overlap.
@@ -118,9 +112,7 @@ pub fn build(inputs: Inputs, choices: Choices) -> Series {
   claim result.joining.joins_what_she_linked(result.strands, inputs.bridges)
   claim result.joining.lets_overlaps_overrule(result.strands)
 
-  // Each period that has a figure appears once, names its sources, and is marked if it's
-  // incomplete.
-  claim has_each_period_once(result.points)
+  // Each period that has a figure appears, names its sources, and is marked if it's incomplete.
   claim every strand in result.strands {
     every month: Int {
       if strand.has(month) {
@@ -152,9 +144,7 @@ pub fn build(inputs: Inputs, choices: Choices) -> Series {
   // The series has the interval that she chose, unless that would split a published figure.
   claim result.interval.months
     == max(choices.interval.months, inputs.finest_interval(choices.is_real).months)
-  claim every point in result.points {
-    point.period.interval == result.interval and point.splits_no_figure(result.strands)
-  }
+  claim every point in result.points { point.splits_no_figure(result.strands) }
 
   // Every value is the average of its months' figures, each times its own fragment's factor, on its
   // piece's base. That covers a period that several fragments make up between them.
@@ -228,6 +218,8 @@ pub fn build(inputs: Inputs, choices: Choices) -> Series {
       bases[points[i].group],
     )
   }
+
+  prove every at, point in spliced { points[at].period == point.period }
 
   Series { interval, is_real: prices is not none, strands, joining: joined, bases, points }
 }

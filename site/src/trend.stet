@@ -1,29 +1,51 @@
 // How far prices moved. A series falls into pieces where fragments aren't linked, and a trend is
 // only ever measured inside one.
 import json { Json }
+import ./adjust { worth }
 import ./period { Month, Period }
 import ./point { Point }
+import ./ratio { Ratio }
 import ./series { Series }
 
 // `growth` is the last value over the first.
-pub data Trend { from: Period, to: Period, growth: F64 }
+pub data Trend { from: Period, to: Period, growth: Ratio }
 
-pub fn Trend.change(self) -> F64 { @growth - 1.0 }
+pub fn Trend.change(self) -> F64 { @growth.to_float() - 1.0 }
 
 // The steady yearly rate that would give the same change.
-pub fn Trend.yearly(self) -> F64 { @growth.pow(12.0 / F64(@to.start - @from.start)) - 1.0 }
+pub fn Trend.yearly(self) -> F64 {
+  @growth.to_float().pow(12.0 / F64(@to.start - @from.start)) - 1.0
+}
+
+// No change is reported across a break, backward, or from or to an incomplete period.
+pub spec fn can_be_compared(a: Point, b: Point, is_real: Bool) -> Bool {
+  a.group == b.group
+    and a.period.start < b.period.start
+    and a.is_complete()
+    and b.is_complete()
+    and (not is_real or (a.real is not none and b.real is not none))
+}
+
+// Whether the series moves by exactly this much, after inflation if that's switched on.
+pub spec fn Trend.is_true_of(self, series: Series) -> Bool {
+  any a in series.points {
+    any b in series.points {
+      a.period == @from
+        and b.period == @to
+        and can_be_compared(a, b, series.is_real)
+        and @growth.exact().equals(worth(b, series.is_real).over(worth(a, series.is_real)))
+    }
+  }
+}
 
 pub fn between(series: Series, from: Period, to: Period) -> Trend? {
-  // No change is reported across a break, or from an incomplete period.
-  claim if result is not none {
-    any a in series.points {
-      any b in series.points {
-        a.period == from
-          and b.period == to
-          and a.group == b.group
-          and a.is_complete()
-          and b.is_complete()
-      }
+  claim if result is some(found) {
+    found.from == from and found.to == to and found.is_true_of(series)
+  }
+
+  claim (result is not none) == any a in series.points {
+    any b in series.points {
+      a.period == from and b.period == to and can_be_compared(a, b, series.is_real)
     }
   }
 
@@ -31,11 +53,7 @@ pub fn between(series: Series, from: Period, to: Period) -> Trend? {
   last = try series.points.first_where(point => point.period == to)
   if first.group != last.group or from.start >= to.start { return none }
   if not first.is_complete() or not last.is_complete() { return none }
-  Trend {
-    from,
-    to,
-    growth: (try series.value_of(last)).over(try series.value_of(first)).to_float(),
-  }
+  Trend { from, to, growth: (try series.value_of(last)).over(try series.value_of(first)) }
 }
 
 pub data Piece {
@@ -51,6 +69,10 @@ pub fn Piece.label(self) -> Text { period.span_label(@first, @last) }
 
 // In order of time.
 pub fn pieces(series: Series) -> List<Piece> {
+  claim every piece in result {
+    if piece.trend is some(found) { found.is_true_of(series) }
+  }
+
   series.points.group_by(point => point.group).map((group, points) => Piece {
     group,
     first: points[0].period,
@@ -84,6 +106,14 @@ pub fn Stretch.trend(self, series: Series) -> Trend? {
     Period.containing(@from, series.interval),
     Period.containing(@to, series.interval),
   )
+}
+
+// If the analyst's stretch can't be measured, as when it now crosses a break, the longest piece is.
+pub fn headline(series: Series, stretch: Stretch?) -> Trend? {
+  claim if result is some(found) { found.is_true_of(series) }
+  claim if stretch?.trend(series) is some(asked) { result == asked }
+
+  stretch?.trend(series) else longest(pieces(series))?.trend
 }
 
 // The periods that a trend can start at, and those at which one from `from` can end.

@@ -36,10 +36,9 @@ pub live series = build(@inputs, @choices)
 pub live pieces = trend.pieces(@series)
 pub live seams = seams_of(@series)
 
-// If the analyst's stretch can't be measured, as when it now crosses a break, the longest piece is.
 live stretch = @study.stretch
 pub live chosen_trend = @stretch?.trend(@series)
-pub live measured = @chosen_trend else trend.longest(@pieces)?.trend
+pub live measured = trend.headline(@series, @stretch)
 
 pub live alternatives = if @measured is some(chosen) {
   comparison.alternatives(@inputs, @choices, @series, chosen)
