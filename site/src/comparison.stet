@@ -1,10 +1,16 @@
 // What the series would have been under each of the other joining choices.
+import ./adjust { worth }
+import ./figures { Figures }
+import ./fraction
+import ./point { Point }
 import ./overlap { Method }
 import ./period { Period }
 import ./series { Choices, Inputs, Series, build }
 import ./splice { Keep }
 import ./strand { Vintage }
 import ./trend { Trend }
+
+part proofs/comparison
 
 // How far an alternative is above the chosen series in one period, as a fraction, when the two
 // start level.
@@ -22,16 +28,53 @@ pub fn alternatives(
   series: Series,
   chosen: Trend,
 ) -> List<Alternative> {
-  variations(choices, series, chosen).filter_map(varied => {
-    // The base makes no difference to a trend, and a single period is much the quickest to set.
-    other = build(inputs, Choices { ..varied, base_year: none })
-    measured = try trend.between(other, chosen.from, chosen.to)
-    Alternative { choices: varied, trend: measured, drifts: drifts(series, other, chosen) }
-  })
+  // A row differs from her choices only in how it joins, and has exactly the trend of the series
+  // that she'd get by using it.
+  claim every row in result {
+    differs_only_in_joining(row.choices, choices)
+      and row.trend.from == chosen.from
+      and row.trend.to == chosen.to
+  }
+
+  claim every row in result {
+    if build(inputs, row.choices) returns used { row.trend.is_true_of(used) }
+  }
+
+  variations(choices, series, chosen)
+    .filter_map(varied => alternative(inputs, varied, series, chosen))
+}
+
+fn alternative(inputs: Inputs, varied: Choices, series: Series, chosen: Trend) -> Alternative? {
+  claim if result is some(row) {
+    row.choices == varied and row.trend.from == chosen.from and row.trend.to == chosen.to
+  }
+
+  claim if result is some(row) and build(inputs, varied) returns used { row.trend.is_true_of(used) }
+
+  // The base makes no difference to a trend, and a single period is much the quickest to set.
+  other = build(inputs, Choices { ..varied, base_year: none })
+  measured = try trend.between(other, chosen.from, chosen.to)
+  prove if build(inputs, varied) returns used { measured.is_true_of(used) } by {
+    if build(inputs, varied) returns used {
+      spliced = splice.splice(other.strands, other.joining, other.interval, varied.keep)
+      prices = if varied.is_real { inputs.prices } else { none }
+      prove used.interval == other.interval
+      any_base_gives_one_trend(measured, other, used, spliced, prices)
+    }
+  }
+
+  Alternative { choices: varied, trend: measured, drifts: drifts(series, other, chosen) }
+}
+
+spec fn differs_only_in_joining(varied: Choices, choices: Choices) -> Bool {
+  varied == Choices { ..choices, vintage: varied.vintage, method: varied.method, keep: varied.keep }
 }
 
 // A choice is only varied if the piece has something for it to decide.
 fn variations(choices: Choices, series: Series, chosen: Trend) -> List<Choices> {
+  claim every varied in result { differs_only_in_joining(varied, choices) }
+  claim result.has(choices)
+
   group = series.points.first_where(point => point.period == chosen.from)?.group
   groups = series.joining.groups
   has_overlap =

@@ -43,6 +43,7 @@ pub type Series {
   // Each period appears once.
   claim has_each_period_once(@points)
   claim every point in @points { point.period.interval == @interval }
+  claim every strand in @strands { strand.interval().months <= @interval.months }
 
 // No figure is ever spread over finer periods, so the output is as coarse as its coarsest input.
 pub fn Inputs.finest_interval(self, is_real: Bool) -> Interval {
@@ -183,6 +184,17 @@ pub fn build(inputs: Inputs, choices: Choices) -> Series {
       and adjust.is_the_base(base.period, result.points, point.group, choices.base_year)
   }
 
+  // The base year plays no part until the last step, so it makes no difference to a trend.
+  claim identical(result.strands, strands_in_order(inputs.families, choices.vintage))
+  claim identical(
+    result.joining,
+    joining.join_strands(result.strands, inputs.bridges, choices.method),
+  )
+  claim result.is_adjusted_from(
+    splice.splice(result.strands, result.joining, result.interval, choices.keep),
+    general,
+  )
+
   interval = choices.interval.coarser(inputs.finest_interval(choices.is_real))
   strands = strands_in_order(inputs.families, choices.vintage)
   joined = joining.join_strands(strands, inputs.bridges, choices.method)
@@ -224,8 +236,14 @@ pub fn build(inputs: Inputs, choices: Choices) -> Series {
   Series { interval, is_real: prices is not none, strands, joining: joined, bases, points }
 }
 
+pub spec fn Series.is_adjusted_from(self, spliced: [Point], prices: Figures?) -> Bool {
+  @points.size == spliced.size and every at, point in @points {
+    @bases.get(point.group) is some(base) and adjust.is_adjusted(point, spliced[at], prices, base)
+  }
+}
+
 // A strand is later than another if it ends later, so a short one inside a long one is earlier.
-fn strands_in_order(families: [Family], vintage: Vintage) -> List<Strand> {
+pub fn strands_in_order(families: [Family], vintage: Vintage) -> List<Strand> {
   families
     .map(family => Strand(family.id, family.editions, vintage))
     .sorted_by(strand => (strand.last.end(), strand.first.start, strand.id))

@@ -154,3 +154,32 @@ proof fn rebasing_keeps_the_base(
     has_all_of(asked, points, group) == has_all_of(asked, before, group)
   }
 }
+
+pub spec fn before_base(spliced: Point, prices: Figures?, is_real: Bool) -> Fraction {
+  if is_real and inflation_over(spliced.parts, prices) is some(inflation) {
+    spliced.value.exact().over(inflation)
+  } else {
+    spliced.value.exact()
+  }
+}
+
+pub proof fn base_cancels(
+  a: Point,
+  b: Point,
+  a_before: Point,
+  b_before: Point,
+  prices: Figures?,
+  base: Base,
+  is_real: Bool,
+) {
+  require is_adjusted(a, a_before, prices, base) and is_adjusted(b, b_before, prices, base)
+  require not is_real or (a.real is not none and b.real is not none)
+  claim worth(b, is_real)
+    .over(worth(a, is_real))
+    .equals(before_base(b_before, prices, is_real).over(before_base(a_before, prices, is_real)))
+
+  factor = if is_real and base.real is some(scale) { scale.exact() } else { base.nominal.exact() }
+  (from, to) = (before_base(a_before, prices, is_real), before_base(b_before, prices, is_real))
+  prove worth(a, is_real) == from.times(factor) and worth(b, is_real) == to.times(factor)
+  fraction.common_factor_cancels(to, from, factor)
+}

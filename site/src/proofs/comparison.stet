@@ -1,0 +1,30 @@
+part of comparison
+
+// Both ends of a trend are in one piece, so they have the same base, which cancels.
+proof fn any_base_gives_one_trend(
+  found: Trend,
+  one: Series,
+  other: Series,
+  spliced: [Point],
+  prices: Figures?,
+) {
+  require one.is_adjusted_from(spliced, prices) and other.is_adjusted_from(spliced, prices)
+  require one.is_real == other.is_real and found.is_true_of(one)
+  claim found.is_true_of(other)
+
+  is_real = one.is_real
+  if one.points.find_where(it => it.period == found.from) is some(i)
+      and one.points.find_where(it => it.period == found.to) is some(j) {
+    (a, b) = (one.points[i], one.points[j])
+    (c, d) = (other.points[i], other.points[j])
+    prove trend.can_be_compared(a, b, is_real)
+      and found.growth.exact().equals(worth(b, is_real).over(worth(a, is_real)))
+    prove trend.can_be_compared(c, d, is_real)
+    adjust.base_cancels(a, b, spliced[i], spliced[j], prices, one.bases[a.group], is_real)
+    adjust.base_cancels(c, d, spliced[i], spliced[j], prices, other.bases[c.group], is_real)
+    unbased = adjust.before_base(spliced[j], prices, is_real)
+      .over(adjust.before_base(spliced[i], prices, is_real))
+    fraction.equals_chains(found.growth.exact(), worth(b, is_real).over(worth(a, is_real)), unbased)
+    fraction.equals_chains(found.growth.exact(), unbased, worth(d, is_real).over(worth(c, is_real)))
+  }
+}
