@@ -8,7 +8,7 @@ import ./period { Period }
 import ./series { Choices, Inputs, Series, build }
 import ./splice { Keep }
 import ./strand { Vintage }
-import ./trend { Trend }
+import ./trend { Stretch, Trend }
 
 part proofs/comparison
 
@@ -19,6 +19,27 @@ pub data Drift { period: Period, gap: F64 }
 pub data Alternative { choices: Choices, trend: Trend, drifts: List<Drift> }
 
 pub fn Alternative.widest_gap(self) -> F64 { @drifts.max_by(it => it.gap.abs())?.gap else 0.0 }
+
+// The stretch to save along with this row's choices, in place of `stretch`. Other choices can make
+// another piece the longest, and then the headline has to be held to the row's two periods.
+pub fn Alternative.stretch_for(self, inputs: Inputs, stretch: Stretch?) -> Stretch? {
+  claim if build(inputs, @choices) returns used
+      and @trend.is_true_of(used)
+      and trend.headline(used, result) returns shown {
+    shown is some(found) and found.equals(@trend)
+  }
+
+  series = build(inputs, @choices)
+  shown = trend.headline(series, stretch)
+  if shown is some(found) and (found.from, found.to) == (@trend.from, @trend.to) {
+    proof one_trend_is_true(found, @trend, series)
+    return stretch
+  }
+
+  held = Stretch { from: @trend.from.start, to: @trend.to.last_month() }
+  proof stretch_gives_its_trend(held, @trend, series)
+  held
+}
 
 // Every alternative is measured between the same two periods as `chosen`, which is the trend of
 // `series`. The current choices are among them.

@@ -17,6 +17,10 @@ pub fn Trend.yearly(self) -> F64 {
   @growth.to_float().pow(12.0 / F64(@to.start - @from.start)) - 1.0
 }
 
+pub spec fn Trend.equals(self, other: Trend) -> Bool {
+  @from == other.from and @to == other.to and @growth.exact().equals(other.growth.exact())
+}
+
 // No change is reported across a break, backward, or from or to an incomplete period.
 pub spec fn can_be_compared(a: Point, b: Point, is_real: Bool) -> Bool {
   a.group == b.group

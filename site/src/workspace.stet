@@ -1,7 +1,7 @@
 // The study that's open, and all that follows from it. It's saved in the browser at each change.
 import storage
 import extra/undo
-import ./comparison
+import ./comparison { Alternative }
 import ./example { example_study }
 import ./paste { read_paste }
 import ./seams { seams_of }
@@ -54,6 +54,14 @@ pub fn change(make_change: pure fn(edit Study)) {
 }
 
 pub fn choose(next: Choices) { change(it => it.choices = next) }
+
+pub fn use_alternative(row: Alternative) {
+  kept = row.stretch_for(@inputs, @stretch)
+  change(it => {
+    it.choices = row.choices
+    it.stretch = kept
+  })
+}
 
 pub fn undo_change() {
   var restored = copy @study

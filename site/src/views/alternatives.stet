@@ -117,7 +117,7 @@ view Cell(row: Row, field: Str, alternative: Alternative) {
       <button
         class="small"
         aria-label="Use {row.vintage}, {row.method}, {row.keep}"
-        on.click={workspace.choose(alternative.choices)}
+        on.click={workspace.use_alternative(alternative)}
       >
         "Use"
       </button>

@@ -36,6 +36,9 @@ test "using an alternative makes it the series" {
   expect tab.has_text(css(".headline h2"), "116.6%")
     and tab.value(role(:field, "Then keep")) == "earlier"
   expect column(tab, 7).ends_with("Use Yours")
+
+  // The stretch isn't fixed unless it has to be, so the headline still follows new figures.
+  expect not tab.is_visible("Reset")
 }
 
 test "a series with no joins has nothing to compare" {
@@ -45,4 +48,28 @@ test "a series with no joins has nothing to compare" {
   }
 
   expect tab.has_text(css(".panel"), "There’s nothing to compare.")
+}
+
+test "using a row gives that row's trend, even if it makes another piece the longest" {
+  tab = open_tab("/")
+  tab.click("Start your own")
+  for (name, text) in [
+    ("Old", "2018Q3 100\n2018Q4 110"),
+    ("Middle", "2018-10 10\n2018-11 10\n2018-12 10\n2019-01 10"),
+    ("New", "2019-03 5\n2019-04 5\n2019-05 5\n2019-06 5\n2019-07 10\n2019-08 10\n2019-09 10"),
+    ("Newest", "2019-09 1"),
+  ] {
+    tab.click("Paste a fragment")
+    tab.type("Name", name)
+    tab.type("Figures", text)
+    tab.click("Add fragment")
+  }
+
+  // 2019 Q1 goes to whichever side of the break is kept, and makes that side the longer.
+  tab.click(role(:tab, "Other choices"))
+  expect column(tab, 4) == "+100.0% +100.0% +100.0% +100.0% +100.0% +100.0%"
+  tab.click("Use Latest revision, Whole overlap, Earlier fragment")
+  expect tab.texts(css(".headline h2")) == ["Prices rose 100.0% from 2019 Q2 to 2019 Q3"]
+  tab.click("Reset")
+  expect tab.texts(css(".headline h2")) == ["Prices rose 10.0% from 2018 Q3 to 2018 Q4"]
 }
