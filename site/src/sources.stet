@@ -32,15 +32,69 @@ fn read_family(fragments: [Fragment]) -> List<Source> {
   family
 }
 
+// An original is older than its revisions, which go by date. One with no date is the newest.
+spec fn is_older(a: Fragment, b: Fragment) -> Bool {
+  if (a.details.revises is none) != (b.details.revises is none) { return a.details.revises is none }
+  a.details.published is some(date)
+    and (b.details.published is none or date.start < (b.details.published?.start else 0))
+}
+
+spec fn Source.edition(self, sources: [Source]) -> Edition? {
+  if not @fragment.is_used { return none }
+  Edition { source: @fragment.id, issued: rank_of(@fragment, sources), figures: try @figures }
+}
+
 // The fragments that are in use, from the list that `read_sources` gave.
 pub fn families_of(sources: [Source]) -> List<Family> {
-  var families = Map<Int, List<Edition>>()
-  for position, source in sources {
-    if source.fragment.is_used and source.figures is some(figures) {
-      edition = Edition { source: source.fragment.id, issued: position, figures }
-      families.get_or_insert(source.fragment.family(), []).push(edition)
+  // Each fragment that's ticked and readable is an edition in its original's family, and no other
+  // is.
+  claim every source in sources {
+    if source.edition(sources) is some(edition) {
+      any family in result {
+        family.id == source.fragment.family() and family.editions.has(edition)
+      }
     }
   }
 
-  families.map((id, editions) => Family { id, editions })
+  claim every family in result {
+    every edition in family.editions {
+      any source in sources {
+        family.id == source.fragment.family() and source.edition(sources) == edition
+      }
+    }
+  }
+
+  claim every later in 0..result.size {
+    every earlier in 0..later { result[earlier].id != result[later].id }
+  }
+
+  var families = List<Family>()
+  for source in sources {
+    if not source.fragment.is_used { continue }
+    figures = source.figures else continue
+    id = source.fragment.family()
+    edition = Edition {
+      source: source.fragment.id,
+      issued: rank_of(source.fragment, sources),
+      figures,
+    }
+
+    if families.find_where(family => family.id == id) is some(at) {
+      families[at].editions.push(edition)
+    } else {
+      families.push(Family { id, editions: [edition] })
+    }
+  }
+
+  families
+}
+
+fn rank_of(fragment: Fragment, sources: [Source]) -> Int {
+  sources.count(other => other.fragment.edition_order() < fragment.edition_order())
+}
+
+// So the latest edition is the one with the latest date, in whatever order they were pasted.
+pub proof fn editions_go_by_date(sources: [Source], older: Source, newer: Source) {
+  require sources.has(older) and is_older(older.fragment, newer.fragment)
+  claim rank_of(older.fragment, sources) < rank_of(newer.fragment, sources)
 }
