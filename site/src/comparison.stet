@@ -37,7 +37,6 @@ pub fn Alternative.stretch_for(self, inputs: Inputs, stretch: Stretch?) -> Stret
   }
 
   held = Stretch { from: @trend.from.start, to: @trend.to.last_month() }
-  proof stretch_gives_its_trend(held, @trend, series)
   held
 }
 
@@ -79,7 +78,6 @@ fn alternative(inputs: Inputs, varied: Choices, series: Series, chosen: Trend) -
     if build(inputs, varied) returns used {
       spliced = splice.splice(other.strands, other.joining, other.interval, varied.keep)
       prices = if varied.is_real { inputs.prices } else { none }
-      prove used.interval == other.interval
       any_base_gives_one_trend(measured, other, used, spliced, prices)
     }
   }

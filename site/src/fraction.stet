@@ -60,11 +60,6 @@ pub proof fn average_scales(terms: [Fraction], factor: Fraction) {
   claim average(terms.map(term => term.times(factor))).equals(average(terms).times(factor))
 
   total_scales(terms, factor)
-  times_keeps_equals(
-    total(terms.map(term => term.times(factor))),
-    total(terms).times(factor),
-    whole(terms.size),
-  )
 }
 
 proof fn total_scales(terms: [Fraction], factor: Fraction) {
@@ -76,7 +71,6 @@ proof fn total_scales(terms: [Fraction], factor: Fraction) {
     (scaled, scaled_rest) =
       (terms.map(term => term.times(factor)), rest.map(term => term.times(factor)))
     total_scales(rest, factor)
-    prove scaled[..scaled.size - 1] == scaled_rest
     prove total(scaled) == total(scaled_rest).plus(last.times(factor))
     plus_keeps_equals(total(scaled_rest), total(rest).times(factor), last.times(factor))
     equals_chains(

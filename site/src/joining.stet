@@ -61,6 +61,7 @@ pub fn join(count: Size, candidates: [Link]) -> Joining {
       candidates[..done].has(followed) and joining.honors(followed)
     }
 
+    // A link is only passed over if those before it have connected its strands.
     invariant every at in 0..done {
       joining.links.has(candidates[at]) or joining.has_no_need_of(candidates[at], candidates[..at])
     }

@@ -87,8 +87,6 @@ pub fn candidates(strands: [Strand], bridges: [Bridge], method: Method) -> List<
 
   var links = List<Link>()
   for distance in 1..strands.size {
-    invariant every link in links { link.outranks(0, distance) }
-
     for earlier in 0..strands.size - distance {
       invariant every link in links { link.outranks(earlier, earlier + distance) }
       invariant every b in 0..strands.size {

@@ -83,7 +83,6 @@ pub fn mean(ratios: [Ratio]) -> Ratio {
   claim result.exact().equals(average(terms))
 
   var sum = copy ratios[0]
-  prove total(terms[..1]) == whole(0).plus(terms[0])
   for at in 1..ratios.size {
     invariant sum.exact().equals(total(terms[..at]))
 
@@ -94,7 +93,6 @@ pub fn mean(ratios: [Ratio]) -> Ratio {
     proof fraction.equals_chains(sum.exact(), before.plus(terms[at]), total(terms[..at + 1]))
   }
 
-  proof fraction.times_keeps_equals(sum.exact(), total(terms), whole(ratios.size))
   sum.over(Ratio(ratios.size, 1))
 }
 

@@ -98,13 +98,7 @@ proof fn scaling_gives_100(
 
   terms = values_over(before, group, period, is_real)
   values_are_scaled(before, points, group, period, is_real, factor)
-  prove every term in terms { term.is_positive() }
   fraction.average_scales(terms, factor)
-  fraction.equals_chains(
-    average(values_over(points, group, period, is_real)),
-    average(terms).times(factor),
-    whole(100),
-  )
 }
 
 proof fn values_are_scaled(
@@ -180,6 +174,5 @@ pub proof fn base_cancels(
 
   factor = if is_real and base.real is some(scale) { scale.exact() } else { base.nominal.exact() }
   (from, to) = (before_base(a_before, prices, is_real), before_base(b_before, prices, is_real))
-  prove worth(a, is_real) == from.times(factor) and worth(b, is_real) == to.times(factor)
   fraction.common_factor_cancels(to, from, factor)
 }

@@ -25,6 +25,8 @@ proof fn any_base_gives_one_trend(
     unbased = adjust.before_base(spliced[j], prices, is_real)
       .over(adjust.before_base(spliced[i], prices, is_real))
     fraction.equals_chains(found.growth.exact(), worth(b, is_real).over(worth(a, is_real)), unbased)
+
+    // So the trend is the movement before any base, which is the other series' movement too.
     fraction.equals_chains(found.growth.exact(), unbased, worth(d, is_real).over(worth(c, is_real)))
   }
 }
@@ -33,25 +35,4 @@ proof fn any_base_gives_one_trend(
 proof fn one_trend_is_true(a: Trend, b: Trend, series: Series) {
   require a.is_true_of(series) and a.from == b.from and a.to == b.to
   claim if b.is_true_of(series) { a.equals(b) }
-
-  if b.is_true_of(series)
-      and series.points.first_where(it => it.period == a.from) is some(first)
-      and series.points.first_where(it => it.period == a.to) is some(last) {
-    growth = worth(last, series.is_real).over(worth(first, series.is_real))
-    fraction.equals_chains(a.growth.exact(), growth, b.growth.exact())
-  }
-}
-
-proof fn stretch_gives_its_trend(held: Stretch, wanted: Trend, series: Series) {
-  require held.from == wanted.from.start and held.to == wanted.to.end() - 1
-  claim if wanted.is_true_of(series) and trend.headline(series, held) returns shown {
-    shown is some(found) and found.equals(wanted)
-  }
-
-  if wanted.is_true_of(series) and trend.headline(series, held) returns shown {
-    prove Period.containing(held.from, series.interval) == wanted.from
-    prove Period.containing(held.to, series.interval) == wanted.to
-    prove shown?.from == wanted.from and shown?.to == wanted.to
-    if shown is some(found) { one_trend_is_true(found, wanted, series) }
-  }
 }

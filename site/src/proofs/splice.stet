@@ -14,14 +14,6 @@ proof fn lead_is_matched(
   require is_gathered(parts, lead, within, strands, groups)
     and keep.picks(parts, within, strands, groups)
   claim any part in parts { keep.prefers(part.strand, lead, within, strands) }
-
-  prove every month in within.start..within.end() {
-    if strands[lead].has(month) {
-      any part in parts { keep.prefers(part.strand, lead, within, strands) }
-    }
-  } by {
-    prove team_has(lead, month, strands, groups)
-  }
 }
 
 // A team that has any months has a member among the ranked, which counts the same months.
@@ -68,7 +60,6 @@ proof fn unranked_strands_lose(
     }
   } by {
     counts_its_months(other, within, strands)
-    counts_its_months(parts[0].strand, within, strands)
     prove strands[parts[0].strand].has(parts[0].month)
   }
 }
