@@ -135,3 +135,21 @@ test "forty fragments in a chain lose nothing to rounding" {
   series = build(inputs_of(texts.map(text => text[..])), Choices {})
   expect series.points[40].value.to_fixed(40) == Ratio(100, 1).to_fixed(40)
 }
+
+test "twenty gaps in one fragment can each be patched through a link" {
+  long = List.filled_by(21, n => "{1980 + 2 * n} {100 + n}.3").join(", ")
+  patches = List.filled_by(20, gap => "{1981 + 2 * gap} 50.7")
+  var inputs = inputs_of(([long] + patches).map(text => text[..]))
+  inputs.bridges = List.filled_by(20, gap => Bridge {
+    earlier: 1,
+    from: at("{1980 + 2 * gap}"),
+    later: gap + 2,
+    to: at("{1981 + 2 * gap}"),
+    jump: :change(2.5),
+    note: "",
+  })
+
+  // 2019 is 119.3 × 1.025 / 100.3, and 2020 is 120.3 / 100.3.
+  points = build(inputs, Choices {}).points
+  expect points[39..].map(point => point.value.to_fixed(2)) == ["121.92", "119.94"]
+}
