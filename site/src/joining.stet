@@ -180,7 +180,10 @@ fn Joining.follow(edit self, link: Link) {
   spec before = self
   moved = @groups[link.earlier]
   target = @groups[link.later]
-  shift = link.factor.times(@factors[link.later]).over(@factors[link.earlier])
+
+  // The earlier strand's own factor is in the shift, and would double in length if it weren't
+  // reduced.
+  shift = link.factor.times(@factors[link.later]).over(@factors[link.earlier]).reduced()
   for position in 0..@groups.size {
     invariant every at in 0..@groups.size {
       if at < position and before.groups[at] == moved {

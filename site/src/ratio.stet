@@ -52,7 +52,7 @@ pub fn Ratio.plus(self, other: Ratio) -> Ratio {
     @bottom.value() * other.bottom.value(),
   )
 
-  // Fractions aren't reduced, so this keeps a sum over one fragment from growing.
+  // Sums aren't reduced, so this keeps a sum over one fragment from growing.
   if @bottom.compare(other.bottom) == 0 {
     return Ratio { top: @top.add(other.top), bottom: copy @bottom }
   }
@@ -61,6 +61,23 @@ pub fn Ratio.plus(self, other: Ratio) -> Ratio {
     top: @top.mul(other.bottom).add(other.top.mul(@bottom)),
     bottom: @bottom.mul(other.bottom),
   }
+}
+
+// The same number, in its lowest terms.
+pub fn Ratio.reduced(self) -> Ratio {
+  claim result.is_fraction(@top.value(), @bottom.value())
+
+  common = @top.gcd(@bottom)
+  Ratio { top: divide_exactly(@top, common), bottom: divide_exactly(@bottom, common) }
+}
+
+// The library's `gcd` isn't proved, so its answer is checked here.
+fn divide_exactly(number: Nat, divisor: Nat) -> Nat {
+  claim result.value() * divisor.value() == number.value()
+
+  division = number.div_rem(divisor) else panic("a common divisor isn't zero")
+  if not division.remainder.is_zero() { panic("a common divisor leaves no remainder") }
+  division.quotient
 }
 
 // Scaling two numbers by the same factor leaves the movement between them as it was.
