@@ -68,3 +68,21 @@ test "the base year is the one that averages 100" {
 }
 
 test "no text makes the reader panic" (text: Text) { _ = read_paste(text) }
+
+test "financial years aren't read as months" {
+  expect problem_lines("2005/06 100\n2006/07 104\n2007/08 109") == [1]
+  expect problem_lines("Index\n2009-10 100\n2010-11 104") == [2]
+  expect listed("2010-11 1\n2010-12 2") == ["Nov 2010: 10", "Dec 2010: 20"]
+}
+
+test "a table whose rows run over the new year is refused" {
+  expect problem_lines("Year Q3 Q4 Q1 Q2\n2018 100 101 102 103") == [1]
+  expect problem_lines("Year Sep Dec Mar Jun\n2018 100 101 102 103") == [1]
+  expect listed("Year Q4 Q3 Q2 Q1\n2018 4 3 2 1")[0] == "2018 Q1: 10"
+}
+
+test "dates a year or a quarter apart aren't read as anything finer" {
+  expect problem_lines("2018-07-01 100\n2019-07-01 104") == [1]
+  expect problem_lines("2018-02-15 100\n2018-05-15 104") == [1]
+  expect listed("March 2020\n2018-01-01 1\n2018-04-01 2") == ["2018 Q1: 10", "2018 Q2: 20"]
+}
