@@ -1,3 +1,5 @@
+import random
+
 fn listed(text: Str) -> List<Text> {
   figures = read_paste(text).figures else return []
   figures.periods().map(it => "{it.label()}: {(figures.level_at(it.start) else 0) / 100_000}")
@@ -85,4 +87,54 @@ test "dates a year or a quarter apart aren't read as anything finer" {
   expect problem_lines("2018-07-01 100\n2019-07-01 104") == [1]
   expect problem_lines("2018-02-15 100\n2018-05-15 104") == [1]
   expect listed("March 2020\n2018-01-01 1\n2018-04-01 2") == ["2018 Q1: 10", "2018 Q2: 20"]
+}
+
+type Layout = dated | financial_years | rows_of_years
+
+// Writes out a known run of figures, in which the first is 1, the next is 2, and so on.
+fn written(periods: [Period], layout: Layout, offset: Int) -> Text {
+  lines = List.filled_by(periods.size, at => match layout {
+    :dated => "{Period.containing(periods[at].start + offset, :month).code()}-15 {at + 1}"
+    :financial_years =>
+      "{periods[at].year()}/{((periods[at].year() + 1) % 100).zero_pad(2)} {at + 1}"
+    :rows_of_years if periods[at].start % 12 == periods[0].start % 12 =>
+      "\n{periods[at].year()} {at + 1}"
+    :rows_of_years => " {at + 1}"
+  })
+
+  if layout != :rows_of_years { return lines.join("\n") }
+  headings =
+    periods[..12 / periods[0].interval.months].map(it => it.label().replace("{it.year()}", ""))
+  "Year {headings.join(" ")}{lines.join("")}"
+}
+
+test "however a report lays out its periods, each figure is read for its own, or none is" (
+  seed: u32,
+  layout: Layout,
+) {
+  var rng = random.new(seed)
+  interval = match layout {
+    :dated => Interval.all[rng.below(3)]
+    :financial_years => :year
+    :rows_of_years => Interval.all[rng.below(2)]
+  }
+
+  first = Period.containing(1995 * 12 + rng.below(240), interval).start
+  periods = period.covering(first, first + 24 + rng.below(36), interval)
+  offset = rng.below(interval.months)
+  title = ["", "Prices", "March 2020", "2020", "2020-06-15"][rng.below(5)]
+  figures = read_paste("{title}\n{written(periods, layout, offset)}").figures
+
+  // Only what's plain has to be read.
+  is_plain = match layout {
+    :dated => offset == 0 or offset == interval.months - 1
+    :financial_years => false
+    :rows_of_years => first % 12 == 0
+  }
+
+  expect figures is not none or not is_plain
+  if figures is some(found) {
+    expect found.periods() == periods
+    expect found.levels == List.filled_by(periods.size, at => Level.of((at + 1) * 1_000_000))
+  }
 }
