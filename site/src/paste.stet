@@ -2,7 +2,7 @@
 import ./cells { Cell, is_flag, read_cell, split_line }
 import ./figures { Figures, Level }
 import ./period { Interval, Period }
-import ./period_text { Season, read_period, read_season }
+import ./period_text { Season, Spelling, read_period, read_season, spelling_of }
 
 const short_row_message = "This row is short. Put a dash in each column that has no figure."
 
@@ -16,7 +16,7 @@ pub data Paste {
   is_rounded: Bool,
 }
 
-data Entry { line: Size, period: Period, is_date: Bool, cell: Text }
+data Entry { line: Size, period: Period, spelling: Spelling, cell: Text }
 
 type Reader {
   entries: List<Entry> = [],
@@ -43,6 +43,12 @@ fn Reader.add_line(edit self, line: Size, text: Str) {
 
   if read_columns(cells) is some(columns) {
     @columns = columns
+    if not are_within_one_year(columns) {
+      @refuse(
+        line,
+        "These headings run over the new year. Paste each figure beside its own period.",
+      )
+    }
   } else if text.has('=') or text.starts_with("#") {
     // "2015 = 100" begins with a period, but is a heading.
     @skipped_lines.push(line)
@@ -69,8 +75,10 @@ fn Reader.add_row(edit self, line: Size, period: Period, cells: [Text]) {
     return @refuse(line, "There’s more than one figure here. Paste one column at a time.")
   }
 
-  is_date = cells[0].bytes.count(byte => byte == '-') == 2
-  @entries.push(Entry { line, period, is_date, cell: cells.get(1) else "" })
+  // A period by itself may be a title, so it has no say in how the others are read.
+  if cells.get(1) is some(cell) and not cell.is_empty() {
+    @entries.push(Entry { line, period, spelling: spelling_of(cells[0]), cell })
+  }
 }
 
 fn Reader.add_table_row(edit self, line: Size, year: Int, cells: [Text]) {
@@ -90,7 +98,7 @@ fn Reader.add_table_row(edit self, line: Size, year: Int, cells: [Text]) {
     }
 
     if @columns.get(index) is some(some(season)) and season.of_year(year) is some(period) {
-      @entries.push(Entry { line, period, is_date: false, cell })
+      @entries.push(Entry { line, period, spelling: :plain, cell })
     }
   }
 }
@@ -103,6 +111,13 @@ fn read_columns(cells: [Text]) -> List<Season?>? {
   headings[start..].list()
 }
 
+// Headings such as "Q3 Q4 Q1 Q2" are a financial year's, and only some are in the year of their
+// row.
+fn are_within_one_year(columns: [Season?]) -> Bool {
+  numbers = columns.filter_map(season => season?.number)
+  numbers == numbers.sorted() or numbers.reversed() == numbers.sorted()
+}
+
 // Titles and footnotes are skipped, but a line of figures with a mistyped period mustn't be.
 fn looks_like_figures(cells: [Text]) -> Bool {
   figure_count = cells.count(cell => read_cell(cell) is :figure(_, _))
@@ -111,24 +126,40 @@ fn looks_like_figures(cells: [Text]) -> Bool {
     or figure_count >= 2 and cells.size <= figure_count + 1
 }
 
-// Many databases date a quarter or a year by its first or last day.
-fn Reader.widen_dates(edit self) {
-  if @entries.size < 2 or not @entries.all(entry => entry.is_date) { return }
-  start = @entries[0].period.start
-  for interval in [Interval.year, :quarter] {
-    is_at_edge = start % interval.months == 0 or (start + 1) % interval.months == 0
-    if is_at_edge and @entries.all(entry => (entry.period.start - start) % interval.months == 0) {
-      for edit entry in @entries {
-        entry.period = Period.containing(entry.period.start, interval)
-      }
+// One line can't show what its spelling means, but several that are all alike do.
+fn Reader.settle_spelling(edit self) {
+  if @entries.size < 2 or @entries.any(entry => entry.spelling != @entries[0].spelling) { return }
+  match @entries[0].spelling {
+    :plain => {}
+    :date => @widen_dates()
+    :like_financial_year => @refuse(
+      @entries[0].line,
+      "These look like financial years, which can’t be used. If they’re months, write them as in Nov 2010.",
+    )
+  }
+}
 
-      return
-    }
+// Many databases date a quarter or a year by its first or last day. Any other day may be the middle
+// of one, or the end of a financial one.
+fn Reader.widen_dates(edit self) {
+  (line, start) = (@entries[0].line, @entries[0].period.start)
+  interval = [Interval.year, :quarter].first_where(
+    it => @entries.all(entry => (entry.period.start - start) % it.months == 0)
+  ) else return
+  if start % interval.months != 0 and (start + 1) % interval.months != 0 {
+    return @refuse(
+      line,
+      "These dates are a {interval.noun} apart, but not at the start or end of one. Write each period as in 2019, 2019 Q1 or Feb 2019.",
+    )
+  }
+
+  for edit entry in @entries {
+    entry.period = Period.containing(entry.period.start, interval)
   }
 }
 
 fn Reader.finish(edit self) -> Paste {
-  @widen_dates()
+  @settle_spelling()
   var levels = Map<Period, Level>(), is_rounded = false
   for entry in copy @entries {
     cell = read_cell(entry.cell)

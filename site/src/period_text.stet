@@ -20,6 +20,18 @@ pub fn read_period(text: Str) -> Period? {
     else with_year(spelling.slice(cut, spelling.size), spelling.slice(0, cut))
 }
 
+// What's read as a month may have been meant as something else. A date may stand for its quarter or
+// its year, and "2010-11" may be the financial year that ends in 2011.
+pub type Spelling = plain | date | like_financial_year
+
+pub fn spelling_of(text: Str) -> Spelling {
+  if time.Date.parse(text.trim()) is not none { return :date }
+  dashed = text.trim().replace("/", "-")
+  (start, some(end)) = dashed.cut('-') else return :plain
+  year = read_year(start) else return :plain
+  if read_digits(end, 2) == (year + 1) % 100 { :like_financial_year } else { :plain }
+}
+
 pub fn read_season(text: Str) -> Season? {
   word = text.trim().lower_ascii()
   if (word.strip_prefix("q") else word.strip_suffix("q")) is some(digit) {
