@@ -138,3 +138,8 @@ test "however a report lays out its periods, each figure is read for its own, or
     expect found.levels == List.filled_by(periods.size, at => Level.of((at + 1) * 1_000_000))
   }
 }
+
+test "a figure with a note after it isn't skipped as a title" {
+  expect problem_lines("2005 100.0 (2005 = 100)\n2006 104") == [1]
+  expect problem_lines("2005 100.0\n2006 104 (revised; see note)") == [2]
+}

@@ -93,3 +93,11 @@ test "leaving out the fragment that connects two others splits the series" {
   tab.click("Remove Late-returns revision")
   expect headline(tab) == "Prices rose 116.9% from 2005 Q1 to 2024 Q4"
 }
+
+test "the preview names the columns of a table that are left out" {
+  tab = start_pasting("Flash", "Year Jul Aug Sep Oct Nov* Dec*\n2024 1 2 3 4 5 6")
+  expect tab.texts(css(".preview p")) == [
+    "4 monthly figures, Jul 2024 to Oct 2024",
+    "Skipped as not a month or a quarter: “Nov*” and “Dec*”.",
+  ]
+}
