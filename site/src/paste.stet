@@ -13,6 +13,8 @@ pub data Paste {
   figures: Figures?,
   problems: List<Problem>,
   skipped_lines: List<Size>,
+  // The headings of any columns whose figures are left out.
+  skipped_columns: List<Text> = [],
   is_rounded: Bool,
 }
 

@@ -143,3 +143,18 @@ test "a figure with a note after it isn't skipped as a title" {
   expect problem_lines("2005 100.0 (2005 = 100)\n2006 104") == [1]
   expect problem_lines("2005 100.0\n2006 104 (revised; see note)") == [2]
 }
+
+test "whatever follows a period and its figure, the line is read or refused" {
+  (separator, mark) = (each(" ", "\t", ",", ";"), Char(u8(each(32..127))))
+  line = "{each("2019", "2019 Q1", "Mar 2019")}{separator}101.5{each(" ", separator)}(a{mark} b)"
+  paste = read_paste(line)
+  expect paste.figures?.count() == 1 or not paste.problems.is_empty()
+}
+
+test "each column of a table is read, or named as left out, unless the table is refused" {
+  var headings: List<Text> = ["Jan", "Feb", "Mar", "Apr", "May", "Jun"]
+  headings[each(0..6)] = each("Mär", "Jun*", "Average", "", "12")
+  paste = read_paste("Year\t{headings.join("\t")}\n2019\t1\t2\t3\t4\t5\t6")
+  expect not paste.problems.is_empty()
+    or (paste.figures?.count() else 0) + paste.skipped_columns.size == 6
+}
