@@ -26,6 +26,14 @@ pub fn split_line(line: Str) -> List<Text> {
   if by_commas.size > 1 and read_period(words[0]) is none { by_commas } else { words }
 }
 
+// Whether a line begins with a period and a number, whatever separates them or comes after them.
+pub fn starts_with_figure(line: Str) -> Bool {
+  var spaced = Text(line)
+  for mark in ["\t", ";", ",", "\""] { spaced = spaced.replace(mark, " ") }
+  [first, second, ..] = split_line(spaced) else return false
+  read_period(first) is not none and second.bytes.first()?.is_digit() == true
+}
+
 fn split_at(line: Str, separator: csv.Separator) -> List<Text> {
   rows = csv.rows(line, separator) catch _ { return [line] }
   rows.flatten().map(cell => Text(cell.trim()))

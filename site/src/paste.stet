@@ -1,5 +1,5 @@
 // Turns pasted text into figures. A line that might be misread is a problem, and never a guess.
-import ./cells { Cell, is_flag, read_cell, split_line }
+import ./cells { Cell, is_flag, read_cell, split_line, starts_with_figure }
 import ./figures { Figures, Level }
 import ./period { Interval, Period }
 import ./period_text { Season, Spelling, read_period, read_season, spelling_of }
@@ -14,18 +14,22 @@ pub data Paste {
   problems: List<Problem>,
   skipped_lines: List<Size>,
   // The headings of any columns whose figures are left out.
-  skipped_columns: List<Text> = [],
+  skipped_columns: List<Text>,
   is_rounded: Bool,
 }
 
 data Entry { line: Size, period: Period, spelling: Spelling, cell: Text }
 
+// One that isn't a month or a quarter, such as a yearly average, has no season.
+data Column { heading: Text, season: Season? }
+
 type Reader {
   entries: List<Entry> = [],
   problems: List<Problem> = [],
   skipped_lines: List<Size> = [],
+  skipped_columns: Set<Text> = Set(),
   // The headings of a table that has a row for each year, and months or quarters across the top.
-  columns: List<Season?> = [],
+  columns: List<Column> = [],
   // The latest row of that table, if it stopped early.
   short_row: Size? = none,
 }
@@ -53,7 +57,7 @@ fn Reader.add_line(edit self, line: Size, text: Str) {
     }
   } else if text.has('=') or text.starts_with("#") {
     // "2015 = 100" begins with a period, but is a heading.
-    @skipped_lines.push(line)
+    @skip(line, text)
   } else if read_period(cells[0]) is some(period) {
     if period.interval == :year and not @columns.is_empty() {
       @add_table_row(line, period.year(), cells[1..])
@@ -65,6 +69,14 @@ fn Reader.add_line(edit self, line: Size, text: Str) {
       line,
       "This needs a period with its year in full, such as 2019-03, Mar 2019 or 2019 Q1.",
     )
+  } else {
+    @skip(line, text)
+  }
+}
+
+fn Reader.skip(edit self, line: Size, text: Str) {
+  if starts_with_figure(text) {
+    @refuse(line, "There’s a note after the figure here. Take it out.")
   } else {
     @skipped_lines.push(line)
   }
@@ -90,33 +102,38 @@ fn Reader.add_table_row(edit self, line: Size, year: Int, cells: [Text]) {
   // before, and the table has no other column that its last figure might belong to.
   if cells.size < @columns.size {
     carries_on = @entries.last()?.period.end() == year * 12
-    if not carries_on or @columns.has(none) { return @refuse(line, short_row_message) }
+    if not carries_on or @columns.any(column => column.season is none) {
+      return @refuse(line, short_row_message)
+    }
+
     @short_row = line
   }
 
   for index, cell in cells {
-    if index >= @columns.size and not cell.is_empty() {
+    column = @columns.get(index) else {
+      if cell.is_empty() { continue }
       return @refuse(line, "This row has more figures than the table has headings.")
     }
 
-    if @columns.get(index) is some(some(season)) and season.of_year(year) is some(period) {
+    if column.season?.of_year(year) is some(period) {
       @entries.push(Entry { line, period, spelling: :plain, cell })
+    } else if read_cell(cell) is not :missing {
+      @skipped_columns.add(column.heading)
     }
   }
 }
 
-// Columns after the months, such as a yearly average, are none.
-fn read_columns(cells: [Text]) -> List<Season?>? {
-  headings = cells.map(cell => read_season(cell))
-  start = try headings.find_where(season => season is not none)
-  if start > 1 or headings.count(season => season is not none) < 4 { return none }
-  headings[start..].list()
+fn read_columns(cells: [Text]) -> List<Column>? {
+  columns = cells.map(heading => Column { heading, season: read_season(heading) })
+  start = try columns.find_where(column => column.season is not none)
+  if start > 1 or columns.count(column => column.season is not none) < 4 { return none }
+  columns[start..].list()
 }
 
 // Headings such as "Q3 Q4 Q1 Q2" are a financial year's, and only some are in the year of their
 // row.
-fn are_within_one_year(columns: [Season?]) -> Bool {
-  numbers = columns.filter_map(season => season?.number)
+fn are_within_one_year(columns: [Column]) -> Bool {
+  numbers = columns.filter_map(column => column.season?.number)
   numbers == numbers.sorted() or numbers.reversed() == numbers.sorted()
 }
 
@@ -177,6 +194,7 @@ fn Reader.finish(edit self) -> Paste {
     figures: if @problems.is_empty() { Figures.of(levels) } else { none },
     problems: @problems.sorted_by(problem => problem.line),
     skipped_lines: @skipped_lines,
+    skipped_columns: @skipped_columns.keys(),
     is_rounded,
   }
 }

@@ -122,6 +122,11 @@ fn remarks(figures: Figures, paste: Paste) -> List<Text> {
     )
   }
 
+  columns = paste.skipped_columns.map(heading => "“{heading}”")
+  if not columns.is_empty() {
+    found.push("Skipped as not a month or a quarter: {wording.listed(columns)}.")
+  }
+
   if paste.is_rounded { found.push("Figures are rounded to six decimal places.") }
   found
 }
