@@ -43,3 +43,7 @@ test "an original can't be edited away from its revision, or become one" {
   expect verdict(Draft { ..original, text: "2019Q1 100" }).contains("no period in common")
   expect original.possible_originals(existing()).is_empty()
 }
+
+test "a day of publication isn't accepted and then forgotten" {
+  expect verdict(Draft { ..revision, published: "2019-09-28" }).starts_with("Write when")
+}
