@@ -1,6 +1,7 @@
 import ./helpers { at }
 import ./paste { read_paste }
-import ./sources { read_sources }
+import ./sources { families_of, read_sources }
+import ./strand { Strand }
 import ./study { Study }
 
 fn existing() -> List<Source> {
@@ -46,4 +47,30 @@ test "an original can't be edited away from its revision, or become one" {
 
 test "a day of publication isn't accepted and then forgotten" {
   expect verdict(Draft { ..revision, published: "2019-09-28" }).starts_with("Write when")
+}
+
+// Each of these is wholly before the next.
+const dates_in_order: List<Text> = [
+  "2019", "2020 Q1", "2020-04-05", "2020-04-28", "May 2020", "2020-06", "2020-07-01", "2021",
+]
+
+test "of two revisions whose dates are accepted, the later stands, whichever was pasted first" {
+  var study = Study()
+  study.add(Details { name: "Original", text: "2018 100" })
+  pasted = [each(0..dates_in_order.size), each(0..dates_in_order.size)]
+  for order, date in pasted {
+    draft = Draft {
+      name: "Revision {order}",
+      published: dates_in_order[date],
+      revises: 1,
+      text: "2018 {101 + date}",
+    }
+
+    figures = read_paste(draft.text).figures
+    study.add(draft.details(figures, read_sources(study.fragments)) catch _ { return })
+  }
+
+  editions = families_of(read_sources(study.fragments))[0].editions
+  expect Strand(1, editions, :latest).reading_at(at("2018").start)?.level
+    == (101 + max(pasted[0], pasted[1])) * 1_000_000
 }
