@@ -1,7 +1,7 @@
 // A fragment that's being typed in, and what has to be true before it can join a study.
 import unicode
 import ./figures { Figures }
-import ./period_text { read_period }
+import ./period_text { read_period, spelling_of }
 import ./sources { Source }
 import ./study { Details, Fragment }
 
@@ -40,6 +40,12 @@ pub fn Draft.details(self, figures: Figures?, sources: [Source]) -> Details fail
   published = read_period(@published)
   if published is none and not @published.is_blank() {
     object("Write when it was published as in Sep 2018, or leave that blank.")
+  }
+
+  if spelling_of(@published) == :date {
+    object(
+      "Write when it was published without the day, as in Sep 2018. Of two revisions from one month, paste the earlier first."
+    )
   }
 
   own = figures else fail Objection { message: complaint_about_text(@text) }
