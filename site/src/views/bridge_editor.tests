@@ -71,3 +71,47 @@ test "a real overlap takes over from a supplied link, which says so" {
   expect headline(tab) == "Prices rose 362.9% from 2001 Q1 to 2024 Q4"
   expect tab.count(css(".bridge .warning")) == 1
 }
+
+fn link_across(tab: BrowserTab, year: Str, percent: Str) {
+  tab.click("Link across the break at {year}")
+  tab.type("Change in percent", percent)
+  tab.click("Link them")
+}
+
+// A is linked to B and B to C. Her link from A to C, made while B was unticked, is a spare.
+fn with_a_spare_link() -> BrowserTab {
+  tab = open_tab("/")
+  tab.click("Start your own")
+  for (name, text) in [("A", "2001 100"), ("B", "2003 100"), ("C", "2005 100")] {
+    tab.click("Paste a fragment")
+    tab.type("Name", name)
+    tab.type("Figures", text)
+    tab.click("Add fragment")
+  }
+
+  link_across(tab, "2003", "10")
+  link_across(tab, "2005", "10")
+  tab.click("Use B")
+  link_across(tab, "2005", "50")
+  tab.click("Use B")
+  expect headline(tab) == "Prices rose 21.0% from 2001 to 2005"
+  tab
+}
+
+test "citing a link's source leaves the trend alone" {
+  tab = with_a_spare_link()
+  tab.click("Edit the link from “A” to “B”")
+  tab.type("Where that’s from", "Invoices")
+  tab.click("Link them")
+  expect headline(tab) == "Prices rose 21.0% from 2001 to 2005"
+}
+
+test "removing a spare link leaves the one in use, though both are now between the same two" {
+  tab = with_a_spare_link()
+  tab.click("Edit B")
+  tab.type("Figures", "2001 100\n2003 100")
+  tab.type("Revision of", "A")
+  tab.click("Save changes")
+  tab.click(css(".bridge:last-of-type [data-tip=Remove]"))
+  expect headline(tab) == "Prices rose 10.0% from 2001 to 2005"
+}
