@@ -1,6 +1,6 @@
 // A study is everything that the analyst has pasted and chosen. It's what is saved.
 import json { Json }
-import ./bridge { Bridge }
+import ./bridge { Bridge, Jump }
 import ./period { Period }
 import ./series { Choices }
 import ./trend { Stretch }
@@ -105,6 +105,19 @@ pub fn Study.link(edit self, bridge: Bridge) {
   @bridges.push(bridge)
 }
 
+// Her earliest link is the first to be followed, so one that she changes keeps its place.
+pub fn Study.relink(edit self, before: Bridge, jump: Jump, note: Str) {
+  claim @bridges.has(Bridge { ..before, jump, note })
+  claim if (old @bridges).has(before) {
+    @bridges.size == (old @bridges).size
+      and every at, other in old @bridges { other == before or @bridges[at] == other }
+  }
+
+  @link(Bridge { ..before, jump, note })
+}
+
 pub fn Study.unlink(edit self, bridge: Bridge) {
+  claim @bridges == (old @bridges).filter(other => other != bridge)
+
   @bridges.retain(it => (it.earlier, it.later) != (bridge.earlier, bridge.later))
 }

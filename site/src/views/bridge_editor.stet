@@ -68,8 +68,8 @@ view BridgeForm(bridge: Bridge, start: Entries, on.close) {
   fn save() {
     @was_refused = true
     jump = @entries.jump() else return
-    supplied = Bridge { ..bridge, jump, note: @entries.note.trim() }
-    workspace.change(study => study.link(supplied))
+    (before, note) = (copy bridge, Text(@entries.note.trim()))
+    workspace.change(study => study.relink(before, jump, note))
     on.close()
   }
 
