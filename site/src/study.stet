@@ -99,13 +99,14 @@ fn Study.move_bridges(edit self, from: Int, to: Int) {
   }
 }
 
-// Two strands have at most one link of the analyst's, so this replaces any that they had.
+// A new link replaces any that the two strands had.
 pub fn Study.link(edit self, bridge: Bridge) {
-  @unlink(bridge)
+  @bridges.retain(it => (it.earlier, it.later) != (bridge.earlier, bridge.later))
   @bridges.push(bridge)
 }
 
-// Her earliest link is the first to be followed, so one that she changes keeps its place.
+// Her earliest link is the first to be followed, so one that she changes keeps its place. If the
+// study doesn't have `before`, it's a new link.
 pub fn Study.relink(edit self, before: Bridge, jump: Jump, note: Str) {
   claim @bridges.has(Bridge { ..before, jump, note })
   claim if (old @bridges).has(before) {
@@ -113,11 +114,12 @@ pub fn Study.relink(edit self, before: Bridge, jump: Jump, note: Str) {
       and every at, other in old @bridges { other == before or @bridges[at] == other }
   }
 
-  @link(Bridge { ..before, jump, note })
+  after = Bridge { ..before, jump, note }
+  if @bridges.find(before) is some(at) { @bridges[at] = after } else { @link(after) }
 }
 
 pub fn Study.unlink(edit self, bridge: Bridge) {
   claim @bridges == (old @bridges).filter(other => other != bridge)
 
-  @bridges.retain(it => (it.earlier, it.later) != (bridge.earlier, bridge.later))
+  @bridges.retain(other => other != bridge)
 }
