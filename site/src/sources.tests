@@ -35,3 +35,19 @@ test "a fragment is left out if it's unticked, unreadable, or not of its origina
   study.update(4, Details { name: "Second", text: "2001 x", revises: 2 })
   expect editions(study) == [[5], [1]]
 }
+
+test "revisions that share no period part ways when their original is removed" {
+  var study = Study()
+  study.add(Details { name: "Original", text: "2010 100\n2013 120" })
+  study.add(Details { name: "Early", text: "2010 101", revises: 1 })
+  study.add(Details { name: "Late", text: "2013 121", revises: 1 })
+  study.remove(1)
+  expect editions(study) == [[2], [3]]
+}
+
+test "an opened file's revision is left out if it shares no period with its original" {
+  var study = Study()
+  study.add(Details { name: "Original", text: "2001 100" })
+  study.add(Details { name: "Unrelated", text: "2010 150", revises: 1 })
+  expect editions(study) == [[1]]
+}
