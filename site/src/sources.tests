@@ -1,3 +1,4 @@
+import random
 import ./helpers { at }
 import ./strand { Strand }
 import ./study { Details, Study }
@@ -50,4 +51,32 @@ test "an opened file's revision is left out if it shares no period with its orig
   study.add(Details { name: "Original", text: "2001 100" })
   study.add(Details { name: "Unrelated", text: "2010 150", revises: 1 })
   expect editions(study) == [[1]]
+}
+
+fn years_of(edition: Edition) -> List<Int> { edition.figures.periods().map(it => it.year()) }
+
+test "whatever a file says and whatever is removed, each revision in use meets its original" (
+  seed: u32,
+) {
+  var rng = random.new(seed), study = Study()
+  for id in 1..=6 {
+    (first, count) = (2000 + rng.below(6), 1 + rng.below(5))
+    study.add(Details {
+      name: "Report {id}",
+      text: List.filled_by(count, at => "{first + at} 100").join("\n"),
+      revises: if id == 1 or rng.chance(0.2) { none } else { [1, 1, 1, 2, 99][rng.below(5)] },
+    })
+  }
+
+  for _ in 0..4 {
+    for family in families_of(read_sources(study.fragments)) {
+      original = years_of(family.editions[0])
+      expect family.editions.all(it => years_of(it).any(year => original.has(year)))
+    }
+
+    // Removing one fragment puts no other out of use.
+    (before, id) = (editions(study).flatten(), 1 + rng.below(3))
+    study.remove(id)
+    expect before.all(it => it == id or editions(study).flatten().has(it))
+  }
 }
