@@ -63,6 +63,11 @@ pub fn Figures.largest_difference(self, other: Figures) -> F64? {
     .max()
 }
 
+// Editions are put on one scale without a link, so they need a period in common to show for it.
+pub fn Figures.could_revise(self, original: Figures) -> Bool {
+  @interval() == original.interval() and @largest_difference(original) is not none
+}
+
 // The year whose figures average 100, give or take their rounding. That's likely to be the base.
 pub fn Figures.likely_base_year(self) -> Int? {
   for year in period.covering(@first.start, @last.start, :year) {

@@ -1,6 +1,5 @@
 // Reads a study's pasted texts, and hands them to the pipeline.
 import ./figures { Figures }
-import ./paste { read_paste }
 import ./series { Family }
 import ./strand { Edition }
 import ./study { Fragment }
@@ -21,15 +20,14 @@ pub fn read_sources(fragments: [Fragment]) -> List<Source> {
     .flatten()
 }
 
+// A revision is only usable beside an original that it fits.
 fn read_family(fragments: [Fragment]) -> List<Source> {
-  var family =
-    fragments.map(it => Source { fragment: it, figures: read_paste(it.details.text).figures })
-  interval = family.filter_map(source => source.figures?.interval()).first()
-  for edit source in family {
-    if source.figures?.interval() != interval { source.figures = none }
-  }
-
-  family
+  original = fragments.first_where(it => it.details.revises is none)?.figures()
+  fragments.map(fragment => {
+    figures = fragment.figures()
+    fits = figures is some(own) and original is some(theirs) and own.could_revise(theirs)
+    Source { fragment, figures: if fits { figures } else { none } }
+  })
 }
 
 // An original is older than its revisions, which go by date. One with no date is the newest.

@@ -1,6 +1,8 @@
 // A study is everything that the analyst has pasted and chosen. It's what is saved.
 import json { Json }
 import ./bridge { Bridge, Jump }
+import ./figures { Figures }
+import ./paste { read_paste }
 import ./period { Period }
 import ./series { Choices }
 import ./trend { Stretch }
@@ -20,6 +22,8 @@ pub data Fragment { key id: Int, color: Int, details: Details, is_used: Bool = t
 
 // The id of the fragment's strand, which is that of its original.
 pub fn Fragment.family(self) -> Int { @details.revises else @id }
+
+pub fn Fragment.figures(self) -> Figures? { read_paste(@details.text).figures }
 
 pub data Inflation { name: Text, text: Text }
 
@@ -71,20 +75,41 @@ pub fn Study.set_used(edit self, id: Int, is_used: Bool) {
   }
 }
 
-// If the fragment has revisions, the first of them takes its place, and its links.
+// If the fragment has revisions, the first of them takes its place. Any that shares no period with
+// that one becomes an original too.
 pub fn Study.remove(edit self, id: Int) {
-  @fragments.retain(it => it.id != id)
-  heir = @fragments.filter(it => it.details.revises == id).min_by(it => it.edition_order())?.id
-  if heir is some(original) {
-    for edit fragment in @fragments {
-      if fragment.details.revises != id { continue }
-      fragment.details.revises = if fragment.id == original { none } else { original }
+  revisions = @fragments.filter(it => it.details.revises == id).sorted_by(it => it.edition_order())
+  var heirs = List<Fragment>()
+  for revision in take revisions {
+    var heir = take revision
+    heir.details.revises = original_for(heir, heirs)
+    if @fragments.find_where(it => it.id == heir.id) is some(position) {
+      @fragments[position].details.revises = heir.details.revises
     }
 
-    @move_bridges(id, original)
+    heirs.push(heir)
   }
 
+  for edit bridge in @bridges {
+    if bridge.earlier == id { bridge.earlier = heir_to(bridge.from, heirs) else id }
+    if bridge.later == id { bridge.later = heir_to(bridge.to, heirs) else id }
+  }
+
+  @fragments.retain(it => it.id != id)
   @bridges.retain(bridge => bridge.earlier != id and bridge.later != id)
+}
+
+fn original_for(revision: Fragment, heirs: [Fragment]) -> Int? {
+  own = try revision.figures()
+  heirs.first_where(
+    it => it.details.revises is none and it.figures() is some(theirs) and own.could_revise(theirs)
+  )?.id
+}
+
+// A link goes to the strand that still has its period, or else to the first.
+fn heir_to(period: Period, heirs: [Fragment]) -> Int? {
+  (heirs.first_where(it => it.figures()?.level_at(period.start) is not none)
+    else try heirs.first()).family()
 }
 
 // An original comes before its revisions, which go by date. One with no date counts as the newest.

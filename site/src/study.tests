@@ -39,3 +39,14 @@ test "a study reads back from its file, unless two fragments have one id" {
   expect json.try_decode<Study>(text) == with_revisions()
   expect json.try_decode<Study>(text.replace(`"id":2`, `"id":1`)) is none
 }
+
+test "when an original's revisions part ways, its link goes with the one that has its period" {
+  var study = Study()
+  study.add(Details { name: "Original", text: "1990 1\n2001 1" })
+  study.add(Details { name: "Early", text: "1990 2", revises: 1 })
+  study.add(Details { name: "Late", text: "2001 2", revises: 1 })
+  study.add(Details { name: "Other", text: "2005 1" })
+  study.link(bridge(1, 4))
+  study.remove(1)
+  expect study.bridges == [bridge(3, 4)]
+}
