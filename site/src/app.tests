@@ -110,3 +110,14 @@ test "clicking and typing at random breaks nothing" {
   set_time_limit(120s)
   open_tab("/").run_random_steps(80)
 }
+
+test "saving an edit doesn't overwrite a fragment of the study that another tab has started" {
+  (tab, other) = (open_tab("/"), open_tab("/"))
+  tab.click("Edit Inquiry annex")
+  other.click("Start your own")
+  paste_fragment(other, "Mine", "2010 1\n2011 2")
+  wait(1s)
+  tab.click("Save changes")
+  wait(1s)
+  expect other.texts(css(".fragments strong")) == ["Inquiry annex", "Mine"]
+}
