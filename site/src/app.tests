@@ -121,3 +121,34 @@ test "saving an edit doesn't overwrite a fragment of the study that another tab 
   wait(1s)
   expect other.texts(css(".fragments strong")) == ["Inquiry annex", "Mine"]
 }
+
+type Meanwhile = renames_it | removes_it | edits_another | unticks_it | replaces_the_study
+
+test "whatever another tab does while a fragment is being edited, both tabs' work is kept" {
+  set_time_limit(120s)
+  (tab, other) = (open_tab("/"), open_tab("/"))
+  tab.click("Edit Inquiry annex")
+  tab.type("Name", "Ours")
+  meanwhile = each(Meanwhile.all)
+  match meanwhile {
+    :renames_it | :edits_another => {
+      other.click(
+        if meanwhile == :renames_it { "Edit Inquiry annex" } else { "Edit Ministry bulletin" }
+      )
+      other.type("Name", "Theirs")
+      other.click("Save changes")
+    }
+    :removes_it => other.click("Remove Inquiry annex")
+    :unticks_it => other.click("Use Inquiry annex")
+    :replaces_the_study => {
+      other.click("Start your own")
+      paste_fragment(other, "Theirs", "2010 1")
+    }
+  }
+
+  wait(1s)
+  theirs = other.texts(css(".fragments strong")).filter(name => name != "Inquiry annex")
+  tab.click("Save changes")
+  wait(1s)
+  expect other.texts(css(".fragments strong")).sorted() == (theirs + ["Ours"]).sorted()
+}
