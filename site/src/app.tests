@@ -117,6 +117,7 @@ test "saving an edit doesn't overwrite a fragment of the study that another tab 
   other.click("Start your own")
   paste_fragment(other, "Mine", "2010 1\n2011 2")
   wait(1s)
+  expect tab.has_text(css("dialog .warning"), "yours will be saved as a new one")
   tab.click("Save changes")
   wait(1s)
   expect other.texts(css(".fragments strong")) == ["Inquiry annex", "Mine"]

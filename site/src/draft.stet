@@ -21,6 +21,12 @@ pub fn Draft.of(fragment: Fragment) -> Draft {
   Draft { id: fragment.id, name, published: published?.label() else "", revises, text }
 }
 
+// Whether the fragment that this was opened from has since changed or gone. Its id may even be
+// another's now, if the whole study was replaced.
+pub fn Draft.is_outdated(self, sources: [Source]) -> Bool {
+  @id is not none and not sources.any(source => Draft.of(source.fragment) == self)
+}
+
 // The fragments that this could be a revision of. One that has revisions can't be one itself.
 pub fn Draft.possible_originals(self, sources: [Source]) -> List<Fragment> {
   fragments = sources.map(source => source.fragment)

@@ -15,17 +15,19 @@ pub view FragmentEditor(start: Draft, on.close) {
   var was_refused = false
   live text = @draft.text
   live paste = read_paste(@text)
-  live originals = @draft.possible_originals(workspace.sources)
-  live problem = problem_with(@draft, @paste.figures)
+  live is_outdated = start.is_outdated(workspace.sources)
+  live entered = Draft { ..@draft, id: if @is_outdated { none } else { start.id } }
+  live originals = @entered.possible_originals(workspace.sources)
+  live problem = problem_with(@entered, @paste.figures)
   live difference = difference_from_original(@draft.revises, @paste.figures)
 
   fn save() {
-    details = @draft.details(@paste.figures, workspace.sources) catch _ {
+    details = @entered.details(@paste.figures, workspace.sources) catch _ {
       @was_refused = true
       return
     }
 
-    id = @draft.id
+    id = @entered.id
     workspace.change(study => if id is some(known) {
       study.update(known, details)
     } else {
@@ -44,6 +46,11 @@ pub view FragmentEditor(start: Draft, on.close) {
     on.save={save()}
     on.close={on.close()}
   >
+    if @is_outdated {
+      <p class="alert warning" role="status">
+        "Another tab has changed or removed this fragment, so yours will be saved as a new one."
+      </p>
+    }
     <div class="fields">
       <label>
         "Name" <input autofocus placeholder="The report that it’s from" value={edit @draft.name}/>
