@@ -27,11 +27,14 @@ pub fn split_line(line: Str) -> List<Text> {
 }
 
 // Whether a line begins with a period and a number, whatever separates them or comes after them.
+// The number in a title such as "March 2020, 2015 = 100" is a base, and doesn't count.
 pub fn starts_with_figure(line: Str) -> Bool {
-  var spaced = Text(line)
+  var spaced = line.replace(" =", "=")
   for mark in ["\t", ";", ",", "\""] { spaced = spaced.replace(mark, " ") }
   [first, second, ..] = split_line(spaced) else return false
-  read_period(first) is not none and second.bytes.first()?.is_digit() == true
+  read_period(first) is not none
+    and second.bytes.first()?.is_digit() == true
+    and not second.has('=')
 }
 
 fn split_at(line: Str, separator: csv.Separator) -> List<Text> {

@@ -142,6 +142,7 @@ test "however a report lays out its periods, each figure is read for its own, or
 test "a figure with a note after it isn't skipped as a title" {
   expect problem_lines("2005 100.0 (2005 = 100)\n2006 104") == [1]
   expect problem_lines("2005 100.0\n2006 104 (revised; see note)") == [2]
+  expect read_paste("March 2020, 2015 = 100\n2019 104").skipped_lines == [1]
 }
 
 test "whatever follows a period and its figure, the line is read or refused" {
