@@ -13,6 +13,10 @@ test "a figure may have either decimal mark, thousands and a flag" {
   }
 }
 
+test "a single dot is a decimal point, even before three digits" {
+  expect read_cell("1.002") == :figure(1_002_000, false)
+}
+
 test "a figure is rounded to six places, and says so" {
   expect read_cell("100.0000005") == :figure(100_000_001, true)
   expect read_cell("100.00000049") == :figure(100_000_000, true)

@@ -53,6 +53,10 @@ test "a table may have a row for each year, and its yearly average is left out" 
   expect listed("Year,Q1,Q2,Q3,Q4\n2018,,2,3,4").size == 3
 }
 
+test "a table's short last row is read from the left" {
+  expect listed("Q1 Q2 Q3 Q4\n2018 1 2 3 4\n2019 5 7")[4..] == ["2019 Q1: 50", "2019 Q2: 70"]
+}
+
 test "a row that doesn't line up with its table is refused" {
   expect problem_lines("Q1 Q2 Q3 Q4\n2018 3 4\n2019 1 2 3 4 5") == [2, 3]
 

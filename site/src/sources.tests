@@ -1,5 +1,6 @@
 import random
 import ./helpers { at }
+import ./series
 import ./strand { Strand }
 import ./study { Details, Study }
 
@@ -26,6 +27,14 @@ test "the edition that stands goes by its date, and not by when it was pasted" {
   editions = families_of(read_sources(pasted().fragments))[0].editions
   expect Strand(2, editions, :latest).reading_at(at("2001").start)?.source == 3
   expect Strand(2, editions, :first).reading_at(at("2001").start)?.source == 2
+}
+
+test "of two that end together, the later is the one that starts later, whatever their dates" {
+  var study = Study()
+  study.add(Details { name: "Short", text: "2002 1", published: at("2003") })
+  study.add(Details { name: "Long", text: "2001 1\n2002 1", published: at("2010") })
+  strands = series.strands_in_order(families_of(read_sources(study.fragments)), :latest)
+  expect strands.map(it => it.id) == [2, 1]
 }
 
 test "a fragment is left out if it's unticked, unreadable, or not of its original's interval" {
