@@ -1,0 +1,51 @@
+// What the page shows when an original is unticked, and its revisions aren't.
+import test_tabs { BrowserTab, css }
+import ./helpers { add_fragment, downloaded, headline_of, open_empty_study }
+
+with test_tabs
+
+// O is 100 in each year from 2009 to 2015, and is unticked. R1 and R2 are its revisions.
+fn revised(first: Str = "2009 100", second: Str = "2015 50") -> BrowserTab {
+  tab = open_empty_study()
+  add_fragment(tab, "O", List.filled_by(7, year => "{2009 + year} 100").join(", "))
+  add_fragment(tab, "R1", first, revising: "O")
+  add_fragment(tab, "R2", second, revising: "O")
+  tab.click("Use O")
+  tab
+}
+
+fn link_across(tab: BrowserTab, year: Str, percent: Str) {
+  tab.click("Link across the break at {year}")
+  tab.type("Change in percent", percent)
+  tab.click("Link them")
+}
+
+fn values(tab: BrowserTab) -> List<Text> {
+  downloaded(tab, ["index"]).map(value => Text(value.without_trailing_zeros()))
+}
+
+test "revisions that share no period are separate while their original is unticked" {
+  tab = revised()
+  expect downloaded(tab, ["period", "index", "piece"]) == ["2009|100.000000|1", "2015|100.000000|2"]
+  expect tab.texts(css(".seam h3")) == ["Break at 2015"]
+  expect headline_of(tab) == "There’s no trend to measure yet"
+}
+
+test "a link between separated revisions does nothing while they're one fragment, and is kept" {
+  tab = revised()
+  link_across(tab, "2015", "10")
+  expect values(tab) == ["100", "110"] and headline_of(tab) == "Prices rose 10.0% from 2009 to 2015"
+  expect tab.count(css(".bridge .warning")) == 0
+  tab.click("Use O")
+  expect values(tab) == ["100", "100", "100", "100", "100", "100", "50"]
+  expect headline_of(tab) == "Prices fell 50.0% from 2009 to 2015"
+  expect tab.count(css(".bridge .warning")) == 1
+  tab.reload()
+  tab.click("Use O")
+  expect values(tab) == ["100", "110"]
+}
+
+test "revisions that share a period are still editions while their original is unticked" {
+  tab = revised(first: "2009 100, 2010 110", second: "2010 112, 2011 120")
+  expect values(tab) == ["100", "112", "120"] and downloaded(tab, ["piece"]) == ["1", "1", "1"]
+}
