@@ -4,7 +4,9 @@ import ./paste { read_paste }
 import ./period { Period }
 import ./period_text { read_period }
 import ./series { Family, Inputs }
+import ./sources { families_of, read_sources }
 import ./strand { Edition, Strand }
+import ./study { Study }
 
 pub fn at(text: Str) -> Period { read_period(text) else panic("{text} isn't a period") }
 
@@ -25,4 +27,9 @@ pub fn inputs_of(texts: [Str]) -> Inputs {
       editions: [Edition { source: index + 1, issued: 0, figures: figures_of(texts[index]) }],
     }),
   }
+}
+
+// What workspace.stet hands to `build`, apart from inflation.
+pub fn inputs_for(study: Study) -> Inputs {
+  Inputs { families: families_of(read_sources(study.fragments)), bridges: study.bridges }
 }
