@@ -11,8 +11,9 @@ pub type Factor = Millionths where 0 < it <= 1_000_000
 
 pub type Jump = same_base | change(Percent) | factor(Factor)
 
-// `earlier` and `later` are strands' ids. A change is from one named period to another, so it
-// keeps its meaning if a fragment is lengthened later.
+// `earlier` and `later` are fragments' ids, and each stands for the strand that it's an edition of.
+// A change is from one named period to another, so it keeps its meaning if a fragment is lengthened
+// later.
 pub data Bridge { earlier: Int, from: Period, later: Int, to: Period, jump: Jump, note: Text }
 pub Bridge is Json
 

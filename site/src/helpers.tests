@@ -31,5 +31,6 @@ pub fn inputs_of(texts: [Str]) -> Inputs {
 
 // What workspace.stet hands to `build`, apart from inflation.
 pub fn inputs_for(study: Study) -> Inputs {
-  Inputs { families: families_of(read_sources(study.fragments)), bridges: study.bridges }
+  ticked = study.ticked()
+  Inputs { families: families_of(read_sources(ticked.fragments)), bridges: ticked.bridges }
 }

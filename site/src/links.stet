@@ -29,8 +29,8 @@ pub spec fn Link.is_founded(self, strands: [Strand], bridges: [Bridge], method: 
     :overlap(periods) =>
       is_overlap_of(periods, strands[@earlier], strands[@later]) and method.gives(@factor, periods)
     :supplied(bridge) => bridges.has(bridge)
-      and bridge.earlier == strands[@earlier].id
-      and bridge.later == strands[@later].id
+      and strands[@earlier].includes(bridge.earlier)
+      and strands[@later].includes(bridge.later)
       and bridge.gives(@factor, strands[@earlier], strands[@later])
   }
 }
@@ -48,8 +48,8 @@ pub spec fn links_any_overlap(
 
 // The two strands that a supplied link names, if both are there and it can be used.
 pub spec fn ends_of(bridge: Bridge, strands: [Strand]) -> (Size, Size)? {
-  earlier = try strands.find_where(strand => strand.id == bridge.earlier)
-  later = try strands.find_where(strand => strand.id == bridge.later)
+  earlier = try strands.find_where(strand => strand.includes(bridge.earlier))
+  later = try strands.find_where(strand => strand.includes(bridge.later))
   if bridge.is_usable(strands[earlier], strands[later]) { (earlier, later) } else { none }
 }
 
@@ -105,8 +105,8 @@ pub fn candidates(strands: [Strand], bridges: [Bridge], method: Method) -> List<
   }
 
   for bridge in bridges {
-    earlier = strands.find_where(strand => strand.id == bridge.earlier) else continue
-    later = strands.find_where(strand => strand.id == bridge.later) else continue
+    earlier = strands.find_where(strand => strand.includes(bridge.earlier)) else continue
+    later = strands.find_where(strand => strand.includes(bridge.later)) else continue
     factor = bridge.factor(strands[earlier], strands[later]) else continue
     links.push(Link { earlier, later, factor, basis: :supplied(bridge) })
   }

@@ -5,12 +5,12 @@ import csv
 import random { Rng }
 import ./bridge { Bridge, Factor, Jump, Percent }
 import ./comparison
+import ./helpers { inputs_for }
 import ./overlap { Method }
 import ./paste { read_paste }
 import ./period { Interval, Period }
 import ./report { series_csv }
 import ./series { Choices, Inputs, build }
-import ./sources { families_of, read_sources }
 import ./splice { Keep }
 import ./strand { Vintage }
 import ./study { Details, Study }
@@ -282,8 +282,7 @@ test "a random study gives the CSV, the headline and the comparison that a plain
   }
 
   inputs = Inputs {
-    families: families_of(read_sources(study.fragments)),
-    bridges: study.bridges,
+    ..inputs_for(study),
     prices: read_paste(text_of(market.prices, market.price_step)).figures,
   }
 

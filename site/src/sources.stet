@@ -38,14 +38,12 @@ spec fn is_older(a: Fragment, b: Fragment) -> Bool {
 }
 
 spec fn Source.edition(self, sources: [Source]) -> Edition? {
-  if not @fragment.is_used { return none }
   Edition { source: @fragment.id, issued: rank_of(@fragment, sources), figures: try @figures }
 }
 
-// The fragments that are in use, from the list that `read_sources` gave.
+// `sources` are what `read_sources` gave for the fragments of `Study.ticked`.
 pub fn families_of(sources: [Source]) -> List<Family> {
-  // Each fragment that's ticked and readable is an edition in its original's family, and no other
-  // is.
+  // Each fragment that's readable is an edition in its original's family, and no other is.
   claim every source in sources {
     if source.edition(sources) is some(edition) {
       any family in result {
@@ -68,7 +66,6 @@ pub fn families_of(sources: [Source]) -> List<Family> {
 
   var families = List<Family>()
   for source in sources {
-    if not source.fragment.is_used { continue }
     figures = source.figures else continue
     id = source.fragment.family()
     edition = Edition {

@@ -1,5 +1,5 @@
 import random
-import ./helpers { at }
+import ./helpers { at, inputs_for }
 import ./series
 import ./strand { Strand }
 import ./study { Details, Study }
@@ -15,7 +15,7 @@ fn pasted() -> Study {
 }
 
 fn editions(study: Study) -> List<List<Int>> {
-  families_of(read_sources(study.fragments)).map(family => family.editions.map(it => it.source))
+  inputs_for(study).families.map(family => family.editions.map(it => it.source))
 }
 
 test "sources are in order of time, and revisions in order of publication" {
@@ -40,10 +40,13 @@ test "of two that end together, the later is the one that starts later, whatever
 test "a fragment is left out if it's unticked, unreadable, or not of its original's interval" {
   var study = pasted()
   expect editions(study) == [[2, 5, 4, 3], [1]]
-  study.set_used(2, false)
   study.update(3, Details { name: "Undated", text: "2001Q1 4", revises: 2 })
   study.update(4, Details { name: "Second", text: "2001 x", revises: 2 })
-  expect editions(study) == [[5], [1]]
+  expect editions(study) == [[2, 5], [1]]
+
+  // An unticked original no longer says what interval its revisions need.
+  study.set_used(2, false)
+  expect editions(study) == [[5], [3], [1]]
 }
 
 test "revisions that share no period part ways when their original is removed" {

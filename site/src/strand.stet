@@ -83,6 +83,8 @@ pub fn Strand.new(id: Int, editions: [Edition], vintage: Vintage) -> Strand {
 
 pub fn Strand.interval(self) -> Interval { @first.interval }
 
+pub fn Strand.includes(self, fragment: Int) -> Bool { @editions.any(it => it.source == fragment) }
+
 // The figure that stands for a month, from the best edition that has one.
 pub fn Strand.reading_at(self, month: Int) -> Reading? {
   claim (result is none) == every edition in @editions { edition.figures.level_at(month) is none }

@@ -62,8 +62,9 @@ pub fn Study.add(edit self, details: Details) -> ignorable Int {
 // Another tab may have removed the fragment while it was being edited, and then it's added again.
 pub fn Study.update(edit self, id: Int, details: Details) {
   if @fragments.find_where(it => it.id == id) is some(position) {
+    was_original = @fragments[position].details.revises is none
     @fragments[position].details = details
-    if details.revises is some(original) { @move_bridges(id, original) }
+    if was_original and details.revises is some(original) { @move_bridges(id, original) }
   } else {
     @add(details)
   }
@@ -75,12 +76,61 @@ pub fn Study.set_used(edit self, id: Int, is_used: Bool) {
   }
 }
 
+// The study that the series is built from. It's what she would have if she removed the unticked
+// revisions, and then the unticked originals, except that each link keeps its position. So a link
+// may name a fragment that has gone, and then does nothing.
+pub fn Study.ticked(self) -> Study {
+  claim every fragment in @fragments {
+    if fragment.is_used { result.has_report(fragment) }
+  }
+
+  claim every kept in result.fragments { kept.is_used and @has_report(kept) }
+  claim result.bridges.size == @bridges.size
+
+  unticked = @fragments.filter(it => not it.is_used).sorted_by(it => it.details.revises is none)
+  var study = copy self
+  for done, fragment in unticked {
+    invariant every it in @fragments {
+      if it.is_used { study.has_report(it) }
+    }
+
+    invariant every kept in study.fragments {
+      @has_report(kept) and every gone in unticked[..done] { gone.id != kept.id }
+    }
+
+    study.take_out(fragment.id)
+  }
+
+  study
+}
+
+// Whether the study has this fragment, perhaps as a revision of something else.
+spec fn Study.has_report(self, fragment: Fragment) -> Bool {
+  any own in @fragments { own.standing_alone() == fragment.standing_alone() }
+}
+
+spec fn Fragment.standing_alone(self) -> Fragment {
+  Fragment { ..self, details: Details { ..@details, revises: none } }
+}
+
+pub fn Study.remove(edit self, id: Int) {
+  @take_out(id)
+  @bridges.retain(bridge => bridge.earlier != id and bridge.later != id)
+}
+
 // If the fragment has revisions, the first of them takes its place. Any that shares no period with
 // that one becomes an original too.
-pub fn Study.remove(edit self, id: Int) {
+fn Study.take_out(edit self, id: Int) {
+  claim every it in old @fragments { it.id == id or @has_report(it) }
+  claim every kept in @fragments { kept.id != id and (old self).has_report(kept) }
+
   revisions = @fragments.filter(it => it.details.revises == id).sorted_by(it => it.edition_order())
   var heirs = List<Fragment>()
   for revision in take revisions {
+    invariant @fragments.size == (old @fragments).size and every at, it in @fragments {
+      it.standing_alone() == (old @fragments)[at].standing_alone()
+    }
+
     var heir = take revision
     heir.details.revises = original_for(heir, heirs)
     if @fragments.find_where(it => it.id == heir.id) is some(position) {
@@ -90,13 +140,38 @@ pub fn Study.remove(edit self, id: Int) {
     heirs.push(heir)
   }
 
-  for edit bridge in @bridges {
-    if bridge.earlier == id { bridge.earlier = heir_to(bridge.from, heirs) else id }
-    if bridge.later == id { bridge.later = heir_to(bridge.to, heirs) else id }
-  }
+  @bridges = @bridges.map(bridge => Bridge {
+    ..bridge,
+    earlier: @end_without(id, heirs, bridge.earlier, bridge.from, bridge.later),
+    later: @end_without(id, heirs, bridge.later, bridge.to, bridge.earlier),
+  })
 
   @fragments.retain(it => it.id != id)
-  @bridges.retain(bridge => bridge.earlier != id and bridge.later != id)
+}
+
+// The fragment that one end of a link names once `gone` has, if there's any to take it over.
+fn Study.end_without(
+  self,
+  gone: Int,
+  heirs: [Fragment],
+  end: Int,
+  period: Period,
+  far_end: Int,
+) -> Int {
+  if end != gone { return end }
+  heir_to(period, heirs)?.family() else heir_to(period, @stand_ins(gone, far_end))?.id else gone
+}
+
+// The ticked editions that could take over a revision's link to `far_end`. A link between two
+// revisions doesn't pass to their original, since it's only there for when that's unticked.
+fn Study.stand_ins(self, id: Int, far_end: Int) -> List<Fragment> {
+  revision = @fragment(id) else return []
+  own = revision.figures() else return []
+  @fragments
+    .filter(it => it.is_used and it.family() == revision.details.revises)
+    .filter(it => it.id != id and it.id != far_end and it.id != @fragment(far_end)?.family())
+    .filter(it => it.figures() is some(theirs) and own.could_revise(theirs))
+    .sorted_by(it => it.edition_order())
 }
 
 fn original_for(revision: Fragment, heirs: [Fragment]) -> Int? {
@@ -106,10 +181,9 @@ fn original_for(revision: Fragment, heirs: [Fragment]) -> Int? {
   )?.id
 }
 
-// A link goes to the strand that still has its period, or else to the first.
-fn heir_to(period: Period, heirs: [Fragment]) -> Int? {
-  (heirs.first_where(it => it.figures()?.level_at(period.start) is not none)
-    else try heirs.first()).family()
+// A link goes to the heir that still has its period, or else to the first.
+fn heir_to(period: Period, heirs: [Fragment]) -> read Fragment? {
+  heirs.first_where(it => it.figures()?.level_at(period.start) is not none) else try heirs.first()
 }
 
 // An original comes before its revisions, which go by date. One with no date counts as the newest.

@@ -50,3 +50,41 @@ test "when an original's revisions part ways, its link goes with the one that ha
   study.remove(1)
   expect study.bridges == [bridge(3, 4)]
 }
+
+// Early and Late share no period, and their original is unticked.
+fn separated() -> Study {
+  var study = Study()
+  study.add(Details { name: "Original", text: "1990 1\n2001 1" })
+  study.add(Details { name: "Early", text: "1990 2", revises: 1 })
+  study.add(Details { name: "Late", text: "2001 2", revises: 1 })
+  study.add(Details { name: "Other", text: "2005 1" })
+  study.set_used(1, false)
+  study
+}
+
+test "a revision's link passes to its original if that's ticked, and otherwise goes with it" {
+  var study = separated()
+  study.link(bridge(3, 4))
+  is_ticked = each(true, false)
+  study.set_used(1, is_ticked)
+  study.remove(3)
+  expect study.bridges == if is_ticked { [bridge(1, 4)] } else { [] }
+}
+
+test "a link between two revisions passes to a third that shares a period, but not to the original" {
+  var study = separated()
+  study.add(Details { name: "Later still", text: "2001 3", revises: 1 })
+  study.link(bridge(2, 3))
+  study.set_used(1, each(true, false))
+  study.remove(3)
+  expect study.bridges == [bridge(2, 5)]
+  study.remove(5)
+  expect study.bridges.is_empty()
+}
+
+test "editing a revision leaves its links with it" {
+  var study = separated()
+  study.link(bridge(2, 3))
+  study.update(2, Details { name: "Renamed", text: "1990 2", revises: 1 })
+  expect study.bridges == [bridge(2, 3)]
+}

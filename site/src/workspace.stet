@@ -1,6 +1,7 @@
 // The study that's open, and all that follows from it. It's saved in the browser at each change.
 import storage
 import extra/undo
+import ./bridge { Bridge }
 import ./comparison { Alternative }
 import ./example { example_study }
 import ./paste { read_paste }
@@ -26,9 +27,13 @@ live inflation_text = @study.inflation?.text
 pub live sources = read_sources(@fragments)
 pub live prices = read_paste(@inflation_text else "").figures
 
+live ticked = @study.ticked()
+live ticked_fragments = @ticked.fragments
+pub live ticked_sources = read_sources(@ticked_fragments)
+
 pub live inputs = Inputs {
-  families: families_of(@sources),
-  bridges: @study.bridges,
+  families: families_of(@ticked_sources),
+  bridges: @ticked.bridges,
   prices: @prices,
 }
 
@@ -71,6 +76,11 @@ pub fn undo_change() {
 pub fn redo_change() {
   var restored = copy @study
   if @history.redo(edit restored) { @store.set(restored) }
+}
+
+// The series may follow a link from a revision, though she supplied it for the unticked original.
+pub fn as_supplied(followed: Bridge) -> Bridge {
+  @study.bridges[@ticked.bridges.find(followed) else panic("the series only follows her links")]
 }
 
 pub fn name_of(id: Int) -> Text { @study.name_of(id) }

@@ -19,13 +19,19 @@ pub view BridgeList() {
   }
 }
 
+fn is_followed(bridge: Bridge) -> Bool {
+  workspace.series.joining.links.any(
+    link => link.basis is :supplied(followed) and workspace.as_supplied(followed) == bridge
+  )
+}
+
 view Row(bridge: Bridge) {
   names = "“{workspace.name_of(bridge.earlier)}” to “{workspace.name_of(bridge.later)}”"
 
   <div class="bridge">
     <div>
       "Your link from {names}: {seam_notes.assumption_of(bridge)}."
-      if not workspace.series.joining.links.any(link => link.basis == :supplied(bridge)) {
+      if not is_followed(bridge) {
         <span class="warning">
           " It isn’t in use, since they’re already connected or a figure is gone."
         </span>

@@ -37,6 +37,9 @@ view Row(source: Source) {
 
   fragment = source.fragment
 
+  // A revision that doesn't fit its original can still be used while that's unticked.
+  as_used = workspace.ticked_sources.first_where(it => it.fragment.id == fragment.id) else source
+
   <li
     class="color-{fragment.color}"
     class.revision={fragment.details.revises is not none}
@@ -50,7 +53,7 @@ view Row(source: Source) {
     />
     <div>
       <strong>{source.name()}</strong>
-      if source.figures is some(figures) {
+      if as_used.figures is some(figures) {
         <small>"{wording.capitalized(figures.interval().adjective)}, {figures.span_label()}"</small>
       } else {
         <small class="danger">"Left out, since its figures can’t be used"</small>

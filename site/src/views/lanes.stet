@@ -5,9 +5,8 @@ import ../workspace
 
 pub view Lanes(timeline: Timeline) {
   <div class="lanes" aria-hidden="true">
-    for source in workspace.sources key source.fragment.id {
+    for source in workspace.ticked_sources key source.fragment.id {
       figures = source.figures else continue
-      if not source.fragment.is_used { continue }
       start = timeline.x(figures.first.start)
       <div class="lane color-{source.fragment.color}">
         if start < 55.0 {

@@ -41,7 +41,9 @@ view SeamCard(seam: Seam) {
     if seam.kind is :apart {
       <button class="small" on.click={supply_link(seam)}>"Supply a link"</button>
     } else if seam.kind is :linked(Link { basis: :supplied(bridge), .. }) {
-      <button class="small" on.click={change_link(bridge)}>"Change the link"</button>
+      <button class="small" on.click={change_link(workspace.as_supplied(bridge))}>
+        "Change the link"
+      </button>
     }
   </li>
 }

@@ -1,5 +1,7 @@
 // What the page shows when an original is unticked, and its revisions aren't.
-import test_tabs { BrowserTab, css }
+import json
+import test_tabs { BrowserTab, css, wait }
+import ../study { Details, Study }
 import ./helpers { add_fragment, downloaded, headline_of, open_empty_study }
 
 with test_tabs
@@ -48,4 +50,43 @@ test "a link between separated revisions does nothing while they're one fragment
 test "revisions that share a period are still editions while their original is unticked" {
   tab = revised(first: "2009 100, 2010 110", second: "2010 112, 2011 120")
   expect values(tab) == ["100", "112", "120"] and downloaded(tab, ["piece"]) == ["1", "1", "1"]
+}
+
+test "an original's link follows the revision that has its period, and can be changed there" {
+  tab = revised()
+  add_fragment(tab, "X", "2020 7")
+  tab.click("Use O")
+  link_across(tab, "2020", "10")
+  tab.click("Use O")
+  expect headline_of(tab) == "Prices rose 10.0% from 2015 to 2020"
+  expect tab.count(css(".bridge .warning")) == 0
+  tab.click("Change the link")
+  tab.type("Change in percent", "20")
+  tab.click("Link them")
+  tab.click("Use O")
+  expect tab.count(css(".bridge")) == 1 and values(tab)[6..] == ["50", "60"]
+}
+
+test "a revision's link to another fragment still holds once its original is back" {
+  tab = revised()
+  add_fragment(tab, "X", "2020 7")
+  link_across(tab, "2020", "10")
+  tab.click("Use O")
+  expect values(tab)[6..] == ["50", "55"]
+  tab.click("Use R2")
+  expect values(tab)[6..] == ["100", "110"] and tab.count(css(".bridge .warning")) == 0
+}
+
+test "an opened file's revision that doesn't fit its original is used while that's unticked" {
+  var study = Study()
+  study.add(Details { name: "O", text: "2001 100" })
+  study.add(Details { name: "R", text: "2010 100\n2011 150", revises: 1 })
+  tab = open_empty_study()
+  tab.add_file("study.json", "application/json", json.encode(study).bytes)
+  tab.type(css(".top-bar input[type=file]"), "study.json")
+  wait(1s)
+  expect tab.count(css(".fragments .danger")) == 1 and tab.texts(css(".lane-name")) == ["O"]
+  tab.click("Use O")
+  expect headline_of(tab) == "Prices rose 50.0% from 2010 to 2011"
+  expect tab.count(css(".fragments .danger")) == 0 and tab.texts(css(".lane-name")) == ["R"]
 }
