@@ -107,6 +107,24 @@ fn step_of(market: Market, choices: Choices) -> Int {
   max(steps.max() else 1, if choices.is_real { market.price_step } else { 1 })
 }
 
+// Each of these months that a piece has at one interval, with its source and its scaled figure.
+fn months_in(months: [Int], ranked: [Line], group: Int, step: Int) -> List<(Int, Text, F64)> {
+  months.filter_map(month => {
+    line =
+      try ranked.first_where(it => it.group == group and it.step == step and it.figures.has(month))
+    (month, line.figures[month].0, line.figures[month].1 * line.scale)
+  })
+}
+
+// Any quarter of which the other interval has more months comes wholly from that one.
+fn year_led_by(lead: Line, months: [Int], ranked: [Line]) -> List<(Int, Text, F64)> {
+  months.chunks(3).list().flat_map(quarter => {
+    ours = months_in(quarter, ranked, lead.group, lead.step)
+    theirs = months_in(quarter, ranked, lead.group, if lead.step == 1 { 3 } else { 1 })
+    if theirs.size > ours.size { theirs } else { ours }
+  })
+}
+
 // The rows before they're put on a base.
 fn rows_of(market: Market, choices: Choices) -> List<Row> {
   step = step_of(market, choices)
@@ -115,13 +133,18 @@ fn rows_of(market: Market, choices: Choices) -> List<Row> {
   for start in 2000 * 12..2010 * 12 by step {
     months = months_from(start, step)
     ranked = lines.sorted_by(line => -months.count(month => line.figures.has(month)))
+
+    // A piece is led by the interval that has the most months, or else by the better fragment. Of
+    // pieces with as many months in all, the same rules choose one.
+    leads = ranked.sorted_by(lead => -months_in(months, ranked, lead.group, lead.step).size)
     var best = List<(Int, Text, F64)>(), group = 0
-    for lead in ranked {
-      team = ranked.filter(it => it.group == lead.group and it.step == lead.step)
-      found = months.filter_map(month => {
-        line = try team.first_where(it => it.figures.has(month))
-        (month, line.figures[month].0, line.figures[month].1 * line.scale)
-      })
+    for lead in leads {
+      if leads.first_where(it => it.group == lead.group)?.id != lead.id { continue }
+      found = if step == 12 {
+        year_led_by(lead, months, ranked)
+      } else {
+        months_in(months, ranked, lead.group, lead.step)
+      }
 
       if found.size > best.size {
         best = found

@@ -82,6 +82,19 @@ pub spec fn team_months(lead: Int, within: Period, strands: [Strand], groups: [S
   range_list(within.start, within.end()).count(month => team_has(lead, month, strands, groups))
 }
 
+// A piece is the strands that have one scale, whatever their intervals.
+pub spec fn piece_has(group: Size, month: Int, strands: [Strand], groups: [Size]) -> Bool {
+  any other, strand in strands { groups.get(other) == group and strand.has(month) }
+}
+
+pub spec fn Point.has_all_of_its_piece(self, strands: [Strand], groups: [Size]) -> Bool {
+  every month in @period.start..@period.end() {
+    if piece_has(@group, month, strands, groups) {
+      any part in @parts { part.month == month }
+    }
+  }
+}
+
 // Whether the point is from one team, has each month that the team has just once, and no other team
 // has more.
 pub spec fn Point.loses_no_month(self, strands: [Strand], groups: [Size]) -> Bool {

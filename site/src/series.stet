@@ -130,6 +130,10 @@ pub fn build(inputs: Inputs, choices: Choices) -> Series {
   // them.
   claim every point in result.points { point.loses_no_month(result.strands, result.joining.groups) }
 
+  claim every point in result.points {
+    point.has_all_of_its_piece(result.strands, result.joining.groups)
+  }
+
   // A shared period is from the fragment with the most of it, and then from the one that she chose
   // to keep. The later of two is the one that ends later.
   claim every point in result.points {
