@@ -1,7 +1,7 @@
 // One period of the spliced series, with where each of its months came from.
 import ./figures { level_unit }
 import ./fraction { Fraction, average, whole }
-import ./period { Period, is_same_period }
+import ./period { Interval, Period, is_same_period }
 import ./ratio { Ratio }
 import ./strand { Reading, Strand }
 
@@ -66,50 +66,96 @@ pub spec fn Point.is_marked_truly(self) -> Bool {
     }
 }
 
-// A team is the strands that have one scale and one interval.
+// A piece is the strands that have one scale, and a team is those of them that have one interval.
+pub spec fn piece_has(group: Size, month: Int, strands: [Strand], groups: [Size]) -> Bool {
+  any other, strand in strands { groups.get(other) == group and strand.has(month) }
+}
+
+pub spec fn team_has(
+  group: Size,
+  interval: Interval,
+  month: Int,
+  strands: [Strand],
+  groups: [Size],
+) -> Bool {
+  any other, strand in strands {
+    groups.get(other) == group and strand.interval() == interval and strand.has(month)
+  }
+}
+
 pub spec fn is_on_team_of(lead: Int, other: Int, strands: [Strand], groups: [Size]) -> Bool {
   groups.get(other) == groups.get(lead)
     and strands.get(other)?.interval() == strands.get(lead)?.interval()
 }
 
-pub spec fn team_has(lead: Int, month: Int, strands: [Strand], groups: [Size]) -> Bool {
-  any other, strand in strands {
-    is_on_team_of(lead, other, strands, groups) and strand.has(month)
-  }
+pub spec fn piece_months(group: Size, within: Period, strands: [Strand], groups: [Size]) -> Int {
+  range_list(within.start, within.end()).count(month => piece_has(group, month, strands, groups))
 }
 
-pub spec fn team_months(lead: Int, within: Period, strands: [Strand], groups: [Size]) -> Int {
-  range_list(within.start, within.end()).count(month => team_has(lead, month, strands, groups))
+pub spec fn team_months(
+  group: Size,
+  interval: Interval,
+  within: Period,
+  strands: [Strand],
+  groups: [Size],
+) -> Int {
+  range_list(within.start, within.end())
+    .count(month => team_has(group, interval, month, strands, groups))
 }
 
-// A piece is the strands that have one scale, whatever their intervals.
-pub spec fn piece_has(group: Size, month: Int, strands: [Strand], groups: [Size]) -> Bool {
-  any other, strand in strands { groups.get(other) == group and strand.has(month) }
+// How many months a team has of the quarter that this month is in.
+pub spec fn quarter_months(
+  group: Size,
+  interval: Interval,
+  month: Int,
+  strands: [Strand],
+  groups: [Size],
+) -> Int {
+  start = month - month % 3
+  [start, start + 1, start + 2].count(it => team_has(group, interval, it, strands, groups))
 }
 
-pub spec fn Point.has_all_of_its_piece(self, strands: [Strand], groups: [Size]) -> Bool {
-  every month in @period.start..@period.end() {
-    if piece_has(@group, month, strands, groups) {
-      any part in @parts { part.month == month }
-    }
-  }
-}
-
-// Whether the point is from one team, has each month that the team has just once, and no other team
-// has more.
+// Whether the point has each month that its piece has just once, and no other piece has more.
 pub spec fn Point.loses_no_month(self, strands: [Strand], groups: [Size]) -> Bool {
   are_in_order(@parts)
-    and (every part in @parts {
-      is_on_team_of(@parts[0].strand, part.strand, strands, groups)
-    })
-    and (every part in @parts {
-      every month in @period.start..@period.end() {
-        if team_has(part.strand, month, strands, groups) {
-          any other in @parts { other.month == month }
-        }
+    and (every month in @period.start..@period.end() {
+      if piece_has(@group, month, strands, groups) {
+        any part in @parts { part.month == month }
       }
     })
-    and every lead in 0..strands.size { team_months(lead, @period, strands, groups) <= @parts.size }
+    and every group in groups { piece_months(group, @period, strands, groups) <= @parts.size }
+}
+
+// Whether each quarter is from the leading interval, unless another has more of its months.
+pub spec fn Point.is_led_by(self, leading: Interval, strands: [Strand], groups: [Size]) -> Bool {
+  every part in @parts {
+    strands.get(part.strand) is some(strand)
+      and has_best_quarter(strand.interval(), leading, @group, part.month, strands, groups)
+  }
+}
+
+pub spec fn has_best_quarter(
+  interval: Interval,
+  leading: Interval,
+  group: Size,
+  month: Int,
+  strands: [Strand],
+  groups: [Size],
+) -> Bool {
+  most = quarter_months(group, interval, month, strands, groups)
+  (interval == leading or most > quarter_months(group, leading, month, strands, groups))
+    and every other: Interval { quarter_months(group, other, month, strands, groups) <= most }
+}
+
+// Whether each quarter is made of figures of one interval, as is a year that has a yearly figure.
+pub spec fn Point.mixes_no_intervals(self, strands: [Strand]) -> Bool {
+  every a in @parts {
+    every b in @parts {
+      if is_same_period(a.month, b.month, :quarter) or strands.get(a.strand)?.interval() == :year {
+        strands.get(a.strand)?.interval() == strands.get(b.strand)?.interval()
+      }
+    }
+  }
 }
 
 // Whether each published figure that the point uses is in it for all of that figure's months.

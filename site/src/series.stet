@@ -126,16 +126,12 @@ pub fn build(inputs: Inputs, choices: Choices) -> Series {
     point.is_sourced(result.strands, result.joining.groups) and point.is_marked_truly()
   }
 
-  // A period only lacks a month if none of its fragments has it, nor any that could fill in for
-  // them.
+  // A period only lacks a month if no fragment on its scale has it, and no month counts twice.
   claim every point in result.points { point.loses_no_month(result.strands, result.joining.groups) }
 
-  claim every point in result.points {
-    point.has_all_of_its_piece(result.strands, result.joining.groups)
-  }
-
-  // A shared period is from the fragment with the most of it, and then from the one that she chose
-  // to keep. The later of two is the one that ends later.
+  // A shared period is led by the piece with the most of it, then the interval, then the fragment,
+  // and then by the one that she chose to keep. Another interval only supplies a quarter that it
+  // has more of. The later of two is the one that ends later.
   claim every point in result.points {
     choices.keep.is_obeyed_by(point, result.strands, result.joining.groups)
   }
@@ -150,6 +146,7 @@ pub fn build(inputs: Inputs, choices: Choices) -> Series {
   claim result.interval.months
     == max(choices.interval.months, inputs.finest_interval(choices.is_real).months)
   claim every point in result.points { point.splits_no_figure(result.strands) }
+  claim every point in result.points { point.mixes_no_intervals(result.strands) }
 
   // Every value is the average of its months' figures, each times its own fragment's factor, on its
   // piece's base. That covers a period that several fragments make up between them.

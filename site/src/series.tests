@@ -52,6 +52,21 @@ test "an incomplete quarter is deflated over just the months that it has" {
   expect values(build(inputs, Choices { is_real: true })) == ["100.0", "150.0"]
 }
 
+test "each month of a year at a handover weighs the same after inflation" {
+  inputs = Inputs {
+    ..inputs_of([
+      "2018Q1 10, 2018Q2 10, 2018Q3 10, 2018Q4 10, 2019Q1 10, 2019Q2 10, 2019Q3 10",
+      "2019-07 10, 2019-08 10, 2019-09 10, 2019-10 10, 2019-11 10, 2019-12 70",
+    ]),
+    prices: figures_of(
+      "2018Q1 4, 2018Q2 4, 2018Q3 4, 2018Q4 4, 2019Q1 4, 2019Q2 4, 2019Q3 4, 2019Q4 8"
+    ),
+  }
+
+  // Prices average 15 and inflation 5, against 10 and 4.
+  expect values(build(inputs, Choices { interval: :year, is_real: true })) == ["100.0", "120.0"]
+}
+
 test "yearly inflation makes the real series yearly, and leaves the other alone" {
   inputs = Inputs { ..inputs_of(["2019-01 10"]), prices: figures_of("2019 100") }
   expect build(inputs, Choices { interval: :month, is_real: true }).interval == :year

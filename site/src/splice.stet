@@ -4,8 +4,8 @@ import ./fraction { Fraction, total }
 import ./joining { Joining }
 import ./period { Interval, Month, Period, is_same_period }
 import ./point {
-  Part, Point, are_in_order, has_each_period_once, is_on_team_of, is_scaled_mean, published_mean,
-  scaled_average, team_has, team_months,
+  Part, Point, are_in_order, has_best_quarter, has_each_period_once, is_on_team_of, is_scaled_mean,
+  piece_has, piece_months, published_mean, quarter_months, scaled_average, team_has, team_months,
 }
 import ./ratio { Ratio }
 import ./strand { Strand }
@@ -50,11 +50,34 @@ pub spec fn Keep.picks(
   }
 }
 
-// Whether that holds of a point, and no team with as many months has a better strand.
+// How many months of a period a strand's piece has, and how many its team has.
+spec fn backing(position: Int, within: Period, strands: [Strand], groups: [Size]) -> (Int, Int) {
+  (some(group), some(strand)) = (groups.get(position), strands.get(position)) else return (0, 0)
+  (
+    piece_months(group, within, strands, groups),
+    team_months(group, strand.interval(), within, strands, groups),
+  )
+}
+
+// Whether strand `a` has better backing than `b`, or else the same, and is preferred.
+spec fn Keep.leads(
+  self,
+  a: Int,
+  b: Int,
+  within: Period,
+  strands: [Strand],
+  groups: [Size],
+) -> Bool {
+  (ours, theirs) = (backing(a, within, strands, groups), backing(b, within, strands, groups))
+  ours > theirs or (ours == theirs and @prefers(a, b, within, strands))
+}
+
+// Whether the point is led by the best of all the strands, and picks well from each team.
 pub spec fn Keep.is_obeyed_by(self, point: Point, strands: [Strand], groups: [Size]) -> Bool {
-  @picks(point.parts, point.period, strands, groups) and every other in 0..strands.size {
-    team_months(other, point.period, strands, groups) < point.parts.size
-      or any part in point.parts { @prefers(part.strand, other, point.period, strands) }
+  @picks(point.parts, point.period, strands, groups) and any lead, strand in strands {
+    groups.get(lead) == point.group
+      and point.is_led_by(strand.interval(), strands, groups)
+      and every other in 0..strands.size { @leads(lead, other, point.period, strands, groups) }
   }
 }
 
@@ -74,7 +97,9 @@ pub fn splice(strands: [Strand], joining: Joining, interval: Interval, keep: Kee
   }
 
   claim every point in result { keep.is_obeyed_by(point, strands, joining.groups) }
-  claim every point in result { point.splits_no_figure(strands) }
+  claim every point in result {
+    point.splits_no_figure(strands) and point.mixes_no_intervals(strands)
+  }
 
   // No period that has a figure is dropped.
   claim every strand in strands {
@@ -125,49 +150,30 @@ spec fn is_blank(within: Period, strands: [Strand]) -> Bool {
 
 fn point_for(within: Period, strands: [Strand], joining: Joining, keep: Keep) -> Point? {
   require joining.groups.size == strands.size and joining.factors.size == strands.size
+  proved require fit_in(strands, within)
   claim if result is some(point) { point.period == within and is_sound(point, strands, joining) }
   claim if result is some(point) { keep.is_obeyed_by(point, strands, joining.groups) }
+  claim if result is some(point) { point.mixes_no_intervals(strands) }
   claim if result is none { is_blank(within, strands) }
 
-  // The team with the most months wins, and of two with as many, the one with the better lead.
   ranked = rank(within, strands, keep)
-  var parts = List<Part>()
-  for done, lead in ranked {
-    invariant is_best_so_far(parts, ranked, done, within, strands, joining.groups, keep)
-
-    offered = gather(within, strands, joining.groups, ranked, lead)
-    proof lead_is_matched(offered, lead, within, strands, joining.groups, keep)
-    if offered.size > parts.size { parts = offered }
-    if parts.size == within.interval.months { break }
+  lead = try leader(within, strands, joining.groups, ranked)
+  (group, leading) = (joining.groups[lead], strands[lead].interval())
+  prove every other in 0..strands.size {
+    keep.leads(lead, other, within, strands, joining.groups)
+  } by {
+    unranked_strands_lose(lead, other, ranked, within, strands, joining.groups, keep)
   }
 
-  proof unranked_strands_lose(parts, ranked, within, strands, joining.groups, keep)
-  Point {
-    period: within,
-    group: joining.groups[(try parts.first()).strand],
-    parts,
-    value: value_of(parts, joining.factors),
-  }
+  proof leader_can_lead(lead, within, strands, joining.groups, keep)
+  parts = gather(within, strands, joining.groups, ranked, group, leading)
+  point = Point { period: within, group, parts, value: value_of(parts, joining.factors) }
+  proof suppliers_follow_the_rule(point, leading, strands, joining.groups)
+  point
 }
 
-// Whether the parts are those of the best team among the first `done` of the ranked strands.
-spec fn is_best_so_far(
-  parts: [Part],
-  ranked: [Size],
-  done: Int,
-  within: Period,
-  strands: [Strand],
-  groups: [Size],
-  keep: Keep,
-) -> Bool {
-  if parts.size == 0 { return done == 0 }
-  is_gathered(parts, parts[0].strand, within, strands, groups)
-    and keep.picks(parts, within, strands, groups)
-    and every at, other in ranked {
-      (at >= done or team_months(other, within, strands, groups) <= parts.size)
-        and (team_months(other, within, strands, groups) < parts.size
-          or any part in parts { keep.prefers(part.strand, other, within, strands) })
-    }
+spec fn fit_in(strands: [Strand], within: Period) -> Bool {
+  every strand in strands { strand.interval().months <= within.interval.months }
 }
 
 spec fn has_all_in(within: Period, strands: [Strand], ranked: [Size]) -> Bool {
@@ -216,45 +222,155 @@ fn coverage(strand: Strand, within: Period) -> Int {
   count
 }
 
-// Whether the parts are all the months that the lead's team has in a period.
-spec fn is_gathered(
-  parts: [Part],
-  lead: Int,
+// The piece with the most months wins. Then it's the team with the most, and then the better
+// strand.
+fn leader(within: Period, strands: [Strand], groups: [Size], ranked: [Size]) -> Size? {
+  proved require is_ranking(ranked, within, strands, groups)
+  claim (result is none) == ranked.is_empty()
+  claim if result is some(lead) {
+    ranked.has(lead) and every keep: Keep {
+      if keep.has_ranked(ranked, within, strands) {
+        every other in ranked { keep.leads(lead, other, within, strands, groups) }
+      }
+    }
+  }
+
+  var best: Size? = none, most = (0, 0)
+  for done, lead in ranked {
+    invariant if best is some(found) {
+      most == backing(found, within, strands, groups) and any at in 0..done {
+        ranked[at] == found and every before in 0..done {
+          backing(ranked[before], within, strands, groups) < most
+            or (backing(ranked[before], within, strands, groups) == most and at <= before)
+        }
+      }
+    } else {
+      done == 0
+    }
+
+    offered = months_behind(lead, within, strands, groups, ranked)
+    if best is none or offered > most {
+      best = lead
+      most = offered
+    }
+
+    if most.1 == within.interval.months { break }
+  }
+
+  best
+}
+
+spec fn is_ranking(ranked: [Size], within: Period, strands: [Strand], groups: [Size]) -> Bool {
+  groups.size == strands.size
+    and has_all_in(within, strands, ranked)
+    and every position in ranked { position < strands.size }
+}
+
+fn months_behind(
+  lead: Size,
   within: Period,
   strands: [Strand],
   groups: [Size],
-) -> Bool {
-  (every part in parts {
-    part.strand < strands.size
-      and is_on_team_of(lead, part.strand, strands, groups)
-      and strands[part.strand].reading_at(part.month) == part.reading
-      and within.start <= part.month < within.end()
-  })
-    and are_in_order(parts)
-    and (every month in within.start..within.end() {
-      if team_has(lead, month, strands, groups) {
-        any part in parts { part.month == month }
-      }
-    })
-    and (parts.size == within.interval.months) == every month in within.start..within.end() {
-      any part in parts { part.month == month }
-    }
+  ranked: [Size],
+) -> (Int, Int) {
+  proved require is_ranking(ranked, within, strands, groups) and lead < strands.size
+  claim result == backing(lead, within, strands, groups)
+  claim result.1 <= result.0 <= within.interval.months
+
+  (group, interval) = (groups[lead], strands[lead].interval())
+  var of_piece = 0, of_team = 0
+  for month in within.start..within.end() {
+    invariant of_team <= of_piece <= month - within.start
+    invariant of_piece
+      == range_list(within.start, month).count(it => piece_has(group, it, strands, groups))
+    invariant of_team
+      == range_list(within.start, month).count(it => team_has(group, interval, it, strands, groups))
+
+    if ranked.any(other => groups[other] == group and strands[other].has(month)) { of_piece += 1 }
+    if first_with(month, group, interval, strands, groups, ranked) is not none { of_team += 1 }
+  }
+
+  (of_piece, of_team)
 }
 
-// Other strands may fill in months that the lead lacks, if they're on its scale. They need its
-// interval too, so that a quarter's figure never stands in for just one of its months.
+// The best of a team's strands that have this month.
+fn first_with(
+  month: Int,
+  group: Size,
+  interval: Interval,
+  strands: [Strand],
+  groups: [Size],
+  ranked: [Size],
+) -> Size? {
+  ranked.first_where(
+    other => groups[other] == group
+      and strands[other].interval() == interval
+      and strands[other].has(month)
+  )
+}
+
+// The leading interval supplies a quarter that it has all of. Any other quarter is a quarterly
+// figure if there is one, and otherwise whichever months there are.
+fn interval_for(
+  month: Int,
+  group: Size,
+  leading: Interval,
+  strands: [Strand],
+  groups: [Size],
+  ranked: [Size],
+) -> Interval {
+  claim every within: Period {
+    if is_ranking(ranked, within, strands, groups)
+        and fit_in(strands, within)
+        and within.start <= month < within.end() {
+      result == supplier(group, leading, month, strands, groups)
+    }
+  }
+
+  start = month - month % 3
+  if every it in start..start + 3 {
+    first_with(it, group, leading, strands, groups, ranked) is not none
+  } {
+    return leading
+  }
+
+  if first_with(month, group, :quarter, strands, groups, ranked) is none {
+    :month
+  } else {
+    :quarter
+  }
+}
+
+// The months that a piece has in a period.
 fn gather(
   within: Period,
   strands: [Strand],
   groups: [Size],
   ranked: [Size],
-  lead: Size,
+  group: Size,
+  leading: Interval,
 ) -> List<Part> {
-  proved require groups.size == strands.size and lead < strands.size
-  proved require has_all_in(within, strands, ranked)
-  proved require every position in ranked { position < strands.size }
-  claim is_gathered(result, lead, within, strands, groups)
-  claim result.size == team_months(lead, within, strands, groups)
+  proved require is_ranking(ranked, within, strands, groups) and fit_in(strands, within)
+  proved require can_lead(group, leading, within, strands, groups)
+  claim are_in_order(result) and every part in result {
+    part.strand < strands.size
+      and groups[part.strand] == group
+      and strands[part.strand].reading_at(part.month) == part.reading
+      and within.start <= part.month < within.end()
+      and strands[part.strand].interval() == supplier(group, leading, part.month, strands, groups)
+  }
+
+  claim every month in within.start..within.end() {
+    if piece_has(group, month, strands, groups) {
+      any part in result { part.month == month }
+    }
+  }
+
+  claim (result.size == within.interval.months) == every month in within.start..within.end() {
+    any part in result { part.month == month }
+  }
+
+  claim result.size == piece_months(group, within, strands, groups)
   claim every keep: Keep {
     if keep.has_ranked(ranked, within, strands) { keep.picks(result, within, strands, groups) }
   }
@@ -267,20 +383,23 @@ fn gather(
     }
 
     invariant every done in within.start..month {
-      if team_has(lead, done, strands, groups) {
+      if piece_has(group, done, strands, groups) {
         any part in parts { part.month == done }
       }
     }
 
     invariant parts.size
-      == range_list(within.start, month).count(done => team_has(lead, done, strands, groups))
+      == range_list(within.start, month).count(done => piece_has(group, done, strands, groups))
 
-    strand = ranked.first_where(
-      other => groups[other] == groups[lead]
-        and strands[other].interval() == strands[lead].interval()
-        and strands[other].has(month)
-    ) else continue
+    invariant every keep: Keep {
+      if keep.has_ranked(ranked, within, strands) { keep.picks(parts, within, strands, groups) }
+    }
+
+    proof supplier_is_best(group, leading, month, within, strands, groups)
+    interval = interval_for(month, group, leading, strands, groups, ranked)
+    strand = first_with(month, group, interval, strands, groups, ranked) else continue
     reading = strands[strand].reading_at(month) else panic("that strand has this month")
+    proof first_is_preferred(strand, month, group, interval, within, strands, groups, ranked)
     parts.push(Part { month, strand, reading })
   }
 
