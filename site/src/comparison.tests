@@ -1,14 +1,15 @@
-import ./helpers { figures_of, inputs_of }
+import ./bridge { Bridge }
+import ./helpers { at, figures_of, inputs_of }
 import ./strand { Edition }
 
-fn compared(inputs: Inputs) -> List<Alternative> {
-  built = build(inputs, Choices {})
+fn compared(inputs: Inputs, choices: Choices = Choices {}) -> List<Alternative> {
+  built = build(inputs, choices)
   chosen = trend.longest(trend.pieces(built))?.trend else panic("it has a trend")
-  alternatives(inputs, Choices {}, built, chosen)
+  alternatives(inputs, choices, built, chosen)
 }
 
-fn changes(inputs: Inputs) -> List<Text> {
-  compared(inputs)
+fn changes(inputs: Inputs, choices: Choices = Choices {}) -> List<Text> {
+  compared(inputs, choices)
     .map(it => "{it.choices.method.name} {it.choices.keep.name} {it.trend.change().to_fixed(2)}")
 }
 
@@ -38,4 +39,24 @@ test "revisions are varied only if the piece has one, and overlaps likewise" {
   })
 
   expect changes(inputs) == ["whole later 0.20", "whole later 0.10"]
+}
+
+test "whose figures to keep is varied with no overlap, if that decides a quarter of a year" {
+  var inputs = inputs_of([
+    "2009Q1 1, 2009Q2 1, 2009Q3 1, 2009Q4 1, 2010Q1 1, 2010Q2 1",
+    "2010-02 2, 2010-03 2, 2010-04 2",
+    "2010-05 2, 2010-06 2, 2010-07 2, 2010-08 2, 2010-09 2, 2010-10 2",
+    "2010Q4 1",
+  ])
+  inputs.bridges = [2, 3, 4].map(later => Bridge {
+    earlier: 1,
+    from: at("2010"),
+    later,
+    to: at("2010"),
+    jump: :same_base,
+    note: "",
+  })
+
+  // Each interval has nine months of 2010, and both have all of Q2.
+  expect changes(inputs, Choices { interval: :year }) == ["whole later 0.50", "whole earlier 0.25"]
 }
