@@ -4,7 +4,7 @@ import ./figures { Figures }
 import ./fraction
 import ./point { Point }
 import ./overlap { Method }
-import ./period { Period }
+import ./period { Interval, Period }
 import ./series { Choices, Inputs, Series, build }
 import ./splice { Keep }
 import ./strand { Vintage }
@@ -102,12 +102,16 @@ fn variations(choices: Choices, series: Series, chosen: Trend) -> List<Choices> 
     groups[at] == group and series.strands[at].editions.size > 1
   }
 
+  has_rivals = has_overlap
+    or (series.interval == :year and group is some(it) and has_a_quarter_twice(series, it))
+
   var varied = List<Choices>()
   for vintage in Vintage.all {
     if vintage != choices.vintage and not has_revision { continue }
     for method in Method.all {
+      if method != choices.method and not has_overlap { continue }
       for keep in Keep.all {
-        if has_overlap or (method, keep) == (choices.method, choices.keep) {
+        if keep == choices.keep or has_rivals {
           varied.push(Choices { ..choices, vintage, method, keep })
         }
       }
@@ -115,6 +119,23 @@ fn variations(choices: Choices, series: Series, chosen: Trend) -> List<Choices> 
   }
 
   varied
+}
+
+// Linked monthly fragments can make up a quarter that a quarterly one has too, with no overlap.
+fn has_a_quarter_twice(series: Series, group: Size) -> Bool {
+  series.points.any(
+    point => point.group == group and point.period.months().chunks(3).list().any(quarter => {
+      has_all(series, group, :quarter, quarter) and has_all(series, group, :month, quarter)
+    })
+  )
+}
+
+fn has_all(series: Series, group: Size, interval: Interval, months: [Int]) -> Bool {
+  months.all(month => {
+    any at, strand in series.strands {
+      series.joining.groups[at] == group and strand.interval() == interval and strand.has(month)
+    }
+  })
 }
 
 fn drifts(series: Series, other: Series, chosen: Trend) -> List<Drift> {
