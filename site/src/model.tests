@@ -15,14 +15,22 @@ import ./splice { Keep }
 import ./strand { Vintage }
 import ./study { Details, Study }
 import ./trend
+import ./unused { unused_overlaps }
 
 // `levels` has each month, so a quarter's figure is there three times. A higher `age` is newer.
 data Printing { name: Text, age: Int, levels: Map<Int, Int> }
 data Report { id: Int, step: Int, printings: List<Printing> }
 data Market { reports: List<Report>, bridges: List<Bridge>, prices: Map<Int, Int>, price_step: Int }
 
-// A report once its revisions have been chosen among.
-data Line { id: Int, step: Int, figures: Map<Int, (Text, F64)>, group: Int, scale: F64 = 1.0 }
+// A report once its revisions have been chosen among. `scaled_to` has those that it was matched to.
+data Line {
+  id: Int,
+  step: Int,
+  figures: Map<Int, (Text, F64)>,
+  group: Int,
+  scale: F64 = 1.0,
+  scaled_to: List<Int> = [],
+}
 
 data Row { start: Int, group: Int, is_complete: Bool, sources: List<Text>, value: F64, real: F64? }
 
@@ -43,14 +51,18 @@ fn line_of(report: Report, vintage: Vintage) -> Line {
   Line { id: report.id, step: report.step, figures, group: report.id }
 }
 
-fn overlap_factor(a: Line, b: Line, method: Method) -> F64? {
+fn shared_months(a: Line, b: Line) -> List<Int> {
   step = max(a.step, b.step)
-  shared = a.figures.keys()
+  a.figures.keys()
     .sorted()
     .filter(
       month => months_from(month - month % step, step)
         .all(it => a.figures.has(it) and b.figures.has(it))
     )
+}
+
+fn overlap_factor(a: Line, b: Line, method: Method) -> F64? {
+  (step, shared) = (max(a.step, b.step), shared_months(a, b))
   if shared.is_empty() { return none }
   used = match method {
     :whole => shared[..]
@@ -73,6 +85,7 @@ fn bridge_factor(a: Line, b: Line, bridge: Bridge) -> F64? {
 fn connect(edit lines: List<Line>, a: Int, b: Int, factor: F64?) {
   (moved, target) = (lines[a].group, lines[b].group)
   shift = (factor else return) * lines[b].scale / lines[a].scale
+  if moved != target { lines[a].scaled_to.push(lines[b].id) }
   for edit line in lines {
     if line.group == moved and moved != target {
       line.group = target
@@ -100,6 +113,27 @@ fn joined(market: Market, choices: Choices) -> List<Line> {
   }
 
   lines
+}
+
+// Each overlap that set no factor and shows a gap: its lines, its number of periods and that gap.
+fn unused_of(lines: [Line]) -> List<(Int, Int, Int, F64)> {
+  var found = List<(Int, Int, Int, F64)>()
+  for at, a in lines {
+    for further in at + 1..lines.size {
+      b = lines[further]
+      gaps = shared_months(a, b).chunks(max(a.step, b.step)).list().map(months => {
+        ours = a.scale * mean(months.map(it => a.figures[it].1))
+        theirs = b.scale * mean(months.map(it => b.figures[it].1))
+        max(ours, theirs) / min(ours, theirs) - 1.0
+      })
+
+      if not a.scaled_to.has(b.id) and gaps.max() is some(gap) and gap >= 0.0005 {
+        found.push((at, further, gaps.size, gap))
+      }
+    }
+  }
+
+  found
 }
 
 fn step_of(market: Market, choices: Choices) -> Int {
@@ -326,6 +360,14 @@ test "a random study gives the CSV, the headline and the comparison that a plain
     expect cells["base"] == "{label_of(base[0].start, base.size * step)} = 100"
     expect (cells["coverage"] == "complete") == row.is_complete
     expect cells["sources"] == row.sources.join("; ")
+  }
+
+  (listed, unused) = (unused_overlaps(series).shown, unused_of(joined(market, choices)))
+  expect listed.size == unused.size
+  for it in listed {
+    expected =
+      unused.first_where(other => other.0 == it.overlap.earlier and other.1 == it.overlap.later)
+    expect expected?.2 == it.overlap.shared.size and is_close(it.gap, expected?.3)
   }
 
   headline = trend.headline(series, none)

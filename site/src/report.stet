@@ -7,6 +7,7 @@ import ./series { Series }
 import ./study { Study }
 import ./summaries
 import ./trend { Trend }
+import ./unused { unused_overlaps }
 import ./wording
 
 // Rows are only comparable if they have the same piece, so every row says which it's in.
@@ -57,6 +58,10 @@ pub fn method_note(
     Section { title: "Sources", lines: source_lines(series, study) },
     Section { title: "Method", lines: method_lines(series, study) },
     Section { title: "Seams", lines: seam_lines(series, study) },
+    Section {
+      title: seam_notes.unused_title,
+      lines: seam_notes.unused_lines(unused_overlaps(series), series, study),
+    },
     Section {
       title: "Incomplete periods",
       lines: series.points

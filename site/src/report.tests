@@ -1,7 +1,7 @@
 import ./series { Choices, Inputs, build }
 import ./sources { families_of, read_sources }
 import ./study { Details, Inflation }
-import ./helpers { at, figures_of }
+import ./helpers { at, figures_of, inputs_for }
 
 fn small_study() -> (Series, Study) {
   var study = Study()
@@ -49,4 +49,28 @@ test "the note has what someone would need to make the series again" {
     )
   )
   expect lines.last() == "- 2019 Q2: lacks May and Jun."
+}
+
+// Each report is joined to the next through one year. The first shares a year with each of the
+// rest.
+fn unused_in_note(count: Int) -> List<Text> {
+  var study = Study()
+  years = List.filled_by(count, at => "{1901 + at} {101 + at}")
+  study.add(Details { name: "First", text: (years + ["2000 100"]).join("\n") })
+  study.add(Details { name: "Second", text: "2000 100\n2001 100" })
+  for at in 1..=count {
+    study.add(Details { name: "R{at}", text: "{1900 + at} 100\n{2000 + at} 100\n{2001 + at} 100" })
+  }
+
+  sections = method_note(build(inputs_for(study), Choices {}), study, none, [])
+  sections.first_where(it => it.title == "Overlaps that weren't used")?.lines else []
+}
+
+test "the note has the ten widest overlaps that weren't used, and counts the rest" {
+  expect unused_in_note(10).size == 10
+  expect unused_in_note(11)[10..] == ["There is 1 more."]
+  lines = unused_in_note(13)
+  expect lines[0] == "“First” with “R13”: 1 year, 1913, with a widest gap of 13.0%."
+  expect lines[9..]
+    == ["“First” with “R4”: 1 year, 1904, with a widest gap of 4.0%.", "There are 3 more."]
 }

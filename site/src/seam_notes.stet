@@ -7,6 +7,7 @@ import ./point { Point }
 import ./seams { Seam, published_period }
 import ./series { Series }
 import ./study { Study }
+import ./unused { Disagreement, Unused }
 import ./wording
 
 pub fn title_of(seam: Seam) -> Str {
@@ -86,6 +87,34 @@ fn explain_overlap(shared: [Shared], method: Method) -> Text {
   }
 
   "{place}. Across their {shared.size} shared {noun}s, the two drift apart by up to {wording.percent(overlap.spread(shared))}."
+}
+
+pub const unused_title: Str = "Overlaps that weren't used"
+
+// A line for each overlap that's shown, and one for how many aren't.
+pub fn unused_lines(unused: Unused, series: Series, study: Study) -> List<Text> {
+  var lines = unused.shown.map(it => explain_disagreement(it, series, study))
+  if unused.more > 0 {
+    lines.push(
+      "There {if unused.more == 1 { "is" } else { "are" }} {unused.more.with_commas()} more."
+    )
+  }
+
+  lines
+}
+
+fn explain_disagreement(found: Disagreement, series: Series, study: Study) -> Text {
+  earlier = study.name_of(strand_source(series, found.overlap.earlier))
+  later = study.name_of(strand_source(series, found.overlap.later))
+  shared = found.overlap.shared
+  (first, last) = (shared[0].period, shared[shared.size - 1].period)
+  span = if shared.size == 1 {
+    "1 {first.interval.noun}, {first.label()}"
+  } else {
+    "{shared.size} {first.interval.noun}s from {period.span_label(first, last)}"
+  }
+
+  "“{earlier}” with “{later}”: {span}, with a widest gap of {wording.percent(found.gap)}."
 }
 
 pub fn assumption_of(bridge: Bridge) -> Text {

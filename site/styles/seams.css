@@ -68,6 +68,9 @@
 .seam.apart rect { fill: var(--warning-soft); }
 .seam .seam-line { stroke: var(--input); stroke-width: 1; stroke-dasharray: 3 3; }
 
+.unused-overlaps { max-width: 52rem; margin-top: 1rem; overflow-wrap: anywhere; }
+.unused-overlaps :is(h3, p, ul) { margin: 0 0 0.25rem; }
+
 /* Pins take two rows where there's little room, so that close ones don't cover each other. */
 @media (max-width: 40rem) {
   .chart .plot { margin-top: 3.6rem; }

@@ -3,12 +3,14 @@ import ../chart/closeup { closeup }
 import ../links { Link }
 import ../seam_notes
 import ../seams { Seam, links_without_seams, published_period }
+import ../unused { unused_overlaps }
 import ../workspace
 import ./bridge_editor { change_link, supply_link }
 import ./source_name { SourceName }
 
 pub view SeamList() {
   live hidden_links = links_without_seams(workspace.series, workspace.seams)
+  live unused = unused_overlaps(workspace.series)
 
   if workspace.seams.is_empty() {
     <p class="muted">"There are no seams, since the whole series comes from one source."</p>
@@ -21,6 +23,20 @@ pub view SeamList() {
     <ul class="seams">
       for link in @hidden_links key (link.earlier, link.later) { <LinkCard link={link}/> }
     </ul>
+  }
+  if not @unused.shown.is_empty() {
+    <section class="unused-overlaps">
+      <h3>{seam_notes.unused_title}</h3>
+      <p class="muted">
+        "These fragments were already joined through others. Once they’re scaled, they still disagree."
+      </p>
+      <ul>
+        for index, line in seam_notes.unused_lines(@unused, workspace.series, workspace.study)
+            key index {
+          <li>{line}</li>
+        }
+      </ul>
+    </section>
   }
 }
 

@@ -1,4 +1,5 @@
-import test_tabs { css, open_tab, role }
+import test_tabs { BrowserTab, css, open_tab, role }
+import ./helpers { add_fragment, downloaded, headline_of, open_empty_study }
 
 with test_tabs
 
@@ -46,4 +47,46 @@ test "a pin stands at its seam, and leads to its card from any tab" {
   tab.click(role(:tab, "The series"))
   tab.click("Seam 3: Revision")
   expect tab.is_focused(css("#seam-3"))
+}
+
+const unused_heading = "Overlaps that weren't used"
+
+// A runs from 2009 Q4 to 2010 Q4, B has 2010 Q4 and 2011 Q1, and C is 100 from 2010 Q1 to 2011 Q2.
+fn three_reports(middle_of_a: Int, end_of_b: Int) -> BrowserTab {
+  tab = open_empty_study()
+  middle = [1, 2, 3].map(quarter => "2010Q{quarter} {middle_of_a}").join(", ")
+  add_fragment(tab, "A", "2009Q4 100, {middle}, 2010Q4 100")
+  add_fragment(tab, "B", "2010Q4 100, 2011Q1 {end_of_b}")
+  add_fragment(tab, "C", "2010Q1 100, 2010Q2 100, 2010Q3 100, 2010Q4 100, 2011Q1 100, 2011Q2 100")
+  tab
+}
+
+fn unused(tab: BrowserTab) -> List<Text> { tab.texts(css(".unused-overlaps li")) }
+
+fn copied_note(tab: BrowserTab) -> Text {
+  tab.click(role(:tab, "Method note"))
+  tab.click("Copy the note")
+  tab.click(role(:tab, "Seams"))
+  tab.copied() else ""
+}
+
+test "an overlap that set no factor is listed, here and in the method note, and changes no value" {
+  tab = three_reports(110, 100)
+  line = "“A” with “C”: 4 quarters from 2010 Q1 to 2010 Q4, with a widest gap of 10.0%."
+  expect tab.is_visible(unused_heading) and unused(tab) == [line]
+  expect copied_note(tab).ends_with("\n{unused_heading}\n- {line}\n")
+  expect downloaded(tab, ["index"]) == List.filled(7, Text("100.000000"))
+}
+
+test "the overlaps that weren't used follow her choices and ticks, and with none there's no heading" {
+  tab = three_reports(100, 110)
+  expect headline_of(tab).starts_with("Prices rose 5.0%") and tab.is_visible(unused_heading)
+  expect unused(tab)
+    == ["“A” with “C”: 4 quarters from 2010 Q1 to 2010 Q4, with a widest gap of 5.0%."]
+  tab.type("Match on", "First shared period")
+  expect headline_of(tab).starts_with("Prices ended level") and not tab.is_visible(unused_heading)
+  expect not copied_note(tab).contains(unused_heading)
+  tab.type("Match on", "Whole overlap")
+  tab.click("Use B")
+  expect headline_of(tab).starts_with("Prices ended level") and not tab.is_visible(unused_heading)
 }
