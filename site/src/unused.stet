@@ -54,7 +54,9 @@ fn passed_over(strands: [Strand], followed: [Link]) -> List<Overlap> {
     for later in earlier + 1..strands.size {
       invariant every b in 0..strands.size {
         every a in 0..b {
-          if a < earlier or (a == earlier and b < later) { is_accounted_for(a, b, found, strands, followed) }
+          if a < earlier or (a == earlier and b < later) {
+            is_accounted_for(a, b, found, strands, followed)
+          }
         }
       }
 

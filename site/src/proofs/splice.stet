@@ -59,6 +59,7 @@ proof fn team_reads_alike(
   prove every it in strands {
     if it.interval() == interval and is_same_period(a, b, interval) { it.has(a) == it.has(b) }
   } by {
+    // Whichever of the two months it has, it has the other.
     if it.has(a) { strand.reads_alike(it, a, b) }
     if it.has(b) { strand.reads_alike(it, b, a) }
   }
@@ -82,7 +83,6 @@ proof fn leader_can_lead(
       has_whole_quarter(group, leading, month, strands, groups)
     }
   } by {
-    prove within.interval == :year
     prove every it in within.start..within.end() {
       team_has(group, :year, it, strands, groups)
     } by {
@@ -189,11 +189,11 @@ proof fn unranked_strands_lose(
   claim keep.leads(lead, other, within, strands, groups)
 
   if not ranked.has(other) {
-    counts_its_months(lead, within, strands)
     counts_its_months(other, within, strands)
     prove keep.prefers(lead, other, within, strands)
     (group, interval) = (groups[other], strands[other].interval())
     if ranked.first_where(it => is_on_team_of(other, it, strands, groups)) is some(mate) {
+      // Strands of one team count the same months.
       prove backing(mate, within, strands, groups) == backing(other, within, strands, groups)
     } else {
       prove every month in within.start..within.end() {
@@ -233,7 +233,6 @@ proof fn first_is_preferred(
     }
   } by {
     prove ranked.has(other)
-    if ranked.find(found) is some(i) and ranked.find(other) is some(j) { prove i <= j }
   }
 }
 
