@@ -87,11 +87,20 @@ pub fn Study.ticked(self) -> Study {
   claim every kept in result.fragments { kept.is_used and @has_report(kept) }
   claim result.bridges.size == @bridges.size
 
+  // A revision stays with an original that's ticked.
+  claim every fragment in @fragments {
+    if @is_untouched(fragment) { result.fragments.has(fragment) }
+  }
+
   unticked = @fragments.filter(it => not it.is_used).sorted_by(it => it.details.revises is none)
   var study = copy self
   for done, fragment in unticked {
     invariant every it in @fragments {
       if it.is_used { study.has_report(it) }
+    }
+
+    invariant every it in @fragments {
+      if @is_untouched(it) { study.fragments.has(it) }
     }
 
     invariant every kept in study.fragments {
@@ -102,6 +111,11 @@ pub fn Study.ticked(self) -> Study {
   }
 
   study
+}
+
+spec fn Study.is_untouched(self, fragment: Fragment) -> Bool {
+  fragment.is_used
+    and every other in @fragments { other.is_used or fragment.details.revises != other.id }
 }
 
 // Whether the study has this fragment, perhaps as a revision of something else.
@@ -122,6 +136,10 @@ pub fn Study.remove(edit self, id: Int) {
 // that one becomes an original too.
 fn Study.take_out(edit self, id: Int) {
   claim every it in old @fragments { it.id == id or @has_report(it) }
+  claim every it in old @fragments {
+    it.id == id or it.details.revises == id or @fragments.has(it)
+  }
+
   claim every kept in @fragments { kept.id != id and (old self).has_report(kept) }
 
   revisions = @fragments.filter(it => it.details.revises == id).sorted_by(it => it.edition_order())
@@ -129,6 +147,7 @@ fn Study.take_out(edit self, id: Int) {
   for revision in take revisions {
     invariant @fragments.size == (old @fragments).size and every at, it in @fragments {
       it.standing_alone() == (old @fragments)[at].standing_alone()
+        and (it == (old @fragments)[at] or (old @fragments)[at].details.revises == id)
     }
 
     var heir = take revision
