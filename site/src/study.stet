@@ -95,6 +95,7 @@ pub fn Study.ticked(self) -> Study {
   unticked = @fragments.filter(it => not it.is_used).sorted_by(it => it.details.revises is none)
   var study = copy self
   for done, fragment in unticked {
+    invariant study.bridges.size == @bridges.size
     invariant every it in @fragments {
       if it.is_used { study.has_report(it) }
     }
@@ -141,6 +142,7 @@ fn Study.take_out(edit self, id: Int) {
   }
 
   claim every kept in @fragments { kept.id != id and (old self).has_report(kept) }
+  claim @bridges.size == (old @bridges).size
 
   revisions = @fragments.filter(it => it.details.revises == id).sorted_by(it => it.edition_order())
   var heirs = List<Fragment>()
