@@ -97,7 +97,10 @@ fn variations(choices: Choices, series: Series, chosen: Trend) -> List<Choices> 
   group = series.points.first_where(point => point.period == chosen.from)?.group
   groups = series.joining.groups
   has_overlap =
-    series.joining.links.any(link => groups[link.later] == group and link.basis is :overlap(_))
+    series.joining.links.any(link => groups[link.later] == group and link.basis is :overlap(_, _))
+  needs_method = series.joining.links.any(
+    link => groups[link.later] == group and link.basis is :overlap(_, none)
+  )
   has_revision = any at in 0..groups.size {
     groups[at] == group and series.strands[at].editions.size > 1
   }
@@ -109,7 +112,7 @@ fn variations(choices: Choices, series: Series, chosen: Trend) -> List<Choices> 
   for vintage in Vintage.all {
     if vintage != choices.vintage and not has_revision { continue }
     for method in Method.all {
-      if method != choices.method and not has_overlap { continue }
+      if method != choices.method and not needs_method { continue }
       for keep in Keep.all {
         if keep == choices.keep or has_rivals {
           varied.push(Choices { ..choices, vintage, method, keep })

@@ -3,6 +3,7 @@ import ./bridge { Bridge }
 import ./links { Link, ends_of, links_any_overlap }
 import ./overlap { Method, both_cover }
 import ./period { Period }
+import ./pick { Pick }
 import ./ratio { Ratio }
 import ./strand { Strand }
 
@@ -72,11 +73,17 @@ pub fn join(count: Size, candidates: [Link]) -> Joining {
   joining
 }
 
-// Joins the strands through their overlaps, and then through the analyst's own links.
-pub fn join_strands(strands: [Strand], bridges: [Bridge], method: Method) -> Joining {
+// Joins the strands through the overlaps whose periods the analyst picked, then through the others,
+// and then through her own links. The most recent of `picks` comes first.
+pub fn join_strands(
+  strands: [Strand],
+  bridges: [Bridge],
+  picks: [Pick],
+  method: Method,
+) -> Joining {
   claim result.groups.size == strands.size and result.factors.size == strands.size
   claim every link in result.links {
-    link.is_founded(strands, bridges, method) and result.honors(link)
+    link.is_founded(strands, bridges, picks, method) and result.honors(link)
   }
 
   claim every sides: List<Bool> {
@@ -88,7 +95,7 @@ pub fn join_strands(strands: [Strand], bridges: [Bridge], method: Method) -> Joi
   claim result.lets_overlaps_overrule(strands)
   claim result.joins_what_she_linked(strands, bridges)
 
-  offered = links.candidates(strands, bridges, method)
+  offered = links.picked(strands, picks) + links.candidates(strands, bridges, method)
   joining = join(strands.size, offered)
   prove every at, link in offered {
     if link.is_overlap_between(link.earlier, link.earlier + 1) { joining.links.has(link) }
@@ -101,12 +108,12 @@ pub fn join_strands(strands: [Strand], bridges: [Bridge], method: Method) -> Joi
 
   prove every sides: List<Bool> {
     every at, link in offered {
-      if joining.has_no_overlap_across(sides) and link.basis is :overlap(_) {
+      if joining.has_no_overlap_across(sides) and link.basis is :overlap(_, _) {
         not link.crosses(sides)
       }
     }
   } by {
-    prove every other in offered[..at] { other.basis is :overlap(_) }
+    prove every other in offered[..at] { other.basis is :overlap(_, _) }
   }
 
   joining
@@ -124,8 +131,13 @@ pub spec fn Joining.joins_every_overlap(self, strands: [Strand]) -> Bool {
   }
 }
 
+// It only gives way to an overlap whose periods she picked, and which reaches across the two.
 pub spec fn Joining.uses_each_overlap_with_the_next(self, strands: [Strand]) -> Bool {
-  every later in 1..strands.size { links_any_overlap(@links, strands, later - 1, later) }
+  every later in 1..strands.size {
+    links_any_overlap(@links, strands, later - 1, later) or any link in @links {
+      link.pick() is not none and link.earlier < later <= link.later
+    }
+  }
 }
 
 // Whether any two strands that share a period are connected by overlaps alone, so that no supplied

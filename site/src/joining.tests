@@ -1,7 +1,7 @@
 import random
 
 fn link(earlier: Size, later: Size, factor: Int) -> Link {
-  Link { earlier, later, factor: Ratio(factor, 1), basis: :overlap([]) }
+  Link { earlier, later, factor: Ratio(factor, 1), basis: :overlap([], none) }
 }
 
 fn factors(joining: Joining) -> List<Text> { joining.factors.map(it => it.to_fixed(1)) }

@@ -2,10 +2,12 @@
 import ./bridge { Bridge }
 import ./overlap { Method, Shared, both_cover, is_overlap_of, shared_periods }
 import ./period { Period }
+import ./pick { Pick }
 import ./ratio { Ratio }
 import ./strand { Strand }
 
-pub type Basis = overlap(List<Shared>) | supplied(Bridge)
+// An overlap has all of the shared periods, and the analyst's pick if that gave its factor.
+pub type Basis = overlap(List<Shared>, Pick?) | supplied(Bridge)
 
 // `earlier` and `later` are positions among the strands. The earlier one's figures, times `factor`,
 // are on the later one's scale.
@@ -15,19 +17,34 @@ pub fn Link.joins(self, a: Size, b: Size) -> Bool {
   (@earlier, @later) == (a, b) or (@earlier, @later) == (b, a)
 }
 
+pub fn Link.pick(self) -> read Pick? {
+  :overlap(_, pick) = @basis else return none
+  pick
+}
+
 // Whether its strands are on different sides, when each strand is put on one of two.
 pub spec fn Link.crosses(self, sides: [Bool]) -> Bool { sides.get(@earlier) != sides.get(@later) }
 
 pub spec fn Link.is_overlap_between(self, earlier: Int, later: Int) -> Bool {
-  @earlier == earlier and @later == later and @basis is :overlap(_)
+  @earlier == earlier and @later == later and @basis is :overlap(_, _)
 }
 
 // Whether the two strands really share periods, or else the analyst really gave this link, and the
 // factor is the one that follows from that.
-pub spec fn Link.is_founded(self, strands: [Strand], bridges: [Bridge], method: Method) -> Bool {
+pub spec fn Link.is_founded(
+  self,
+  strands: [Strand],
+  bridges: [Bridge],
+  picks: [Pick],
+  method: Method,
+) -> Bool {
   @earlier < strands.size and @later < strands.size and match @basis {
-    :overlap(periods) =>
+    :overlap(periods, none) =>
       is_overlap_of(periods, strands[@earlier], strands[@later]) and method.gives(@factor, periods)
+    :overlap(periods, some(pick)) => picks.has(pick)
+      and pick.ends(strands) == some((@earlier, @later))
+      and is_overlap_of(periods, strands[@earlier], strands[@later])
+      and pick.gives(@factor, periods)
     :supplied(bridge) => bridges.has(bridge)
       and strands[@earlier].includes(bridge.earlier)
       and strands[@later].includes(bridge.later)
@@ -56,7 +73,7 @@ pub spec fn ends_of(bridge: Bridge, strands: [Strand]) -> (Size, Size)? {
 // Whether this is an overlap between strands that are closer together than the other two, or else
 // as close and earlier.
 pub spec fn Link.outranks(self, earlier: Int, later: Int) -> Bool {
-  @basis is :overlap(_)
+  @basis is :overlap(_, _)
     and @earlier < @later
     and (@later - @earlier < later - earlier
       or (@later - @earlier == later - earlier and @earlier < earlier))
@@ -69,10 +86,24 @@ pub spec fn are_best_first(links: [Link]) -> Bool {
   }
 }
 
+// A link for each pick that still has a shared period, in the picks' order.
+pub fn picked(strands: [Strand], picks: [Pick]) -> List<Link> {
+  var links = List<Link>()
+  for pick in picks {
+    (earlier, later) = pick.ends(strands) else continue
+    if earlier == later { continue }
+    periods = shared_periods(strands[earlier], strands[later])
+    factor = pick.factor(periods) else continue
+    links.push(Link { earlier, later, factor, basis: :overlap(periods, pick) })
+  }
+
+  links
+}
+
 // The best links come first: each strand's overlap with the next, then overlaps with those further
 // on, and last the analyst's own. So evidence is never overruled by a link that she supplied.
 pub fn candidates(strands: [Strand], bridges: [Bridge], method: Method) -> List<Link> {
-  claim every link in result { link.is_founded(strands, bridges, method) }
+  claim every link in result { link.is_founded(strands, bridges, [], method) }
   claim every later in 0..strands.size {
     every earlier in 0..later { links_any_overlap(result, strands, earlier, later) }
   }
@@ -100,7 +131,12 @@ pub fn candidates(strands: [Strand], bridges: [Bridge], method: Method) -> List<
       later = earlier + distance
       periods = shared_periods(strands[earlier], strands[later])
       if periods.is_empty() { continue }
-      links.push(Link { earlier, later, factor: method.factor(periods), basis: :overlap(periods) })
+      links.push(Link {
+        earlier,
+        later,
+        factor: method.factor(periods),
+        basis: :overlap(periods, none),
+      })
     }
   }
 

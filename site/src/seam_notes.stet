@@ -20,7 +20,7 @@ pub fn title_of(seam: Seam) -> Str {
 }
 
 pub fn link_title(link: Link) -> Str {
-  if link.basis is :overlap(_) { "Overlap" } else { "Your link" }
+  if link.basis is :overlap(_, _) { "Overlap" } else { "Your link" }
 }
 
 // The seams at the start of a period or inside it, as in "2: Overlap".
@@ -64,7 +64,7 @@ fn explain_revision(seam: Seam, series: Series) -> Text {
 pub fn explain_link(link: Link, series: Series, study: Study) -> Text {
   scaling = "{quoted(link.earlier, series, study)} is multiplied by {wording.factor(link.factor)}"
   match link.basis {
-    :overlap(shared) => "{scaling} to match {explain_overlap(shared, study.choices.method)}"
+    :overlap(shared, _) => "{scaling} to match {explain_overlap(shared, study.choices.method)}"
     :supplied(bridge) => {
       reason = if bridge.note.is_empty() { "" } else { " Source: {bridge.note}" }
       "{scaling}, on the supplied assumption that {assumption_of(bridge)}.{reason}"

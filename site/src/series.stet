@@ -9,6 +9,7 @@ import ./figures { Figures }
 import ./joining { Joining, is_clean_cut }
 import ./overlap { Method }
 import ./period { Interval, Period }
+import ./pick { Pick }
 import ./point { Point, has_each_period_once, moves_as_published }
 import ./ratio { Ratio }
 import ./splice { Keep }
@@ -29,7 +30,13 @@ pub Choices is Json
 // A fragment and its revisions.
 pub data Family { id: Int, editions: List<Edition> } where strand.are_of_one_interval(editions)
 
-pub data Inputs { families: List<Family>, bridges: List<Bridge> = [], prices: Figures? = none }
+// The most recent of `picks` comes first.
+pub data Inputs {
+  families: List<Family>,
+  bridges: List<Bridge> = [],
+  picks: List<Pick> = [],
+  prices: Figures? = none,
+}
 
 pub type Series {
   pub readonly interval: Interval,
@@ -92,9 +99,10 @@ pub fn build(inputs: Inputs, choices: Choices) -> Series {
   }
 
   // Fragments are only on one scale if overlaps or the analyst's own links connect them. Each
-  // link has the factor that its overlap and her method give, or that she supplied.
+  // link has the factor that its overlap gives, by her periods or her method, or that she supplied.
   claim every link in result.joining.links {
-    link.is_founded(result.strands, inputs.bridges, choices.method) and result.joining.honors(link)
+    link.is_founded(result.strands, inputs.bridges, inputs.picks, choices.method)
+      and result.joining.honors(link)
   }
 
   claim every sides: List<Bool> {
@@ -107,8 +115,8 @@ pub fn build(inputs: Inputs, choices: Choices) -> Series {
   claim result.joining.groups.size == result.strands.size
     and result.joining.joins_every_overlap(result.strands)
 
-  // Each fragment is scaled through its overlap with the next. Her links are used too, but never
-  // in place of an overlap.
+  // Each fragment is scaled through its overlap with the next, unless she picked periods at one
+  // that reaches across it. Her links are used too, but never in place of an overlap.
   claim result.joining.uses_each_overlap_with_the_next(result.strands)
   claim result.joining.joins_what_she_linked(result.strands, inputs.bridges)
   claim result.joining.lets_overlaps_overrule(result.strands)
@@ -189,7 +197,7 @@ pub fn build(inputs: Inputs, choices: Choices) -> Series {
   claim identical(result.strands, strands_in_order(inputs.families, choices.vintage))
   claim identical(
     result.joining,
-    joining.join_strands(result.strands, inputs.bridges, choices.method),
+    joining.join_strands(result.strands, inputs.bridges, inputs.picks, choices.method),
   )
   claim result.is_adjusted_from(
     splice.splice(result.strands, result.joining, result.interval, choices.keep),
@@ -198,7 +206,7 @@ pub fn build(inputs: Inputs, choices: Choices) -> Series {
 
   interval = choices.interval.coarser(inputs.finest_interval(choices.is_real))
   strands = strands_in_order(inputs.families, choices.vintage)
-  joined = joining.join_strands(strands, inputs.bridges, choices.method)
+  joined = joining.join_strands(strands, inputs.bridges, inputs.picks, choices.method)
   spliced = splice.splice(strands, joined, interval, choices.keep)
   prices = if choices.is_real { inputs.prices } else { none }
   (points, bases) = adjusted(spliced, prices, choices.base_year)

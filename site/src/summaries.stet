@@ -31,7 +31,7 @@ pub fn of_revisions(series: Series) -> Text {
 
 pub fn of_joins(series: Series) -> Text {
   links = series.joining.links
-  overlaps = links.count(link => link.basis is :overlap(_))
+  overlaps = links.count(link => link.basis is :overlap(_, _))
   pieces = Set.of(series.joining.groups).size
   sentences([
     if overlaps == 0 { "No fragments overlap." } else { "{counted(overlaps, "overlap")} used." },

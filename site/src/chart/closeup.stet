@@ -11,7 +11,7 @@ pub data Closeup { lines: List<Line>, seam_at: F64, band_from: F64, band_to: F64
 
 pub fn closeup(series: Series, seam: Seam, method: Method) -> Closeup {
   var band = (seam.before.month + 1, seam.after.month), extent = band
-  if seam.kind is :linked(Link { basis: :overlap(shared), .. }) {
+  if seam.kind is :linked(Link { basis: :overlap(shared, _), .. }) {
     band = months_of(method.periods_used(shared))
     (from, to) = months_of(shared)
     extent = (min(from, extent.0), max(to, extent.1))

@@ -1,0 +1,49 @@
+// A pick is the periods that the analyst has chosen to match one overlap on.
+import json { Json }
+import ./overlap { Method, Shared }
+import ./period { Period }
+import ./ratio { Ratio }
+import ./strand { Strand }
+
+// `one` and `other` are fragments' ids, and each stands for the strand that it's an edition of.
+// Either may be the later, since an edit can change which is.
+pub data Pick { one: Int, other: Int, periods: List<Period>, reason: Text = "" }
+  where periods.size > 0
+
+pub Pick is Json
+
+// The positions of its two strands, with the earlier first, if both are there.
+pub fn Pick.ends(self, strands: [Strand]) -> (Size, Size)? {
+  claim (result is not none)
+    == (strands.any(it => it.includes(@one)) and strands.any(it => it.includes(@other)))
+  claim if result is some((earlier, later)) {
+    earlier <= later < strands.size
+      and ((strands[earlier].includes(@one) and strands[later].includes(@other))
+        or (strands[earlier].includes(@other) and strands[later].includes(@one)))
+  }
+
+  one = try strands.find_where(strand => strand.includes(@one))
+  other = try strands.find_where(strand => strand.includes(@other))
+  (min(one, other), max(one, other))
+}
+
+pub fn Pick.periods_used(self, overlap: [Shared]) -> List<Shared> {
+  overlap.filter(shared => @periods.has(shared.period))
+}
+
+// Whether the factor makes the two strands agree over those of her periods that they share. It
+// doesn't use `periods_used`, so that a slip there can't pass.
+pub spec fn Pick.gives(self, factor: Ratio, overlap: [Shared]) -> Bool {
+  used = overlap.filter(shared => @periods.has(shared.period))
+  used.size > 0 and factor.is_fraction(used.sum(it => it.later), used.sum(it => it.earlier))
+}
+
+// The factor that brings the earlier strand to the later one's level over her periods. It's none if
+// they share none of them.
+pub fn Pick.factor(self, overlap: [Shared]) -> Ratio? {
+  claim (result is none) == every shared in overlap { not @periods.has(shared.period) }
+  claim if result is some(factor) { @gives(factor, overlap) }
+
+  used = @periods_used(overlap)
+  if used.is_empty() { none } else { Method.whole.factor(used) }
+}
