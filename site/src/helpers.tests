@@ -3,6 +3,7 @@ import ./figures { Figures }
 import ./paste { read_paste }
 import ./period { Period }
 import ./period_text { read_period }
+import ./pick { Pick }
 import ./series { Family, Inputs }
 import ./sources { families_of, read_sources }
 import ./strand { Edition, Strand }
@@ -12,6 +13,10 @@ pub fn at(text: Str) -> Period { read_period(text) else panic("{text} isn't a pe
 
 pub fn figures_of(text: Str) -> Figures {
   read_paste(text.replace(", ", "\n")).figures else panic("{text} doesn't read")
+}
+
+pub fn pick_of(one: Int, other: Int, periods: [Str]) -> Pick {
+  Pick { one, other, periods: periods.map(at) }
 }
 
 // A strand with no revisions, whose one source has the strand's id.
@@ -32,5 +37,5 @@ pub fn inputs_of(texts: [Str]) -> Inputs {
 // What workspace.stet hands to `build`, apart from inflation.
 pub fn inputs_for(study: Study) -> Inputs {
   ticked = study.ticked()
-  Inputs { families: families_of(read_sources(ticked.fragments)), bridges: ticked.bridges }
+  Inputs { families: families_of(read_sources(ticked.fragments)), bridges: ticked.bridges, picks: ticked.picks }
 }

@@ -27,6 +27,10 @@ pub fn Pick.ends(self, strands: [Strand]) -> (Size, Size)? {
   (min(one, other), max(one, other))
 }
 
+pub fn Pick.earliest(self) -> Period {
+  @periods.min_by(it => it.start) else panic("a pick has a period")
+}
+
 pub fn Pick.periods_used(self, overlap: [Shared]) -> List<Shared> {
   overlap.filter(shared => @periods.has(shared.period))
 }

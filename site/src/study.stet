@@ -4,6 +4,7 @@ import ./bridge { Bridge, Jump }
 import ./figures { Figures }
 import ./paste { read_paste }
 import ./period { Period }
+import ./pick { Pick }
 import ./series { Choices }
 import ./trend { Stretch }
 
@@ -31,6 +32,8 @@ pub type Study {
   pub title: Text = "",
   pub readonly fragments: List<Fragment> = [],
   pub readonly bridges: List<Bridge> = [],
+  // The most recent comes first.
+  pub readonly picks: List<Pick> = [],
   pub inflation: Inflation? = none,
   pub choices: Choices = Choices {},
   pub stretch: Stretch? = none,
@@ -77,15 +80,15 @@ pub fn Study.set_used(edit self, id: Int, is_used: Bool) {
 }
 
 // The study that the series is built from. It's what she would have if she removed the unticked
-// revisions, and then the unticked originals, except that each link keeps its position. So a link
-// may name a fragment that has gone, and then does nothing.
+// revisions, and then the unticked originals, except that each link and pick keeps its position. So
+// one may name a fragment that has gone, and then does nothing.
 pub fn Study.ticked(self) -> Study {
   claim every fragment in @fragments {
     if fragment.is_used { result.has_report(fragment) }
   }
 
   claim every kept in result.fragments { kept.is_used and @has_report(kept) }
-  claim result.bridges.size == @bridges.size
+  claim result.bridges.size == @bridges.size and result.picks.size == @picks.size
 
   // A revision stays with an original that's ticked.
   claim every fragment in @fragments {
@@ -95,7 +98,7 @@ pub fn Study.ticked(self) -> Study {
   unticked = @fragments.filter(it => not it.is_used).sorted_by(it => it.details.revises is none)
   var study = copy self
   for done, fragment in unticked {
-    invariant study.bridges.size == @bridges.size
+    invariant study.bridges.size == @bridges.size and study.picks.size == @picks.size
     invariant every it in @fragments {
       if it.is_used { study.has_report(it) }
     }
@@ -131,6 +134,7 @@ spec fn Fragment.standing_alone(self) -> Fragment {
 pub fn Study.remove(edit self, id: Int) {
   @take_out(id)
   @bridges.retain(bridge => bridge.earlier != id and bridge.later != id)
+  @picks.retain(pick => pick.one != id and pick.other != id)
 }
 
 // If the fragment has revisions, the first of them takes its place. Any that shares no period with
@@ -142,7 +146,7 @@ fn Study.take_out(edit self, id: Int) {
   }
 
   claim every kept in @fragments { kept.id != id and (old self).has_report(kept) }
-  claim @bridges.size == (old @bridges).size
+  claim @bridges.size == (old @bridges).size and @picks.size == (old @picks).size
 
   revisions = @fragments.filter(it => it.details.revises == id).sorted_by(it => it.edition_order())
   var heirs = List<Fragment>()
@@ -165,6 +169,12 @@ fn Study.take_out(edit self, id: Int) {
     ..bridge,
     earlier: @end_without(id, heirs, bridge.earlier, bridge.from, bridge.later),
     later: @end_without(id, heirs, bridge.later, bridge.to, bridge.earlier),
+  })
+
+  @picks = @picks.map(pick => Pick {
+    ..pick,
+    one: @end_without(id, heirs, pick.one, pick.earliest(), pick.other),
+    other: @end_without(id, heirs, pick.other, pick.earliest(), pick.one),
   })
 
   @fragments.retain(it => it.id != id)
@@ -242,4 +252,32 @@ pub fn Study.unlink(edit self, bridge: Bridge) {
   claim @bridges == (old @bridges).filter(other => other != bridge)
 
   @bridges.retain(other => other != bridge)
+}
+
+// These become her most recent picks, and replace any that their overlaps had. One of those may
+// name an unticked fragment, whose revision stands in for it.
+pub fn Study.pick_periods(edit self, picks: [Pick]) {
+  claim @picks.size >= picks.size and @picks[..picks.size] == picks
+  claim identical(self, Study { ..old self, picks: @picks })
+
+  ticked = @ticked()
+  replaced = Set.of(picks.map(pick => ticked.families_of(pick)))
+  var kept = List<Pick>()
+  for at, pick in @picks {
+    if not replaced.has(ticked.families_of(ticked.picks[at])) { kept.push(pick) }
+  }
+
+  @picks = picks.list() + kept
+}
+
+fn Study.families_of(self, pick: Pick) -> (Int, Int) {
+  one = @fragment(pick.one)?.family() else pick.one
+  other = @fragment(pick.other)?.family() else pick.other
+  (min(one, other), max(one, other))
+}
+
+pub fn Study.clear_pick(edit self, pick: Pick) {
+  claim @picks == (old @picks).filter(other => other != pick)
+
+  @picks.retain(other => other != pick)
 }

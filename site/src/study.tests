@@ -1,4 +1,4 @@
-import ./helpers { at }
+import ./helpers { at, pick_of }
 
 fn bridge(earlier: Int, later: Int, note: Str = "") -> Bridge {
   Bridge { earlier, from: at("2001"), later, to: at("2005"), jump: :same_base, note }
@@ -87,4 +87,39 @@ test "editing a revision leaves its links with it" {
   study.link(bridge(2, 3))
   study.update(2, Details { name: "Renamed", text: "1990 2", revises: 1 })
   expect study.bridges == [bridge(2, 3)]
+}
+
+test "a pick goes where a link at its earliest period would, or else goes with its fragment" {
+  var study = separated()
+  study.set_used(1, true)
+  study.pick_periods([pick_of(4, 1, ["2003", "2001"])])
+  study.remove(1)
+  expect study.picks == [pick_of(4, 3, ["2003", "2001"])]
+  study.remove(3)
+  expect study.picks.is_empty()
+}
+
+test "a new pick comes first, and replaces just those that its overlap had" {
+  var study = with_revisions()
+  study.add(Details { name: "Another", text: "2005 1" })
+  study.pick_periods([pick_of(4, 5, ["2005"]), pick_of(1, 4, ["2001"])])
+  study.set_used(1, each(true, false))
+  study.pick_periods([pick_of(4, 3, ["2002"])])
+  expect study.picks == [pick_of(4, 3, ["2002"]), pick_of(4, 5, ["2005"])]
+}
+
+test "separated revisions each keep a pick of their own" {
+  var study = separated()
+  study.pick_periods([pick_of(1, 4, ["1990"])])
+  study.pick_periods([pick_of(3, 4, ["2001"])])
+  expect study.picks == [pick_of(3, 4, ["2001"]), pick_of(1, 4, ["1990"])]
+  expect study.ticked().picks == [pick_of(3, 4, ["2001"]), pick_of(2, 4, ["1990"])]
+}
+
+test "picks read back from a file, and a file from before there were any still opens" {
+  var study = with_revisions()
+  older = json.encode(study).replace(`"picks":[],`, "")
+  expect not older.contains("picks") and json.try_decode<Study>(older) == study
+  study.pick_periods([Pick { ..pick_of(1, 4, ["2001"]), reason: "A strike" }])
+  expect json.try_decode<Study>(json.encode(study)) == study
 }

@@ -4,6 +4,7 @@ import random { Rng }
 import ./bridge { Bridge, Jump }
 import ./comparison
 import ./helpers { at, inputs_for }
+import ./pick { Pick }
 import ./report
 import ./series { Choices, build }
 import ./study { Details, Fragment, Study }
@@ -69,6 +70,11 @@ fn draw_link(edit rng: Rng, fragments: [Fragment]) -> Bridge {
   }
 }
 
+fn draw_pick(edit rng: Rng, fragments: [Fragment]) -> Pick {
+  link = draw_link(edit rng, fragments)
+  Pick { one: link.earlier, other: link.later, periods: [link.from, link.to] }
+}
+
 // The series, the seams and the comparison, as she would read them.
 fn results_of(study: Study) -> List<Text> {
   inputs = inputs_for(study)
@@ -85,6 +91,7 @@ test "unticking gives what removing the revisions and then the originals does" (
   set_time_limit(120s)
   var rng = random.new(seed), study = draw_study(edit rng)
   for _ in 0..rng.below(5) { study.link(draw_link(edit rng, study.fragments)) }
+  for _ in 0..rng.below(8) { study.pick_periods([draw_pick(edit rng, study.fragments)]) }
 
   var removed = copy study
   for is_revision in [true, false] {

@@ -34,6 +34,7 @@ pub live ticked_sources = read_sources(@ticked_fragments)
 pub live inputs = Inputs {
   families: families_of(@ticked_sources),
   bridges: @ticked.bridges,
+  picks: @ticked.picks,
   prices: @prices,
 }
 
