@@ -105,3 +105,13 @@ pub fn Period.code(self) -> Text {
 pub fn span_label(first: Period, last: Period) -> Text {
   if first == last { first.label() } else { "{first.label()} to {last.label()}" }
 }
+
+// The first and the last of each unbroken run among these periods, which are in order.
+pub fn runs(periods: [Period]) -> List<(Period, Period)> {
+  var found = List<(Period, Period)>()
+  for it in periods {
+    if found.last()?.1.end() == it.start { found[found.size - 1].1 = it } else { found.push((it, it)) }
+  }
+
+  found
+}

@@ -1,6 +1,7 @@
 // What leaves the page: the series as CSV, and a note of the method to go with it.
 import csv
 import ./comparison { Alternative }
+import ./overlap { Method }
 import ./seam_notes
 import ./seams { links_without_seams, published_period, seams_of }
 import ./series { Series }
@@ -101,7 +102,7 @@ fn method_lines(series: Series, study: Study) -> List<Text> {
   var lines: List<Text> = [
     "The series is {series.interval.adjective}. Finer figures are averaged, with each month weighted equally.",
     "Where a figure was revised, the {if choices.vintage == :latest { "latest" } else { "first" }} edition is used.",
-    "Fragments are matched on the {choices.method.label.lower_ascii()}, and the {choices.keep.label.lower_ascii()} supplies a shared period, unless the other has more of its months.",
+    "Fragments are matched on {matched_on(series, choices.method)}, and the {choices.keep.label.lower_ascii()} supplies a shared period, unless the other has more of its months.",
   ]
   for piece in trend.pieces(series) {
     lines.push("For {piece.label()}, {wording.base_label(piece.base)}.")
@@ -114,6 +115,16 @@ fn method_lines(series: Series, study: Study) -> List<Text> {
   }
 
   lines
+}
+
+fn matched_on(series: Series, method: Method) -> Text {
+  (links, usual) = (series.joining.links, "the {method.label.lower_ascii()}")
+  if links.all(link => link.pick() is none) { return usual }
+  if links.any(link => link.basis is :overlap(_, none)) {
+    "{usual}, except where you chose the periods"
+  } else {
+    "the periods that you chose"
+  }
 }
 
 fn seam_lines(series: Series, study: Study) -> List<Text> {

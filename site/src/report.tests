@@ -1,7 +1,8 @@
+import ./pick { Pick }
 import ./series { Choices, Inputs, build }
 import ./sources { families_of, read_sources }
 import ./study { Details, Inflation }
-import ./helpers { at, figures_of, inputs_for }
+import ./helpers { at, figures_of, inputs_for, pick_of }
 
 fn small_study() -> (Series, Study) {
   var study = Study()
@@ -73,4 +74,27 @@ test "the note has the ten widest overlaps that weren't used, and counts the res
   expect lines[0] == "“First” with “R13”: 1 year, 1913, with a widest gap of 13.0%."
   expect lines[9..]
     == ["“First” with “R4”: 1 year, 1904, with a widest gap of 4.0%.", "There are 3 more."]
+}
+
+fn note_with(picks: [Pick]) -> Text {
+  var study = Study()
+  study.add(Details { name: "A", text: "2001 1\n2002 1\n2003 1\n2005 1\n2006 1\n2007 1" })
+  study.add(Details { name: "B", text: "2001 1\n2002 2\n2003 3\n2005 4\n2006 5\n2007 6\n2008 7" })
+  study.add(Details { name: "C", text: "2008 14" })
+  study.pick_periods(picks)
+  as_text("", method_note(build(inputs_for(study), Choices {}), study, none, []))
+}
+
+test "the note names just the periods used, and only joins those that run on" {
+  pick = Pick { ..pick_of(1, 2, ["2000", "2002", "2003", "2005", "2007"]), reason: "A strike" }
+  expect note_with([pick]).contains(
+    "“A” is multiplied by 3.7500 to match over 2002 to 2003, 2005 and 2007, which you chose. Across their 6 shared years, the two drift apart by up to 500.0%. Reason: A strike\n"
+  )
+}
+
+test "the note's method says where her own periods take its place" {
+  (first, second) = (pick_of(1, 2, ["2002"]), pick_of(2, 3, ["2008"]))
+  expect note_with([]).contains("matched on the whole overlap, and")
+  expect note_with([first]).contains("the whole overlap, except where you chose the periods, and")
+  expect note_with([first, second]).contains("matched on the periods that you chose, and")
 }

@@ -3,6 +3,7 @@ import ./bridge { Bridge }
 import ./links { Link }
 import ./overlap { Method, Shared }
 import ./period
+import ./pick { Pick }
 import ./point { Point }
 import ./seams { Seam, published_period }
 import ./series { Series }
@@ -64,7 +65,8 @@ fn explain_revision(seam: Seam, series: Series) -> Text {
 pub fn explain_link(link: Link, series: Series, study: Study) -> Text {
   scaling = "{quoted(link.earlier, series, study)} is multiplied by {wording.factor(link.factor)}"
   match link.basis {
-    :overlap(shared, _) => "{scaling} to match {explain_overlap(shared, study.choices.method)}"
+    :overlap(shared, none) => "{scaling} to match {explain_overlap(shared, study.choices.method)}"
+    :overlap(shared, some(pick)) => "{scaling} to match {explain_pick(shared, pick)}"
     :supplied(bridge) => {
       reason = if bridge.note.is_empty() { "" } else { " Source: {bridge.note}" }
       "{scaling}, on the supplied assumption that {assumption_of(bridge)}.{reason}"
@@ -74,19 +76,21 @@ pub fn explain_link(link: Link, series: Series, study: Study) -> Text {
 
 fn explain_overlap(shared: [Shared], method: Method) -> Text {
   used = method.periods_used(shared)
-  (first, last) = (used[0].period, used[used.size - 1].period)
-  noun = first.interval.noun
-  if shared.size == 1 {
-    return "in {first.label()}. That’s the only {noun} they share, so nothing checks it."
-  }
+  span = period.span_label(used[0].period, used[used.size - 1].period)
+  "{if used.size == 1 { "in" } else { "over" }} {span}. {explain_drift(shared)}"
+}
 
-  place = if used.size == 1 {
-    "in {first.label()}"
-  } else {
-    "over {period.span_label(first, last)}"
-  }
+fn explain_pick(shared: [Shared], pick: Pick) -> Text {
+  used = pick.periods_used(shared).map(it => it.period)
+  place = "{if used.size == 1 { "in" } else { "over" }} {wording.periods(used)}"
+  reason = if pick.reason.is_empty() { "" } else { " Reason: {pick.reason}" }
+  "{place}, which you chose. {explain_drift(shared)}{reason}"
+}
 
-  "{place}. Across their {shared.size} shared {noun}s, the two drift apart by up to {wording.percent(overlap.spread(shared))}."
+fn explain_drift(shared: [Shared]) -> Text {
+  noun = shared[0].period.interval.noun
+  if shared.size == 1 { return "That’s the only {noun} they share, so nothing checks it." }
+  "Across their {shared.size} shared {noun}s, the two drift apart by up to {wording.percent(overlap.spread(shared))}."
 }
 
 pub const unused_title: Str = "Overlaps that weren't used"

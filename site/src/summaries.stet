@@ -32,9 +32,11 @@ pub fn of_revisions(series: Series) -> Text {
 pub fn of_joins(series: Series) -> Text {
   links = series.joining.links
   overlaps = links.count(link => link.basis is :overlap(_, _))
+  picked = links.count(link => link.pick() is not none)
   pieces = Set.of(series.joining.groups).size
   sentences([
     if overlaps == 0 { "No fragments overlap." } else { "{counted(overlaps, "overlap")} used." },
+    if picked == 0 { "" } else { "{counted(picked, "overlap")} matched on your own periods." },
     if pieces > 1 { "The series is in {pieces} pieces, which nothing connects." } else { "" },
   ])
 }

@@ -38,6 +38,11 @@ pub fn listed_briefly(items: [Text]) -> Text {
   }
 }
 
+// Just these periods, which are in order, as in "2009 to 2011 and 2014".
+pub fn periods(named: [Period]) -> Text {
+  listed(period.runs(named).map(((first, last)) => period.span_label(first, last)))
+}
+
 // Which months an incomplete period lacks, as in "lacks Feb and Mar".
 pub fn lacking(point: Point) -> Text {
   months = point.missing_months().map(month => Text(month_names[month % 12].first_bytes(3)))

@@ -1,18 +1,28 @@
 // A close look at one seam: the strands on either side, where they've been scaled to.
 import ../links { Link }
 import ../overlap { Method, Shared }
+import ../period
 import ../seams { Seam }
 import ../series { Series }
 import ./axes { Timeline }
 import ./sketch { Line, sketch, spliced_traces }
 
-// The band is over the months that a link was matched on, or over a gap. All are percentages.
-pub data Closeup { lines: List<Line>, seam_at: F64, band_from: F64, band_to: F64 }
+pub data Band { from: F64, to: F64 }
+
+// The bands are over the months that a link was matched on, or over a gap. All are percentages.
+pub data Closeup { lines: List<Line>, seam_at: F64, bands: List<Band> }
 
 pub fn closeup(series: Series, seam: Seam, method: Method) -> Closeup {
-  var band = (seam.before.month + 1, seam.after.month), extent = band
-  if seam.kind is :linked(Link { basis: :overlap(shared, _), .. }) {
-    band = months_of(method.periods_used(shared))
+  var extent = (seam.before.month + 1, seam.after.month), bands: List<(Int, Int)> = [extent]
+  if seam.kind is :linked(Link { basis: :overlap(shared, pick), .. }) {
+    bands = if pick is some(hers) {
+      period
+        .runs(hers.periods_used(shared).map(it => it.period))
+        .map(((first, last)) => (Int(first.start), last.end()))
+    } else {
+      [months_of(method.periods_used(shared))]
+    }
+
     (from, to) = months_of(shared)
     extent = (min(from, extent.0), max(to, extent.1))
   }
@@ -26,8 +36,7 @@ pub fn closeup(series: Series, seam: Seam, method: Method) -> Closeup {
   Closeup {
     lines: sketch(traces, timeline),
     seam_at: timeline.x(seam.after.month),
-    band_from: timeline.x(band.0),
-    band_to: timeline.x(band.1),
+    bands: bands.map(((from, to)) => Band { from: timeline.x(from), to: timeline.x(to) }),
   }
 }
 

@@ -85,7 +85,9 @@ view Closeup(seam: Seam) {
   live close = closeup(workspace.series, seam, workspace.choices.method)
 
   <svg class="sketch" viewBox="0 0 100 100" preserveAspectRatio="none" aria-hidden="true">
-    <rect x={@close.band_from} width={@close.band_to - @close.band_from} height="100"/>
+    for index, band in @close.bands key index {
+      <rect x={band.from} width={band.to - band.from} height="100"/>
+    }
     <path class="seam-line" d="M{@close.seam_at} 0V100"/>
     for line in @close.lines key line.source {
       <path class="color-{workspace.color_of(line.source)}" d={line.path}/>
