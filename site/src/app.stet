@@ -5,6 +5,7 @@ import widgets/toasts
 import widgets/tooltips
 import ./views/bridge_editor { BridgeEditor }
 import ./views/fragment_list { FragmentList }
+import ./views/pick_editor { PickEditor }
 import ./views/result { Result }
 import ./views/steps { Steps }
 import ./views/top_bar { TopBar }
@@ -36,6 +37,7 @@ view Page() {
     </aside>
     <Result/>
     <BridgeEditor/>
+    <PickEditor/>
     <dialog.ConfirmDialog/>
     <toasts.ToastList/>
     <tooltips.Tooltips/>

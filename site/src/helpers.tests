@@ -37,5 +37,9 @@ pub fn inputs_of(texts: [Str]) -> Inputs {
 // What workspace.stet hands to `build`, apart from inflation.
 pub fn inputs_for(study: Study) -> Inputs {
   ticked = study.ticked()
-  Inputs { families: families_of(read_sources(ticked.fragments)), bridges: ticked.bridges, picks: ticked.picks }
+  Inputs {
+    families: families_of(read_sources(ticked.fragments)),
+    bridges: ticked.bridges,
+    picks: ticked.picks,
+  }
 }

@@ -110,7 +110,11 @@ pub fn span_label(first: Period, last: Period) -> Text {
 pub fn runs(periods: [Period]) -> List<(Period, Period)> {
   var found = List<(Period, Period)>()
   for it in periods {
-    if found.last()?.1.end() == it.start { found[found.size - 1].1 = it } else { found.push((it, it)) }
+    if found.last()?.1.end() == it.start {
+      found[found.size - 1].1 = it
+    } else {
+      found.push((it, it))
+    }
   }
 
   found

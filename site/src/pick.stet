@@ -12,19 +12,21 @@ pub data Pick { one: Int, other: Int, periods: List<Period>, reason: Text = "" }
 
 pub Pick is Json
 
-// The positions of its two strands, with the earlier first, if both are there.
-pub fn Pick.ends(self, strands: [Strand]) -> (Size, Size)? {
+pub fn Pick.ends(self, strands: [Strand]) -> (Size, Size)? { ends_among(@one, @other, strands) }
+
+// The positions of two fragments' strands, with the earlier first, if both are there.
+pub fn ends_among(one: Int, other: Int, strands: [Strand]) -> (Size, Size)? {
   claim (result is not none)
-    == (strands.any(it => it.includes(@one)) and strands.any(it => it.includes(@other)))
+    == (strands.any(it => it.includes(one)) and strands.any(it => it.includes(other)))
   claim if result is some((earlier, later)) {
     earlier <= later < strands.size
-      and ((strands[earlier].includes(@one) and strands[later].includes(@other))
-        or (strands[earlier].includes(@other) and strands[later].includes(@one)))
+      and ((strands[earlier].includes(one) and strands[later].includes(other))
+        or (strands[earlier].includes(other) and strands[later].includes(one)))
   }
 
-  one = try strands.find_where(strand => strand.includes(@one))
-  other = try strands.find_where(strand => strand.includes(@other))
-  (min(one, other), max(one, other))
+  a = try strands.find_where(strand => strand.includes(one))
+  b = try strands.find_where(strand => strand.includes(other))
+  (min(a, b), max(a, b))
 }
 
 pub fn Pick.earliest(self) -> Period {

@@ -37,6 +37,11 @@ pub fn strand_source(series: Series, strand: Size) -> Int {
     else panic("a strand has an edition")
 }
 
+pub fn pair_name(earlier: Size, later: Size, series: Series, study: Study) -> Text {
+  (first, second) = (strand_source(series, earlier), strand_source(series, later))
+  "“{study.name_of(first)}” with “{study.name_of(second)}”"
+}
+
 pub fn explain_seam(seam: Seam, series: Series, study: Study) -> Text {
   (before, after) = (seam.before, seam.after)
   match seam.kind {
@@ -89,8 +94,18 @@ fn explain_pick(shared: [Shared], pick: Pick) -> Text {
 
 fn explain_drift(shared: [Shared]) -> Text {
   noun = shared[0].period.interval.noun
-  if shared.size == 1 { return "That’s the only {noun} they share, so nothing checks it." }
+  if shared.size == 1 {
+    return "That’s the only {noun} they share, so nothing checks it."
+  }
+
   "Across their {shared.size} shared {noun}s, the two drift apart by up to {wording.percent(overlap.spread(shared))}."
+}
+
+// It's none if all of her periods are still shared.
+pub fn explain_lost_periods(shared: [Shared], pick: Pick) -> Text? {
+  lost = pick.periods.filter(it => not shared.any(kept => kept.period == it))
+  if lost.is_empty() { return none }
+  "{wording.periods(lost)} {if lost.size == 1 { "is" } else { "are" }} no longer shared."
 }
 
 pub const unused_title: Str = "Overlaps that weren't used"
@@ -108,8 +123,7 @@ pub fn unused_lines(unused: Unused, series: Series, study: Study) -> List<Text> 
 }
 
 fn explain_disagreement(found: Disagreement, series: Series, study: Study) -> Text {
-  earlier = study.name_of(strand_source(series, found.overlap.earlier))
-  later = study.name_of(strand_source(series, found.overlap.later))
+  names = pair_name(found.overlap.earlier, found.overlap.later, series, study)
   shared = found.overlap.shared
   (first, last) = (shared[0].period, shared[shared.size - 1].period)
   span = if shared.size == 1 {
@@ -118,7 +132,7 @@ fn explain_disagreement(found: Disagreement, series: Series, study: Study) -> Te
     "{shared.size} {first.interval.noun}s from {period.span_label(first, last)}"
   }
 
-  "“{earlier}” with “{later}”: {span}, with a widest gap of {wording.percent(found.gap)}."
+  "{names}: {span}, with a widest gap of {wording.percent(found.gap)}."
 }
 
 pub fn assumption_of(bridge: Bridge) -> Text {

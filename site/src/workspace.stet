@@ -5,6 +5,7 @@ import ./bridge { Bridge }
 import ./comparison { Alternative }
 import ./example { example_study }
 import ./paste { read_paste }
+import ./pick { Pick }
 import ./seams { seams_of }
 import ./series { Choices, Inputs, build }
 import ./sources { families_of, read_sources }
@@ -83,6 +84,13 @@ pub fn redo_change() {
 pub fn as_supplied(followed: Bridge) -> Bridge {
   @study.bridges[@ticked.bridges.find(followed) else panic("the series only follows her links")]
 }
+
+// Likewise, a pick that the series follows may have passed from an unticked fragment to another.
+pub fn as_picked(followed: Pick) -> Pick {
+  @study.picks[@ticked.picks.find(followed) else panic("the series only follows her picks")]
+}
+
+pub fn clear_pick(pick: Pick) { change(it => it.clear_pick(pick)) }
 
 pub fn name_of(id: Int) -> Text { @study.name_of(id) }
 

@@ -34,6 +34,11 @@ dialog h2 { font-size: 1.15rem; }
 .problems { display: grid; gap: 0.4rem; margin: 0; padding: 0; list-style: none; }
 .problems strong { color: var(--destructive); }
 
+.pick-dialog { width: min(42rem, 100vw - 1.5rem); max-width: none; overflow-wrap: anywhere; }
+.run-ticker select { width: auto; }
+.shared-periods { max-height: min(20rem, 40dvh); }
+.shared-periods label { display: flex; align-items: center; gap: 0.5rem; font-weight: 400; }
+
 @media (max-width: 40rem) {
   .paste-field { --code-min-height: 9rem; --code-max-height: 9rem; grid-template-columns: minmax(0, 1fr); }
   .preview { margin-top: 0; }

@@ -60,6 +60,7 @@
 .seam h3 small { color: var(--muted-foreground); font-size: inherit; font-weight: 400; }
 .seam p { margin: 0; font-size: 0.85rem; }
 .seam > button { align-self: start; }
+.seam > .row { margin-top: auto; }
 .handover { display: flex; flex-wrap: wrap; column-gap: 0.4rem; }
 .handover .source { margin: 0; }
 
@@ -70,6 +71,7 @@
 
 .unused-overlaps { max-width: 52rem; margin-top: 1rem; overflow-wrap: anywhere; }
 .unused-overlaps :is(h3, p, ul) { margin: 0 0 0.25rem; }
+.unused-overlaps li > span { margin-inline-end: 0.6rem; }
 
 /* Pins take two rows where there's little room, so that close ones don't cover each other. */
 @media (max-width: 40rem) {

@@ -16,8 +16,7 @@ pub fn closeup(series: Series, seam: Seam, method: Method) -> Closeup {
   var extent = (seam.before.month + 1, seam.after.month), bands: List<(Int, Int)> = [extent]
   if seam.kind is :linked(Link { basis: :overlap(shared, pick), .. }) {
     bands = if pick is some(hers) {
-      period
-        .runs(hers.periods_used(shared).map(it => it.period))
+      period.runs(hers.periods_used(shared).map(it => it.period))
         .map(((first, last)) => (Int(first.start), last.end()))
     } else {
       [months_of(method.periods_used(shared))]

@@ -1,6 +1,6 @@
 // Steps for page tests, in which figures are written as in "2019Q1 100, 2019Q2 101.5".
 import csv
-import test_tabs { BrowserTab, css, open_tab }
+import test_tabs { BrowserTab, css, open_tab, role }
 
 pub fn open_empty_study() -> BrowserTab {
   tab = open_tab("/")
@@ -25,4 +25,37 @@ pub fn downloaded(tab: BrowserTab, columns: [Str]) -> List<Text> {
   rows = csv.rows(file.text().replace("\u{feff}", ""), ',')
   positions = columns.map(name => rows[0].find(name) else panic("no column is headed {name}"))
   rows[1..].map(row => positions.map(position => row[position]).join("|"))
+}
+
+pub fn copied_note(tab: BrowserTab) -> Text {
+  tab.click(role(:tab, "Method note"))
+  tab.click("Copy the note")
+  tab.click(role(:tab, "Seams"))
+  tab.copied() else ""
+}
+
+// `button` is where "Choose periods" is.
+pub fn choose_periods(tab: BrowserTab, button: Str, periods: [Str], reason: Str = "") {
+  tab.click(css("{button} button", text: "Choose periods"))
+  tab.click("Untick all")
+  for it in periods { tab.click(role(:checkbox, it)) }
+  tab.type("Reason", reason)
+  tab.click("Match on these")
+}
+
+pub const yearly_a: Str = "2008 100, 2009 100, 2010 100, 2011 200"
+pub const yearly_b: Str = "2009 50, 2010 90, 2011 130, 2012 135, 2013 135"
+
+pub fn open_two_reports() -> BrowserTab {
+  tab = open_empty_study()
+  add_fragment(tab, "A", yearly_a)
+  add_fragment(tab, "B", yearly_b)
+  tab
+}
+
+// The same, matched on 2009 and 2011.
+pub fn open_strike_study() -> BrowserTab {
+  tab = open_two_reports()
+  choose_periods(tab, "#seam-1", ["2009", "2011"], reason: "Strike in 2010")
+  tab
 }

@@ -1,11 +1,13 @@
 // A card for each seam, with a close look at the two sides and what was done to join them.
 import ../chart/closeup { closeup }
 import ../links { Link }
+import ../overlap { shared_periods }
 import ../seam_notes
 import ../seams { Seam, links_without_seams, published_period }
 import ../unused { unused_overlaps }
 import ../workspace
 import ./bridge_editor { change_link, supply_link }
+import ./pick_editor { ChoosePeriods }
 import ./source_name { SourceName }
 
 pub view SeamList() {
@@ -33,7 +35,12 @@ pub view SeamList() {
       <ul>
         for index, line in seam_notes.unused_lines(@unused, workspace.series, workspace.study)
             key index {
-          <li>{line}</li>
+          <li>
+            <span>{line}</span>
+            if @unused.shown.get(index) is some(it) {
+              <ChoosePeriods earlier={it.overlap.earlier} later={it.overlap.later}/>
+            }
+          </li>
         }
       </ul>
     </section>
@@ -60,6 +67,13 @@ view SeamCard(seam: Seam) {
       <button class="small" on.click={change_link(workspace.as_supplied(bridge))}>
         "Change the link"
       </button>
+    } else if seam.kind is :linked(link) {
+      <OwnPeriods link={link}/>
+    } else if seam.kind is :indirect {
+      (a, b) = (seam.before.strand, seam.after.strand)
+      if not shared_periods(series.strands[a], series.strands[b]).is_empty() {
+        <ChoosePeriods earlier={min(a, b)} later={max(a, b)}/>
+      }
     }
   </li>
 }
@@ -74,7 +88,29 @@ view LinkCard(link: Link) {
       to={seam_notes.strand_source(series, link.later)}
     />
     <p class="explanation">{seam_notes.explain_link(link, series, workspace.study)}</p>
+    <OwnPeriods link={link}/>
   </li>
+}
+
+view OwnPeriods(link: Link) {
+  :overlap(shared, pick) = link.basis else return
+  names = seam_notes.pair_name(link.earlier, link.later, workspace.series, workspace.study)
+
+  if pick is some(hers) and seam_notes.explain_lost_periods(shared, hers) is some(lost) {
+    <p class="warning">{lost}</p>
+  }
+  <div class="row">
+    <ChoosePeriods earlier={link.earlier} later={link.later}/>
+    if pick is some(hers) {
+      <button
+        class="ghost small"
+        aria-label="Clear the choice at {names}"
+        on.click={workspace.clear_pick(workspace.as_picked(hers))}
+      >
+        "Clear the choice"
+      </button>
+    }
+  </div>
 }
 
 view Handover(from: Int, to: Int) {

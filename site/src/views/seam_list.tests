@@ -1,5 +1,5 @@
 import test_tabs { BrowserTab, css, open_tab, role }
-import ./helpers { add_fragment, downloaded, headline_of, open_empty_study }
+import ./helpers { add_fragment, copied_note, downloaded, headline_of, open_empty_study }
 
 with test_tabs
 
@@ -61,14 +61,7 @@ fn three_reports(middle_of_a: Int, end_of_b: Int) -> BrowserTab {
   tab
 }
 
-fn unused(tab: BrowserTab) -> List<Text> { tab.texts(css(".unused-overlaps li")) }
-
-fn copied_note(tab: BrowserTab) -> Text {
-  tab.click(role(:tab, "Method note"))
-  tab.click("Copy the note")
-  tab.click(role(:tab, "Seams"))
-  tab.copied() else ""
-}
+fn unused(tab: BrowserTab) -> List<Text> { tab.texts(css(".unused-overlaps li > span")) }
 
 test "an overlap that set no factor is listed, here and in the method note, and changes no value" {
   tab = three_reports(110, 100)

@@ -43,7 +43,7 @@ fn measure(from: Period, to: Period) {
   workspace.change(study => study.stretch = Stretch { from: from.start, to: end.last_month() })
 }
 
-view PeriodSelect(periods: [Period], chosen: Period, on.pick: Period, ...select) {
+pub view PeriodSelect(periods: [Period], chosen: Period, on.pick: Period, ...select) {
   <select
     value={chosen.code()}
     on.change={if periods.first_where(it => it.code() == value) is some(period) { on.pick(period) }}
