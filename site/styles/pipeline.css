@@ -61,5 +61,5 @@
 .step > label select { width: 70%; }
 .step > button { justify-self: start; }
 
-.bridge { display: flex; align-items: start; font-size: 0.82rem; }
-.bridge > div { flex: 1; min-width: 0; overflow-wrap: anywhere; }
+.bridge, .idle-pick { display: flex; align-items: start; font-size: 0.82rem; }
+:is(.bridge, .idle-pick) > div { flex: 1; min-width: 0; overflow-wrap: anywhere; }

@@ -34,6 +34,12 @@ pub fn copied_note(tab: BrowserTab) -> Text {
   tab.copied() else ""
 }
 
+pub fn edit_fragment(tab: BrowserTab, name: Str, figures: Str) {
+  tab.click("Edit {name}")
+  tab.type("Figures", figures.replace(", ", "\n"))
+  tab.click("Save changes")
+}
+
 // `button` is where "Choose periods" is.
 pub fn choose_periods(tab: BrowserTab, button: Str, periods: [Str], reason: Str = "") {
   tab.click(css("{button} button", text: "Choose periods"))

@@ -8,6 +8,7 @@ import ../summaries
 import ../wording
 import ../workspace { choose }
 import ./bridge_list { BridgeList }
+import ./idle_list { IdleList }
 import ./inflation_editor { InflationEditor }
 
 pub view Steps() {
@@ -83,6 +84,7 @@ view JoinStep() {
       </select>
     </label>
     <p>{summaries.of_joins(workspace.series)}</p>
+    <IdleList/>
     <BridgeList/>
   </Step>
 }
