@@ -105,6 +105,27 @@ pub fn Method.factor(self, overlap: [Shared]) -> Ratio {
   Ratio(periods.sum(shared => shared.later), periods.sum(shared => shared.earlier))
 }
 
+// Whether this period alone would give a lower factor than the other.
+pub fn Shared.is_below(self, other: Shared) -> Bool {
+  claim result == (@later * other.earlier < other.later * @earlier)
+
+  i128(@later) * other.earlier < i128(other.later) * @earlier
+}
+
+// The positions of the periods that would give the lowest and the highest factor alone. Of several
+// that tie, it's the earliest.
+pub fn extremes(overlap: [Shared]) -> (Size, Size) {
+  require not overlap.is_empty()
+
+  var low: Size = 0, high: Size = 0
+  for at, shared in overlap {
+    if shared.is_below(overlap[low]) { low = at }
+    if overlap[high].is_below(shared) { high = at }
+  }
+
+  (low, high)
+}
+
 // How far apart the highest and the lowest of the periods' own factors are, as a fraction. It's 0
 // if the two strands move together, and then the method makes no difference.
 pub fn spread(overlap: [Shared]) -> F64 {

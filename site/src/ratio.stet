@@ -63,6 +63,12 @@ pub fn Ratio.plus(self, other: Ratio) -> Ratio {
   }
 }
 
+pub fn Ratio.is_below(self, other: Ratio) -> Bool {
+  claim result == (@top.value() * other.bottom.value() < other.top.value() * @bottom.value())
+
+  @top.mul(other.bottom).compare(other.top.mul(@bottom)) < 0
+}
+
 // The same number, in its lowest terms.
 pub fn Ratio.reduced(self) -> Ratio {
   claim result.is_fraction(@top.value(), @bottom.value())
