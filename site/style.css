@@ -108,6 +108,11 @@
 
 .details, .panel { display: grid; grid-template-columns: minmax(0, 1fr); gap: 0.9rem; padding: 0; }
 .alternatives tr:has(.yours) { --row-background: var(--selected); }
+.leeway { display: grid; grid-template-columns: minmax(0, 1fr); gap: 0.4rem; margin-top: 0.6rem; }
+.leeway > :is(h3, p) { margin: 0; }
+.leeway tbody tr:last-child { font-weight: 650; }
+.leeway .total { display: inline-flex; align-items: center; gap: 0.6rem; font-variant-numeric: tabular-nums; }
+.leeway .total > span { min-width: 9.5rem; }
 .method-note { max-width: 52rem; overflow-wrap: anywhere; }
 .method-note button { float: inline-end; margin: 0 0 0.5rem 1rem; }
 .method-note h3 { margin: 1rem 0 0.25rem; }

@@ -1,6 +1,8 @@
 // What leaves the page: the series as CSV, and a note of the method to go with it.
 import csv
 import ./comparison { Alternative }
+import ./leeway { overlap_by_overlap }
+import ./leeway_notes
 import ./overlap { Method }
 import ./seam_notes
 import ./seams { links_without_seams, published_period, seams_of }
@@ -46,12 +48,15 @@ pub fn method_note(
   measured: Trend?,
   alternatives: [Alternative],
 ) -> List<Section> {
-  result: List<Text> = if measured is some(found) {
-    [
-      "{summaries.subject(series)} {summaries.movement(found)} {summaries.stretch(found)}. {summaries.pace(found, alternatives)}",
-    ]
-  } else {
-    []
+  var result = List<Text>(), by_overlap = List<Text>()
+  if measured is some(found) {
+    result.push(
+      "{summaries.subject(series)} {summaries.movement(found)} {summaries.stretch(found)}. {summaries.pace(found, alternatives)}"
+    )
+    if overlap_by_overlap(series, found) is some(table) {
+      result.push(leeway_notes.summary(table))
+      by_overlap = leeway_notes.note_lines(table, series, study)
+    }
   }
 
   [
@@ -63,6 +68,7 @@ pub fn method_note(
       title: seam_notes.unused_title,
       lines: seam_notes.unused_lines(unused_overlaps(series), series, study),
     },
+    Section { title: leeway_notes.title, lines: by_overlap },
     Section {
       title: "Incomplete periods",
       lines: series.points

@@ -98,3 +98,21 @@ test "the note's method says where her own periods take its place" {
   expect note_with([first]).contains("the whole overlap, except where you chose the periods, and")
   expect note_with([first, second]).contains("matched on the periods that you chose, and")
 }
+
+test "the note has the ten widest overlaps, a count of the rest, and all of them together" {
+  var study = Study()
+  for at in 0..=12 {
+    year = 2000 + 2 * at
+    text = "{year} 100\n{year + 1} {100 + at}\n{year + 2} 100\n{year + 3} 100"
+    study.add(Details { name: "R{at}", text })
+  }
+
+  series = build(inputs_for(study), Choices {})
+  sections = method_note(series, study, trend.headline(series, none), [])
+  lines = sections.first_where(it => it.title == "Overlap by overlap")?.lines else []
+  expect lines[0] == "“R11” with “R12”: from −35.4% (2025) to −27.7% (2024)."
+  expect lines[10..] == [
+    "There are 2 more. “All together” takes in every one.",
+    "All together: from −52.7% to 0.0%.",
+  ]
+}

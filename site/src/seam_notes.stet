@@ -113,12 +113,7 @@ pub const unused_title: Str = "Overlaps that weren't used"
 // A line for each overlap that's shown, and one for how many aren't.
 pub fn unused_lines(unused: Unused, series: Series, study: Study) -> List<Text> {
   var lines = unused.shown.map(it => explain_disagreement(it, series, study))
-  if unused.more > 0 {
-    lines.push(
-      "There {if unused.more == 1 { "is" } else { "are" }} {unused.more.with_commas()} more."
-    )
-  }
-
+  if unused.more > 0 { lines.push(wording.more(unused.more)) }
   lines
 }
 

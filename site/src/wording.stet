@@ -49,6 +49,11 @@ pub fn lacking(point: Point) -> Text {
   if months.size > 3 { "only {point.parts.size} of 12 months" } else { "lacks {listed(months)}" }
 }
 
+// What ends a list that's cut short.
+pub fn more(count: Int) -> Text {
+  "There {if count == 1 { "is" } else { "are" }} {count.with_commas()} more."
+}
+
 pub fn base_label(base: Period) -> Text { "{base.label()} = 100" }
 
 pub fn capitalized(word: Str) -> Text {

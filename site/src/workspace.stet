@@ -4,6 +4,7 @@ import extra/undo
 import ./bridge { Bridge }
 import ./comparison { Alternative }
 import ./example { example_study }
+import ./leeway { overlap_by_overlap }
 import ./paste { read_paste }
 import ./pick { Pick }
 import ./seams { seams_of }
@@ -53,6 +54,8 @@ pub live alternatives = if @measured is some(chosen) {
   []
 }
 
+pub live leeway = if @measured is some(chosen) { overlap_by_overlap(@series, chosen) } else { none }
+
 // Makes a change that Undo can take back.
 pub fn change(make_change: pure fn(edit Study)) {
   before = copy @study
@@ -89,6 +92,8 @@ pub fn as_supplied(followed: Bridge) -> Bridge {
 pub fn as_picked(followed: Pick) -> Pick {
   @study.picks[@ticked.picks.find(followed) else panic("the series only follows her picks")]
 }
+
+pub fn pick_periods(picks: [Pick]) { change(it => it.pick_periods(picks)) }
 
 pub fn clear_pick(pick: Pick) { change(it => it.clear_pick(pick)) }
 

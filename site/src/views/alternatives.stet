@@ -7,6 +7,7 @@ import ../trend { Trend }
 import ../wording
 import ../workspace
 import ./chart { Ticks, Years }
+import ./leeway_table { LeewayTable }
 
 pub data Row {
   position: Int,
@@ -40,6 +41,7 @@ pub view Alternatives() {
       "There’s nothing to compare. That takes a trend with an overlap or a revision behind it."
     </p>
   }
+  if workspace.leeway is some(found) { <LeewayTable found={found}/> }
 }
 
 view Comparison(alternatives: [Alternative], chosen: Trend) {
@@ -61,6 +63,9 @@ view Comparison(alternatives: [Alternative], chosen: Trend) {
   <figure class="chart drift">
     <figcaption class="muted">
       "Each line is another way to join the same fragments, and shows how far above or below your series it runs from {chosen.from.label()} to {chosen.to.label()}. Point at a row to find its line."
+      if workspace.series.joining.links.any(link => link.pick() is not none) {
+        " Every row keeps the periods that you chose, and “Match on” only applies to other overlaps."
+      }
     </figcaption>
     <div class="plot">
       <Ticks ticks={@drawn.ticks} strong="0%"/>

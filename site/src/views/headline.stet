@@ -1,4 +1,5 @@
 // The answer in one sentence: how far prices moved.
+import ../leeway_notes
 import ../summaries
 import ../workspace
 
@@ -11,6 +12,7 @@ pub view Headline() {
         " {summaries.stretch(measured)}"
       </h2>
       <p>{summaries.pace(measured, workspace.alternatives)}</p>
+      if workspace.leeway is some(found) { <p>{leeway_notes.summary(found)}</p> }
     } else {
       <h2>"There’s no trend to measure yet"</h2>
       <p>

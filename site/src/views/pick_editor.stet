@@ -61,7 +61,7 @@ view PickForm(one: Int, other: Int, start: Entries, on.close) {
     @was_refused = true
     if @used.is_empty() { return }
     pick = Pick { one, other, periods: @used.map(it => it.period), reason: @entries.reason.trim() }
-    workspace.change(study => study.pick_periods([pick]))
+    workspace.pick_periods([pick])
     on.close()
   }
 
