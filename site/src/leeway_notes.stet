@@ -19,7 +19,8 @@ pub fn lines_of(found: Leeway, series: Series, study: Study) -> List<Line> {
 }
 
 pub fn note_lines(found: Leeway, series: Series, study: Study) -> List<Text> {
-  var lines = lines_of(found, series, study).map(it => "{it.name}: from {it.lowest} to {it.highest}.")
+  var lines =
+    lines_of(found, series, study).map(it => "{it.name}: from {it.lowest} to {it.highest}.")
   if found.more > 0 { lines.insert(found.shown.size, rest(found)) }
   lines
 }

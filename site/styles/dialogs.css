@@ -34,9 +34,12 @@ dialog h2 { font-size: 1.15rem; }
 .problems { display: grid; gap: 0.4rem; margin: 0; padding: 0; list-style: none; }
 .problems strong { color: var(--destructive); }
 
-.pick-dialog { width: min(42rem, 100vw - 1.5rem); max-width: none; overflow-wrap: anywhere; }
+.pick-dialog { width: min(36rem, 100vw - 1.5rem); max-width: none; overflow-wrap: anywhere; }
+.pick-dialog p { margin: 0; }
 .run-ticker select { width: auto; }
-.shared-periods { max-height: min(20rem, 40dvh); }
+.shared-periods { max-height: min(22.3rem, 42dvh); }
+.shared-periods table { min-width: 0; }
+.shared-periods :is(th, td):not(:first-child) { padding-inline-start: 0; }
 .shared-periods label { display: flex; align-items: center; gap: 0.5rem; font-weight: 400; }
 
 @media (max-width: 40rem) {

@@ -78,14 +78,11 @@ view PickForm(one: Int, other: Int, start: Entries, on.close) {
       earlier = workspace.name_of(workspace.series.strands[overlap.earlier].id)
       later = workspace.name_of(workspace.series.strands[overlap.later].id)
 
-      <p>"Tick the periods over which “{earlier}” should be made to agree with “{later}”."</p>
+      <p>
+        "Tick the periods over which the earlier fragment, “{earlier}”, should agree with the later, “{later}”. Beside each period are their published averages, and the factor that it would give alone."
+      </p>
       <RunTicker periods={overlap.shared.map(it => it.period)} ticked={edit @entries.ticked}/>
-      <PeriodTable
-        earlier={earlier}
-        later={later}
-        shared={overlap.shared}
-        ticked={edit @entries.ticked}
-      />
+      <PeriodTable shared={overlap.shared} ticked={edit @entries.ticked}/>
       <p class="muted" role="status">
         if @used.is_empty() {
           "None is ticked."
@@ -122,39 +119,35 @@ view RunTicker(periods: [Period], edit ticked: Set<Period>) {
   </div>
 }
 
-// The fields are what the table sorts by.
-pub data Row { position: Int, earlier: Int, later: Int, factor: F64 }
+pub data Row { position: Int, period: Text, earlier: Text, later: Text, factor: Text }
 pub Row is fields.Fields
 
-fn average(total: Int, within: Period) -> Text {
-  Ratio(total, within.interval.months * level_unit).to_fixed(2)
+fn row_for(position: Int, shared: Shared) -> Row {
+  unit = shared.period.interval.months * level_unit
+  Row {
+    position,
+    period: shared.period.label(),
+    earlier: Ratio(shared.earlier, unit).to_fixed(2),
+    later: Ratio(shared.later, unit).to_fixed(2),
+    factor: wording.factor(shared.ratio()),
+  }
 }
 
-view PeriodTable(earlier: Str, later: Str, shared: [Shared], edit ticked: Set<Period>) {
-  live rows = List.filled_by(shared.size, position => {
-    it = shared[position]
-    Row { position, earlier: it.earlier, later: it.later, factor: it.ratio().to_float() }
-  })
-
+view PeriodTable(shared: [Shared], edit ticked: Set<Period>) {
+  live rows = List.filled_by(shared.size, position => row_for(position, shared[position]))
   live columns = [
-    data_table.column("position", "Period", cell_class: "period"),
-    data_table.column("earlier", earlier),
-    data_table.column("later", later),
-    data_table.column("factor", "Factor alone"),
+    data_table.column("period", "Period", sortable: false, width: 112),
+    data_table.column("earlier", "Earlier", sortable: false, numeric: true),
+    data_table.column("later", "Later", sortable: false, numeric: true),
+    data_table.column("factor", "Factor", sortable: false, numeric: true),
   ]
-  live table = data_table.table(
-    @rows,
-    row => "{row.position}",
-    @columns,
-    default_sort: "position",
-    is_paged: false,
-  )
+  live table = data_table.table(@rows, row => row.period, @columns, is_paged: false)
 
   <data_table.Table table={@table} label="Shared periods" class="shared-periods" cards={false}>
     view cell(row, field) {
       it = shared.get(row.position) else return
       match field {
-        "position" => <label>
+        "period" => <label>
           <input
             type="checkbox"
             checked={@ticked.has(it.period)}
@@ -162,11 +155,9 @@ view PeriodTable(earlier: Str, later: Str, shared: [Shared], edit ticked: Set<Pe
               if checked { @ticked.add(it.period) } else { @ticked.swap_remove(it.period) }
             }
           />
-          "{it.period.label()}"
+          "{row.period}"
         </label>
-        "earlier" => "{average(it.earlier, it.period)}"
-        "later" => "{average(it.later, it.period)}"
-        else => "{wording.factor(it.ratio())}"
+        else => "{@table.cell_text(row, field)}"
       }
     }
   </data_table.Table>

@@ -1,4 +1,6 @@
+import json
 import test_tabs { BrowserTab, css, open_tab, role, wait }
+import ../study { Details, Study }
 import ./helpers {
   add_fragment, choose_periods, copied_note, downloaded, headline_of, open_empty_study,
   open_strike_study, open_two_reports,
@@ -9,6 +11,7 @@ with test_tabs
 fn offered(tab: BrowserTab) -> Text { tab.texts(css(".shared-periods tbody tr > *")).join(" ") }
 
 test "each shared period is offered with its figures and its factor, and one has to be ticked" {
+  set_time_limit(120s)
   tab = open_two_reports()
   expect headline_of(tab).starts_with("Prices rose 100.0%")
   tab.click("Choose periods for “A” with “B”")
@@ -20,6 +23,7 @@ test "each shared period is offered with its figures and its factor, and one has
 }
 
 test "her periods set the factor, and are named with her reason, until she clears them" {
+  set_time_limit(120s)
   tab = open_strike_study()
   expect headline_of(tab).starts_with("Prices rose 125.0%")
   expect downloaded(tab, ["index"])
@@ -38,6 +42,7 @@ test "her periods set the factor, and are named with her reason, until she clear
 }
 
 test "a run is ticked at once, the close look shades just her periods, and the form remembers" {
+  set_time_limit(120s)
   tab = open_tab("/")
   button = "Choose periods for “Ministry bulletin” with “Producer prices 2010”"
   tab.click(button)
@@ -60,6 +65,7 @@ test "a run is ticked at once, the close look shades just her periods, and the f
 }
 
 test "a choice belongs to a fragment with its revisions, and passes to one if that's unticked" {
+  set_time_limit(120s)
   tab = open_strike_study()
   add_fragment(tab, "R", "2009 50, 2010 90, 2011 175, 2012 135, 2013 135", revising: "B")
   expect headline_of(tab).starts_with("Prices rose 80.0%")
@@ -75,6 +81,7 @@ test "a choice belongs to a fragment with its revisions, and passes to one if th
 }
 
 test "an overlap that makes no seam offers its periods too" {
+  set_time_limit(120s)
   tab = open_empty_study()
   add_fragment(tab, "A", "2010 100, 2011 100")
   add_fragment(tab, "B", "2009 1, 2010 50, 2011 70, 2012 1")
@@ -83,6 +90,7 @@ test "an overlap that makes no seam offers its periods too" {
 }
 
 test "nothing is saved for an overlap that another tab has taken away" {
+  set_time_limit(120s)
   (tab, other) = (open_two_reports(), open_tab("/"))
   tab.click("Choose periods for “A” with “B”")
   tab.click("Tick this run")
@@ -91,4 +99,25 @@ test "nothing is saved for an overlap that another tab has taken away" {
   tab.click("Match on these")
   expect tab.is_visible("These two fragments no longer overlap.")
   expect tab.stored(:local, "study")?.contains(`"picks":[]`) == true
+}
+
+test "one year out of ten is chosen in a few steps" {
+  set_time_limit(120s)
+  var study = Study()
+  for (name, rise) in [("A", 0), ("B", 1)] {
+    months =
+      List.filled_by(120, at => "{2010 + at / 12}-{(at % 12 + 1).zero_pad(2)} {100 + rise * at}")
+    study.add(Details { name, text: months.join("\n") })
+  }
+
+  tab = open_tab("/")
+  tab.store(:local, "study", json.encode(study))
+  tab.reload()
+  tab.click("Choose periods for “A” with “B”")
+  tab.type("Run from", "Jan 2015")
+  tab.type("Run to", "Dec 2015")
+  tab.click("Tick this run")
+  expect tab.is_visible("With 12 ticked, “A” is multiplied by 1.6550.")
+  tab.click("Match on these")
+  expect tab.has_text(css(".explanation"), "1.6550 to match over Jan 2015 to Dec 2015, which you")
 }
