@@ -9,6 +9,7 @@ import ./helpers { inputs_for }
 import ./overlap { Method }
 import ./paste { read_paste }
 import ./period { Interval, Period }
+import ./pick { Pick }
 import ./report { series_csv }
 import ./series { Choices, Inputs, build }
 import ./splice { Keep }
@@ -20,7 +21,14 @@ import ./unused { unused_overlaps }
 // `levels` has each month, so a quarter's figure is there three times. A higher `age` is newer.
 data Printing { name: Text, age: Int, levels: Map<Int, Int> }
 data Report { id: Int, step: Int, printings: List<Printing> }
-data Market { reports: List<Report>, bridges: List<Bridge>, prices: Map<Int, Int>, price_step: Int }
+
+data Market {
+  reports: List<Report>,
+  bridges: List<Bridge>,
+  picks: List<Pick>,
+  prices: Map<Int, Int>,
+  price_step: Int,
+}
 
 // A report once its revisions have been chosen among. `scaled_to` has those that it was matched to.
 data Line {
@@ -73,6 +81,17 @@ fn overlap_factor(a: Line, b: Line, method: Method) -> F64? {
   used.sum(month => b.figures[month].1) / used.sum(month => a.figures[month].1)
 }
 
+fn picked_factor(a: Line, b: Line, picked: Pick) -> F64? {
+  step = max(a.step, b.step)
+  used = shared_months(a, b).filter(
+    month => picked.periods.any(
+      it => it.interval.months == step and it.start == month - month % step
+    )
+  )
+  if used.is_empty() { return none }
+  used.sum(month => b.figures[month].1) / used.sum(month => a.figures[month].1)
+}
+
 fn bridge_factor(a: Line, b: Line, bridge: Bridge) -> F64? {
   match bridge.jump {
     :same_base => 1.0
@@ -98,6 +117,14 @@ fn joined(market: Market, choices: Choices) -> List<Line> {
   var lines = market.reports
     .map(report => line_of(report, choices.vintage))
     .sorted_by(it => (it.figures.keys().max() else 0, it.figures.keys().min() else 0, it.id))
+  for picked in market.picks {
+    one = lines.find_where(it => it.id == picked.one) else continue
+    other = lines.find_where(it => it.id == picked.other) else continue
+    (a, b) = (min(one, other), max(one, other))
+    factor = picked_factor(lines[a], lines[b], picked)
+    connect(edit lines, a, b, factor)
+  }
+
   for distance in 1..lines.size {
     for a in 0..lines.size - distance {
       factor = overlap_factor(lines[a], lines[a + distance], choices.method)
@@ -310,10 +337,21 @@ fn draw_market(edit rng: Rng, edit study: Study) -> Market {
     study.link(Bridge { earlier: a.id, from, later: b.id, to, jump, note: "" })
   }
 
+  var picks = List<Pick>()
+  for _ in 0..rng.below(3) * reports.size {
+    (a, b) = (pick(edit rng, reports), pick(edit rng, reports))
+    periods = List.filled_by(1 + rng.below(6), _ => { draw_period(edit rng, a) })
+    picked = Pick { one: a.id, other: b.id, periods }
+    study.pick_periods([picked])
+    picks.retain(it => [it.one, it.other].sorted() != [a.id, b.id].sorted())
+    picks.insert(0, picked)
+  }
+
   (price_step, start) = (pick(edit rng, [1, 1, 3]), 2000 * 12 + rng.below(12))
   Market {
     reports,
     bridges: study.bridges,
+    picks,
     prices: draw_levels(edit rng, start, price_step, 80),
     price_step,
   }

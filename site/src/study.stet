@@ -254,20 +254,22 @@ pub fn Study.unlink(edit self, bridge: Bridge) {
   @bridges.retain(other => other != bridge)
 }
 
-// These become her most recent picks, and replace any that their overlaps had. One of those may
+// These become her most recent picks, and replace any that their overlaps had. Any of them may
 // name an unticked fragment, whose revision stands in for it.
 pub fn Study.pick_periods(edit self, picks: [Pick]) {
   claim @picks.size >= picks.size and @picks[..picks.size] == picks
   claim identical(self, Study { ..old self, picks: @picks })
 
+  @picks = picks.list() + @picks
   ticked = @ticked()
-  replaced = Set.of(picks.map(pick => ticked.families_of(pick)))
-  var kept = List<Pick>()
-  for at, pick in @picks {
-    if not replaced.has(ticked.families_of(ticked.picks[at])) { kept.push(pick) }
+  overlaps = ticked.picks.map(pick => ticked.families_of(pick))
+  replaced = Set.of(overlaps[..picks.size])
+  var kept = picks.list()
+  for at in picks.size..@picks.size {
+    if not replaced.has(overlaps[at]) { kept.push(@picks[at]) }
   }
 
-  @picks = picks.list() + kept
+  @picks = kept
 }
 
 fn Study.families_of(self, pick: Pick) -> (Int, Int) {

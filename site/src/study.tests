@@ -104,8 +104,9 @@ test "a new pick comes first, and replaces just those that its overlap had" {
   study.add(Details { name: "Another", text: "2005 1" })
   study.pick_periods([pick_of(4, 5, ["2005"]), pick_of(1, 4, ["2001"])])
   study.set_used(1, each(true, false))
-  study.pick_periods([pick_of(4, 3, ["2002"])])
-  expect study.picks == [pick_of(4, 3, ["2002"]), pick_of(4, 5, ["2005"])]
+  edition = each(1, 3)
+  study.pick_periods([pick_of(4, edition, ["2002"])])
+  expect study.picks == [pick_of(4, edition, ["2002"]), pick_of(4, 5, ["2005"])]
 }
 
 test "separated revisions each keep a pick of their own" {
