@@ -36,9 +36,10 @@ pub fn overlap_by_overlap(series: Series, measured: Trend) -> Leeway? {
     .sorted_by(it => (it.earlier, it.later))
   if spans.is_empty() { return none }
 
-  // Picks that are saved together keep this order, in which a chain is the quickest to join.
   lowest = outcome(spans.map(it => it.lowest), response, measured)
   highest = outcome(spans.map(it => it.highest), response, measured)
+
+  // The sort is stable, so equal rows stay in the order of their strands.
   spans.sort_with((a, b) => a.is_wider_than(b))
   shown = spans.first_items(most_shown).map(it => Row {
     earlier: it.earlier,

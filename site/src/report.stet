@@ -1,7 +1,7 @@
 // What leaves the page: the series as CSV, and a note of the method to go with it.
 import csv
 import ./comparison { Alternative }
-import ./leeway { overlap_by_overlap }
+import ./leeway { Leeway }
 import ./leeway_notes
 import ./overlap { Method }
 import ./seam_notes
@@ -47,16 +47,18 @@ pub fn method_note(
   study: Study,
   measured: Trend?,
   alternatives: [Alternative],
+  worth: Leeway?,
 ) -> List<Section> {
   var result = List<Text>(), by_overlap = List<Text>()
   if measured is some(found) {
     result.push(
       "{summaries.subject(series)} {summaries.movement(found)} {summaries.stretch(found)}. {summaries.pace(found, alternatives)}"
     )
-    if overlap_by_overlap(series, found) is some(table) {
-      result.push(leeway_notes.summary(table))
-      by_overlap = leeway_notes.note_lines(table, series, study)
-    }
+  }
+
+  if worth is some(table) {
+    result.push(leeway_notes.summary(table))
+    by_overlap = leeway_notes.note_lines(table, series, study)
   }
 
   [

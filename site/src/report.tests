@@ -35,7 +35,7 @@ test "the CSV has each period once, with its sources, its piece and any seam" {
 
 test "the note has what someone would need to make the series again" {
   (series, study) = small_study()
-  lines = as_text("Cement", method_note(series, study, none, [])).lines()
+  lines = as_text("Cement", method_note(series, study, none, [], none)).lines()
   expect lines[..3] == ["Cement", "", "Sources"]
   expect lines.has(
     "- Bulletin, vol. 2, published Mar 2019: monthly, Jan 2019 to Feb 2019. Multiplied by 0.5000 in all."
@@ -63,7 +63,7 @@ fn unused_in_note(count: Int) -> List<Text> {
     study.add(Details { name: "R{at}", text: "{1900 + at} 100\n{2000 + at} 100\n{2001 + at} 100" })
   }
 
-  sections = method_note(build(inputs_for(study), Choices {}), study, none, [])
+  sections = method_note(build(inputs_for(study), Choices {}), study, none, [], none)
   sections.first_where(it => it.title == "Overlaps that weren't used")?.lines else []
 }
 
@@ -82,7 +82,7 @@ fn note_with(picks: [Pick]) -> Text {
   study.add(Details { name: "B", text: "2001 1\n2002 2\n2003 3\n2005 4\n2006 5\n2007 6\n2008 7" })
   study.add(Details { name: "C", text: "2008 14" })
   study.pick_periods(picks)
-  as_text("", method_note(build(inputs_for(study), Choices {}), study, none, []))
+  as_text("", method_note(build(inputs_for(study), Choices {}), study, none, [], none))
 }
 
 test "the note names just the periods used, and only joins those that run on" {
@@ -108,7 +108,8 @@ test "the note has the ten widest overlaps, a count of the rest, and all of them
   }
 
   series = build(inputs_for(study), Choices {})
-  sections = method_note(series, study, trend.headline(series, none), [])
+  measured = trend.headline(series, none) else panic("it has a trend")
+  sections = method_note(series, study, measured, [], leeway.overlap_by_overlap(series, measured))
   lines = sections.first_where(it => it.title == "Overlap by overlap")?.lines else []
   expect lines[0] == "“R11” with “R12”: from −35.4% (2025) to −27.7% (2024)."
   expect lines[10..] == [

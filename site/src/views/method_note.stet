@@ -6,7 +6,7 @@ import ../workspace
 
 pub view MethodNote() {
   live sections = report.method_note(
-    workspace.series, workspace.study, workspace.measured, workspace.alternatives,
+    workspace.series, workspace.study, workspace.measured, workspace.alternatives, workspace.leeway,
   )
 
   action copy_note() {
