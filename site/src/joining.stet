@@ -1,11 +1,13 @@
 // Follows the links to give each strand one factor, which puts it on its group's scale.
 import ./bridge { Bridge }
-import ./links { Link, ends_of, links_any_overlap }
+import ./links { Link, applies, ends_of, links_any_overlap }
 import ./overlap { Method, both_cover }
 import ./period { Period }
 import ./pick { Pick }
 import ./ratio { Ratio }
 import ./strand { Strand }
+
+part proofs/joining
 
 // `groups` and `factors` have an item for each strand. Strands that have the same group are on one
 // scale. `links` are the ones that were followed.
@@ -92,18 +94,40 @@ pub fn join_strands(
 
   claim result.joins_every_overlap(strands)
   claim result.uses_each_overlap_with_the_next(strands)
+  claim result.puts_picks_first(strands, picks)
   claim result.lets_overlaps_overrule(strands)
   claim result.joins_what_she_linked(strands, bridges)
 
   offered = links.picked(strands, picks) + links.candidates(strands, bridges, method)
+  spec hers = links.picked(strands, picks)
+  spec others = links.candidates(strands, bridges, method)
   joining = join(strands.size, offered)
-  prove every at, link in offered {
-    if link.is_overlap_between(link.earlier, link.earlier + 1) { joining.links.has(link) }
+  prove every at, link in others {
+    if link.is_overlap_between(link.earlier, link.earlier + 1) {
+      joining.links.has(link) or joining.has_pick_across(link.later)
+    }
   } by {
-    // The links before it are all to its left, so they can't connect its two strands.
+    // Picks aside, the links before it are all to its left, so they can't connect its two strands.
     sides = range_list(0, strands.size).map(position => position < link.later)
-    prove every other in offered[..at] { not other.crosses(sides) }
+    prove offered[hers.size + at] == link
+    prove every other in others[..at] { not other.crosses(sides) }
     prove link.crosses(sides)
+  }
+
+  prove every at, pick in picks {
+    every sides: List<Bool> {
+      if pick.ends(strands) is some((earlier, later))
+          and applies(pick, earlier, later, strands)
+          and joining.has_none_across(picks[..at + 1], sides) {
+        sides.get(earlier) == sides.get(later)
+      }
+    }
+  } by {
+    if pick.ends(strands) is some((earlier, later)) {
+      prove links.leads_with(hers, earlier, later, picks[..at + 1])
+      prove links.leads_with(offered, earlier, later, picks[..at + 1])
+      leading_link_holds(joining, offered, earlier, later, picks[..at + 1], sides)
+    }
   }
 
   prove every sides: List<Bool> {
@@ -119,6 +143,24 @@ pub fn join_strands(
   joining
 }
 
+// Whether the strands of each pick that applies are connected by it, or by more recent picks alone.
+pub spec fn Joining.puts_picks_first(self, strands: [Strand], picks: [Pick]) -> Bool {
+  every at, pick in picks {
+    every sides: List<Bool> {
+      if pick.ends(strands) is some((earlier, later))
+          and applies(pick, earlier, later, strands)
+          and @has_none_across(picks[..at + 1], sides) {
+        sides.get(earlier) == sides.get(later)
+      }
+    }
+  }
+}
+
+pub spec fn Joining.has_none_across(self, picks: [Pick], sides: [Bool]) -> Bool {
+  sides.size == @groups.size
+    and every link in @links { not (link.is_from_one_of(picks) and link.crosses(sides)) }
+}
+
 pub spec fn Joining.joins_every_overlap(self, strands: [Strand]) -> Bool {
   every later in 0..strands.size {
     every earlier in 0..later {
@@ -131,12 +173,16 @@ pub spec fn Joining.joins_every_overlap(self, strands: [Strand]) -> Bool {
   }
 }
 
-// It only gives way to an overlap whose periods she picked, and which reaches across the two.
+// Such an overlap only gives way to one whose periods she picked, and which reaches across it.
 pub spec fn Joining.uses_each_overlap_with_the_next(self, strands: [Strand]) -> Bool {
   every later in 1..strands.size {
-    links_any_overlap(@links, strands, later - 1, later) or any link in @links {
-      link.pick() is not none and link.earlier < later <= link.later
-    }
+    links_any_overlap(@links, strands, later - 1, later) or @has_pick_across(later)
+  }
+}
+
+pub spec fn Joining.has_pick_across(self, later: Int) -> Bool {
+  any link in @links {
+    link.basis is :overlap(_, some(_)) and link.earlier < later <= link.later
   }
 }
 

@@ -46,6 +46,7 @@ pub spec fn Link.is_founded(
       and is_overlap_of(periods, strands[@earlier], strands[@later])
       and pick.gives(@factor, periods)
     :supplied(bridge) => bridges.has(bridge)
+      and ends_of(bridge, strands) == some((@earlier, @later))
       and strands[@earlier].includes(bridge.earlier)
       and strands[@later].includes(bridge.later)
       and bridge.gives(@factor, strands[@earlier], strands[@later])
@@ -86,10 +87,48 @@ pub spec fn are_best_first(links: [Link]) -> Bool {
   }
 }
 
+// Whether the pick is for these two strands, and they still share one of its periods.
+pub spec fn applies(pick: Pick, earlier: Size, later: Size, strands: [Strand]) -> Bool {
+  pick.ends(strands) == some((earlier, later))
+    and earlier < later
+    and any within in pick.periods { both_cover(strands[earlier], strands[later], within) }
+}
+
+pub spec fn Link.is_from_one_of(self, picks: [Pick]) -> Bool {
+  @basis is :overlap(_, some(pick)) and picks.has(pick)
+}
+
+// Whether the strands have a link, and it and all before it are from these picks.
+pub spec fn leads_with(links: [Link], earlier: Size, later: Size, picks: [Pick]) -> Bool {
+  any at, link in links {
+    link.earlier == earlier
+      and link.later == later
+      and every before in 0..=at { links[before].is_from_one_of(picks) }
+  }
+}
+
 // A link for each pick that still has a shared period, in the picks' order.
 pub fn picked(strands: [Strand], picks: [Pick]) -> List<Link> {
+  claim every link in result {
+    link.is_from_one_of(picks)
+      and every method: Method { link.is_founded(strands, [], picks, method) }
+  }
+
+  claim every at, pick in picks {
+    if pick.ends(strands) is some((earlier, later)) and applies(pick, earlier, later, strands) {
+      leads_with(result, earlier, later, picks[..at + 1])
+    }
+  }
+
   var links = List<Link>()
-  for pick in picks {
+  for done, pick in picks {
+    invariant every link in links { link.is_from_one_of(picks[..done]) }
+    invariant every at, past in picks[..done] {
+      if past.ends(strands) is some((earlier, later)) and applies(past, earlier, later, strands) {
+        leads_with(links, earlier, later, picks[..at + 1])
+      }
+    }
+
     (earlier, later) = pick.ends(strands) else continue
     if earlier == later { continue }
     periods = shared_periods(strands[earlier], strands[later])

@@ -116,6 +116,16 @@ pub fn Shared.is_below(self, other: Shared) -> Bool {
 // that tie, it's the earliest.
 pub fn extremes(overlap: [Shared]) -> (Size, Size) {
   require not overlap.is_empty()
+  claim result.0 < overlap.size and result.1 < overlap.size
+  claim every at, shared in overlap {
+    not shared.is_below(overlap[result.0])
+      and (at >= result.0 or overlap[result.0].is_below(shared))
+  }
+
+  claim every at, shared in overlap {
+    not overlap[result.1].is_below(shared)
+      and (at >= result.1 or shared.is_below(overlap[result.1]))
+  }
 
   var low: Size = 0, high: Size = 0
   for at, shared in overlap {

@@ -53,3 +53,27 @@ pub fn Pick.factor(self, overlap: [Shared]) -> Ratio? {
   used = @periods_used(overlap)
   if used.is_empty() { none } else { Method.whole.factor(used) }
 }
+
+// No periods that she could pick give a factor outside those that two of them give alone.
+pub proof fn stays_between_extremes(pick: Pick, factor: Ratio, shared: [Shared]) {
+  require pick.gives(factor, shared)
+  claim if overlap.extremes(shared) returns (low, high) {
+    shared[low].later * factor.bottom.value() <= factor.top.value() * shared[low].earlier
+      and factor.top.value() * shared[high].earlier <= shared[high].later * factor.bottom.value()
+  }
+
+  if overlap.extremes(shared) returns (low, high) {
+    totals_stay_between(shared.filter(it => pick.periods.has(it.period)), shared[low], shared[high])
+  }
+}
+
+proof fn totals_stay_between(used: [Shared], low: Shared, high: Shared) {
+  require every it in used { not it.is_below(low) and not high.is_below(it) }
+
+  spec earlier = used.sum(it => it.earlier)
+  spec later = used.sum(it => it.later)
+  claim earlier >= used.size
+  claim low.later * earlier <= later * low.earlier and later * high.earlier <= high.later * earlier
+
+  if used.size > 0 { totals_stay_between(used[..used.size - 1], low, high) }
+}

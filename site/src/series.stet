@@ -121,6 +121,9 @@ pub fn build(inputs: Inputs, choices: Choices) -> Series {
   claim result.joining.joins_what_she_linked(result.strands, inputs.bridges)
   claim result.joining.lets_overlaps_overrule(result.strands)
 
+  // The overlaps whose periods she picked are used before all others, the most recent first.
+  claim result.joining.puts_picks_first(result.strands, inputs.picks)
+
   // Each period that has a figure appears, names its sources, and is marked if it's incomplete.
   claim every strand in result.strands {
     every month: Int {
@@ -243,6 +246,28 @@ pub fn build(inputs: Inputs, choices: Choices) -> Series {
   prove every at, point in spliced { points[at].period == point.period }
 
   Series { interval, is_real: prices is not none, strands, joining: joined, bases, points }
+}
+
+// Picking periods never changes which fragments are on one scale.
+pub proof fn picks_keep_the_pieces(inputs: Inputs, picks: List<Pick>, choices: Choices) {
+  claim if build(inputs, choices) returns one
+      and build(Inputs { ..inputs, picks }, choices) returns other {
+    identical(one.strands, other.strands) and every a in 0..one.strands.size {
+      every b in 0..one.strands.size {
+        (one.joining.groups[a] == one.joining.groups[b])
+          == (other.joining.groups[a] == other.joining.groups[b])
+      }
+    }
+  }
+
+  if build(inputs, choices) returns one
+      and build(Inputs { ..inputs, picks }, choices) returns other {
+    (strands, bridges) = (one.strands, inputs.bridges)
+    joining.has_the_pieces_of(
+      other.joining, one.joining, strands, bridges, inputs.picks, choices.method,
+    )
+    joining.has_the_pieces_of(one.joining, other.joining, strands, bridges, picks, choices.method)
+  }
 }
 
 pub spec fn Series.is_adjusted_from(self, spliced: [Point], prices: Figures?) -> Bool {
