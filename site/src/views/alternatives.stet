@@ -36,7 +36,7 @@ fn row_for(position: Int, alternative: Alternative) -> Row {
 pub view Alternatives() {
   if workspace.measured is some(chosen) and workspace.alternatives.size > 1 {
     <Comparison alternatives={workspace.alternatives} chosen={chosen}/>
-  } else {
+  } else if workspace.leeway is none {
     <p class="muted">
       "There’s nothing to compare. That takes a trend with an overlap or a revision behind it."
     </p>
