@@ -278,8 +278,15 @@ fn Study.families_of(self, pick: Pick) -> (Int, Int) {
   (min(one, other), max(one, other))
 }
 
-pub fn Study.clear_pick(edit self, pick: Pick) {
-  claim @picks == (old @picks).filter(other => other != pick)
+// It goes by position, since removing a revision can leave two picks that are just alike. It does
+// nothing if another tab has since moved the pick.
+pub fn Study.clear_pick(edit self, position: Size, pick: Pick) {
+  spec before = old @picks
+  claim if before.get(position) == pick {
+    @picks == before[..position] + before[position + 1..]
+  } else {
+    @picks == before
+  }
 
-  @picks.retain(other => other != pick)
+  if @picks.get(position) == pick { @picks.remove(position) }
 }

@@ -124,3 +124,14 @@ test "picks read back from a file, and a file from before there were any still o
   study.pick_periods([Pick { ..pick_of(1, 4, ["2001"]), reason: "A strike" }])
   expect json.try_decode<Study>(json.encode(study)) == study
 }
+
+test "clearing a pick leaves another that has come to be just like it" {
+  var study = with_revisions()
+  study.add(Details { name: "Another", text: "2001 1" })
+  study.pick_periods([pick_of(1, 4, ["2001"]), pick_of(5, 4, ["2001"])])
+  study.update(5, Details { name: "Another", text: "2001 1", revises: 1 })
+  study.remove(5)
+  expect study.picks == [pick_of(1, 4, ["2001"]), pick_of(1, 4, ["2001"])]
+  study.clear_pick(1, pick_of(1, 4, ["2001"]))
+  expect study.picks == [pick_of(1, 4, ["2001"])]
+}

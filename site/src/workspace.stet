@@ -88,14 +88,17 @@ pub fn as_supplied(followed: Bridge) -> Bridge {
   @study.bridges[@ticked.bridges.find(followed) else panic("the series only follows her links")]
 }
 
-// Likewise, a pick that the series follows may have passed from an unticked fragment to another.
-pub fn as_picked(followed: Pick) -> Pick {
-  @study.picks[@ticked.picks.find(followed) else panic("the series only follows her picks")]
+// A pick keeps its position, even if it has passed from an unticked fragment to another.
+pub fn position_of(followed: Pick) -> Size {
+  @ticked.picks.find(followed) else panic("the series only follows her picks")
 }
 
 pub fn pick_periods(picks: [Pick]) { change(it => it.pick_periods(picks)) }
 
-pub fn clear_pick(pick: Pick) { change(it => it.clear_pick(pick)) }
+pub fn clear_pick(position: Size) {
+  pick = copy @study.picks[position]
+  change(it => it.clear_pick(position, pick))
+}
 
 pub fn name_of(id: Int) -> Text { @study.name_of(id) }
 

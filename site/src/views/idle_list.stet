@@ -31,7 +31,7 @@ view Row(idle: Idle) {
       class="ghost icon small"
       aria-label="Clear the choice of {wording.periods(pick.periods)} at {names}"
       data-tip="Clear"
-      on.click={workspace.clear_pick(pick)}
+      on.click={workspace.clear_pick(idle.position)}
     >
       <Icon name={icons.x}/>
     </button>

@@ -105,7 +105,7 @@ view OwnPeriods(link: Link) {
       <button
         class="ghost small"
         aria-label="Clear the choice at {names}"
-        on.click={workspace.clear_pick(workspace.as_picked(hers))}
+        on.click={workspace.clear_pick(workspace.position_of(hers))}
       >
         "Clear the choice"
       </button>
