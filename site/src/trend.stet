@@ -55,9 +55,49 @@ pub fn between(series: Series, from: Period, to: Period) -> Trend? {
 
   first = try series.points.first_where(point => point.period == from)
   last = try series.points.first_where(point => point.period == to)
-  if first.group != last.group or from.start >= to.start { return none }
+  compared(first, last, series.is_real)
+}
+
+fn compared(first: Point, last: Point, is_real: Bool) -> Trend? {
+  if first.group != last.group or first.period.start >= last.period.start { return none }
   if not first.is_complete() or not last.is_complete() { return none }
-  Trend { from, to, growth: (try series.value_of(last)).over(try series.value_of(first)) }
+  growth = if is_real { (try last.real).over(try first.real) } else { last.value.over(first.value) }
+  Trend { from: first.period, to: last.period, growth }
+}
+
+// The change at one of the series' points on the same period of the year before. `is_real` needn't
+// be the series' own, since the CSV has it both before and after inflation.
+pub fn on_year_earlier(series: Series, position: Size, is_real: Bool) -> Trend? {
+  require position < series.points.size
+  spec now = series.points[position]
+
+  // It's exactly this value over the one twelve months earlier.
+  claim if result is some(found) {
+    found.to == now.period and any before in series.points {
+      before.period == found.from
+        and before.period.start + 12 == now.period.start
+        and found.growth.exact().equals(worth(now, is_real).over(worth(before, is_real)))
+    }
+  }
+
+  claim (result is not none) == any before in series.points {
+    before.period.start + 12 == now.period.start and can_be_compared(before, now, is_real)
+  }
+
+  // A change of base at a break, or a missing month, is never passed off as a change in prices.
+  claim if result is some(found) {
+    every point in series.points {
+      if point.period == found.from or point.period == found.to {
+        point.group == now.group and point.parts.size == series.interval.months
+      }
+    }
+  }
+
+  last = series.points[position]
+  start = last.period.start - 12
+  first = series.points[series.points.partition_point(point => point.period.start < start)]
+  if first.period.start != start { return none }
+  compared(first, last, is_real)
 }
 
 pub data Piece {
