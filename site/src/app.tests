@@ -46,8 +46,8 @@ test "an analyst starts her own study, and downloads its series" {
   file = tab.downloads()[0]
   expect file.name == "Cement.csv"
   expect file.text().replace("\"", "").lines()[1..] == [
-    "2019-01,100.000000,1,Jan 2019 = 100,complete,Old,",
-    "2019-02,125.000000,1,Jan 2019 = 100,complete,New,1: Overlap",
+    "2019-01,100.000000,1,Jan 2019 = 100,complete,Old,,",
+    "2019-02,125.000000,1,Jan 2019 = 100,complete,New,1: Overlap,",
   ]
 }
 

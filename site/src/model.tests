@@ -398,6 +398,12 @@ test "a random study gives the CSV, the headline and the comparison that a plain
     expect cells["base"] == "{label_of(base[0].start, base.size * step)} = 100"
     expect (cells["coverage"] == "complete") == row.is_complete
     expect cells["sources"] == row.sources.join("; ")
+    for (heading, is_real) in [
+      ("change_on_year", false), ("change_on_year_after_inflation", true),
+    ] {
+      change = change_between(rows, row.start - 12, row.start, is_real)
+      expect is_close((cells.get(heading) else "").to_float(), change.map(it => 100.0 * it))
+    }
   }
 
   (listed, unused) = (unused_overlaps(series).shown, unused_of(joined(market, choices)))

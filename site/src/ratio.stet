@@ -69,6 +69,18 @@ pub fn Ratio.is_below(self, other: Ratio) -> Bool {
   @top.mul(other.bottom).compare(other.top.mul(@bottom)) < 0
 }
 
+// How far this is above or below 1. It's none for 1 itself, since a Ratio can't be zero.
+pub fn Ratio.distance_from_one(self) -> Ratio? {
+  claim (result is none) == (@top.value() == @bottom.value())
+  claim if result is some(distance) {
+    distance.is_fraction((@top.value() - @bottom.value()).abs(), @bottom.value())
+  }
+
+  top = @top.checked_sub(@bottom) else @bottom.checked_sub(@top) else panic("one is the larger")
+  if top.is_zero() { return none }
+  Ratio { top, bottom: copy @bottom }
+}
+
 // The same number, in its lowest terms.
 pub fn Ratio.reduced(self) -> Ratio {
   claim result.is_fraction(@top.value(), @bottom.value())

@@ -4,6 +4,7 @@ import ./comparison { Alternative }
 import ./leeway { Leeway }
 import ./leeway_notes
 import ./overlap { Method }
+import ./ratio { Ratio }
 import ./seam_notes
 import ./seams { links_without_seams, published_period, seams_of }
 import ./series { Series }
@@ -18,11 +19,12 @@ pub fn series_csv(series: Series, study: Study) -> Text {
   pieces = trend.pieces(series)
   seams = seams_of(series)
   var writer = csv.Writer.for_people(',')
-  real_heading: List<Text> = if series.is_real { ["index_after_inflation"] } else { [] }
-  writer.write_row(
-    ["period", "index"] + real_heading + ["piece", "base", "coverage", "sources", "seams"]
-  )
-  for point in series.points {
+  headings: List<Text> = [
+    "period", "index", "index_after_inflation", "piece", "base", "coverage", "sources", "seams",
+    "change_on_year", "change_on_year_after_inflation",
+  ]
+  writer.write_row(headings.filter(it => series.is_real or not it.ends_with("_after_inflation")))
+  for position, point in series.points {
     piece = pieces.find_where(it => it.group == point.group) else panic("every point is in a piece")
     writer.write_cell(point.period.code())
     writer.write_cell(point.value.to_fixed(6))
@@ -34,10 +36,23 @@ pub fn series_csv(series: Series, study: Study) -> Text {
     )
     writer.write_cell(point.sources().map(id => study.name_of(id)).join("; "))
     writer.write_cell(seam_notes.seams_in(point, seams).join("; "))
+    writer.write_cell(change_cell(trend.on_year_earlier(series, position, is_real: false)))
+    if series.is_real {
+      writer.write_cell(change_cell(trend.on_year_earlier(series, position, is_real: true)))
+    }
+
     writer.end_row()
   }
 
   writer.take_text()
+}
+
+// In percent, with the plain minus that a spreadsheet reads. One that rounds to zero has no sign.
+fn change_cell(change: Trend?) -> Text {
+  growth = change?.growth else return ""
+  zero = "0.000000"
+  digits = growth.distance_from_one()?.times(Ratio(100, 1)).to_fixed(6) else return zero
+  if digits != zero and growth.is_below(Ratio(1, 1)) { "-{digits}" } else { digits }
 }
 
 pub data Section { key title: Text, lines: List<Text> }

@@ -26,11 +26,32 @@ fn small_study() -> (Series, Study) {
 test "the CSV has each period once, with its sources, its piece and any seam" {
   (series, study) = small_study()
   expect csv.rows(series_csv(series, study), ',').map(row => row.join("|")) == [
-    "period|index|index_after_inflation|piece|base|coverage|sources|seams",
-    "2018-Q1|100.000000||1|2018 Q1 = 100|complete|'=Old|",
-    "2019-Q1|100.000000|100.000000|2|2019 Q1 = 100|complete|Bulletin, vol. 2; Survey|1: Break; 2: Overlap",
-    "2019-Q2|150.000000|125.000000|2|2019 Q1 = 100|incomplete: lacks May and Jun|Survey|",
+    "period|index|index_after_inflation|piece|base|coverage|sources|seams|change_on_year|change_on_year_after_inflation",
+    "2018-Q1|100.000000||1|2018 Q1 = 100|complete|'=Old|||",
+    "2019-Q1|100.000000|100.000000|2|2019 Q1 = 100|complete|Bulletin, vol. 2; Survey|1: Break; 2: Overlap||",
+    "2019-Q2|150.000000|125.000000|2|2019 Q1 = 100|incomplete: lacks May and Jun|Survey|||",
   ]
+}
+
+// The last cell of the CSV, for a series of two years.
+fn change_written(before: Str, after: Str) -> Text {
+  var study = Study()
+  study.add(Details { name: "A", text: "2019 {before}\n2020 {after}" })
+  csv.rows(series_csv(build(inputs_for(study), Choices {}), study), ',')[2].last() else ""
+}
+
+test change_written {
+  "100", "110"               => "10.000000"
+  "104", "98.8"              => "-5.000000"
+  "7", "7"                   => "0.000000"
+  // What rounds to zero has no sign, and a half goes away from zero, where a float might not.
+  "200.000001", "200"        => "0.000000"
+  "200.000001", "200.000002" => "0.000000"
+  "200", "199.999999"        => "-0.000001"
+  "200", "200.000001"        => "0.000001"
+  // The largest and smallest figures that can be pasted.
+  "0.000001", "1000000000"   => "99999999999999900.000000"
+  "1000000000", "0.000001"   => "-100.000000"
 }
 
 test "the note has what someone would need to make the series again" {
