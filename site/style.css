@@ -118,6 +118,9 @@
 .method-note h3 { margin: 1rem 0 0.25rem; }
 .method-note ul { margin: 0; }
 .series-table { max-height: 32rem; }
+/* With inflation on, the columns only fit a laptop if they're close, and long labels wrap. */
+.series-table :is(th, td) { padding-inline: 0.7rem; }
+.series-table :is(th *, .badge) { white-space: normal; line-height: 1.15; }
 /* The notes are out of sight on a phone, so the figure has the chart's mark too. */
 .series-table .incomplete::before { content: "○ "; }
 .series-table .badge + .badge { margin-inline-start: 0.3rem; }

@@ -3,6 +3,7 @@ import fields
 import extra/data_table { Column }
 import ../point { Point }
 import ../seam_notes
+import ../trend
 import ../wording
 import ../workspace
 import ./source_name { SourceName }
@@ -14,6 +15,7 @@ pub data Row {
   period: Text,
   index: F64,
   real: F64?,
+  change: F64?,
   sources: Text,
   notes: Text,
 }
@@ -27,6 +29,7 @@ fn row_for(position: Int, point: Point) -> Row {
     period: point.period.label(),
     index: point.value.to_float(),
     real: point.real?.to_float(),
+    change: trend.on_year_earlier(workspace.series, position, workspace.series.is_real)?.change(),
     sources: point.sources().map(id => workspace.name_of(id)).join(", "),
     notes: notes_on(point).join(" "),
   }
@@ -39,11 +42,13 @@ fn notes_on(point: Point) -> List<Text> {
 }
 
 fn columns_for(is_real: Bool, has_breaks: Bool) -> List<Column> {
+  change_label = if is_real { "On a year earlier, after inflation" } else { "On a year earlier" }
   [
     data_table.column("start", "Period", width: 100, searchable: false, also_shows: ["period"]),
     data_table.column("index", "Index", width: 96, searchable: false),
     data_table.column("real", "After inflation", width: 144, searchable: false),
-    data_table.column("base", "Base", width: 184, has_data: false),
+    data_table.column("change", change_label, width: 148, searchable: false),
+    data_table.column("base", "Base", width: 128, cell_class: "wrap", has_data: false),
     data_table.column("sources", "Sources", cell_class: "wrap"),
     data_table.column("notes", "Notes", cell_class: "wrap"),
   ].filter(column => (is_real or column.field != "real") and (has_breaks or column.field != "base"))
@@ -68,6 +73,7 @@ pub view SeriesTable() {
         } else {
           <span class="muted">"no inflation figure"</span>
         }
+        "change" => if row.change is some(change) { "{wording.signed_percent(change)}" }
         "base" => "{wording.base_label(workspace.series.bases[point.group].period)}"
         "sources" => for id in point.sources() { <SourceName id={id}/> }
         else => for note in notes_on(point) {

@@ -17,8 +17,8 @@ fn column(tab: BrowserTab, number: Int) -> List<Text> {
 test "the table names each period's source, and marks the incomplete ones" {
   tab = searching("incomplete")
   expect tab.texts(css(".series-table tbody td")) == [
-    "2023 Q2", "210.63", "2005 Q1 = 100", "Producer prices 2021", "Incomplete: lacks Apr",
-    "2025 Q1", "220.21", "2005 Q1 = 100", "Producer prices 2021", "Incomplete: lacks Mar",
+    "2023 Q2", "210.63", "", "2005 Q1 = 100", "Producer prices 2021", "Incomplete: lacks Apr",
+    "2025 Q1", "220.21", "", "2005 Q1 = 100", "Producer prices 2021", "Incomplete: lacks Mar",
   ]
   expect tab.texts(css(".series-table .incomplete")) == ["210.63", "220.21"]
 }
