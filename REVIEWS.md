@@ -92,3 +92,87 @@ Each of these was seen, looks deliberate, and could hurt a user.
    +1.2% in the table, where a spreadsheet would show 1.3%.
 10. **Saving the inflation index overwrites another tab's change to it,** without the warning that a
     fragment's editor gives. Only Undo in the tab that saved last brings it back.
+
+## 2027-01-09, of be63e7d
+
+This second review looked where the first didn't, at the same code. It found one more bug, in
+pasting. The first review's four are still open, and aren't repeated here.
+
+### What was tried
+
+All of it was on the built page in Chromium.
+
+- Saving a study and opening it again, a file that's cut short, one with no list of chosen periods,
+  and one that has lost an original. Files of figures in other encodings and line endings, and one
+  with 24,000 daily figures.
+- Tables with one column or two lines of headings, and one paste that holds two reports.
+- Ctrl+Z in and out of dialogs, Escape many times, double clicks, and Undo across two tabs.
+- The chart and its readout, searching the table, a phone's width, the method note's wording, the
+  years 1800 and 2199, and the largest and smallest links.
+- 1,456 random steps in 104 random studies. After every third step, the text, controls and charts
+  were just what a newly opened tab showed. Undoing every step brought back the first screen, and no
+  error was logged.
+- 240 monthly releases with a base year, inflation and the table open, all at once.
+
+### Bugs
+
+It starts from an empty study. A `/` is a new line in a paste.
+
+**1. A table with one column, headed by a quarter or a month, is read as complete years.**
+
+- Input: paste A as `Year Q4 / 2018 100 / 2019 110`. Paste B as `2019 Q1 95 / 2019 Q2 100 /
+  2019 Q3 105 / 2019 Q4 110 / 2020 Q1 110 / 2020 Q2 110 / 2020 Q3 110 / 2020 Q4 110`.
+- Right: A has two fourth quarters, as its heading says. It agrees with B in 2019 Q4, so its factor
+  is 1, and "Prices rose 10.0% from 2018 Q4 to 2020 Q4". The page gives that if A is written as
+  `2018 Q4 100 / 2019 Q4 110`. Refusing A would be right too. README.md says that what could be
+  misread is refused, that a year is complete just when it has all of its months, and that part of
+  a period is never compared with the whole of one.
+- Seen: the preview says "2 yearly figures" and "Skipped as text: line 1". A's fourth quarter is
+  matched with B's average for all of 2019, so A is multiplied by 0.9318. The CSV calls 2018
+  `complete`, and the headline is "Prices rose 18.0% from 2018 to 2020". A column headed `Dec` is
+  read in the same way, and so is `Year,Q1,Q2,Q3 / 2018,100,, / 2019,110,,`. Unlike the first
+  review's bug 4, this needs no other table above it.
+
+### For the owner to decide
+
+Each of these was seen, looks deliberate, and could hurt a user.
+
+1. **A change of base inside one paste is read as a fall in prices.** `2010 = 100 / 2017 120 /
+   2018 125 / 2019 = 100 / 2019 100 / 2020 103` gives "Prices fell 14.2%" and "There are no seams".
+   The preview only says that lines 1 and 4 were skipped as text.
+2. **"Other joining choices give the same total" leaves out the overlaps that weren't used.** A is
+   100 from 2008 to 2011, B is 100 in 2011 and 2012, and C is 80, 90, 100, 100, 100 from 2009. Prices
+   "ended level", with that sentence and no range. Choose 2009 at A with C, and they rose 25.0%. The
+   gap is listed under Seams, but nothing by the headline points to it.
+3. **Unticking an original can rescale one of its revisions against another.** O is 100, 110, 120
+   from 2009. Its revisions are R1, `2009 100`, then R2, `2009 100 / 2010 110`, and R3, `2010 115 /
+   2011 125`. Unticking O turns +25.0% into +19.6%, though O supplied no figure, R2 and R3 share a
+   year, and the list still shows all three as revisions. Unticking R1 too gives +25.0% again, and
+   then removing O gives +19.6%, so an unticked fragment has changed the answer.
+4. **A second line of headings that shows a financial year is skipped.** With `Year Q1 Q2 Q3 Q4 /
+   Jul-Sep Oct-Dec Jan-Mar Apr-Jun / 2018 100 101 102 103`, every figure is two quarters out.
+5. **A page's footer can be read as a figure.** `March 2020   12` below `2020-01 101 / 2020-02 102`
+   becomes March's index, and completes the quarter.
+6. **A change in another tab ends the Undo that "Replace the study" promises.** The dialog says
+   "Undo brings it back until you leave this page". Replace a study, and press **Yearly** in a second
+   tab. Now neither tab can bring it back.
+7. **A short inflation index can shrink the headline to a year, and move the base.** Take separate
+   fragments for 2000 to 2011 and 2013 to 2022, based on 2005, and an index for 2010 to 2022. The
+   headline measures 2010 to 2011, though the other piece has ten real values. The CSV's `index`
+   moves to 2010 = 100, and the list of bases calls 2005 "not complete", though only the index
+   lacks it.
+8. **A downward revision is overstated.** From 100 to 80 is "revised, by up to 25.0%", since it's
+   taken over the smaller figure. Nothing says so.
+9. **A period with no figure at all isn't named in what's exported.** If 2019 Q3 is missing, the CSV
+   goes from Q2 to Q4, and the method note gives the fragment's whole span with no remark.
+10. **Some CSV files are refused for the wrong reason.** Three lines in Windows-1252, with a `£` in
+    the title, get "That isn’t a small text or CSV file", as does UTF-16. Lines that end in a
+    carriage return alone get "This needs a period with its year in full".
+11. **A piece that supplies no period is counted.** With three quarters of 2019, and a separate
+    fragment for August and September, the steps say "The series is in 2 pieces". The series has
+    one, and there's no break to link.
+12. **Very small values lose their digits in the CSV.** After a hyperinflation, with a late base
+    year, early values are written as `0.000000`.
+13. **A base year slows a large study.** With 240 releases of thirteen months, shown monthly, setting
+    one took 4 s. With the table open, switching inflation on then took 7 s, as did the download.
+    README.md gives 0.5 s for a change.
