@@ -1,4 +1,5 @@
 import test_tabs { BrowserTab, css, open_tab, role }
+import ./helpers { add_fragment, downloaded, open_empty_study }
 
 with test_tabs
 
@@ -114,4 +115,29 @@ test "removing a spare link leaves the one in use, though both are now between t
   tab.click("Save changes")
   tab.click(css(".bridge:last-of-type [data-tip=Remove]"))
   expect headline(tab) == "Prices rose 10.0% from 2001 to 2005"
+}
+
+fn make_revision(tab: BrowserTab, name: Str, original: Str) {
+  tab.click("Edit {name}")
+  tab.type("Revision of", original)
+  tab.click("Save changes")
+}
+
+test "a link stays with a fragment that's made a revision, and is changed back" {
+  set_time_limit(120s)
+  tab = open_empty_study()
+  add_fragment(tab, "A", "2008 100, 2009 110, 2010 120")
+  add_fragment(tab, "B", "2010 100, 2011 104, 2012 110")
+  add_fragment(tab, "C", "2013 112, 2014 115")
+  tab.click("Supply a link")
+  tab.click("They have the same base")
+  tab.click("Link them")
+  expect headline(tab) == "Prices rose 38.0% from 2008 to 2014"
+  make_revision(tab, "B", "A")
+  expect headline(tab) == "Prices rose 15.0% from 2008 to 2014"
+  tab.reload()
+  make_revision(tab, "B", "Nothing")
+  expect headline(tab) == "Prices rose 38.0% from 2008 to 2014"
+  expect downloaded(tab, ["period", "change_on_year"]).has("2013|1.818182")
+  expect tab.texts(css(".bridge > div")) == ["Your link from “B” to “C”: both have the same base."]
 }
