@@ -64,6 +64,18 @@ pub fn Study.add(edit self, details: Details) -> ignorable Int {
 
 // Another tab may have removed the fragment while it was being edited, and then it's added again.
 pub fn Study.update(edit self, id: Int, details: Details) {
+  // No edit moves a link or a pick to another fragment.
+  claim if (old self).fragment(id) is not none {
+    identical(self, Study { ..old self, fragments: @fragments })
+  }
+
+  // Only that fragment's details change, so changing them back gives the study that she had.
+  claim if (old self).fragment(id) is not none {
+    @fragments.size == (old @fragments).size and every at, it in old @fragments {
+      @fragments[at] == if it.id == id { Fragment { ..it, details } } else { it }
+    }
+  }
+
   if @fragments.find_where(it => it.id == id) is some(position) {
     was_original = @fragments[position].details.revises is none
     @fragments[position].details = details
