@@ -77,9 +77,7 @@ pub fn Study.update(edit self, id: Int, details: Details) {
   }
 
   if @fragments.find_where(it => it.id == id) is some(position) {
-    was_original = @fragments[position].details.revises is none
     @fragments[position].details = details
-    if was_original and details.revises is some(original) { @move_bridges(id, original) }
   } else {
     @add(details)
   }
@@ -232,13 +230,6 @@ fn heir_to(period: Period, heirs: [Fragment]) -> read Fragment? {
 // An original comes before its revisions, which go by date. One with no date counts as the newest.
 pub fn Fragment.edition_order(self) -> (Bool, Int, Int) {
   (@details.revises is not none, @details.published?.start else Int.max_value(), @id)
-}
-
-fn Study.move_bridges(edit self, from: Int, to: Int) {
-  for edit bridge in @bridges {
-    if bridge.earlier == from { bridge.earlier = to }
-    if bridge.later == from { bridge.later = to }
-  }
 }
 
 // A new link replaces any that the two strands had.
