@@ -135,3 +135,10 @@ test "clearing a pick leaves another that has come to be just like it" {
   study.clear_pick(1, pick_of(1, 4, ["2001"]))
   expect study.picks == [pick_of(1, 4, ["2001"])]
 }
+
+test "a saved link whose fragments have gone doesn't join the next ones to be pasted" {
+  var study = Study { bridges: [bridge(1, 2)], next_id: 1 }
+  study.add(Details { name: "Old", text: "2008 100" })
+  study.add(Details { name: "New", text: "2012 100" })
+  expect study.bridges.is_empty()
+}

@@ -1,4 +1,4 @@
-import test_tabs { BrowserTab, css, open_tab, role }
+import test_tabs { BrowserTab, css, open_tab, role, wait }
 import ./helpers { add_fragment, downloaded, open_empty_study }
 
 with test_tabs
@@ -140,4 +140,31 @@ test "a link stays with a fragment that's made a revision, and is changed back" 
   expect headline(tab) == "Prices rose 38.0% from 2008 to 2014"
   expect downloaded(tab, ["period", "change_on_year"]).has("2013|1.818182")
   expect tab.texts(css(".bridge > div")) == ["Your link from “B” to “C”: both have the same base."]
+}
+
+const replaced: Str =
+  "The study has been replaced since this form was opened, so the link can’t be saved."
+
+fn save_link(tab: BrowserTab) {
+  wait(1s)
+  tab.click("Link them")
+  wait(1s)
+}
+
+test "a link's form saves nothing into the study that another tab has started" {
+  set_time_limit(120s)
+  (tab, other) = (open_tab("/"), open_tab("/"))
+  tab.click("Supply a link")
+  tab.click("They have the same base")
+  other.click("Start your own")
+  saves_first = each(false, true)
+  if saves_first { save_link(tab) }
+  add_fragment(other, "Old", "2008 100, 2009 150")
+  add_fragment(other, "New", "2012 100, 2013 101")
+  if not saves_first { save_link(tab) }
+
+  expect headline(other) == "Prices rose 1.0% from 2012 to 2013"
+  expect other.has_text(css(".steps"), "in 2 pieces") and other.count(css(".bridge")) == 0
+  expect tab.texts(css("dialog [role=alert]")) == [replaced]
+  expect tab.texts(css("dialog h2")) == ["Link “Inquiry annex” to “Ministry bulletin”"]
 }
