@@ -55,6 +55,9 @@ pub fn Study.fragment(self, id: Int) -> read Fragment? { @fragments.first_where(
 pub fn Study.name_of(self, id: Int) -> Text { @fragment(id)?.details.name else "" }
 
 pub fn Study.add(edit self, details: Details) -> ignorable Int {
+  // No link was supplied for a fragment that has only just been pasted.
+  claim every bridge in @bridges { bridge.earlier != result and bridge.later != result }
+
   colors = List.filled_by(color_count, index => index + 1)
   color = colors.min_by(color => @fragments.count(it => it.color == color)) else 1
   @fragments.push(Fragment { id: @next_id, color, details })

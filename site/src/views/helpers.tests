@@ -1,10 +1,29 @@
 // Steps for page tests, in which figures are written as in "2019Q1 100, 2019Q2 101.5".
 import csv
-import test_tabs { BrowserTab, css, open_tab, role }
+import json
+import test_tabs { BrowserTab, css, open_blank_tab, open_tab, role }
+import ../study { Details, Study }
 
 pub fn open_empty_study() -> BrowserTab {
   tab = open_tab("/")
   tab.click("Start your own")
+  tab
+}
+
+// A study of these fragments, which are named A, B and so on.
+pub fn study_of(fragments: [Str]) -> Study {
+  var study = Study()
+  for at, figures in fragments {
+    study.add(Details { name: "{Char(u8('A' + at))}", text: figures.replace(", ", "\n") })
+  }
+
+  study
+}
+
+pub fn open_saved(study: Study) -> BrowserTab {
+  tab = open_blank_tab()
+  tab.store(:local, "study", json.encode(study))
+  tab.visit("/")
   tab
 }
 
