@@ -28,7 +28,13 @@ pub fn Fragment.figures(self) -> Figures? { read_paste(@details.text).figures }
 
 pub data Inflation { name: Text, text: Text }
 
+// Why a link that was begun a while ago can't be saved.
+pub type Loss = study_replaced | fragment_gone(Int)
+
 pub type Study {
+  // Ids start again in each study, so one only names a fragment along with this. It's drawn anew
+  // whenever a study is started or opened.
+  pub stamp: Int = 0,
   pub title: Text = "",
   pub readonly fragments: List<Fragment> = [],
   pub readonly bridges: List<Bridge> = [],
@@ -50,6 +56,23 @@ pub Study is Json
 
 pub fn Study.new() -> Study { Study { next_id: 1 } }
 
+// Whether the two hold the same work.
+pub fn Study.is_like(self, other: Study) -> Bool {
+  var ours = copy self, theirs = copy other
+  ours.stamp = other.stamp
+  ours.skip_ids_of(other)
+  theirs.skip_ids_of(self)
+  ours == theirs
+}
+
+// Undo can take a fragment away while a form still names it, so its id mustn't be given out again.
+pub fn Study.skip_ids_of(edit self, other: Study) {
+  claim @next_id >= other.next_id and @next_id >= old @next_id
+  claim identical(self, Study { ..old self, next_id: @next_id })
+
+  @next_id = max(@next_id, other.next_id)
+}
+
 pub fn Study.fragment(self, id: Int) -> read Fragment? { @fragments.first_where(it => it.id == id) }
 
 pub fn Study.name_of(self, id: Int) -> Text { @fragment(id)?.details.name else "" }
@@ -57,12 +80,17 @@ pub fn Study.name_of(self, id: Int) -> Text { @fragment(id)?.details.name else "
 pub fn Study.add(edit self, details: Details) -> ignorable Int {
   // No link was supplied for a fragment that has only just been pasted.
   claim every bridge in @bridges { bridge.earlier != result and bridge.later != result }
+  claim @bridges == (old @bridges).filter(it => it.earlier != result and it.later != result)
+
+  // A saved study may hold a link for fragments that it never had.
+  id = @next_id
+  @bridges.retain(bridge => bridge.earlier != id and bridge.later != id)
 
   colors = List.filled_by(color_count, index => index + 1)
   color = colors.min_by(color => @fragments.count(it => it.color == color)) else 1
-  @fragments.push(Fragment { id: @next_id, color, details })
+  @fragments.push(Fragment { id, color, details })
   @next_id += 1
-  @next_id - 1
+  id
 }
 
 // Another tab may have removed the fragment while it was being edited, and then it's added again.
@@ -241,15 +269,35 @@ pub fn Study.link(edit self, bridge: Bridge) {
   @bridges.push(bridge)
 }
 
+// `stamp` is that of the study in which the link was begun.
+pub fn Study.loss_for(self, stamp: Int, bridge: Bridge) -> Loss? {
+  claim (result is none) == @has_ends_of(stamp, bridge)
+
+  if stamp != @stamp { return :study_replaced }
+  :fragment_gone(try [bridge.earlier, bridge.later].first_where(id => @fragment(id) is none))
+}
+
+spec fn Study.has_ends_of(self, stamp: Int, bridge: Bridge) -> Bool {
+  stamp == @stamp
+    and (any it in @fragments { it.id == bridge.earlier })
+    and (any it in @fragments { it.id == bridge.later })
+}
+
 // Her earliest link is the first to be followed, so one that she changes keeps its place. If the
 // study doesn't have `before`, it's a new link.
-pub fn Study.relink(edit self, before: Bridge, jump: Jump, note: Str) {
-  claim @bridges.has(Bridge { ..before, jump, note })
+pub fn Study.relink(edit self, stamp: Int, before: Bridge, jump: Jump, note: Str) {
+  claim if (old self).has_ends_of(stamp, before) {
+    @bridges.has(Bridge { ..before, jump, note })
+  } else {
+    identical(self, old self)
+  }
+
   claim if (old @bridges).has(before) {
     @bridges.size == (old @bridges).size
       and every at, other in old @bridges { other == before or @bridges[at] == other }
   }
 
+  if @loss_for(stamp, before) is not none { return }
   after = Bridge { ..before, jump, note }
   if @bridges.find(before) is some(at) { @bridges[at] = after } else { @link(after) }
 }

@@ -13,6 +13,9 @@ import ./sources { families_of, read_sources }
 import ./study { Study }
 import ./trend
 
+// A saved number has to fit a float exactly.
+const stamp_count = 1_000_000_000_000_000
+
 var history = undo.History<Study>.new(max_steps: 200)
 
 // Undo would erase what another tab has done, so its history ends there.
@@ -63,6 +66,11 @@ pub fn change(make_change: pure fn(edit Study)) {
   if @study != before { @history.record(before) }
 }
 
+pub fn replace_study(take next: Study) {
+  next.stamp = 1 + Random.below(stamp_count)
+  change(it => it = copy next)
+}
+
 pub fn choose(next: Choices) { change(it => it.choices = next) }
 
 pub fn use_alternative(row: Alternative) {
@@ -75,12 +83,17 @@ pub fn use_alternative(row: Alternative) {
 
 pub fn undo_change() {
   var restored = copy @study
-  if @history.undo(edit restored) { @store.set(restored) }
+  if @history.undo(edit restored) { restore(restored) }
 }
 
 pub fn redo_change() {
   var restored = copy @study
-  if @history.redo(edit restored) { @store.set(restored) }
+  if @history.redo(edit restored) { restore(restored) }
+}
+
+fn restore(take restored: Study) {
+  restored.skip_ids_of(@study)
+  @store.set(restored)
 }
 
 // The series may follow a link from a revision, though she supplied it for the unticked original.
@@ -93,7 +106,10 @@ pub fn position_of(followed: Pick) -> Size {
   @ticked.picks.find(followed) else panic("the series only follows her picks")
 }
 
-pub fn pick_periods(picks: [Pick]) { change(it => it.pick_periods(picks)) }
+pub fn pick_periods(picks: [Pick]) {
+  stamp = @study.stamp
+  change(it => if it.stamp == stamp { it.pick_periods(picks) })
+}
 
 pub fn clear_pick(position: Size) {
   pick = copy @study.picks[position]

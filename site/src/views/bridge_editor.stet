@@ -61,24 +61,37 @@ pub view BridgeEditor() {
   }
 }
 
+fn names_of(bridge: Bridge) -> (Text, Text) {
+  (workspace.name_of(bridge.earlier), workspace.name_of(bridge.later))
+}
+
+// Undo or another tab can take a fragment away, or replace the study, while the form is open.
 view BridgeForm(bridge: Bridge, start: Entries, on.close) {
   var entries = start
   var was_refused = false
+  var stamp = workspace.study.stamp
+  var first_names = names_of(bridge)
+  live loss = workspace.study.loss_for(@stamp, bridge)
+  live names = if @loss is none { names_of(bridge) } else { @first_names }
+  live problem = match @loss {
+    some(:study_replaced) =>
+      "The study has been replaced since this form was opened, so the link can’t be saved."
+    some(:fragment_gone(id)) => "“{if id == bridge.earlier { @names.0 } else { @names.1 }}” is no longer in the study, so the link can’t be saved."
+    none => if @was_refused and @entries.jump() is none { "Enter the number first." } else { "" }
+  }
 
   fn save() {
     @was_refused = true
     jump = @entries.jump() else return
-    (before, note) = (copy bridge, Text(@entries.note.trim()))
-    workspace.change(study => study.relink(before, jump, note))
-    on.close()
+    (begun_in, before, note) = (@stamp, copy bridge, Text(@entries.note.trim()))
+    workspace.change(study => study.relink(begun_in, before, jump, note))
+    if @loss is none { on.close() }
   }
 
-  (earlier, later) = (workspace.name_of(bridge.earlier), workspace.name_of(bridge.later))
-
   <FormDialog
-    title="Link “{earlier}” to “{later}”"
+    title="Link “{@names.0}” to “{@names.1}”"
     accept="Link them"
-    problem={if @was_refused and @entries.jump() is none { "Enter the number first." } else { "" }}
+    problem={@problem}
     is_changed={@entries != start}
     on.save={save()}
     on.close={on.close()}

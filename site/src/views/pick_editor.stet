@@ -54,7 +54,9 @@ pub view PickEditor() {
 view PickForm(one: Int, other: Int, start: Entries, on.close) {
   var entries = start
   var was_refused = false
-  live found = overlap_between(one, other)
+  var stamp = workspace.study.stamp
+  live is_replaced = @stamp != workspace.study.stamp
+  live found = if @is_replaced { none } else { overlap_between(one, other) }
   live used = @found?.shared.filter(it => @entries.ticked.has(it.period)) else []
 
   fn save() {
@@ -89,6 +91,10 @@ view PickForm(one: Int, other: Int, start: Entries, on.close) {
         } else {
           "With {@used.size} ticked, “{earlier}” is multiplied by {wording.factor(Method.whole.factor(@used))}."
         }
+      </p>
+    } else if @is_replaced {
+      <p class="alert warning" role="status">
+        "The study has been replaced since this form was opened."
       </p>
     } else {
       <p class="alert warning" role="status">"These two fragments no longer overlap."</p>

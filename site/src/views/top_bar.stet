@@ -89,7 +89,7 @@ action open_file(file: File) {
 pub action start_over(next: Study) {
   skip if running
 
-  has_work = workspace.study != example_study() and workspace.study != Study()
+  has_work = not workspace.study.is_like(example_study()) and not workspace.study.is_like(Study())
   if has_work
       and not await dialog.confirm(
         "Replace the study that’s open?",
@@ -100,5 +100,5 @@ pub action start_over(next: Study) {
     return
   }
 
-  workspace.change(study => study = next)
+  workspace.replace_study(next)
 }
