@@ -163,3 +163,20 @@ test "each column of a table is read, or named as left out, unless the table is 
   expect not paste.problems.is_empty()
     or (paste.figures?.count() else 0) + paste.skipped_columns.size == 6
 }
+
+fn lines(text: Str) -> Text { text.replace(" / ", "\n") }
+
+test "a change of base between figures is refused at its line" {
+  text = lines("2010 = 100 / 2017 120 / 2018 125 / 2019 = 100 / 2019 100 / 2020 103")
+  expect problem_lines(text) == [4]
+  expect read_paste(text).problems[0].message.contains("Paste each base separately.")
+  expect problem_lines(lines("2017 120 / 2018 125 / Index, 2019=100 / 2019 100")) == [3]
+}
+
+test "a repeated base is skipped, and so is one below the last figure" {
+  text = lines(
+    "Index, 2015 = 100 / 2017 104 / Index, 2015 = 100 / 2018 106 / Earlier reports had 2010 = 100"
+  )
+  expect listed(text) == ["2017: 1040", "2018: 1060"]
+  expect read_paste(text).skipped_lines == [1, 3, 5]
+}
