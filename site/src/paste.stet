@@ -1,5 +1,5 @@
 // Turns pasted text into figures. A line that might be misread is a problem, and never a guess.
-import ./cells { Cell, is_flag, read_cell, split_line, starts_with_figure }
+import ./cells { Cell, is_flag, read_cell, split_line, starts_with_figure, states_base }
 import ./figures { Figures, Level }
 import ./period { Interval, Period }
 import ./period_text { Season, Spelling, read_period, read_season, spelling_of }
@@ -20,6 +20,11 @@ pub data Paste {
 
 data Entry { line: Size, period: Period, spelling: Spelling, cell: Text }
 
+fn Entry.has_figure(self) -> Bool { read_cell(@cell) is not :missing }
+
+// A line that states a base. Its spacing is evened out, so that a repeat can be recognized.
+data StatedBase { line: Size, words: Text }
+
 // One that isn't a month or a quarter, such as a yearly average, has no season.
 data Column { heading: Text, season: Season? }
 
@@ -28,6 +33,7 @@ type Reader {
   problems: List<Problem> = [],
   skipped_lines: List<Size> = [],
   skipped_columns: Set<Text> = Set(),
+  bases: List<StatedBase> = [],
   // The headings of a table that has a row for each year, and months or quarters across the top.
   columns: List<Column> = [],
   // The latest row of that table, if it stopped early.
@@ -46,6 +52,9 @@ pub fn read_paste(text: Str) -> Paste {
 fn Reader.add_line(edit self, line: Size, text: Str) {
   cells = split_line(text)
   if cells.all(cell => cell.is_empty()) { return }
+  if states_base(text) {
+    @bases.push(StatedBase { line, words: text.words().list().join(" ") })
+  }
 
   if read_columns(cells) is some(columns) {
     @columns = columns
@@ -177,7 +186,23 @@ fn Reader.widen_dates(edit self) {
   }
 }
 
+// Figures on two bases would be read as one run, with a jump in prices where the base changes.
+fn Reader.refuse_second_bases(edit self) {
+  first = @entries.first_where(entry => entry.has_figure())?.line else return
+  last = @entries.last_where(entry => entry.has_figure())?.line else return
+  headings = Set.of(@bases.filter(base => base.line < first).map(base => base.words))
+  for base in copy @bases {
+    if first < base.line < last and not headings.has(base.words) {
+      @refuse(
+        base.line,
+        "This line states a base, and there are figures above and below it. Paste each base separately.",
+      )
+    }
+  }
+}
+
 fn Reader.finish(edit self) -> Paste {
+  @refuse_second_bases()
   @settle_spelling()
   var levels = Map<Period, Level>(), is_rounded = false
   for entry in copy @entries {

@@ -189,6 +189,7 @@ const bases: List<Text> = [
 
 const other_notes: List<Text> = [
   "p = provisional",
+  "r = revised, at 100 outlets in 2019",
   "n = 100",
   "Outlets in 2019 = 10000",
   "2019: r = revised",

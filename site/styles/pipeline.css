@@ -54,7 +54,8 @@
   border-left: 2px solid var(--border);
 }
 
-.step > p { color: var(--muted-foreground); font-size: 0.82rem; }
+.step > p { font-size: 0.82rem; }
+.step > p:not(.danger) { color: var(--muted-foreground); }
 .step .segmented { display: flex; width: 100%; }
 .step .segmented button { flex: 1; }
 .step > label:not(.switch) { display: flex; align-items: center; justify-content: space-between; }

@@ -35,6 +35,8 @@ pub view Result() {
       <Details/>
     } else if workspace.sources.is_empty() {
       <Welcome/>
+    } else if not workspace.ticked_sources.is_empty() {
+      <p class="empty">"The ticked fragments’ figures can’t be used. Edit one to see why."</p>
     } else {
       <p class="empty">"No fragment is in use. Tick one to see the series."</p>
     }

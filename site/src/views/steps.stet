@@ -114,11 +114,16 @@ view AdjustStep() {
           type="checkbox"
           role="switch"
           checked={workspace.series.is_real}
+          disabled={workspace.prices is none}
           on.change={choose(Choices { ..@choices, is_real: checked })}
         />
         "Adjust for inflation"
       </label>
-      <p>"By “{inflation.name}”. {summaries.of_inflation(workspace.series)}"</p>
+      if workspace.prices is none {
+        <p class="danger">"“{inflation.name}” is left out, since its figures can’t be used."</p>
+      } else {
+        <p>"By “{inflation.name}”. {summaries.of_inflation(workspace.series)}"</p>
+      }
       <button class="small" on.click={@is_editing = true}>"Edit the inflation index"</button>
     } else {
       <button class="small" on.click={@is_editing = true}>"Paste an inflation index"</button>

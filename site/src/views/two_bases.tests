@@ -14,7 +14,7 @@ test "two bases are refused as a fragment and as the inflation index" {
     each(("Paste a fragment", "Add fragment"), ("Paste an inflation index", "Adjust by this index"))
   before = tab.stored(:local, "study")
   tab.click(open)
-  tab.type("Name", "Both")
+  tab.type(css("dialog input[autofocus]"), "Both")
   tab.type("Figures", two_bases)
   tab.click(save)
   expect tab.texts(css(".problems li")) == [refusal] and tab.stored(:local, "study") == before
