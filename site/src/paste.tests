@@ -226,3 +226,24 @@ test "figures on either side of a stated base are read together just if it heads
   expect paste.problems.map(it => it.line - 1) == expected
   expect (paste.figures is none) == not expected.is_empty()
 }
+
+fn periods_in(text: Str) -> List<Text> {
+  listed(lines(text)).filter(it => not it.ends_with(": 0")).map(it => Text(it.cut(':').0))
+}
+
+test periods_in {
+  "Year Q4 / 2018 100 / 2019 110"                     => ["2018 Q4", "2019 Q4"]
+  "Year Dec / 2018 100 / 2019 110"                    => ["Dec 2018", "Dec 2019"]
+  "Year,Q1,Q2,Q3 / 2018,100,, / 2019,110,,"           => ["2018 Q1", "2019 Q1"]
+  "Producer prices, March 2020 / 2018 100 / 2019 110" => ["2018", "2019"]
+}
+
+fn below_a_table(text: Str) -> Text { lines("Year Q1 Q2 Q3 Q4 / 2018 100 101 102 103 / {text}") }
+
+test "a short table below another is read by its own headings, or refused" {
+  expect listed(below_a_table("Year Q2 Q3 / 2019 104 105"))[4..]
+    == ["2019 Q1: 0", "2019 Q2: 1040", "2019 Q3: 1050"]
+  expect problem_lines(below_a_table("Year Jan Feb Mar / 2019 104 105 106")) == [4, 4, 4]
+  expect problem_lines(below_a_table("Annual average / 2019 105")) == [4]
+  expect listed(below_a_table("2019 105"))[4..] == ["2019 Q1: 1050"]
+}

@@ -1,4 +1,5 @@
 import test_tabs { BrowserTab, css, open_tab, wait }
+import ./helpers { open_saved, study_of }
 
 with test_tabs
 
@@ -100,4 +101,12 @@ test "the preview names the columns of a table that are left out" {
     "4 monthly figures, Jul 2024 to Oct 2024",
     "Skipped as not a month or a quarter: “Nov*” and “Dec*”.",
   ]
+}
+
+test "a column of fourth quarters is matched on a fourth quarter" {
+  tab = open_saved(study_of([
+    "Year Q4, 2018 100, 2019 110",
+    "2019Q1 95, 2019Q2 100, 2019Q3 105, 2019Q4 110, 2020Q1 110, 2020Q2 110, 2020Q3 110, 2020Q4 110",
+  ]))
+  expect headline(tab) == "Prices rose 10.0% from 2018 Q4 to 2020 Q4"
 }
