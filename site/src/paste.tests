@@ -247,3 +247,85 @@ test "a short table below another is read by its own headings, or refused" {
   expect problem_lines(below_a_table("Annual average / 2019 105")) == [4]
   expect listed(below_a_table("2019 105"))[4..] == ["2019 Q1: 1050"]
 }
+
+// A table as a report would print it. `given` has the period that it gives for each figure.
+data Printed { lines: List<Text> = [], given: Map<Period, Level> = Map() }
+
+fn Printed.figure_for(edit self, period: Period) -> Text {
+  @given[period] = (@given.size + 1) * 1_000_000
+  "{@given.size}"
+}
+
+fn Printed.add_table(edit self, edit rng: random.Rng, first_year: Int, usual: Interval) {
+  separator = [" ", "\t", ",", ";"][rng.below(4)]
+  interval = if rng.chance(0.8) { usual } else { Interval.all[rng.below(3)] }
+  share = [0.1, 0.5, 1.0][rng.below(3)]
+  in_year = period.covering(first_year * 12, first_year * 12 + 11, interval)
+  var columns = in_year.filter(_ => rng.chance(share))
+  if columns.is_empty() { columns.push(in_year[rng.below(in_year.size)]) }
+
+  // Its years may have no heading, and it may end with a column that's no period's.
+  label = ["Year", "Year", "Period", ""][rng.below(4)]
+  has_extra = interval != :year and rng.chance(0.2) and (label == "Year" or columns.size > 1)
+  names = columns.map(it => if interval == :year {
+    "Average"
+  } else {
+    Text(it.label().replace("{first_year}", "").trim())
+  })
+
+  @lines.push(([Text(label)] + names + if has_extra { ["Weight"] } else { [] }).join(separator))
+  for year in first_year..first_year + 2 {
+    var cells: List<Text> = ["{year}"]
+    for it in columns {
+      cells.push(@figure_for(Period { ..it, start: it.start + 12 * (year - first_year) }))
+    }
+
+    if has_extra { cells.push("999") }
+    @lines.push(cells.join(separator))
+  }
+}
+
+test "in tables of any headings, one below another, each figure is read for its own period" (
+  seed: u32,
+) {
+  var rng = random.new(seed), printed = Printed {}
+  titles = ["", "", "Prices March 2020", "May be revised", "Q4 bulletin", "Source: survey"]
+  usual = Interval.all[rng.below(3)]
+  for number in 0..1 + rng.below(3) {
+    printed.lines.push(titles[rng.below(titles.size)])
+    printed.add_table(edit rng, 2000 + 2 * number, usual)
+  }
+
+  // Only tables of different intervals may be refused.
+  figures = read_paste(printed.lines.join("\n")).figures
+  if Set.of(printed.given.keys().map(it => it.interval)).size == 1 {
+    expect figures == Figures.of(printed.given)
+  } else {
+    expect figures is none
+  }
+}
+
+test "a row that may be another table's isn't read under the headings above" {
+  (table, row) = each(
+    ("Year Q1 Q2 Q3 Q4 / 2018 1 2 3 4", "2019 5 6"),
+    ("Year Q1 Q2 Q3 Q4 / 2018 1 2 3 4", "2019,5,,,"),
+    ("Year Q4 / 2018 1", "2019 5"),
+  )
+  text = each("Annual average", "Q4 not available", "March 2020", "# Half years", "p = provisional")
+  expect periods_in("{table} / {row} / {text}").last()?.starts_with("2019 Q") == true
+  expect problem_lines(lines("{table} / {text} / {row}")) == [4]
+}
+
+test "a full row carries on its table after a note, but not after headings that can't be read" {
+  for note in ["Page 2", "Q3 and Q4 are provisional", "May be revised"] {
+    expect listed(below_a_table("{note} / 2019 5 6 7 8")).size == 8
+  }
+
+  for headings in [
+    "Year North South East West",
+    "Calendar year Q4 Q3 Q2 Q1",
+    "Year Mean Q1 Q2 Q3",
+  ] {
+    expect problem_lines(below_a_table("{headings} / 2019 5 6 7 8")) == [4]
+  }
+}
