@@ -5,6 +5,7 @@ import ./period { Interval, Period }
 import ./period_text { Season, Spelling, read_period, read_season, spelling_of }
 
 const short_row_message = "This row is short. Put a dash in each column that has no figure."
+const parted_row_message = "A line of text separates this row from its table. Repeat the headings just above it, or paste it separately."
 
 pub data Problem { line: Size, message: Text }
 
@@ -36,6 +37,10 @@ type Reader {
   bases: List<StatedBase> = [],
   // The headings of a table that has a row for each year, and months or quarters across the top.
   columns: List<Column> = [],
+  // The line of those headings, until they have a row. With none, they were only text.
+  unused_headings: Size? = none,
+  // The lines of text since that table's headings, or its latest row.
+  texts_above: List<Text> = [],
   // The latest row of that table, if it stopped early.
   short_row: Size? = none,
 }
@@ -58,20 +63,26 @@ fn Reader.add_line(edit self, line: Size, text: Str) {
 
   if read_columns(cells) is some(columns) {
     @columns = columns
+    @unused_headings = line
+    @skipped_lines.push(line)
+    @texts_above.clear()
     if not are_within_one_year(columns) {
       @refuse(
         line,
         "These headings run over the new year. Paste each figure beside its own period.",
       )
     }
+  } else if has_unclear_heading(cells) {
+    @refuse(line, "Head each column with just its month or quarter, such as Dec or Q4.")
   } else if text.has('=') or text.starts_with("#") {
     // "2015 = 100" begins with a period, but is a heading.
-    @skip(line, text)
+    @skip(line, text, cells)
   } else if read_period(cells[0]) is some(period) {
     if period.interval == :year and not @columns.is_empty() {
       @add_table_row(line, period.year(), cells[1..])
     } else {
       @add_row(line, period, cells)
+      if cells[1..].all(cell => cell.is_empty()) { @texts_above.push(text) }
     }
   } else if looks_like_figures(cells) {
     @refuse(
@@ -79,11 +90,13 @@ fn Reader.add_line(edit self, line: Size, text: Str) {
       "This needs a period with its year in full, such as 2019-03, Mar 2019 or 2019 Q1.",
     )
   } else {
-    @skip(line, text)
+    @skip(line, text, cells)
   }
 }
 
-fn Reader.skip(edit self, line: Size, text: Str) {
+fn Reader.skip(edit self, line: Size, text: Str, cells: [Text]) {
+  @texts_above.push(text)
+  if @unused_headings is none and begins_another_table(cells) { @columns = [] }
   if starts_with_figure(text) {
     @refuse(line, "There’s a note after the figure here. Take it out.")
   } else {
@@ -106,6 +119,10 @@ fn Reader.add_row(edit self, line: Size, period: Period, cells: [Text]) {
 
 fn Reader.add_table_row(edit self, line: Size, year: Int, cells: [Text]) {
   if @short_row.take() is some(earlier) { @refuse(earlier, short_row_message) }
+  is_parted = @is_parted_from_table(cells)
+  @texts_above.clear()
+  if @unused_headings.take() is some(headings) { @skipped_lines.retain(it => it != headings) }
+  if is_parted { return @refuse(line, parted_row_message) }
 
   // It's only clear which cells a short row lacks if it's the last, it carries on from the year
   // before, and the table has no other column that its last figure might belong to.
@@ -132,17 +149,56 @@ fn Reader.add_table_row(edit self, line: Size, year: Int, cells: [Text]) {
   }
 }
 
+// Text such as "Annual average" may head a table of its own. Only a row's width can show that it
+// doesn't, and one with a single figure is as wide as a whole year's.
+fn Reader.is_parted_from_table(self, cells: [Text]) -> Bool {
+  if cells.is_empty() or @texts_above.is_empty() { return false }
+  has_one_figure = cells[1..].all(cell => cell.is_empty())
+  cells.size < @columns.size
+    or (has_one_figure and @unused_headings is none and not @texts_above.all(it => states_base(it)))
+}
+
 fn read_columns(cells: [Text]) -> List<Column>? {
   columns = cells.map(heading => Column { heading, season: read_season(heading) })
   start = try columns.find_where(column => column.season is not none)
-  if start > 1 or columns.count(column => column.season is not none) < 4 { return none }
-  columns[start..].list()
+  if start > 1 { return none }
+  has_many = columns.count(column => column.season is not none) >= 4
+  if has_many or not is_title_or_row(cells, start) { columns[start..].list() } else { none }
+}
+
+// The cell at `season` is a month or a quarter, which a title such as "March bulletin" can have
+// too. So can a row such as "2019,Q1,101.4", which is refused.
+fn is_title_or_row(cells: [Text], season: Size) -> Bool {
+  if read_period(cells[0]) is not none or looks_like_figures(cells) { return true }
+  next = cells[season + 1..].first_where(cell => not cell.is_empty()) else return false
+  read_season(next) is none and not heads_years(cells[0]) and not cells[0].is_empty()
+}
+
+fn heads_years(cell: Str) -> Bool { cell.lower_ascii() is "year" | "period" }
+
+// As "Year,Q4 index" has, whose figures would otherwise be read as whole years'. A month with a
+// year after it is only a base or a date of publication.
+fn has_unclear_heading(cells: [Text]) -> Bool {
+  [label, heading, ..] = cells else return false
+  (word, rest) = heading.cut(' ')
+  heads_years(label)
+    and read_season(word.strip_suffix("*") else word) is not none
+    and not (rest else "").bytes.any(byte => byte.is_digit())
+}
+
+// Headings such as "Year Average" give no months or quarters that can be read, but the rows below
+// them aren't the last table's.
+fn begins_another_table(cells: [Text]) -> Bool {
+  heads_years(cells[0]) or any at in 1..cells.size {
+    read_season(cells[at - 1]) is not none and read_season(cells[at]) is not none
+  }
 }
 
 // Headings such as "Q3 Q4 Q1 Q2" are a financial year's, and only some are in the year of their
-// row.
+// row. Two such as "Q4 Q1" may be as well, and not just in reverse.
 fn are_within_one_year(columns: [Column]) -> Bool {
   numbers = columns.filter_map(column => column.season?.number)
+  if numbers is [first, second] { return first <= second + 1 }
   numbers == numbers.sorted() or numbers.reversed() == numbers.sorted()
 }
 

@@ -84,6 +84,7 @@ test "financial years aren't read as months" {
 test "a table whose rows run over the new year is refused" {
   expect problem_lines("Year Q3 Q4 Q1 Q2\n2018 100 101 102 103") == [1]
   expect problem_lines("Year Sep Dec Mar Jun\n2018 100 101 102 103") == [1]
+  expect problem_lines("Year Q4 Q1\n2018 100 101") == [1]
   expect listed("Year Q4 Q3 Q2 Q1\n2018 4 3 2 1")[0] == "2018 Q1: 10"
 }
 
@@ -232,10 +233,20 @@ fn periods_in(text: Str) -> List<Text> {
 }
 
 test periods_in {
-  "Year Q4 / 2018 100 / 2019 110"                     => ["2018 Q4", "2019 Q4"]
-  "Year Dec / 2018 100 / 2019 110"                    => ["Dec 2018", "Dec 2019"]
-  "Year,Q1,Q2,Q3 / 2018,100,, / 2019,110,,"           => ["2018 Q1", "2019 Q1"]
-  "Producer prices, March 2020 / 2018 100 / 2019 110" => ["2018", "2019"]
+  "Year Q4 / 2018 100 / 2019 110"                       => ["2018 Q4", "2019 Q4"]
+  "Year Dec / 2018 100 / 2019 110"                      => ["Dec 2018", "Dec 2019"]
+  "Year,Q1,Q2,Q3 / 2018,100,, / 2019,110,,"             => ["2018 Q1", "2019 Q1"]
+  "Q4 / 2018 100"                                       => ["2018 Q4"]
+  "Year Q4 Average / 2018 100 98"                       => ["2018 Q4"]
+  "Year Q4 Q3 / 2018 100 98"                            => ["2018 Q3", "2018 Q4"]
+  "Year Q4 / Index points / 2018 100"                   => ["2018 Q4"]
+  "Q3 Q4 / Year / 2018 100 101"                         => ["2018 Q3", "2018 Q4"]
+  "2015=100 / Year Q4 / 2018 100 / 2015=100 / 2019 110" => ["2018 Q4", "2019 Q4"]
+  "Year,Dec 2015=100 / 2018,100"                        => ["2018"]
+  "March bulletin / 2018 100"                           => ["2018"]
+  "Year ending March / 2018 100"                        => ["2018"]
+  "January to December / 2018 100"                      => ["2018"]
+  "Producer prices, March 2020 / 2018 100 / 2019 110"   => ["2018", "2019"]
 }
 
 fn below_a_table(text: Str) -> Text { lines("Year Q1 Q2 Q3 Q4 / 2018 100 101 102 103 / {text}") }
@@ -266,7 +277,7 @@ fn Printed.add_table(edit self, edit rng: random.Rng, first_year: Int, usual: In
 
   // Its years may have no heading, and it may end with a column that's no period's.
   label = ["Year", "Year", "Period", ""][rng.below(4)]
-  has_extra = interval != :year and rng.chance(0.2) and (label == "Year" or columns.size > 1)
+  has_extra = interval != :year and rng.chance(0.2) and (label != "" or columns.size > 1)
   names = columns.map(it => if interval == :year {
     "Average"
   } else {
@@ -328,4 +339,18 @@ test "a full row carries on its table after a note, but not after headings that 
   ] {
     expect problem_lines(below_a_table("{headings} / 2019 5 6 7 8")) == [4]
   }
+}
+
+test "a line with a month or a quarter and a figure isn't taken for headings" {
+  for line in ["\tQ2\t101", "2019\tQ2\t101", "2019\tQ2\t", "Q1 Q2 101"] {
+    expect problem_lines("2019 Q1 100\n{line}") == [2]
+  }
+}
+
+test "headings with no row below them are listed as skipped" {
+  expect read_paste(lines("Prices / Year Q4 / 2018 100 / Revised May")).skipped_lines == [1, 4]
+}
+
+test "a heading that only begins with a month or a quarter isn't read as whole years" {
+  for heading in ["Q4 index", "Dec*"] { expect problem_lines("Year\t{heading}\n2018\t100") == [1] }
 }
