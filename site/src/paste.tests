@@ -354,3 +354,10 @@ test "headings with no row below them are listed as skipped" {
 test "a heading that only begins with a month or a quarter isn't read as whole years" {
   for heading in ["Q4 index", "Dec*"] { expect problem_lines("Year\t{heading}\n2018\t100") == [1] }
 }
+
+test "a date with an empty cell shows how far apart the dates are, and a title doesn't" {
+  expect periods_in("2018-01-01,100 / 2018-02-01, / 2018-03-01, / 2018-04-01,103")
+    == ["Jan 2018", "Apr 2018"]
+  expect periods_in("2018-01-01,100 / 2018-04-01, / 2018-07-01,103") == ["2018 Q1", "2018 Q3"]
+  expect periods_in("2020-06-15 / 2018-01-01,100 / 2018-04-01,103") == ["2018 Q1", "2018 Q2"]
+}

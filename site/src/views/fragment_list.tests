@@ -1,5 +1,5 @@
 import test_tabs { BrowserTab, css, open_tab, wait }
-import ./helpers { open_saved, study_of }
+import ./helpers { downloaded, open_saved, study_of }
 
 with test_tabs
 
@@ -109,4 +109,11 @@ test "a column of fourth quarters is matched on a fourth quarter" {
     "2019Q1 95, 2019Q2 100, 2019Q3 105, 2019Q4 110, 2020Q1 110, 2020Q2 110, 2020Q3 110, 2020Q4 110",
   ]))
   expect headline(tab) == "Prices rose 10.0% from 2018 Q4 to 2020 Q4"
+}
+
+test "months with empty cells between them make incomplete quarters" {
+  tab = open_saved(study_of(["2018-01-01,100\n2018-02-01,\n2018-03-01,\n2018-04-01,103"]))
+  expect headline(tab) == "There’s no trend to measure yet"
+  expect downloaded(tab, ["period", "coverage"])
+    == ["2018-Q1|incomplete: lacks Feb and Mar", "2018-Q2|incomplete: lacks May and Jun"]
 }
