@@ -361,3 +361,24 @@ test "a date with an empty cell shows how far apart the dates are, and a title d
   expect periods_in("2018-01-01,100 / 2018-04-01, / 2018-07-01,103") == ["2018 Q1", "2018 Q3"]
   expect periods_in("2020-06-15 / 2018-01-01,100 / 2018-04-01,103") == ["2018 Q1", "2018 Q2"]
 }
+
+test "whichever of its dates have no figure, a run keeps its interval" (
+  seed: u32,
+  interval: Interval,
+) {
+  var rng = random.new(seed), text = "2020-06-15", given = Map<Period, Level>()
+  (separator, blank) = (["\t", ",", ";"][rng.below(3)], ["", " ", `""`, ".."][rng.below(4)])
+  (first, every_nth) = (2000 * 12 + rng.below(24), [1, 3, 4, 12][rng.below(4)])
+  for at, it in period.covering(first, first + 12 + rng.below(36), interval) {
+    has_figure = at % every_nth == 0 and rng.chance(0.8)
+    if has_figure { given[it] = (at + 1) * 1_000_000 }
+    date = "{Period.containing(it.start, :month).code()}-01"
+    text += "\n{date}{separator}{if has_figure { "{at + 1}" } else { blank }}"
+  }
+
+  expect read_paste(text).figures == Figures.of(given)
+}
+
+test "a date with no figure doesn't make financial years pass for months" {
+  expect problem_lines(lines("2020-06-15,{each("", "..")} / 2009/10,100 / 2010/11,104")) == [2]
+}
