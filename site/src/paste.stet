@@ -111,9 +111,11 @@ fn Reader.add_row(edit self, line: Size, period: Period, cells: [Text]) {
     return @refuse(line, "There’s more than one figure here. Paste one column at a time.")
   }
 
-  // A period by itself may be a title, so it has no say in how the others are read.
-  if cells.get(1) is some(cell) and not cell.is_empty() {
-    @entries.push(Entry { line, period, spelling: spelling_of(cells[0]), cell })
+  // A period by itself may be a title, so it has no say in how the others are read. But a date with
+  // an empty cell shows how far apart the dates are.
+  spelling = spelling_of(cells[0])
+  if cells.get(1) is some(cell) and (spelling == :date or not cell.is_empty()) {
+    @entries.push(Entry { line, period, spelling, cell })
   }
 }
 
@@ -212,12 +214,13 @@ fn looks_like_figures(cells: [Text]) -> Bool {
 
 // One line can't show what its spelling means, but several that are all alike do.
 fn Reader.settle_spelling(edit self) {
-  if @entries.size < 2 or @entries.any(entry => entry.spelling != @entries[0].spelling) { return }
-  match @entries[0].spelling {
-    :plain => {}
-    :date => @widen_dates()
-    :like_financial_year => @refuse(
-      @entries[0].line,
+  if @entries.size >= 2 and @entries.all(entry => entry.spelling == :date) { return @widen_dates() }
+
+  // Among other spellings, a date with no figure is only a title.
+  rows = @entries.filter(entry => entry.spelling != :date or entry.has_figure())
+  if rows.size >= 2 and rows.all(entry => entry.spelling == :like_financial_year) {
+    @refuse(
+      rows[0].line,
       "These look like financial years, which can’t be used. If they’re months, write them as in Nov 2010.",
     )
   }
