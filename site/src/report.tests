@@ -138,3 +138,38 @@ test "the note has the ten widest overlaps, a count of the rest, and all of them
     "All together: from −52.7% to 0.0%.",
   ]
 }
+
+type Tenths = Int where -990 <= it <= 30_000
+
+// The change is `tenths` of a percent and a half more, and then a millionth of a point either way.
+test "each total in the note is rounded from its exact value, with a half going away from zero" (
+  tenths: Tenths,
+) {
+  nudge = each(-1, 0, 1)
+  level = 100_000_000 + tenths * 100_000 + 50_000 + nudge
+  var study = Study()
+  study.add(Details { name: "A", text: "2017 100\n2018 100\n2019 100" })
+  study.add(Details {
+    name: "B",
+    text: "2018 100\n2019 200\n2020 {level / 1_000_000}.{(level % 1_000_000).zero_pad(6)}",
+  })
+
+  (inputs, choices) = (inputs_for(study), Choices { method: :first })
+  series = build(inputs, choices)
+  measured = trend.headline(series, none) else panic("it has a trend")
+  rows = comparison.alternatives(inputs, choices, series, measured)
+  worth = leeway.overlap_by_overlap(series, measured)
+  note = as_text("", method_note(series, study, measured, rows, worth))
+
+  rounded = if nudge > 0 or (nudge == 0 and tenths >= 0) { tenths + 1 } else { tenths }
+  amount = "{rounded.abs() / 10}.{rounded.abs() % 10}%"
+  (moved, total) = match rounded {
+    0 => ("ended level", amount)
+    1.. => ("rose {amount}", "+{amount}")
+    else => ("fell {amount}", "−{amount}")
+  }
+
+  expect note.contains("Prices {moved} from 2017 to 2020.")
+  expect note.contains(" to {total}.\n- Matching")
+  expect note.contains(" to {total}.\n\nSources") and note.contains(" to {total} (2018).")
+}
