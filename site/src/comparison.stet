@@ -168,7 +168,8 @@ fn growth_since(series: Series, from: Period) -> Map<Period, F64> {
 }
 
 // The lowest and the highest total change.
-pub fn range(alternatives: [Alternative]) -> (F64, F64)? {
-  changes = alternatives.map(it => it.trend.change())
-  (try changes.min(), try changes.max())
+pub fn range(alternatives: [Alternative]) -> (Trend, Trend)? {
+  var trends = alternatives.map(it => it.trend)
+  trends.sort_with((a, b) => a.growth.is_below(b.growth))
+  (try trends.first(), try trends.last())
 }

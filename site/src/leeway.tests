@@ -8,7 +8,7 @@ fn leeway_of(inputs: Inputs, choices: Choices = Choices {}) -> Leeway? {
   overlap_by_overlap(series, try trend.headline(series, none))
 }
 
-fn total(outcome: Outcome) -> Text { wording.signed_percent(outcome.trend.change()) }
+fn total(outcome: Outcome) -> Text { wording.signed_amount(outcome.trend) }
 
 // Each row that's shown, and then all together.
 fn rows(inputs: Inputs, choices: Choices = Choices {}) -> List<Text> {

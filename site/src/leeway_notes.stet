@@ -34,6 +34,6 @@ pub fn summary(found: Leeway) -> Text {
   "Matching each overlap on one period gives {total(found.lowest)} to {total(found.highest)}."
 }
 
-fn total(outcome: Outcome) -> Text { wording.signed_percent(outcome.trend.change()) }
+fn total(outcome: Outcome) -> Text { wording.signed_amount(outcome.trend) }
 
 fn with_period(extreme: Extreme) -> Text { "{total(extreme.outcome)} ({extreme.period.label()})" }

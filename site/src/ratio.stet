@@ -136,13 +136,29 @@ pub fn Ratio.to_float(self) -> F64 {
   @top.to_integer().divide_to_float(@bottom.to_integer()) else F64.max_value()
 }
 
+// The nearest whole number, with a half rounded up.
+pub fn Ratio.rounded(self) -> Nat {
+  spec bottom = @bottom.value()
+  claim (2 * result.value() - 1) * bottom <= 2 * @top.value() < (2 * result.value() + 1) * bottom
+
+  division = @top.add(@top).add(@bottom).div_rem(@bottom.add(@bottom))
+    else panic("a ratio's bottom isn't zero")
+  division.quotient
+}
+
 // The decimal digits, with a half rounded up.
 pub fn Ratio.to_fixed(self, places: Size) -> Text {
   require places > 0
 
-  doubled = @top.mul(Nat.from_u64(10).pow(places)).shl(1)
-  division = doubled.add(@bottom).div_rem(@bottom.shl(1)) else panic("a ratio's bottom isn't zero")
-  digits = division.quotient.decimal().pad_start(places + 1, '0')
+  scaled = Ratio { top: @top.mul(Nat.from_u64(10).pow(places)), bottom: copy @bottom }
+  with_point(scaled.rounded(), places)
+}
+
+// The digits of a whole number, with the last `places` of them after a decimal point.
+pub fn with_point(number: Nat, places: Size) -> Text {
+  require places > 0
+
+  digits = number.decimal().pad_start(places + 1, '0')
   point = digits.size - places
   "{digits[..point]}.{digits[point..]}"
 }

@@ -54,9 +54,9 @@ pub fn subject(series: Series) -> Str {
 }
 
 pub fn movement(measured: Trend) -> Text {
-  amount = wording.percent(measured.change())
+  amount = wording.amount(measured)
   if amount == "0.0%" { return "ended level" }
-  if measured.change() > 0.0 { "rose {amount}" } else { "fell {amount}" }
+  if measured.is_fall() { "fell {amount}" } else { "rose {amount}" }
 }
 
 pub fn stretch(measured: Trend) -> Text { "from {measured.from.label()} to {measured.to.label()}" }
@@ -71,7 +71,7 @@ pub fn pace(measured: Trend, alternatives: [Alternative]) -> Text {
 fn sensitivity(alternatives: [Alternative]) -> Text {
   if alternatives.size < 2 { return "" }
   (low, high) = comparison.range(alternatives) else return ""
-  (from, to) = (wording.signed_percent(low), wording.signed_percent(high))
+  (from, to) = (wording.signed_amount(low), wording.signed_amount(high))
   if from == to { return "Other joining choices give the same total." }
   "Other joining choices give totals from {from} to {to}."
 }

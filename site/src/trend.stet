@@ -1,5 +1,6 @@
 // How far prices moved. A series falls into pieces where fragments aren't linked, and a trend is
 // only ever measured inside one.
+import big { Nat }
 import json { Json }
 import ./adjust { worth }
 import ./period { Month, Period }
@@ -10,7 +11,25 @@ import ./series { Series }
 // `growth` is the last value over the first.
 pub data Trend { from: Period, to: Period, growth: Ratio }
 
+// This is for sorting by. A float can't tell what's exactly halfway, so what's shown comes from
+// `tenths_of_percent`.
 pub fn Trend.change(self) -> F64 { @growth.to_float() - 1.0 }
+
+pub fn Trend.is_fall(self) -> Bool {
+  claim result == (@growth.top.value() < @growth.bottom.value())
+
+  @growth.is_below(Ratio(1, 1))
+}
+
+// The size of the rise or the fall, to the nearest tenth of a percent. A half goes away from zero.
+pub fn Trend.tenths_of_percent(self) -> Nat {
+  spec bottom = @growth.bottom.value()
+  spec exact = 1000 * (@growth.top.value() - bottom).abs()
+  claim (2 * result.value() - 1) * bottom <= 2 * exact < (2 * result.value() + 1) * bottom
+
+  distance = @growth.distance_from_one() else return Nat.zero()
+  distance.times(Ratio(1000, 1)).rounded()
+}
 
 // The steady yearly rate that would give the same change.
 pub fn Trend.yearly(self) -> F64 {

@@ -1,9 +1,19 @@
 // How figures are put into words, on the page and in what it exports.
 import ./period { Period, month_names }
 import ./point { Point }
-import ./ratio { Ratio }
+import ./ratio { Ratio, with_point }
+import ./trend { Trend }
 
-// A fraction as a percentage with its sign, such as "+12.5%".
+// How far a total, or a change on a year earlier, is from level, such as "12.5%".
+pub fn amount(change: Trend) -> Text { "{with_point(change.tenths_of_percent(), 1)}%" }
+
+// The same with its sign, unless it rounds to zero.
+pub fn signed_amount(change: Trend) -> Text {
+  sign = if change.tenths_of_percent().is_zero() { "" } else if change.is_fall() { "−" } else { "+" }
+  "{sign}{amount(change)}"
+}
+
+// Any other fraction as a percentage with its sign, such as "+12.5%".
 pub fn signed_percent(fraction: F64, places: Size = 1) -> Text {
   "{signed(fraction * 100.0, places)}%"
 }

@@ -113,7 +113,7 @@ view Cell(row: Row, field: Str, alternative: Alternative) {
     "vintage" => "{row.vintage}"
     "method" => "{row.method}"
     "keep" => "{row.keep}"
-    "change" => <strong>{wording.signed_percent(row.change)}</strong>
+    "change" => <strong>{wording.signed_amount(alternative.trend)}</strong>
     "yearly" => "{wording.signed_percent(row.yearly, places: 2)}"
     "gap" => "{wording.signed_percent(row.gap)}"
     else => if alternative.choices == workspace.choices {

@@ -3,7 +3,7 @@ import fields
 import extra/data_table { Column }
 import ../point { Point }
 import ../seam_notes
-import ../trend
+import ../trend { Trend }
 import ../wording
 import ../workspace
 import ./source_name { SourceName }
@@ -29,10 +29,14 @@ fn row_for(position: Int, point: Point) -> Row {
     period: point.period.label(),
     index: point.value.to_float(),
     real: point.real?.to_float(),
-    change: trend.on_year_earlier(workspace.series, position, workspace.series.is_real)?.change(),
+    change: change_at(position)?.change(),
     sources: point.sources().map(id => workspace.name_of(id)).join(", "),
     notes: notes_on(point).join(" "),
   }
+}
+
+fn change_at(position: Int) -> Trend? {
+  trend.on_year_earlier(workspace.series, position, workspace.series.is_real)
 }
 
 fn notes_on(point: Point) -> List<Text> {
@@ -73,7 +77,7 @@ pub view SeriesTable() {
         } else {
           <span class="muted">"no inflation figure"</span>
         }
-        "change" => if row.change is some(change) { "{wording.signed_percent(change)}" }
+        "change" => if change_at(row.position) is some(change) { "{wording.signed_amount(change)}" }
         "base" => "{wording.base_label(workspace.series.bases[point.group].period)}"
         "sources" => for id in point.sources() { <SourceName id={id}/> }
         else => for note in notes_on(point) {
