@@ -1,4 +1,5 @@
 import test_tabs { BrowserTab, css, open_tab }
+import ./helpers { open_saved, study_of }
 
 with test_tabs
 
@@ -42,4 +43,14 @@ test "only complete years are offered as the base" {
   years =
     tab.texts(css(".step option")).filter_map(text => text.strip_prefix("Average of ")?.to_int())
   expect years.size == 22 and not [2004, 2023, 2025].any(year => years.has(year))
+}
+
+test "a separate fragment that supplies no period is named, and isn't counted as a piece" {
+  tab = open_saved(study_of(["2009-12 100, 2010-01 101, 2010-02 102", "2010-03 50"]))
+  expect tab.texts(css(".step p"))[2]
+    == "No fragments overlap. “B” supplies no period, and nothing connects it to the series."
+  tab.click("Monthly")
+  expect tab.texts(css(".step p"))[2]
+    == "No fragments overlap. The series is in 2 pieces, which nothing connects."
+  expect tab.is_visible("Link across the break at Mar 2010")
 }
