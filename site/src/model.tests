@@ -15,6 +15,7 @@ import ./series { Choices, Inputs, build }
 import ./splice { Keep }
 import ./strand { Vintage }
 import ./study { Details, Study }
+import ./summaries
 import ./trend
 import ./unused { unused_overlaps }
 
@@ -403,6 +404,16 @@ test "a random study gives the CSV, the headline and the comparison that a plain
     ] {
       change = change_between(rows, row.start - 12, row.start, is_real)
       expect is_close((cells.get(heading) else "").to_float(), change.map(it => 100.0 * it))
+    }
+  }
+
+  // The step counts the pieces that the CSV has, and names just the fragments of the others.
+  said = summaries.of_joins(series)
+  expect said.contains("pieces") == (groups.size > 1)
+  expect groups.size < 2 or said.contains("in {groups.size} pieces")
+  for line in joined(market, choices) {
+    for it in market.reports.filter(it => it.id == line.id).flat_map(it => it.printings) {
+      expect said.contains("“{it.name}”") == not groups.has(line.group)
     }
   }
 
