@@ -408,7 +408,7 @@ test "a random study gives the CSV, the headline and the comparison that a plain
   }
 
   // The step counts the pieces that the CSV has, and names just the fragments of the others.
-  said = summaries.of_joins(series)
+  said = summaries.of_joins(series, study)
   expect said.contains("pieces") == (groups.size > 1)
   expect groups.size < 2 or said.contains("in {groups.size} pieces")
   for line in joined(market, choices) {

@@ -2,6 +2,7 @@
 import ./comparison { Alternative }
 import ./figures { difference }
 import ./series { Series }
+import ./study { Study }
 import ./trend { Trend }
 import ./wording
 
@@ -29,16 +30,34 @@ pub fn of_revisions(series: Series) -> Text {
   "{counted(periods, "figure")} revised, by up to {wording.percent(largest)}."
 }
 
-pub fn of_joins(series: Series) -> Text {
+pub fn of_joins(series: Series, study: Study) -> Text {
   links = series.joining.links
   overlaps = links.count(link => link.basis is :overlap(_, _))
   picked = links.count(link => link.pick() is not none)
-  pieces = Set.of(series.joining.groups).size
+  pieces = Set.of(series.points.map(point => point.group))
   sentences([
     if overlaps == 0 { "No fragments overlap." } else { "{counted(overlaps, "overlap")} used." },
     if picked == 0 { "" } else { "{counted(picked, "overlap")} matched on your own periods." },
-    if pieces > 1 { "The series is in {pieces} pieces, which nothing connects." } else { "" },
+    if pieces.size > 1 { "The series is in {pieces.size} pieces, which nothing connects." } else { "" },
+    of_other_pieces(series, pieces, study),
   ])
+}
+
+// Separate fragments can lose all of their periods to the pieces that make up the series.
+fn of_other_pieces(series: Series, pieces: Set<Size>, study: Study) -> Text {
+  var names = List<Text>()
+  for position, strand in series.strands {
+    if pieces.has(series.joining.groups[position]) { continue }
+    for edition in strand.editions.sorted_by(it => it.issued) {
+      names.push("“{study.name_of(edition.source)}”")
+    }
+  }
+
+  match names.size {
+    0 => ""
+    1 => "{names[0]} supplies no period, and nothing connects it to the series."
+    else => "{wording.listed(names)} supply no period, and nothing connects them to the series."
+  }
 }
 
 pub fn of_inflation(series: Series) -> Text {

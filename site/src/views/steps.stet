@@ -83,7 +83,7 @@ view JoinStep() {
         for keep in Keep.all { <option value={keep.name}>{keep.label}</option> }
       </select>
     </label>
-    <p>{summaries.of_joins(workspace.series)}</p>
+    <p>{summaries.of_joins(workspace.series, workspace.study)}</p>
     <IdleList/>
     <BridgeList/>
   </Step>
