@@ -37,7 +37,8 @@ pub fn starts_with_figure(line: Str) -> Bool {
     and not second.has('=')
 }
 
-// Whether a line names a year, and has 100 or 1000 next to an equals sign, as "Index, 2019=100" does.
+// Whether a line names a year, and has 100 or 1000 next to an equals sign, as "Index, 2019=100"
+// does.
 pub fn states_base(line: Str) -> Bool {
   if not line.has('=') { return false }
   words = words_of(line)

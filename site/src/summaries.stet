@@ -38,7 +38,11 @@ pub fn of_joins(series: Series, study: Study) -> Text {
   sentences([
     if overlaps == 0 { "No fragments overlap." } else { "{counted(overlaps, "overlap")} used." },
     if picked == 0 { "" } else { "{counted(picked, "overlap")} matched on your own periods." },
-    if pieces.size > 1 { "The series is in {pieces.size} pieces, which nothing connects." } else { "" },
+    if pieces.size > 1 {
+      "The series is in {pieces.size} pieces, which nothing connects."
+    } else {
+      ""
+    },
     of_other_pieces(series, pieces, study),
   ])
 }

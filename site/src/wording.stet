@@ -9,7 +9,14 @@ pub fn amount(change: Trend) -> Text { "{with_point(change.tenths_of_percent(), 
 
 // The same with its sign, unless it rounds to zero.
 pub fn signed_amount(change: Trend) -> Text {
-  sign = if change.tenths_of_percent().is_zero() { "" } else if change.is_fall() { "−" } else { "+" }
+  sign = if change.tenths_of_percent().is_zero() {
+    ""
+  } else if change.is_fall() {
+    "−"
+  } else {
+    "+"
+  }
+
   "{sign}{amount(change)}"
 }
 
