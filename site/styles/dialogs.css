@@ -3,6 +3,7 @@
 dialog form { max-width: none; }
 dialog form > footer { align-items: center; }
 dialog form > footer p { flex: 1 1 14rem; margin: 0; }
+.link-dialog form > footer p { flex-basis: 100%; }
 dialog h2 { font-size: 1.15rem; }
 
 .paste-dialog { width: min(64rem, 100vw - 1.5rem); max-width: none; }

@@ -89,6 +89,7 @@ view BridgeForm(bridge: Bridge, start: Entries, on.close) {
   }
 
   <FormDialog
+    class="link-dialog"
     title="Link “{@names.0}” to “{@names.1}”"
     accept="Link them"
     problem={@problem}
