@@ -1,5 +1,8 @@
 # Reviews
 
+The five bugs below have since been fixed. So have the first review's point 9 for the owner, and the
+second's points 1 and 11.
+
 ## 2027-01-09, of 67a7696
 
 Four bugs were found: two in supplied links, and two in pasting. None was found in the arithmetic,
