@@ -89,6 +89,38 @@ test "work is only replaced after a question, and comes back from its file" {
   expect change_shown(tab) == "rose 116.9%"
 }
 
+const old_file: Str = `
+  {"title":"Old file","next_id":4,"choices":{},"fragments":[
+  {"id":1,"color":1,"details":{"name":"A","text":"2008 100\n2009 110\n2010 120"}},
+  {"id":2,"color":2,"details":{"name":"B","text":"2009 50\n2010 60\n2011 66"}},
+  {"id":3,"color":3,"details":{"name":"C","text":"2013 99"}}],
+  "bridges":[{"earlier":2,"from":{"interval":"year","start":24132},"later":3,
+  "to":{"interval":"year","start":24156},"jump":{"factor":1.25},"note":"Gazette"}],
+  "picks":[{"one":1,"other":2,"periods":[{"interval":"year","start":24120}],"reason":"Audited"}]}
+  `
+
+test "an old file's link and chosen period apply, and are saved under the same names" {
+  tab = open_tab("/")
+  tab.add_file("old.json", "application/json", old_file.bytes)
+  tab.type(css(".top-bar input[type=file]"), "old.json")
+  wait(1s)
+  expect tab.texts(css(".headline h2")) == ["Prices rose 58.4% from 2008 to 2013"]
+  expect tab.has_text(
+    css("#seam-1"),
+    "“A” is multiplied by 0.5000 to match in 2010, which you chose.",
+  )
+  expect tab.has_text(css("#seam-1"), "Reason: Audited")
+  expect tab.is_visible("Your link from “B” to “C”: the linking factor is 1.25.")
+  tab.click("Save")
+  saved = tab.downloads()[0].text().words().list().join("")
+  expect saved.contains(
+    `"bridges":[{"earlier":2,"from":{"interval":"year","start":24132},"later":3,"to":{"interval":"year","start":24156},"jump":{"factor":1.250000},"note":"Gazette"}]`
+  )
+  expect saved.contains(
+    `"picks":[{"one":1,"other":2,"periods":[{"interval":"year","start":24120}],"reason":"Audited"}]`
+  )
+}
+
 test "a file that isn't a study changes nothing" {
   tab = open_tab("/")
   tab.add_file("other.json", "application/json", "\{}".bytes)

@@ -1,5 +1,5 @@
 import test_tabs { BrowserTab, css, open_tab, role, wait }
-import ./helpers { add_fragment, downloaded, open_empty_study }
+import ./helpers { add_fragment, downloaded, open_empty_study, open_saved, study_of }
 
 with test_tabs
 
@@ -140,6 +140,30 @@ test "a link stays with a fragment that's made a revision, and is changed back" 
   expect headline(tab) == "Prices rose 38.0% from 2008 to 2014"
   expect downloaded(tab, ["period", "change_on_year"]).has("2013|1.818182")
   expect tab.texts(css(".bridge > div")) == ["Your link from “B” to “C”: both have the same base."]
+}
+
+test "a removed revision's link passes to its original, and Undo gives it back" {
+  set_time_limit(120s)
+  tab = open_saved(study_of([
+    "2008 100, 2009 110, 2010 120",
+    "2010 100, 2011 104, 2012 110",
+    "2013 112, 2014 115",
+  ]))
+  link_across(tab, "2013", "-2")
+  supplied = "Your link from “B” to “C”: prices fell 2% from 2012 to 2013."
+  expect headline(tab) == "Prices rose 32.8% from 2008 to 2014"
+  expect tab.texts(css(".bridge > div")) == [supplied]
+  make_revision(tab, "B", "A")
+  expect headline(tab) == "Prices rose 10.7% from 2008 to 2014"
+  tab.click("Remove B")
+  expect tab.texts(css(".bridge > div")) == [
+    "Your link from “A” to “C”: prices fell 2% from 2012 to 2013. It isn’t in use, since they’re already connected or a figure is gone.",
+  ]
+  expect tab.has_text(css(".steps"), "The series is in 2 pieces")
+  expect headline(tab) == "Prices rose 20.0% from 2008 to 2010"
+  tab.click("Undo")
+  expect headline(tab) == "Prices rose 10.7% from 2008 to 2014"
+  expect tab.texts(css(".bridge > div")) == [supplied]
 }
 
 const replaced: Str =

@@ -103,6 +103,30 @@ test "the preview names the columns of a table that are left out" {
   ]
 }
 
+fn preview_of(tab: BrowserTab, lines: Str) -> List<Text> {
+  tab.type("Figures", lines.replace(" / ", "\n"))
+  tab.texts(css(".preview :is(p, li)"))
+}
+
+test "the preview says how tables were read, what was rounded, and the first few problems" {
+  tab = start_pasting("Tables", "")
+  expect preview_of(
+    tab,
+    "Year Q1 Q2 / 2018 100 101 / Page 2 / 2019 104 105 / Year Q3 Q4 / 2018 102 103 / Revised May",
+  ) == ["6 quarterly figures, 2018 Q1 to 2019 Q2", "Skipped as text: lines 3 and 7."]
+  expect preview_of(tab, "Revised May / 2018 100 / 2019 110") == [
+    "2 monthly figures, May 2018 to May 2019",
+    "There’s no figure for Jun 2018, Jul 2018, Aug 2018 and 8 more.",
+  ]
+  expect preview_of(tab, "Index Q4 / 2018 104 / 2019 110.0000005") == [
+    "2 quarterly figures, 2018 Q4 to 2019 Q4",
+    "There’s no figure for 2019 Q1, 2019 Q2 and 2019 Q3.",
+    "Figures are rounded to six decimal places.",
+  ]
+  expect preview_of(tab, "2014 x / 2015 x / 2016 x / 2017 x / 2018 x / 2019 x")
+    == List.filled_by(4, at => "Line {at + 1}: “x” isn’t a number.") + ["And 2 more."]
+}
+
 test "a column of fourth quarters is matched on a fourth quarter" {
   tab = open_saved(study_of([
     "Year Q4, 2018 100, 2019 110",

@@ -2,8 +2,8 @@ import json
 import test_tabs { BrowserTab, css, open_tab, role, wait }
 import ../study { Details, Study }
 import ./helpers {
-  add_fragment, choose_periods, copied_note, downloaded, headline_of, open_empty_study,
-  open_strike_study, open_two_reports,
+  add_fragment, choose_periods, copied_note, downloaded, edit_fragment, open_saved, study_of,
+  yearly_a, headline_of, open_empty_study, open_strike_study, open_two_reports,
 }
 
 with test_tabs
@@ -78,6 +78,16 @@ test "a choice belongs to a fragment with its revisions, and passes to one if th
   tab.click("Clear the choice at “A” with “R”")
   tab.click("Use B")
   expect not tab.has_text(css("#seam-1"), "which you chose")
+}
+
+test "a run of her periods that's no longer shared is named at the seam" {
+  set_time_limit(120s)
+  tab = open_saved(study_of([yearly_a, "2009 50, 2010 90, 2011 130, 2012 135"]))
+  choose_periods(tab, "#seam-1", ["2009", "2010", "2011"])
+  expect headline_of(tab) == "Prices rose 100.0% from 2008 to 2012"
+  edit_fragment(tab, "B", "2011 130, 2012 135")
+  expect headline_of(tab) == "Prices rose 107.7% from 2008 to 2012"
+  expect tab.texts(css(".seam .warning")) == ["2009 to 2010 are no longer shared."]
 }
 
 test "an overlap that makes no seam offers its periods too" {

@@ -1,5 +1,7 @@
 import test_tabs { BrowserTab, css, open_tab, role }
-import ./helpers { add_fragment, copied_note, downloaded, headline_of, open_empty_study }
+import ./helpers {
+  add_fragment, copied_note, downloaded, headline_of, open_empty_study, open_saved, study_of,
+}
 
 with test_tabs
 
@@ -47,6 +49,21 @@ test "a pin stands at its seam, and leads to its card from any tab" {
   tab.click(role(:tab, "The series"))
   tab.click("Seam 3: Revision")
   expect tab.is_focused(css("#seam-3"))
+}
+
+test "a fragment that only connects two others makes no seam, and both of its overlaps are listed" {
+  tab = open_saved(study_of([
+    "2009 100, 2010 110",
+    "2010 55, 2011 60",
+    "2010 220, 2011 240, 2012 264",
+  ]))
+  expect headline_of(tab) == "Prices rose 32.0% from 2009 to 2012"
+  expect tab.texts(css("ol.seams h3")) == ["Linked through others at 2010"]
+  expect tab.has_text(css("#seam-1"), "In all, “A” is multiplied by 2.0000 to match.")
+  expect tab.is_visible("Links that scale a fragment without making a seam")
+  expect tab.texts(css("ul.seams .explanation")).map(it => Text(it.cut_text(" to match").0))
+    == ["“A” is multiplied by 0.5000", "“B” is multiplied by 4.0000"]
+  expect copied_note(tab).contains("\n- Overlap with “B”, which makes no seam.")
 }
 
 const unused_heading = "Overlaps that weren't used"

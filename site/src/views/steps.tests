@@ -1,5 +1,5 @@
-import test_tabs { BrowserTab, css, open_tab }
-import ./helpers { open_saved, study_of }
+import test_tabs { BrowserTab, css, open_tab, role }
+import ./helpers { add_fragment, copied_note, open_saved, study_of }
 
 with test_tabs
 
@@ -53,4 +53,28 @@ test "a separate fragment that supplies no period is named, and isn't counted as
   expect tab.texts(css(".step p"))[2]
     == "No fragments overlap. The series is in 2 pieces, which nothing connects."
   expect tab.is_visible("Link across the break at Mar 2010")
+}
+
+test "several fragments that supply no period are named together, and the note says why" {
+  tab = open_saved(study_of(["2019Q1 100, 2019Q2 101, 2019Q3 102", "2019-02 50", "2019-08 60"]))
+  expect tab.texts(css(".step p"))[2]
+    == "No fragments overlap. “B” and “C” supply no period, and nothing connects them to the series."
+  expect copied_note(tab).contains(
+    "\n- B: monthly, Feb 2019. Not in the series, since a separate fragment has its periods.\n"
+  )
+}
+
+test "a base year that goes with an unticked revision is kept, and the first period stands in" {
+  tab = open_saved(study_of(["2018 100, 2019 110"]))
+  add_fragment(tab, "R", "2019 110, 2020 121", revising: "A")
+  tab.type("100 is", "Average of 2020")
+  expect headline(tab) == "Prices rose 21.0% from 2018 to 2020"
+  expect tab.is_visible("The editions agree wherever they meet.")
+  tab.click("Use R")
+  expect headline(tab) == "Prices rose 10.0% from 2018 to 2019"
+  expect tab.value(role(:field, "100 is")) == "2020"
+  expect tab.texts(css(".step option")).last() == "2020 (not complete)"
+  expect tab.has_text(css(".chart-key"), "2018 = 100")
+  tab.click("Use A")
+  expect tab.is_visible("No fragment is in use. Tick one to see the series.")
 }
