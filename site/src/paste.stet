@@ -1,8 +1,9 @@
 // Turns pasted text into figures. A line that might be misread is a problem, and never a guess.
-import ./cells { Cell, is_flag, read_cell, split_line, starts_with_figure, states_base }
+import ./paste/cells { Cell, is_flag, read_cell, split_line, starts_with_figure, states_base }
 import ./figures { Figures, Level }
+import ./paste/line { Column, Line }
 import ./period { Interval, Period }
-import ./period_text { Season, Spelling, read_period, read_season, spelling_of }
+import ./period_text { Spelling, spelling_of }
 
 const short_row_message = "This row is short. Put a dash in each column that has no figure."
 const parted_row_message = "A line of text separates this row from its table. Repeat the headings just above it, or paste it separately."
@@ -26,9 +27,6 @@ fn Entry.has_figure(self) -> Bool { read_cell(@cell) is not :missing }
 // A line that states a base. Its spacing is evened out, so that a repeat can be recognized.
 data StatedBase { line: Size, words: Text }
 
-// One that isn't a month or a quarter, such as a yearly average, has no season.
-data Column { heading: Text, season: Season? }
-
 type Reader {
   entries: List<Entry> = [],
   problems: List<Problem> = [],
@@ -48,59 +46,60 @@ type Reader {
 pub fn read_paste(text: Str) -> Paste {
   var reader = Reader {}
   for index, line in text.replace("\u{a0}", " ").replace("\u{feff}", "").lines() {
-    if not line.is_blank() { reader.add_line(index + 1, line) }
+    if line.is_blank() { continue }
+    cells = split_line(line)
+    if cells.any(cell => not cell.is_empty()) {
+      reader.add_line(Line { number: index + 1, text: line, cells })
+    }
   }
 
   reader.finish()
 }
 
-fn Reader.add_line(edit self, line: Size, text: Str) {
-  cells = split_line(text)
-  if cells.all(cell => cell.is_empty()) { return }
-  if states_base(text) {
-    @bases.push(StatedBase { line, words: text.words().list().join(" ") })
+fn Reader.add_line(edit self, line: Line) {
+  if states_base(line.text) {
+    @bases.push(StatedBase { line: line.number, words: line.text.words().list().join(" ") })
   }
 
-  if read_columns(cells) is some(columns) {
-    @columns = columns
-    @unused_headings = line
-    @skipped_lines.push(line)
-    @texts_above.clear()
-    if not are_within_one_year(columns) {
-      @refuse(
-        line,
-        "These headings run over the new year. Paste each figure beside its own period.",
-      )
+  match line.kind() {
+    :headings(columns) => {
+      @columns = columns
+      @unused_headings = line.number
+      @skipped_lines.push(line.number)
+      @texts_above.clear()
+      if not are_within_one_year(columns) {
+        @refuse(
+          line.number,
+          "These headings run over the new year. Paste each figure beside its own period.",
+        )
+      }
     }
-  } else if has_unclear_heading(cells) {
-    @refuse(line, "Head each column with just its month or quarter, such as Dec or Q4.")
-  } else if text.has('=') or text.starts_with("#") {
-    // "2015 = 100" begins with a period, but is a heading.
-    @skip(line, text, cells)
-  } else if read_period(cells[0]) is some(period) {
-    if period.interval == :year and not @columns.is_empty() {
-      @add_table_row(line, period.year(), cells[1..])
-    } else {
-      @add_row(line, period, cells)
-      if cells[1..].all(cell => cell.is_empty()) { @texts_above.push(text) }
+    :unclear_headings =>
+      @refuse(line.number, "Head each column with just its month or quarter, such as Dec or Q4.")
+    :row(period) if period.interval == :year and not @columns.is_empty() =>
+      @add_table_row(line.number, period.year(), line.cells[1..])
+    :row(period) => {
+      @add_row(line.number, period, line.cells)
+      if line.cells[1..].all(cell => cell.is_empty()) { @texts_above.push(line.text) }
     }
-  } else if looks_like_figures(cells) {
-    @refuse(
-      line,
+    :row_without_period => @refuse(
+      line.number,
       "This needs a period with its year in full, such as 2019-03, Mar 2019 or 2019 Q1.",
     )
-  } else {
-    @skip(line, text, cells)
+    :other_headings => {
+      if @unused_headings is none { @columns = [] }
+      @skip(line)
+    }
+    :text => @skip(line)
   }
 }
 
-fn Reader.skip(edit self, line: Size, text: Str, cells: [Text]) {
-  @texts_above.push(text)
-  if @unused_headings is none and begins_another_table(cells) { @columns = [] }
-  if starts_with_figure(text) {
-    @refuse(line, "There’s a note after the figure here. Take it out.")
+fn Reader.skip(edit self, line: Line) {
+  @texts_above.push(line.text)
+  if starts_with_figure(line.text) {
+    @refuse(line.number, "There’s a note after the figure here. Take it out.")
   } else {
-    @skipped_lines.push(line)
+    @skipped_lines.push(line.number)
   }
 }
 
@@ -160,56 +159,12 @@ fn Reader.is_parted_from_table(self, cells: [Text]) -> Bool {
     or (has_one_figure and @unused_headings is none and not @texts_above.all(it => states_base(it)))
 }
 
-fn read_columns(cells: [Text]) -> List<Column>? {
-  columns = cells.map(heading => Column { heading, season: read_season(heading) })
-  start = try columns.find_where(column => column.season is not none)
-  if start > 1 { return none }
-  has_many = columns.count(column => column.season is not none) >= 4
-  if has_many or not is_title_or_row(cells, start) { columns[start..].list() } else { none }
-}
-
-// The cell at `season` is a month or a quarter, which a title such as "March bulletin" can have
-// too. So can a row such as "2019,Q1,101.4", which is refused.
-fn is_title_or_row(cells: [Text], season: Size) -> Bool {
-  if read_period(cells[0]) is not none or looks_like_figures(cells) { return true }
-  next = cells[season + 1..].first_where(cell => not cell.is_empty()) else return false
-  read_season(next) is none and not heads_years(cells[0]) and not cells[0].is_empty()
-}
-
-fn heads_years(cell: Str) -> Bool { cell.lower_ascii() is "year" | "period" }
-
-// As "Year,Q4 index" has, whose figures would otherwise be read as whole years'. A month with a
-// year after it is only a base or a date of publication.
-fn has_unclear_heading(cells: [Text]) -> Bool {
-  [label, heading, ..] = cells else return false
-  (word, rest) = heading.cut(' ')
-  heads_years(label)
-    and read_season(word.strip_suffix("*") else word) is not none
-    and not (rest else "").bytes.any(byte => byte.is_digit())
-}
-
-// Headings such as "Year Average" give no months or quarters that can be read, but the rows below
-// them aren't the last table's.
-fn begins_another_table(cells: [Text]) -> Bool {
-  heads_years(cells[0]) or any at in 1..cells.size {
-    read_season(cells[at - 1]) is not none and read_season(cells[at]) is not none
-  }
-}
-
 // Headings such as "Q3 Q4 Q1 Q2" are a financial year's, and only some are in the year of their
 // row. Two such as "Q4 Q1" may be as well, and not just in reverse.
 fn are_within_one_year(columns: [Column]) -> Bool {
   numbers = columns.filter_map(column => column.season?.number)
   if numbers is [first, second] { return first <= second + 1 }
   numbers == numbers.sorted() or numbers.reversed() == numbers.sorted()
-}
-
-// Titles and footnotes are skipped, but a line of figures with a mistyped period mustn't be.
-fn looks_like_figures(cells: [Text]) -> Bool {
-  figure_count = cells.count(cell => read_cell(cell) is :figure(_, _))
-  has_digit = cells[0].bytes.any(byte => byte.is_digit())
-  figure_count > 0 and (has_digit or cells[0].is_empty() or read_season(cells[0]) is not none)
-    or figure_count >= 2 and cells.size <= figure_count + 1
 }
 
 // One line can't show what its spelling means, but several that are all alike do.

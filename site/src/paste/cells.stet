@@ -1,7 +1,7 @@
 // Splits a pasted line into cells, and reads the number in one.
 import csv
-import ./figures { Level, level_places }
-import ./period_text { read_period }
+import ../figures { Level, level_places }
+import ../period_text { read_period }
 
 pub type Cell =
   | missing
