@@ -1,10 +1,12 @@
 // Turns pasted text into figures. A line that might be misread is a problem, and never a guess.
 import ./figures { Figures, Level }
-import ./paste/cells { Cell, is_flag, read_cell, split_line, starts_with_figure, states_base }
+import ./paste/bases { StatedBase, refuse_second_bases }
+import ./paste/cells { Cell, is_flag, read_cell, split_line, starts_with_figure }
+import ./paste/dates { settle_spelling }
 import ./paste/findings { Entry, Findings, Problem }
 import ./paste/line { Line }
 import ./paste/tables { Tables }
-import ./period { Interval, Period }
+import ./period { Period }
 import ./period_text { spelling_of }
 
 pub data Paste {
@@ -16,9 +18,6 @@ pub data Paste {
   skipped_columns: List<Text>,
   is_rounded: Bool,
 }
-
-// A line that states a base. Its spacing is evened out, so that a repeat can be recognized.
-data StatedBase { line: Size, words: Text }
 
 type Reader {
   found: Findings = Findings {},
@@ -40,10 +39,7 @@ pub fn read_paste(text: Str) -> Paste {
 }
 
 fn Reader.add_line(edit self, line: Line) {
-  if states_base(line.text) {
-    @bases.push(StatedBase { line: line.number, words: line.text.words().list().join(" ") })
-  }
-
+  if StatedBase.of(line) is some(base) { @bases.push(base) }
   match line.kind() {
     :headings(columns) => @tables.add_headings(line.number, columns, edit @found)
     :unclear_headings => @found.refuse(
@@ -95,59 +91,9 @@ fn Reader.add_row(edit self, line: Line, period: Period) {
   }
 }
 
-// One line can't show what its spelling means, but several that are all alike do.
-fn Reader.settle_spelling(edit self) {
-  if @found.entries.size >= 2 and @found.entries.all(entry => entry.spelling == :date) {
-    return @widen_dates()
-  }
-
-  // Among other spellings, a date with no figure is only a title.
-  rows = @found.entries.filter(entry => entry.spelling != :date or entry.has_figure())
-  if rows.size >= 2 and rows.all(entry => entry.spelling == :like_financial_year) {
-    @found.refuse(
-      rows[0].line,
-      "These look like financial years, which can’t be used. If they’re months, write them as in Nov 2010.",
-    )
-  }
-}
-
-// Many databases date a quarter or a year by its first or last day. Any other day may be the middle
-// of one, or the end of a financial one.
-fn Reader.widen_dates(edit self) {
-  (line, start) = (@found.entries[0].line, @found.entries[0].period.start)
-  interval = [Interval.year, :quarter].first_where(
-    it => @found.entries.all(entry => (entry.period.start - start) % it.months == 0)
-  ) else return
-  if start % interval.months != 0 and (start + 1) % interval.months != 0 {
-    return @found.refuse(
-      line,
-      "These dates are a {interval.noun} apart, but not at the start or end of one. Write each period as in 2019, 2019 Q1 or Feb 2019.",
-    )
-  }
-
-  for edit entry in @found.entries {
-    entry.period = Period.containing(entry.period.start, interval)
-  }
-}
-
-// Figures on two bases would be read as one run, with a jump in prices where the base changes.
-fn Reader.refuse_second_bases(edit self) {
-  first = @found.entries.first_where(entry => entry.has_figure())?.line else return
-  last = @found.entries.last_where(entry => entry.has_figure())?.line else return
-  headings = Set.of(@bases.filter(base => base.line < first).map(base => base.words))
-  for base in copy @bases {
-    if first < base.line < last and not headings.has(base.words) {
-      @found.refuse(
-        base.line,
-        "This line states a base, and there are figures above and below it. Paste each base separately.",
-      )
-    }
-  }
-}
-
 fn Reader.finish(edit self) -> Paste {
-  @refuse_second_bases()
-  @settle_spelling()
+  refuse_second_bases(@bases, edit @found)
+  settle_spelling(edit @found)
   var levels = Map<Period, Level>(), is_rounded = false
   for entry in copy @found.entries {
     cell = read_cell(entry.cell)

@@ -37,24 +37,6 @@ pub fn starts_with_figure(line: Str) -> Bool {
     and not second.has('=')
 }
 
-// Whether a line names a year, and has 100 or 1000 next to an equals sign, as "Index, 2019=100"
-// does.
-pub fn states_base(line: Str) -> Bool {
-  if not line.has('=') { return false }
-  words = words_of(line)
-  words.any(word => read_period(word) is not none) and any at in 1..words.size {
-    (words[at - 1], words[at]) is ("=", "100" | "1000") | ("100" | "1000", "=")
-  }
-}
-
-// The runs of digits, of letters and of equals signs, without whatever is between them.
-fn words_of(line: Str) -> List<Text> {
-  line.lower_ascii().bytes
-    .chunks_by(byte => (byte.is_digit(), byte is 'a'..='z', byte == '='))
-    .filter(run => run[0] is '0'..='9' | 'a'..='z' | '=')
-    .map(run => run.utf8_lossy())
-}
-
 fn split_at(line: Str, separator: csv.Separator) -> List<Text> {
   rows = csv.rows(line, separator) catch _ { return [line] }
   rows.flatten().map(cell => Text(cell.trim()))

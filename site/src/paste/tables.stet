@@ -1,5 +1,6 @@
 // Reads tables that have a row for each year, and months or quarters across the top.
-import ./cells { read_cell, states_base }
+import ./bases { states_base }
+import ./cells { read_cell }
 import ./findings { Entry, Findings }
 import ./line { Column }
 
