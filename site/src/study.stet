@@ -8,6 +8,8 @@ import ./pick { Pick }
 import ./series { Choices }
 import ./trend { Stretch }
 
+part succession
+
 pub const color_count = 8
 
 // What the analyst says about a fragment. `text` is kept just as she pasted it.
@@ -25,6 +27,11 @@ pub data Fragment { key id: Int, color: Int, details: Details, is_used: Bool = t
 pub fn Fragment.family(self) -> Int { @details.revises else @id }
 
 pub fn Fragment.figures(self) -> Figures? { read_paste(@details.text).figures }
+
+// An original comes before its revisions, which go by date. One with no date counts as the newest.
+pub fn Fragment.edition_order(self) -> (Bool, Int, Int) {
+  (@details.revises is not none, @details.published?.start else Int.max_value(), @id)
+}
 
 pub data Inflation { name: Text, text: Text }
 
@@ -120,150 +127,8 @@ pub fn Study.set_used(edit self, id: Int, is_used: Bool) {
   }
 }
 
-// The study that the series is built from. It's what she would have if she removed the unticked
-// revisions, and then the unticked originals, except that each link and pick keeps its position. So
-// one may name a fragment that has gone, and then does nothing.
-pub fn Study.ticked(self) -> Study {
-  claim every fragment in @fragments {
-    if fragment.is_used { result.has_report(fragment) }
-  }
-
-  claim every kept in result.fragments { kept.is_used and @has_report(kept) }
-  claim result.bridges.size == @bridges.size and result.picks.size == @picks.size
-
-  // A revision stays with an original that's ticked.
-  claim every fragment in @fragments {
-    if @is_untouched(fragment) { result.fragments.has(fragment) }
-  }
-
-  unticked = @fragments.filter(it => not it.is_used).sorted_by(it => it.details.revises is none)
-  var study = copy self
-  for done, fragment in unticked {
-    invariant study.bridges.size == @bridges.size and study.picks.size == @picks.size
-    invariant every it in @fragments {
-      if it.is_used { study.has_report(it) }
-    }
-
-    invariant every it in @fragments {
-      if @is_untouched(it) { study.fragments.has(it) }
-    }
-
-    invariant every kept in study.fragments {
-      @has_report(kept) and every gone in unticked[..done] { gone.id != kept.id }
-    }
-
-    study.take_out(fragment.id)
-  }
-
-  study
-}
-
-spec fn Study.is_untouched(self, fragment: Fragment) -> Bool {
-  fragment.is_used
-    and every other in @fragments { other.is_used or fragment.details.revises != other.id }
-}
-
-// Whether the study has this fragment, perhaps as a revision of something else.
-spec fn Study.has_report(self, fragment: Fragment) -> Bool {
-  any own in @fragments { own.standing_alone() == fragment.standing_alone() }
-}
-
-spec fn Fragment.standing_alone(self) -> Fragment {
-  Fragment { ..self, details: Details { ..@details, revises: none } }
-}
-
-pub fn Study.remove(edit self, id: Int) {
-  @take_out(id)
-  @bridges.retain(bridge => bridge.earlier != id and bridge.later != id)
-  @picks.retain(pick => pick.one != id and pick.other != id)
-}
-
-// If the fragment has revisions, the first of them takes its place. Any that shares no period with
-// that one becomes an original too.
-fn Study.take_out(edit self, id: Int) {
-  claim every it in old @fragments { it.id == id or @has_report(it) }
-  claim every it in old @fragments {
-    it.id == id or it.details.revises == id or @fragments.has(it)
-  }
-
-  claim every kept in @fragments { kept.id != id and (old self).has_report(kept) }
-  claim @bridges.size == (old @bridges).size and @picks.size == (old @picks).size
-
-  revisions = @fragments.filter(it => it.details.revises == id).sorted_by(it => it.edition_order())
-  var heirs = List<Fragment>()
-  for revision in take revisions {
-    invariant @fragments.size == (old @fragments).size and every at, it in @fragments {
-      it.standing_alone() == (old @fragments)[at].standing_alone()
-        and (it == (old @fragments)[at] or (old @fragments)[at].details.revises == id)
-    }
-
-    var heir = take revision
-    heir.details.revises = original_for(heir, heirs)
-    if @fragments.find_where(it => it.id == heir.id) is some(position) {
-      @fragments[position].details.revises = heir.details.revises
-    }
-
-    heirs.push(heir)
-  }
-
-  @bridges = @bridges.map(bridge => Bridge {
-    ..bridge,
-    earlier: @end_without(id, heirs, bridge.earlier, bridge.from, bridge.later),
-    later: @end_without(id, heirs, bridge.later, bridge.to, bridge.earlier),
-  })
-
-  @picks = @picks.map(pick => Pick {
-    ..pick,
-    one: @end_without(id, heirs, pick.one, pick.earliest(), pick.other),
-    other: @end_without(id, heirs, pick.other, pick.earliest(), pick.one),
-  })
-
-  @fragments.retain(it => it.id != id)
-}
-
-// The fragment that one end of a link names once `gone` has, if there's any to take it over.
-fn Study.end_without(
-  self,
-  gone: Int,
-  heirs: [Fragment],
-  end: Int,
-  period: Period,
-  far_end: Int,
-) -> Int {
-  if end != gone { return end }
-  heir_to(period, heirs)?.family() else heir_to(period, @stand_ins(gone, far_end))?.id else gone
-}
-
-// The ticked editions that could take over a revision's link to `far_end`. A link between two
-// revisions doesn't pass to their original, since it's only there for when that's unticked.
-fn Study.stand_ins(self, id: Int, far_end: Int) -> List<Fragment> {
-  revision = @fragment(id) else return []
-  own = revision.figures() else return []
-  @fragments
-    .filter(it => it.is_used and it.family() == revision.details.revises)
-    .filter(it => it.id != id and it.id != far_end and it.id != @fragment(far_end)?.family())
-    .filter(it => it.figures() is some(theirs) and own.could_revise(theirs))
-    .sorted_by(it => it.edition_order())
-}
-
-fn original_for(revision: Fragment, heirs: [Fragment]) -> Int? {
-  own = try revision.figures()
-  heirs.first_where(
-    it => it.details.revises is none and it.figures() is some(theirs) and own.could_revise(theirs)
-  )?.id
-}
-
-// A link goes to the heir that still has its period, or else to the first.
-fn heir_to(period: Period, heirs: [Fragment]) -> read Fragment? {
-  heirs.first_where(it => it.figures()?.level_at(period.start) is not none) else try heirs.first()
-}
-
-// An original comes before its revisions, which go by date. One with no date counts as the newest.
-pub fn Fragment.edition_order(self) -> (Bool, Int, Int) {
-  (@details.revises is not none, @details.published?.start else Int.max_value(), @id)
-}
-
-// A new link replaces any that the two strands had.
+// A new link replaces any that names the same two fragments, in the same order. One that names
+// other editions of them stays.
 pub fn Study.link(edit self, bridge: Bridge) {
   @bridges.retain(it => (it.earlier, it.later) != (bridge.earlier, bridge.later))
   @bridges.push(bridge)
