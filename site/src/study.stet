@@ -63,6 +63,9 @@ pub Study is Json
 
 pub fn Study.new() -> Study { Study { next_id: 1 } }
 
+// Whether this is another study than the one that had `stamp`, even if it's a copy of that.
+pub fn Study.has_replaced(self, stamp: Int) -> Bool { @stamp != stamp }
+
 // Whether the two hold the same work.
 pub fn Study.is_like(self, other: Study) -> Bool {
   var ours = copy self, theirs = copy other
@@ -138,7 +141,7 @@ pub fn Study.link(edit self, bridge: Bridge) {
 pub fn Study.loss_for(self, stamp: Int, bridge: Bridge) -> Loss? {
   claim (result is none) == @has_ends_of(stamp, bridge)
 
-  if stamp != @stamp { return :study_replaced }
+  if @has_replaced(stamp) { return :study_replaced }
   :fragment_gone(try [bridge.earlier, bridge.later].first_where(id => @fragment(id) is none))
 }
 

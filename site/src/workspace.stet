@@ -106,9 +106,11 @@ pub fn position_of(followed: Pick) -> Size {
   @ticked.picks.find(followed) else panic("the series only follows her picks")
 }
 
+// The picks name fragments of the study that this tab shows. But `change` edits the one that was
+// saved last, and another tab may have replaced that before this one has heard.
 pub fn pick_periods(picks: [Pick]) {
-  stamp = @study.stamp
-  change(it => if it.stamp == stamp { it.pick_periods(picks) })
+  shown = @study.stamp
+  change(saved => if not saved.has_replaced(shown) { saved.pick_periods(picks) })
 }
 
 pub fn clear_pick(position: Size) {

@@ -1,5 +1,6 @@
 // A form may be open while another tab changes the study. It only ever saves for the two fragments
 // that it was opened for.
+import json
 import test_tabs { BrowserTab, css, open_tab, wait }
 import ./helpers { add_fragment, edit_fragment, open_saved, study_of, yearly_a, yearly_b }
 
@@ -84,4 +85,16 @@ test "periods aren't saved for the fragments of a study that has replaced theirs
   wait(1s)
   expect other.stored(:local, "study") == before
   expect tab.has_text(css("dialog .warning"), "The study has been replaced")
+}
+
+test "periods aren't saved into a study that has replaced theirs, even before this tab has heard" {
+  var study = study_of([yearly_a, yearly_b])
+  tab = open_saved(study)
+  tab.click("Choose periods for “A” with “B”")
+  tab.click("Tick this run")
+  is_replaced = each(false, true)
+  if is_replaced { study.stamp += 1 }
+  tab.store(:local, "study", json.encode(study), is_heard: false)
+  tab.click("Match on these")
+  expect tab.stored(:local, "study")?.contains(`"picks":[]`) == is_replaced
 }

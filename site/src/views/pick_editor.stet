@@ -55,7 +55,7 @@ view PickForm(one: Int, other: Int, start: Entries, on.close) {
   var entries = start
   var was_refused = false
   var stamp = workspace.study.stamp
-  live is_replaced = @stamp != workspace.study.stamp
+  live is_replaced = workspace.study.has_replaced(@stamp)
   live found = if @is_replaced { none } else { overlap_between(one, other) }
   live used = @found?.shared.filter(it => @entries.ticked.has(it.period)) else []
 
