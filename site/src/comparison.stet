@@ -97,9 +97,9 @@ fn variations(choices: Choices, series: Series, chosen: Trend) -> List<Choices> 
   group = series.points.first_where(point => point.period == chosen.from)?.group
   groups = series.joining.groups
   has_overlap =
-    series.joining.links.any(link => groups[link.later] == group and link.basis is :overlap(_, _))
-  needs_method = series.joining.links.any(
-    link => groups[link.later] == group and link.basis is :overlap(_, none)
+    series.joining.joins.any(join => groups[join.later] == group and join.basis is :overlap(_, _))
+  needs_method = series.joining.joins.any(
+    join => groups[join.later] == group and join.basis is :overlap(_, none)
   )
   has_revision = any at in 0..groups.size {
     groups[at] == group and series.strands[at].editions.size > 1

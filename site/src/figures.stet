@@ -63,7 +63,7 @@ pub fn Figures.largest_difference(self, other: Figures) -> F64? {
     .max()
 }
 
-// Editions are put on one scale without a link, so they need a period in common to show for it.
+// Editions are put on one scale without a join, so they need a period in common to show for it.
 pub fn Figures.could_revise(self, original: Figures) -> Bool {
   @interval() == original.interval() and @largest_difference(original) is not none
 }

@@ -17,7 +17,7 @@ pub data Idle { key position: Size, cause: Cause }
 
 // `picks` are those that the series was built with.
 pub fn idle_picks(series: Series, picks: [Pick]) -> List<Idle> {
-  followed = series.joining.links.filter_map(link => link.pick())
+  followed = series.joining.joins.filter_map(join => join.pick())
   var found = List<Idle>()
   for position, pick in picks {
     if followed.has(pick) and picks.find(pick) == position { continue }
@@ -35,7 +35,7 @@ fn cause_of(pick: Pick, series: Series) -> Cause {
 
   if earlier == later { return :one_fragment }
   if pick.factor(shared_periods(strands[earlier], strands[later])) is none { return :none_shared }
-  if series.joining.links.any(link => link.joins(earlier, later)) {
+  if series.joining.joins.any(join => join.connects(earlier, later)) {
     :superseded
   } else {
     :joined_already

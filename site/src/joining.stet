@@ -1,6 +1,6 @@
-// Follows the links to give each strand one factor, which puts it on its group's scale.
+// Follows the joins to give each strand one factor, which puts it on its group's scale.
 import ./bridge { Bridge }
-import ./links { Link, applies, ends_of, links_any_overlap }
+import ./joins { Join, applies, ends_of, joins_any_overlap }
 import ./overlap { Method, both_cover }
 import ./period { Period }
 import ./pick { Pick }
@@ -10,66 +10,66 @@ import ./strand { Strand }
 part proofs/joining
 
 // `groups` and `factors` have an item for each strand. Strands that have the same group are on one
-// scale. `links` are the ones that were followed.
-pub data Joining { groups: List<Size>, factors: List<Ratio>, links: List<Link> }
+// scale. `joins` are the ones that were followed.
+pub data Joining { groups: List<Size>, factors: List<Ratio>, joins: List<Join> }
 
-// Whether the strands could be put on these two sides with no link crossing between them.
-pub spec fn is_clean_cut(sides: [Bool], count: Int, links: [Link]) -> Bool {
-  sides.size == count and every link in links { sides.get(link.earlier) == sides.get(link.later) }
+// Whether the strands could be put on these two sides with no join crossing between them.
+pub spec fn is_clean_cut(sides: [Bool], count: Int, joins: [Join]) -> Bool {
+  sides.size == count and every join in joins { sides.get(join.earlier) == sides.get(join.later) }
 }
 
-pub spec fn Joining.honors(self, link: Link) -> Bool {
-  link.earlier < @groups.size
-    and link.later < @groups.size
+pub spec fn Joining.honors(self, join: Join) -> Bool {
+  join.earlier < @groups.size
+    and join.later < @groups.size
     and @factors.size == @groups.size
-    and @groups[link.earlier] == @groups[link.later]
-    and @factors[link.earlier].is_product(link.factor, @factors[link.later])
+    and @groups[join.earlier] == @groups[join.later]
+    and @factors[join.earlier].is_product(join.factor, @factors[join.later])
 }
 
-// Whether a chain of the links that were followed, using only `better` ones, connects its strands.
-pub spec fn Joining.has_no_need_of(self, link: Link, better: [Link]) -> Bool {
+// Whether a chain of the joins that were followed, using only `better` ones, connects its strands.
+pub spec fn Joining.has_no_need_of(self, join: Join, better: [Join]) -> Bool {
   every sides: List<Bool> {
     if sides.size == @groups.size
-        and every other in @links { not (better.has(other) and other.crosses(sides)) } {
-      not link.crosses(sides)
+        and every other in @joins { not (better.has(other) and other.crosses(sides)) } {
+      not join.crosses(sides)
     }
   }
 }
 
-// Takes the links in order, and passes over any whose strands are joined already.
-pub fn join(count: Size, candidates: [Link]) -> Joining {
-  require every link in candidates { link.earlier < count and link.later < count }
+// Takes the joins in order, and passes over any whose strands are connected already.
+pub fn join_in_order(count: Size, candidates: [Join]) -> Joining {
+  require every join in candidates { join.earlier < count and join.later < count }
   claim result.groups.size == count and result.factors.size == count
-  claim every link in result.links { candidates.has(link) and result.honors(link) }
+  claim every join in result.joins { candidates.has(join) and result.honors(join) }
 
-  // Strands that have a link end up together, and those that no chain of links connects stay apart.
-  claim every link in candidates { result.groups[link.earlier] == result.groups[link.later] }
+  // Strands that have a join end up together, and those that no chain of joins connects stay apart.
+  claim every join in candidates { result.groups[join.earlier] == result.groups[join.later] }
   claim every sides: List<Bool> {
-    if is_clean_cut(sides, count, result.links) { result.keeps_apart(sides) }
+    if is_clean_cut(sides, count, result.joins) { result.keeps_apart(sides) }
   }
 
-  claim every at, link in candidates {
-    result.links.has(link) or result.has_no_need_of(link, candidates[..at])
+  claim every at, join in candidates {
+    result.joins.has(join) or result.has_no_need_of(join, candidates[..at])
   }
 
   var joining = Joining {
     groups: List.filled_by(count, position => Size(position)),
     factors: List.filled(count, Ratio(1, 1)),
-    links: [],
+    joins: [],
   }
 
-  for done, link in candidates {
-    // A whole group moves at once, so following a link never spoils an earlier one.
-    invariant every followed in joining.links {
+  for done, join in candidates {
+    // A whole group moves at once, so following a join never spoils an earlier one.
+    invariant every followed in joining.joins {
       candidates[..done].has(followed) and joining.honors(followed)
     }
 
-    // A link is only passed over if those before it have connected its strands.
+    // A join is only passed over if those before it have connected its strands.
     invariant every at in 0..done {
-      joining.links.has(candidates[at]) or joining.has_no_need_of(candidates[at], candidates[..at])
+      joining.joins.has(candidates[at]) or joining.has_no_need_of(candidates[at], candidates[..at])
     }
 
-    if joining.groups[link.earlier] != joining.groups[link.later] { joining.follow(link) }
+    if joining.groups[join.earlier] != joining.groups[join.later] { joining.follow(join) }
   }
 
   joining
@@ -84,12 +84,12 @@ pub fn join_strands(
   method: Method,
 ) -> Joining {
   claim result.groups.size == strands.size and result.factors.size == strands.size
-  claim every link in result.links {
-    link.is_founded(strands, bridges, picks, method) and result.honors(link)
+  claim every join in result.joins {
+    join.is_founded(strands, bridges, picks, method) and result.honors(join)
   }
 
   claim every sides: List<Bool> {
-    if is_clean_cut(sides, strands.size, result.links) { result.keeps_apart(sides) }
+    if is_clean_cut(sides, strands.size, result.joins) { result.keeps_apart(sides) }
   }
 
   claim result.joins_every_overlap(strands)
@@ -98,20 +98,20 @@ pub fn join_strands(
   claim result.lets_overlaps_overrule(strands)
   claim result.joins_what_she_linked(strands, bridges)
 
-  offered = links.picked(strands, picks) + links.candidates(strands, bridges, method)
-  spec hers = links.picked(strands, picks)
-  spec others = links.candidates(strands, bridges, method)
-  joining = join(strands.size, offered)
-  prove every at, link in others {
-    if link.is_overlap_between(link.earlier, link.earlier + 1) {
-      joining.links.has(link) or joining.has_pick_across(link.later)
+  offered = joins.picked(strands, picks) + joins.candidates(strands, bridges, method)
+  spec hers = joins.picked(strands, picks)
+  spec others = joins.candidates(strands, bridges, method)
+  joining = join_in_order(strands.size, offered)
+  prove every at, join in others {
+    if join.is_overlap_between(join.earlier, join.earlier + 1) {
+      joining.joins.has(join) or joining.has_pick_across(join.later)
     }
   } by {
-    // Picks aside, the links before it are all to its left, so they can't connect its two strands.
-    sides = range_list(0, strands.size).map(position => position < link.later)
-    prove offered[hers.size + at] == link
+    // Picks aside, the joins before it are all to its left, so they can't connect its two strands.
+    sides = range_list(0, strands.size).map(position => position < join.later)
+    prove offered[hers.size + at] == join
     prove every other in others[..at] { not other.crosses(sides) }
-    prove link.crosses(sides)
+    prove join.crosses(sides)
   }
 
   prove every at, pick in picks {
@@ -124,16 +124,16 @@ pub fn join_strands(
     }
   } by {
     if pick.ends(strands) is some((earlier, later)) {
-      prove links.leads_with(hers, earlier, later, picks[..at + 1])
-      prove links.leads_with(offered, earlier, later, picks[..at + 1])
-      leading_link_holds(joining, offered, earlier, later, picks[..at + 1], sides)
+      prove joins.leads_with(hers, earlier, later, picks[..at + 1])
+      prove joins.leads_with(offered, earlier, later, picks[..at + 1])
+      leading_join_holds(joining, offered, earlier, later, picks[..at + 1], sides)
     }
   }
 
   prove every sides: List<Bool> {
-    every at, link in offered {
-      if joining.has_no_overlap_across(sides) and link.basis is :overlap(_, _) {
-        not link.crosses(sides)
+    every at, join in offered {
+      if joining.has_no_overlap_across(sides) and join.basis is :overlap(_, _) {
+        not join.crosses(sides)
       }
     }
   } by {
@@ -158,7 +158,7 @@ pub spec fn Joining.puts_picks_first(self, strands: [Strand], picks: [Pick]) -> 
 
 pub spec fn Joining.has_none_across(self, picks: [Pick], sides: [Bool]) -> Bool {
   sides.size == @groups.size
-    and every link in @links { not (link.is_from_one_of(picks) and link.crosses(sides)) }
+    and every join in @joins { not (join.is_from_one_of(picks) and join.crosses(sides)) }
 }
 
 pub spec fn Joining.joins_every_overlap(self, strands: [Strand]) -> Bool {
@@ -176,13 +176,13 @@ pub spec fn Joining.joins_every_overlap(self, strands: [Strand]) -> Bool {
 // Such an overlap only gives way to one whose periods she picked, and which reaches across it.
 pub spec fn Joining.uses_each_overlap_with_the_next(self, strands: [Strand]) -> Bool {
   every later in 1..strands.size {
-    links_any_overlap(@links, strands, later - 1, later) or @has_pick_across(later)
+    joins_any_overlap(@joins, strands, later - 1, later) or @has_pick_across(later)
   }
 }
 
 pub spec fn Joining.has_pick_across(self, later: Int) -> Bool {
-  any link in @links {
-    link.basis is :overlap(_, some(_)) and link.earlier < later <= link.later
+  any join in @joins {
+    join.basis is :overlap(_, some(_)) and join.earlier < later <= join.later
   }
 }
 
@@ -205,7 +205,7 @@ pub spec fn Joining.lets_overlaps_overrule(self, strands: [Strand]) -> Bool {
 
 pub spec fn Joining.has_no_overlap_across(self, sides: [Bool]) -> Bool {
   sides.size == @groups.size
-    and every link in @links { link.basis is :supplied(_) or not link.crosses(sides) }
+    and every join in @joins { join.basis is :supplied(_) or not join.crosses(sides) }
 }
 
 pub spec fn Joining.joins_what_she_linked(self, strands: [Strand], bridges: [Bridge]) -> Bool {
@@ -225,23 +225,23 @@ pub spec fn Joining.keeps_apart(self, sides: [Bool]) -> Bool {
 }
 
 // Moves the earlier strand's whole group onto the later one's scale.
-fn Joining.follow(edit self, link: Link) {
-  require link.earlier < @groups.size
-    and link.later < @groups.size
+fn Joining.follow(edit self, join: Join) {
+  require join.earlier < @groups.size
+    and join.later < @groups.size
     and @factors.size == @groups.size
-  require @groups[link.earlier] != @groups[link.later]
-  claim @honors(link)
-  claim every other: Link {
+  require @groups[join.earlier] != @groups[join.later]
+  claim @honors(join)
+  claim every other: Join {
     if (old self).honors(other) { @honors(other) }
   }
 
   spec before = self
-  moved = @groups[link.earlier]
-  target = @groups[link.later]
+  moved = @groups[join.earlier]
+  target = @groups[join.later]
 
   // The earlier strand's own factor is in the shift, and would double in length if it weren't
   // reduced.
-  shift = link.factor.times(@factors[link.later]).over(@factors[link.earlier]).reduced()
+  shift = join.factor.times(@factors[join.later]).over(@factors[join.earlier]).reduced()
   for position in 0..@groups.size {
     invariant every at in 0..@groups.size {
       if at < position and before.groups[at] == moved {
@@ -257,8 +257,8 @@ fn Joining.follow(edit self, link: Link) {
     }
   }
 
-  @links.push(link)
-  prove every other: Link {
+  @joins.push(join)
+  prove every other: Join {
     if before.honors(other) { @honors(other) }
   } by {
     if before.groups[other.earlier] == moved {

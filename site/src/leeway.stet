@@ -1,5 +1,5 @@
 // What each overlap is worth: how far the total moves if it's matched on one period alone.
-import ./links { Link }
+import ./joins { Join }
 import ./overlap { Shared }
 import ./period { Period }
 import ./pick { Pick }
@@ -21,9 +21,9 @@ pub data Row { earlier: Size, later: Size, lowest: Extreme, highest: Extreme }
 // `more` counts the rows that there's no room for. `lowest` and `highest` take in those too.
 pub data Leeway { shown: List<Row>, more: Size, lowest: Outcome, highest: Outcome }
 
-// One period alone, at the link in position `link`. That link's factor is multiplied by `change`,
+// One period alone, at the join in position `join`. That join's factor is multiplied by `change`,
 // and so the growth is by `effect`.
-data Trial { link: Size, pick: Pick, change: Ratio, effect: Ratio }
+data Trial { join: Size, pick: Pick, change: Ratio, effect: Ratio }
 
 data Span { earlier: Size, later: Size, lowest: Trial, highest: Trial }
 
@@ -31,7 +31,7 @@ data Span { earlier: Size, later: Size, lowest: Trial, highest: Trial }
 pub fn overlap_by_overlap(series: Series, measured: Trend) -> Leeway? {
   response = Response(series, measured)
   var spans = List
-    .filled_by(series.joining.links.size, at => span_at(Size(at), series, response))
+    .filled_by(series.joining.joins.size, at => span_at(Size(at), series, response))
     .filter_map(it => it)
     .sorted_by(it => (it.earlier, it.later))
   if spans.is_empty() { return none }
@@ -51,41 +51,41 @@ pub fn overlap_by_overlap(series: Series, measured: Trend) -> Leeway? {
   Leeway { shown, more: spans.size - shown.size, lowest, highest }
 }
 
-// As one link's factor grows, the total only rises, or only falls, or stays as it is. So it's
+// As one join's factor grows, the total only rises, or only falls, or stays as it is. So it's
 // enough to try the two periods with the lowest and the highest factor.
 fn span_at(position: Size, series: Series, response: Response) -> Span? {
-  link = series.joining.links[position]
-  :overlap(shared, _) = link.basis else return none
+  join = series.joining.joins[position]
+  :overlap(shared, _) = join.basis else return none
   (least, most) = overlap.extremes(shared)
   (a, b) = (
     trial(position, shared[least], series, response),
     trial(position, shared[most], series, response),
   )
   if a.effect.is_below(b.effect) {
-    Span { earlier: link.earlier, later: link.later, lowest: a, highest: b }
+    Span { earlier: join.earlier, later: join.later, lowest: a, highest: b }
   } else if b.effect.is_below(a.effect) {
-    Span { earlier: link.earlier, later: link.later, lowest: b, highest: a }
+    Span { earlier: join.earlier, later: join.later, lowest: b, highest: a }
   } else {
     none
   }
 }
 
 fn trial(position: Size, shared: Shared, series: Series, response: Response) -> Trial {
-  link = series.joining.links[position]
+  join = series.joining.joins[position]
   pick = Pick {
-    one: series.strands[link.earlier].id,
-    other: series.strands[link.later].id,
+    one: series.strands[join.earlier].id,
+    other: series.strands[join.later].id,
     periods: [shared.period],
-    reason: if link.pick() is some(hers) and hers.periods == [shared.period] {
+    reason: if join.pick() is some(hers) and hers.periods == [shared.period] {
       hers.reason
     } else {
       ""
     },
   }
 
-  change = shared.ratio().over(link.factor)
+  change = shared.ratio().over(join.factor)
   effect = response.effect(Map.of([position], it => (it, change)))
-  Trial { link: position, pick, change, effect: effect.reduced() }
+  Trial { join: position, pick, change, effect: effect.reduced() }
 }
 
 // Every total is the same growth times its effect, so totals compare as their effects do.
@@ -98,7 +98,7 @@ fn extreme(tried: Trial, response: Response, measured: Trend) -> Extreme {
 }
 
 fn outcome(trials: [Trial], response: Response, measured: Trend) -> Outcome {
-  effect = response.effect(Map.of(trials, it => (it.link, it.change)))
+  effect = response.effect(Map.of(trials, it => (it.join, it.change)))
   Outcome {
     picks: trials.map(it => it.pick),
     trend: Trend { ..measured, growth: measured.growth.times(effect) },

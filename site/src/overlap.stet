@@ -39,7 +39,7 @@ pub spec fn is_overlap_of(overlap: [Shared], earlier: Strand, later: Strand) -> 
 }
 
 // The periods that both strands cover in full. These are at the finest interval that both have,
-// whatever the output's, so one shared December links two monthly fragments. Part of a quarter is
+// whatever the output's, so one shared December joins two monthly fragments. Part of a quarter is
 // never compared with the whole of one.
 pub fn shared_periods(earlier: Strand, later: Strand) -> List<Shared> {
   claim is_overlap_of(result, earlier, later)

@@ -3,10 +3,10 @@ import ./helpers { inputs_of, pick_of }
 import ./series { Choices, Inputs, build }
 import ./trend
 
-// The links that are followed, as their fragments' ids and their factors.
+// The joins that are followed, as their fragments' ids and their factors.
 fn followed(texts: [Str], picks: [Pick], method: Method = :whole) -> List<Text> {
   series = build(Inputs { ..inputs_of(texts), picks }, Choices { method })
-  series.joining.links.map(
+  series.joining.joins.map(
     it => "{series.strands[it.earlier].id}>{series.strands[it.later].id} {it.factor.to_fixed(2)}"
   )
 }

@@ -6,7 +6,7 @@ import ./leeway_notes
 import ./overlap { Method }
 import ./ratio { Ratio }
 import ./seam_notes
-import ./seams { links_without_seams, published_period, seams_of }
+import ./seams { joins_without_seams, published_period, seams_of }
 import ./series { Series }
 import ./study { Study }
 import ./summaries
@@ -141,9 +141,9 @@ fn method_lines(series: Series, study: Study) -> List<Text> {
 }
 
 fn matched_on(series: Series, method: Method) -> Text {
-  (links, usual) = (series.joining.links, "the {method.label.lower_ascii()}")
-  if links.all(link => link.pick() is none) { return usual }
-  if links.any(link => link.basis is :overlap(_, none)) {
+  (joins, usual) = (series.joining.joins, "the {method.label.lower_ascii()}")
+  if joins.all(join => join.pick() is none) { return usual }
+  if joins.any(join => join.basis is :overlap(_, none)) {
     "{usual}, except where you chose the periods"
   } else {
     "the periods that you chose"
@@ -158,8 +158,8 @@ fn seam_lines(series: Series, study: Study) -> List<Text> {
     place = "{seam_notes.title_of(seam)} at {published_period(series, seam.after).label()}"
     "{place}, from “{from}” to “{to}”. {seam_notes.explain_seam(seam, series, study)}"
   })
-    + links_without_seams(series, seams).map(link => {
-      other = study.name_of(seam_notes.strand_source(series, link.later))
-      "{seam_notes.link_title(link)} with “{other}”, which makes no seam. {seam_notes.explain_link(link, series, study)}"
+    + joins_without_seams(series, seams).map(join => {
+      other = study.name_of(seam_notes.strand_source(series, join.later))
+      "{seam_notes.join_title(join)} with “{other}”, which makes no seam. {seam_notes.explain_join(join, series, study)}"
     })
 }

@@ -1,16 +1,16 @@
-// How a trend responds when some links' factors change, worked out without building the series
-// again. That's exact, since no factor has a say in which links are followed or whose figures are
-// kept, and the links that were followed leave just one route between any two strands of a piece.
+// How a trend responds when some joins' factors change, worked out without building the series
+// again. That's exact, since no factor has a say in which joins are followed or whose figures are
+// kept, and the joins that were followed leave just one route between any two strands of a piece.
 import ./joining { Joining }
-import ./links { Link }
+import ./joins { Join }
 import ./period { Period }
 import ./point { Point }
 import ./ratio { Ratio }
 import ./series { Series }
 import ./trend { Trend }
 
-// `link` is a position among those that were followed. Forward is from its earlier strand.
-data Step { link: Size, is_forward: Bool }
+// `join` is a position among those that were followed. Forward is from its earlier strand.
+data Step { join: Size, is_forward: Bool }
 
 // One strand's part in an end of the trend, and its route to that end's first strand. The weights
 // of an end average 1.
@@ -25,11 +25,11 @@ pub fn Response.new(series: Series, measured: Trend) -> Response {
   Response {
     from: shares_of(from, series.joining),
     to: shares_of(to, series.joining),
-    between: route(to.parts[0].strand, from.parts[0].strand, series.joining.links),
+    between: route(to.parts[0].strand, from.parts[0].strand, series.joining.joins),
   }
 }
 
-// What the trend's growth is multiplied by, if the factors of the links at these positions are
+// What the trend's growth is multiplied by, if the factors of the joins at these positions are
 // multiplied by these ratios. Inflation and the base stay as they were, so they play no part.
 pub fn Response.effect(self, changes: Map<Size, Ratio>) -> Ratio {
   worth(@to, changes).over(worth(@from, changes)).times(along(@between, changes))
@@ -48,7 +48,7 @@ fn shares_of(end: Point, joining: Joining) -> List<Share> {
     weight: point.published_mean(parts)
       .times(Ratio(parts.size, 1))
       .times(joining.factors[strand].over(joining.factors[first]).reduced()),
-    route: route(strand, first, joining.links),
+    route: route(strand, first, joining.joins),
   })
 
   mean = worth(shares, Map())
@@ -62,24 +62,24 @@ fn worth(shares: [Share], changes: Map<Size, Ratio>) -> Ratio {
 fn along(route: [Step], changes: Map<Size, Ratio>) -> Ratio {
   var product = Ratio(1, 1)
   for step in route {
-    change = changes.get(step.link) else continue
+    change = changes.get(step.join) else continue
     product = if step.is_forward { product.times(change) } else { product.over(change) }
   }
 
   product
 }
 
-fn route(from: Size, to: Size, links: [Link]) -> List<Step> {
+fn route(from: Size, to: Size, joins: [Join]) -> List<Step> {
   // Searches outward from `to`, and notes the way back from each strand that it reaches.
   var way_back = Map<Size, (Step, Size)>(), waiting: List<Size> = [to]
   while from != to and not way_back.has(from) {
     here = waiting.pop() else panic("links connect the strands of a piece")
-    for position, link in links {
-      if here != link.earlier and here != link.later { continue }
-      is_forward = here == link.later
-      next = if is_forward { link.earlier } else { link.later }
+    for position, join in joins {
+      if here != join.earlier and here != join.later { continue }
+      is_forward = here == join.later
+      next = if is_forward { join.earlier } else { join.later }
       if next == to or way_back.has(next) { continue }
-      way_back[next] = (Step { link: position, is_forward }, here)
+      way_back[next] = (Step { join: position, is_forward }, here)
       waiting.push(next)
     }
   }

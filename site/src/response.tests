@@ -99,9 +99,9 @@ test "each total is exactly what Use gives, and no choice of periods goes outsid
   study = draw_study(edit rng)
   series = series_of(study)
   measured = trend.headline(series, study.stretch) else return
-  for link in series.joining.links.sorted_by(it => (it.earlier, it.later)) {
-    :overlap(shared, _) = link.basis else continue
-    (one, other) = (series.strands[link.earlier].id, series.strands[link.later].id)
+  for join in series.joining.joins.sorted_by(it => (it.earlier, it.later)) {
+    :overlap(shared, _) = join.basis else continue
+    (one, other) = (series.strands[join.earlier].id, series.strands[join.later].id)
     alone = shared.map(it => Pick { one, other, periods: [it.period] })
     totals = alone.map(it => headline_with([it], study).growth)
     (some(low), some(high)) = (
@@ -115,8 +115,8 @@ test "each total is exactly what Use gives, and no choice of periods goes outsid
     expect not several.is_below(totals[low]) and not totals[high].is_below(several)
     if low == high { continue }
     tried.push(Tried {
-      earlier: link.earlier,
-      later: link.later,
+      earlier: join.earlier,
+      later: join.later,
       lowest: alone[low],
       highest: alone[high],
       width: totals[high].to_float() - totals[low].to_float(),

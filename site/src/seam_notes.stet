@@ -1,6 +1,6 @@
 // What was done at a seam, in words. The page and the method note both use these.
 import ./bridge { Bridge }
-import ./links { Link }
+import ./joins { Join }
 import ./overlap { Method, Shared }
 import ./period
 import ./pick { Pick }
@@ -14,14 +14,14 @@ import ./wording
 pub fn title_of(seam: Seam) -> Str {
   match seam.kind {
     :revision => "Revision"
-    :linked(link) => link_title(link)
+    :joined(join) => join_title(join)
     :indirect => "Linked through others"
     :apart => "Break"
   }
 }
 
-pub fn link_title(link: Link) -> Str {
-  if link.basis is :overlap(_, _) { "Overlap" } else { "Your link" }
+pub fn join_title(join: Join) -> Str {
+  if join.basis is :overlap(_, _) { "Overlap" } else { "Your link" }
 }
 
 // The seams at the start of a period or inside it, as in "2: Overlap".
@@ -46,7 +46,7 @@ pub fn explain_seam(seam: Seam, series: Series, study: Study) -> Text {
   (before, after) = (seam.before, seam.after)
   match seam.kind {
     :revision => explain_revision(seam, series)
-    :linked(link) => explain_link(link, series, study)
+    :joined(join) => explain_join(join, series, study)
     :indirect => {
       factor = series.joining.factors[before.strand].over(series.joining.factors[after.strand])
       "These two are linked by way of other fragments. In all, {quoted(before.strand, series, study)} is multiplied by {wording.factor(factor)} to match."
@@ -67,9 +67,9 @@ fn explain_revision(seam: Seam, series: Series) -> Text {
   "{opening} Where both have a figure, they differ by up to {wording.percent(largest)}."
 }
 
-pub fn explain_link(link: Link, series: Series, study: Study) -> Text {
-  scaling = "{quoted(link.earlier, series, study)} is multiplied by {wording.factor(link.factor)}"
-  match link.basis {
+pub fn explain_join(join: Join, series: Series, study: Study) -> Text {
+  scaling = "{quoted(join.earlier, series, study)} is multiplied by {wording.factor(join.factor)}"
+  match join.basis {
     :overlap(shared, none) => "{scaling} to match {explain_overlap(shared, study.choices.method)}"
     :overlap(shared, some(pick)) => "{scaling} to match {explain_pick(shared, pick)}"
     :supplied(bridge) => {

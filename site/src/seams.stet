@@ -1,13 +1,13 @@
 // A seam is any place where one month's figure comes from a different source than the last one's.
 import ./joining { Joining }
-import ./links { Link }
+import ./joins { Join }
 import ./period { Period }
 import ./point { Part }
 import ./series { Series }
 
 pub type Kind =
   | revision
-  | linked(Link)
+  | joined(Join)
   // The two strands are on one scale, but only by way of others.
   | indirect
   | apart
@@ -50,14 +50,14 @@ fn seams_among(parts: [Part], joining: Joining) -> List<Seam> {
 fn kind_of(a: Size, b: Size, joining: Joining) -> Kind {
   if a == b { return :revision }
   if joining.groups[a] != joining.groups[b] { return :apart }
-  link = joining.links.first_where(link => link.joins(a, b)) else return :indirect
-  :linked(link)
+  join = joining.joins.first_where(join => join.connects(a, b)) else return :indirect
+  :joined(join)
 }
 
-// The links that scale a strand, but whose two strands never meet in the output.
-pub fn links_without_seams(series: Series, seams: [Seam]) -> List<Link> {
-  series.joining.links.filter(
-    link => not seams.any(seam => link.joins(seam.before.strand, seam.after.strand))
+// The joins that scale a strand, but whose two strands never meet in the output.
+pub fn joins_without_seams(series: Series, seams: [Seam]) -> List<Join> {
+  series.joining.joins.filter(
+    join => not seams.any(seam => join.connects(seam.before.strand, seam.after.strand))
   )
 }
 

@@ -99,14 +99,14 @@ pub fn build(inputs: Inputs, choices: Choices) -> Series {
   }
 
   // Fragments are only on one scale if overlaps or the analyst's own links connect them. Each
-  // link has the factor that its overlap gives, by her periods or her method, or that she supplied.
-  claim every link in result.joining.links {
-    link.is_founded(result.strands, inputs.bridges, inputs.picks, choices.method)
-      and result.joining.honors(link)
+  // join has the factor that its overlap gives, by her periods or her method, or that she supplied.
+  claim every join in result.joining.joins {
+    join.is_founded(result.strands, inputs.bridges, inputs.picks, choices.method)
+      and result.joining.honors(join)
   }
 
   claim every sides: List<Bool> {
-    if is_clean_cut(sides, result.strands.size, result.joining.links) {
+    if is_clean_cut(sides, result.strands.size, result.joining.joins) {
       result.joining.keeps_apart(sides)
     }
   }

@@ -1,10 +1,10 @@
 import ./helpers { at, strand_of }
-import ./links { candidates }
+import ./joins { candidates }
 
 // Each point as its period, its value, its sources, and a star if it's incomplete.
 fn spliced(texts: [Str], interval: Interval = :quarter, keep: Keep = :later) -> List<Text> {
   strands = List.filled_by(texts.size, index => strand_of(index + 1, texts[index]))
-  joined = joining.join(strands.size, candidates(strands, [], :whole))
+  joined = joining.join_in_order(strands.size, candidates(strands, [], :whole))
   splice(strands, joined, interval, keep).map(point => {
     sources = point.sources().map(id => "{id}").join("+")
     "{point.period.code()} {point.value.to_fixed(1)} {sources}{if point.is_complete() { "" } else { "*" }}"
@@ -30,7 +30,7 @@ test "a complete quarter wins over part of one, whichever fragment is kept" {
   expect spliced(texts) == ["2019-Q1 100.0 1", "2019-Q2 100.0 2"]
 }
 
-test "two linked fragments make up a quarter between them, and both are named" {
+test "two joined fragments make up a quarter between them, and both are named" {
   expect spliced(["2019-01 160, 2019-02 200", "2019-02 100, 2019-03 150"]) == ["2019-Q1 110.0 1+2"]
 }
 
@@ -43,7 +43,7 @@ test "a year that two fragments make up wins over part of one, whichever fragmen
   expect spliced(texts, :year, each(Keep.later, Keep.earlier)) == ["2019 3.0 2+3"]
 }
 
-test "two unlinked fragments are never averaged into one quarter" {
+test "two separate fragments are never averaged into one quarter" {
   expect spliced(["2018-12 1, 2019-01 160, 2019-02 200", "2019-03 100, 2019-04 2"])
     == ["2018-Q4 1.0 1*", "2019-Q1 180.0 1*", "2019-Q2 2.0 2*"]
 }
@@ -62,7 +62,7 @@ const quarterly: Str = "2019Q2 6, 2019Q3 10, 2019Q4 20"
 
 test "months hand over to quarters, and the interval that leads keeps the quarters that both have" {
   strands = [strand_of(1, monthly), strand_of(2, quarterly)]
-  joined = joining.join(2, candidates(strands, [], :whole))
+  joined = joining.join_in_order(2, candidates(strands, [], :whole))
   for (keep, sources) in [(Keep.later, "111222222222"), (Keep.earlier, "111111111222")] {
     year = splice(strands, joined, :year, keep)[0]
     expect year.parts.map(part => "{part.reading.source}").join("") == sources

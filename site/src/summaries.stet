@@ -31,9 +31,9 @@ pub fn of_revisions(series: Series) -> Text {
 }
 
 pub fn of_joins(series: Series, study: Study) -> Text {
-  links = series.joining.links
-  overlaps = links.count(link => link.basis is :overlap(_, _))
-  picked = links.count(link => link.pick() is not none)
+  joins = series.joining.joins
+  overlaps = joins.count(join => join.basis is :overlap(_, _))
+  picked = joins.count(join => join.pick() is not none)
   pieces = Set.of(series.points.map(point => point.group))
   sentences([
     if overlaps == 0 { "No fragments overlap." } else { "{counted(overlaps, "overlap")} used." },

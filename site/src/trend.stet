@@ -1,4 +1,4 @@
-// How far prices moved. A series falls into pieces where fragments aren't linked, and a trend is
+// How far prices moved. A series falls into pieces where fragments aren't joined, and a trend is
 // only ever measured inside one.
 import big { Nat }
 import json { Json }

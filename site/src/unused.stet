@@ -1,6 +1,6 @@
 // The overlaps that set no factor, since their strands were already joined through others. Nothing
 // has made the two agree, so they may contradict each other.
-import ./links { Link }
+import ./joins { Join }
 import ./overlap { Shared, both_cover, is_overlap_of, shared_periods }
 import ./period { Period }
 import ./ratio { Ratio }
@@ -24,7 +24,7 @@ pub data Unused { shown: List<Disagreement>, more: Size }
 
 // The widest come first, and equal ones stay in the order of their strands.
 pub fn unused_overlaps(series: Series) -> Unused {
-  overlaps = passed_over(series.strands, series.joining.links)
+  overlaps = passed_over(series.strands, series.joining.joins)
   gaps = widest_gaps(overlaps, series.joining.factors)
   ranked =
     List.filled_by(overlaps.size, at => at).filter(at => shows(gaps[at])).sorted_by(at => -gaps[at])
@@ -36,12 +36,12 @@ pub fn unused_overlaps(series: Series) -> Unused {
 fn shows(gap: F64) -> Bool { wording.percent(gap) != "0.0%" }
 
 // In the order of their earlier strands, and then of their later.
-fn passed_over(strands: [Strand], followed: [Link]) -> List<Overlap> {
+fn passed_over(strands: [Strand], followed: [Join]) -> List<Overlap> {
   claim every it in result {
     it.earlier < it.later < strands.size
       and it.shared.size > 0
       and is_overlap_of(it.shared, strands[it.earlier], strands[it.later])
-      and every link in followed { not link.joins(it.earlier, it.later) }
+      and every join in followed { not join.connects(it.earlier, it.later) }
   }
 
   // No overlap goes unexamined: either it set a factor, or it's here.
@@ -61,7 +61,7 @@ fn passed_over(strands: [Strand], followed: [Link]) -> List<Overlap> {
       }
 
       shared = shared_periods(strands[earlier], strands[later])
-      if shared.is_empty() or followed.any(link => link.joins(earlier, later)) { continue }
+      if shared.is_empty() or followed.any(join => join.connects(earlier, later)) { continue }
       found.push(Overlap { earlier, later, shared })
     }
   }
@@ -74,10 +74,10 @@ spec fn is_accounted_for(
   later: Size,
   found: [Overlap],
   strands: [Strand],
-  followed: [Link],
+  followed: [Join],
 ) -> Bool {
   (any it in found { it.earlier == earlier and it.later == later })
-    or (any link in followed { link.joins(earlier, later) })
+    or (any join in followed { join.connects(earlier, later) })
     or every within: Period { not both_cover(strands[earlier], strands[later], within) }
 }
 

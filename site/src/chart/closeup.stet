@@ -1,5 +1,5 @@
 // A close look at one seam: the strands on either side, where they've been scaled to.
-import ../links { Link }
+import ../joins { Join }
 import ../overlap { Method, Shared }
 import ../period
 import ../seams { Seam }
@@ -9,12 +9,12 @@ import ./sketch { Line, sketch, spliced_traces }
 
 pub data Band { from: F64, to: F64 }
 
-// The bands are over the months that a link was matched on, or over a gap. All are percentages.
+// The bands are over the months that a join was matched on, or over a gap. All are percentages.
 pub data Closeup { lines: List<Line>, seam_at: F64, bands: List<Band> }
 
 pub fn closeup(series: Series, seam: Seam, method: Method) -> Closeup {
   var extent = (seam.before.month + 1, seam.after.month), bands: List<(Int, Int)> = [extent]
-  if seam.kind is :linked(Link { basis: :overlap(shared, pick), .. }) {
+  if seam.kind is :joined(Join { basis: :overlap(shared, pick), .. }) {
     bands = if pick is some(hers) {
       period.runs(hers.periods_used(shared).map(it => it.period))
         .map(((first, last)) => (Int(first.start), last.end()))

@@ -1,24 +1,24 @@
 part of joining
 
-// Either the pick's link was followed, or those before it had connected its strands.
-proof fn leading_link_holds(
+// Either the pick's join was followed, or those before it had connected its strands.
+proof fn leading_join_holds(
   joining: Joining,
-  offered: [Link],
+  offered: [Join],
   earlier: Size,
   later: Size,
   recent: [Pick],
   sides: List<Bool>,
 ) {
-  require links.leads_with(offered, earlier, later, recent)
-  require every at, link in offered {
-    joining.links.has(link) or joining.has_no_need_of(link, offered[..at])
+  require joins.leads_with(offered, earlier, later, recent)
+  require every at, join in offered {
+    joining.joins.has(join) or joining.has_no_need_of(join, offered[..at])
   }
 
   require joining.has_none_across(recent, sides)
   claim sides.get(earlier) == sides.get(later)
 }
 
-// Each link that `one` follows is an overlap or a link of hers, so `other` has its strands
+// Each join that `one` follows is an overlap or a link of hers, so `other` has its strands
 // together.
 pub proof fn has_the_pieces_of(
   other: Joining,
@@ -29,9 +29,9 @@ pub proof fn has_the_pieces_of(
   method: Method,
 ) {
   require one.groups.size == strands.size and other.groups.size == strands.size
-  require every link in one.links { link.is_founded(strands, bridges, picks, method) }
+  require every join in one.joins { join.is_founded(strands, bridges, picks, method) }
   require every sides: List<Bool> {
-    if is_clean_cut(sides, strands.size, one.links) { one.keeps_apart(sides) }
+    if is_clean_cut(sides, strands.size, one.joins) { one.keeps_apart(sides) }
   }
 
   require other.joins_every_overlap(strands) and other.joins_what_she_linked(strands, bridges)
@@ -41,11 +41,11 @@ pub proof fn has_the_pieces_of(
     }
   }
 
-  prove every link in one.links { other.groups[link.earlier] == other.groups[link.later] } by {
-    if link.basis is :overlap(periods, _) {
+  prove every join in one.joins { other.groups[join.earlier] == other.groups[join.later] } by {
+    if join.basis is :overlap(periods, _) {
       prove periods.size > 0
-      prove both_cover(strands[link.earlier], strands[link.later], periods[0].period)
-      prove both_cover(strands[link.later], strands[link.earlier], periods[0].period)
+      prove both_cover(strands[join.earlier], strands[join.later], periods[0].period)
+      prove both_cover(strands[join.later], strands[join.earlier], periods[0].period)
     }
   }
 
@@ -55,6 +55,6 @@ pub proof fn has_the_pieces_of(
     }
   } by {
     sides = other.groups.map(group => group == other.groups[a])
-    prove is_clean_cut(sides, strands.size, one.links)
+    prove is_clean_cut(sides, strands.size, one.joins)
   }
 }

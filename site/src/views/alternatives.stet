@@ -63,7 +63,7 @@ view Comparison(alternatives: [Alternative], chosen: Trend) {
   <figure class="chart drift">
     <figcaption class="muted">
       "Each line is another way to join the same fragments, and shows how far above or below your series it runs from {chosen.from.label()} to {chosen.to.label()}. Point at a row to find its line."
-      if workspace.series.joining.links.any(link => link.pick() is not none) {
+      if workspace.series.joining.joins.any(join => join.pick() is not none) {
         " Every row keeps the periods that you chose, and “Match on” only applies to other overlaps."
       }
     </figcaption>

@@ -20,8 +20,8 @@ pub view BridgeList() {
 }
 
 fn is_followed(bridge: Bridge) -> Bool {
-  workspace.series.joining.links.any(
-    link => link.basis is :supplied(followed) and workspace.as_supplied(followed) == bridge
+  workspace.series.joining.joins.any(
+    join => join.basis is :supplied(followed) and workspace.as_supplied(followed) == bridge
   )
 }
 

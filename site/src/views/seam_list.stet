@@ -1,9 +1,9 @@
 // A card for each seam, with a close look at the two sides and what was done to join them.
 import ../chart/closeup { closeup }
-import ../links { Link }
+import ../joins { Join }
 import ../overlap { shared_periods }
 import ../seam_notes
-import ../seams { Seam, links_without_seams, published_period }
+import ../seams { Seam, joins_without_seams, published_period }
 import ../unused { unused_overlaps }
 import ../workspace
 import ./bridge_editor { change_link, supply_link }
@@ -11,7 +11,7 @@ import ./pick_editor { ChoosePeriods }
 import ./source_name { SourceName }
 
 pub view SeamList() {
-  live hidden_links = links_without_seams(workspace.series, workspace.seams)
+  live hidden_joins = joins_without_seams(workspace.series, workspace.seams)
   live unused = unused_overlaps(workspace.series)
 
   if workspace.seams.is_empty() {
@@ -20,10 +20,10 @@ pub view SeamList() {
   <ol class="seams">
     for seam in workspace.seams key seam.number { <SeamCard seam={seam}/> }
   </ol>
-  if not @hidden_links.is_empty() {
+  if not @hidden_joins.is_empty() {
     <h3>"Links that scale a fragment without making a seam"</h3>
     <ul class="seams">
-      for link in @hidden_links key (link.earlier, link.later) { <LinkCard link={link}/> }
+      for join in @hidden_joins key (join.earlier, join.later) { <JoinCard join={join}/> }
     </ul>
   }
   if not @unused.shown.is_empty() {
@@ -63,12 +63,12 @@ view SeamCard(seam: Seam) {
     <p class="explanation">{seam_notes.explain_seam(seam, series, workspace.study)}</p>
     if seam.kind is :apart {
       <button class="small" on.click={supply_link(seam)}>"Supply a link"</button>
-    } else if seam.kind is :linked(Link { basis: :supplied(bridge), .. }) {
+    } else if seam.kind is :joined(Join { basis: :supplied(bridge), .. }) {
       <button class="small" on.click={change_link(workspace.as_supplied(bridge))}>
         "Change the link"
       </button>
-    } else if seam.kind is :linked(link) {
-      <OwnPeriods link={link}/>
+    } else if seam.kind is :joined(join) {
+      <OwnPeriods join={join}/>
     } else if seam.kind is :indirect {
       (a, b) = (seam.before.strand, seam.after.strand)
       if not shared_periods(series.strands[a], series.strands[b]).is_empty() {
@@ -78,29 +78,29 @@ view SeamCard(seam: Seam) {
   </li>
 }
 
-view LinkCard(link: Link) {
+view JoinCard(join: Join) {
   series = workspace.series
 
   <li class="seam">
-    <h3>{seam_notes.link_title(link)}</h3>
+    <h3>{seam_notes.join_title(join)}</h3>
     <Handover
-      from={seam_notes.strand_source(series, link.earlier)}
-      to={seam_notes.strand_source(series, link.later)}
+      from={seam_notes.strand_source(series, join.earlier)}
+      to={seam_notes.strand_source(series, join.later)}
     />
-    <p class="explanation">{seam_notes.explain_link(link, series, workspace.study)}</p>
-    <OwnPeriods link={link}/>
+    <p class="explanation">{seam_notes.explain_join(join, series, workspace.study)}</p>
+    <OwnPeriods join={join}/>
   </li>
 }
 
-view OwnPeriods(link: Link) {
-  :overlap(shared, pick) = link.basis else return
-  names = seam_notes.pair_name(link.earlier, link.later, workspace.series, workspace.study)
+view OwnPeriods(join: Join) {
+  :overlap(shared, pick) = join.basis else return
+  names = seam_notes.pair_name(join.earlier, join.later, workspace.series, workspace.study)
 
   if pick is some(hers) and seam_notes.explain_lost_periods(shared, hers) is some(lost) {
     <p class="warning">{lost}</p>
   }
   <div class="row">
-    <ChoosePeriods earlier={link.earlier} later={link.later}/>
+    <ChoosePeriods earlier={join.earlier} later={join.later}/>
     if pick is some(hers) {
       <button
         class="ghost small"

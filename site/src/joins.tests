@@ -12,19 +12,19 @@ test "each method makes the strands agree on its own part of the overlap" {
   expect overlap.spread(shared_periods(strands[0], strands[1])).is_near(0.25, 1e-12)
 }
 
-test "one shared month links two monthly strands" {
+test "one shared month joins two monthly strands" {
   strands = [strand_of(1, "2010-10 1, 2010-11 1, 2010-12 125"), strand_of(2, "2010-12 100")]
   expect factors(strands) == ["0>1 0.8000"]
 }
 
-test "months are linked to quarters through whole quarters only" {
+test "months are joined to quarters through whole quarters only" {
   quarters = strand_of(1, "2010Q1 999, 2010Q2 200")
   expect factors([quarters, strand_of(2, "2010-03 5, 2010-04 90, 2010-05 100, 2010-06 110")])
     == ["0>1 0.5000"]
   expect factors([quarters, strand_of(2, "2010-05 100, 2010-06 110, 2010-07 120")]).is_empty()
 }
 
-test "strands that only touch have no link" {
+test "strands that only touch have no join" {
   expect factors([strand_of(1, "2010Q4 100"), strand_of(2, "2011Q1 100")]).is_empty()
 }
 

@@ -1,4 +1,5 @@
-// Every way in which one strand could be scaled to another.
+// A join is any way in which one strand could be scaled to another: an overlap, or a link that the
+// analyst supplied. The page's wording sometimes calls either a link, but the code never does.
 import ./bridge { Bridge }
 import ./overlap { Method, Shared, both_cover, is_overlap_of, shared_periods }
 import ./period { Period }
@@ -11,27 +12,27 @@ pub type Basis = overlap(List<Shared>, Pick?) | supplied(Bridge)
 
 // `earlier` and `later` are positions among the strands. The earlier one's figures, times `factor`,
 // are on the later one's scale.
-pub data Link { earlier: Size, later: Size, factor: Ratio, basis: Basis }
+pub data Join { earlier: Size, later: Size, factor: Ratio, basis: Basis }
 
-pub fn Link.joins(self, a: Size, b: Size) -> Bool {
+pub fn Join.connects(self, a: Size, b: Size) -> Bool {
   (@earlier, @later) == (a, b) or (@earlier, @later) == (b, a)
 }
 
-pub fn Link.pick(self) -> read Pick? {
+pub fn Join.pick(self) -> read Pick? {
   :overlap(_, pick) = @basis else return none
   pick
 }
 
 // Whether its strands are on different sides, when each strand is put on one of two.
-pub spec fn Link.crosses(self, sides: [Bool]) -> Bool { sides.get(@earlier) != sides.get(@later) }
+pub spec fn Join.crosses(self, sides: [Bool]) -> Bool { sides.get(@earlier) != sides.get(@later) }
 
-pub spec fn Link.is_overlap_between(self, earlier: Int, later: Int) -> Bool {
+pub spec fn Join.is_overlap_between(self, earlier: Int, later: Int) -> Bool {
   @earlier == earlier and @later == later and @basis is :overlap(_, _)
 }
 
-// Whether the two strands really share periods, or else the analyst really gave this link, and the
+// Whether the two strands really share periods, or else the analyst really gave a link, and the
 // factor is the one that follows from that.
-pub spec fn Link.is_founded(
+pub spec fn Join.is_founded(
   self,
   strands: [Strand],
   bridges: [Bridge],
@@ -53,14 +54,14 @@ pub spec fn Link.is_founded(
   }
 }
 
-// Whether two strands have a link, if they share a period.
-pub spec fn links_any_overlap(
-  links: [Link],
+// Whether two strands have a join, if they share a period.
+pub spec fn joins_any_overlap(
+  joins: [Join],
   strands: [Strand],
   earlier: Size,
   later: Size,
 ) -> Bool {
-  (any link in links { link.is_overlap_between(earlier, later) })
+  (any join in joins { join.is_overlap_between(earlier, later) })
     or every within: Period { not both_cover(strands[earlier], strands[later], within) }
 }
 
@@ -73,17 +74,17 @@ pub spec fn ends_of(bridge: Bridge, strands: [Strand]) -> (Size, Size)? {
 
 // Whether this is an overlap between strands that are closer together than the other two, or else
 // as close and earlier.
-pub spec fn Link.outranks(self, earlier: Int, later: Int) -> Bool {
+pub spec fn Join.outranks(self, earlier: Int, later: Int) -> Bool {
   @basis is :overlap(_, _)
     and @earlier < @later
     and (@later - @earlier < later - earlier
       or (@later - @earlier == later - earlier and @earlier < earlier))
 }
 
-pub spec fn are_best_first(links: [Link]) -> Bool {
-  every at, link in links {
-    link.basis is :supplied(_)
-      or every before in 0..at { links[before].outranks(link.earlier, link.later) }
+pub spec fn are_best_first(joins: [Join]) -> Bool {
+  every at, join in joins {
+    join.basis is :supplied(_)
+      or every before in 0..at { joins[before].outranks(join.earlier, join.later) }
   }
 }
 
@@ -94,24 +95,24 @@ pub spec fn applies(pick: Pick, earlier: Size, later: Size, strands: [Strand]) -
     and any within in pick.periods { both_cover(strands[earlier], strands[later], within) }
 }
 
-pub spec fn Link.is_from_one_of(self, picks: [Pick]) -> Bool {
+pub spec fn Join.is_from_one_of(self, picks: [Pick]) -> Bool {
   @basis is :overlap(_, some(pick)) and picks.has(pick)
 }
 
-// Whether the strands have a link, and it and all before it are from these picks.
-pub spec fn leads_with(links: [Link], earlier: Size, later: Size, picks: [Pick]) -> Bool {
-  any at, link in links {
-    link.earlier == earlier
-      and link.later == later
-      and every before in 0..=at { links[before].is_from_one_of(picks) }
+// Whether the strands have a join, and it and all before it are from these picks.
+pub spec fn leads_with(joins: [Join], earlier: Size, later: Size, picks: [Pick]) -> Bool {
+  any at, join in joins {
+    join.earlier == earlier
+      and join.later == later
+      and every before in 0..=at { joins[before].is_from_one_of(picks) }
   }
 }
 
-// A link for each pick that still has a shared period, in the picks' order.
-pub fn picked(strands: [Strand], picks: [Pick]) -> List<Link> {
-  claim every link in result {
-    link.is_from_one_of(picks)
-      and every method: Method { link.is_founded(strands, [], picks, method) }
+// A join for each pick that still has a shared period, in the picks' order.
+pub fn picked(strands: [Strand], picks: [Pick]) -> List<Join> {
+  claim every join in result {
+    join.is_from_one_of(picks)
+      and every method: Method { join.is_founded(strands, [], picks, method) }
   }
 
   claim every at, pick in picks {
@@ -120,12 +121,12 @@ pub fn picked(strands: [Strand], picks: [Pick]) -> List<Link> {
     }
   }
 
-  var links = List<Link>()
+  var joins = List<Join>()
   for done, pick in picks {
-    invariant every link in links { link.is_from_one_of(picks[..done]) }
+    invariant every join in joins { join.is_from_one_of(picks[..done]) }
     invariant every at, past in picks[..done] {
       if past.ends(strands) is some((earlier, later)) and applies(past, earlier, later, strands) {
-        leads_with(links, earlier, later, picks[..at + 1])
+        leads_with(joins, earlier, later, picks[..at + 1])
       }
     }
 
@@ -133,36 +134,36 @@ pub fn picked(strands: [Strand], picks: [Pick]) -> List<Link> {
     if earlier == later { continue }
     periods = shared_periods(strands[earlier], strands[later])
     factor = pick.factor(periods) else continue
-    links.push(Link { earlier, later, factor, basis: :overlap(periods, pick) })
+    joins.push(Join { earlier, later, factor, basis: :overlap(periods, pick) })
   }
 
-  links
+  joins
 }
 
-// The best links come first: each strand's overlap with the next, then overlaps with those further
+// The best joins come first: each strand's overlap with the next, then overlaps with those further
 // on, and last the analyst's own. So evidence is never overruled by a link that she supplied.
-pub fn candidates(strands: [Strand], bridges: [Bridge], method: Method) -> List<Link> {
-  claim every link in result { link.is_founded(strands, bridges, [], method) }
+pub fn candidates(strands: [Strand], bridges: [Bridge], method: Method) -> List<Join> {
+  claim every join in result { join.is_founded(strands, bridges, [], method) }
   claim every later in 0..strands.size {
-    every earlier in 0..later { links_any_overlap(result, strands, earlier, later) }
+    every earlier in 0..later { joins_any_overlap(result, strands, earlier, later) }
   }
 
   claim every bridge in bridges {
     if ends_of(bridge, strands) is some((earlier, later)) {
-      any link in result { link.earlier == earlier and link.later == later }
+      any join in result { join.earlier == earlier and join.later == later }
     }
   }
 
   claim are_best_first(result)
 
-  var links = List<Link>()
+  var joins = List<Join>()
   for distance in 1..strands.size {
     for earlier in 0..strands.size - distance {
-      invariant every link in links { link.outranks(earlier, earlier + distance) }
+      invariant every join in joins { join.outranks(earlier, earlier + distance) }
       invariant every b in 0..strands.size {
         every a in 0..b {
           if b - a < distance or (b - a == distance and a < earlier) {
-            links_any_overlap(links, strands, a, b)
+            joins_any_overlap(joins, strands, a, b)
           }
         }
       }
@@ -170,7 +171,7 @@ pub fn candidates(strands: [Strand], bridges: [Bridge], method: Method) -> List<
       later = earlier + distance
       periods = shared_periods(strands[earlier], strands[later])
       if periods.is_empty() { continue }
-      links.push(Link {
+      joins.push(Join {
         earlier,
         later,
         factor: method.factor(periods),
@@ -183,8 +184,8 @@ pub fn candidates(strands: [Strand], bridges: [Bridge], method: Method) -> List<
     earlier = strands.find_where(strand => strand.includes(bridge.earlier)) else continue
     later = strands.find_where(strand => strand.includes(bridge.later)) else continue
     factor = bridge.factor(strands[earlier], strands[later]) else continue
-    links.push(Link { earlier, later, factor, basis: :supplied(bridge) })
+    joins.push(Join { earlier, later, factor, basis: :supplied(bridge) })
   }
 
-  links
+  joins
 }
