@@ -3,7 +3,7 @@ import widgets/dialog
 import widgets/shortcuts { Command }
 import widgets/toasts
 import widgets/tooltips
-import ./views/bridge_editor { BridgeEditor }
+import ./views/link_editor { LinkEditor }
 import ./views/fragment_list { FragmentList }
 import ./views/pick_editor { PickEditor }
 import ./views/result { Result }
@@ -36,7 +36,7 @@ view Page() {
       <Steps/>
     </aside>
     <Result/>
-    <BridgeEditor/>
+    <LinkEditor/>
     <PickEditor/>
     <dialog.ConfirmDialog/>
     <toasts.ToastList/>

@@ -1,5 +1,5 @@
 import random
-import ./bridge { Bridge }
+import ./link { Link }
 import ./helpers { at, figures_of, inputs_of }
 import ./strand { Edition }
 
@@ -43,7 +43,7 @@ test "revisions are varied only if the piece has one, and overlaps likewise" {
 }
 
 fn on_one_base(texts: [Str]) -> Inputs {
-  bridges = List.filled_by(texts.size - 1, index => Bridge {
+  links = List.filled_by(texts.size - 1, index => Link {
     earlier: 1,
     from: at("2010"),
     later: index + 2,
@@ -52,7 +52,7 @@ fn on_one_base(texts: [Str]) -> Inputs {
     note: "",
   })
 
-  Inputs { ..inputs_of(texts), bridges }
+  Inputs { ..inputs_of(texts), links }
 }
 
 test "whose figures to keep is varied with no overlap, if that decides a quarter of a year" {

@@ -39,7 +39,7 @@ pub fn inputs_for(study: Study) -> Inputs {
   ticked = study.ticked()
   Inputs {
     families: families_of(read_sources(ticked.fragments)),
-    bridges: ticked.bridges,
+    links: ticked.links,
     picks: ticked.picks,
   }
 }

@@ -1,5 +1,5 @@
 // Follows the joins to give each strand one factor, which puts it on its group's scale.
-import ./bridge { Bridge }
+import ./link { Link }
 import ./joins { Join, applies, ends_of, joins_any_overlap }
 import ./overlap { Method, both_cover }
 import ./period { Period }
@@ -77,15 +77,10 @@ pub fn join_in_order(count: Size, candidates: [Join]) -> Joining {
 
 // Joins the strands through the overlaps whose periods the analyst picked, then through the others,
 // and then through her own links. The most recent of `picks` comes first.
-pub fn join_strands(
-  strands: [Strand],
-  bridges: [Bridge],
-  picks: [Pick],
-  method: Method,
-) -> Joining {
+pub fn join_strands(strands: [Strand], links: [Link], picks: [Pick], method: Method) -> Joining {
   claim result.groups.size == strands.size and result.factors.size == strands.size
   claim every join in result.joins {
-    join.is_founded(strands, bridges, picks, method) and result.honors(join)
+    join.is_founded(strands, links, picks, method) and result.honors(join)
   }
 
   claim every sides: List<Bool> {
@@ -96,11 +91,11 @@ pub fn join_strands(
   claim result.uses_each_overlap_with_the_next(strands)
   claim result.puts_picks_first(strands, picks)
   claim result.lets_overlaps_overrule(strands)
-  claim result.joins_what_she_linked(strands, bridges)
+  claim result.joins_what_she_linked(strands, links)
 
-  offered = joins.picked(strands, picks) + joins.candidates(strands, bridges, method)
+  offered = joins.picked(strands, picks) + joins.candidates(strands, links, method)
   spec hers = joins.picked(strands, picks)
-  spec others = joins.candidates(strands, bridges, method)
+  spec others = joins.candidates(strands, links, method)
   joining = join_in_order(strands.size, offered)
   prove every at, join in others {
     if join.is_overlap_between(join.earlier, join.earlier + 1) {
@@ -208,9 +203,9 @@ pub spec fn Joining.has_no_overlap_across(self, sides: [Bool]) -> Bool {
     and every join in @joins { join.basis is :supplied(_) or not join.crosses(sides) }
 }
 
-pub spec fn Joining.joins_what_she_linked(self, strands: [Strand], bridges: [Bridge]) -> Bool {
-  every bridge in bridges {
-    if ends_of(bridge, strands) is some((earlier, later)) {
+pub spec fn Joining.joins_what_she_linked(self, strands: [Strand], links: [Link]) -> Bool {
+  every link in links {
+    if ends_of(link, strands) is some((earlier, later)) {
       @groups.get(earlier) == @groups.get(later)
     }
   }

@@ -1,6 +1,6 @@
 // A join is any way in which one strand could be scaled to another: an overlap, or a link that the
 // analyst supplied. The page's wording sometimes calls either a link, but the code never does.
-import ./bridge { Bridge }
+import ./link { Link }
 import ./overlap { Method, Shared, both_cover, is_overlap_of, shared_periods }
 import ./period { Period }
 import ./pick { Pick }
@@ -8,7 +8,7 @@ import ./ratio { Ratio }
 import ./strand { Strand }
 
 // An overlap has all of the shared periods, and the analyst's pick if that gave its factor.
-pub type Basis = overlap(List<Shared>, Pick?) | supplied(Bridge)
+pub type Basis = overlap(List<Shared>, Pick?) | supplied(Link)
 
 // `earlier` and `later` are positions among the strands. The earlier one's figures, times `factor`,
 // are on the later one's scale.
@@ -35,7 +35,7 @@ pub spec fn Join.is_overlap_between(self, earlier: Int, later: Int) -> Bool {
 pub spec fn Join.is_founded(
   self,
   strands: [Strand],
-  bridges: [Bridge],
+  links: [Link],
   picks: [Pick],
   method: Method,
 ) -> Bool {
@@ -46,11 +46,11 @@ pub spec fn Join.is_founded(
       and pick.ends(strands) == some((@earlier, @later))
       and is_overlap_of(periods, strands[@earlier], strands[@later])
       and pick.gives(@factor, periods)
-    :supplied(bridge) => bridges.has(bridge)
-      and ends_of(bridge, strands) == some((@earlier, @later))
-      and strands[@earlier].includes(bridge.earlier)
-      and strands[@later].includes(bridge.later)
-      and bridge.gives(@factor, strands[@earlier], strands[@later])
+    :supplied(link) => links.has(link)
+      and ends_of(link, strands) == some((@earlier, @later))
+      and strands[@earlier].includes(link.earlier)
+      and strands[@later].includes(link.later)
+      and link.gives(@factor, strands[@earlier], strands[@later])
   }
 }
 
@@ -66,10 +66,10 @@ pub spec fn joins_any_overlap(
 }
 
 // The two strands that a supplied link names, if both are there and it can be used.
-pub spec fn ends_of(bridge: Bridge, strands: [Strand]) -> (Size, Size)? {
-  earlier = try strands.find_where(strand => strand.includes(bridge.earlier))
-  later = try strands.find_where(strand => strand.includes(bridge.later))
-  if bridge.is_usable(strands[earlier], strands[later]) { (earlier, later) } else { none }
+pub spec fn ends_of(link: Link, strands: [Strand]) -> (Size, Size)? {
+  earlier = try strands.find_where(strand => strand.includes(link.earlier))
+  later = try strands.find_where(strand => strand.includes(link.later))
+  if link.is_usable(strands[earlier], strands[later]) { (earlier, later) } else { none }
 }
 
 // Whether this is an overlap between strands that are closer together than the other two, or else
@@ -142,14 +142,14 @@ pub fn picked(strands: [Strand], picks: [Pick]) -> List<Join> {
 
 // The best joins come first: each strand's overlap with the next, then overlaps with those further
 // on, and last the analyst's own. So evidence is never overruled by a link that she supplied.
-pub fn candidates(strands: [Strand], bridges: [Bridge], method: Method) -> List<Join> {
-  claim every join in result { join.is_founded(strands, bridges, [], method) }
+pub fn candidates(strands: [Strand], links: [Link], method: Method) -> List<Join> {
+  claim every join in result { join.is_founded(strands, links, [], method) }
   claim every later in 0..strands.size {
     every earlier in 0..later { joins_any_overlap(result, strands, earlier, later) }
   }
 
-  claim every bridge in bridges {
-    if ends_of(bridge, strands) is some((earlier, later)) {
+  claim every link in links {
+    if ends_of(link, strands) is some((earlier, later)) {
       any join in result { join.earlier == earlier and join.later == later }
     }
   }
@@ -180,11 +180,11 @@ pub fn candidates(strands: [Strand], bridges: [Bridge], method: Method) -> List<
     }
   }
 
-  for bridge in bridges {
-    earlier = strands.find_where(strand => strand.includes(bridge.earlier)) else continue
-    later = strands.find_where(strand => strand.includes(bridge.later)) else continue
-    factor = bridge.factor(strands[earlier], strands[later]) else continue
-    joins.push(Join { earlier, later, factor, basis: :supplied(bridge) })
+  for link in links {
+    earlier = strands.find_where(strand => strand.includes(link.earlier)) else continue
+    later = strands.find_where(strand => strand.includes(link.later)) else continue
+    factor = link.factor(strands[earlier], strands[later]) else continue
+    joins.push(Join { earlier, later, factor, basis: :supplied(link) })
   }
 
   joins

@@ -1,7 +1,7 @@
 import ./helpers { at, strand_of }
 
-fn factors(strands: [Strand], bridges: [Bridge] = [], method: Method = :whole) -> List<Text> {
-  candidates(strands, bridges, method).map(it => "{it.earlier}>{it.later} {it.factor.to_fixed(4)}")
+fn factors(strands: [Strand], links: [Link] = [], method: Method = :whole) -> List<Text> {
+  candidates(strands, links, method).map(it => "{it.earlier}>{it.later} {it.factor.to_fixed(4)}")
 }
 
 test "each method makes the strands agree on its own part of the overlap" {
@@ -33,11 +33,9 @@ test "an overlap with the next strand comes before one with a strand further on"
   expect factors(strands) == ["0>1 2.0000", "1>2 4.0000", "0>2 8.0000"]
 }
 
-fn across(jump: bridge.Jump, from: Str = "2010") -> List<Text> {
+fn across(jump: link.Jump, from: Str = "2010") -> List<Text> {
   strands = [strand_of(7, "2009 150, 2010 160"), strand_of(9, "2013 100")]
-  factors(strands, [
-    Bridge { earlier: 7, from: at(from), later: 9, to: at("2013"), jump, note: "" },
-  ])
+  factors(strands, [Link { earlier: 7, from: at(from), later: 9, to: at("2013"), jump, note: "" }])
 }
 
 test "a supplied link is a shared base, a factor or a change across the gap" {

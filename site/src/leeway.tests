@@ -1,5 +1,5 @@
 import ./helpers { at, inputs_of, pick_of }
-import ./bridge { Bridge }
+import ./link { Link }
 import ./series { Choices, Inputs, build }
 import ./wording
 
@@ -34,17 +34,10 @@ test "an overlap is left out if its periods agree, or if it's off the way betwee
 }
 
 test "an overlap beyond one of her own links still counts" {
-  bridge = Bridge {
-    earlier: 1,
-    from: at("1990"),
-    later: 2,
-    to: at("2000"),
-    jump: :factor(2),
-    note: "",
-  }
+  link = Link { earlier: 1, from: at("1990"), later: 2, to: at("2000"), jump: :factor(2), note: "" }
 
   inputs = inputs_of(["1990 1", "2000 1, 2001 1, 2002 1", "2001 1, 2002 2, 2003 8"])
-  expect rows(Inputs { ..inputs, bridges: [bridge] })
+  expect rows(Inputs { ..inputs, links: [link] })
     == ["1-2 +100.0% 2002 +300.0% 2001", "+100.0% +300.0%"]
 }
 

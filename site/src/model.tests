@@ -3,7 +3,7 @@
 // read back, so this covers the code on either side of what's proved.
 import csv
 import random { Rng }
-import ./bridge { Bridge, Factor, Jump, Percent }
+import ./link { Link, Factor, Jump, Percent }
 import ./comparison
 import ./helpers { inputs_for }
 import ./overlap { Method }
@@ -25,7 +25,7 @@ data Report { id: Int, step: Int, printings: List<Printing> }
 
 data Market {
   reports: List<Report>,
-  bridges: List<Bridge>,
+  links: List<Link>,
   picks: List<Pick>,
   prices: Map<Int, Int>,
   price_step: Int,
@@ -93,12 +93,12 @@ fn picked_factor(a: Line, b: Line, picked: Pick) -> F64? {
   used.sum(month => b.figures[month].1) / used.sum(month => a.figures[month].1)
 }
 
-fn bridge_factor(a: Line, b: Line, bridge: Bridge) -> F64? {
-  match bridge.jump {
+fn link_factor(a: Line, b: Line, link: Link) -> F64? {
+  match link.jump {
     :same_base => 1.0
     :factor(factor) => F64(factor.units) / 1e6
-    :change(percent) => (try b.figures.get(bridge.to.start)).1
-      / ((try a.figures.get(bridge.from.start)).1 * (1.0 + F64(percent.units) / 1e8))
+    :change(percent) => (try b.figures.get(link.to.start)).1
+      / ((try a.figures.get(link.from.start)).1 * (1.0 + F64(percent.units) / 1e8))
   }
 }
 
@@ -133,10 +133,10 @@ fn joined(market: Market, choices: Choices) -> List<Line> {
     }
   }
 
-  for bridge in market.bridges {
-    a = lines.find_where(it => it.id == bridge.earlier) else continue
-    b = lines.find_where(it => it.id == bridge.later) else continue
-    factor = bridge_factor(lines[a], lines[b], bridge)
+  for link in market.links {
+    a = lines.find_where(it => it.id == link.earlier) else continue
+    b = lines.find_where(it => it.id == link.later) else continue
+    factor = link_factor(lines[a], lines[b], link)
     connect(edit lines, a, b, factor)
   }
 
@@ -335,7 +335,7 @@ fn draw_market(edit rng: Rng, edit study: Study) -> Market {
     (a, b) = (pick(edit rng, reports), pick(edit rng, reports))
     (from, to) = (draw_period(edit rng, a), draw_period(edit rng, b))
     jump = pick(edit rng, [Jump.same_base, :factor(0.61), :change(4.5), :change(-20)])
-    study.link(Bridge { earlier: a.id, from, later: b.id, to, jump, note: "" })
+    study.link(Link { earlier: a.id, from, later: b.id, to, jump, note: "" })
   }
 
   var picks = List<Pick>()
@@ -351,7 +351,7 @@ fn draw_market(edit rng: Rng, edit study: Study) -> Market {
   (price_step, start) = (pick(edit rng, [1, 1, 3]), 2000 * 12 + rng.below(12))
   Market {
     reports,
-    bridges: study.bridges,
+    links: study.links,
     picks,
     prices: draw_levels(edit rng, start, price_step, 80),
     price_step,

@@ -2,7 +2,7 @@
 // The fragments are short, so that several often make up an end of the headline, and their figures
 // are few, so that totals often tie.
 import random { Rng }
-import ./bridge { Bridge }
+import ./link { Link }
 import ./helpers { at, inputs_for }
 import ./leeway { Outcome, overlap_by_overlap }
 import ./paste { read_paste }
@@ -40,14 +40,7 @@ fn draw_study(edit rng: Rng) -> Study {
 
   ids = study.fragments.map(it => it.id)
   (earlier, later) = (one_of(edit rng, ids), one_of(edit rng, ids))
-  study.link(Bridge {
-    earlier,
-    from: at("2000"),
-    later,
-    to: at("2000"),
-    jump: :factor(3),
-    note: "",
-  })
+  study.link(Link { earlier, from: at("2000"), later, to: at("2000"), jump: :factor(3), note: "" })
 
   for _ in 0..rng.below(6) {
     one = one_of(edit rng, study.fragments)

@@ -1,5 +1,5 @@
 // What was done at a seam, in words. The page and the method note both use these.
-import ./bridge { Bridge }
+import ./link { Link }
 import ./joins { Join }
 import ./overlap { Method, Shared }
 import ./period
@@ -72,9 +72,9 @@ pub fn explain_join(join: Join, series: Series, study: Study) -> Text {
   match join.basis {
     :overlap(shared, none) => "{scaling} to match {explain_overlap(shared, study.choices.method)}"
     :overlap(shared, some(pick)) => "{scaling} to match {explain_pick(shared, pick)}"
-    :supplied(bridge) => {
-      reason = if bridge.note.is_empty() { "" } else { " Source: {bridge.note}" }
-      "{scaling}, on the supplied assumption that {assumption_of(bridge)}.{reason}"
+    :supplied(link) => {
+      reason = if link.note.is_empty() { "" } else { " Source: {link.note}" }
+      "{scaling}, on the supplied assumption that {assumption_of(link)}.{reason}"
     }
   }
 }
@@ -130,13 +130,13 @@ fn explain_disagreement(found: Disagreement, series: Series, study: Study) -> Te
   "{names}: {span}, with a widest gap of {wording.percent(found.gap)}."
 }
 
-pub fn assumption_of(bridge: Bridge) -> Text {
-  match bridge.jump {
+pub fn assumption_of(link: Link) -> Text {
+  match link.jump {
     :same_base => "both have the same base"
     :factor(factor) => "the linking factor is {factor.text().without_trailing_zeros()}"
     :change(percent) => {
       verb = if percent < 0 { "fell" } else { "rose" }
-      "prices {verb} {percent.abs().text().without_trailing_zeros()}% from {bridge.from.label()} to {bridge.to.label()}"
+      "prices {verb} {percent.abs().text().without_trailing_zeros()}% from {link.from.label()} to {link.to.label()}"
     }
   }
 }

@@ -4,7 +4,7 @@ import ./adjust {
   Base, adjusted, adjusting_keeps_movement, adjusting_keeps_values, has_true_real_value,
   has_true_value, moves_as_deflated,
 }
-import ./bridge { Bridge }
+import ./link { Link }
 import ./figures { Figures }
 import ./joining { Joining, is_clean_cut }
 import ./overlap { Method }
@@ -33,7 +33,7 @@ pub data Family { id: Int, editions: List<Edition> } where strand.are_of_one_int
 // The most recent of `picks` comes first.
 pub data Inputs {
   families: List<Family>,
-  bridges: List<Bridge> = [],
+  links: List<Link> = [],
   picks: List<Pick> = [],
   prices: Figures? = none,
 }
@@ -101,7 +101,7 @@ pub fn build(inputs: Inputs, choices: Choices) -> Series {
   // Fragments are only on one scale if overlaps or the analyst's own links connect them. Each
   // join has the factor that its overlap gives, by her periods or her method, or that she supplied.
   claim every join in result.joining.joins {
-    join.is_founded(result.strands, inputs.bridges, inputs.picks, choices.method)
+    join.is_founded(result.strands, inputs.links, inputs.picks, choices.method)
       and result.joining.honors(join)
   }
 
@@ -118,7 +118,7 @@ pub fn build(inputs: Inputs, choices: Choices) -> Series {
   // Each fragment is scaled through its overlap with the next, unless she picked periods at one
   // that reaches across it. Her links are used too, but never in place of an overlap.
   claim result.joining.uses_each_overlap_with_the_next(result.strands)
-  claim result.joining.joins_what_she_linked(result.strands, inputs.bridges)
+  claim result.joining.joins_what_she_linked(result.strands, inputs.links)
   claim result.joining.lets_overlaps_overrule(result.strands)
 
   // The overlaps whose periods she picked are used before all others, the most recent first.
@@ -200,7 +200,7 @@ pub fn build(inputs: Inputs, choices: Choices) -> Series {
   claim identical(result.strands, strands_in_order(inputs.families, choices.vintage))
   claim identical(
     result.joining,
-    joining.join_strands(result.strands, inputs.bridges, inputs.picks, choices.method),
+    joining.join_strands(result.strands, inputs.links, inputs.picks, choices.method),
   )
   claim result.is_adjusted_from(
     splice.splice(result.strands, result.joining, result.interval, choices.keep),
@@ -209,7 +209,7 @@ pub fn build(inputs: Inputs, choices: Choices) -> Series {
 
   interval = choices.interval.coarser(inputs.finest_interval(choices.is_real))
   strands = strands_in_order(inputs.families, choices.vintage)
-  joined = joining.join_strands(strands, inputs.bridges, inputs.picks, choices.method)
+  joined = joining.join_strands(strands, inputs.links, inputs.picks, choices.method)
   spliced = splice.splice(strands, joined, interval, choices.keep)
   prices = if choices.is_real { inputs.prices } else { none }
   (points, bases) = adjusted(spliced, prices, choices.base_year)
@@ -262,11 +262,11 @@ pub proof fn picks_keep_the_pieces(inputs: Inputs, picks: List<Pick>, choices: C
 
   if build(inputs, choices) returns one
       and build(Inputs { ..inputs, picks }, choices) returns other {
-    (strands, bridges) = (one.strands, inputs.bridges)
+    (strands, links) = (one.strands, inputs.links)
     joining.has_the_pieces_of(
-      other.joining, one.joining, strands, bridges, inputs.picks, choices.method,
+      other.joining, one.joining, strands, links, inputs.picks, choices.method,
     )
-    joining.has_the_pieces_of(one.joining, other.joining, strands, bridges, picks, choices.method)
+    joining.has_the_pieces_of(one.joining, other.joining, strands, links, picks, choices.method)
   }
 }
 

@@ -155,7 +155,7 @@ test "twenty gaps in one fragment can each be patched through a link" {
   long = List.filled_by(21, n => "{1980 + 2 * n} {100 + n}.3").join(", ")
   patches = List.filled_by(20, gap => "{1981 + 2 * gap} 50.7")
   var inputs = inputs_of(([long] + patches).map(text => text[..]))
-  inputs.bridges = List.filled_by(20, gap => Bridge {
+  inputs.links = List.filled_by(20, gap => Link {
     earlier: 1,
     from: at("{1980 + 2 * gap}"),
     later: gap + 2,

@@ -1,6 +1,6 @@
 // A study is everything that the analyst has pasted and chosen. It's what is saved.
 import json { Json }
-import ./bridge { Bridge, Jump }
+import ./link { Link, Jump }
 import ./figures { Figures }
 import ./paste { read_paste }
 import ./period { Period }
@@ -44,7 +44,7 @@ pub type Study {
   pub stamp: Int = 0,
   pub title: Text = "",
   pub readonly fragments: List<Fragment> = [],
-  pub readonly bridges: List<Bridge> = [],
+  pub readonly links: List<Link> = [],
   // The most recent comes first.
   pub readonly picks: List<Pick> = [],
   pub inflation: Inflation? = none,
@@ -59,7 +59,8 @@ pub type Study {
     every earlier in 0..later { @fragments[earlier].id != @fragments[later].id }
   }
 
-pub Study is Json
+// Links were once called bridges, and saved studies keep that name.
+pub Study is Json { links as "bridges" }
 
 pub fn Study.new() -> Study { Study { next_id: 1 } }
 
@@ -89,12 +90,12 @@ pub fn Study.name_of(self, id: Int) -> Text { @fragment(id)?.details.name else "
 
 pub fn Study.add(edit self, details: Details) -> ignorable Int {
   // No link was supplied for a fragment that has only just been pasted.
-  claim every bridge in @bridges { bridge.earlier != result and bridge.later != result }
-  claim @bridges == (old @bridges).filter(it => it.earlier != result and it.later != result)
+  claim every link in @links { link.earlier != result and link.later != result }
+  claim @links == (old @links).filter(it => it.earlier != result and it.later != result)
 
   // A saved study may hold a link for fragments that it never had.
   id = @next_id
-  @bridges.retain(bridge => bridge.earlier != id and bridge.later != id)
+  @links.retain(link => link.earlier != id and link.later != id)
 
   colors = List.filled_by(color_count, index => index + 1)
   color = colors.min_by(color => @fragments.count(it => it.color == color)) else 1
@@ -132,48 +133,48 @@ pub fn Study.set_used(edit self, id: Int, is_used: Bool) {
 
 // A new link replaces any that names the same two fragments, in the same order. One that names
 // other editions of them stays.
-pub fn Study.link(edit self, bridge: Bridge) {
-  @bridges.retain(it => (it.earlier, it.later) != (bridge.earlier, bridge.later))
-  @bridges.push(bridge)
+pub fn Study.link(edit self, link: Link) {
+  @links.retain(it => (it.earlier, it.later) != (link.earlier, link.later))
+  @links.push(link)
 }
 
 // `stamp` is that of the study in which the link was begun.
-pub fn Study.loss_for(self, stamp: Int, bridge: Bridge) -> Loss? {
-  claim (result is none) == @has_ends_of(stamp, bridge)
+pub fn Study.loss_for(self, stamp: Int, link: Link) -> Loss? {
+  claim (result is none) == @has_ends_of(stamp, link)
 
   if @has_replaced(stamp) { return :study_replaced }
-  :fragment_gone(try [bridge.earlier, bridge.later].first_where(id => @fragment(id) is none))
+  :fragment_gone(try [link.earlier, link.later].first_where(id => @fragment(id) is none))
 }
 
-spec fn Study.has_ends_of(self, stamp: Int, bridge: Bridge) -> Bool {
+spec fn Study.has_ends_of(self, stamp: Int, link: Link) -> Bool {
   stamp == @stamp
-    and (any it in @fragments { it.id == bridge.earlier })
-    and (any it in @fragments { it.id == bridge.later })
+    and (any it in @fragments { it.id == link.earlier })
+    and (any it in @fragments { it.id == link.later })
 }
 
 // Her earliest link is the first to be followed, so one that she changes keeps its place. If the
 // study doesn't have `before`, it's a new link.
-pub fn Study.relink(edit self, stamp: Int, before: Bridge, jump: Jump, note: Str) {
+pub fn Study.relink(edit self, stamp: Int, before: Link, jump: Jump, note: Str) {
   claim if (old self).has_ends_of(stamp, before) {
-    @bridges.has(Bridge { ..before, jump, note })
+    @links.has(Link { ..before, jump, note })
   } else {
     identical(self, old self)
   }
 
-  claim if (old @bridges).has(before) {
-    @bridges.size == (old @bridges).size
-      and every at, other in old @bridges { other == before or @bridges[at] == other }
+  claim if (old @links).has(before) {
+    @links.size == (old @links).size
+      and every at, other in old @links { other == before or @links[at] == other }
   }
 
   if @loss_for(stamp, before) is not none { return }
-  after = Bridge { ..before, jump, note }
-  if @bridges.find(before) is some(at) { @bridges[at] = after } else { @link(after) }
+  after = Link { ..before, jump, note }
+  if @links.find(before) is some(at) { @links[at] = after } else { @link(after) }
 }
 
-pub fn Study.unlink(edit self, bridge: Bridge) {
-  claim @bridges == (old @bridges).filter(other => other != bridge)
+pub fn Study.unlink(edit self, link: Link) {
+  claim @links == (old @links).filter(other => other != link)
 
-  @bridges.retain(other => other != bridge)
+  @links.retain(other => other != link)
 }
 
 // These become her most recent picks, and replace any that their overlaps had. Any of them may

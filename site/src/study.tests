@@ -1,7 +1,7 @@
 import ./helpers { at, pick_of }
 
-fn bridge(earlier: Int, later: Int, note: Str = "") -> Bridge {
-  Bridge { earlier, from: at("2001"), later, to: at("2005"), jump: :same_base, note }
+fn link(earlier: Int, later: Int, note: Str = "") -> Link {
+  Link { earlier, from: at("2001"), later, to: at("2005"), jump: :same_base, note }
 }
 
 fn with_revisions() -> Study {
@@ -10,14 +10,14 @@ fn with_revisions() -> Study {
   study.add(Details { name: "Second", text: "2001 3", published: at("2003-01"), revises: 1 })
   study.add(Details { name: "First", text: "2001 2", published: at("2002-01"), revises: 1 })
   study.add(Details { name: "Other", text: "2005 1" })
-  study.link(bridge(1, 4))
+  study.link(link(1, 4))
   study
 }
 
 test "a second link between two fragments replaces the first" {
   var study = with_revisions()
-  study.link(bridge(1, 4, note: "again"))
-  expect study.bridges == [bridge(1, 4, note: "again")]
+  study.link(link(1, 4, note: "again"))
+  expect study.links == [link(1, 4, note: "again")]
 }
 
 test "a study reads back from its file, unless two fragments have one id" {
@@ -39,9 +39,9 @@ fn separated() -> Study {
 
 test "editing a revision leaves its links with it" {
   var study = separated()
-  study.link(bridge(2, 3))
+  study.link(link(2, 3))
   study.update(2, Details { name: "Renamed", text: "1990 2", revises: 1 })
-  expect study.bridges == [bridge(2, 3)]
+  expect study.links == [link(2, 3)]
 }
 
 test "a new pick comes first, and replaces just those that its overlap had" {
@@ -82,8 +82,8 @@ test "clearing a pick leaves another that has come to be just like it" {
 }
 
 test "a saved link whose fragments have gone doesn't join the next ones to be pasted" {
-  var study = Study { bridges: [bridge(1, 2)], next_id: 1 }
+  var study = Study { links: [link(1, 2)], next_id: 1 }
   study.add(Details { name: "Old", text: "2008 100" })
   study.add(Details { name: "New", text: "2012 100" })
-  expect study.bridges.is_empty()
+  expect study.links.is_empty()
 }

@@ -3,7 +3,7 @@ part of study
 
 pub fn Study.remove(edit self, id: Int) {
   @take_out(id)
-  @bridges.retain(bridge => bridge.earlier != id and bridge.later != id)
+  @links.retain(link => link.earlier != id and link.later != id)
   @picks.retain(pick => pick.one != id and pick.other != id)
 }
 
@@ -16,7 +16,7 @@ pub fn Study.ticked(self) -> Study {
   }
 
   claim every kept in result.fragments { kept.is_used and @has_report(kept) }
-  claim result.bridges.size == @bridges.size and result.picks.size == @picks.size
+  claim result.links.size == @links.size and result.picks.size == @picks.size
 
   // A revision stays with an original that's ticked.
   claim every fragment in @fragments {
@@ -26,7 +26,7 @@ pub fn Study.ticked(self) -> Study {
   unticked = @fragments.filter(it => not it.is_used).sorted_by(it => it.details.revises is none)
   var study = copy self
   for done, fragment in unticked {
-    invariant study.bridges.size == @bridges.size and study.picks.size == @picks.size
+    invariant study.links.size == @links.size and study.picks.size == @picks.size
     invariant every it in @fragments {
       if it.is_used { study.has_report(it) }
     }
@@ -68,7 +68,7 @@ fn Study.take_out(edit self, id: Int) {
   }
 
   claim every kept in @fragments { kept.id != id and (old self).has_report(kept) }
-  claim @bridges.size == (old @bridges).size and @picks.size == (old @picks).size
+  claim @links.size == (old @links).size and @picks.size == (old @picks).size
 
   revisions = @fragments.filter(it => it.details.revises == id).sorted_by(it => it.edition_order())
   var heirs = List<Fragment>()
@@ -88,7 +88,7 @@ fn Study.take_out(edit self, id: Int) {
   }
 
   departure = Departure { id, heirs, fragments: @fragments }
-  @bridges = @bridges.map(bridge => departure.pass_on_link(bridge))
+  @links = @links.map(link => departure.pass_on_link(link))
   @picks = @picks.map(pick => departure.pass_on_pick(pick))
   @fragments.retain(it => it.id != id)
 }
@@ -104,11 +104,11 @@ fn original_for(revision: Fragment, heirs: [Fragment]) -> Int? {
 // The fragment with this `id` is going from `fragments`. `heirs` were its revisions, if it had any.
 data Departure { id: Int, heirs: [Fragment], fragments: [Fragment] }
 
-fn Departure.pass_on_link(self, bridge: Bridge) -> Bridge {
-  Bridge {
-    ..bridge,
-    earlier: @successor(bridge.earlier, bridge.from, far_end: bridge.later),
-    later: @successor(bridge.later, bridge.to, far_end: bridge.earlier),
+fn Departure.pass_on_link(self, link: Link) -> Link {
+  Link {
+    ..link,
+    earlier: @successor(link.earlier, link.from, far_end: link.later),
+    later: @successor(link.later, link.to, far_end: link.earlier),
   }
 }
 

@@ -1,7 +1,7 @@
 // An unticked fragment is evidence of nothing. These try that on random studies, whose revisions
 // are short enough that many of them share no period.
 import random { Rng }
-import ./bridge { Bridge, Jump }
+import ./link { Link, Jump }
 import ./comparison
 import ./helpers { at, inputs_for }
 import ./leeway
@@ -59,9 +59,9 @@ test "with no links, two years are on one scale just if ticked fragments connect
   }
 }
 
-fn draw_link(edit rng: Rng, fragments: [Fragment]) -> Bridge {
+fn draw_link(edit rng: Rng, fragments: [Fragment]) -> Link {
   (a, b) = (fragments[rng.below(fragments.size)], fragments[rng.below(fragments.size)])
-  Bridge {
+  Link {
     earlier: a.id,
     from: at("{years_of(a)[rng.below(years_of(a).size)]}"),
     later: b.id,

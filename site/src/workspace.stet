@@ -1,7 +1,7 @@
 // The study that's open, and all that follows from it. It's saved in the browser at each change.
 import storage
 import extra/undo
-import ./bridge { Bridge }
+import ./link { Link }
 import ./comparison { Alternative }
 import ./example { example_study }
 import ./leeway { overlap_by_overlap }
@@ -38,7 +38,7 @@ pub live ticked_sources = read_sources(@ticked_fragments)
 
 pub live inputs = Inputs {
   families: families_of(@ticked_sources),
-  bridges: @ticked.bridges,
+  links: @ticked.links,
   picks: @ticked.picks,
   prices: @prices,
 }
@@ -97,8 +97,8 @@ fn restore(take restored: Study) {
 }
 
 // The series may follow a link from a revision, though she supplied it for the unticked original.
-pub fn as_supplied(followed: Bridge) -> Bridge {
-  @study.bridges[@ticked.bridges.find(followed) else panic("the series only follows her links")]
+pub fn as_supplied(followed: Link) -> Link {
+  @study.links[@ticked.links.find(followed) else panic("the series only follows her links")]
 }
 
 // A pick keeps its position, even if it has passed from an unticked fragment to another.

@@ -62,5 +62,5 @@
 .step > label select { width: 70%; }
 .step > button { justify-self: start; }
 
-.bridge, .idle-pick { display: flex; align-items: start; font-size: 0.82rem; }
-:is(.bridge, .idle-pick) > div { flex: 1; min-width: 0; overflow-wrap: anywhere; }
+.your-link, .idle-pick { display: flex; align-items: start; font-size: 0.82rem; }
+:is(.your-link, .idle-pick) > div { flex: 1; min-width: 0; overflow-wrap: anywhere; }

@@ -24,17 +24,17 @@ pub proof fn has_the_pieces_of(
   other: Joining,
   one: Joining,
   strands: [Strand],
-  bridges: [Bridge],
+  links: [Link],
   picks: [Pick],
   method: Method,
 ) {
   require one.groups.size == strands.size and other.groups.size == strands.size
-  require every join in one.joins { join.is_founded(strands, bridges, picks, method) }
+  require every join in one.joins { join.is_founded(strands, links, picks, method) }
   require every sides: List<Bool> {
     if is_clean_cut(sides, strands.size, one.joins) { one.keeps_apart(sides) }
   }
 
-  require other.joins_every_overlap(strands) and other.joins_what_she_linked(strands, bridges)
+  require other.joins_every_overlap(strands) and other.joins_what_she_linked(strands, links)
   claim every a in 0..strands.size {
     every b in 0..strands.size {
       if one.groups[a] == one.groups[b] { other.groups[a] == other.groups[b] }

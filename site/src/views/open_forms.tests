@@ -66,7 +66,7 @@ test "a link is saved just if both of its fragments are still there, in the same
   wait(1s)
   if meanwhile.refusal.is_empty() {
     expect tab.count(css("dialog")) == 0
-    expect other.has_text(css(".bridge"), "Your link from “A” to “B”")
+    expect other.has_text(css(".your-link"), "Your link from “A” to “B”")
   } else {
     expect other.stored(:local, "study") == before
     expect tab.has_text(css("dialog [role=alert]"), meanwhile.refusal)

@@ -6,7 +6,7 @@ import ../seam_notes
 import ../seams { Seam, joins_without_seams, published_period }
 import ../unused { unused_overlaps }
 import ../workspace
-import ./bridge_editor { change_link, supply_link }
+import ./link_editor { change_link, supply_link }
 import ./pick_editor { ChoosePeriods }
 import ./source_name { SourceName }
 
@@ -63,8 +63,8 @@ view SeamCard(seam: Seam) {
     <p class="explanation">{seam_notes.explain_seam(seam, series, workspace.study)}</p>
     if seam.kind is :apart {
       <button class="small" on.click={supply_link(seam)}>"Supply a link"</button>
-    } else if seam.kind is :joined(Join { basis: :supplied(bridge), .. }) {
-      <button class="small" on.click={change_link(workspace.as_supplied(bridge))}>
+    } else if seam.kind is :joined(Join { basis: :supplied(link), .. }) {
+      <button class="small" on.click={change_link(workspace.as_supplied(link))}>
         "Change the link"
       </button>
     } else if seam.kind is :joined(join) {

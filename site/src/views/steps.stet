@@ -7,7 +7,7 @@ import ../strand { Vintage }
 import ../summaries
 import ../wording
 import ../workspace { choose }
-import ./bridge_list { BridgeList }
+import ./link_list { LinkList }
 import ./idle_list { IdleList }
 import ./inflation_editor { InflationEditor }
 
@@ -85,7 +85,7 @@ view JoinStep() {
     </label>
     <p>{summaries.of_joins(workspace.series, workspace.study)}</p>
     <IdleList/>
-    <BridgeList/>
+    <LinkList/>
   </Step>
 }
 

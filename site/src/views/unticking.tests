@@ -37,11 +37,11 @@ test "a link between separated revisions does nothing while they're one fragment
   tab = revised()
   link_across(tab, "2015", "10")
   expect values(tab) == ["100", "110"] and headline_of(tab) == "Prices rose 10.0% from 2009 to 2015"
-  expect tab.count(css(".bridge .warning")) == 0
+  expect tab.count(css(".your-link .warning")) == 0
   tab.click("Use O")
   expect values(tab) == ["100", "100", "100", "100", "100", "100", "50"]
   expect headline_of(tab) == "Prices fell 50.0% from 2009 to 2015"
-  expect tab.count(css(".bridge .warning")) == 1
+  expect tab.count(css(".your-link .warning")) == 1
   tab.reload()
   tab.click("Use O")
   expect values(tab) == ["100", "110"]
@@ -59,12 +59,12 @@ test "an original's link follows the revision that has its period, and can be ch
   link_across(tab, "2020", "10")
   tab.click("Use O")
   expect headline_of(tab) == "Prices rose 10.0% from 2015 to 2020"
-  expect tab.count(css(".bridge .warning")) == 0
+  expect tab.count(css(".your-link .warning")) == 0
   tab.click("Change the link")
   tab.type("Change in percent", "20")
   tab.click("Link them")
   tab.click("Use O")
-  expect tab.count(css(".bridge")) == 1 and values(tab)[6..] == ["50", "60"]
+  expect tab.count(css(".your-link")) == 1 and values(tab)[6..] == ["50", "60"]
 }
 
 test "a revision's link to another fragment still holds once its original is back" {
@@ -74,7 +74,7 @@ test "a revision's link to another fragment still holds once its original is bac
   tab.click("Use O")
   expect values(tab)[6..] == ["50", "55"]
   tab.click("Use R2")
-  expect values(tab)[6..] == ["100", "110"] and tab.count(css(".bridge .warning")) == 0
+  expect values(tab)[6..] == ["100", "110"] and tab.count(css(".your-link .warning")) == 0
 }
 
 test "an opened file's revision that doesn't fit its original is used while that's unticked" {

@@ -1,5 +1,5 @@
 // The dialog in which the analyst supplies a link across a break.
-import ../bridge { Bridge, Factor, Jump, Millionths, Percent }
+import ../link { Link, Factor, Jump, Millionths, Percent }
 import ../seams { Seam, published_period }
 import ../workspace
 import ./form_dialog { FormDialog }
@@ -17,12 +17,13 @@ data Entries {
   note: Text = "",
 }
 
-// The bridge says which strands and periods the link is between.
-var editing: (Bridge, Entries)? = none
+// The link that's being changed, or one that only says where a new one goes, and what the form
+// starts with.
+var editing: (Link, Entries)? = none
 
 pub fn supply_link(seam: Seam) {
   series = workspace.series
-  bridge = Bridge {
+  link = Link {
     earlier: series.strands[seam.before.strand].id,
     from: published_period(series, seam.before),
     later: series.strands[seam.after.strand].id,
@@ -31,11 +32,11 @@ pub fn supply_link(seam: Seam) {
     note: "",
   }
 
-  @editing = (bridge, Entries {})
+  @editing = (link, Entries {})
 }
 
-pub fn change_link(bridge: Bridge) {
-  entries = match bridge.jump {
+pub fn change_link(link: Link) {
+  entries = match link.jump {
     :same_base => Entries { kind: :same_base }
     :change(percent) => Entries {
       kind: :change,
@@ -44,7 +45,7 @@ pub fn change_link(bridge: Bridge) {
     :factor(factor) => Entries { kind: :factor, factor: TypedFactor.of(F64(factor.units) / 1e6) }
   }
 
-  @editing = (bridge, Entries { ..entries, note: bridge.note })
+  @editing = (link, Entries { ..entries, note: link.note })
 }
 
 fn Entries.jump(self) -> Jump? {
@@ -55,35 +56,35 @@ fn Entries.jump(self) -> Jump? {
   }
 }
 
-pub view BridgeEditor() {
-  if @editing is some((bridge, start)) {
-    <BridgeForm bridge={bridge} start={start} on.close={@editing = none}/>
+pub view LinkEditor() {
+  if @editing is some((link, start)) {
+    <LinkForm link={link} start={start} on.close={@editing = none}/>
   }
 }
 
-fn names_of(bridge: Bridge) -> (Text, Text) {
-  (workspace.name_of(bridge.earlier), workspace.name_of(bridge.later))
+fn names_of(link: Link) -> (Text, Text) {
+  (workspace.name_of(link.earlier), workspace.name_of(link.later))
 }
 
 // Undo or another tab can take a fragment away, or replace the study, while the form is open.
-view BridgeForm(bridge: Bridge, start: Entries, on.close) {
+view LinkForm(link: Link, start: Entries, on.close) {
   var entries = start
   var was_refused = false
   var stamp = workspace.study.stamp
-  var first_names = names_of(bridge)
-  live loss = workspace.study.loss_for(@stamp, bridge)
-  live names = if @loss is none { names_of(bridge) } else { @first_names }
+  var first_names = names_of(link)
+  live loss = workspace.study.loss_for(@stamp, link)
+  live names = if @loss is none { names_of(link) } else { @first_names }
   live problem = match @loss {
     some(:study_replaced) =>
       "The study has been replaced since this form was opened, so the link can’t be saved."
-    some(:fragment_gone(id)) => "“{if id == bridge.earlier { @names.0 } else { @names.1 }}” is no longer in the study, so the link can’t be saved."
+    some(:fragment_gone(id)) => "“{if id == link.earlier { @names.0 } else { @names.1 }}” is no longer in the study, so the link can’t be saved."
     none => if @was_refused and @entries.jump() is none { "Enter the number first." } else { "" }
   }
 
   fn save() {
     @was_refused = true
     jump = @entries.jump() else return
-    (begun_in, before, note) = (@stamp, copy bridge, Text(@entries.note.trim()))
+    (begun_in, before, note) = (@stamp, copy link, Text(@entries.note.trim()))
     workspace.change(study => study.relink(begun_in, before, jump, note))
     if @loss is none { on.close() }
   }
@@ -100,7 +101,7 @@ view BridgeForm(bridge: Bridge, start: Entries, on.close) {
     <fieldset>
       <legend>"Their figures can’t connect them. What do you know?"</legend>
       <Choice kind={:change} chosen={edit @entries.kind}>
-        "How prices moved from {bridge.from.label()} to {bridge.to.label()}"
+        "How prices moved from {link.from.label()} to {link.to.label()}"
       </Choice>
       <Choice kind={:same_base} chosen={edit @entries.kind}>"They have the same base"</Choice>
       <Choice kind={:factor} chosen={edit @entries.kind}>"A published linking factor"</Choice>

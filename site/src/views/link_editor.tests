@@ -59,18 +59,18 @@ test "nothing is linked without a possible number" {
   tab.type("Change in percent", "-100")
   tab.click("Link them")
   tab.click("Cancel")
-  expect tab.is_visible("Supply a link") and tab.count(css(".bridge")) == 0
+  expect tab.is_visible("Supply a link") and tab.count(css(".your-link")) == 0
 }
 
 test "a real overlap takes over from a supplied link, which says so" {
   tab = linked_by_change()
-  expect tab.count(css(".bridge .warning")) == 0
+  expect tab.count(css(".your-link .warning")) == 0
   tab.click("Paste a fragment")
   tab.type("Name", "Missing years")
   tab.type("Figures", "2003 Q4 50\n2005 Q1 100")
   tab.click("Add fragment")
   expect headline(tab) == "Prices rose 362.9% from 2001 Q1 to 2024 Q4"
-  expect tab.count(css(".bridge .warning")) == 1
+  expect tab.count(css(".your-link .warning")) == 1
 }
 
 fn link_across(tab: BrowserTab, year: Str, percent: Str) {
@@ -113,7 +113,7 @@ test "removing a spare link leaves the one in use, though both are now between t
   tab.type("Figures", "2001 100\n2003 100")
   tab.type("Revision of", "A")
   tab.click("Save changes")
-  tab.click(css(".bridge:last-of-type [data-tip=Remove]"))
+  tab.click(css(".your-link:last-of-type [data-tip=Remove]"))
   expect headline(tab) == "Prices rose 10.0% from 2001 to 2005"
 }
 
@@ -139,7 +139,8 @@ test "a link stays with a fragment that's made a revision, and is changed back" 
   make_revision(tab, "B", "Nothing")
   expect headline(tab) == "Prices rose 38.0% from 2008 to 2014"
   expect downloaded(tab, ["period", "change_on_year"]).has("2013|1.818182")
-  expect tab.texts(css(".bridge > div")) == ["Your link from “B” to “C”: both have the same base."]
+  expect tab.texts(css(".your-link > div"))
+    == ["Your link from “B” to “C”: both have the same base."]
 }
 
 test "a removed revision's link passes to its original, and Undo gives it back" {
@@ -152,18 +153,18 @@ test "a removed revision's link passes to its original, and Undo gives it back" 
   link_across(tab, "2013", "-2")
   supplied = "Your link from “B” to “C”: prices fell 2% from 2012 to 2013."
   expect headline(tab) == "Prices rose 32.8% from 2008 to 2014"
-  expect tab.texts(css(".bridge > div")) == [supplied]
+  expect tab.texts(css(".your-link > div")) == [supplied]
   make_revision(tab, "B", "A")
   expect headline(tab) == "Prices rose 10.7% from 2008 to 2014"
   tab.click("Remove B")
-  expect tab.texts(css(".bridge > div")) == [
+  expect tab.texts(css(".your-link > div")) == [
     "Your link from “A” to “C”: prices fell 2% from 2012 to 2013. It isn’t in use, since they’re already connected or a figure is gone.",
   ]
   expect tab.has_text(css(".steps"), "The series is in 2 pieces")
   expect headline(tab) == "Prices rose 20.0% from 2008 to 2010"
   tab.click("Undo")
   expect headline(tab) == "Prices rose 10.7% from 2008 to 2014"
-  expect tab.texts(css(".bridge > div")) == [supplied]
+  expect tab.texts(css(".your-link > div")) == [supplied]
 }
 
 const replaced: Str =
@@ -188,7 +189,7 @@ test "a link's form saves nothing into the study that another tab has started" {
   if not saves_first { save_link(tab) }
 
   expect headline(other) == "Prices rose 1.0% from 2012 to 2013"
-  expect other.has_text(css(".steps"), "in 2 pieces") and other.count(css(".bridge")) == 0
+  expect other.has_text(css(".steps"), "in 2 pieces") and other.count(css(".your-link")) == 0
   expect tab.texts(css("dialog [role=alert]")) == [replaced]
   expect tab.texts(css("dialog h2")) == ["Link “Inquiry annex” to “Ministry bulletin”"]
 }

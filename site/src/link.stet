@@ -1,4 +1,4 @@
-// A bridge is a link that the analyst supplies, between two strands that don't overlap.
+// A link is what the analyst supplies to join two strands that don't overlap.
 import json { Json }
 import ./period { Period }
 import ./ratio { Ratio }
@@ -14,14 +14,14 @@ pub type Jump = same_base | change(Percent) | factor(Factor)
 // `earlier` and `later` are fragments' ids, and each stands for the strand that it's an edition of.
 // A change is from one named period to another, so it keeps its meaning if a fragment is lengthened
 // later.
-pub data Bridge { earlier: Int, from: Period, later: Int, to: Period, jump: Jump, note: Text }
-pub Bridge is Json
+pub data Link { earlier: Int, from: Period, later: Int, to: Period, jump: Jump, note: Text }
+pub Link is Json
 
 const one = 1_000_000
 const hundred_percent = 100 * one
 
 // A change can only be used while both of its periods have figures of their own.
-pub spec fn Bridge.is_usable(self, earlier: Strand, later: Strand) -> Bool {
+pub spec fn Link.is_usable(self, earlier: Strand, later: Strand) -> Bool {
   @jump is not :change(_)
     or (@from.interval == earlier.interval()
       and @to.interval == later.interval()
@@ -30,7 +30,7 @@ pub spec fn Bridge.is_usable(self, earlier: Strand, later: Strand) -> Bool {
 }
 
 // Whether this is the factor that the analyst's link stands for.
-pub spec fn Bridge.gives(self, factor: Ratio, earlier: Strand, later: Strand) -> Bool {
+pub spec fn Link.gives(self, factor: Ratio, earlier: Strand, later: Strand) -> Bool {
   @is_usable(earlier, later) and match @jump {
     :same_base => factor.is_fraction(1, 1)
     :factor(given) => factor.is_fraction(given.units, 1_000_000)
@@ -45,7 +45,7 @@ pub spec fn Bridge.gives(self, factor: Ratio, earlier: Strand, later: Strand) ->
 }
 
 // The factor that brings the earlier strand to the later one's level.
-pub fn Bridge.factor(self, earlier: Strand, later: Strand) -> Ratio? {
+pub fn Link.factor(self, earlier: Strand, later: Strand) -> Ratio? {
   claim (result is not none) == @is_usable(earlier, later)
   claim if result is some(factor) { @gives(factor, earlier, later) }
 

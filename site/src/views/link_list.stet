@@ -1,14 +1,14 @@
 // The links that the analyst has supplied, including any that the series isn't using.
 import icons { Icon }
-import ../bridge { Bridge }
+import ../link { Link }
 import ../seam_notes
 import ../seams { published_period }
 import ../workspace
-import ./bridge_editor { change_link, supply_link }
+import ./link_editor { change_link, supply_link }
 
-pub view BridgeList() {
-  for index, bridge in workspace.study.bridges key index {
-    <Row bridge={bridge}/>
+pub view LinkList() {
+  for index, link in workspace.study.links key index {
+    <Row link={link}/>
   }
   for seam in workspace.seams key seam.number {
     if seam.kind is not :apart { continue }
@@ -19,19 +19,19 @@ pub view BridgeList() {
   }
 }
 
-fn is_followed(bridge: Bridge) -> Bool {
+fn is_followed(link: Link) -> Bool {
   workspace.series.joining.joins.any(
-    join => join.basis is :supplied(followed) and workspace.as_supplied(followed) == bridge
+    join => join.basis is :supplied(followed) and workspace.as_supplied(followed) == link
   )
 }
 
-view Row(bridge: Bridge) {
-  names = "“{workspace.name_of(bridge.earlier)}” to “{workspace.name_of(bridge.later)}”"
+view Row(link: Link) {
+  names = "“{workspace.name_of(link.earlier)}” to “{workspace.name_of(link.later)}”"
 
-  <div class="bridge">
+  <div class="your-link">
     <div>
-      "Your link from {names}: {seam_notes.assumption_of(bridge)}."
-      if not is_followed(bridge) {
+      "Your link from {names}: {seam_notes.assumption_of(link)}."
+      if not is_followed(link) {
         <span class="warning">
           " It isn’t in use, since they’re already connected or a figure is gone."
         </span>
@@ -41,7 +41,7 @@ view Row(bridge: Bridge) {
       class="ghost icon small"
       aria-label="Edit the link from {names}"
       data-tip="Edit"
-      on.click={change_link(bridge)}
+      on.click={change_link(link)}
     >
       <Icon name={icons.pencil}/>
     </button>
@@ -49,7 +49,7 @@ view Row(bridge: Bridge) {
       class="ghost icon small"
       aria-label="Remove the link from {names}"
       data-tip="Remove"
-      on.click={workspace.change(study => study.unlink(bridge))}
+      on.click={workspace.change(study => study.unlink(link))}
     >
       <Icon name={icons.x}/>
     </button>
