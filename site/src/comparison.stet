@@ -94,19 +94,19 @@ fn variations(choices: Choices, series: Series, chosen: Trend) -> List<Choices> 
   claim every varied in result { differs_only_in_joining(varied, choices) }
   claim result.has(choices)
 
-  group = series.points.first_where(point => point.period == chosen.from)?.group
-  groups = series.joining.groups
+  piece = series.points.first_where(point => point.period == chosen.from)?.piece
+  pieces = series.joining.pieces
   has_overlap =
-    series.joining.joins.any(join => groups[join.later] == group and join.basis is :overlap(_, _))
+    series.joining.joins.any(join => pieces[join.later] == piece and join.basis is :overlap(_, _))
   needs_method = series.joining.joins.any(
-    join => groups[join.later] == group and join.basis is :overlap(_, none)
+    join => pieces[join.later] == piece and join.basis is :overlap(_, none)
   )
-  has_revision = any at in 0..groups.size {
-    groups[at] == group and series.strands[at].editions.size > 1
+  has_revision = any at in 0..pieces.size {
+    pieces[at] == piece and series.strands[at].editions.size > 1
   }
 
   has_rivals = has_overlap
-    or (series.interval == :year and group is some(it) and has_a_quarter_twice(series, it))
+    or (series.interval == :year and piece is some(it) and has_a_quarter_twice(series, it))
 
   var varied = List<Choices>()
   for vintage in Vintage.all {
@@ -125,18 +125,18 @@ fn variations(choices: Choices, series: Series, chosen: Trend) -> List<Choices> 
 }
 
 // Linked monthly fragments can make up a quarter that a quarterly one has too, with no overlap.
-fn has_a_quarter_twice(series: Series, group: Size) -> Bool {
+fn has_a_quarter_twice(series: Series, piece: Size) -> Bool {
   series.points.any(
-    point => point.group == group and point.period.months().chunks(3).list().any(quarter => {
-      has_all(series, group, :quarter, quarter) and has_all(series, group, :month, quarter)
+    point => point.piece == piece and point.period.months().chunks(3).list().any(quarter => {
+      has_all(series, piece, :quarter, quarter) and has_all(series, piece, :month, quarter)
     })
   )
 }
 
-fn has_all(series: Series, group: Size, interval: Interval, months: [Int]) -> Bool {
+fn has_all(series: Series, piece: Size, interval: Interval, months: [Int]) -> Bool {
   months.all(month => {
     any at, strand in series.strands {
-      series.joining.groups[at] == group and strand.interval() == interval and strand.has(month)
+      series.joining.pieces[at] == piece and strand.interval() == interval and strand.has(month)
     }
   })
 }
@@ -159,7 +159,7 @@ fn growth_since(series: Series, from: Period) -> Map<Period, F64> {
   start = series.points.first_where(point => point.period == from) else return growth
   first = series.value_of(start)?.to_float() else return growth
   for point in series.points {
-    if point.group == start.group and series.value_of(point) is some(value) {
+    if point.piece == start.piece and series.value_of(point) is some(value) {
       growth[point.period] = value.to_float() / first
     }
   }

@@ -1,4 +1,4 @@
-// Follows the joins to give each strand one factor, which puts it on its group's scale.
+// Follows the joins to give each strand one factor, which puts it on its piece's scale.
 import ./link { Link }
 import ./joins { Join, applies, ends_of, joins_any_overlap }
 import ./overlap { Method, both_cover }
@@ -9,9 +9,9 @@ import ./strand { Strand }
 
 part proofs/joining
 
-// `groups` and `factors` have an item for each strand. Strands that have the same group are on one
-// scale. `joins` are the ones that were followed.
-pub data Joining { groups: List<Size>, factors: List<Ratio>, joins: List<Join> }
+// A piece is a set of strands that are on one scale. `pieces` has the id of each strand's piece,
+// and `factors` has each strand's factor. `joins` are the ones that were followed.
+pub data Joining { pieces: List<Size>, factors: List<Ratio>, joins: List<Join> }
 
 // Whether the strands could be put on these two sides with no join crossing between them.
 pub spec fn is_clean_cut(sides: [Bool], count: Int, joins: [Join]) -> Bool {
@@ -19,17 +19,17 @@ pub spec fn is_clean_cut(sides: [Bool], count: Int, joins: [Join]) -> Bool {
 }
 
 pub spec fn Joining.honors(self, join: Join) -> Bool {
-  join.earlier < @groups.size
-    and join.later < @groups.size
-    and @factors.size == @groups.size
-    and @groups[join.earlier] == @groups[join.later]
+  join.earlier < @pieces.size
+    and join.later < @pieces.size
+    and @factors.size == @pieces.size
+    and @pieces[join.earlier] == @pieces[join.later]
     and @factors[join.earlier].is_product(join.factor, @factors[join.later])
 }
 
 // Whether a chain of the joins that were followed, using only `better` ones, connects its strands.
 pub spec fn Joining.has_no_need_of(self, join: Join, better: [Join]) -> Bool {
   every sides: List<Bool> {
-    if sides.size == @groups.size
+    if sides.size == @pieces.size
         and every other in @joins { not (better.has(other) and other.crosses(sides)) } {
       not join.crosses(sides)
     }
@@ -39,11 +39,11 @@ pub spec fn Joining.has_no_need_of(self, join: Join, better: [Join]) -> Bool {
 // Takes the joins in order, and passes over any whose strands are connected already.
 pub fn join_in_order(count: Size, candidates: [Join]) -> Joining {
   require every join in candidates { join.earlier < count and join.later < count }
-  claim result.groups.size == count and result.factors.size == count
+  claim result.pieces.size == count and result.factors.size == count
   claim every join in result.joins { candidates.has(join) and result.honors(join) }
 
   // Strands that have a join end up together, and those that no chain of joins connects stay apart.
-  claim every join in candidates { result.groups[join.earlier] == result.groups[join.later] }
+  claim every join in candidates { result.pieces[join.earlier] == result.pieces[join.later] }
   claim every sides: List<Bool> {
     if is_clean_cut(sides, count, result.joins) { result.keeps_apart(sides) }
   }
@@ -53,13 +53,13 @@ pub fn join_in_order(count: Size, candidates: [Join]) -> Joining {
   }
 
   var joining = Joining {
-    groups: List.filled_by(count, position => Size(position)),
+    pieces: List.filled_by(count, position => Size(position)),
     factors: List.filled(count, Ratio(1, 1)),
     joins: [],
   }
 
   for done, join in candidates {
-    // A whole group moves at once, so following a join never spoils an earlier one.
+    // A whole piece moves at once, so following a join never spoils an earlier one.
     invariant every followed in joining.joins {
       candidates[..done].has(followed) and joining.honors(followed)
     }
@@ -69,7 +69,7 @@ pub fn join_in_order(count: Size, candidates: [Join]) -> Joining {
       joining.joins.has(candidates[at]) or joining.has_no_need_of(candidates[at], candidates[..at])
     }
 
-    if joining.groups[join.earlier] != joining.groups[join.later] { joining.follow(join) }
+    if joining.pieces[join.earlier] != joining.pieces[join.later] { joining.follow(join) }
   }
 
   joining
@@ -78,7 +78,7 @@ pub fn join_in_order(count: Size, candidates: [Join]) -> Joining {
 // Joins the strands through the overlaps whose periods the analyst picked, then through the others,
 // and then through her own links. The most recent of `picks` comes first.
 pub fn join_strands(strands: [Strand], links: [Link], picks: [Pick], method: Method) -> Joining {
-  claim result.groups.size == strands.size and result.factors.size == strands.size
+  claim result.pieces.size == strands.size and result.factors.size == strands.size
   claim every join in result.joins {
     join.is_founded(strands, links, picks, method) and result.honors(join)
   }
@@ -152,7 +152,7 @@ pub spec fn Joining.puts_picks_first(self, strands: [Strand], picks: [Pick]) -> 
 }
 
 pub spec fn Joining.has_none_across(self, picks: [Pick], sides: [Bool]) -> Bool {
-  sides.size == @groups.size
+  sides.size == @pieces.size
     and every join in @joins { not (join.is_from_one_of(picks) and join.crosses(sides)) }
 }
 
@@ -161,7 +161,7 @@ pub spec fn Joining.joins_every_overlap(self, strands: [Strand]) -> Bool {
     every earlier in 0..later {
       every within: Period {
         if both_cover(strands[earlier], strands[later], within) {
-          @groups.get(earlier) == @groups.get(later)
+          @pieces.get(earlier) == @pieces.get(later)
         }
       }
     }
@@ -199,55 +199,55 @@ pub spec fn Joining.lets_overlaps_overrule(self, strands: [Strand]) -> Bool {
 }
 
 pub spec fn Joining.has_no_overlap_across(self, sides: [Bool]) -> Bool {
-  sides.size == @groups.size
+  sides.size == @pieces.size
     and every join in @joins { join.basis is :supplied(_) or not join.crosses(sides) }
 }
 
 pub spec fn Joining.joins_what_she_linked(self, strands: [Strand], links: [Link]) -> Bool {
   every link in links {
     if ends_of(link, strands) is some((earlier, later)) {
-      @groups.get(earlier) == @groups.get(later)
+      @pieces.get(earlier) == @pieces.get(later)
     }
   }
 }
 
 pub spec fn Joining.keeps_apart(self, sides: [Bool]) -> Bool {
-  every a in 0..@groups.size {
-    every b in 0..@groups.size {
-      if @groups[a] == @groups[b] { sides.get(a) == sides.get(b) }
+  every a in 0..@pieces.size {
+    every b in 0..@pieces.size {
+      if @pieces[a] == @pieces[b] { sides.get(a) == sides.get(b) }
     }
   }
 }
 
-// Moves the earlier strand's whole group onto the later one's scale.
+// Moves the earlier strand's whole piece onto the later one's scale.
 fn Joining.follow(edit self, join: Join) {
-  require join.earlier < @groups.size
-    and join.later < @groups.size
-    and @factors.size == @groups.size
-  require @groups[join.earlier] != @groups[join.later]
+  require join.earlier < @pieces.size
+    and join.later < @pieces.size
+    and @factors.size == @pieces.size
+  require @pieces[join.earlier] != @pieces[join.later]
   claim @honors(join)
   claim every other: Join {
     if (old self).honors(other) { @honors(other) }
   }
 
   spec before = self
-  moved = @groups[join.earlier]
-  target = @groups[join.later]
+  moved = @pieces[join.earlier]
+  target = @pieces[join.later]
 
   // The earlier strand's own factor is in the shift, and would double in length if it weren't
   // reduced.
   shift = join.factor.times(@factors[join.later]).over(@factors[join.earlier]).reduced()
-  for position in 0..@groups.size {
-    invariant every at in 0..@groups.size {
-      if at < position and before.groups[at] == moved {
-        @groups[at] == target and @factors[at].is_written_product(before.factors[at], shift)
+  for position in 0..@pieces.size {
+    invariant every at in 0..@pieces.size {
+      if at < position and before.pieces[at] == moved {
+        @pieces[at] == target and @factors[at].is_written_product(before.factors[at], shift)
       } else {
-        @groups[at] == before.groups[at] and @factors[at] == before.factors[at]
+        @pieces[at] == before.pieces[at] and @factors[at] == before.factors[at]
       }
     }
 
-    if @groups[position] == moved {
-      @groups[position] = target
+    if @pieces[position] == moved {
+      @pieces[position] = target
       @factors[position] = @factors[position].times(shift)
     }
   }
@@ -256,7 +256,7 @@ fn Joining.follow(edit self, join: Join) {
   prove every other: Join {
     if before.honors(other) { @honors(other) }
   } by {
-    if before.groups[other.earlier] == moved {
+    if before.pieces[other.earlier] == moved {
       ratio.scaling_keeps_movement(
         other.factor,
         before.factors[other.earlier],

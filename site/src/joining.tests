@@ -19,7 +19,7 @@ test "a join between strands that are connected already is passed over" {
 
 test "one strand connects two that have no join of their own, and a fourth stays apart" {
   joining = join_in_order(4, [join(0, 1, 2), join(0, 2, 6)])
-  expect joining.groups == [2, 2, 2, 3]
+  expect joining.pieces == [2, 2, 2, 3]
   expect factors(joining) == ["6.0", "3.0", "1.0", "1.0"]
 }
 

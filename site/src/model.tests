@@ -36,12 +36,12 @@ data Line {
   id: Int,
   step: Int,
   figures: Map<Int, (Text, F64)>,
-  group: Int,
+  piece: Int,
   scale: F64 = 1.0,
   scaled_to: List<Int> = [],
 }
 
-data Row { start: Int, group: Int, is_complete: Bool, sources: List<Text>, value: F64, real: F64? }
+data Row { start: Int, piece: Int, is_complete: Bool, sources: List<Text>, value: F64, real: F64? }
 
 fn mean(numbers: [F64]) -> F64 { numbers.sum() / F64(numbers.size) }
 
@@ -57,7 +57,7 @@ fn line_of(report: Report, vintage: Vintage) -> Line {
     for month, level in printing.levels { figures[month] = (printing.name, F64(level)) }
   }
 
-  Line { id: report.id, step: report.step, figures, group: report.id }
+  Line { id: report.id, step: report.step, figures, piece: report.id }
 }
 
 fn shared_months(a: Line, b: Line) -> List<Int> {
@@ -103,12 +103,12 @@ fn link_factor(a: Line, b: Line, link: Link) -> F64? {
 }
 
 fn connect(edit lines: List<Line>, a: Int, b: Int, factor: F64?) {
-  (moved, target) = (lines[a].group, lines[b].group)
+  (moved, target) = (lines[a].piece, lines[b].piece)
   shift = (factor else return) * lines[b].scale / lines[a].scale
   if moved != target { lines[a].scaled_to.push(lines[b].id) }
   for edit line in lines {
-    if line.group == moved and moved != target {
-      line.group = target
+    if line.piece == moved and moved != target {
+      line.piece = target
       line.scale *= shift
     }
   }
@@ -170,10 +170,10 @@ fn step_of(market: Market, choices: Choices) -> Int {
 }
 
 // Each of these months that a piece has at one interval, with its source and its scaled figure.
-fn months_in(months: [Int], ranked: [Line], group: Int, step: Int) -> List<(Int, Text, F64)> {
+fn months_in(months: [Int], ranked: [Line], piece: Int, step: Int) -> List<(Int, Text, F64)> {
   months.filter_map(month => {
     line =
-      try ranked.first_where(it => it.group == group and it.step == step and it.figures.has(month))
+      try ranked.first_where(it => it.piece == piece and it.step == step and it.figures.has(month))
     (month, line.figures[month].0, line.figures[month].1 * line.scale)
   })
 }
@@ -181,8 +181,8 @@ fn months_in(months: [Int], ranked: [Line], group: Int, step: Int) -> List<(Int,
 // Any quarter of which the other interval has more months comes wholly from that one.
 fn year_led_by(lead: Line, months: [Int], ranked: [Line]) -> List<(Int, Text, F64)> {
   months.chunks(3).list().flat_map(quarter => {
-    ours = months_in(quarter, ranked, lead.group, lead.step)
-    theirs = months_in(quarter, ranked, lead.group, if lead.step == 1 { 3 } else { 1 })
+    ours = months_in(quarter, ranked, lead.piece, lead.step)
+    theirs = months_in(quarter, ranked, lead.piece, if lead.step == 1 { 3 } else { 1 })
     if theirs.size > ours.size { theirs } else { ours }
   })
 }
@@ -198,19 +198,19 @@ fn rows_of(market: Market, choices: Choices) -> List<Row> {
 
     // A piece is led by the interval that has the most months, or else by the better fragment. Of
     // pieces with as many months in all, the same rules choose one.
-    leads = ranked.sorted_by(lead => -months_in(months, ranked, lead.group, lead.step).size)
-    var best = List<(Int, Text, F64)>(), group = 0
+    leads = ranked.sorted_by(lead => -months_in(months, ranked, lead.piece, lead.step).size)
+    var best = List<(Int, Text, F64)>(), piece = 0
     for lead in leads {
-      if leads.first_where(it => it.group == lead.group)?.id != lead.id { continue }
+      if leads.first_where(it => it.piece == lead.piece)?.id != lead.id { continue }
       found = if step == 12 {
         year_led_by(lead, months, ranked)
       } else {
-        months_in(months, ranked, lead.group, lead.step)
+        months_in(months, ranked, lead.piece, lead.step)
       }
 
       if found.size > best.size {
         best = found
-        group = lead.group
+        piece = lead.piece
       }
     }
 
@@ -224,15 +224,15 @@ fn rows_of(market: Market, choices: Choices) -> List<Row> {
     }
 
     sources = Set.of(best.map(it => it.1)).keys()
-    rows.push(Row { start, group, is_complete: best.size == step, sources, value, real })
+    rows.push(Row { start, piece, is_complete: best.size == step, sources, value, real })
   }
 
   rows
 }
 
-fn base_of(rows: [Row], group: Int, year: Int?, step: Int) -> List<Row> {
-  piece = rows.filter(it => it.group == group)
-  known = piece.filter(it => it.real is not none or piece.all(other => other.real is none))
+fn base_of(rows: [Row], piece: Int, year: Int?, step: Int) -> List<Row> {
+  own = rows.filter(it => it.piece == piece)
+  known = own.filter(it => it.real is not none or own.all(other => other.real is none))
   in_year = known.filter(it => it.is_complete and it.start / 12 == year)
   if in_year.size * step == 12 {
     in_year
@@ -244,7 +244,7 @@ fn base_of(rows: [Row], group: Int, year: Int?, step: Int) -> List<Row> {
 fn change_between(rows: [Row], from: Int, to: Int, is_real: Bool) -> F64? {
   (a, b) =
     (try rows.first_where(it => it.start == from), try rows.first_where(it => it.start == to))
-  if a.group != b.group or not a.is_complete or not b.is_complete { return none }
+  if a.piece != b.piece or not a.is_complete or not b.is_complete { return none }
   (if is_real { (try b.real) / (try a.real) } else { b.value / a.value }) - 1.0
 }
 
@@ -252,9 +252,9 @@ fn change_between(rows: [Row], from: Int, to: Int, is_real: Bool) -> F64? {
 fn headline_of(rows: [Row], is_real: Bool) -> (Int, Int)? {
   firm = rows.filter(it => it.is_complete and (not is_real or it.real is not none))
   lead = try rows
-    .filter(row => firm.count(it => it.group == row.group) > 1)
-    .max_by(row => (rows.count(it => it.group == row.group), row.start))
-  ends = firm.filter(it => it.group == lead.group)
+    .filter(row => firm.count(it => it.piece == row.piece) > 1)
+    .max_by(row => (rows.count(it => it.piece == row.piece), row.start))
+  ends = firm.filter(it => it.piece == lead.piece)
   (ends[0].start, ends[ends.size - 1].start)
 }
 
@@ -385,17 +385,17 @@ test "a random study gives the CSV, the headline and the comparison that a plain
   series = build(inputs, choices)
   (rows, step) = (rows_of(market, choices), step_of(market, choices))
   table = csv.rows(series_csv(series, study), ',')
-  groups = Set.of(rows.map(it => it.group)).keys()
+  pieces = Set.of(rows.map(it => it.piece)).keys()
   expect table.size == rows.size + 1
   for at, row in rows {
     cells =
       Map.of(months_from(0, table[0].size), column => (table[0][column], table[at + 1][column]))
-    base = base_of(rows, row.group, choices.base_year, step)
+    base = base_of(rows, row.piece, choices.base_year, step)
     expect cells["period"] == code_of(row.start, step)
     expect is_close(cells["index"].to_float(), 100.0 * row.value / mean(base.map(it => it.value)))
     real = row.real.map(real => 100.0 * real / mean(base.filter_map(it => it.real)))
     expect is_close((cells.get("index_after_inflation") else "").to_float(), real)
-    expect cells["piece"] == "{(groups.find(row.group) else -1) + 1}"
+    expect cells["piece"] == "{(pieces.find(row.piece) else -1) + 1}"
     expect cells["base"] == "{label_of(base[0].start, base.size * step)} = 100"
     expect (cells["coverage"] == "complete") == row.is_complete
     expect cells["sources"] == row.sources.join("; ")
@@ -409,11 +409,11 @@ test "a random study gives the CSV, the headline and the comparison that a plain
 
   // The step counts the pieces that the CSV has, and names just the fragments of the others.
   said = summaries.of_joins(series, study)
-  expect said.contains("pieces") == (groups.size > 1)
-  expect groups.size < 2 or said.contains("in {groups.size} pieces")
+  expect said.contains("pieces") == (pieces.size > 1)
+  expect pieces.size < 2 or said.contains("in {pieces.size} pieces")
   for line in joined(market, choices) {
     for it in market.reports.filter(it => it.id == line.id).flat_map(it => it.printings) {
-      expect said.contains("“{it.name}”") == not groups.has(line.group)
+      expect said.contains("“{it.name}”") == not pieces.has(line.piece)
     }
   }
 

@@ -10,8 +10,8 @@ pub data Part { month: Int, strand: Size, reading: Reading }
 
 pub data Point {
   period: Period,
-  // Points can only be compared if they have the same group.
-  group: Size,
+  // The id of the piece that supplies it. Points can only be compared within one.
+  piece: Size,
   // There's a part for each month that has a figure, in order.
   parts: List<Part>,
   value: Ratio,
@@ -49,12 +49,12 @@ pub fn published_mean(parts: [Part]) -> Ratio {
   Ratio(parts.sum(part => Int(part.reading.level)), parts.size * level_unit)
 }
 
-// Whether the point has sources, which are all in its group and did publish the figures it says.
-pub spec fn Point.is_sourced(self, strands: [Strand], groups: [Size]) -> Bool {
+// Whether the point has sources, which are all in its piece and did publish the figures it says.
+pub spec fn Point.is_sourced(self, strands: [Strand], pieces: [Size]) -> Bool {
   @parts.size > 0 and every part in @parts {
     part.strand < strands.size
       and strands[part.strand].reading_at(part.month) == part.reading
-      and groups.get(part.strand) == @group
+      and pieces.get(part.strand) == @piece
   }
 }
 
@@ -66,85 +66,85 @@ pub spec fn Point.is_marked_truly(self) -> Bool {
     }
 }
 
-// A piece is the strands that have one scale, and a team is those of them that have one interval.
-pub spec fn piece_has(group: Size, month: Int, strands: [Strand], groups: [Size]) -> Bool {
-  any other, strand in strands { groups.get(other) == group and strand.has(month) }
+pub spec fn piece_has(piece: Size, month: Int, strands: [Strand], pieces: [Size]) -> Bool {
+  any other, strand in strands { pieces.get(other) == piece and strand.has(month) }
 }
 
+// A team is those of a piece's strands that have one interval.
 pub spec fn team_has(
-  group: Size,
+  piece: Size,
   interval: Interval,
   month: Int,
   strands: [Strand],
-  groups: [Size],
+  pieces: [Size],
 ) -> Bool {
   any other, strand in strands {
-    groups.get(other) == group and strand.interval() == interval and strand.has(month)
+    pieces.get(other) == piece and strand.interval() == interval and strand.has(month)
   }
 }
 
-pub spec fn is_on_team_of(lead: Int, other: Int, strands: [Strand], groups: [Size]) -> Bool {
-  groups.get(other) == groups.get(lead)
+pub spec fn is_on_team_of(lead: Int, other: Int, strands: [Strand], pieces: [Size]) -> Bool {
+  pieces.get(other) == pieces.get(lead)
     and strands.get(other)?.interval() == strands.get(lead)?.interval()
 }
 
-pub spec fn piece_months(group: Size, within: Period, strands: [Strand], groups: [Size]) -> Int {
-  range_list(within.start, within.end()).count(month => piece_has(group, month, strands, groups))
+pub spec fn piece_months(piece: Size, within: Period, strands: [Strand], pieces: [Size]) -> Int {
+  range_list(within.start, within.end()).count(month => piece_has(piece, month, strands, pieces))
 }
 
 pub spec fn team_months(
-  group: Size,
+  piece: Size,
   interval: Interval,
   within: Period,
   strands: [Strand],
-  groups: [Size],
+  pieces: [Size],
 ) -> Int {
   range_list(within.start, within.end())
-    .count(month => team_has(group, interval, month, strands, groups))
+    .count(month => team_has(piece, interval, month, strands, pieces))
 }
 
 // How many months a team has of the quarter that this month is in.
 pub spec fn quarter_months(
-  group: Size,
+  piece: Size,
   interval: Interval,
   month: Int,
   strands: [Strand],
-  groups: [Size],
+  pieces: [Size],
 ) -> Int {
   start = month - month % 3
-  [start, start + 1, start + 2].count(it => team_has(group, interval, it, strands, groups))
+  [start, start + 1, start + 2].count(it => team_has(piece, interval, it, strands, pieces))
 }
 
 // Whether the point has each month that its piece has just once, and no other piece has more.
-pub spec fn Point.loses_no_month(self, strands: [Strand], groups: [Size]) -> Bool {
+pub spec fn Point.loses_no_month(self, strands: [Strand], pieces: [Size]) -> Bool {
   are_in_order(@parts)
     and (every month in @period.start..@period.end() {
-      if piece_has(@group, month, strands, groups) {
+      if piece_has(@piece, month, strands, pieces) {
         any part in @parts { part.month == month }
       }
     })
-    and every group in groups { piece_months(group, @period, strands, groups) <= @parts.size }
+    and every piece in pieces { piece_months(piece, @period, strands, pieces) <= @parts.size }
 }
 
 // Whether each quarter is from the leading interval, unless another has more of its months.
-pub spec fn Point.is_led_by(self, leading: Interval, strands: [Strand], groups: [Size]) -> Bool {
+pub spec fn Point.is_led_by(self, leading: Interval, strands: [Strand], pieces: [Size]) -> Bool {
   every part in @parts {
     strands.get(part.strand) is some(strand)
-      and has_best_quarter(strand.interval(), leading, @group, part.month, strands, groups)
+      and has_best_quarter(strand.interval(), leading, @piece, part.month, strands, pieces)
   }
 }
 
 pub spec fn has_best_quarter(
   interval: Interval,
   leading: Interval,
-  group: Size,
+  piece: Size,
   month: Int,
   strands: [Strand],
-  groups: [Size],
+  pieces: [Size],
 ) -> Bool {
-  most = quarter_months(group, interval, month, strands, groups)
-  (interval == leading or most > quarter_months(group, leading, month, strands, groups))
-    and every other: Interval { quarter_months(group, other, month, strands, groups) <= most }
+  most = quarter_months(piece, interval, month, strands, pieces)
+  (interval == leading or most > quarter_months(piece, leading, month, strands, pieces))
+    and every other: Interval { quarter_months(piece, other, month, strands, pieces) <= most }
 }
 
 // Whether each quarter is made of figures of one interval, as is a year that has a yearly figure.
@@ -192,7 +192,7 @@ pub spec fn Part.scaled(self, factors: [Ratio]) -> Fraction {
   Fraction { top: @reading.level, bottom: level_unit }.times(factor)
 }
 
-// What a period is worth on its group's scale, whether it's from one strand or from several.
+// What a period is worth on its piece's scale, whether it's from one strand or from several.
 pub spec fn scaled_average(parts: [Part], factors: [Ratio]) -> Fraction {
   average(parts.map(part => part.scaled(factors)))
 }

@@ -25,12 +25,12 @@ pub fn series_csv(series: Series, study: Study) -> Text {
   ]
   writer.write_row(headings.filter(it => series.is_real or not it.ends_with("_after_inflation")))
   for position, point in series.points {
-    piece = pieces.find_where(it => it.group == point.group) else panic("every point is in a piece")
+    at = pieces.find_where(it => it.id == point.piece) else panic("every point is in a piece")
     writer.write_cell(point.period.code())
     writer.write_cell(point.value.to_fixed(6))
     if series.is_real { writer.write_cell(point.real?.to_fixed(6) else "") }
-    writer.write_cell("{piece + 1}")
-    writer.write_cell(wording.base_label(pieces[piece].base))
+    writer.write_cell("{at + 1}")
+    writer.write_cell(wording.base_label(pieces[at].base))
     writer.write_cell(
       if point.is_complete() { "complete" } else { "incomplete: {wording.lacking(point)}" }
     )

@@ -73,7 +73,7 @@ fn route(from: Size, to: Size, joins: [Join]) -> List<Step> {
   // Searches outward from `to`, and notes the way back from each strand that it reaches.
   var way_back = Map<Size, (Step, Size)>(), waiting: List<Size> = [to]
   while from != to and not way_back.has(from) {
-    here = waiting.pop() else panic("links connect the strands of a piece")
+    here = waiting.pop() else panic("joins connect the strands of a piece")
     for position, join in joins {
       if here != join.earlier and here != join.later { continue }
       is_forward = here == join.later

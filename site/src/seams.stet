@@ -49,7 +49,7 @@ fn seams_among(parts: [Part], joining: Joining) -> List<Seam> {
 
 fn kind_of(a: Size, b: Size, joining: Joining) -> Kind {
   if a == b { return :revision }
-  if joining.groups[a] != joining.groups[b] { return :apart }
+  if joining.pieces[a] != joining.pieces[b] { return :apart }
   join = joining.joins.first_where(join => join.connects(a, b)) else return :indirect
   :joined(join)
 }

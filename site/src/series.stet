@@ -43,7 +43,7 @@ pub type Series {
   pub readonly is_real: Bool,
   pub readonly strands: List<Strand>,
   pub readonly joining: Joining,
-  // There's a base for each group that has any points.
+  // There's a base for each piece that has any points.
   pub readonly bases: Map<Size, Base>,
   pub readonly points: List<Point>,
 }
@@ -112,7 +112,7 @@ pub fn build(inputs: Inputs, choices: Choices) -> Series {
   }
 
   // And any two that do share a complete period are on one scale.
-  claim result.joining.groups.size == result.strands.size
+  claim result.joining.pieces.size == result.strands.size
     and result.joining.joins_every_overlap(result.strands)
 
   // Each fragment is scaled through its overlap with the next, unless she picked periods at one
@@ -134,17 +134,17 @@ pub fn build(inputs: Inputs, choices: Choices) -> Series {
   }
 
   claim every point in result.points {
-    point.is_sourced(result.strands, result.joining.groups) and point.is_marked_truly()
+    point.is_sourced(result.strands, result.joining.pieces) and point.is_marked_truly()
   }
 
   // A period only lacks a month if no fragment on its scale has it, and no month counts twice.
-  claim every point in result.points { point.loses_no_month(result.strands, result.joining.groups) }
+  claim every point in result.points { point.loses_no_month(result.strands, result.joining.pieces) }
 
   // A shared period is led by the piece with the most of it, then the interval, then the fragment,
   // and then by the one that she chose to keep. Another interval only supplies a quarter that it
   // has more of. The later of two is the one that ends later.
   claim every point in result.points {
-    choices.keep.is_obeyed_by(point, result.strands, result.joining.groups)
+    choices.keep.is_obeyed_by(point, result.strands, result.joining.pieces)
   }
 
   claim every later in 0..result.strands.size {
@@ -162,7 +162,7 @@ pub fn build(inputs: Inputs, choices: Choices) -> Series {
   // Every value is the average of its months' figures, each times its own fragment's factor, on its
   // piece's base. That covers a period that several fragments make up between them.
   claim every point in result.points {
-    result.bases.get(point.group) is some(base)
+    result.bases.get(point.piece) is some(base)
       and has_true_value(point, result.joining.factors, base)
   }
 
@@ -172,7 +172,7 @@ pub fn build(inputs: Inputs, choices: Choices) -> Series {
   spec general = if choices.is_real { inputs.prices } else { none }
   claim result.is_real == (general is not none)
   claim every point in result.points {
-    result.bases.get(point.group) is some(base)
+    result.bases.get(point.piece) is some(base)
       and has_true_real_value(point, general, result.joining.factors, base)
   }
 
@@ -187,13 +187,13 @@ pub fn build(inputs: Inputs, choices: Choices) -> Series {
 
   // Each piece averages exactly 100 over its base, both before and after inflation.
   claim every point in result.points {
-    result.bases.get(point.group) is some(base)
-      and adjust.averages_100(result.points, point.group, base.period)
+    result.bases.get(point.piece) is some(base)
+      and adjust.averages_100(result.points, point.piece, base.period)
   }
 
   claim every point in result.points {
-    result.bases.get(point.group) is some(base)
-      and adjust.is_the_base(base.period, result.points, point.group, choices.base_year)
+    result.bases.get(point.piece) is some(base)
+      and adjust.is_the_base(base.period, result.points, point.piece, choices.base_year)
   }
 
   // The base year plays no part until the last step, so it makes no difference to a trend.
@@ -214,10 +214,10 @@ pub fn build(inputs: Inputs, choices: Choices) -> Series {
   prices = if choices.is_real { inputs.prices } else { none }
   (points, bases) = adjusted(spliced, prices, choices.base_year)
   prove every at, point in points {
-    has_true_value(point, joined.factors, bases[point.group])
-      and has_true_real_value(point, prices, joined.factors, bases[point.group])
+    has_true_value(point, joined.factors, bases[point.piece])
+      and has_true_real_value(point, prices, joined.factors, bases[point.piece])
   } by {
-    adjusting_keeps_values(point, spliced[at], prices, joined.factors, bases[point.group])
+    adjusting_keeps_values(point, spliced[at], prices, joined.factors, bases[point.piece])
   }
 
   prove every i in 0..points.size {
@@ -239,7 +239,7 @@ pub fn build(inputs: Inputs, choices: Choices) -> Series {
       spliced[j],
       prices,
       joined.factors[strand],
-      bases[points[i].group],
+      bases[points[i].piece],
     )
   }
 
@@ -254,8 +254,8 @@ pub proof fn picks_keep_the_pieces(inputs: Inputs, picks: List<Pick>, choices: C
       and build(Inputs { ..inputs, picks }, choices) returns other {
     identical(one.strands, other.strands) and every a in 0..one.strands.size {
       every b in 0..one.strands.size {
-        (one.joining.groups[a] == one.joining.groups[b])
-          == (other.joining.groups[a] == other.joining.groups[b])
+        (one.joining.pieces[a] == one.joining.pieces[b])
+          == (other.joining.pieces[a] == other.joining.pieces[b])
       }
     }
   }
@@ -272,7 +272,7 @@ pub proof fn picks_keep_the_pieces(inputs: Inputs, picks: List<Pick>, choices: C
 
 pub spec fn Series.is_adjusted_from(self, spliced: [Point], prices: Figures?) -> Bool {
   @points.size == spliced.size and every at, point in @points {
-    @bases.get(point.group) is some(base) and adjust.is_adjusted(point, spliced[at], prices, base)
+    @bases.get(point.piece) is some(base) and adjust.is_adjusted(point, spliced[at], prices, base)
   }
 }
 
@@ -286,7 +286,7 @@ pub fn strands_in_order(families: [Family], vintage: Vintage) -> List<Strand> {
 // What a strand's published figures are multiplied by in the series, before any inflation. It's
 // none if the strand is separate from the rest, and they have all of its periods.
 pub fn Series.factor_of(self, strand: Size) -> Ratio? {
-  @joining.factors[strand].times((try @bases.get(@joining.groups[strand])).nominal)
+  @joining.factors[strand].times((try @bases.get(@joining.pieces[strand])).nominal)
 }
 
 // The value that the analyst asked for, which is the real one if she's adjusting for inflation.
@@ -303,7 +303,7 @@ pub fn Series.is_firm(self, point: Point) -> Bool {
 pub fn Series.base_years(self) -> List<Int> {
   firm = @points.filter(point => @is_firm(point))
   firm
-    .chunks_by(point => (point.group, point.period.year()))
+    .chunks_by(point => (point.piece, point.period.year()))
     .filter(year => year.size * @interval.months == 12)
     .map(year => year[0].period.year())
 }

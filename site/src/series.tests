@@ -131,14 +131,14 @@ test "reports of one market splice back into its true prices, just where they co
   for a, strand in series.strands {
     connected = reachable(reports, strand.id - 1)
     for b, other in series.strands {
-      expect (series.joining.groups[a] == series.joining.groups[b]) == connected.has(other.id - 1)
+      expect (series.joining.pieces[a] == series.joining.pieces[b]) == connected.has(other.id - 1)
     }
   }
 
   var scales = Map<Size, Text>()
   for point in series.points {
     scale = point.value.over(true_mean(point.parts.map(part => part.month))).to_fixed(30)
-    expect scales.get_or_insert(point.group, scale) == scale
+    expect scales.get_or_insert(point.piece, scale) == scale
   }
 }
 

@@ -39,11 +39,11 @@ pub spec fn Keep.picks(
   parts: [Part],
   within: Period,
   strands: [Strand],
-  groups: [Size],
+  pieces: [Size],
 ) -> Bool {
   every part in parts {
     every other, strand in strands {
-      if is_on_team_of(part.strand, other, strands, groups) and strand.has(part.month) {
+      if is_on_team_of(part.strand, other, strands, pieces) and strand.has(part.month) {
         @prefers(part.strand, other, within, strands)
       }
     }
@@ -51,11 +51,11 @@ pub spec fn Keep.picks(
 }
 
 // How many months of a period a strand's piece has, and how many its team has.
-spec fn backing(position: Int, within: Period, strands: [Strand], groups: [Size]) -> (Int, Int) {
-  (some(group), some(strand)) = (groups.get(position), strands.get(position)) else return (0, 0)
+spec fn backing(position: Int, within: Period, strands: [Strand], pieces: [Size]) -> (Int, Int) {
+  (some(piece), some(strand)) = (pieces.get(position), strands.get(position)) else return (0, 0)
   (
-    piece_months(group, within, strands, groups),
-    team_months(group, strand.interval(), within, strands, groups),
+    piece_months(piece, within, strands, pieces),
+    team_months(piece, strand.interval(), within, strands, pieces),
   )
 }
 
@@ -66,18 +66,18 @@ spec fn Keep.leads(
   b: Int,
   within: Period,
   strands: [Strand],
-  groups: [Size],
+  pieces: [Size],
 ) -> Bool {
-  (ours, theirs) = (backing(a, within, strands, groups), backing(b, within, strands, groups))
+  (ours, theirs) = (backing(a, within, strands, pieces), backing(b, within, strands, pieces))
   ours > theirs or (ours == theirs and @prefers(a, b, within, strands))
 }
 
 // Whether the point is led by the best of all the strands, and picks well from each team.
-pub spec fn Keep.is_obeyed_by(self, point: Point, strands: [Strand], groups: [Size]) -> Bool {
-  @picks(point.parts, point.period, strands, groups) and any lead, strand in strands {
-    groups.get(lead) == point.group
-      and point.is_led_by(strand.interval(), strands, groups)
-      and every other in 0..strands.size { @leads(lead, other, point.period, strands, groups) }
+pub spec fn Keep.is_obeyed_by(self, point: Point, strands: [Strand], pieces: [Size]) -> Bool {
+  @picks(point.parts, point.period, strands, pieces) and any lead, strand in strands {
+    pieces.get(lead) == point.piece
+      and point.is_led_by(strand.interval(), strands, pieces)
+      and every other in 0..strands.size { @leads(lead, other, point.period, strands, pieces) }
   }
 }
 
@@ -89,14 +89,14 @@ spec fn Keep.has_ranked(self, ranked: [Size], within: Period, strands: [Strand])
 
 // The strands are in order of time.
 pub fn splice(strands: [Strand], joining: Joining, interval: Interval, keep: Keep) -> List<Point> {
-  require joining.groups.size == strands.size and joining.factors.size == strands.size
+  require joining.pieces.size == strands.size and joining.factors.size == strands.size
   proved require every strand in strands { strand.interval().months <= interval.months }
   claim has_each_period_once(result)
   claim every point in result {
     point.period.interval == interval and is_sound(point, strands, joining)
   }
 
-  claim every point in result { keep.is_obeyed_by(point, strands, joining.groups) }
+  claim every point in result { keep.is_obeyed_by(point, strands, joining.pieces) }
   claim every point in result {
     point.splits_no_figure(strands) and point.mixes_no_intervals(strands)
   }
@@ -124,7 +124,7 @@ pub fn splice(strands: [Strand], joining: Joining, interval: Interval, keep: Kee
     }
 
     if point_for(it, strands, joining, keep) is some(point) {
-      proof figures_stay_whole(point, strands, joining.groups, keep)
+      proof figures_stay_whole(point, strands, joining.pieces, keep)
       points.push(point)
     }
   }
@@ -133,9 +133,9 @@ pub fn splice(strands: [Strand], joining: Joining, interval: Interval, keep: Kee
 }
 
 pub spec fn is_sound(point: Point, strands: [Strand], joining: Joining) -> Bool {
-  point.is_sourced(strands, joining.groups)
+  point.is_sourced(strands, joining.pieces)
     and point.is_marked_truly()
-    and point.loses_no_month(strands, joining.groups)
+    and point.loses_no_month(strands, joining.pieces)
     and point.value.exact().equals(scaled_average(point.parts, joining.factors))
     and every strand, factor in joining.factors {
       if point.is_all_from(strand) { is_scaled_mean(point.value, point.parts, factor) }
@@ -149,26 +149,26 @@ spec fn is_blank(within: Period, strands: [Strand]) -> Bool {
 }
 
 fn point_for(within: Period, strands: [Strand], joining: Joining, keep: Keep) -> Point? {
-  require joining.groups.size == strands.size and joining.factors.size == strands.size
+  require joining.pieces.size == strands.size and joining.factors.size == strands.size
   proved require fit_in(strands, within)
   claim if result is some(point) { point.period == within and is_sound(point, strands, joining) }
-  claim if result is some(point) { keep.is_obeyed_by(point, strands, joining.groups) }
+  claim if result is some(point) { keep.is_obeyed_by(point, strands, joining.pieces) }
   claim if result is some(point) { point.mixes_no_intervals(strands) }
   claim if result is none { is_blank(within, strands) }
 
   ranked = rank(within, strands, keep)
-  lead = try leader(within, strands, joining.groups, ranked)
-  (group, leading) = (joining.groups[lead], strands[lead].interval())
+  lead = try leader(within, strands, joining.pieces, ranked)
+  (piece, leading) = (joining.pieces[lead], strands[lead].interval())
   prove every other in 0..strands.size {
-    keep.leads(lead, other, within, strands, joining.groups)
+    keep.leads(lead, other, within, strands, joining.pieces)
   } by {
-    unranked_strands_lose(lead, other, ranked, within, strands, joining.groups, keep)
+    unranked_strands_lose(lead, other, ranked, within, strands, joining.pieces, keep)
   }
 
-  proof leader_can_lead(lead, within, strands, joining.groups, keep)
-  parts = gather(within, strands, joining.groups, ranked, group, leading)
-  point = Point { period: within, group, parts, value: value_of(parts, joining.factors) }
-  proof suppliers_follow_the_rule(point, leading, strands, joining.groups)
+  proof leader_can_lead(lead, within, strands, joining.pieces, keep)
+  parts = gather(within, strands, joining.pieces, ranked, piece, leading)
+  point = Point { period: within, piece, parts, value: value_of(parts, joining.factors) }
+  proof suppliers_follow_the_rule(point, leading, strands, joining.pieces)
   point
 }
 
@@ -224,13 +224,13 @@ fn coverage(strand: Strand, within: Period) -> Int {
 
 // The piece with the most months wins. Then it's the team with the most, and then the better
 // strand.
-fn leader(within: Period, strands: [Strand], groups: [Size], ranked: [Size]) -> Size? {
-  proved require is_ranking(ranked, within, strands, groups)
+fn leader(within: Period, strands: [Strand], pieces: [Size], ranked: [Size]) -> Size? {
+  proved require is_ranking(ranked, within, strands, pieces)
   claim (result is none) == ranked.is_empty()
   claim if result is some(lead) {
     ranked.has(lead) and every keep: Keep {
       if keep.has_ranked(ranked, within, strands) {
-        every other in ranked { keep.leads(lead, other, within, strands, groups) }
+        every other in ranked { keep.leads(lead, other, within, strands, pieces) }
       }
     }
   }
@@ -238,17 +238,17 @@ fn leader(within: Period, strands: [Strand], groups: [Size], ranked: [Size]) -> 
   var best: Size? = none, most = (0, 0)
   for done, lead in ranked {
     invariant if best is some(found) {
-      most == backing(found, within, strands, groups) and any at in 0..done {
+      most == backing(found, within, strands, pieces) and any at in 0..done {
         ranked[at] == found and every before in 0..done {
-          backing(ranked[before], within, strands, groups) < most
-            or (backing(ranked[before], within, strands, groups) == most and at <= before)
+          backing(ranked[before], within, strands, pieces) < most
+            or (backing(ranked[before], within, strands, pieces) == most and at <= before)
         }
       }
     } else {
       done == 0
     }
 
-    offered = months_behind(lead, within, strands, groups, ranked)
+    offered = months_behind(lead, within, strands, pieces, ranked)
     if best is none or offered > most {
       best = lead
       most = offered
@@ -260,8 +260,8 @@ fn leader(within: Period, strands: [Strand], groups: [Size], ranked: [Size]) -> 
   best
 }
 
-spec fn is_ranking(ranked: [Size], within: Period, strands: [Strand], groups: [Size]) -> Bool {
-  groups.size == strands.size
+spec fn is_ranking(ranked: [Size], within: Period, strands: [Strand], pieces: [Size]) -> Bool {
+  pieces.size == strands.size
     and has_all_in(within, strands, ranked)
     and every position in ranked { position < strands.size }
 }
@@ -270,24 +270,24 @@ fn months_behind(
   lead: Size,
   within: Period,
   strands: [Strand],
-  groups: [Size],
+  pieces: [Size],
   ranked: [Size],
 ) -> (Int, Int) {
-  proved require is_ranking(ranked, within, strands, groups) and lead < strands.size
-  claim result == backing(lead, within, strands, groups)
+  proved require is_ranking(ranked, within, strands, pieces) and lead < strands.size
+  claim result == backing(lead, within, strands, pieces)
   claim result.1 <= result.0 <= within.interval.months
 
-  (group, interval) = (groups[lead], strands[lead].interval())
+  (piece, interval) = (pieces[lead], strands[lead].interval())
   var of_piece = 0, of_team = 0
   for month in within.start..within.end() {
     invariant of_team <= of_piece <= month - within.start
     invariant of_piece
-      == range_list(within.start, month).count(it => piece_has(group, it, strands, groups))
+      == range_list(within.start, month).count(it => piece_has(piece, it, strands, pieces))
     invariant of_team
-      == range_list(within.start, month).count(it => team_has(group, interval, it, strands, groups))
+      == range_list(within.start, month).count(it => team_has(piece, interval, it, strands, pieces))
 
-    if ranked.any(other => groups[other] == group and strands[other].has(month)) { of_piece += 1 }
-    if first_with(month, group, interval, strands, groups, ranked) is not none { of_team += 1 }
+    if ranked.any(other => pieces[other] == piece and strands[other].has(month)) { of_piece += 1 }
+    if first_with(month, piece, interval, strands, pieces, ranked) is not none { of_team += 1 }
   }
 
   (of_piece, of_team)
@@ -296,14 +296,14 @@ fn months_behind(
 // The best of a team's strands that have this month.
 fn first_with(
   month: Int,
-  group: Size,
+  piece: Size,
   interval: Interval,
   strands: [Strand],
-  groups: [Size],
+  pieces: [Size],
   ranked: [Size],
 ) -> Size? {
   ranked.first_where(
-    other => groups[other] == group
+    other => pieces[other] == piece
       and strands[other].interval() == interval
       and strands[other].has(month)
   )
@@ -313,28 +313,28 @@ fn first_with(
 // figure if there is one, and otherwise whichever months there are.
 fn interval_for(
   month: Int,
-  group: Size,
+  piece: Size,
   leading: Interval,
   strands: [Strand],
-  groups: [Size],
+  pieces: [Size],
   ranked: [Size],
 ) -> Interval {
   claim every within: Period {
-    if is_ranking(ranked, within, strands, groups)
+    if is_ranking(ranked, within, strands, pieces)
         and fit_in(strands, within)
         and within.start <= month < within.end() {
-      result == supplier(group, leading, month, strands, groups)
+      result == supplier(piece, leading, month, strands, pieces)
     }
   }
 
   start = month - month % 3
   if every it in start..start + 3 {
-    first_with(it, group, leading, strands, groups, ranked) is not none
+    first_with(it, piece, leading, strands, pieces, ranked) is not none
   } {
     return leading
   }
 
-  if first_with(month, group, :quarter, strands, groups, ranked) is none {
+  if first_with(month, piece, :quarter, strands, pieces, ranked) is none {
     :month
   } else {
     :quarter
@@ -345,23 +345,23 @@ fn interval_for(
 fn gather(
   within: Period,
   strands: [Strand],
-  groups: [Size],
+  pieces: [Size],
   ranked: [Size],
-  group: Size,
+  piece: Size,
   leading: Interval,
 ) -> List<Part> {
-  proved require is_ranking(ranked, within, strands, groups) and fit_in(strands, within)
-  proved require can_lead(group, leading, within, strands, groups)
+  proved require is_ranking(ranked, within, strands, pieces) and fit_in(strands, within)
+  proved require can_lead(piece, leading, within, strands, pieces)
   claim are_in_order(result) and every part in result {
     part.strand < strands.size
-      and groups[part.strand] == group
+      and pieces[part.strand] == piece
       and strands[part.strand].reading_at(part.month) == part.reading
       and within.start <= part.month < within.end()
-      and strands[part.strand].interval() == supplier(group, leading, part.month, strands, groups)
+      and strands[part.strand].interval() == supplier(piece, leading, part.month, strands, pieces)
   }
 
   claim every month in within.start..within.end() {
-    if piece_has(group, month, strands, groups) {
+    if piece_has(piece, month, strands, pieces) {
       any part in result { part.month == month }
     }
   }
@@ -370,9 +370,9 @@ fn gather(
     any part in result { part.month == month }
   }
 
-  claim result.size == piece_months(group, within, strands, groups)
+  claim result.size == piece_months(piece, within, strands, pieces)
   claim every keep: Keep {
-    if keep.has_ranked(ranked, within, strands) { keep.picks(result, within, strands, groups) }
+    if keep.has_ranked(ranked, within, strands) { keep.picks(result, within, strands, pieces) }
   }
 
   var parts = List<Part>()
@@ -383,23 +383,23 @@ fn gather(
     }
 
     invariant every done in within.start..month {
-      if piece_has(group, done, strands, groups) {
+      if piece_has(piece, done, strands, pieces) {
         any part in parts { part.month == done }
       }
     }
 
     invariant parts.size
-      == range_list(within.start, month).count(done => piece_has(group, done, strands, groups))
+      == range_list(within.start, month).count(done => piece_has(piece, done, strands, pieces))
 
     invariant every keep: Keep {
-      if keep.has_ranked(ranked, within, strands) { keep.picks(parts, within, strands, groups) }
+      if keep.has_ranked(ranked, within, strands) { keep.picks(parts, within, strands, pieces) }
     }
 
-    proof supplier_is_best(group, leading, month, within, strands, groups)
-    interval = interval_for(month, group, leading, strands, groups, ranked)
-    strand = first_with(month, group, interval, strands, groups, ranked) else continue
+    proof supplier_is_best(piece, leading, month, within, strands, pieces)
+    interval = interval_for(month, piece, leading, strands, pieces, ranked)
+    strand = first_with(month, piece, interval, strands, pieces, ranked) else continue
     reading = strands[strand].reading_at(month) else panic("that strand has this month")
-    proof first_is_preferred(strand, month, group, interval, within, strands, groups, ranked)
+    proof first_is_preferred(strand, month, piece, interval, within, strands, pieces, ranked)
     parts.push(Part { month, strand, reading })
   }
 

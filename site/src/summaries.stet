@@ -34,7 +34,7 @@ pub fn of_joins(series: Series, study: Study) -> Text {
   joins = series.joining.joins
   overlaps = joins.count(join => join.basis is :overlap(_, _))
   picked = joins.count(join => join.pick() is not none)
-  pieces = Set.of(series.points.map(point => point.group))
+  pieces = Set.of(series.points.map(point => point.piece))
   sentences([
     if overlaps == 0 { "No fragments overlap." } else { "{counted(overlaps, "overlap")} used." },
     if picked == 0 { "" } else { "{counted(picked, "overlap")} matched on your own periods." },
@@ -51,7 +51,7 @@ pub fn of_joins(series: Series, study: Study) -> Text {
 fn of_other_pieces(series: Series, pieces: Set<Size>, study: Study) -> Text {
   var names = List<Text>()
   for position, strand in series.strands {
-    if pieces.has(series.joining.groups[position]) { continue }
+    if pieces.has(series.joining.pieces[position]) { continue }
     for edition in strand.editions.sorted_by(it => it.issued) {
       names.push("“{study.name_of(edition.source)}”")
     }

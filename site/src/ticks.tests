@@ -55,7 +55,7 @@ test "with no links, two years are on one scale just if ticked fragments connect
   points = build(inputs_for(study), Choices {}).points
   for a in points {
     reached = reached_from(a.period.year(), study)
-    for b in points { expect (a.group == b.group) == reached.has(b.period.year()) }
+    for b in points { expect (a.piece == b.piece) == reached.has(b.period.year()) }
   }
 }
 

@@ -42,7 +42,7 @@ pub spec fn Trend.equals(self, other: Trend) -> Bool {
 
 // No change is reported across a break, backward, or from or to an incomplete period.
 pub spec fn can_be_compared(a: Point, b: Point, is_real: Bool) -> Bool {
-  a.group == b.group
+  a.piece == b.piece
     and a.period.start < b.period.start
     and a.is_complete()
     and b.is_complete()
@@ -78,7 +78,7 @@ pub fn between(series: Series, from: Period, to: Period) -> Trend? {
 }
 
 fn compared(first: Point, last: Point, is_real: Bool) -> Trend? {
-  if first.group != last.group or first.period.start >= last.period.start { return none }
+  if first.piece != last.piece or first.period.start >= last.period.start { return none }
   if not first.is_complete() or not last.is_complete() { return none }
   growth = if is_real { (try last.real).over(try first.real) } else { last.value.over(first.value) }
   Trend { from: first.period, to: last.period, growth }
@@ -107,7 +107,7 @@ pub fn on_year_earlier(series: Series, position: Size, is_real: Bool) -> Trend? 
   claim if result is some(found) {
     every point in series.points {
       if point.period == found.from or point.period == found.to {
-        point.group == now.group and point.parts.size == series.interval.months
+        point.piece == now.piece and point.parts.size == series.interval.months
       }
     }
   }
@@ -119,8 +119,9 @@ pub fn on_year_earlier(series: Series, position: Size, is_real: Bool) -> Trend? 
   compared(first, last, is_real)
 }
 
+// What the series has of one piece.
 pub data Piece {
-  key group: Size,
+  key id: Size,
   first: Period,
   last: Period,
   size: Size,
@@ -136,12 +137,12 @@ pub fn pieces(series: Series) -> List<Piece> {
     if piece.trend is some(found) { found.is_true_of(series) }
   }
 
-  series.points.group_by(point => point.group).map((group, points) => Piece {
-    group,
+  series.points.group_by(point => point.piece).map((id, points) => Piece {
+    id,
     first: points[0].period,
     last: points[points.size - 1].period,
     size: points.size,
-    base: series.bases[group].period,
+    base: series.bases[id].period,
     trend: overall(series, points),
   })
 }
@@ -182,15 +183,15 @@ pub fn headline(series: Series, stretch: Stretch?) -> Trend? {
 // The periods that a trend can start at, and those at which one from `from` can end.
 pub fn starts(series: Series) -> List<Period> {
   firm = series.points.filter(point => series.is_firm(point))
-  lasts = Map.of(firm, point => (point.group, point.period))
-  firm.filter(point => lasts[point.group] != point.period).map(point => point.period)
+  lasts = Map.of(firm, point => (point.piece, point.period))
+  firm.filter(point => lasts[point.piece] != point.period).map(point => point.period)
 }
 
 pub fn ends(series: Series, from: Period) -> List<Period> {
-  group = series.points.first_where(point => point.period == from)?.group
+  piece = series.points.first_where(point => point.period == from)?.piece
   series.points
     .filter(
-      point => point.group == group and point.period.start > from.start and series.is_firm(point)
+      point => point.piece == piece and point.period.start > from.start and series.is_firm(point)
     )
     .map(point => point.period)
 }

@@ -66,7 +66,7 @@ pub fn Drawing.spot_of(self, series: Series, point: Point) -> Spot? {
 
 // A line is never drawn over a missing period, or from one scale to another.
 fn is_continuous(before: Point, after: Point) -> Bool {
-  before.group == after.group and before.period.end() == after.period.start
+  before.piece == after.piece and before.period.end() == after.period.start
 }
 
 fn Drawing.stretches_of(self, series: Series) -> List<Line> {

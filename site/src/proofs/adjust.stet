@@ -45,10 +45,10 @@ pub proof fn adjusting_keeps_movement(
   }
 }
 
-spec fn is_rebased(point: Point, before: Point, group: Size, base: Base) -> Bool {
-  point.group == before.group
+spec fn is_rebased(point: Point, before: Point, piece: Size, base: Base) -> Bool {
+  point.piece == before.piece
     and point.period == before.period
-    and (point.group != group
+    and (point.piece != piece
       or (worth(point, false) == worth(before, false).times(base.nominal.exact())
         and if base.real is some(scale) and before.real is not none {
           worth(point, true) == worth(before, true).times(scale.exact())
@@ -57,28 +57,28 @@ spec fn is_rebased(point: Point, before: Point, group: Size, base: Base) -> Bool
         }))
 }
 
-proof fn rebasing_gives_100(before: [Point], points: [Point], group: Size, base: Base) {
-  require base.is_set_on(before, group) and points.size == before.size
-  require every at, point in points { is_rebased(point, before[at], group, base) }
-  claim averages_100(points, group, base.period)
+proof fn rebasing_gives_100(before: [Point], points: [Point], piece: Size, base: Base) {
+  require base.is_set_on(before, piece) and points.size == before.size
+  require every at, point in points { is_rebased(point, before[at], piece, base) }
+  claim averages_100(points, piece, base.period)
 
-  scaling_gives_100(before, points, group, base.period, false, base.nominal.exact())
+  scaling_gives_100(before, points, piece, base.period, false, base.nominal.exact())
   if base.real is some(scale) {
-    scaling_gives_100(before, points, group, base.period, true, scale.exact())
+    scaling_gives_100(before, points, piece, base.period, true, scale.exact())
   }
 }
 
 spec fn is_scaled_inside(
   before: [Point],
   points: [Point],
-  group: Size,
+  piece: Size,
   period: Period,
   is_real: Bool,
   factor: Fraction,
 ) -> Bool {
   points.size == before.size and factor.is_positive() and every at, point in points {
-    is_inside(point, group, period) == is_inside(before[at], group, period)
-      and (not is_inside(point, group, period)
+    is_inside(point, piece, period) == is_inside(before[at], piece, period)
+      and (not is_inside(point, piece, period)
         or (worth(before[at], is_real).is_positive()
           and worth(point, is_real) == worth(before[at], is_real).times(factor)))
   }
@@ -87,35 +87,35 @@ spec fn is_scaled_inside(
 proof fn scaling_gives_100(
   before: [Point],
   points: [Point],
-  group: Size,
+  piece: Size,
   period: Period,
   is_real: Bool,
   factor: Fraction,
 ) {
-  require is_scaled_inside(before, points, group, period, is_real, factor)
-  require average(values_over(before, group, period, is_real)).times(factor).equals(whole(100))
-  claim average(values_over(points, group, period, is_real)).equals(whole(100))
+  require is_scaled_inside(before, points, piece, period, is_real, factor)
+  require average(values_over(before, piece, period, is_real)).times(factor).equals(whole(100))
+  claim average(values_over(points, piece, period, is_real)).equals(whole(100))
 
-  terms = values_over(before, group, period, is_real)
-  values_are_scaled(before, points, group, period, is_real, factor)
+  terms = values_over(before, piece, period, is_real)
+  values_are_scaled(before, points, piece, period, is_real, factor)
   fraction.average_scales(terms, factor)
 }
 
 proof fn values_are_scaled(
   before: [Point],
   points: [Point],
-  group: Size,
+  piece: Size,
   period: Period,
   is_real: Bool,
   factor: Fraction,
 ) {
-  require is_scaled_inside(before, points, group, period, is_real, factor)
-  claim values_over(points, group, period, is_real)
-    == values_over(before, group, period, is_real).map(term => term.times(factor))
+  require is_scaled_inside(before, points, piece, period, is_real, factor)
+  claim values_over(points, piece, period, is_real)
+    == values_over(before, piece, period, is_real).map(term => term.times(factor))
 
   if points.size > 0 {
     last = points.size - 1
-    values_are_scaled(before[..last], points[..last], group, period, is_real, factor)
+    values_are_scaled(before[..last], points[..last], piece, period, is_real, factor)
     prove points == points[..last] + [points[last]] and before == before[..last] + [before[last]]
   }
 }
@@ -123,29 +123,29 @@ proof fn values_are_scaled(
 proof fn rebasing_keeps_the_base(
   before: [Point],
   points: [Point],
-  group: Size,
+  piece: Size,
   base: Base,
   year: Int?,
 ) {
-  require base.is_set_on(before, group) and points.size == before.size
+  require base.is_set_on(before, piece) and points.size == before.size
   require every at, point in points {
-    is_rebased(point, before[at], group, base) and point.parts == before[at].parts
+    is_rebased(point, before[at], piece, base) and point.parts == before[at].parts
   }
 
-  require is_the_base(base.period, before, group, year)
-  claim is_the_base(base.period, points, group, year)
+  require is_the_base(base.period, before, piece, year)
+  claim is_the_base(base.period, points, piece, year)
 
   prove every at, point in points {
-    point.group != group or (point.real is none) == (before[at].real is none)
+    point.piece != piece or (point.real is none) == (before[at].real is none)
   }
 
-  prove is_any_real(points, group) == is_any_real(before, group)
+  prove is_any_real(points, piece) == is_any_real(before, piece)
   prove every at, point in points {
-    could_be_base(point, points, group) == could_be_base(before[at], before, group)
+    could_be_base(point, points, piece) == could_be_base(before[at], before, piece)
   }
 
   prove if year is some(asked) {
-    has_all_of(asked, points, group) == has_all_of(asked, before, group)
+    has_all_of(asked, points, piece) == has_all_of(asked, before, piece)
   }
 }
 

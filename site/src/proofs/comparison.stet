@@ -20,8 +20,8 @@ proof fn any_base_gives_one_trend(
     prove trend.can_be_compared(a, b, is_real)
       and found.growth.exact().equals(worth(b, is_real).over(worth(a, is_real)))
     prove trend.can_be_compared(c, d, is_real)
-    adjust.base_cancels(a, b, spliced[i], spliced[j], prices, one.bases[a.group], is_real)
-    adjust.base_cancels(c, d, spliced[i], spliced[j], prices, other.bases[c.group], is_real)
+    adjust.base_cancels(a, b, spliced[i], spliced[j], prices, one.bases[a.piece], is_real)
+    adjust.base_cancels(c, d, spliced[i], spliced[j], prices, other.bases[c.piece], is_real)
     unbased = adjust.before_base(spliced[j], prices, is_real)
       .over(adjust.before_base(spliced[i], prices, is_real))
     fraction.equals_chains(found.growth.exact(), worth(b, is_real).over(worth(a, is_real)), unbased)

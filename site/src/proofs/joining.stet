@@ -28,7 +28,7 @@ pub proof fn has_the_pieces_of(
   picks: [Pick],
   method: Method,
 ) {
-  require one.groups.size == strands.size and other.groups.size == strands.size
+  require one.pieces.size == strands.size and other.pieces.size == strands.size
   require every join in one.joins { join.is_founded(strands, links, picks, method) }
   require every sides: List<Bool> {
     if is_clean_cut(sides, strands.size, one.joins) { one.keeps_apart(sides) }
@@ -37,11 +37,11 @@ pub proof fn has_the_pieces_of(
   require other.joins_every_overlap(strands) and other.joins_what_she_linked(strands, links)
   claim every a in 0..strands.size {
     every b in 0..strands.size {
-      if one.groups[a] == one.groups[b] { other.groups[a] == other.groups[b] }
+      if one.pieces[a] == one.pieces[b] { other.pieces[a] == other.pieces[b] }
     }
   }
 
-  prove every join in one.joins { other.groups[join.earlier] == other.groups[join.later] } by {
+  prove every join in one.joins { other.pieces[join.earlier] == other.pieces[join.later] } by {
     if join.basis is :overlap(periods, _) {
       prove periods.size > 0
       prove both_cover(strands[join.earlier], strands[join.later], periods[0].period)
@@ -51,10 +51,10 @@ pub proof fn has_the_pieces_of(
 
   prove every a in 0..strands.size {
     every b in 0..strands.size {
-      if one.groups[a] == one.groups[b] { other.groups[a] == other.groups[b] }
+      if one.pieces[a] == one.pieces[b] { other.pieces[a] == other.pieces[b] }
     }
   } by {
-    sides = other.groups.map(group => group == other.groups[a])
+    sides = other.pieces.map(piece => piece == other.pieces[a])
     prove is_clean_cut(sides, strands.size, one.joins)
   }
 }

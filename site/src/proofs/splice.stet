@@ -2,58 +2,58 @@ part of splice
 
 // What `interval_for` gives, in terms of all the strands.
 spec fn supplier(
-  group: Size,
+  piece: Size,
   leading: Interval,
   month: Int,
   strands: [Strand],
-  groups: [Size],
+  pieces: [Size],
 ) -> Interval {
-  if has_whole_quarter(group, leading, month, strands, groups) { return leading }
-  if team_has(group, :quarter, month, strands, groups) { :quarter } else { :month }
+  if has_whole_quarter(piece, leading, month, strands, pieces) { return leading }
+  if team_has(piece, :quarter, month, strands, pieces) { :quarter } else { :month }
 }
 
 spec fn has_whole_quarter(
-  group: Size,
+  piece: Size,
   interval: Interval,
   month: Int,
   strands: [Strand],
-  groups: [Size],
+  pieces: [Size],
 ) -> Bool {
   start = month - month % 3
-  team_has(group, interval, start, strands, groups)
-    and team_has(group, interval, start + 1, strands, groups)
-    and team_has(group, interval, start + 2, strands, groups)
+  team_has(piece, interval, start, strands, pieces)
+    and team_has(piece, interval, start + 1, strands, pieces)
+    and team_has(piece, interval, start + 2, strands, pieces)
 }
 
 // Whether the leading interval lacks no month, if the piece has a yearly figure for the period.
 spec fn can_lead(
-  group: Size,
+  piece: Size,
   leading: Interval,
   within: Period,
   strands: [Strand],
-  groups: [Size],
+  pieces: [Size],
 ) -> Bool {
   every month in within.start..within.end() {
-    if team_has(group, :year, month, strands, groups) {
-      has_whole_quarter(group, leading, month, strands, groups)
+    if team_has(piece, :year, month, strands, pieces) {
+      has_whole_quarter(piece, leading, month, strands, pieces)
     }
   }
 }
 
 proof fn team_reads_alike(
-  group: Size,
+  piece: Size,
   interval: Interval,
   a: Int,
   b: Int,
   strands: [Strand],
-  groups: [Size],
+  pieces: [Size],
 ) {
-  claim if is_same_period(a, b, interval) and team_has(group, interval, a, strands, groups) {
-    team_has(group, interval, b, strands, groups)
+  claim if is_same_period(a, b, interval) and team_has(piece, interval, a, strands, pieces) {
+    team_has(piece, interval, b, strands, pieces)
   }
 
-  claim if is_same_period(a, b, interval) and team_has(group, interval, b, strands, groups) {
-    team_has(group, interval, a, strands, groups)
+  claim if is_same_period(a, b, interval) and team_has(piece, interval, b, strands, pieces) {
+    team_has(piece, interval, a, strands, pieces)
   }
 
   prove every it in strands {
@@ -70,29 +70,29 @@ proof fn leader_can_lead(
   lead: Size,
   within: Period,
   strands: [Strand],
-  groups: [Size],
+  pieces: [Size],
   keep: Keep,
 ) {
-  require lead < strands.size and groups.size == strands.size and fit_in(strands, within)
-  require every other in 0..strands.size { keep.leads(lead, other, within, strands, groups) }
-  claim can_lead(groups[lead], strands[lead].interval(), within, strands, groups)
+  require lead < strands.size and pieces.size == strands.size and fit_in(strands, within)
+  require every other in 0..strands.size { keep.leads(lead, other, within, strands, pieces) }
+  claim can_lead(pieces[lead], strands[lead].interval(), within, strands, pieces)
 
-  (group, leading) = (groups[lead], strands[lead].interval())
+  (piece, leading) = (pieces[lead], strands[lead].interval())
   prove every month in within.start..within.end() {
-    if team_has(group, :year, month, strands, groups) {
-      has_whole_quarter(group, leading, month, strands, groups)
+    if team_has(piece, :year, month, strands, pieces) {
+      has_whole_quarter(piece, leading, month, strands, pieces)
     }
   } by {
     prove every it in within.start..within.end() {
-      team_has(group, :year, it, strands, groups)
+      team_has(piece, :year, it, strands, pieces)
     } by {
-      team_reads_alike(group, :year, month, it, strands, groups)
+      team_reads_alike(piece, :year, month, it, strands, pieces)
     }
 
-    prove team_months(group, :year, within, strands, groups) == 12
-    prove team_months(group, leading, within, strands, groups) >= 12
+    prove team_months(piece, :year, within, strands, pieces) == 12
+    prove team_months(piece, leading, within, strands, pieces) >= 12
     prove every it in within.start..within.end() {
-      team_has(group, leading, it, strands, groups)
+      team_has(piece, leading, it, strands, pieces)
     } by {
       prove range_list(within.start, within.end())[it - within.start] == it
     }
@@ -101,31 +101,31 @@ proof fn leader_can_lead(
 
 // A quarterly figure has all three months, so it has more of them than any team that lacks one.
 proof fn supplier_is_best(
-  group: Size,
+  piece: Size,
   leading: Interval,
   month: Int,
   within: Period,
   strands: [Strand],
-  groups: [Size],
+  pieces: [Size],
 ) {
-  require within.start <= month < within.end() and can_lead(group, leading, within, strands, groups)
+  require within.start <= month < within.end() and can_lead(piece, leading, within, strands, pieces)
 
-  spec interval = supplier(group, leading, month, strands, groups)
-  claim team_has(group, interval, month, strands, groups)
-    == piece_has(group, month, strands, groups)
-  claim if piece_has(group, month, strands, groups) {
-    has_best_quarter(interval, leading, group, month, strands, groups)
+  spec interval = supplier(piece, leading, month, strands, pieces)
+  claim team_has(piece, interval, month, strands, pieces)
+    == piece_has(piece, month, strands, pieces)
+  claim if piece_has(piece, month, strands, pieces) {
+    has_best_quarter(interval, leading, piece, month, strands, pieces)
   }
 
   start = month - month % 3
   prove every it in start..start + 3 {
-    team_has(group, :quarter, it, strands, groups)
-        == team_has(group, :quarter, month, strands, groups)
-      and team_has(group, :year, it, strands, groups)
-        == team_has(group, :year, month, strands, groups)
+    team_has(piece, :quarter, it, strands, pieces)
+        == team_has(piece, :quarter, month, strands, pieces)
+      and team_has(piece, :year, it, strands, pieces)
+        == team_has(piece, :year, month, strands, pieces)
   } by {
-    team_reads_alike(group, :quarter, month, it, strands, groups)
-    team_reads_alike(group, :year, month, it, strands, groups)
+    team_reads_alike(piece, :quarter, month, it, strands, pieces)
+    team_reads_alike(piece, :year, month, it, strands, pieces)
   }
 }
 
@@ -134,29 +134,29 @@ proof fn suppliers_follow_the_rule(
   point: Point,
   leading: Interval,
   strands: [Strand],
-  groups: [Size],
+  pieces: [Size],
 ) {
-  require point.is_sourced(strands, groups) and fit_in(strands, point.period)
-  require can_lead(point.group, leading, point.period, strands, groups)
+  require point.is_sourced(strands, pieces) and fit_in(strands, point.period)
+  require can_lead(point.piece, leading, point.period, strands, pieces)
   require every part in point.parts {
     point.period.start <= part.month < point.period.end()
       and strands[part.strand].interval()
-        == supplier(point.group, leading, part.month, strands, groups)
+        == supplier(point.piece, leading, part.month, strands, pieces)
   }
 
-  claim point.is_led_by(leading, strands, groups) and point.mixes_no_intervals(strands)
+  claim point.is_led_by(leading, strands, pieces) and point.mixes_no_intervals(strands)
 
   prove every part in point.parts {
     has_best_quarter(
       strands[part.strand].interval(),
       leading,
-      point.group,
+      point.piece,
       part.month,
       strands,
-      groups,
+      pieces,
     )
   } by {
-    supplier_is_best(point.group, leading, part.month, point.period, strands, groups)
+    supplier_is_best(point.piece, leading, part.month, point.period, strands, pieces)
   }
 
   prove every a in point.parts {
@@ -166,8 +166,8 @@ proof fn suppliers_follow_the_rule(
       }
     }
   } by {
-    team_reads_alike(point.group, :quarter, a.month, b.month, strands, groups)
-    team_reads_alike(point.group, :year, a.month, b.month, strands, groups)
+    team_reads_alike(point.piece, :quarter, a.month, b.month, strands, pieces)
+    team_reads_alike(point.piece, :year, a.month, b.month, strands, pieces)
   }
 }
 
@@ -178,33 +178,33 @@ proof fn unranked_strands_lose(
   ranked: [Size],
   within: Period,
   strands: [Strand],
-  groups: [Size],
+  pieces: [Size],
   keep: Keep,
 ) {
-  require is_ranking(ranked, within, strands, groups)
+  require is_ranking(ranked, within, strands, pieces)
     and lead < strands.size
     and 0 <= other < strands.size
   require any month in within.start..within.end() { strands[lead].has(month) }
-  require every it in ranked { keep.leads(lead, it, within, strands, groups) }
-  claim keep.leads(lead, other, within, strands, groups)
+  require every it in ranked { keep.leads(lead, it, within, strands, pieces) }
+  claim keep.leads(lead, other, within, strands, pieces)
 
   if not ranked.has(other) {
     counts_its_months(other, within, strands)
     prove keep.prefers(lead, other, within, strands)
-    (group, interval) = (groups[other], strands[other].interval())
-    if ranked.first_where(it => is_on_team_of(other, it, strands, groups)) is some(mate) {
+    (piece, interval) = (pieces[other], strands[other].interval())
+    if ranked.first_where(it => is_on_team_of(other, it, strands, pieces)) is some(mate) {
       // Strands of one team count the same months.
-      prove backing(mate, within, strands, groups) == backing(other, within, strands, groups)
+      prove backing(mate, within, strands, pieces) == backing(other, within, strands, pieces)
     } else {
       prove every month in within.start..within.end() {
-        not team_has(group, interval, month, strands, groups)
+        not team_has(piece, interval, month, strands, pieces)
       }
 
-      if ranked.first_where(it => groups[it] == group) is some(mate) {
-        prove backing(mate, within, strands, groups) >= backing(other, within, strands, groups)
+      if ranked.first_where(it => pieces[it] == piece) is some(mate) {
+        prove backing(mate, within, strands, pieces) >= backing(other, within, strands, pieces)
       } else {
         prove every month in within.start..within.end() {
-          not piece_has(group, month, strands, groups)
+          not piece_has(piece, month, strands, pieces)
         }
       }
     }
@@ -214,19 +214,19 @@ proof fn unranked_strands_lose(
 proof fn first_is_preferred(
   found: Size,
   month: Int,
-  group: Size,
+  piece: Size,
   interval: Interval,
   within: Period,
   strands: [Strand],
-  groups: [Size],
+  pieces: [Size],
   ranked: [Size],
 ) {
-  require is_ranking(ranked, within, strands, groups) and within.start <= month < within.end()
-  require first_with(month, group, interval, strands, groups, ranked) == found
+  require is_ranking(ranked, within, strands, pieces) and within.start <= month < within.end()
+  require first_with(month, piece, interval, strands, pieces, ranked) == found
   claim every keep: Keep {
     every other, it in strands {
       if keep.has_ranked(ranked, within, strands)
-          and is_on_team_of(found, other, strands, groups)
+          and is_on_team_of(found, other, strands, pieces)
           and it.has(month) {
         keep.prefers(found, other, within, strands)
       }
@@ -251,12 +251,12 @@ proof fn counts_its_months(position: Int, within: Period, strands: [Strand]) {
 
 // The months of one published figure are all in the point's period, and the same strands have each
 // of them. So the best of those supplies them all.
-proof fn figures_stay_whole(point: Point, strands: [Strand], groups: [Size], keep: Keep) {
+proof fn figures_stay_whole(point: Point, strands: [Strand], pieces: [Size], keep: Keep) {
   require every strand in strands { strand.interval().months <= point.period.interval.months }
-  require point.is_sourced(strands, groups) and point.is_marked_truly()
+  require point.is_sourced(strands, pieces) and point.is_marked_truly()
   require point.mixes_no_intervals(strands)
-  require point.loses_no_month(strands, groups)
-    and keep.picks(point.parts, point.period, strands, groups)
+  require point.loses_no_month(strands, pieces)
+    and keep.picks(point.parts, point.period, strands, pieces)
   claim point.splits_no_figure(strands)
 
   prove every part in point.parts {
@@ -268,7 +268,7 @@ proof fn figures_stay_whole(point: Point, strands: [Strand], groups: [Size], kee
   } by {
     strand.reads_alike(strands[part.strand], part.month, month)
     fits_inside(part.month, month, strands[part.strand].interval(), point.period)
-    prove piece_has(point.group, month, strands, groups)
+    prove piece_has(point.piece, month, strands, pieces)
     if point.parts.first_where(other => other.month == month) is some(other) {
       strand.reads_alike(strands[other.strand], month, part.month)
       prove keep.prefers(part.strand, other.strand, point.period, strands)

@@ -78,7 +78,7 @@ pub view SeriesTable() {
           <span class="muted">"no inflation figure"</span>
         }
         "change" => if change_at(row.position) is some(change) { "{wording.signed_amount(change)}" }
-        "base" => "{wording.base_label(workspace.series.bases[point.group].period)}"
+        "base" => "{wording.base_label(workspace.series.bases[point.piece].period)}"
         "sources" => for id in point.sources() { <SourceName id={id}/> }
         else => for note in notes_on(point) {
           <span class="badge" class.warning={note.starts_with("Incomplete")}>{note}</span>
