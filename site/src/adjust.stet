@@ -67,10 +67,10 @@ pub spec fn is_inside(point: Point, piece: Size, period: Period) -> Bool {
 
 // The values of a piece's points over a period, before or after inflation. One that's unknown is 0.
 pub spec fn values_over(points: [Point], piece: Size, period: Period, is_real: Bool) -> [Fraction] {
-  points.filter(point => is_inside(point, piece, period)).map(point => worth(point, is_real))
+  points.filter(point => is_inside(point, piece, period)).map(point => exact_value(point, is_real))
 }
 
-pub spec fn worth(point: Point, is_real: Bool) -> Fraction {
+pub spec fn exact_value(point: Point, is_real: Bool) -> Fraction {
   if is_real { point.real?.exact() else whole(0) } else { point.value.exact() }
 }
 

@@ -1,5 +1,5 @@
 // What the series would have been under each of the other joining choices.
-import ./adjust { worth }
+import ./adjust { exact_value }
 import ./figures { Figures }
 import ./fraction
 import ./point { Point }

@@ -4,9 +4,9 @@ import ./paste { read_paste }
 import ./period { Period }
 import ./period_text { read_period }
 import ./pick { Pick }
-import ./series { Family, Inputs }
+import ./series { Inputs }
 import ./sources { families_of, read_sources }
-import ./strand { Edition, Strand }
+import ./strand { Edition, Family, Strand }
 import ./study { Study }
 
 pub fn at(text: Str) -> Period { read_period(text) else panic("{text} isn't a period") }

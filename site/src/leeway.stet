@@ -1,4 +1,5 @@
-// What each overlap is worth: how far the total moves if it's matched on one period alone.
+// The page's "Overlap by overlap". An overlap's leeway is how far the total moves if it's matched
+// on one period alone.
 import ./joins { Join }
 import ./overlap { Shared }
 import ./period { Period }

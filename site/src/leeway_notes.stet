@@ -1,4 +1,4 @@
-// What each overlap is worth, in words. The page and the method note both use these.
+// Each overlap's leeway, in words. The page and the method note both use these.
 import ./leeway { Extreme, Leeway, Outcome }
 import ./seam_notes
 import ./series { Series }

@@ -192,7 +192,7 @@ pub spec fn Part.scaled(self, factors: [Ratio]) -> Fraction {
   Fraction { top: @reading.level, bottom: level_unit }.times(factor)
 }
 
-// What a period is worth on its piece's scale, whether it's from one strand or from several.
+// A period's value on its piece's scale, whether it's from one strand or from several.
 pub spec fn scaled_average(parts: [Part], factors: [Ratio]) -> Fraction {
   average(parts.map(part => part.scaled(factors)))
 }

@@ -62,7 +62,7 @@ pub fn method_note(
   study: Study,
   measured: Trend?,
   alternatives: [Alternative],
-  worth: Leeway?,
+  leeway: Leeway?,
 ) -> List<Section> {
   var result = List<Text>(), by_overlap = List<Text>()
   if measured is some(found) {
@@ -71,9 +71,9 @@ pub fn method_note(
     )
   }
 
-  if worth is some(table) {
-    result.push(leeway_notes.summary(table))
-    by_overlap = leeway_notes.note_lines(table, series, study)
+  if leeway is some(found) {
+    result.push(leeway_notes.summary(found))
+    by_overlap = leeway_notes.note_lines(found, series, study)
   }
 
   [

@@ -1,3 +1,4 @@
+import ./leeway { overlap_by_overlap }
 import ./pick { Pick }
 import ./series { Choices, Inputs, build }
 import ./sources { families_of, read_sources }
@@ -130,7 +131,7 @@ test "the note has the ten widest overlaps, a count of the rest, and all of them
 
   series = build(inputs_for(study), Choices {})
   measured = trend.headline(series, none) else panic("it has a trend")
-  sections = method_note(series, study, measured, [], leeway.overlap_by_overlap(series, measured))
+  sections = method_note(series, study, measured, [], overlap_by_overlap(series, measured))
   lines = sections.first_where(it => it.title == "Overlap by overlap")?.lines else []
   expect lines[0] == "“R11” with “R12”: from −35.4% (2025) to −27.7% (2024)."
   expect lines[10..] == [
@@ -158,8 +159,8 @@ test "each total in the note is rounded from its exact value, with a half going 
   series = build(inputs, choices)
   measured = trend.headline(series, none) else panic("it has a trend")
   rows = comparison.alternatives(inputs, choices, series, measured)
-  worth = leeway.overlap_by_overlap(series, measured)
-  note = as_text("", method_note(series, study, measured, rows, worth))
+  leeway = overlap_by_overlap(series, measured)
+  note = as_text("", method_note(series, study, measured, rows, leeway))
 
   rounded = if nudge > 0 or (nudge == 0 and tenths >= 0) { tenths + 1 } else { tenths }
   amount = "{rounded.abs() / 10}.{rounded.abs() % 10}%"

@@ -32,7 +32,7 @@ pub fn Response.new(series: Series, measured: Trend) -> Response {
 // What the trend's growth is multiplied by, if the factors of the joins at these positions are
 // multiplied by these ratios. Inflation and the base stay as they were, so they play no part.
 pub fn Response.effect(self, changes: Map<Size, Ratio>) -> Ratio {
-  worth(@to, changes).over(worth(@from, changes)).times(along(@between, changes))
+  mean_share(@to, changes).over(mean_share(@from, changes)).times(along(@between, changes))
 }
 
 fn point_at(period: Period, series: Series) -> read Point {
@@ -51,11 +51,11 @@ fn shares_of(end: Point, joining: Joining) -> List<Share> {
     route: route(strand, first, joining.joins),
   })
 
-  mean = worth(shares, Map())
+  mean = mean_share(shares, Map())
   shares.map(share => Share { ..share, weight: share.weight.over(mean).reduced() })
 }
 
-fn worth(shares: [Share], changes: Map<Size, Ratio>) -> Ratio {
+fn mean_share(shares: [Share], changes: Map<Size, Ratio>) -> Ratio {
   ratio.mean(shares.map(share => share.weight.times(along(share.route, changes))))
 }
 

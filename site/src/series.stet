@@ -13,7 +13,7 @@ import ./pick { Pick }
 import ./point { Point, has_each_period_once, moves_as_published }
 import ./ratio { Ratio }
 import ./splice { Keep }
-import ./strand { Edition, Strand, Vintage }
+import ./strand { Edition, Family, Strand, Vintage }
 
 pub data Choices {
   interval: Interval = :quarter,
@@ -26,9 +26,6 @@ pub data Choices {
 }
 
 pub Choices is Json
-
-// A fragment and its revisions.
-pub data Family { id: Int, editions: List<Edition> } where strand.are_of_one_interval(editions)
 
 // The most recent of `picks` comes first.
 pub data Inputs {

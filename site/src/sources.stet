@@ -1,7 +1,6 @@
 // Reads a study's pasted texts, and hands them to the pipeline.
 import ./figures { Figures }
-import ./series { Family }
-import ./strand { Edition }
+import ./strand { Edition, Family }
 import ./study { Fragment }
 
 // `figures` is none for a fragment that can't be used, as in a file that was edited by hand.
@@ -13,7 +12,7 @@ pub fn Source.name(self) -> Str { @fragment.details.name }
 pub fn read_sources(fragments: [Fragment]) -> List<Source> {
   fragments
     .sorted_by(it => it.edition_order())
-    .group_by(it => it.family())
+    .group_by(it => it.family_id())
     .values()
     .map(read_family)
     .sorted_by(family => family[0].figures?.first.start else 0)
@@ -47,7 +46,7 @@ pub fn families_of(sources: [Source]) -> List<Family> {
   claim every source in sources {
     if source.edition(sources) is some(edition) {
       any family in result {
-        family.id == source.fragment.family() and family.editions.has(edition)
+        family.id == source.fragment.family_id() and family.editions.has(edition)
       }
     }
   }
@@ -55,7 +54,7 @@ pub fn families_of(sources: [Source]) -> List<Family> {
   claim every family in result {
     every edition in family.editions {
       any source in sources {
-        family.id == source.fragment.family() and source.edition(sources) == edition
+        family.id == source.fragment.family_id() and source.edition(sources) == edition
       }
     }
   }
@@ -67,7 +66,7 @@ pub fn families_of(sources: [Source]) -> List<Family> {
   var families = List<Family>()
   for source in sources {
     figures = source.figures else continue
-    id = source.fragment.family()
+    id = source.fragment.family_id()
     edition = Edition {
       source: source.fragment.id,
       issued: rank_of(source.fragment, sources),

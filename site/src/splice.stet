@@ -1,4 +1,4 @@
-// Lays the scaled strands on one timeline, and picks the figures for each period of the output.
+// Lays the scaled strands on one timeline, and chooses the figures for each period of the output.
 import ./figures { level_unit }
 import ./fraction { Fraction, total }
 import ./joining { Joining }
@@ -34,7 +34,7 @@ pub spec fn own_months(position: Int, within: Period, strands: [Strand]) -> Int 
 }
 
 // Whether each month is from the best strand of its team that has it.
-pub spec fn Keep.picks(
+pub spec fn Keep.has_chosen(
   self,
   parts: [Part],
   within: Period,
@@ -72,9 +72,9 @@ spec fn Keep.leads(
   ours > theirs or (ours == theirs and @prefers(a, b, within, strands))
 }
 
-// Whether the point is led by the best of all the strands, and picks well from each team.
+// Whether the point is led by the best of all the strands, and chooses well from each team.
 pub spec fn Keep.is_obeyed_by(self, point: Point, strands: [Strand], pieces: [Size]) -> Bool {
-  @picks(point.parts, point.period, strands, pieces) and any lead, strand in strands {
+  @has_chosen(point.parts, point.period, strands, pieces) and any lead, strand in strands {
     pieces.get(lead) == point.piece
       and point.is_led_by(strand.interval(), strands, pieces)
       and every other in 0..strands.size { @leads(lead, other, point.period, strands, pieces) }
@@ -372,7 +372,7 @@ fn gather(
 
   claim result.size == piece_months(piece, within, strands, pieces)
   claim every keep: Keep {
-    if keep.has_ranked(ranked, within, strands) { keep.picks(result, within, strands, pieces) }
+    if keep.has_ranked(ranked, within, strands) { keep.has_chosen(result, within, strands, pieces) }
   }
 
   var parts = List<Part>()
@@ -392,7 +392,9 @@ fn gather(
       == range_list(within.start, month).count(done => piece_has(piece, done, strands, pieces))
 
     invariant every keep: Keep {
-      if keep.has_ranked(ranked, within, strands) { keep.picks(parts, within, strands, pieces) }
+      if keep.has_ranked(ranked, within, strands) {
+        keep.has_chosen(parts, within, strands, pieces)
+      }
     }
 
     proof supplier_is_best(piece, leading, month, within, strands, pieces)

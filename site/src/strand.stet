@@ -1,5 +1,6 @@
-// A strand is a fragment together with its revisions. They share a base, so they're scaled as one,
-// and the only question is whose figure stands for each period.
+// A fragment and its revisions are the editions of one family. They share a base, so they're scaled
+// as one, and the only question is whose figure stands for each period. A strand is a family with
+// that settled, by the analyst's vintage. Both have the id of the original fragment.
 import ./figures { Figures, Level }
 import ./period { Interval, Month, Period, is_same_period }
 
@@ -14,6 +15,8 @@ pub data Edition { source: Int, issued: Int, figures: Figures }
 pub fn are_of_one_interval(editions: [Edition]) -> Bool {
   editions.size > 0 and editions.all(it => it.figures.interval() == editions[0].figures.interval())
 }
+
+pub data Family { id: Int, editions: List<Edition> } where are_of_one_interval(editions)
 
 pub data Reading { source: Int, level: Level }
 

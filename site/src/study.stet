@@ -23,8 +23,7 @@ pub data Details {
 
 pub data Fragment { key id: Int, color: Int, details: Details, is_used: Bool = true }
 
-// The id of the fragment's strand, which is that of its original.
-pub fn Fragment.family(self) -> Int { @details.revises else @id }
+pub fn Fragment.family_id(self) -> Int { @details.revises else @id }
 
 pub fn Fragment.figures(self) -> Figures? { read_paste(@details.text).figures }
 
@@ -185,7 +184,7 @@ pub fn Study.pick_periods(edit self, picks: [Pick]) {
 
   @picks = picks.list() + @picks
   ticked = @ticked()
-  overlaps = ticked.picks.map(pick => ticked.families_of(pick))
+  overlaps = ticked.picks.map(pick => ticked.family_ids_of(pick))
   replaced = Set.of(overlaps[..picks.size])
   var kept = picks.list()
   for at in picks.size..@picks.size {
@@ -195,9 +194,9 @@ pub fn Study.pick_periods(edit self, picks: [Pick]) {
   @picks = kept
 }
 
-fn Study.families_of(self, pick: Pick) -> (Int, Int) {
-  one = @fragment(pick.one)?.family() else pick.one
-  other = @fragment(pick.other)?.family() else pick.other
+fn Study.family_ids_of(self, pick: Pick) -> (Int, Int) {
+  one = @fragment(pick.one)?.family_id() else pick.one
+  other = @fragment(pick.other)?.family_id() else pick.other
   (min(one, other), max(one, other))
 }
 

@@ -126,7 +126,7 @@ fn Departure.successor(self, end: Int, period: Period, far_end: Int) -> Int {
   if end != @id { return end }
 
   // An original's link goes to one of its revisions, and a revision's to another edition.
-  if best_for(period, @heirs) is some(heir) { return heir.family() }
+  if best_for(period, @heirs) is some(heir) { return heir.family_id() }
   if best_for(period, @stand_ins(far_end)) is some(stand_in) { return stand_in.id }
 
   // With neither, it goes on naming the fragment that has gone.
@@ -138,10 +138,10 @@ fn Departure.successor(self, end: Int, period: Period, far_end: Int) -> Int {
 fn Departure.stand_ins(self, far_end: Int) -> List<Fragment> {
   revision = @fragments.first_where(it => it.id == @id) else return []
   own = revision.figures() else return []
-  far_family = @fragments.first_where(it => it.id == far_end)?.family()
+  far_family_id = @fragments.first_where(it => it.id == far_end)?.family_id()
   @fragments
-    .filter(it => it.is_used and it.family() == revision.details.revises)
-    .filter(it => it.id != @id and it.id != far_end and it.id != far_family)
+    .filter(it => it.is_used and it.family_id() == revision.details.revises)
+    .filter(it => it.id != @id and it.id != far_end and it.id != far_family_id)
     .filter(it => it.figures() is some(theirs) and own.could_revise(theirs))
     .sorted_by(it => it.edition_order())
 }

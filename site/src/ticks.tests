@@ -4,7 +4,7 @@ import random { Rng }
 import ./link { Link, Jump }
 import ./comparison
 import ./helpers { at, inputs_for }
-import ./leeway
+import ./leeway { overlap_by_overlap }
 import ./pick { Pick }
 import ./report
 import ./series { Choices, build }
@@ -82,10 +82,10 @@ fn results_of(study: Study) -> List<Text> {
   series = build(inputs, Choices {})
   measured = trend.headline(series, none)
   rows = measured.map(it => comparison.alternatives(inputs, Choices {}, series, it)) else []
-  worth = if measured is some(it) { leeway.overlap_by_overlap(series, it) } else { none }
+  leeway = if measured is some(it) { overlap_by_overlap(series, it) } else { none }
   [
     report.series_csv(series, study),
-    report.as_text("", report.method_note(series, study, measured, rows, worth)),
+    report.as_text("", report.method_note(series, study, measured, rows, leeway)),
   ] + rows.map(row => row.trend.growth.to_fixed(9))
 }
 

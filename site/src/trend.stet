@@ -2,7 +2,7 @@
 // only ever measured inside one.
 import big { Nat }
 import json { Json }
-import ./adjust { worth }
+import ./adjust { exact_value }
 import ./period { Month, Period }
 import ./point { Point }
 import ./ratio { Ratio }
@@ -56,7 +56,8 @@ pub spec fn Trend.is_true_of(self, series: Series) -> Bool {
       a.period == @from
         and b.period == @to
         and can_be_compared(a, b, series.is_real)
-        and @growth.exact().equals(worth(b, series.is_real).over(worth(a, series.is_real)))
+        and @growth.exact()
+          .equals(exact_value(b, series.is_real).over(exact_value(a, series.is_real)))
     }
   }
 }
@@ -95,7 +96,8 @@ pub fn on_year_earlier(series: Series, position: Size, is_real: Bool) -> Trend? 
     found.to == now.period and any before in series.points {
       before.period == found.from
         and before.period.start + 12 == now.period.start
-        and found.growth.exact().equals(worth(now, is_real).over(worth(before, is_real)))
+        and found.growth.exact()
+          .equals(exact_value(now, is_real).over(exact_value(before, is_real)))
     }
   }
 

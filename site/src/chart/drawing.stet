@@ -10,7 +10,7 @@ pub data Drawing {
   // Each fragment in full, at its own interval.
   fragments: List<Line>,
   // The output, cut wherever its source changes.
-  stretches: List<Line>,
+  segments: List<Line>,
   // The output before inflation, if it's being adjusted.
   nominal: Text,
   incomplete: List<Spot>,
@@ -35,13 +35,13 @@ pub fn draw(series: Series, as_published: Bool) -> Drawing? {
     timeline,
     scale,
     fragments: [],
-    stretches: [],
+    segments: [],
     nominal: "",
     incomplete: [],
   }
 
   drawing.fragments = traces.map(it => it.line(timeline, scale))
-  drawing.stretches = drawing.stretches_of(series)
+  drawing.segments = drawing.segments_of(series)
   drawing.incomplete = series.points
     .filter(point => not point.is_complete())
     .filter_map(point => drawing.spot_of(series, point))
@@ -69,8 +69,8 @@ fn is_continuous(before: Point, after: Point) -> Bool {
   before.piece == after.piece and before.period.end() == after.period.start
 }
 
-fn Drawing.stretches_of(self, series: Series) -> List<Line> {
-  var stretches = List<(Int, List<Spot?>)>()
+fn Drawing.segments_of(self, series: Series) -> List<Line> {
+  var segments = List<(Int, List<Spot?>)>()
   for position, point in series.points {
     source = point.parts[0].reading.source
     lead_in = if series.points.get(position - 1) is some(before) and is_continuous(before, point) {
@@ -79,11 +79,11 @@ fn Drawing.stretches_of(self, series: Series) -> List<Line> {
       none
     }
 
-    if stretches.last()?.0 != source or lead_in is none { stretches.push((source, [lead_in])) }
-    stretches[stretches.size - 1].1.push(@spot_of(series, point))
+    if segments.last()?.0 != source or lead_in is none { segments.push((source, [lead_in])) }
+    segments[segments.size - 1].1.push(@spot_of(series, point))
   }
 
-  stretches
+  segments
     .map(((source, spots)) => Line { source, path: path_through(spots) })
     .filter(line => not line.path.is_empty())
 }

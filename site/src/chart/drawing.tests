@@ -9,7 +9,7 @@ fn drawn(inputs: Inputs, as_published: Bool = false) -> Drawing {
 
 test "the output changes color at a seam, and fragments are drawn where they're scaled to" {
   drawing = drawn(inputs_of(["2010 200, 2011 400", "2011 100, 2012 200, 2013 100"]))
-  expect drawing.stretches == [
+  expect drawing.segments == [
     Line { source: 1, path: "M12.50 93.86h0" },
     Line { source: 2, path: "M12.50 93.86h0L37.50 50.00L62.50 6.14L87.50 50.00" },
   ]
@@ -25,12 +25,12 @@ test "as published, each fragment is on its own base" {
 
 test "no line crosses a break or a hole" {
   drawing = drawn(inputs_of(["2010 7", "2011 1, 2013 4"]))
-  expect drawing.stretches.map(line => line.path)
+  expect drawing.segments.map(line => line.path)
     == ["M12.50 93.86h0", "M37.50 93.86h0", "M87.50 6.14h0"]
 }
 
 test "after inflation, the output is the real line, with the nominal one beside it" {
   drawing = drawn(Inputs { ..inputs_of(["2010 1, 2011 4"]), prices: figures_of("2010 1, 2011 2") })
-  expect drawing.stretches.map(line => line.path) == ["M25.00 93.86h0L75.00 50.00"]
+  expect drawing.segments.map(line => line.path) == ["M25.00 93.86h0L75.00 50.00"]
   expect drawing.nominal == "M25.00 93.86h0L75.00 6.14"
 }

@@ -49,9 +49,9 @@ spec fn is_rebased(point: Point, before: Point, piece: Size, base: Base) -> Bool
   point.piece == before.piece
     and point.period == before.period
     and (point.piece != piece
-      or (worth(point, false) == worth(before, false).times(base.nominal.exact())
+      or (exact_value(point, false) == exact_value(before, false).times(base.nominal.exact())
         and if base.real is some(scale) and before.real is not none {
-          worth(point, true) == worth(before, true).times(scale.exact())
+          exact_value(point, true) == exact_value(before, true).times(scale.exact())
         } else {
           point.real is none
         }))
@@ -79,8 +79,8 @@ spec fn is_scaled_inside(
   points.size == before.size and factor.is_positive() and every at, point in points {
     is_inside(point, piece, period) == is_inside(before[at], piece, period)
       and (not is_inside(point, piece, period)
-        or (worth(before[at], is_real).is_positive()
-          and worth(point, is_real) == worth(before[at], is_real).times(factor)))
+        or (exact_value(before[at], is_real).is_positive()
+          and exact_value(point, is_real) == exact_value(before[at], is_real).times(factor)))
   }
 }
 
@@ -168,8 +168,8 @@ pub proof fn base_cancels(
 ) {
   require is_adjusted(a, a_before, prices, base) and is_adjusted(b, b_before, prices, base)
   require not is_real or (a.real is not none and b.real is not none)
-  claim worth(b, is_real)
-    .over(worth(a, is_real))
+  claim exact_value(b, is_real)
+    .over(exact_value(a, is_real))
     .equals(before_base(b_before, prices, is_real).over(before_base(a_before, prices, is_real)))
 
   factor = if is_real and base.real is some(scale) { scale.exact() } else { base.nominal.exact() }

@@ -18,16 +18,24 @@ proof fn any_base_gives_one_trend(
     (a, b) = (one.points[i], one.points[j])
     (c, d) = (other.points[i], other.points[j])
     prove trend.can_be_compared(a, b, is_real)
-      and found.growth.exact().equals(worth(b, is_real).over(worth(a, is_real)))
+      and found.growth.exact().equals(exact_value(b, is_real).over(exact_value(a, is_real)))
     prove trend.can_be_compared(c, d, is_real)
     adjust.base_cancels(a, b, spliced[i], spliced[j], prices, one.bases[a.piece], is_real)
     adjust.base_cancels(c, d, spliced[i], spliced[j], prices, other.bases[c.piece], is_real)
     unbased = adjust.before_base(spliced[j], prices, is_real)
       .over(adjust.before_base(spliced[i], prices, is_real))
-    fraction.equals_chains(found.growth.exact(), worth(b, is_real).over(worth(a, is_real)), unbased)
+    fraction.equals_chains(
+      found.growth.exact(),
+      exact_value(b, is_real).over(exact_value(a, is_real)),
+      unbased,
+    )
 
     // So the trend is the movement before any base, which is the other series' movement too.
-    fraction.equals_chains(found.growth.exact(), unbased, worth(d, is_real).over(worth(c, is_real)))
+    fraction.equals_chains(
+      found.growth.exact(),
+      unbased,
+      exact_value(d, is_real).over(exact_value(c, is_real)),
+    )
   }
 }
 

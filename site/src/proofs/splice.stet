@@ -256,7 +256,7 @@ proof fn figures_stay_whole(point: Point, strands: [Strand], pieces: [Size], kee
   require point.is_sourced(strands, pieces) and point.is_marked_truly()
   require point.mixes_no_intervals(strands)
   require point.loses_no_month(strands, pieces)
-    and keep.picks(point.parts, point.period, strands, pieces)
+    and keep.has_chosen(point.parts, point.period, strands, pieces)
   claim point.splits_no_figure(strands)
 
   prove every part in point.parts {

@@ -75,7 +75,7 @@ view Lines(drawing: Drawing) {
       <path class="fragment-line color-{workspace.color_of(line.source)}" d={line.path}/>
     }
     <path class="nominal-line" d={drawing.nominal}/>
-    for index, line in drawing.stretches key index {
+    for index, line in drawing.segments key index {
       <path class="series-line color-{workspace.color_of(line.source)}" d={line.path}/>
     }
   </svg>
