@@ -1,11 +1,14 @@
 // The figures that the page tests expect of the example were worked out apart from this program.
 import test_tabs { BrowserTab, css, open_tab, role, wait }
+import ./views/helpers {
+  add_fragment, choose_from_new_menu, fragment_names, headline_of, open_file, saved_file,
+}
 
 with test_tabs
 
 test "a first visit shows the example's trend" {
   tab = open_tab("/")
-  expect tab.texts(css(".headline h2")) == ["Prices rose 120.8% from 2005 Q1 to 2024 Q4"]
+  expect headline_of(tab) == "Prices rose 120.8% from 2005 Q1 to 2024 Q4"
   expect tab.is_visible(
     "That’s +4.09% a year. Other joining choices give totals from +116.6% to +121.4%."
   )
@@ -20,25 +23,13 @@ test "a saved study that can't be read isn't passed off as the example" {
 
 fn change_shown(tab: BrowserTab) -> Text { tab.texts(css(".headline strong")).join("") }
 
-fn choose_from_menu(tab: BrowserTab, item: Str) {
-  tab.click("New")
-  tab.click(item)
-}
-
-fn paste_fragment(tab: BrowserTab, name: Str, text: Str) {
-  tab.click("Paste a fragment")
-  tab.type("Name", name)
-  tab.type("Figures", text)
-  tab.click("Add fragment")
-}
-
 test "an analyst starts her own study, and downloads its series" {
   tab = open_tab("/")
   tab.click("Start your own")
   expect tab.is_visible("Paste the first fragment") and tab.is_disabled("Download CSV")
-  paste_fragment(tab, "New", "2019-02 100")
+  add_fragment(tab, "New", "2019-02 100")
   expect tab.is_visible("There’s no trend to measure yet")
-  paste_fragment(tab, "Old", "2019-01 160\n2019-02 200")
+  add_fragment(tab, "Old", "2019-01 160\n2019-02 200")
   tab.click("Monthly")
   expect change_shown(tab) == "rose 25.0%"
   tab.type("Title of the study", "Cement")
@@ -77,15 +68,13 @@ test "a change in another tab shows here, and can't be undone from here" {
 test "work is only replaced after a question, and comes back from its file" {
   tab = open_tab("/")
   tab.click("First published")
-  tab.click("Save")
-  choose_from_menu(tab, "An empty study")
+  file = saved_file(tab)
+  choose_from_new_menu(tab, "An empty study")
   tab.click("Cancel")
   expect change_shown(tab) == "rose 116.9%"
-  choose_from_menu(tab, "An empty study")
+  choose_from_new_menu(tab, "An empty study")
   tab.click("Replace")
-  tab.add_file("study.json", "application/json", tab.downloads()[0].body)
-  tab.type(css(".top-bar input[type=file]"), "study.json")
-  wait(1s)
+  open_file(tab, file)
   expect change_shown(tab) == "rose 116.9%"
 }
 
@@ -101,10 +90,8 @@ const old_file: Str = `
 
 test "an old file's link and chosen period apply, and are saved under the same names" {
   tab = open_tab("/")
-  tab.add_file("old.json", "application/json", old_file.bytes)
-  tab.type(css(".top-bar input[type=file]"), "old.json")
-  wait(1s)
-  expect tab.texts(css(".headline h2")) == ["Prices rose 58.4% from 2008 to 2013"]
+  open_file(tab, old_file.bytes)
+  expect headline_of(tab) == "Prices rose 58.4% from 2008 to 2013"
   expect tab.has_text(
     css("#seam-1"),
     "“A” is multiplied by 0.5000 to match in 2010, which you chose.",
@@ -123,9 +110,7 @@ test "an old file's link and chosen period apply, and are saved under the same n
 
 test "a file that isn't a study changes nothing" {
   tab = open_tab("/")
-  tab.add_file("other.json", "application/json", "\{}".bytes)
-  tab.type(css(".top-bar input[type=file]"), "other.json")
-  wait(1s)
+  open_file(tab, "\{}".bytes)
   expect tab.screen().contains("That isn’t a saved study.") and change_shown(tab) == "rose 120.8%"
 }
 
@@ -147,12 +132,12 @@ test "saving an edit doesn't overwrite a fragment of the study that another tab 
   (tab, other) = (open_tab("/"), open_tab("/"))
   tab.click("Edit Inquiry annex")
   other.click("Start your own")
-  paste_fragment(other, "Mine", "2010 1\n2011 2")
+  add_fragment(other, "Mine", "2010 1\n2011 2")
   wait(1s)
   expect tab.has_text(css("dialog .warning"), "yours will be saved as a new one")
   tab.click("Save changes")
   wait(1s)
-  expect other.texts(css(".fragments strong")) == ["Inquiry annex", "Mine"]
+  expect fragment_names(other) == ["Inquiry annex", "Mine"]
 }
 
 type Meanwhile = renames_it | removes_it | edits_another | unticks_it | replaces_the_study
@@ -175,13 +160,13 @@ test "whatever another tab does while a fragment is being edited, both tabs' wor
     :unticks_it => other.click("Use Inquiry annex")
     :replaces_the_study => {
       other.click("Start your own")
-      paste_fragment(other, "Theirs", "2010 1")
+      add_fragment(other, "Theirs", "2010 1")
     }
   }
 
   wait(1s)
-  theirs = other.texts(css(".fragments strong")).filter(name => name != "Inquiry annex")
+  theirs = fragment_names(other).filter(name => name != "Inquiry annex")
   tab.click("Save changes")
   wait(1s)
-  expect other.texts(css(".fragments strong")).sorted() == (theirs + ["Ours"]).sorted()
+  expect fragment_names(other).sorted() == (theirs + ["Ours"]).sorted()
 }

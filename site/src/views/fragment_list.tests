@@ -1,11 +1,7 @@
 import test_tabs { BrowserTab, css, open_tab, wait }
-import ./helpers { downloaded, open_saved, study_of }
+import ./helpers { downloaded, fragment_names, headline_of, open_saved, study_of }
 
 with test_tabs
-
-fn headline(tab: BrowserTab) -> Text { tab.texts(css(".headline h2")).join("") }
-
-fn names(tab: BrowserTab) -> List<Text> { tab.texts(css(".fragments strong")) }
 
 fn start_pasting(name: Str, text: Str) -> BrowserTab {
   tab = open_tab("/")
@@ -23,8 +19,8 @@ test "a pasted fragment is previewed, and then carries the series on" {
     "Skipped as text: line 1.",
   ]
   tab.click("Add fragment")
-  expect headline(tab) == "Prices rose 341.6% from 2005 Q1 to 2025 Q2"
-  expect names(tab).last() == "Flash estimate"
+  expect headline_of(tab) == "Prices rose 341.6% from 2005 Q1 to 2025 Q2"
+  expect fragment_names(tab).last() == "Flash estimate"
 }
 
 test "bad figures are refused by their line, and the refusal goes once they're mended" {
@@ -37,7 +33,7 @@ test "bad figures are refused by their line, and the refusal goes once they're m
   tab.type("Figures", "Prices")
   expect tab.has_text(css(".preview"), "No line has both a period and a figure")
   tab.type("Figures", "2024 Q4 50")
-  expect tab.count(css("dialog [role=alert]")) == 0 and names(tab).size == 6
+  expect tab.count(css("dialog [role=alert]")) == 0 and fragment_names(tab).size == 6
 }
 
 test "a revision replaces figures without being rescaled, and a large one gets a warning" {
@@ -45,7 +41,7 @@ test "a revision replaces figures without being rescaled, and a large one gets a
   tab.type("Revision of", "Producer prices 2021")
   expect tab.has_text(css(".alert.warning"), "by up to 100.0%")
   tab.click("Add fragment")
-  expect headline(tab) == "Prices rose 341.6% from 2005 Q1 to 2024 Q4"
+  expect headline_of(tab) == "Prices rose 341.6% from 2005 Q1 to 2024 Q4"
 }
 
 test "Escape asks before it discards a half-filled form" {
@@ -56,7 +52,7 @@ test "Escape asks before it discards a half-filled form" {
   tab.press_in("Name", "escape")
   tab.click("Discard")
   tab.click("Paste a fragment")
-  expect tab.value("Name") == "" and names(tab).size == 6
+  expect tab.value("Name") == "" and fragment_names(tab).size == 6
 }
 
 test "the keys can leave the box of figures" {
@@ -83,16 +79,16 @@ test "editing a fragment changes it in place" {
   expect tab.value("Published") == "Mar 2012" and tab.is_visible("The base looks like 2005 = 100.")
   tab.type("Name", "Gazette")
   tab.click("Save changes")
-  expect names(tab)[..2] == ["Inquiry annex", "Gazette"] and names(tab).size == 6
+  expect fragment_names(tab)[..2] == ["Inquiry annex", "Gazette"] and fragment_names(tab).size == 6
 }
 
 test "leaving out the fragment that connects two others splits the series" {
   tab = open_tab("/")
   tab.click("Use Builders’ survey")
-  expect headline(tab).ends_with("from 2005 Q1 to 2017 Q4")
+  expect headline_of(tab).ends_with("from 2005 Q1 to 2017 Q4")
   tab.click("Use Builders’ survey")
   tab.click("Remove Late-returns revision")
-  expect headline(tab) == "Prices rose 116.9% from 2005 Q1 to 2024 Q4"
+  expect headline_of(tab) == "Prices rose 116.9% from 2005 Q1 to 2024 Q4"
 }
 
 test "the preview names the columns of a table that are left out" {
@@ -132,12 +128,12 @@ test "a column of fourth quarters is matched on a fourth quarter" {
     "Year Q4, 2018 100, 2019 110",
     "2019Q1 95, 2019Q2 100, 2019Q3 105, 2019Q4 110, 2020Q1 110, 2020Q2 110, 2020Q3 110, 2020Q4 110",
   ]))
-  expect headline(tab) == "Prices rose 10.0% from 2018 Q4 to 2020 Q4"
+  expect headline_of(tab) == "Prices rose 10.0% from 2018 Q4 to 2020 Q4"
 }
 
 test "months with empty cells between them make incomplete quarters" {
   tab = open_saved(study_of(["2018-01-01,100\n2018-02-01,\n2018-03-01,\n2018-04-01,103"]))
-  expect headline(tab) == "There’s no trend to measure yet"
+  expect headline_of(tab) == "There’s no trend to measure yet"
   expect downloaded(tab, ["period", "coverage"])
     == ["2018-Q1|incomplete: lacks Feb and Mar", "2018-Q2|incomplete: lacks May and Jun"]
 }

@@ -1,14 +1,12 @@
 import test_tabs { BrowserTab, css }
 import ./helpers {
-  add_fragment, choose_periods, downloaded, edit_fragment, headline_of, open_empty_study,
-  open_strike_study, yearly_a, yearly_b,
+  add_fragment, choose_periods, downloaded, edit_fragment, headline_of, listed_as_unused,
+  make_revision, open_empty_study, open_strike_study, yearly_a, yearly_b,
 }
 
 with test_tabs
 
 fn idle(tab: BrowserTab) -> List<Text> { tab.texts(css(".idle-pick > div")) }
-
-fn unused(tab: BrowserTab) -> Text { tab.texts(css(".unused-overlaps li > span")).join(" ") }
 
 test "choosing at an unused overlap puts it to use, until newer choices join its fragments" {
   set_time_limit(120s)
@@ -17,20 +15,20 @@ test "choosing at an unused overlap puts it to use, until newer choices join its
   add_fragment(tab, "B", "2010Q4 100, 2011Q1 110")
   add_fragment(tab, "C", "2010Q1 100, 2010Q2 100, 2010Q3 100, 2010Q4 100, 2011Q1 100, 2011Q2 100")
   expect headline_of(tab).starts_with("Prices rose 5.0%")
-    and unused(tab).starts_with("“A” with “C”")
+    and listed_as_unused(tab)[0].starts_with("“A” with “C”")
 
   // They meet at the one seam, so its card offers their periods too.
   expect tab.has_text(css("#seam-1"), "Choose periods")
   choose_periods(tab, ".unused-overlaps", ["2010 Q1", "2010 Q2", "2010 Q3", "2010 Q4"])
   expect headline_of(tab).starts_with("Prices ended level")
-  expect unused(tab)
-    == "“B” with “C”: 2 quarters from 2010 Q4 to 2011 Q1, with a widest gap of 10.0%."
+  expect listed_as_unused(tab)
+    == ["“B” with “C”: 2 quarters from 2010 Q4 to 2011 Q1, with a widest gap of 10.0%."]
   choose_periods(tab, ".unused-overlaps", ["2011 Q1"])
   expect headline_of(tab).starts_with("Prices ended level")
-  expect unused(tab).starts_with("“A” with “B”") and idle(tab).is_empty()
+  expect listed_as_unused(tab)[0].starts_with("“A” with “B”") and idle(tab).is_empty()
   choose_periods(tab, ".unused-overlaps", ["2010 Q4"])
   expect headline_of(tab).starts_with("Prices rose 10.0%")
-  expect unused(tab).starts_with("“A” with “C”")
+  expect listed_as_unused(tab)[0].starts_with("“A” with “C”")
   expect idle(tab) == [
     "Your choice of 2010 Q1 to 2010 Q4 at “A” with “C” does nothing, since your more recent choices already join them.",
   ]
@@ -56,12 +54,6 @@ test "a choice uses the periods that are still shared, and applies again when th
   edit_fragment(tab, "B", yearly_b)
   expect headline_of(tab).starts_with("Prices rose 125.0%")
   expect idle(tab).is_empty() and tab.count(css(".seam .warning")) == 0
-}
-
-fn make_revision(tab: BrowserTab, name: Str, original: Str) {
-  tab.click("Edit {name}")
-  tab.type("Revision of", original)
-  tab.click("Save changes")
 }
 
 test "a choice waits while a fragment is unticked or the two are one, and goes if one is removed" {

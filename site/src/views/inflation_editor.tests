@@ -1,4 +1,5 @@
 import test_tabs { css, open_tab, role, wait }
+import ./helpers { headline_of }
 
 with test_tabs
 
@@ -7,8 +8,7 @@ test "a short inflation index adjusts what it covers, and the rest is said to ha
   tab.click("Edit the inflation index")
   tab.type("Figures", "2005 Q1 50\n2024 Q4 200")
   tab.click("Adjust by this index")
-  expect tab.texts(css(".headline h2"))
-    == ["After inflation, prices fell 44.8% from 2005 Q1 to 2024 Q4"]
+  expect headline_of(tab) == "After inflation, prices fell 44.8% from 2005 Q1 to 2024 Q4"
   expect tab.has_text(css(".steps"), "91 quarters are not covered")
   tab.click(role(:tab, "The series"))
   tab.type("Search periods, sources and notes", "2010 Q1 producer")

@@ -1,6 +1,7 @@
-import test_tabs { BrowserTab, css, open_tab, role, wait }
+import test_tabs { BrowserTab, css, open_tab, role }
 import ./helpers {
-  add_fragment, choose_periods, copied_note, headline_of, open_empty_study, open_strike_study,
+  add_fragment, choose_periods, copied_note, headline_of, open_empty_study, open_file,
+  open_strike_study, saved_file,
 }
 
 with test_tabs
@@ -103,10 +104,8 @@ test "a yearly series offers the quarters that are shared, and its totals are af
   row = "“A” with “B” | −9.1% (2010 Q4) | +20.0% (2010 Q2)"
   expect headline_of(tab) == headline and rows(tab)[0] == row
 
-  tab.click("Save")
+  file = saved_file(tab)
   other = open_tab("/", browser: "another")
-  other.add_file("study.json", "application/json", tab.downloads()[0].body)
-  other.type(css(".top-bar input[type=file]"), "study.json")
-  wait(1s)
+  open_file(other, file)
   expect headline_of(other) == headline and rows(other)[0] == row
 }

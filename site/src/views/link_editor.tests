@@ -1,9 +1,10 @@
 import test_tabs { BrowserTab, css, open_tab, role, wait }
-import ./helpers { add_fragment, downloaded, open_empty_study, open_saved, study_of }
+import ./helpers {
+  add_fragment, begin_same_base_link, downloaded, headline_of, link_across, link_by_same_base,
+  make_revision, open_empty_study, open_saved, study_of,
+}
 
 with test_tabs
-
-fn headline(tab: BrowserTab) -> Text { tab.texts(css(".headline h2")).join("") }
 
 // The annex goes from 99.5 to 104.3, and the rest of the series rises 120.788%.
 fn linked_by_change() -> BrowserTab {
@@ -17,7 +18,7 @@ fn linked_by_change() -> BrowserTab {
 
 test "a supplied change joins the two pieces, and is cited" {
   tab = linked_by_change()
-  expect headline(tab) == "Prices rose 141.9% from 2001 Q1 to 2024 Q4"
+  expect headline_of(tab) == "Prices rose 141.9% from 2001 Q1 to 2024 Q4"
   expect tab.texts(css("#seam-1 .explanation")) == [
     "“Inquiry annex” is multiplied by 0.8964, on the supplied assumption that prices rose 4.5% from 2003 Q4 to 2005 Q1. Source: Invoices",
   ]
@@ -29,14 +30,14 @@ test "a link can be changed to a shared base or a factor, and removed" {
   tab.click("Change the link")
   tab.click("They have the same base")
   tab.click("Link them")
-  expect headline(tab) == "Prices rose 116.8% from 2001 Q1 to 2024 Q4"
+  expect headline_of(tab) == "Prices rose 116.8% from 2001 Q1 to 2024 Q4"
   tab.click("Edit the link from “Inquiry annex” to “Ministry bulletin”")
   tab.click("A published linking factor")
   tab.type("Multiply the earlier figures by", "0.5")
   tab.click("Link them")
-  expect headline(tab) == "Prices rose 333.6% from 2001 Q1 to 2024 Q4"
+  expect headline_of(tab) == "Prices rose 333.6% from 2001 Q1 to 2024 Q4"
   tab.click("Remove the link from “Inquiry annex” to “Ministry bulletin”")
-  expect headline(tab) == "Prices rose 120.8% from 2005 Q1 to 2024 Q4"
+  expect headline_of(tab) == "Prices rose 120.8% from 2005 Q1 to 2024 Q4"
 }
 
 test "a link's form opens with all that was entered before" {
@@ -65,29 +66,16 @@ test "nothing is linked without a possible number" {
 test "a real overlap takes over from a supplied link, which says so" {
   tab = linked_by_change()
   expect tab.count(css(".your-link .warning")) == 0
-  tab.click("Paste a fragment")
-  tab.type("Name", "Missing years")
-  tab.type("Figures", "2003 Q4 50\n2005 Q1 100")
-  tab.click("Add fragment")
-  expect headline(tab) == "Prices rose 362.9% from 2001 Q1 to 2024 Q4"
+  add_fragment(tab, "Missing years", "2003 Q4 50\n2005 Q1 100")
+  expect headline_of(tab) == "Prices rose 362.9% from 2001 Q1 to 2024 Q4"
   expect tab.count(css(".your-link .warning")) == 1
-}
-
-fn link_across(tab: BrowserTab, year: Str, percent: Str) {
-  tab.click("Link across the break at {year}")
-  tab.type("Change in percent", percent)
-  tab.click("Link them")
 }
 
 // A is linked to B and B to C. Her link from A to C, made while B was unticked, is a spare.
 fn with_a_spare_link() -> BrowserTab {
-  tab = open_tab("/")
-  tab.click("Start your own")
+  tab = open_empty_study()
   for (name, text) in [("A", "2001 100"), ("B", "2003 100"), ("C", "2005 100")] {
-    tab.click("Paste a fragment")
-    tab.type("Name", name)
-    tab.type("Figures", text)
-    tab.click("Add fragment")
+    add_fragment(tab, name, text)
   }
 
   link_across(tab, "2003", "10")
@@ -95,7 +83,7 @@ fn with_a_spare_link() -> BrowserTab {
   tab.click("Use B")
   link_across(tab, "2005", "50")
   tab.click("Use B")
-  expect headline(tab) == "Prices rose 21.0% from 2001 to 2005"
+  expect headline_of(tab) == "Prices rose 21.0% from 2001 to 2005"
   tab
 }
 
@@ -104,7 +92,7 @@ test "citing a link's source leaves the trend alone" {
   tab.click("Edit the link from “A” to “B”")
   tab.type("Where that’s from", "Invoices")
   tab.click("Link them")
-  expect headline(tab) == "Prices rose 21.0% from 2001 to 2005"
+  expect headline_of(tab) == "Prices rose 21.0% from 2001 to 2005"
 }
 
 test "removing a spare link leaves the one in use, though both are now between the same two" {
@@ -114,13 +102,7 @@ test "removing a spare link leaves the one in use, though both are now between t
   tab.type("Revision of", "A")
   tab.click("Save changes")
   tab.click(css(".your-link:last-of-type [data-tip=Remove]"))
-  expect headline(tab) == "Prices rose 10.0% from 2001 to 2005"
-}
-
-fn make_revision(tab: BrowserTab, name: Str, original: Str) {
-  tab.click("Edit {name}")
-  tab.type("Revision of", original)
-  tab.click("Save changes")
+  expect headline_of(tab) == "Prices rose 10.0% from 2001 to 2005"
 }
 
 test "a link stays with a fragment that's made a revision, and is changed back" {
@@ -129,15 +111,13 @@ test "a link stays with a fragment that's made a revision, and is changed back" 
   add_fragment(tab, "A", "2008 100, 2009 110, 2010 120")
   add_fragment(tab, "B", "2010 100, 2011 104, 2012 110")
   add_fragment(tab, "C", "2013 112, 2014 115")
-  tab.click("Supply a link")
-  tab.click("They have the same base")
-  tab.click("Link them")
-  expect headline(tab) == "Prices rose 38.0% from 2008 to 2014"
+  link_by_same_base(tab)
+  expect headline_of(tab) == "Prices rose 38.0% from 2008 to 2014"
   make_revision(tab, "B", "A")
-  expect headline(tab) == "Prices rose 15.0% from 2008 to 2014"
+  expect headline_of(tab) == "Prices rose 15.0% from 2008 to 2014"
   tab.reload()
   make_revision(tab, "B", "Nothing")
-  expect headline(tab) == "Prices rose 38.0% from 2008 to 2014"
+  expect headline_of(tab) == "Prices rose 38.0% from 2008 to 2014"
   expect downloaded(tab, ["period", "change_on_year"]).has("2013|1.818182")
   expect tab.texts(css(".your-link > div"))
     == ["Your link from “B” to “C”: both have the same base."]
@@ -152,18 +132,18 @@ test "a removed revision's link passes to its original, and Undo gives it back" 
   ]))
   link_across(tab, "2013", "-2")
   supplied = "Your link from “B” to “C”: prices fell 2% from 2012 to 2013."
-  expect headline(tab) == "Prices rose 32.8% from 2008 to 2014"
+  expect headline_of(tab) == "Prices rose 32.8% from 2008 to 2014"
   expect tab.texts(css(".your-link > div")) == [supplied]
   make_revision(tab, "B", "A")
-  expect headline(tab) == "Prices rose 10.7% from 2008 to 2014"
+  expect headline_of(tab) == "Prices rose 10.7% from 2008 to 2014"
   tab.click("Remove B")
   expect tab.texts(css(".your-link > div")) == [
     "Your link from “A” to “C”: prices fell 2% from 2012 to 2013. It isn’t in use, since they’re already connected or a figure is gone.",
   ]
   expect tab.has_text(css(".steps"), "The series is in 2 pieces")
-  expect headline(tab) == "Prices rose 20.0% from 2008 to 2010"
+  expect headline_of(tab) == "Prices rose 20.0% from 2008 to 2010"
   tab.click("Undo")
-  expect headline(tab) == "Prices rose 10.7% from 2008 to 2014"
+  expect headline_of(tab) == "Prices rose 10.7% from 2008 to 2014"
   expect tab.texts(css(".your-link > div")) == [supplied]
 }
 
@@ -179,8 +159,7 @@ fn save_link(tab: BrowserTab) {
 test "a link's form saves nothing into the study that another tab has started" {
   set_time_limit(120s)
   (tab, other) = (open_tab("/"), open_tab("/"))
-  tab.click("Supply a link")
-  tab.click("They have the same base")
+  begin_same_base_link(tab)
   other.click("Start your own")
   saves_first = each(false, true)
   if saves_first { save_link(tab) }
@@ -188,7 +167,7 @@ test "a link's form saves nothing into the study that another tab has started" {
   add_fragment(other, "New", "2012 100, 2013 101")
   if not saves_first { save_link(tab) }
 
-  expect headline(other) == "Prices rose 1.0% from 2012 to 2013"
+  expect headline_of(other) == "Prices rose 1.0% from 2012 to 2013"
   expect other.has_text(css(".steps"), "in 2 pieces") and other.count(css(".your-link")) == 0
   expect tab.texts(css("dialog [role=alert]")) == [replaced]
   expect tab.texts(css("dialog h2")) == ["Link “Inquiry annex” to “Ministry bulletin”"]

@@ -2,7 +2,10 @@
 // that it was opened for.
 import json
 import test_tabs { BrowserTab, css, open_tab, wait }
-import ./helpers { add_fragment, edit_fragment, open_saved, study_of, yearly_a, yearly_b }
+import ./helpers {
+  add_fragment, begin_same_base_link, choose_from_new_menu, edit_fragment, open_file, open_saved,
+  saved_file, study_of, yearly_a, yearly_b,
+}
 
 with test_tabs
 
@@ -19,17 +22,13 @@ table Meanwhile       | refusal: Str {
 }
 
 fn start_the_example(tab: BrowserTab) {
-  tab.click("New")
-  tab.click("The example")
+  choose_from_new_menu(tab, "The example")
   tab.click("Replace")
 }
 
 // The copy has the same ids, names and figures.
 fn open_a_copy(tab: BrowserTab) {
-  tab.click("Save")
-  tab.add_file("study.json", "application/json", tab.downloads()[0].body)
-  tab.type(css(".top-bar input[type=file]"), "study.json")
-  wait(1s)
+  open_file(tab, saved_file(tab))
   tab.click("Replace")
 }
 
@@ -56,8 +55,7 @@ test "a link is saved just if both of its fragments are still there, in the same
   other = open_saved(study_of(["2008 100, 2009 150"]))
   add_fragment(other, "B", "2012 100, 2013 101")
   tab = open_tab("/")
-  tab.click("Supply a link")
-  tab.click("They have the same base")
+  begin_same_base_link(tab)
   meanwhile = each(Meanwhile.all)
   act(other, meanwhile)
 

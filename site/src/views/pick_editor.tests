@@ -1,9 +1,8 @@
-import json
 import test_tabs { BrowserTab, css, open_tab, role, wait }
 import ../study { Details, Study }
 import ./helpers {
-  add_fragment, choose_periods, copied_note, downloaded, edit_fragment, open_saved, study_of,
-  yearly_a, headline_of, open_empty_study, open_strike_study, open_two_reports,
+  add_fragment, choose_periods, column, copied_note, downloaded, edit_fragment, headline_of,
+  open_empty_study, open_saved, open_strike_study, open_two_reports, study_of, yearly_a,
 }
 
 with test_tabs
@@ -31,8 +30,7 @@ test "her periods set the factor, and are named with her reason, until she clear
   told = "“A” is multiplied by 0.6000 to match over 2009 and 2011, which you chose. Across their 3 shared years, the two drift apart by up to 80.0%. Reason: Strike in 2010"
   expect tab.texts(css(".explanation")) == [told] and copied_note(tab).contains(told)
   tab.click(role(:tab, "Other choices"))
-  expect tab.texts(css(".alternatives tbody tr > :nth-child(2)"))
-    == ["Whole overlap", "Whole overlap"]
+  expect column(tab, ".alternatives", 2) == ["Whole overlap", "Whole overlap"]
   tab.click(role(:tab, "Seams"))
   tab.click("Clear the choice at “A” with “B”")
   expect headline_of(tab).starts_with("Prices rose 100.0%")
@@ -120,9 +118,7 @@ test "one year out of ten is chosen in a few steps" {
     study.add(Details { name, text: months.join("\n") })
   }
 
-  tab = open_tab("/")
-  tab.store(:local, "study", json.encode(study))
-  tab.reload()
+  tab = open_saved(study)
   tab.click("Choose periods for “A” with “B”")
   tab.type("Run from", "Jan 2015")
   tab.type("Run to", "Dec 2015")

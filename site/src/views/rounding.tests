@@ -1,6 +1,6 @@
 // Totals and changes on a year earlier that are exactly halfway, wherever they're shown.
 import test_tabs { css, role }
-import ./helpers { copied_note, downloaded, headline_of, open_saved, study_of }
+import ./helpers { column, copied_note, downloaded, headline_of, open_saved, study_of }
 
 with test_tabs
 
@@ -20,7 +20,7 @@ test "a half goes away from zero, in the headline, the note and the table" {
   expect copied_note(tab).contains("Prices {moved} from 2018 to 2019")
   expect downloaded(tab, ["change_on_year"]) == ["", written]
   tab.click(role(:tab, "The series"))
-  expect tab.texts(css(".series-table tbody tr > :nth-child(3)")) == ["", shown]
+  expect column(tab, ".series-table", 3) == ["", shown]
 }
 
 test "a half goes away from zero in the other choices, overlap by overlap, and their ranges" {
@@ -36,7 +36,7 @@ test "a half goes away from zero in the other choices, overlap by overlap, and t
 
   expect note.contains("“A” with “B”: from −19.0% (2019) to +1.3% (2018).")
   tab.click(role(:tab, "Other choices"))
-  expect tab.texts(css(".alternatives tbody tr > :nth-child(4)"))
+  expect column(tab, ".alternatives", 4)
     == ["−10.0%", "−10.0%", "+1.3%", "+1.3%", "−19.0%", "−19.0%"]
   expect tab.texts(css(".leeway .total > span"))
     == ["−19.0% (2019)", "+1.3% (2018)", "−19.0%", "+1.3%"]

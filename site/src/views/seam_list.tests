@@ -1,6 +1,7 @@
 import test_tabs { BrowserTab, css, open_tab, role }
 import ./helpers {
-  add_fragment, copied_note, downloaded, headline_of, open_empty_study, open_saved, study_of,
+  add_fragment, copied_note, downloaded, headline_of, listed_as_unused, open_empty_study,
+  open_saved, study_of,
 }
 
 with test_tabs
@@ -78,12 +79,10 @@ fn three_reports(middle_of_a: Int, end_of_b: Int) -> BrowserTab {
   tab
 }
 
-fn unused(tab: BrowserTab) -> List<Text> { tab.texts(css(".unused-overlaps li > span")) }
-
 test "an overlap that set no factor is listed, here and in the method note, and changes no value" {
   tab = three_reports(110, 100)
   line = "“A” with “C”: 4 quarters from 2010 Q1 to 2010 Q4, with a widest gap of 10.0%."
-  expect tab.is_visible(unused_heading) and unused(tab) == [line]
+  expect tab.is_visible(unused_heading) and listed_as_unused(tab) == [line]
   expect copied_note(tab).ends_with("\n{unused_heading}\n- {line}\n")
   expect downloaded(tab, ["index"]) == List.filled(7, Text("100.000000"))
 }
@@ -91,7 +90,7 @@ test "an overlap that set no factor is listed, here and in the method note, and 
 test "the overlaps that weren't used follow her choices and ticks, and with none there's no heading" {
   tab = three_reports(100, 110)
   expect headline_of(tab).starts_with("Prices rose 5.0%") and tab.is_visible(unused_heading)
-  expect unused(tab)
+  expect listed_as_unused(tab)
     == ["“A” with “C”: 4 quarters from 2010 Q1 to 2010 Q4, with a widest gap of 5.0%."]
   tab.type("Match on", "First shared period")
   expect headline_of(tab).starts_with("Prices ended level") and not tab.is_visible(unused_heading)

@@ -1,4 +1,5 @@
 import test_tabs { BrowserTab, css, open_tab, role, wait }
+import ./helpers { column }
 
 with test_tabs
 
@@ -8,10 +9,6 @@ fn searching(words: Str) -> BrowserTab {
   tab.type("Search periods, sources and notes", words)
   wait(1s)
   tab
-}
-
-fn column(tab: BrowserTab, number: Int) -> List<Text> {
-  tab.texts(css(".series-table tbody tr > :nth-child({number})"))
 }
 
 test "the table names each period's source, and marks the incomplete ones" {
@@ -25,8 +22,8 @@ test "the table names each period's source, and marks the incomplete ones" {
 
 test "the table marks the period at each seam" {
   tab = searching("seam")
-  expect column(tab, 1) == ["2005 Q1", "2010 Q1", "2016 Q1", "2017 Q1", "2021 Q1"]
-  expect column(tab, 2) == ["100.00", "136.02", "176.61", "181.10", "171.08"]
+  expect column(tab, ".series-table", 1) == ["2005 Q1", "2010 Q1", "2016 Q1", "2017 Q1", "2021 Q1"]
+  expect column(tab, ".series-table", 2) == ["100.00", "136.02", "176.61", "181.10", "171.08"]
   expect tab.texts(css(".series-table .badge"))[..3]
     == ["Seam 1: Break", "Seam 2: Overlap", "Seam 3: Revision"]
 }
@@ -34,11 +31,12 @@ test "the table marks the period at each seam" {
 test "the table sorts by the index" {
   tab = searching("seam")
   tab.click("Index")
-  expect column(tab, 1) == ["2005 Q1", "2010 Q1", "2021 Q1", "2016 Q1", "2017 Q1"]
+  expect column(tab, ".series-table", 1) == ["2005 Q1", "2010 Q1", "2021 Q1", "2016 Q1", "2017 Q1"]
 }
 
 test "the table shows the index before and after inflation" {
   tab = searching("2024 Q4")
   tab.click("Adjust for inflation")
-  expect column(tab, 2) == ["220.79"] and column(tab, 3) == ["143.07"]
+  expect column(tab, ".series-table", 2) == ["220.79"]
+    and column(tab, ".series-table", 3) == ["143.07"]
 }

@@ -1,9 +1,7 @@
-import test_tabs { BrowserTab, css, open_tab, role }
-import ./helpers { add_fragment, copied_note, open_saved, study_of }
+import test_tabs { css, open_tab, role }
+import ./helpers { add_fragment, copied_note, headline_of, open_saved, study_of }
 
 with test_tabs
-
-fn headline(tab: BrowserTab) -> Text { tab.texts(css(".headline h2")).join("") }
 
 test "each step says what it did to the example" {
   expect open_tab("/").texts(css(".step p")) == [
@@ -18,24 +16,24 @@ test "the series can be yearly, but quarters can't become months" {
   tab = open_tab("/")
   expect tab.is_disabled("Monthly")
   tab.click("Yearly")
-  expect headline(tab) == "Prices rose 114.4% from 2005 to 2024"
+  expect headline_of(tab) == "Prices rose 114.4% from 2005 to 2024"
 }
 
 test "the choices of revision and overlap change the trend, and outlast a reload" {
   tab = open_tab("/")
   tab.click("First published")
-  expect headline(tab) == "Prices rose 116.9% from 2005 Q1 to 2024 Q4"
+  expect headline_of(tab) == "Prices rose 116.9% from 2005 Q1 to 2024 Q4"
   tab.type("Match on", "First shared period")
   tab.reload()
-  expect headline(tab) == "Prices rose 117.3% from 2005 Q1 to 2024 Q4"
+  expect headline_of(tab) == "Prices rose 117.3% from 2005 Q1 to 2024 Q4"
 }
 
 test "inflation is taken out of the trend, and the base year leaves it alone" {
   tab = open_tab("/")
   tab.click("Adjust for inflation")
-  expect headline(tab) == "After inflation, prices rose 43.1% from 2005 Q1 to 2024 Q4"
+  expect headline_of(tab) == "After inflation, prices rose 43.1% from 2005 Q1 to 2024 Q4"
   tab.type("100 is", "Average of 2015")
-  expect headline(tab) == "After inflation, prices rose 43.1% from 2005 Q1 to 2024 Q4"
+  expect headline_of(tab) == "After inflation, prices rose 43.1% from 2005 Q1 to 2024 Q4"
 }
 
 test "only complete years are offered as the base" {
@@ -68,10 +66,10 @@ test "a base year that goes with an unticked revision is kept, and the first per
   tab = open_saved(study_of(["2018 100, 2019 110"]))
   add_fragment(tab, "R", "2019 110, 2020 121", revising: "A")
   tab.type("100 is", "Average of 2020")
-  expect headline(tab) == "Prices rose 21.0% from 2018 to 2020"
+  expect headline_of(tab) == "Prices rose 21.0% from 2018 to 2020"
   expect tab.is_visible("The editions agree wherever they meet.")
   tab.click("Use R")
-  expect headline(tab) == "Prices rose 10.0% from 2018 to 2019"
+  expect headline_of(tab) == "Prices rose 10.0% from 2018 to 2019"
   expect tab.value(role(:field, "100 is")) == "2020"
   expect tab.texts(css(".step option")).last() == "2020 (not complete)"
   expect tab.has_text(css(".chart-key"), "2018 = 100")

@@ -1,8 +1,8 @@
 // What the page shows when an original is unticked, and its revisions aren't.
 import json
-import test_tabs { BrowserTab, css, wait }
+import test_tabs { BrowserTab, css }
 import ../study { Details, Study }
-import ./helpers { add_fragment, downloaded, headline_of, open_empty_study }
+import ./helpers { add_fragment, downloaded, headline_of, link_across, open_empty_study, open_file }
 
 with test_tabs
 
@@ -14,12 +14,6 @@ fn revised(first: Str = "2009 100", second: Str = "2015 50") -> BrowserTab {
   add_fragment(tab, "R2", second, revising: "O")
   tab.click("Use O")
   tab
-}
-
-fn link_across(tab: BrowserTab, year: Str, percent: Str) {
-  tab.click("Link across the break at {year}")
-  tab.type("Change in percent", percent)
-  tab.click("Link them")
 }
 
 fn values(tab: BrowserTab) -> List<Text> {
@@ -82,9 +76,7 @@ test "an opened file's revision that doesn't fit its original is used while that
   study.add(Details { name: "O", text: "2001 100" })
   study.add(Details { name: "R", text: "2010 100\n2011 150", revises: 1 })
   tab = open_empty_study()
-  tab.add_file("study.json", "application/json", json.encode(study).bytes)
-  tab.type(css(".top-bar input[type=file]"), "study.json")
-  wait(1s)
+  open_file(tab, json.encode(study).bytes)
   expect tab.count(css(".fragments .danger")) == 1 and tab.texts(css(".lane-name")) == ["O"]
   tab.click("Use O")
   expect headline_of(tab) == "Prices rose 50.0% from 2010 to 2011"

@@ -2,7 +2,8 @@
 import csv
 import test_tabs { BrowserTab, css, open_tab, role, wait }
 import ./helpers {
-  add_fragment, choose_periods, downloaded, headline_of, open_empty_study, open_two_reports,
+  add_fragment, choose_periods, column, downloaded, headline_of, link_by_same_base, months_of,
+  open_empty_study, open_two_reports,
 }
 
 with test_tabs
@@ -17,7 +18,7 @@ fn open_report(figures: Str) -> BrowserTab {
 fn shown(tab: BrowserTab, heading: Str = "On a year earlier") -> List<Text> {
   tab.click(role(:tab, "The series"))
   at = tab.texts(css(".series-table th")).find(heading) else panic("no column is headed {heading}")
-  tab.texts(css(".series-table tbody tr > :nth-child({at + 1})"))
+  column(tab, ".series-table", at + 1)
 }
 
 fn shown_for(tab: BrowserTab, words: Str) -> List<Text> {
@@ -68,10 +69,6 @@ test "the changes follow how fragments are joined, and not the base" {
   tab.click(role(:tab, "Seams"))
   choose_periods(tab, "#seam-1", ["2009", "2011"])
   expect shown(tab) == ["", "−16.7%", "+80.0%", "+44.4%", "+3.8%", "0.0%"]
-}
-
-fn months_of(year: Int, first: Int, last: Int, level: Int) -> List<Text> {
-  List.filled_by(last - first + 1, at => "{year}-{(first + at).zero_pad(2)} {level}")
 }
 
 test "there's no change from or to an incomplete period, at any interval" {
@@ -143,8 +140,6 @@ test "there's no change across a break, until she supplies a link" {
   expect shown(tab) == ["", "+50.0%", "", "+20.0%"]
   expect downloaded(tab, ["change_on_year"]) == ["", "50.000000", "", "20.000000"]
   tab.click(role(:tab, "Seams"))
-  tab.click("Supply a link")
-  tab.click("They have the same base")
-  tab.click("Link them")
+  link_by_same_base(tab)
   expect shown(tab) == ["", "+50.0%", "+10.0%", "+20.0%"]
 }
