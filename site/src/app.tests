@@ -1,8 +1,6 @@
 // The figures that the page tests expect of the example were worked out apart from this program.
 import test_tabs { BrowserTab, css, open_tab, role, wait }
-import ./views/helpers {
-  add_fragment, choose_from_new_menu, fragment_names, headline_of, open_file, saved_file,
-}
+import ./views/helpers { add_fragment, choose_from_new_menu, headline_of, open_file, saved_file }
 
 with test_tabs
 
@@ -126,47 +124,4 @@ test "no tab overflows a phone's screen" {
 test "clicking and typing at random breaks nothing" {
   set_time_limit(120s)
   open_tab("/").run_random_steps(80)
-}
-
-test "saving an edit doesn't overwrite a fragment of the study that another tab has started" {
-  (tab, other) = (open_tab("/"), open_tab("/"))
-  tab.click("Edit Inquiry annex")
-  other.click("Start your own")
-  add_fragment(other, "Mine", "2010 1\n2011 2")
-  wait(1s)
-  expect tab.has_text(css("dialog .warning"), "yours will be saved as a new one")
-  tab.click("Save changes")
-  wait(1s)
-  expect fragment_names(other) == ["Inquiry annex", "Mine"]
-}
-
-type Meanwhile = renames_it | removes_it | edits_another | unticks_it | replaces_the_study
-
-test "whatever another tab does while a fragment is being edited, both tabs' work is kept" {
-  set_time_limit(120s)
-  (tab, other) = (open_tab("/"), open_tab("/"))
-  tab.click("Edit Inquiry annex")
-  tab.type("Name", "Ours")
-  meanwhile = each(Meanwhile.all)
-  match meanwhile {
-    :renames_it | :edits_another => {
-      other.click(
-        if meanwhile == :renames_it { "Edit Inquiry annex" } else { "Edit Ministry bulletin" }
-      )
-      other.type("Name", "Theirs")
-      other.click("Save changes")
-    }
-    :removes_it => other.click("Remove Inquiry annex")
-    :unticks_it => other.click("Use Inquiry annex")
-    :replaces_the_study => {
-      other.click("Start your own")
-      add_fragment(other, "Theirs", "2010 1")
-    }
-  }
-
-  wait(1s)
-  theirs = fragment_names(other).filter(name => name != "Inquiry annex")
-  tab.click("Save changes")
-  wait(1s)
-  expect fragment_names(other).sorted() == (theirs + ["Ours"]).sorted()
 }

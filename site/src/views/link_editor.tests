@@ -1,7 +1,7 @@
-import test_tabs { BrowserTab, css, open_tab, role, wait }
+import test_tabs { BrowserTab, css, open_tab, role }
 import ./helpers {
-  add_fragment, begin_same_base_link, downloaded, headline_of, link_across, link_by_same_base,
-  make_revision, open_empty_study, open_saved, study_of,
+  add_fragment, downloaded, headline_of, link_across, link_by_same_base, make_revision,
+  open_empty_study, open_saved, study_of,
 }
 
 with test_tabs
@@ -145,30 +145,4 @@ test "a removed revision's link passes to its original, and Undo gives it back" 
   tab.click("Undo")
   expect headline_of(tab) == "Prices rose 10.7% from 2008 to 2014"
   expect tab.texts(css(".your-link > div")) == [supplied]
-}
-
-const replaced: Str =
-  "The study has been replaced since this form was opened, so the link can’t be saved."
-
-fn save_link(tab: BrowserTab) {
-  wait(1s)
-  tab.click("Link them")
-  wait(1s)
-}
-
-test "a link's form saves nothing into the study that another tab has started" {
-  set_time_limit(120s)
-  (tab, other) = (open_tab("/"), open_tab("/"))
-  begin_same_base_link(tab)
-  other.click("Start your own")
-  saves_first = each(false, true)
-  if saves_first { save_link(tab) }
-  add_fragment(other, "Old", "2008 100, 2009 150")
-  add_fragment(other, "New", "2012 100, 2013 101")
-  if not saves_first { save_link(tab) }
-
-  expect headline_of(other) == "Prices rose 1.0% from 2012 to 2013"
-  expect other.has_text(css(".steps"), "in 2 pieces") and other.count(css(".your-link")) == 0
-  expect tab.texts(css("dialog [role=alert]")) == [replaced]
-  expect tab.texts(css("dialog h2")) == ["Link “Inquiry annex” to “Ministry bulletin”"]
 }

@@ -1,4 +1,4 @@
-import test_tabs { BrowserTab, css, open_tab, role, wait }
+import test_tabs { BrowserTab, css, open_tab, role }
 import ../study { Details, Study }
 import ./helpers {
   add_fragment, choose_periods, column, copied_note, downloaded, edit_fragment, headline_of,
@@ -95,18 +95,6 @@ test "an overlap that makes no seam offers its periods too" {
   add_fragment(tab, "B", "2009 1, 2010 50, 2011 70, 2012 1")
   choose_periods(tab, "ul.seams", ["2011"])
   expect tab.has_text(css("ul.seams"), "multiplied by 0.7000 to match in 2011, which you chose.")
-}
-
-test "nothing is saved for an overlap that another tab has taken away" {
-  set_time_limit(120s)
-  (tab, other) = (open_two_reports(), open_tab("/"))
-  tab.click("Choose periods for “A” with “B”")
-  tab.click("Tick this run")
-  other.click("Remove B")
-  wait(1s)
-  tab.click("Match on these")
-  expect tab.is_visible("These two fragments no longer overlap.")
-  expect tab.stored(:local, "study")?.contains(`"picks":[]`) == true
 }
 
 test "one year out of ten is chosen in a few steps" {

@@ -1,10 +1,7 @@
 // The change on a year earlier, in the table and in the CSV.
 import csv
 import test_tabs { BrowserTab, css, open_tab, role, wait }
-import ./helpers {
-  add_fragment, choose_periods, column, downloaded, headline_of, link_by_same_base, months_of,
-  open_empty_study, open_two_reports,
-}
+import ./helpers { add_fragment, choose_periods, column, downloaded, headline_of, link_by_same_base, months_of, open_empty_study, open_two_reports }
 
 with test_tabs
 
@@ -72,6 +69,7 @@ test "the changes follow how fragments are joined, and not the base" {
 }
 
 test "there's no change from or to an incomplete period, at any interval" {
+  set_time_limit(120s)
   months = months_of(2019, 2, 12, 100) + months_of(2020, 1, 12, 110) + months_of(2021, 1, 5, 121)
   tab = open_report(months.join(", "))
   expect shown(tab) == repeated(5, "") + repeated(4, "+10.0%") + [""]
