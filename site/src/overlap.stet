@@ -15,6 +15,11 @@ pub data Shared { period: Period, earlier: Int, later: Int } where earlier > 0 a
 
 pub fn Shared.ratio(self) -> Ratio { Ratio(@later, @earlier) }
 
+pub fn Shared.float_ratio(self) -> F64 { F64(@later) / F64(@earlier) }
+
+// `earlier` and `later` are positions among the strands.
+pub data Overlap { earlier: Size, later: Size, shared: List<Shared> }
+
 // Whether both strands have figures for all of a period, at the finest interval that they share.
 pub spec fn both_cover(a: Strand, b: Strand, within: Period) -> Bool {
   within.interval.months == max(a.interval().months, b.interval().months)
@@ -133,6 +138,18 @@ pub fn extremes(overlap: [Shared]) -> (Size, Size) {
     if overlap[high].is_below(shared) { high = at }
   }
 
+  (low, high)
+}
+
+// The same two periods, found by floats. A study's unused overlaps can have millions of periods,
+// and `extremes` would add about a tenth to the time of each change. This may take either of two
+// whose factors agree to some 15 digits, which will do for a gap, but not for a period that's
+// named.
+pub fn float_extremes(overlap: [Shared]) -> (Shared, Shared) {
+  (some(low), some(high)) = (
+    overlap.min_by(it => it.float_ratio()),
+    overlap.max_by(it => it.float_ratio()),
+  ) else panic("an overlap has a period")
   (low, high)
 }
 

@@ -12,6 +12,7 @@ import ./study { Study }
 import ./summaries
 import ./trend { Trend }
 import ./unused { unused_overlaps }
+import ./unused_notes
 import ./wording
 
 // Rows are only comparable if they have the same piece, so every row says which it's in.
@@ -82,8 +83,8 @@ pub fn method_note(
     Section { title: "Method", lines: method_lines(series, study) },
     Section { title: "Seams", lines: seam_lines(series, study) },
     Section {
-      title: seam_notes.unused_title,
-      lines: seam_notes.unused_lines(unused_overlaps(series), series, study),
+      title: unused_notes.title,
+      lines: unused_notes.lines_of(unused_overlaps(series), series, study),
     },
     Section { title: leeway_notes.title, lines: by_overlap },
     Section {

@@ -8,7 +8,6 @@ import ./point { Point }
 import ./seams { Seam, published_period }
 import ./series { Series }
 import ./study { Study }
-import ./unused { Disagreement, Unused }
 import ./wording
 
 pub fn title_of(seam: Seam) -> Str {
@@ -106,28 +105,6 @@ pub fn explain_lost_periods(shared: [Shared], pick: Pick) -> Text? {
   lost = pick.periods.filter(it => not shared.any(kept => kept.period == it))
   if lost.is_empty() { return none }
   "{wording.periods(lost)} {if lost.size == 1 { "is" } else { "are" }} no longer shared."
-}
-
-pub const unused_title: Str = "Overlaps that weren't used"
-
-// A line for each overlap that's shown, and one for how many aren't.
-pub fn unused_lines(unused: Unused, series: Series, study: Study) -> List<Text> {
-  var lines = unused.shown.map(it => explain_disagreement(it, series, study))
-  if unused.more > 0 { lines.push(wording.more(unused.more)) }
-  lines
-}
-
-fn explain_disagreement(found: Disagreement, series: Series, study: Study) -> Text {
-  names = pair_name(found.overlap.earlier, found.overlap.later, series, study)
-  shared = found.overlap.shared
-  (first, last) = (shared[0].period, shared[shared.size - 1].period)
-  span = if shared.size == 1 {
-    "1 {first.interval.noun}, {first.label()}"
-  } else {
-    "{shared.size} {first.interval.noun}s from {period.span_label(first, last)}"
-  }
-
-  "{names}: {span}, with a widest gap of {wording.percent(found.gap)}."
 }
 
 pub fn assumption_of(link: Link) -> Text {

@@ -1,7 +1,7 @@
 // The overlaps that set no factor, since their strands were already joined through others. Nothing
 // has made the two agree, so they may contradict each other.
 import ./joins { Join }
-import ./overlap { Shared, both_cover, is_overlap_of, shared_periods }
+import ./overlap { Overlap, both_cover, float_extremes, is_overlap_of, shared_periods }
 import ./period { Period }
 import ./ratio { Ratio }
 import ./series { Series }
@@ -12,9 +12,6 @@ const most_shown = 10
 
 // An estimate's few roundings come to far less than this fraction of it.
 const estimate_error = 1e-12
-
-// `earlier` and `later` are positions among the strands.
-pub data Overlap { earlier: Size, later: Size, shared: List<Shared> }
 
 // `gap` is the widest of the shared periods' gaps, as a fraction.
 pub data Disagreement { overlap: Overlap, gap: F64 }
@@ -86,40 +83,32 @@ spec fn is_accounted_for(
 // counted.
 fn widest_gaps(overlaps: [Overlap], factors: [Ratio]) -> List<F64> {
   scales = factors.map(factor => factor.to_float())
-  estimates = overlaps.map(overlap => overlap.estimated_gap(scales))
+  estimates = overlaps.map(overlap => estimated_gap(overlap, scales))
   last_shown = estimates.filter_map(it => it).sorted_by(it => -it).get(most_shown - 1) else 0.0
   List.filled_by(overlaps.size, at => {
-    estimate = estimates[at] else return overlaps[at].exact_gap(factors)
+    estimate = estimates[at] else return exact_gap(overlaps[at], factors)
     error = (1.0 + estimate) * estimate_error
     (low, high) = (estimate - error, estimate + error)
     if not shows(high) or (shows(low) and high < last_shown) {
       estimate
     } else {
-      overlaps[at].exact_gap(factors)
+      exact_gap(overlaps[at], factors)
     }
   })
 }
 
 // It's none if a factor is too far from 1 to be worked with as a float.
-fn Overlap.estimated_gap(self, scales: [F64]) -> F64? {
-  (earlier, later) = (scales[@earlier], scales[@later])
+fn estimated_gap(overlap: Overlap, scales: [F64]) -> F64? {
+  (earlier, later) = (scales[overlap.earlier], scales[overlap.later])
   if min(earlier, later) < 1e-100 or max(earlier, later) > 1e100 { return none }
-  (low, high) = @extremes()
-  max(quotient(high) * later / earlier, earlier / later / quotient(low)) - 1.0
+  (low, high) = float_extremes(overlap.shared)
+  max(high.float_ratio() * later / earlier, earlier / later / low.float_ratio()) - 1.0
 }
 
-// It's only rounded to a float at the end, so gaps that are equal stay equal.
-fn Overlap.exact_gap(self, factors: [Ratio]) -> F64 {
-  factor = factors[@earlier].over(factors[@later])
-  (low, high) = @extremes()
+// From its two periods on, it's only rounded to a float at the end, so gaps that are equal stay
+// equal.
+fn exact_gap(overlap: Overlap, factors: [Ratio]) -> F64 {
+  factor = factors[overlap.earlier].over(factors[overlap.later])
+  (low, high) = float_extremes(overlap.shared)
   max(high.ratio().over(factor).to_float(), factor.over(low.ratio()).to_float()) - 1.0
 }
-
-// The periods in which the later strand is lowest and highest against the earlier.
-fn Overlap.extremes(self) -> (Shared, Shared) {
-  (some(low), some(high)) =
-    (@shared.min_by(quotient), @shared.max_by(quotient)) else panic("an overlap has a period")
-  (low, high)
-}
-
-fn quotient(shared: Shared) -> F64 { F64(shared.later) / F64(shared.earlier) }

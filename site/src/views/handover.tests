@@ -1,6 +1,9 @@
 // A year in which a quarterly fragment hands over to a monthly one.
 import test_tabs { BrowserTab, css }
-import ./helpers { add_fragment, downloaded, edit_fragment, headline_of, link_by_same_base, months_of, open_empty_study }
+import ./helpers {
+  add_fragment, downloaded, edit_fragment, headline_of, link_by_same_base, months_of,
+  open_empty_study,
+}
 
 with test_tabs
 

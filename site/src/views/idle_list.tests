@@ -1,5 +1,8 @@
 import test_tabs { BrowserTab, css }
-import ./helpers { add_fragment, choose_periods, downloaded, edit_fragment, headline_of, listed_as_unused, make_revision, open_empty_study, open_strike_study, yearly_a, yearly_b }
+import ./helpers {
+  add_fragment, choose_periods, downloaded, edit_fragment, headline_of, listed_as_unused,
+  make_revision, open_empty_study, open_strike_study, yearly_a, yearly_b,
+}
 
 with test_tabs
 

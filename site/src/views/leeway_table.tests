@@ -1,5 +1,8 @@
 import test_tabs { BrowserTab, css, open_tab, role }
-import ./helpers { add_fragment, choose_periods, copied_note, headline_of, open_empty_study, open_file, open_strike_study, saved_file }
+import ./helpers {
+  add_fragment, choose_periods, copied_note, headline_of, open_empty_study, open_file,
+  open_strike_study, saved_file,
+}
 
 with test_tabs
 

@@ -2,12 +2,11 @@
 import fields
 import extra/data_table
 import ../figures { level_unit }
-import ../overlap { Method, Shared, shared_periods }
+import ../overlap { Method, Overlap, Shared, shared_periods }
 import ../period { Period }
 import ../pick { Pick, ends_among }
 import ../ratio { Ratio }
 import ../seam_notes
-import ../unused { Overlap }
 import ../wording
 import ../workspace
 import ./form_dialog { FormDialog }

@@ -5,6 +5,7 @@ import ../overlap { shared_periods }
 import ../seam_notes
 import ../seams { Seam, joins_without_seams, published_period }
 import ../unused { unused_overlaps }
+import ../unused_notes
 import ../workspace
 import ./link_editor { change_link, supply_link }
 import ./pick_editor { ChoosePeriods }
@@ -28,12 +29,12 @@ pub view SeamList() {
   }
   if not @unused.shown.is_empty() {
     <section class="unused-overlaps">
-      <h3>{seam_notes.unused_title}</h3>
+      <h3>{unused_notes.title}</h3>
       <p class="muted">
         "These fragments were already joined through others. Once they’re scaled, they still disagree."
       </p>
       <ul>
-        for index, line in seam_notes.unused_lines(@unused, workspace.series, workspace.study)
+        for index, line in unused_notes.lines_of(@unused, workspace.series, workspace.study)
             key index {
           <li>
             <span>{line}</span>

@@ -1,5 +1,8 @@
 import test_tabs { BrowserTab, css, open_tab, role }
-import ./helpers { add_fragment, copied_note, downloaded, headline_of, listed_as_unused, open_empty_study, open_saved, study_of }
+import ./helpers {
+  add_fragment, copied_note, downloaded, headline_of, listed_as_unused, open_empty_study,
+  open_saved, study_of,
+}
 
 with test_tabs
 

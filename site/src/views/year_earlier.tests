@@ -1,7 +1,10 @@
 // The change on a year earlier, in the table and in the CSV.
 import csv
 import test_tabs { BrowserTab, css, open_tab, role, wait }
-import ./helpers { add_fragment, choose_periods, column, downloaded, headline_of, link_by_same_base, months_of, open_empty_study, open_two_reports }
+import ./helpers {
+  add_fragment, choose_periods, column, downloaded, headline_of, link_by_same_base, months_of,
+  open_empty_study, open_two_reports,
+}
 
 with test_tabs
 
