@@ -1,14 +1,14 @@
 import ./helpers { at, inputs_of, pick_of }
 import ./link { Link }
+import ./percentage
 import ./series { Choices, Inputs, build }
-import ./wording
 
 fn leeway_of(inputs: Inputs, choices: Choices = Choices {}) -> Leeway? {
   series = build(inputs, choices)
   overlap_by_overlap(series, try trend.headline(series, none))
 }
 
-fn total(outcome: Outcome) -> Text { wording.signed_amount(outcome.trend) }
+fn total(outcome: Outcome) -> Text { percentage.exact_signed(outcome.trend) }
 
 // Each row that's shown, and then all together.
 fn rows(inputs: Inputs, choices: Choices = Choices {}) -> List<Text> {

@@ -1,5 +1,6 @@
 // Each overlap's leeway, in words. The page and the method note both use these.
 import ./leeway { Extreme, Leeway, Outcome }
+import ./percentage
 import ./seam_notes
 import ./series { Series }
 import ./study { Study }
@@ -34,6 +35,6 @@ pub fn summary(found: Leeway) -> Text {
   "Matching each overlap on one period gives {total(found.lowest)} to {total(found.highest)}."
 }
 
-fn total(outcome: Outcome) -> Text { wording.signed_amount(outcome.trend) }
+fn total(outcome: Outcome) -> Text { percentage.exact_signed(outcome.trend) }
 
 fn with_period(extreme: Extreme) -> Text { "{total(extreme.outcome)} ({extreme.period.label()})" }

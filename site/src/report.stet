@@ -4,7 +4,7 @@ import ./comparison { Alternative }
 import ./leeway { Leeway }
 import ./leeway_notes
 import ./overlap { Method }
-import ./ratio { Ratio }
+import ./percentage
 import ./seam_notes
 import ./seams { joins_without_seams, published_period, seams_of }
 import ./series { Series }
@@ -37,9 +37,9 @@ pub fn series_csv(series: Series, study: Study) -> Text {
     )
     writer.write_cell(point.sources().map(id => study.name_of(id)).join("; "))
     writer.write_cell(seam_notes.seams_in(point, seams).join("; "))
-    writer.write_cell(change_cell(trend.on_year_earlier(series, position, is_real: false)))
+    writer.write_cell(change_cell(series, position, is_real: false))
     if series.is_real {
-      writer.write_cell(change_cell(trend.on_year_earlier(series, position, is_real: true)))
+      writer.write_cell(change_cell(series, position, is_real: true))
     }
 
     writer.end_row()
@@ -48,12 +48,8 @@ pub fn series_csv(series: Series, study: Study) -> Text {
   writer.take_text()
 }
 
-// In percent, with the plain minus that a spreadsheet reads. One that rounds to zero has no sign.
-fn change_cell(change: Trend?) -> Text {
-  growth = change?.growth else return ""
-  zero = "0.000000"
-  digits = growth.distance_from_one()?.times(Ratio(100, 1)).to_fixed(6) else return zero
-  if digits != zero and growth.is_below(Ratio(1, 1)) { "-{digits}" } else { digits }
+fn change_cell(series: Series, position: Size, is_real: Bool) -> Text {
+  trend.on_year_earlier(series, position, is_real).map(it => percentage.exact_for_csv(it)) else ""
 }
 
 pub data Section { key title: Text, lines: List<Text> }

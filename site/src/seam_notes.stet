@@ -2,6 +2,7 @@
 import ./link { Link }
 import ./joins { Join }
 import ./overlap { Method, Shared }
+import ./percentage
 import ./period
 import ./pick { Pick }
 import ./point { Point }
@@ -63,7 +64,7 @@ fn explain_revision(seam: Seam, series: Series) -> Text {
   figures = editions.filter(it => it.source == before or it.source == after).map(it => it.figures)
   opening = "These are editions of one index, so neither is rescaled to match the other."
   largest = figures[0].largest_difference(figures[1]) else return opening
-  "{opening} Where both have a figure, they differ by up to {wording.percent(largest)}."
+  "{opening} Where both have a figure, they differ by up to {percentage.from_float(largest)}."
 }
 
 pub fn explain_join(join: Join, series: Series, study: Study) -> Text {
@@ -97,7 +98,7 @@ fn explain_drift(shared: [Shared]) -> Text {
     return "That’s the only {noun} they share, so nothing checks it."
   }
 
-  "Across their {shared.size} shared {noun}s, the two drift apart by up to {wording.percent(overlap.spread(shared))}."
+  "Across their {shared.size} shared {noun}s, the two drift apart by up to {percentage.from_float(overlap.spread(shared))}."
 }
 
 // It's none if all of her periods are still shared.

@@ -1,6 +1,7 @@
 // What each step of the pipeline did, and what came of it, in a sentence or two.
 import ./comparison { Alternative }
 import ./figures { difference }
+import ./percentage
 import ./series { Series }
 import ./study { Study }
 import ./trend { Trend }
@@ -27,7 +28,7 @@ pub fn of_revisions(series: Series) -> Text {
   largest = revisions.map(it => difference(it.kept.level, it.set_aside.level)).max()
     else return "The editions agree wherever they meet."
   periods = series.strands.sum(strand => Set.of(strand.revisions().map(it => it.period)).size)
-  "{counted(periods, "figure")} revised, by up to {wording.percent(largest)}."
+  "{counted(periods, "figure")} revised, by up to {percentage.from_float(largest)}."
 }
 
 pub fn of_joins(series: Series, study: Study) -> Text {
@@ -77,7 +78,7 @@ pub fn subject(series: Series) -> Str {
 }
 
 pub fn movement(measured: Trend) -> Text {
-  amount = wording.amount(measured)
+  amount = percentage.exact(measured)
   if amount == "0.0%" { return "ended level" }
   if measured.is_fall() { "fell {amount}" } else { "rose {amount}" }
 }
@@ -86,7 +87,7 @@ pub fn stretch(measured: Trend) -> Text { "from {measured.from.label()} to {meas
 
 pub fn pace(measured: Trend, alternatives: [Alternative]) -> Text {
   sentences([
-    "That’s {wording.signed_percent(measured.yearly(), places: 2)} a year.",
+    "That’s {percentage.from_float_signed(measured.yearly(), places: 2)} a year.",
     sensitivity(alternatives),
   ])
 }
@@ -94,7 +95,7 @@ pub fn pace(measured: Trend, alternatives: [Alternative]) -> Text {
 fn sensitivity(alternatives: [Alternative]) -> Text {
   if alternatives.size < 2 { return "" }
   (low, high) = comparison.range(alternatives) else return ""
-  (from, to) = (wording.signed_amount(low), wording.signed_amount(high))
+  (from, to) = (percentage.exact_signed(low), percentage.exact_signed(high))
   if from == to { return "Other joining choices give the same total." }
   "Other joining choices give totals from {from} to {to}."
 }

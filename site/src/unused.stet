@@ -2,11 +2,11 @@
 // has made the two agree, so they may contradict each other.
 import ./joins { Join }
 import ./overlap { Overlap, both_cover, float_extremes, is_overlap_of, shared_periods }
+import ./percentage
 import ./period { Period }
 import ./ratio { Ratio }
 import ./series { Series }
 import ./strand { Strand }
-import ./wording
 
 const most_shown = 10
 
@@ -30,7 +30,7 @@ pub fn unused_overlaps(series: Series) -> Unused {
   Unused { shown, more: ranked.size - shown.size }
 }
 
-fn shows(gap: F64) -> Bool { wording.percent(gap) != "0.0%" }
+fn shows(gap: F64) -> Bool { percentage.from_float(gap) != "0.0%" }
 
 // In the order of their earlier strands, and then of their later.
 fn passed_over(strands: [Strand], followed: [Join]) -> List<Overlap> {

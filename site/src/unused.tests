@@ -10,7 +10,7 @@ fn listed(inputs: Inputs, choices: Choices = Choices {}) -> List<Text> {
   series = build(inputs, choices)
   unused_overlaps(series).shown.map(it => {
     (earlier, later) = (series.strands[it.overlap.earlier], series.strands[it.overlap.later])
-    "{earlier.id}-{later.id} {it.overlap.shared.size} {wording.percent(it.gap)}"
+    "{earlier.id}-{later.id} {it.overlap.shared.size} {percentage.from_float(it.gap)}"
   })
 }
 
@@ -86,7 +86,7 @@ test "the ten that are shown, and the count of the rest, are those that exact ga
         max(ours.over(theirs).to_float(), theirs.over(ours).to_float()) - 1.0
       })
 
-      if a + 1 < b and gaps.max() is some(gap) and wording.percent(gap) != "0.0%" {
+      if a + 1 < b and gaps.max() is some(gap) and percentage.from_float(gap) != "0.0%" {
         expected.push((a, b, gap))
       }
     }

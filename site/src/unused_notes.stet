@@ -1,4 +1,5 @@
 // The overlaps that weren't used, in words. The page and the method note both use these.
+import ./percentage
 import ./period
 import ./seam_notes { pair_name }
 import ./series { Series }
@@ -25,5 +26,5 @@ fn explain_disagreement(found: Disagreement, series: Series, study: Study) -> Te
     "{shared.size} {first.interval.noun}s from {period.span_label(first, last)}"
   }
 
-  "{names}: {span}, with a widest gap of {wording.percent(found.gap)}."
+  "{names}: {span}, with a widest gap of {percentage.from_float(found.gap)}."
 }

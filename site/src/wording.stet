@@ -1,38 +1,8 @@
-// How figures are put into words, on the page and in what it exports.
+// How figures are put into words, on the page and in what it exports. Percentages have a file of
+// their own.
 import ./period { Period, month_names }
 import ./point { Point }
-import ./ratio { Ratio, with_point }
-import ./trend { Trend }
-
-// How far a total, or a change on a year earlier, is from level, such as "12.5%".
-pub fn amount(change: Trend) -> Text { "{with_point(change.tenths_of_percent(), 1)}%" }
-
-// The same with its sign, unless it rounds to zero.
-pub fn signed_amount(change: Trend) -> Text {
-  sign = if change.tenths_of_percent().is_zero() {
-    ""
-  } else if change.is_fall() {
-    "−"
-  } else {
-    "+"
-  }
-
-  "{sign}{amount(change)}"
-}
-
-// Any other fraction as a percentage with its sign, such as "+12.5%".
-pub fn signed_percent(fraction: F64, places: Size = 1) -> Text {
-  "{signed(fraction * 100.0, places)}%"
-}
-
-pub fn percent(fraction: F64) -> Text { "{(fraction.abs() * 100.0).to_fixed(1)}%" }
-
-// A number that rounds to zero has no sign.
-pub fn signed(number: F64, places: Size = 1) -> Text {
-  digits = number.abs().to_fixed(places)
-  if digits == F64(0).to_fixed(places) { return digits }
-  if number < 0.0 { "−{digits}" } else { "+{digits}" }
-}
+import ./ratio { Ratio }
 
 // Four places, or as many more as a small factor needs to show four digits.
 pub fn factor(ratio: Ratio) -> Text {

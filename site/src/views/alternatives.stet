@@ -3,8 +3,8 @@ import fields
 import extra/data_table
 import ../chart/drift { drift_chart }
 import ../comparison { Alternative }
+import ../percentage
 import ../trend { Trend }
-import ../wording
 import ../workspace
 import ./chart { Ticks, Years }
 import ./leeway_table { LeewayTable }
@@ -113,9 +113,9 @@ view Cell(row: Row, field: Str, alternative: Alternative) {
     "vintage" => "{row.vintage}"
     "method" => "{row.method}"
     "keep" => "{row.keep}"
-    "change" => <strong>{wording.signed_amount(alternative.trend)}</strong>
-    "yearly" => "{wording.signed_percent(row.yearly, places: 2)}"
-    "gap" => "{wording.signed_percent(row.gap)}"
+    "change" => <strong>{percentage.exact_signed(alternative.trend)}</strong>
+    "yearly" => "{percentage.from_float_signed(row.yearly, places: 2)}"
+    "gap" => "{percentage.from_float_signed(row.gap)}"
     else => if alternative.choices == workspace.choices {
       <span class="badge primary yours">"Yours"</span>
     } else {

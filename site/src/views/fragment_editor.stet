@@ -2,7 +2,7 @@
 import ../draft { Draft }
 import ../figures { Figures }
 import ../paste { read_paste }
-import ../wording
+import ../percentage
 import ../workspace
 import ./form_dialog { FormDialog }
 import ./paste_field { PasteField }
@@ -74,7 +74,7 @@ pub view FragmentEditor(start: Draft, on.close) {
     <PasteField text={edit @draft.text} paste={@paste}/>
     if @difference is some(size) and size > suspicious_difference {
       <p class="alert warning">
-        "This differs from its original by up to {wording.percent(size)}. A revision is never rescaled to match, so if it has a new base, make it a revision of nothing."
+        "This differs from its original by up to {percentage.from_float(size)}. A revision is never rescaled to match, so if it has a new base, make it a revision of nothing."
       </p>
     }
   </FormDialog>

@@ -1,6 +1,7 @@
 // The output, a period to a row.
 import fields
 import extra/data_table { Column }
+import ../percentage
 import ../point { Point }
 import ../seam_notes
 import ../trend { Trend }
@@ -77,7 +78,9 @@ pub view SeriesTable() {
         } else {
           <span class="muted">"no inflation figure"</span>
         }
-        "change" => if change_at(row.position) is some(change) { "{wording.signed_amount(change)}" }
+        "change" => if change_at(row.position) is some(change) {
+          "{percentage.exact_signed(change)}"
+        }
         "base" => "{wording.base_label(workspace.series.bases[point.piece].period)}"
         "sources" => for id in point.sources() { <SourceName id={id}/> }
         else => for note in notes_on(point) {
