@@ -1,6 +1,8 @@
 // The figures that the page tests expect of the example were worked out apart from this program.
 import test_tabs { BrowserTab, css, open_tab, role, wait }
-import ./views/helpers { add_fragment, choose_from_new_menu, headline_of, open_file, saved_file }
+import ./views/helpers {
+  add_fragment, choose_from_new_menu, headline_of, open_empty_study, open_file, saved_file,
+}
 
 with test_tabs
 
@@ -37,6 +39,23 @@ test "an analyst starts her own study, and downloads its series" {
   expect file.text().replace("\"", "").lines()[1..] == [
     "2019-01,100.000000,1,Jan 2019 = 100,complete,Old,,",
     "2019-02,125.000000,1,Jan 2019 = 100,complete,New,1: Overlap,",
+  ]
+}
+
+test "README.md's two fragments give the headline and the CSV that it shows" {
+  tab = open_empty_study()
+  add_fragment(tab, "Old report", "2018 120, 2019 123, 2020 125")
+  add_fragment(tab, "New report", "2020 100, 2021 104, 2022 110.4")
+  expect tab.has_text(css("#seam-1"), "“Old report” is multiplied by 0.8000 to match in 2020.")
+  expect headline_of(tab) == "Prices rose 15.0% from 2018 to 2022"
+  tab.click("Download CSV")
+  expect tab.downloads()[0].text().replace("\u{feff}", "").lines() == [
+    `period,index,piece,base,coverage,sources,seams,change_on_year`,
+    `2018,100.000000,1,"2018 = 100","complete","Old report","",""`,
+    `2019,102.500000,1,"2018 = 100","complete","Old report","","2.500000"`,
+    `2020,104.166667,1,"2018 = 100","complete","New report","1: Overlap","1.626016"`,
+    `2021,108.333333,1,"2018 = 100","complete","New report","","4.000000"`,
+    `2022,115.000000,1,"2018 = 100","complete","New report","","6.153846"`,
   ]
 }
 
